@@ -1,0 +1,24 @@
+// The recipe that the tests cook. It starts from no rest, plain flour and a medium pan.
+pub fn crepes() -> Recipe {
+  Recipe {
+    title: "Crêpes",
+    goal: "Lacy edges and a tender middle.",
+    ingredients: "125 g flour\n2 eggs\n300 ml milk",
+    method: "Whisk it all.\n\nRest the batter.\nCook thinly.",
+    variables: [
+      variable(1, "Resting time", ["No rest", "30 minutes", "Overnight"], start: 0),
+      variable(2, "Flour", ["Plain", "Buckwheat"], start: 0),
+      variable(3, "Pan heat", ["Low", "Medium", "High"], start: 1),
+    ],
+  }
+}
+
+pub fn variable(id: Int, name: Label, labels: [Label], start: Size = 0) -> Variable {
+  options = List.filled_by(labels.size, i => Option { id: id * 10 + i, label: labels[i] })
+  Variable { id, name, options, start }
+}
+
+test "a dish needs something to vary" {
+  expect Variables.of([]) is none
+  expect Variables.of(crepes().variables) is not none
+}
