@@ -1,7 +1,9 @@
 import server/access_test { Customer }
 import server/scenarios { anonymous }
 import server/two_worlds
+import ../share/recipe { Recipe, crepes }
 import ./account { joined, signed_in }
+import ./dishes { open_dish, seen_dish }
 import ./main { play }
 import ./people { invited }
 
@@ -13,6 +15,9 @@ test "each route keeps users apart" with scenarios {
   access_test.run(play, set_up_users, [
     :shared("/_calls/account/join"),
     :shared("/_calls/reset/*"),
+    // An open dish is for every student.
+    :shared("/_calls/dishes/list"),
+    :shared("/_calls/dishes/get"),
   ])
 }
 
@@ -32,6 +37,21 @@ test "only staff can tell what a member's email address is" with scenarios {
   })
 }
 
+test "a student can't tell what's in a draft" with scenarios {
+  set_time_limit(5m)
+  two_worlds.run(play, worlds => {
+    (tess, bo) = (signed_in("admin"), joined("bo"))
+    _ = worlds.secretly_either(
+      owner: tess,
+      outsiders: [bo, anonymous()],
+      () => tess.post_call(Server.dishes.add(crepes())),
+      () => tess.post_call(Server.dishes.add(Recipe { ..crepes(), title: "Blini" })),
+    )
+  })
+}
+
+const only_for_teachers = "/_calls/dishes/* except /_calls/dishes/list /_calls/dishes/get"
+
 // List what a lower role may use after `except`, so that a route that's added later is refused too.
 const only_for_admins = """
   /_calls/people/* except /_calls/people/list /_calls/people/invite /_calls/people/withdraw
@@ -45,10 +65,12 @@ fn set_up_users(name: Str) -> Customer {
   expect signed_out.post("/_calls/sign_out", "").status() == 204
   ((clerk, _), (leaver, leaver_id)) =
     (invited("clerk-{name}", :teacher), invited("left-{name}", :teacher))
+  closed_id = open_dish(admin)
+  admin.send(Server.dishes.set_open(seen_dish(admin, closed_id), false))
   Customer {
     people: [user],
     staff: [copy admin, copy clerk],  // They may see every user's data.
-    staff_only: ["/_calls/people/*"],
+    staff_only: ["/_calls/people/*", only_for_teachers],
     refused: [(signed_out, "/_calls/account/my_name"), (clerk, only_for_admins)],
     leavers: [(leaver, admin.new_call(Server.people.set_disabled(leaver_id, true)))],
   }

@@ -1,16 +1,75 @@
 // The dishes that teachers set.
-import server/backend { User }
-import ../share/recipe { Stage }
+import calls { Edit, Seen }
+import unicode
+import server/backend { Staff, Tx, User }
+import ../share/recipe { Label, Recipe, Stage }
 import ./access
 import ./state { State }
 
-pub data ListedDish { key id: Text, title: Text, goal: Text, stage: Stage }
+// A dish as it's shown. A teacher who opens, closes or deletes it passes this back, so that they
+// never decide on a version that they haven't seen.
+pub data Dish { key id: Text, recipe: Recipe, stage: Stage }
 
-export query list(user: User, db: State) -> List<ListedDish> {
-  access.dishes(db, user).map(((id, dish)) => ListedDish {
-    id,
-    title: dish.recipe.title,
-    goal: dish.recipe.goal,
-    stage: dish.stage,
-  })
+pub fn shown(id: Str, saved: state.Dish) -> Dish {
+  Dish { id, recipe: saved.recipe, stage: saved.stage }
+}
+
+export query list(user: User, db: State) -> List<Dish> {
+  access.dishes(db, user).map(((id, saved)) => shown(id, saved))
+}
+
+export query get(user: User, db: State, id: Text) -> Dish { shown(id, access.dish(db, user, id)) }
+
+// Saves a draft, and returns its id.
+export mutation add(_teacher: Staff, edit db: State, edit tx: Tx, recipe: Recipe) -> Text {
+  check_names(recipe)
+  id = tx.new_id()
+  db.dishes.insert(id, state.Dish { recipe })
+  id
+}
+
+export mutation update(teacher: Staff, edit db: State, id: Text, change: Edit<Recipe>) -> Recipe {
+  saved = access.dish_to_change(db, teacher, id)
+  edited = change.over(saved.recipe)
+  check_names(edited)
+  db.dishes.put(id, state.Dish { ..saved, recipe: edited })
+  edited
+}
+
+export mutation set_open(teacher: Staff, edit db: State, seen: Seen<Dish>, is_open: Bool) {
+  id = seen.value.id
+  saved = access.dish_to_change(db, teacher, id)
+  seen.check_unchanged(shown(id, saved))
+  if saved.stage == :draft and not is_open { fail calls.invalid("That dish hasn't been opened.") }
+  db.dishes.put(id, state.Dish { ..saved, stage: if is_open { :open } else { :closed } })
+}
+
+export mutation delete(teacher: Staff, edit db: State, seen: Seen<Dish>) {
+  id = seen.value.id
+  seen.check_unchanged(shown(id, access.dish_to_change(db, teacher, id)))
+  db.dishes.remove(id)
+}
+
+// With two options of the same name, attempts that look alike would count as an experiment.
+fn check_names(checked: Recipe) {
+  if first_repeat(checked.variables.map(it => it.name)) is some(name) {
+    fail calls.invalid("Two variables are both called “{name}”.")
+  }
+
+  for variable in checked.variables {
+    if first_repeat(variable.options.map(it => it.label)) is some(label) {
+      fail calls.invalid("{variable.name} has “{label}” twice.")
+    }
+  }
+}
+
+fn first_repeat(names: [Label]) -> Text? {
+  var earlier = Set<Text>()
+  for name in names {
+    key = unicode.name_key(name)
+    if earlier.has(key) { return Text(name.trim()) }
+    earlier.add(key)
+  }
+
+  none
 }

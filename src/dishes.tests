@@ -1,7 +1,74 @@
 import test_tabs { open_tab }
-import server/scenarios
-import ./account { join_by_form }
+import server/scenarios { TestClient, anonymous }
+import ../share/recipe { crepes, variable }
+import ./account { join_by_form, joined, signed_in }
 import ./main { play }
+
+// Has a teacher set a dish and open it, and returns its id.
+pub fn open_dish(teacher: TestClient, opened: Recipe = crepes()) -> Text {
+  id = teacher.send(Server.dishes.add(opened))
+  teacher.send(Server.dishes.set_open(seen_dish(teacher, id), true))
+  id
+}
+
+pub fn seen_dish(client: TestClient, id: Str) -> Seen<Dish> {
+  Seen.of(client.send(Server.dishes.get(id)))
+}
+
+test "students see a dish once it's opened, and visitors never do" with scenarios {
+  play(() => {
+    (tess, ann) = (signed_in("admin"), joined("ann"))
+    id = tess.send(Server.dishes.add(crepes()))
+    expect ann.send(Server.dishes.list()).is_empty()
+    expect ann.send(Server.dishes.get(id)) fails e and e.kind is :not_found
+    expect tess.send(Server.dishes.set_open(seen_dish(tess, id), false)) fails e
+      and e.message == "That dish hasn't been opened."
+
+    tess.send(Server.dishes.set_open(seen_dish(tess, id), true))
+    expect ann.send(Server.dishes.get(id)) == Dish { id, recipe: crepes(), stage: :open }
+    expect anonymous().send(Server.dishes.get(id)) fails e and e.kind is :signed_out
+  })
+}
+
+test "a student can't set, edit, close or delete a dish" with scenarios {
+  play(() => {
+    (id, ann) = (open_dish(signed_in("admin")), joined("ann"))
+    (seen, renamed) = (seen_dish(ann, id), Edit.of(crepes(), Recipe { ..crepes(), title: "Mine" }))
+    expect ann.send(Server.dishes.add(crepes())) fails e and e.kind is :forbidden
+    expect ann.send(Server.dishes.update(id, renamed)) fails e and e.kind is :forbidden
+    expect ann.send(Server.dishes.set_open(seen, false)) fails e and e.kind is :forbidden
+    expect ann.send(Server.dishes.delete(seen)) fails e and e.kind is :forbidden
+  })
+}
+
+test "two variables, or two options of one, can't have the same name" with scenarios {
+  play(() => {
+    tess = signed_in("admin")
+    flour = variable(1, "Flour", ["Plain", "Rye"])
+    twins = Recipe { ..crepes(), variables: [flour, variable(2, "FLOUR ", ["Yes", "No"])] }
+    expect tess.send(Server.dishes.add(twins)) fails e
+      and e.message == "Two variables are both called “FLOUR”."
+
+    repeated = Recipe { ..crepes(), variables: [variable(1, "Flour", ["Rye", "Plain", "rye"])] }
+    expect tess.send(Server.dishes.update(open_dish(tess), Edit.of(crepes(), repeated))) fails e
+      and e.message == "Flour has “rye” twice."
+  })
+}
+
+test "a dish isn't opened or deleted from a screen that's out of date" with scenarios {
+  play(() => {
+    tess = signed_in("admin")
+    id = tess.send(Server.dishes.add(crepes()))
+    seen = seen_dish(tess, id)
+    _ = tess.send(Server.dishes.update(id, Edit.of(crepes(), Recipe { ..crepes(), goal: "TODO" })))
+    expect tess.send(Server.dishes.set_open(seen, true)) fails e and e.code == "changed_elsewhere"
+    expect tess.send(Server.dishes.delete(seen)) fails e and e.code == "changed_elsewhere"
+    tess.send(Server.dishes.delete(seen_dish(tess, id)))
+    expect tess.send(Server.dishes.list()).is_empty()
+  })
+}
+
+// ## Through the page
 
 test "a new course has no dishes, and a sign-out clears every tab" with scenarios, test_tabs {
   play(() => {

@@ -11,6 +11,6 @@ view HomeScreen() at "/" in Shell {
     <div class="empty"><Icon name={icons.cooking_pot}/><h2>"No dishes yet"</h2></div>
   }
   <ul class="list">
-    for dish in @listed { <li>{dish.title}</li> }
+    for dish in @listed { <li>{dish.recipe.title}</li> }
   </ul>
 }
