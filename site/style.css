@@ -9,7 +9,10 @@
   --radius: 10px;
 }
 
-.short-form { max-width: 28rem }
+h2 { font: 600 1.35rem/1.25 var(--font-heading) }
+.wide-form { max-width: none }
+.two-columns { --gap: 2.5rem; --column-width: 21rem }
+.two-columns > * { --gap: 0.9rem }
 
 .sign-in { width: 100%; max-width: 24rem; margin-inline: auto }
 .signed-out { visibility: hidden }
@@ -18,3 +21,17 @@
 .sign-in-again > .row { order: -1 }
 .sign-in-again::backdrop { background: var(--background) }
 fieldset[name=code] { display: contents }
+
+/* A variable has the same color wherever it's shown. */
+.color-1 { --ink: var(--ink-1); --tint: var(--tint-1) }
+.color-2 { --ink: var(--ink-2); --tint: var(--tint-2) }
+.color-3 { --ink: var(--ink-3); --tint: var(--tint-3) }
+.color-4 { --ink: var(--ink-4); --tint: var(--tint-4) }
+.color-5 { --ink: var(--ink-5); --tint: var(--tint-5) }
+.color-6 { --ink: var(--ink-6); --tint: var(--tint-6) }
+
+/* A variable's name, and then its options. */
+.options { display: flex; flex-wrap: wrap; gap: 0.4rem }
+.options > h3, .options > legend { width: 100%; color: var(--ink); font: 600 0.95rem var(--font-sans) }
+.option { padding: 0.3rem 0.8rem; border-radius: 1rem; background: var(--tint); color: var(--ink) }
+.option.chosen { background: var(--ink); color: var(--background); font-weight: 500 }

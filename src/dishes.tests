@@ -1,5 +1,5 @@
-import test_tabs { open_tab }
-import server/scenarios { TestClient, anonymous }
+import test_tabs { css, open_tab }
+import server/scenarios { TestClient, anonymous, wait }
 import ../share/recipe { crepes, variable }
 import ./account { join_by_form, joined, signed_in }
 import ./main { play }
@@ -77,5 +77,57 @@ test "a new course has no dishes, and a sign-out clears every tab" with scenario
     expect tab.is_visible("No dishes yet")
     open_tab("/").click("Sign out")
     expect tab.is_visible("Sign in") and not tab.is_visible("No dishes yet")
+  })
+}
+
+test "a teacher writes a dish and opens it, and a student reads it" with scenarios, test_tabs {
+  play(() => {
+    (tab, student) = (signed_in("admin").open_tab("/"), joined("ann").open_tab("/"))
+    tab.click("Set a dish")
+    tab.type("Dish", "Focaccia")
+    tab.type("Method", "Mix.\n\nBake.")
+    tab.type("Variable 1", "Water")
+    tab.click("Add an option to variable 1")
+    for i, label in ["60%", "70%", "80%"] {
+      tab.type("Name of option {i + 1} of variable 1", label)
+    }
+
+    tab.click("Start from option 3 of variable 1")
+    tab.click("Remove option 1 of variable 1")
+    tab.click("Add a variable")
+    tab.click("Save draft")
+    expect tab.is_visible("Enter a name of up to 40 characters.")
+    tab.click("Remove variable 2")
+    tab.click("Save draft")
+    expect tab.is_visible("Draft") and student.is_visible("No dishes yet")
+
+    tab.click("Open to students")
+    wait(2s)
+    student.click("Focaccia")
+    expect student.texts(css(".method li")) == ["Mix.", "Bake."]
+    expect student.texts(css(".option")) == ["70%", "80% (to start)"]
+    expect not student.is_visible("Edit dish") and not student.is_visible("Close dish")
+    student.visit("/new-dish")
+    expect student.is_visible("Only a teacher can set a dish.")
+  })
+}
+
+test "a teacher starts from the example, edits it, closes it and deletes it"
+    with scenarios, test_tabs {
+  play(() => {
+    tab = signed_in("admin").open_tab("/new-dish")
+    tab.click("Fill in an example")
+    tab.click("Save draft")
+    expect tab.texts(css(".options h3")) == ["Resting time", "Flour", "Pan heat"]
+    tab.click("Edit dish")
+    tab.type("Dish", "Galettes")
+    tab.click("Save")
+    tab.click("Open to students")
+    tab.click("Close dish")
+    tab.click("Close it")
+    expect tab.texts(css("h1")) == ["Galettes"] and tab.is_visible("Closed")
+    tab.click("Delete dish")
+    tab.click("Delete it")
+    expect tab.address() == "/" and tab.is_visible("No dishes yet")
   })
 }

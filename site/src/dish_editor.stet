@@ -1,0 +1,105 @@
+// The screens where a teacher writes a dish.
+import calls
+import editing { Draft }
+import router
+import ../../share/recipe { Recipe }
+import ../../src/account
+import ../../src/dishes
+import ./example_dish { example }
+import ./layout { Field, Shell }
+import ./variable_fields { VariableFields, add_variable }
+
+view NewDishScreen() at "/new-dish" in Shell {
+  live is_teacher = await Server.account.is_teacher()
+
+  <title>"Set a dish"</title>
+  if @is_teacher { <NewDishForm/> } else { <OnlyForTeachers/> }
+}
+
+view EditDishScreen(id: Text) at "/edit-dish/{id}" in Shell {
+  live is_teacher = await Server.account.is_teacher()
+  live dish = await Server.dishes.get(id)
+
+  <title>"Edit {@dish.recipe.title}"</title>
+  if @is_teacher { <EditDishForm dish={@dish}/> } else { <OnlyForTeachers/> }
+}
+
+view OnlyForTeachers() {
+  <h1>"Only a teacher can set a dish."</h1>
+  <a href="/">"Go to the dishes"</a>
+}
+
+view NewDishForm() {
+  var draft = Draft<Recipe>.blank().preset((edit new) => add_variable(edit new.variables, 1))
+
+  <header>
+    <hgroup>
+      <h1>"Set a dish"</h1>
+      <p>"It's saved as a draft, which students can't see until you open it."</p>
+    </hgroup>
+    if @draft.title.text().is_empty() {
+      <button on.click={@draft.set(example)}>"Fill in an example"</button>
+    }
+  </header>
+  <form
+    class="wide-form"
+    edits={edit @draft}
+    key={1}
+    on.submit={
+      id = await Server.dishes.add(form)
+      router.push("/dishes/{id}/recipe")
+    }
+  >
+    <div class="columns two-columns">
+      <RecipeFields draft={edit @draft}/>
+      <VariableFields variables={edit @draft.variables}/>
+    </div>
+    <footer>
+      <button class="primary">"Save draft"</button>
+      <button type="button" on.click={router.push("/")}>"Cancel"</button>
+    </footer>
+  </form>
+}
+
+view EditDishForm(dish: dishes.Dish) {
+  var draft = Draft.of(dish.recipe)
+
+  <h1>"Edit {dish.recipe.title}"</h1>
+  <form
+    class="wide-form"
+    edits={edit @draft}
+    key={dish.id}
+    on.submit={
+      await Server.dishes.update(dish.id, form)
+      router.push("/dishes/{dish.id}/recipe")
+    }
+  >
+    <div class="columns two-columns">
+      <RecipeFields draft={edit @draft}/>
+      <VariableFields variables={edit @draft.variables}/>
+    </div>
+    <footer>
+      <button class="primary">"Save"</button>
+      <button type="button" on.click={router.push("/dishes/{dish.id}/recipe")}>"Cancel"</button>
+    </footer>
+  </form>
+}
+
+view RecipeFields(edit draft: Draft<Recipe>) {
+  <div class="stack">
+    <h2>"The recipe"</h2>
+    <Field label="Dish" value={edit @draft.title} required/>
+    <label>
+      "What to rate it for"
+      <textarea rows="2" value={edit @draft.goal} placeholder="What would a 10 be like?"></textarea>
+    </label>
+    <label>
+      "Ingredients"
+      <textarea rows="5" value={edit @draft.ingredients} placeholder="One to a line"></textarea>
+    </label>
+    <label>
+      "Method"
+      <textarea rows="6" value={edit @draft.method} placeholder="One step to a line"></textarea>
+    </label>
+  </div>
+}
