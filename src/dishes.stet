@@ -32,6 +32,10 @@ export mutation update(teacher: Staff, edit db: State, id: Text, change: Edit<Re
   saved = access.dish_to_change(db, teacher, id)
   edited = change.over(saved.recipe)
   check_names(edited)
+  if edited.variables != saved.recipe.variables and db.has_attempts(id) {
+    fail calls.invalid("Someone has started this dish, so its variables can't change any more.")
+  }
+
   db.dishes.put(id, state.Dish { ..saved, recipe: edited })
   edited
 }
@@ -47,6 +51,10 @@ export mutation set_open(teacher: Staff, edit db: State, seen: Seen<Dish>, is_op
 export mutation delete(teacher: Staff, edit db: State, seen: Seen<Dish>) {
   id = seen.value.id
   seen.check_unchanged(shown(id, access.dish_to_change(db, teacher, id)))
+  if db.has_attempts(id) {
+    fail calls.invalid("Someone has started this dish, so it can be closed but not deleted.")
+  }
+
   db.dishes.remove(id)
 }
 

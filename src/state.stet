@@ -1,8 +1,10 @@
 // What the server saves, and the rules that it follows. Rows are held in memory, and each change is
 // synced to a log on disk before the reply is sent.
 import server/members
+import server/private_rows { Private }
 import server/saved_state
 import server/store
+import ../share/entry { Entry, choices_fit }
 import ../share/recipe { Recipe, Stage }
 import ./roles { Role }
 
@@ -12,13 +14,44 @@ pub type UserName = Text
 
 pub data Dish { recipe: Recipe, stage: Stage = :draft }
 
+// Where an attempt belongs and where it came from, which never changes. `source_id` is the attempt
+// that it was copied from, or none for the teacher's starting recipe.
+pub data Origin { dish_id: Text, student_id: Text, number: Int, source_id: Text? }
+
+// What the student wrote is private, and only access.stet can look inside it.
+pub data Attempt { origin: Origin, entry: Private<Entry>, edited_at: Moment }
+  where entry.owner == origin.student_id
+
+pub data AttemptIndexes {
+  dish: store.Index<Text>,
+  notebook: store.Index<(Text, Text)>,  // by dish and student
+  source: store.Index<Text>,
+}
+
+pub AttemptIndexes is store.Indexes<Text, Attempt> {
+  fn add_keys(edit self, _id: Text, attempt: Attempt) {
+    @dish.add(attempt.origin.dish_id)
+    @notebook.add((attempt.origin.dish_id, attempt.origin.student_id))
+    if attempt.origin.source_id is some(source_id) { @source.add(source_id) }
+  }
+}
+
 pub type State {
   // By user id. Show these to others, and not email addresses.
   pub names: store.Table<Text, UserName> = store.Table(),
   pub dishes: store.Table<Text, Dish> = store.Table(),  // by id
+  pub attempts: store.Table<Text, Attempt, store.InMemory, AttemptIndexes> = store.Table(),
 }
 
 pub State is store.Tables
+
+pub fn State.has_attempts(self, dish_id: Str) -> Bool {
+  @attempts.count_by(it => it.dish, dish_id) > 0
+}
+
+pub fn State.has_copies(self, attempt_id: Str) -> Bool {
+  @attempts.count_by(it => it.source, attempt_id) > 0
+}
 
 pub const database = saved_state.Database<State>.new()
 
@@ -41,7 +74,7 @@ pub State is saved_state.Stored {
   // This runs after every change, whichever mutation, job or sign-up made it. If a rule is broken,
   // nothing is saved. Each `proved require` has `stet prove` show that no mutation can break one.
   fn rules(before: State, after: State, edit tx: saved_state.Tx) {
-    State { names, dishes } = after
+    State { names, dishes, attempts } = after
     is_teacher = tx.role >= Role.teacher.rank()
 
     only_own_name = names.all_changes(before.names, (member_id, _, _) => member_id == tx.user_id)
@@ -50,5 +83,88 @@ pub State is saved_state.Stored {
     only_teachers = dishes.all_changes(before.dishes, (_, _, _) => is_teacher)
     kept_only_teachers = tx.keeps_rule("only a teacher can change a dish", only_teachers)
     proved require kept_only_teachers
+
+    kept_variables = tx.keeps_rule(
+      "a dish that has attempts keeps its variables, and isn't deleted or hidden",
+      dishes_in_use_stay(before, after),
+    )
+    proved require kept_variables
+
+    only_own = attempts.all_old_rows(before.attempts, it => it.origin.student_id == tx.user_id)
+      and attempts.all_new_values(
+        before.attempts,
+        it => it.origin.student_id,
+        id => id == tx.user_id,
+      )
+    kept_only_own = tx.keeps_rule("nobody changes someone else's notebook", only_own)
+    proved require kept_only_own
+
+    kept_sources = tx.keeps_rule(
+      "an attempt is a copy of the starting recipe, or of the same student's attempt at that dish",
+      copies_are_own(before, after),
+    )
+    proved require kept_sources
+
+    kept_origins = tx.keeps_rule(
+      "an attempt's origin never changes, and one that's been copied isn't deleted",
+      origins_stay(before, after),
+    )
+    proved require kept_origins
+
+    only_while_open = attempts.all_changes(before.attempts, (_, old_attempt, new_attempt) => {
+      attempt = new_attempt else old_attempt else return true
+      dishes.get(attempt.origin.dish_id)?.stage == :open
+    })
+
+    kept_only_while_open =
+      tx.keeps_rule("attempts only change while their dish is open", only_while_open)
+    proved require kept_only_while_open
+
+    only_set_options = attempts.all_changes(before.attempts, (_, _, new_attempt) => {
+      attempt = new_attempt else return true
+      dishes.get(attempt.origin.dish_id) is some(dish)
+        and attempt.entry.read(private_rows.read_as(attempt.entry.owner)) is some(entry)
+        and choices_fit(entry.choices, dish.recipe.variables)
+    })
+
+    kept_options = tx.keeps_rule(
+      "an attempt has one of the teacher's options for each variable",
+      only_set_options,
+    )
+    proved require kept_options
   }
+}
+
+fn dishes_in_use_stay(before: State, after: State) -> Bool {
+  after.dishes.all_changes(before.dishes, (id, old_dish, new_dish) => {
+    previous = old_dish else return true
+    if not after.has_attempts(id) { return true }
+    new_dish is some(dish)
+      and dish.recipe.variables == previous.recipe.variables
+      and (dish.stage != :draft or previous.stage == :draft)
+  })
+}
+
+fn copies_are_own(before: State, after: State) -> Bool {
+  after.attempts.all_new_values(
+    before.attempts,
+    attempt => attempt.origin,
+    origin => {
+      source_id = origin.source_id else return true
+      before.attempts.get(source_id) is some(source)
+        and source.origin.student_id == origin.student_id
+        and source.origin.dish_id == origin.dish_id
+    },
+  )
+}
+
+fn origins_stay(before: State, after: State) -> Bool {
+  after.attempts.all_changes(before.attempts, (id, old_attempt, new_attempt) => {
+    previous = old_attempt else return true
+    if new_attempt is some(attempt) {
+      attempt.origin == previous.origin
+    } else {
+      not after.has_copies(id)
+    }
+  })
 }
