@@ -2,10 +2,23 @@
 // test the user themselves.
 import calls
 import server/backend { Staff, User }
+import server/private_rows { Private }
 import ./roles { Role }
-import ./state { Dish, State }
+import ./state { Attempt, Dish, State }
 
 pub fn is_teacher(user: User) -> Bool { user.role >= Role.teacher.rank() }
+
+fn may_read_notebook(user: User, student_id: Str) -> Bool {
+  student_id == user.id or is_teacher(user)
+}
+
+// This is the only way that a query can look inside what a student has written.
+pub fn unwrap<T: Copy + Owned>(user: User, stored: Private<T>) -> T {
+  claim succeeds == (stored.owner == user.id or user.role >= Role.teacher.rank())
+
+  if not may_read_notebook(user, stored.owner) { fail calls.not_found() }
+  copy (stored.read(private_rows.read_as(stored.owner)) else panic("that's its owner's Reader"))
+}
 
 // ## Dishes
 
@@ -27,4 +40,57 @@ pub fn dish(db: State, user: User, id: Str) -> Dish {
 // Every teacher may change every dish, since they share one course.
 pub fn dish_to_change(db: State, _teacher: Staff, id: Str) -> Dish {
   db.dishes.get(id) else fail calls.not_found("That dish has been deleted.")
+}
+
+// ## Attempts
+
+// One student's attempts at one dish, with their ids, oldest first.
+pub fn notebook(db: State, user: User, dish_id: Str, student_id: Str) -> List<(Text, Attempt)> {
+  // Experiments are only looked for within a notebook, so this keeps students' attempts apart.
+  claim if succeeds {
+    every row in result {
+      row.1.origin.student_id == student_id and row.1.origin.dish_id == dish_id
+    }
+  }
+
+  if not may_read_notebook(user, student_id) or not db.names.has(student_id) {
+    fail calls.not_found("That notebook isn't one that you can open.")
+  }
+
+  db.attempts.all_with_key(it => it.notebook, (dish_id, student_id)).to_list()
+}
+
+// Another student gets the same answer as for an attempt that doesn't exist.
+pub fn attempt(db: State, user: User, id: Str) -> Attempt {
+  if db.attempts.get(id) is some(saved) and may_read_notebook(user, saved.origin.student_id) {
+    return saved
+  }
+
+  fail calls.not_found("That attempt isn't in your notebook. It may have been deleted.")
+}
+
+// Returns why this user can't add to this notebook, or change it, or none if they can. The page is
+// told this too, so it offers only what the server would allow.
+pub fn cooking_refusal(user: User, cooked: Dish, student_id: Str) -> Str? {
+  claim (result is none) == (student_id == user.id and cooked.stage == :open)
+
+  if student_id != user.id { return "You can only copy or change your own attempts." }
+  match cooked.stage {
+    :open => none
+    :draft => "This dish hasn't been opened yet."
+    :closed => "This dish has been closed, so its attempts can't change."
+  }
+}
+
+// Returns the dish if this user may change that student's attempts at it.
+pub fn dish_to_cook(db: State, user: User, dish_id: Str, student_id: Str) -> Dish {
+  saved = dish(db, user, dish_id)
+  if cooking_refusal(user, saved, student_id) is some(reason) { fail calls.forbidden(reason) }
+  saved
+}
+
+// Returns an attempt that this user may copy, edit or delete, and its dish.
+pub fn own_attempt(db: State, user: User, id: Str) -> (Attempt, Dish) {
+  saved = attempt(db, user, id)
+  (saved, dish_to_cook(db, user, saved.origin.dish_id, saved.origin.student_id))
 }

@@ -1,8 +1,11 @@
+import calls { Edit }
 import server/access_test { Customer }
 import server/scenarios { anonymous }
 import server/two_worlds
+import ../share/entry { Entry }
 import ../share/recipe { Recipe, crepes }
 import ./account { joined, signed_in }
+import ./attempts { cook, plan, seen_attempt }
 import ./dishes { open_dish, seen_dish }
 import ./main { play }
 import ./people { invited }
@@ -18,6 +21,7 @@ test "each route keeps users apart" with scenarios {
     // An open dish is for every student.
     :shared("/_calls/dishes/list"),
     :shared("/_calls/dishes/get"),
+    :shared_input("/_calls/*", "dish_id"),
   ])
 }
 
@@ -50,6 +54,24 @@ test "a student can't tell what's in a draft" with scenarios {
   })
 }
 
+test "a student can't tell what's in another's notebook" with scenarios {
+  set_time_limit(5m)
+  two_worlds.run(play, worlds => {
+    (dish_id, ann, bo) = (open_dish(signed_in("admin")), joined("ann"), joined("bo"))
+    _ = cook(bo, dish_id, [0, 0, 1], 5)
+    id = plan(ann, dish_id, [0, 0, 1])
+    was = Entry { choices: [0, 0, 1] }
+    (flop, triumph) =
+      (Entry { ..was, rating: 2, notes: "Burnt" }, Entry { choices: [1, 0, 1], rating: 9 })
+    _ = worlds.secretly_either(
+      owner: ann,
+      outsiders: [bo, anonymous()],
+      () => ann.post_call(Server.attempts.update(id, Edit.of(was, flop))),
+      () => ann.post_call(Server.attempts.update(id, Edit.of(was, triumph))),
+    )
+  })
+}
+
 const only_for_teachers = "/_calls/dishes/* except /_calls/dishes/list /_calls/dishes/get"
 
 // List what a lower role may use after `except`, so that a route that's added later is refused too.
@@ -67,6 +89,10 @@ fn set_up_users(name: Str) -> Customer {
     (invited("clerk-{name}", :teacher), invited("left-{name}", :teacher))
   closed_id = open_dish(admin)
   admin.send(Server.dishes.set_open(seen_dish(admin, closed_id), false))
+  dish_id = open_dish(admin)
+  first = cook(user, dish_id, [0, 0, 1], 5, notes: "{name} found it rubbery")
+  _ = plan(user, dish_id, [1, 0, 1], source_id: first)
+  user.send(Server.attempts.delete(seen_attempt(user, plan(user, dish_id, [2, 0, 1]))))
   Customer {
     people: [user],
     staff: [copy admin, copy clerk],  // They may see every user's data.

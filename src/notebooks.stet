@@ -1,0 +1,62 @@
+// A notebook is one student's attempts at one dish. Only they and the teachers can read it.
+import server/backend { User }
+import ../share/entry { Entry }
+import ./access
+import ./account
+import ./dishes { Dish }
+import ./state { State }
+
+// `source_id` is none for a copy of the starting recipe.
+pub data Attempt { key id: Text, number: Int, source_id: Text?, entry: Entry, edited_at: Moment }
+
+// The attempts are oldest first, as share/experiments.stet wants them.
+pub data Notebook {
+  dish: Dish,
+  student_id: Text,
+  student_name: Text,
+  attempts: List<Attempt>,
+  is_mine: Bool,
+  may_change: Bool,
+}
+
+pub fn shown(user: User, id: Str, saved: state.Attempt) -> Attempt {
+  Attempt {
+    id,
+    number: saved.origin.number,
+    source_id: saved.origin.source_id,
+    entry: access.unwrap(user, saved.entry),
+    edited_at: saved.edited_at,
+  }
+}
+
+fn open(db: State, user: User, dish_id: Str, student_id: Str) -> Notebook {
+  dish = access.dish(db, user, dish_id)
+  rows = access.notebook(db, user, dish_id, student_id)
+  Notebook {
+    dish: dishes.shown(dish_id, dish),
+    student_id,
+    student_name: account.name_of(db, student_id),
+    attempts: rows.map(((id, saved)) => shown(user, id, saved)),
+    is_mine: student_id == user.id,
+    may_change: access.cooking_refusal(user, dish, student_id) is none,
+  }
+}
+
+export query mine(user: User, db: State, dish_id: Text) -> Notebook {
+  open(db, user, dish_id, user.id)
+}
+
+export query of_student(user: User, db: State, dish_id: Text, student_id: Text) -> Notebook {
+  open(db, user, dish_id, student_id)
+}
+
+// An attempt, and the notebook that it's in.
+pub data OpenPage { attempt: Attempt, notebook: Notebook }
+
+export query at_attempt(user: User, db: State, id: Text) -> OpenPage {
+  saved = access.attempt(db, user, id)
+  OpenPage {
+    attempt: shown(user, id, saved),
+    notebook: open(db, user, saved.origin.dish_id, saved.origin.student_id),
+  }
+}
