@@ -1,6 +1,9 @@
 // What a student writes down about one attempt.
 import ./recipe { Variable }
 
+// Every pair in a notebook is compared, so one student mustn't be able to make that slow for all.
+pub const max_attempts = 100
+
 pub type Rating = Int where 1 <= it <= 10, "Rate it from 1 to 10."
 pub type Notes = Text where it.char_count() <= 2_000, "Keep your notes to 2,000 characters."
 

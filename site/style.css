@@ -35,3 +35,13 @@ fieldset[name=code] { display: contents }
 .options > h3, .options > legend { width: 100%; color: var(--ink); font: 600 0.95rem var(--font-sans) }
 .option { padding: 0.3rem 0.8rem; border-radius: 1rem; background: var(--tint); color: var(--ink) }
 .option.chosen { background: var(--ink); color: var(--background); font-weight: 500 }
+
+/* An option that can be picked is a radio button, whose input covers it unseen. */
+label.option { position: relative; display: block; padding: 0.5rem 1.1rem; border-radius: 1.5rem }
+label.option > input { position: absolute; inset: 0; width: 100%; height: 100%; margin: 0; opacity: 0; cursor: pointer }
+label.option:has(:focus-visible) { outline: 2px solid var(--ring); outline-offset: 2px }
+label.option:hover { box-shadow: inset 0 0 0 1px var(--ink) }
+
+/* A part of a screen, whose header has a heading and then any buttons. */
+.part { display: grid; grid-template-columns: minmax(0, 1fr); align-content: start; gap: 0.9rem; margin-top: 0.75rem }
+.part > header { display: flex; flex-wrap: wrap; align-items: end; justify-content: space-between; gap: 0.5rem 1rem }

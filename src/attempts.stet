@@ -2,14 +2,11 @@
 import calls { Edit, Seen }
 import server/backend { Tx, User }
 import server/private_rows { Private }
-import ../share/entry { Entry, choices_fit }
+import ../share/entry { Entry, choices_fit, max_attempts }
 import ../share/recipe { Variables }
 import ./access
 import ./notebooks
 import ./state { Attempt, Dish, Origin, State }
-
-// Every pair in a notebook is compared, so one student mustn't be able to make that slow for all.
-const max_attempts = 100
 
 // Starts an attempt as a plan, and returns its id. With no `source_id`, it's a copy of the starting
 // recipe. The choices are positions, so they only mean something with the `variables` that were

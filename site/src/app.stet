@@ -4,8 +4,10 @@ import calls { CallError }
 import site
 import ./layout { Layout }
 import ./account_screen
+import ./copy_screen
 import ./dish_editor
 import ./home_screen
+import ./notebook_screen
 import ./people_screen
 import ./recipe_screen
 import ./reset_screens

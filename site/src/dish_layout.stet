@@ -21,6 +21,9 @@ pub view DishLayout(dish_id: Text, children: view()) at "/dishes/{dish_id}" in S
     if @is_teacher { <TeacherButtons dish={@dish}/> }
   </header>
   <nav class="sections" aria-label="This dish">
+    if @dish.stage != :draft {
+      <NavLink to="/dishes/{dish_id}"><Icon name={icons.notebook_pen}/>"My notebook"</NavLink>
+    }
     <NavLink to="/dishes/{dish_id}/recipe"><Icon name={icons.book_open}/>"Recipe"</NavLink>
   </nav>
   children()

@@ -1,0 +1,5 @@
+.name { display: block; text-align: start }
+.name a { font-weight: 600 }
+
+/* This lifts the button above the link that covers its row. */
+.button { position: relative; z-index: 1 }

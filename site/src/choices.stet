@@ -1,0 +1,52 @@
+// How an attempt's choices are shown and picked.
+import editing { Draft }
+import ../../share/entry { Entry, starting_choices }
+import ../../share/recipe { Variable }
+import ../../src/notebooks { Attempt, Notebook }
+
+pub fn entries_of(notebook: Notebook) -> List<Entry> { notebook.attempts.map(it => it.entry) }
+
+pub fn find_attempt(notebook: Notebook, id: Text?) -> Attempt? {
+  notebook.attempts.first_where(it => it.id == id)
+}
+
+// The choices that a copy of this source begins with. None stands for the starting recipe.
+pub fn choices_of(notebook: Notebook, source_id: Text?) -> List<Size> {
+  find_attempt(notebook, source_id)?.entry.choices
+    else starting_choices(notebook.dish.recipe.variables)
+}
+
+pub fn source_name(notebook: Notebook, source_id: Text?) -> Text {
+  source = find_attempt(notebook, source_id) else return "the starting recipe"
+  "attempt {source.number}"
+}
+
+// One choice. It's filled in if it isn't what the attempt was copied with.
+pub view Choice(variables: [Variable], variable: Size, option: Size, is_changed: Bool) {
+  <span class="choice color-{variable + 1}" class.changed={is_changed}>
+    {variables[variable].options[option].label}
+    if is_changed { <span class="sr-only">" (changed)"</span> }
+  </span>
+}
+
+// A row of options for each variable. `copied` has the choices that the attempt was copied with.
+pub view ChoicePicker(variables: [Variable], copied: [Size], edit choices: Draft<List<Size>>) {
+  for i, variable in variables key i {
+    // The draft is a moment behind if the teacher has just added a variable.
+    if i >= @choices.size { continue }
+    <fieldset class="options color-{i + 1}">
+      <legend>
+        {variable.name}
+        if copied.get(i) is some(was) and @choices[i].value() != was {
+          <small>" changed from {variable.options[was].label}"</small>
+        }
+      </legend>
+      for position, option in variable.options key position {
+        <label class="option" class.chosen={@choices[i].value() == position}>
+          <input type="radio" value={position} checked={edit @choices[i]}/>
+          {option.label}
+        </label>
+      }
+    </fieldset>
+  }
+}

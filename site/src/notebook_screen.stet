@@ -1,0 +1,32 @@
+// A notebook, as its student or a teacher sees it.
+import icons { Icon }
+import ../../src/notebooks { Notebook }
+import ./attempt_table { AttemptTable }
+import ./dish_layout { DishLayout }
+
+view MyNotebookScreen(dish_id: Text) at "/dishes/{dish_id}" in DishLayout {
+  live notebook = await Server.notebooks.mine(dish_id)
+
+  <NotebookPages notebook={@notebook}/>
+}
+
+view NotebookPages(notebook: Notebook) {
+  <div class="part">
+    <header>
+      <hgroup>
+        <h2>"Attempts"</h2>
+        <p>"The choices in color are the ones that were changed from the copy."</p>
+      </hgroup>
+      if notebook.may_change {
+        <a class="button" href="/dishes/{notebook.dish.id}/copy">
+          <Icon name={icons.copy_plus}/>"Copy the starting recipe"
+        </a>
+      }
+    </header>
+    if notebook.attempts.is_empty() {
+      <p class="empty">"There are no attempts in this notebook yet."</p>
+    } else {
+      <AttemptTable notebook={notebook}/>
+    }
+  </div>
+}
