@@ -21,11 +21,15 @@ test "a student copies the starting recipe, and then their own attempt" {
     tab.click("Overnight")
     tab.click("Start this attempt")
 
+    tab.click("Crêpes")
     tab.click("Copy attempt 1")
     expect tab.texts(css(".chosen")) == ["Overnight", "Plain", "Medium"]
     tab.click("Buckwheat")
     expect tab.texts(css("legend")) == ["Resting time", "Flour changed from Plain", "Pan heat"]
     tab.click("Start this attempt")
+    expect tab.texts(css(".tiles > div"))
+      == ["Resting time Overnight", "Flour Buckwheat was Plain", "Pan heat Medium"]
+    tab.click("Crêpes")
     expect table_rows(tab) == [
       "Attempt 1 from the starting recipe Overnight (changed) Plain Medium To cook Copy",
       "Attempt 2 from attempt 1 Overnight Buckwheat (changed) Medium To cook Copy",
@@ -47,5 +51,62 @@ test "the page offers no copy of someone else's attempt, or at a closed dish" {
     tab.click("My notebook")
     expect table_rows(tab) == ["Attempt 1 from the starting recipe No rest Plain Medium 5/10"]
     expect not tab.is_visible("Copy the starting recipe")
+  })
+}
+
+test "a student rates a plan, corrects it, takes the rating back, and deletes it" {
+  play(() => {
+    (dish_id, ann) = (open_dish(signed_in("admin")), joined("ann"))
+    tab = ann.open_tab("/attempts/{plan(ann, dish_id, [0, 0, 1])}")
+    tab.click("7")
+    tab.type("Notes", "A little pale")
+    tab.click("Save")
+    expect tab.texts(css(".result")) == ["7/10 A little pale"]
+
+    tab.click("Edit")
+    tab.click("Buckwheat")
+    tab.click("Cancel")
+    tab.click("Edit")
+    tab.click("High")
+    tab.click("Save")
+    expect ann.send(Server.notebooks.mine(dish_id)).attempts[0].entry
+      == Entry { choices: [0, 0, 2], rating: 7, notes: "A little pale" }
+
+    tab.click("Edit")
+    tab.click("Clear the rating")
+    tab.click("Save")
+    expect ann.send(Server.notebooks.mine(dish_id)).attempts[0].entry.rating is none
+
+    tab.click("Delete")
+    tab.click("Delete it")
+    expect tab.is_visible("There are no attempts in this notebook yet.")
+  })
+}
+
+test "the family tree shows what each attempt was copied from" {
+  play(() => {
+    (dish_id, ann) = (open_dish(signed_in("admin")), joined("ann"))
+    first = cook(ann, dish_id, [0, 0, 1], 5)
+    _ = cook(ann, dish_id, [0, 1, 1], 6)
+    third = plan(ann, dish_id, [1, 0, 1], source_id: first)
+    tab = ann.open_tab("/attempts/{first}")
+    expect not tab.is_visible("Delete")
+    expect tab.texts(css("[aria-level='2']")) == ["Attempt 1 5/10", "Attempt 2 6/10"]
+    expect tab.texts(css("[aria-level='3']")) == ["Attempt 3 to cook"]
+    tab.click(css("[aria-level='3']"))
+    expect tab.address() == "/attempts/{third}"
+  })
+}
+
+test "a teacher reads an attempt but gets no buttons, and another student gets nothing" {
+  play(() => {
+    (tess, ann) = (signed_in("admin"), joined("ann"))
+    address = "/attempts/{plan(ann, open_dish(tess), [0, 0, 1])}"
+    tab = tess.open_tab(address)
+    expect tab.is_visible("ann's attempt 1") and tab.is_visible("Not cooked yet")
+    expect ["Edit", "Delete", "Save", "Copy and change one thing"].all(it => not tab.is_visible(it))
+    expect joined("bo")
+      .open_tab(address)
+      .has_text(css("h1"), "That attempt isn't in your notebook.")
   })
 }

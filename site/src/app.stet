@@ -4,6 +4,7 @@ import calls { CallError }
 import site
 import ./layout { Layout }
 import ./account_screen
+import ./attempt_screen
 import ./copy_screen
 import ./dish_editor
 import ./home_screen

@@ -21,6 +21,11 @@ pub fn source_name(notebook: Notebook, source_id: Text?) -> Text {
   "attempt {source.number}"
 }
 
+pub fn notebook_address(notebook: Notebook) -> Href {
+  if notebook.is_mine { return "/dishes/{notebook.dish.id}" }
+  "/dishes/{notebook.dish.id}/class/{notebook.student_id}"
+}
+
 // One choice. It's filled in if it isn't what the attempt was copied with.
 pub view Choice(variables: [Variable], variable: Size, option: Size, is_changed: Bool) {
   <span class="choice color-{variable + 1}" class.changed={is_changed}>

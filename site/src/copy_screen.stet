@@ -32,8 +32,8 @@ view CopyForm(notebook: Notebook, source_id: Text?) {
     edits={edit @draft}
     key={option_ids(@variables)}
     on.submit={
-      _ = await Server.attempts.add(@dish_id, @decision.seen, source_id, form)
-      router.replace("/dishes/{@dish_id}")
+      id = await Server.attempts.add(@dish_id, @decision.seen, source_id, form)
+      router.replace("/attempts/{id}")
     }
   >
     <h2>"A new attempt, from {source_name(notebook, source_id)}"</h2>

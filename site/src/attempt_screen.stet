@@ -1,0 +1,129 @@
+// One attempt: what was chosen, and how it turned out.
+import calls
+import icons { Icon }
+import router
+import widgets/dialog
+import widgets/relative_time { RelativeTime }
+import ../../src/attempts
+import ../../src/notebooks { Attempt, Notebook }
+import ./choices { choices_of, notebook_address, source_name }
+import ./entry_form { EntryForm }
+import ./family_tree { FamilyTree }
+import ./layout { Shell }
+import ./recipe_screen { RecipeText }
+
+view AttemptScreen(id: Text) at "/attempts/{id}" in Shell {
+  live page = await Server.notebooks.at_attempt(id)
+  live (attempt, notebook) = (@page.attempt, @page.notebook)
+  var is_editing = false
+
+  <title>"Attempt {@attempt.number} at {@notebook.dish.recipe.title}"</title>
+  <header>
+    <Heading notebook={@notebook} attempt={@attempt}/>
+    if @notebook.may_change and not @is_editing {
+      <OwnerButtons notebook={@notebook} attempt={@attempt} on.edit={@is_editing = true}/>
+    }
+  </header>
+  <div class="columns two-columns">
+    <div class="wide stack">
+      if not @is_editing or not @notebook.may_change {
+        <ChoiceTiles notebook={@notebook} attempt={@attempt}/>
+      }
+      if @notebook.may_change and (@is_editing or not @attempt.entry.is_cooked()) {
+        <EntryForm
+          notebook={@notebook}
+          attempt={@attempt}
+          is_editing={@is_editing}
+          on.close={@is_editing = false}
+        />
+      } else {
+        <Result attempt={@attempt}/>
+      }
+    </div>
+    <aside class="stack">
+      <h2>"Family tree"</h2>
+      <FamilyTree notebook={@notebook} selected_id={id}/>
+      <details open={not @attempt.entry.is_cooked()}>
+        <summary>"The recipe"</summary>
+        <div class="stack recipe"><RecipeText recipe={@notebook.dish.recipe}/></div>
+      </details>
+    </aside>
+  </div>
+}
+
+view Heading(notebook: Notebook, attempt: Attempt) {
+  <hgroup>
+    <a class="back" href={notebook_address(notebook)}>
+      <Icon name={icons.arrow_left}/>{notebook.dish.recipe.title}
+    </a>
+    <h1>
+      if notebook.is_mine {
+        "Attempt {attempt.number}"
+      } else {
+        "{notebook.student_name}'s attempt {attempt.number}"
+      }
+    </h1>
+    <p>
+      "Copied from {source_name(notebook, attempt.source_id)} · saved "
+      <RelativeTime at={attempt.edited_at} is_past={true}/>
+    </p>
+  </hgroup>
+}
+
+view OwnerButtons(notebook: Notebook, attempt: Attempt, on.edit) {
+  live decision = calls.deciding_on(attempt)
+  live has_copies = notebook.attempts.any(it => it.source_id == attempt.id)
+
+  fn delete() {
+    detail = "Its rating, its comments and any experiments that it's part of go with it."
+    title = "Delete attempt {attempt.number}?"
+    if await dialog.confirm(title, detail: detail, accept: "Delete it", is_destructive: true) {
+      await Server.attempts.delete(@decision.seen)
+      router.replace("/dishes/{notebook.dish.id}")
+    }
+  }
+
+  <div class="row">
+    <button class="ghost" on.click={on.edit()}><Icon name={icons.pencil}/>"Edit"</button>
+    if not @has_copies {
+      <button class="ghost" on.click={await delete()}>"Delete"</button>
+    }
+    <a
+      class="button"
+      class.primary={attempt.entry.is_cooked()}
+      href="/dishes/{notebook.dish.id}/copy?source={attempt.id}"
+    >
+      <Icon name={icons.copy_plus}/>"Copy and change one thing"
+    </a>
+  </div>
+}
+
+view ChoiceTiles(notebook: Notebook, attempt: Attempt) {
+  live copied = choices_of(notebook, attempt.source_id)
+
+  <dl class="tiles">
+    for i, variable in notebook.dish.recipe.variables key i {
+      (chosen, was) = (attempt.entry.choices[i], @copied[i])
+      <div class="color-{i + 1}" class.changed={chosen != was}>
+        <dt>{variable.name}</dt>
+        <dd>{variable.options[chosen].label}</dd>
+        if chosen != was { <dd class="was">"was {variable.options[was].label}"</dd> }
+      </div>
+    }
+  </dl>
+}
+
+view Result(attempt: Attempt) {
+  <div class="result">
+    if attempt.entry.rating is some(rating) {
+      <p class="rating"><strong>"{rating}"</strong>"/10"</p>
+    } else {
+      <span class="badge warning">"Not cooked yet"</span>
+    }
+    if attempt.entry.notes.is_blank() {
+      <p class="muted">"No notes."</p>
+    } else {
+      <p class="notes">{attempt.entry.notes}</p>
+    }
+  </div>
+}

@@ -1,0 +1,73 @@
+// Where a student rates an attempt, or corrects what they wrote about it.
+import editing { Draft }
+import ../../share/entry { Entry }
+import ../../src/attempts
+import ../../src/notebooks { Attempt, Notebook }
+import ./choices { ChoicePicker, choices_of }
+
+// A plan's form is always there, and only asks how it went. With `is_editing`, it has the choices
+// too, and can be closed.
+pub view EntryForm(notebook: Notebook, attempt: Attempt, is_editing: Bool, on.close) {
+  var draft = Draft.of(attempt.entry)
+
+  <form
+    class="card wide-form"
+    edits={edit @draft}
+    key={attempt.id}
+    on.submit={
+      await Server.attempts.update(attempt.id, form)
+      on.close()
+    }
+  >
+    if is_editing {
+      <ChoicePicker
+        variables={notebook.dish.recipe.variables}
+        copied={choices_of(notebook, attempt.source_id)}
+        choices={edit @draft.choices}
+      />
+    }
+    <RatingPicker draft={edit @draft} goal={notebook.dish.recipe.goal}/>
+    <label>
+      "Notes"
+      <textarea
+        rows="3"
+        value={edit @draft.notes}
+        placeholder="How did it look, feel and taste?"
+      ></textarea>
+    </label>
+    <div class="row">
+      <button class="primary">"Save"</button>
+      if is_editing {
+        <button
+          type="button"
+          on.click={
+            form.reset()
+            on.close()
+          }
+        >
+          "Cancel"
+        </button>
+      }
+      if @draft.rating.value() is not none {
+        <button type="button" class="ghost end" on.click={@draft.rating.set(none)}>
+          "Clear the rating"
+        </button>
+      }
+    </div>
+  </form>
+}
+
+view RatingPicker(edit draft: Draft<Entry>, goal: Str) {
+  <fieldset>
+    <legend>"How did it turn out?"</legend>
+    <div class="scale">
+      for rating in 1..=10 {
+        <label class="option" class.chosen={@draft.rating.value() == rating}>
+          <input type="radio" value={rating} checked={edit @draft.rating}/>
+          "{rating}"
+        </label>
+      }
+    </div>
+    if not goal.is_blank() { <small class="muted">"What makes a 10: {goal}"</small> }
+  </fieldset>
+}
