@@ -9,6 +9,7 @@ import ../../src/notebooks { Attempt, Notebook }
 import ./choices { choices_of, notebook_address, source_name }
 import ./entry_form { EntryForm }
 import ./family_tree { FamilyTree }
+import ./findings { AttemptFindings }
 import ./layout { Shell }
 import ./recipe_screen { RecipeText }
 
@@ -39,6 +40,7 @@ view AttemptScreen(id: Text) at "/attempts/{id}" in Shell {
       } else {
         <Result attempt={@attempt}/>
       }
+      if @attempt.entry.is_cooked() { <AttemptFindings notebook={@notebook} attempt_id={id}/> }
     </div>
     <aside class="stack">
       <h2>"Family tree"</h2>

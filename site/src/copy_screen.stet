@@ -25,7 +25,7 @@ view CopyForm(notebook: Notebook, source_id: Text?) {
   live variables = notebook.dish.recipe.variables
   live copied = choices_of(notebook, source_id)
   live decision = calls.deciding_on(@variables)
-  var draft = Draft.of(@copied)
+  var draft = Draft<List<Size>>.blank().preset((edit new) => new.set(@copied))
 
   <form
     class="wide-form part"

@@ -3,6 +3,7 @@ import icons { Icon }
 import ../../src/notebooks { Notebook }
 import ./attempt_table { AttemptTable }
 import ./dish_layout { DishLayout }
+import ./findings { Findings }
 
 view MyNotebookScreen(dish_id: Text) at "/dishes/{dish_id}" in DishLayout {
   live notebook = await Server.notebooks.mine(dish_id)
@@ -11,6 +12,7 @@ view MyNotebookScreen(dish_id: Text) at "/dishes/{dish_id}" in DishLayout {
 }
 
 view NotebookPages(notebook: Notebook) {
+  <Findings notebook={notebook}/>
   <div class="part">
     <header>
       <hgroup>

@@ -1,0 +1,67 @@
+// What a notebook's experiments say about each change.
+import ./entry { Entry }
+import ./experiments { Experiment }
+
+// One experiment, with the options and the ratings on each side of it.
+pub data Change {
+  experiment: Experiment,
+  from_option: Size,
+  to_option: Size,
+  from_rating: Int,
+  to_rating: Int,
+}
+
+pub fn Change.gain(self) -> Int { @to_rating - @from_rating }
+
+// What each of the notebook's experiments did.
+pub fn changes(entries: [Entry]) -> List<Change> {
+  claim result.map(it => it.experiment) == experiments.find(entries)
+  claim every change in result {
+    Experiment { variable, earlier, later } = change.experiment
+    entries[earlier].choices[variable] == change.from_option
+      and entries[later].choices[variable] == change.to_option
+      and entries[earlier].rating == change.from_rating
+      and entries[later].rating == change.to_rating
+  }
+
+  experiments.find(entries).map(experiment => {
+    (earlier, later) = (entries[experiment.earlier], entries[experiment.later])
+    Change {
+      experiment,
+      from_option: earlier.choices[experiment.variable],
+      to_option: later.choices[experiment.variable],
+      from_rating: earlier.rating else panic("an experiment's attempts are rated"),
+      to_rating: later.rating else panic("an experiment's attempts are rated"),
+    }
+  })
+}
+
+// Two options of one variable. `first` is the one that the teacher lists first.
+pub data Matchup { variable: Size, first: Size, second: Size }
+
+pub fn Matchup.order(self) -> (Size, Size, Size) { (@variable, @first, @second) }
+
+fn Change.matchup(self) -> Matchup {
+  Matchup {
+    variable: @experiment.variable,
+    first: min(@from_option, @to_option),
+    second: max(@from_option, @to_option),
+  }
+}
+
+// All the experiments between two options, whichever way round they were cooked.
+pub data Effect { matchup: Matchup, changes: List<Change> }
+
+// How many points the second option is ahead by, over all of the experiments.
+pub fn Effect.lead(self) -> Int {
+  @changes.sum(it => if it.to_option == @matchup.second { it.gain() } else { -it.gain() })
+}
+
+// The notebook's experiments in groups, in the order of the teacher's variables and options.
+pub fn effects(entries: [Entry]) -> List<Effect> {
+  var groups = Map<Matchup, List<Change>>()
+  for change in changes(entries) { groups.get_or_insert(change.matchup(), []).push(change) }
+  groups
+    .map((matchup, grouped) => Effect { matchup, changes: grouped })
+    .sorted_by(it => it.matchup.order())
+}

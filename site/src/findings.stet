@@ -1,0 +1,133 @@
+// What each change did: a notebook's experiments, under the variable that they test.
+import icons { Icon }
+import locale
+import ../../share/effects { Change, Effect }
+import ../../share/experiments
+import ../../share/recipe { Variable }
+import ../../src/notebooks { Notebook }
+import ./choices { entries_of }
+
+pub view Findings(notebook: Notebook) {
+  live variables = notebook.dish.recipe.variables
+  live entries = entries_of(notebook)
+  live tested = experiments.tested(@entries, @variables.size)
+  live found = effects.effects(@entries)
+
+  <div class="part">
+    <header>
+      <hgroup>
+        <h2>"What each change did"</h2>
+        <p>"An experiment is two rated attempts that differ in one choice, and in nothing else."</p>
+      </hgroup>
+      <span class="badge progress" class.success={not @tested.has(false)}>
+        {progress_text(@tested)}
+      </span>
+    </header>
+    <div class="variable-cards">
+      for i, variable in @variables key i {
+        <article class="color-{i + 1}" class.untested={not @tested[i]}>
+          <header>
+            <h3>{variable.name}</h3>
+            if @tested[i] {
+              <span><Icon name={icons.check}/>"Tested"</span>
+            } else {
+              <span>"Not tested"</span>
+            }
+          </header>
+          for effect in @found.filter(it => it.matchup.variable == i) key effect.matchup.order() {
+            <EffectSummary notebook={notebook} variable={variable} effect={effect}/>
+          }
+          if not @tested[i] {
+            <p class="muted">
+              "{locale.list(variable.options.map(it => it.label), list_type: :disjunction)}?"
+            </p>
+          }
+        </article>
+      }
+    </div>
+  </div>
+}
+
+pub fn progress_text(tested: [Bool]) -> Text {
+  if not tested.has(false) { return "Every variable tested" }
+  "{tested.count(it => it)} of {tested.size} tested"
+}
+
+view EffectSummary(notebook: Notebook, variable: Variable, effect: Effect) {
+  <div class="effect">
+    <p class="verdict">{verdict(variable, effect)}</p>
+    <ul class="changes">
+      for change in effect.changes key (change.experiment.earlier, change.experiment.later) {
+        <ChangeRow notebook={notebook} change={change}/>
+      }
+    </ul>
+  </div>
+}
+
+fn verdict(variable: Variable, effect: Effect) -> Text {
+  first = variable.options[effect.matchup.first].label
+  second = variable.options[effect.matchup.second].label
+  (lead, count) = (effect.lead(), effect.changes.size)
+  on_average = if count > 1 { " on average" } else { "" }
+  if lead == 0 { return "{first} tied with {second}{on_average}" }
+
+  (winner, loser) = if lead > 0 { (second, first) } else { (first, second) }
+  margin = F64(lead.abs()) / F64(count)
+  points = if margin < 0.1 { "a hair" } else { locale.number(margin, max_decimals: 1) }
+  "{winner} beat {loser} by {points}{on_average}"
+}
+
+// One experiment: the change, the two attempts, and what it did to the rating.
+pub view ChangeRow(notebook: Notebook, change: Change) {
+  live variable = notebook.dish.recipe.variables[change.experiment.variable]
+  live earlier = notebook.attempts[change.experiment.earlier]
+  live later = notebook.attempts[change.experiment.later]
+  live gain = change.gain()
+
+  <li>
+    <div>
+      <p>
+        "{@variable.options[change.from_option].label} → {@variable.options[change.to_option].label}"
+      </p>
+      <small class="muted">
+        <a href="/attempts/{@earlier.id}">"Attempt {@earlier.number}"</a>
+        " got {change.from_rating}, "
+        <a href="/attempts/{@later.id}">"attempt {@later.number}"</a>
+        " got {change.to_rating}"
+      </small>
+    </div>
+    <span class="badge gain" class.success={@gain > 0} class.danger={@gain < 0}>
+      if @gain > 0 { "+{@gain}" } else if @gain < 0 { "−{-@gain}" } else { "Same" }
+    </span>
+  </li>
+}
+
+// The experiments that one attempt is part of.
+pub view AttemptFindings(notebook: Notebook, attempt_id: Text) {
+  live own = effects.changes(entries_of(notebook)).filter(change => {
+    [change.experiment.earlier, change.experiment.later].any(
+      at => notebook.attempts[at].id == attempt_id
+    )
+  })
+
+  <div class="part">
+    <h2>"Its experiments"</h2>
+    if @own.is_empty() {
+      <p class="muted">"No other rated attempt differs from this one in just one choice."</p>
+    }
+    <div class="variable-cards">
+      for i, variable in notebook.dish.recipe.variables key i {
+        changes = @own.filter(it => it.experiment.variable == i)
+        if changes.is_empty() { continue }
+        <article class="color-{i + 1}">
+          <header><h3>{variable.name}</h3></header>
+          <ul class="changes">
+            for change in changes key (change.experiment.earlier, change.experiment.later) {
+              <ChangeRow notebook={notebook} change={change}/>
+            }
+          </ul>
+        </article>
+      }
+    </div>
+  </div>
+}

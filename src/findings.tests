@@ -1,0 +1,75 @@
+// What the page says that each change did. The answers here were worked out by hand.
+import test_tabs { css }
+import server/scenarios { TestClient }
+import ./account { joined, signed_in }
+import ./attempts { cook, plan }
+import ./dishes { open_dish }
+import ./main { play }
+
+with scenarios, test_tabs
+
+// Returns the ids of six attempts. The second changes two things from the first, and the only one
+// that would test the pan's heat hasn't been cooked.
+pub fn fill_notebook(student: TestClient, dish_id: Str) -> List<Text> {
+  first = cook(student, dish_id, [0, 0, 1], 4)
+  second = cook(student, dish_id, [1, 1, 1], 6, source_id: first)
+  third = cook(student, dish_id, [1, 0, 1], 8, source_id: second)
+  fourth = cook(student, dish_id, [0, 1, 1], 5, source_id: second)
+  fifth = cook(student, dish_id, [2, 0, 1], 8, source_id: third)
+  sixth = plan(student, dish_id, [2, 0, 2], source_id: fifth)
+  [first, second, third, fourth, fifth, sixth]
+}
+
+test "a notebook shows every pair that differs in one choice, and what the change did" {
+  play(() => {
+    (dish_id, ann) = (open_dish(signed_in("admin")), joined("ann"))
+    _ = fill_notebook(ann, dish_id)
+
+    // This differs from Ann's first only in the pan's heat, but it isn't hers.
+    _ = cook(joined("bo"), dish_id, [0, 0, 2], 9)
+
+    tab = ann.open_tab("/dishes/{dish_id}")
+    expect tab.is_visible("2 of 3 tested")
+    expect tab.texts(css("article header"))
+      == ["Resting time Tested", "Flour Tested", "Pan heat Not tested"]
+    expect tab.texts(css(".verdict")) == [
+      "30 minutes beat No rest by 2.5 on average",
+      "Overnight beat No rest by 4",
+      "30 minutes tied with Overnight",
+      "Plain beat Buckwheat by 0.5 on average",
+    ]
+    expect tab.texts(css(".changes li")) == [
+      "No rest → 30 minutes Attempt 1 got 4, attempt 3 got 8 +4",
+      "30 minutes → No rest Attempt 2 got 6, attempt 4 got 5 −1",
+      "No rest → Overnight Attempt 1 got 4, attempt 5 got 8 +4",
+      "30 minutes → Overnight Attempt 3 got 8, attempt 5 got 8 Same",
+      "Buckwheat → Plain Attempt 2 got 6, attempt 3 got 8 +2",
+      "Plain → Buckwheat Attempt 1 got 4, attempt 4 got 5 +1",
+    ]
+  })
+}
+
+test "rating a plan makes its experiment, and deleting it takes that away" {
+  play(() => {
+    (dish_id, ann) = (open_dish(signed_in("admin")), joined("ann"))
+    tab = ann.open_tab("/attempts/{fill_notebook(ann, dish_id)[5]}")
+    tab.click("3")
+    tab.click("Save")
+    expect tab.texts(css(".changes li")) == ["Medium → High Attempt 5 got 8, attempt 6 got 3 −5"]
+    tab.click("Crêpes")
+    expect tab.is_visible("Every variable tested")
+    tab.back()
+    tab.click("Delete")
+    tab.click("Delete it")
+    expect tab.is_visible("2 of 3 tested")
+  })
+}
+
+test "an attempt lists its experiments with earlier attempts and with later ones" {
+  play(() => {
+    (dish_id, ann) = (open_dish(signed_in("admin")), joined("ann"))
+    tab = ann.open_tab("/attempts/{fill_notebook(ann, dish_id)[2]}")
+    expect tab.texts(css(".changes li p"))
+      == ["No rest → 30 minutes", "30 minutes → Overnight", "Buckwheat → Plain"]
+  })
+}
