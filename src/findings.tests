@@ -73,3 +73,45 @@ test "an attempt lists its experiments with earlier attempts and with later ones
       == ["No rest → 30 minutes", "30 minutes → Overnight", "Buckwheat → Plain"]
   })
 }
+
+test "a student who only follows the banner tests every variable in four attempts" {
+  play(() => {
+    dish_id = open_dish(signed_in("admin"))
+    tab = joined("ann").open_tab("/dishes/{dish_id}")
+    tab.click("Start your first attempt")
+    expect tab.is_visible("Your baseline")
+    for (rating, next) in [(5, "Resting time"), (7, "Flour"), (6, "Pan heat"), (4, "")] {
+      tab.click("Start this attempt")
+      tab.click("Crêpes")
+      tab.click("Cook and rate it")
+      tab.click("{rating}")
+      tab.click("Save")
+      tab.click("Crêpes")
+      if next.is_empty() { break }
+      expect tab.is_visible("Next to test: {next}")
+      tab.click("Plan this experiment")
+    }
+
+    expect tab.texts(css(".next-step p")) == ["Your best is attempt 2: 30 minutes · Plain · Medium"]
+    expect tab.is_visible("Every variable tested")
+  })
+}
+
+test "a student is told what their choices would test, before they cook" {
+  play(() => {
+    (dish_id, ann) = (open_dish(signed_in("admin")), joined("ann"))
+    _ = fill_notebook(ann, dish_id)
+    tab = ann.open_tab("/dishes/{dish_id}")
+    tab.click("Test Pan heat")
+    expect tab.is_visible("A new attempt, from attempt 5")
+      and tab.is_visible("The same as attempt 6")
+    tab.click("Low")
+    expect tab.texts(css(".forecast li"))
+      == ["Tests Pan heat, against attempt 5 and attempt 6 (once that's rated)."]
+    tab.click("Buckwheat")
+    expect tab.is_visible("Not an experiment")
+    tab.click("Medium")
+    expect tab.texts(css(".forecast li"))
+      == ["Tests Resting time, against attempt 2 and attempt 4.", "Tests Flour, against attempt 5."]
+  })
+}

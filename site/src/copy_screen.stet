@@ -2,13 +2,20 @@
 import calls
 import editing { Draft }
 import router
+import ../../share/advice
 import ../../share/recipe { Variable }
 import ../../src/attempts
 import ../../src/notebooks { Notebook }
 import ./choices { ChoicePicker, choices_of, find_attempt, source_name }
 import ./dish_layout { DishLayout }
+import ./forecast { Forecast }
 
-view CopyScreen(dish_id: Text, source: Text? = none) at "/dishes/{dish_id}/copy" in DishLayout {
+// `vary` is a variable to change for them, when they've come to test that one.
+view CopyScreen(
+  dish_id: Text,
+  source: Text? = none,
+  vary: Size? = none,
+) at "/dishes/{dish_id}/copy" in DishLayout {
   live notebook = await Server.notebooks.mine(dish_id)
 
   if not @notebook.may_change {
@@ -16,16 +23,21 @@ view CopyScreen(dish_id: Text, source: Text? = none) at "/dishes/{dish_id}/copy"
   } else if source is not none and find_attempt(@notebook, source) is none {
     <p class="empty">"That attempt isn't in your notebook, so you can't copy it."</p>
   } else {
-    <CopyForm notebook={@notebook} source_id={source} key={source}/>
+    <CopyForm notebook={@notebook} source_id={source} vary={vary} key={(source, vary)}/>
   }
 }
 
-view CopyForm(notebook: Notebook, source_id: Text?) {
+view CopyForm(notebook: Notebook, source_id: Text?, vary: Size?) {
   live dish_id = notebook.dish.id
   live variables = notebook.dish.recipe.variables
   live copied = choices_of(notebook, source_id)
+  live suggested = match vary {
+    some(variable) if variable < @variables.size => advice.varied(@copied, @variables, variable)
+    else => @copied
+  }
+
   live decision = calls.deciding_on(@variables)
-  var draft = Draft<List<Size>>.blank().preset((edit new) => new.set(@copied))
+  var draft = Draft<List<Size>>.blank().preset((edit new) => new.set(@suggested))
 
   <form
     class="wide-form part"
@@ -37,7 +49,14 @@ view CopyForm(notebook: Notebook, source_id: Text?) {
     }
   >
     <h2>"A new attempt, from {source_name(notebook, source_id)}"</h2>
-    <ChoicePicker variables={@variables} copied={@copied} choices={edit @draft}/>
+    <div class="columns two-columns">
+      <div class="stack">
+        <ChoicePicker variables={@variables} copied={@copied} choices={edit @draft}/>
+      </div>
+      <div>
+        if @draft.value() is some(planned) { <Forecast notebook={notebook} planned={planned}/> }
+      </div>
+    </div>
     <div class="row">
       <button class="primary">"Start this attempt"</button>
       <button type="button" on.click={router.return_to("/dishes/{@dish_id}")}>"Cancel"</button>

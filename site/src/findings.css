@@ -10,3 +10,4 @@
 article.untested { border-style: dashed; border-color: var(--input); background: none }
 article.untested > header { padding-bottom: 0; background: none }
 article.untested > header span { color: var(--muted-foreground) }
+article.untested .button { justify-self: start }

@@ -1,6 +1,7 @@
 // What each change did: a notebook's experiments, under the variable that they test.
 import icons { Icon }
 import locale
+import ../../share/advice
 import ../../share/effects { Change, Effect }
 import ../../share/experiments
 import ../../share/recipe { Variable }
@@ -41,6 +42,15 @@ pub view Findings(notebook: Notebook) {
             <p class="muted">
               "{locale.list(variable.options.map(it => it.label), list_type: :disjunction)}?"
             </p>
+            if notebook.may_change and advice.best(@entries) is some(best) {
+              <a
+                class="button small"
+                href="/dishes/{notebook.dish.id}/copy?source={notebook.attempts[best].id}&vary={i}"
+                aria-label="Test {variable.name}"
+              >
+                "Test it"
+              </a>
+            }
           }
         </article>
       }

@@ -4,6 +4,7 @@ import ../../src/notebooks { Notebook }
 import ./attempt_table { AttemptTable }
 import ./dish_layout { DishLayout }
 import ./findings { Findings }
+import ./next_step { NextStep }
 
 view MyNotebookScreen(dish_id: Text) at "/dishes/{dish_id}" in DishLayout {
   live notebook = await Server.notebooks.mine(dish_id)
@@ -12,6 +13,7 @@ view MyNotebookScreen(dish_id: Text) at "/dishes/{dish_id}" in DishLayout {
 }
 
 view NotebookPages(notebook: Notebook) {
+  if notebook.may_change { <NextStep notebook={notebook}/> }
   <Findings notebook={notebook}/>
   <div class="part">
     <header>

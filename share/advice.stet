@@ -1,0 +1,50 @@
+// What a student might cook next, and what a plan would show them.
+import ./entry { Entry }
+import ./experiments
+import ./recipe { Variable }
+
+// The numbers are positions, in the notebook or among the dish's variables.
+pub type NextStep = begin | cook(plan: Size) | vary(variable: Size, source: Size) | done(best: Size)
+
+pub fn next_step(entries: [Entry], variable_count: Size) -> NextStep {
+  if entries.find_last_where(it => not it.is_cooked()) is some(plan) { return :cook(plan) }
+  source = best(entries) else return :begin
+  variable = experiments.tested(entries, variable_count).find(false) else return :done(source)
+  :vary(variable, source)
+}
+
+// The attempt with the highest rating. Of several, it's the latest.
+pub fn best(entries: [Entry]) -> Size? {
+  top = try entries.filter_map(it => it.rating).max()
+  entries.find_last_where(it => it.rating == top)
+}
+
+// Moves one variable on to its next option, so that the result is an experiment on that variable.
+pub fn varied(choices: [Size], variables: [Variable], variable: Size) -> List<Size> {
+  require entry.choices_fit(choices, variables) and variable < variables.size
+  claim experiments.differ_only_in(choices, result, variable)
+  claim entry.choices_fit(result, variables)
+
+  var changed: List<Size> = choices
+  changed[variable] = (choices[variable] + 1) % variables[variable].options.size
+  changed
+}
+
+// An attempt that differs from a plan in just this variable.
+pub data Partner { variable: Size, position: Size }
+
+pub type Forecast = baseline | experiment(List<Partner>) | repeat(position: Size) | muddle
+
+// What an attempt with these choices would be, once it and the notebook's other plans are cooked.
+pub fn forecast(entries: [Entry], choices: [Size]) -> Forecast {
+  if entries.is_empty() { return :baseline }
+  if entries.find_where(it => it.choices == choices) is some(same) { return :repeat(same) }
+
+  var partners = List<Partner>()
+  for position, other in entries {
+    variable = experiments.only_difference(other.choices, choices) else continue
+    partners.push(Partner { variable, position })
+  }
+
+  if partners.is_empty() { :muddle } else { :experiment(partners) }
+}

@@ -1,0 +1,58 @@
+// The banner at the top of a student's notebook, which says what to do next.
+import ../../share/advice
+import ../../src/notebooks { Attempt, Notebook }
+import ./choices { entries_of }
+
+pub view NextStep(notebook: Notebook) {
+  live dish_id = notebook.dish.id
+  live variables = notebook.dish.recipe.variables
+
+  match advice.next_step(entries_of(notebook), @variables.size) {
+    :begin => {
+      <Banner
+        title="Begin with the starting recipe"
+        detail="Cook it and rate it, so that you have something to compare with."
+      >
+        <a class="button primary" href="/dishes/{@dish_id}/copy">"Start your first attempt"</a>
+      </Banner>
+    }
+    :cook(position) => {
+      plan = notebook.attempts[position]
+      <Banner title="Attempt {plan.number} is ready to cook" detail={choices_text(notebook, plan)}>
+        <a class="button primary" href="/attempts/{plan.id}">"Cook and rate it"</a>
+      </Banner>
+    }
+    :vary(variable, position) => {
+      (source, name) = (notebook.attempts[position], @variables[variable].name)
+      <Banner
+        title="Next to test: {name}"
+        detail="Attempt {source.number} is your best so far. Copy it, and change only this."
+      >
+        <a class="button primary" href="/dishes/{@dish_id}/copy?source={source.id}&vary={variable}">
+          "Plan this experiment"
+        </a>
+      </Banner>
+    }
+    :done(position) => {
+      best = notebook.attempts[position]
+      <Banner
+        title="You've tested every variable"
+        detail="Your best is attempt {best.number}: {choices_text(notebook, best)}"
+      >
+        <a class="button" href="/dishes/{@dish_id}/copy?source={best.id}">"Try to beat it"</a>
+      </Banner>
+    }
+  }
+}
+
+fn choices_text(notebook: Notebook, attempt: Attempt) -> Text {
+  (variables, chosen) = (notebook.dish.recipe.variables, attempt.entry.choices)
+  List.filled_by(chosen.size, i => variables[i].options[chosen[i]].label).join(" · ")
+}
+
+view Banner(title: Str, detail: Str, children: view()) {
+  <div class="next-step">
+    <div><h2>{title}</h2><p>{detail}</p></div>
+    children()
+  </div>
+}
