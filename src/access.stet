@@ -4,7 +4,7 @@ import calls
 import server/backend { Staff, User }
 import server/private_rows { Private }
 import ./roles { Role }
-import ./state { Attempt, Dish, State }
+import ./state { Attempt, Comment, Dish, State }
 
 pub fn is_teacher(user: User) -> Bool { user.role >= Role.teacher.rank() }
 
@@ -93,4 +93,24 @@ pub fn dish_to_cook(db: State, user: User, dish_id: Str, student_id: Str) -> Dis
 pub fn own_attempt(db: State, user: User, id: Str) -> (Attempt, Dish) {
   saved = attempt(db, user, id)
   (saved, dish_to_cook(db, user, saved.origin.dish_id, saved.origin.student_id))
+}
+
+// ## Comments
+// Whoever may read an attempt may read its comments, and add to them.
+
+// An attempt's comments, with their ids, oldest first.
+pub fn thread(db: State, user: User, attempt_id: Str) -> List<(Text, Comment)> {
+  _ = attempt(db, user, attempt_id)
+  db.comments.all_with_key(it => it.attempt, attempt_id).to_list()
+}
+
+pub fn may_delete_comment(user: User, saved: Comment) -> Bool { saved.author_id == user.id }
+
+pub fn check_own_comment(db: State, user: User, id: Str) {
+  if db.comments.get(id) is some(saved) and may_read_notebook(user, saved.text.owner) {
+    if may_delete_comment(user, saved) { return }
+    fail calls.forbidden("You can only delete your own comments.")
+  }
+
+  fail calls.not_found("That comment has been deleted.")
 }

@@ -6,6 +6,7 @@ import ../share/entry { Entry }
 import ../share/recipe { Recipe, crepes }
 import ./account { joined, signed_in }
 import ./attempts { cook, plan, seen_attempt }
+import ./comments
 import ./dishes { open_dish, seen_dish }
 import ./main { play }
 import ./people { invited }
@@ -72,6 +73,21 @@ test "a student can't tell what's in another's notebook" with scenarios {
   })
 }
 
+test "a student can't tell what the teacher said to another" with scenarios {
+  set_time_limit(5m)
+  two_worlds.run(play, worlds => {
+    (tess, ann, bo) = (signed_in("admin"), joined("ann"), joined("bo"))
+    dish_id = open_dish(tess)
+    (id, _) = (cook(ann, dish_id, [0, 0, 1], 5), cook(bo, dish_id, [0, 0, 1], 5))
+    _ = worlds.secretly_either(
+      owner: tess,
+      outsiders: [bo],
+      () => tess.post_call(Server.comments.add(id, "Lovely")),
+      () => tess.post_call(Server.comments.add(id, "Try again")),
+    )
+  })
+}
+
 const only_for_teachers = "/_calls/dishes/* except /_calls/dishes/list /_calls/dishes/get"
 
 // List what a lower role may use after `except`, so that a route that's added later is refused too.
@@ -93,6 +109,9 @@ fn set_up_users(name: Str) -> Customer {
   first = cook(user, dish_id, [0, 0, 1], 5, notes: "{name} found it rubbery")
   _ = plan(user, dish_id, [1, 0, 1], source_id: first)
   user.send(Server.attempts.delete(seen_attempt(user, plan(user, dish_id, [2, 0, 1]))))
+  admin.send(Server.comments.add(first, "Try resting it, {name}"))
+  for text in ["Oops", "Thanks, says {name}"] { user.send(Server.comments.add(first, text)) }
+  user.send(Server.comments.delete(user.send(Server.comments.thread(first))[1].id))
   Customer {
     people: [user],
     staff: [copy admin, copy clerk],  // They may see every user's data.

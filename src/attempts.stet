@@ -78,9 +78,13 @@ export mutation update(
 export mutation delete(user: User, edit db: State, seen: Seen<notebooks.Attempt>) {
   id = seen.value.id
   (saved, _) = access.own_attempt(db, user, id)
-  seen.check_unchanged(notebooks.shown(user, id, saved))
+  seen.check_unchanged(notebooks.shown(db, user, id, saved))
   if db.has_copies(id) {
     fail calls.invalid("A later attempt was copied from this one, so it can't be deleted.")
+  }
+
+  for comment_id in db.comments.all_with_key(it => it.attempt, id).keys() {
+    db.comments.remove(comment_id)
   }
 
   db.attempts.remove(id)

@@ -7,7 +7,14 @@ import ./dishes { Dish }
 import ./state { State }
 
 // `source_id` is none for a copy of the starting recipe.
-pub data Attempt { key id: Text, number: Int, source_id: Text?, entry: Entry, edited_at: Moment }
+pub data Attempt {
+  key id: Text,
+  number: Int,
+  source_id: Text?,
+  entry: Entry,
+  edited_at: Moment,
+  comment_count: Int,
+}
 
 // The attempts are oldest first, as share/experiments.stet wants them.
 pub data Notebook {
@@ -19,13 +26,14 @@ pub data Notebook {
   may_change: Bool,
 }
 
-pub fn shown(user: User, id: Str, saved: state.Attempt) -> Attempt {
+pub fn shown(db: State, user: User, id: Str, saved: state.Attempt) -> Attempt {
   Attempt {
     id,
     number: saved.origin.number,
     source_id: saved.origin.source_id,
     entry: access.unwrap(user, saved.entry),
     edited_at: saved.edited_at,
+    comment_count: db.comments.count_by(it => it.attempt, id),
   }
 }
 
@@ -36,7 +44,7 @@ fn open(db: State, user: User, dish_id: Str, student_id: Str) -> Notebook {
     dish: dishes.shown(dish_id, dish),
     student_id,
     student_name: account.name_of(db, student_id),
-    attempts: rows.map(((id, saved)) => shown(user, id, saved)),
+    attempts: rows.map(((id, saved)) => shown(db, user, id, saved)),
     is_mine: student_id == user.id,
     may_change: access.cooking_refusal(user, dish, student_id) is none,
   }
@@ -56,7 +64,7 @@ pub data OpenPage { attempt: Attempt, notebook: Notebook }
 export query at_attempt(user: User, db: State, id: Text) -> OpenPage {
   saved = access.attempt(db, user, id)
   OpenPage {
-    attempt: shown(user, id, saved),
+    attempt: shown(db, user, id, saved),
     notebook: open(db, user, saved.origin.dish_id, saved.origin.student_id),
   }
 }

@@ -4,6 +4,7 @@ import server/http
 import ./account
 import ./account_mail
 import ./attempts
+import ./comments
 import ./dishes
 import ./notebooks
 import ./people
@@ -21,6 +22,7 @@ pub fn config() -> http.Config {
 pub fn add(edit router: backend.Router) {
   account.add_routes(edit router)
   attempts.add_routes(edit router)
+  comments.add_routes(edit router)
   dishes.add_routes(edit router)
   notebooks.add_routes(edit router)
   people.add_routes(edit router)

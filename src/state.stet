@@ -36,11 +36,32 @@ pub AttemptIndexes is store.Indexes<Text, Attempt> {
   }
 }
 
+pub type CommentText = Text
+  where not it.is_blank() and it.char_count() <= 2_000, "Write a comment of up to 2,000 characters."
+
+// The text's owner is the student whose attempt it's on, whoever wrote it.
+pub data Comment {
+  attempt_id: Text,
+  author_id: Text,
+  text: Private<CommentText>,
+  written_at: Moment,
+}
+
+// Nobody but its student and the teachers can comment on an attempt.
+pub fn Comment.is_from_teacher(self) -> Bool { @author_id != @text.owner }
+
+pub data CommentIndexes { attempt: store.Index<Text> }
+
+pub CommentIndexes is store.Indexes<Text, Comment> {
+  fn add_keys(edit self, _id: Text, comment: Comment) { @attempt.add(comment.attempt_id) }
+}
+
 pub type State {
   // By user id. Show these to others, and not email addresses.
   pub names: store.Table<Text, UserName> = store.Table(),
   pub dishes: store.Table<Text, Dish> = store.Table(),  // by id
   pub attempts: store.Table<Text, Attempt, store.InMemory, AttemptIndexes> = store.Table(),
+  pub comments: store.Table<Text, Comment, store.InMemory, CommentIndexes> = store.Table(),
 }
 
 pub State is store.Tables
@@ -74,7 +95,7 @@ pub State is saved_state.Stored {
   // This runs after every change, whichever mutation, job or sign-up made it. If a rule is broken,
   // nothing is saved. Each `proved require` has `stet prove` show that no mutation can break one.
   fn rules(before: State, after: State, edit tx: saved_state.Tx) {
-    State { names, dishes, attempts } = after
+    State { names, dishes, attempts, comments } = after
     is_teacher = tx.role >= Role.teacher.rank()
 
     only_own_name = names.all_changes(before.names, (member_id, _, _) => member_id == tx.user_id)
@@ -132,6 +153,31 @@ pub State is saved_state.Stored {
       only_set_options,
     )
     proved require kept_options
+
+    only_invited = comments.all_changes(before.comments, (_, _, new_comment) => {
+      comment = new_comment else return true
+      comment.author_id == tx.user_id
+        and attempts.get(comment.attempt_id)?.origin.student_id == comment.text.owner
+        and (is_teacher or comment.text.owner == tx.user_id)
+    })
+
+    kept_commenters = tx.keeps_rule(
+      "only a teacher or its student comments on an attempt, in their own name",
+      only_invited,
+    )
+    proved require kept_commenters
+
+    comments_stay = comments.all_changes(before.comments, (_, old_comment, new_comment) => {
+      previous = old_comment else return true
+      new_comment is none
+        and (previous.author_id == tx.user_id or not attempts.has(previous.attempt_id))
+    })
+
+    kept_comments = tx.keeps_rule(
+      "a comment isn't edited, and is only deleted by its author or with its attempt",
+      comments_stay,
+    )
+    proved require kept_comments
   }
 }
 

@@ -14,7 +14,17 @@ fn sample_state() -> State {
   sample.attempts.insert("first", attempt_by("ann"))
   sample.attempts.insert("second", attempt_by("ann", source_id: "first"))
   sample.attempts.insert("waffle", attempt_by("ann", dish_id: "waffles"))
+  sample.comments.insert("praise", comment_by("tess"))
   sample
+}
+
+fn comment_by(author_id: Str, owner: Str = "ann", text: CommentText = "Lovely") -> Comment {
+  Comment {
+    attempt_id: "second",
+    author_id,
+    text: Private(owner, text),
+    written_at: Moment.epoch(),
+  }
 }
 
 fn attempt_by(
@@ -97,4 +107,21 @@ test "an attempt has one of the teacher's options for each variable" {
     "ann",
     db => db.attempts.put(each("first", "new"), attempt_by("ann", choices: choices)),
   )
+}
+
+test "only a teacher or its student comments on an attempt, in their own name" {
+  (user_id, author_id, owner) =
+    (each("ann", "bo", "tess"), each("ann", "bo", "tess"), each("ann", "bo"))
+  expect is_allowed(user_id, db => db.comments.put("new", comment_by(author_id, owner: owner)))
+    == (user_id == author_id and user_id != "bo" and owner == "ann")
+}
+
+test "a comment isn't edited, and is only deleted by its author or with its attempt" {
+  expect not is_allowed("tess", db => db.comments.put("praise", comment_by("tess", text: "Awful")))
+  expect is_allowed("tess", db => db.comments.remove("praise"))
+  expect not is_allowed("ann", db => db.comments.remove("praise"))
+  expect is_allowed("ann", db => {
+    db.comments.remove("praise")
+    db.attempts.remove("second")
+  })
 }

@@ -5,6 +5,7 @@ import router
 import widgets/dialog
 import widgets/relative_time { RelativeTime }
 import ../../src/attempts
+import ../../src/comments
 import ../../src/notebooks { Attempt, Notebook }
 import ./choices { choices_of, notebook_address, source_name }
 import ./entry_form { EntryForm }
@@ -12,9 +13,11 @@ import ./family_tree { FamilyTree }
 import ./findings { AttemptFindings }
 import ./layout { Shell }
 import ./recipe_screen { RecipeText }
+import ./thread { Thread }
 
 view AttemptScreen(id: Text) at "/attempts/{id}" in Shell {
   live page = await Server.notebooks.at_attempt(id)
+  live thread = await Server.comments.thread(id)
   live (attempt, notebook) = (@page.attempt, @page.notebook)
   var is_editing = false
 
@@ -41,6 +44,7 @@ view AttemptScreen(id: Text) at "/attempts/{id}" in Shell {
         <Result attempt={@attempt}/>
       }
       if @attempt.entry.is_cooked() { <AttemptFindings notebook={@notebook} attempt_id={id}/> }
+      <Thread attempt_id={id} comments={@thread}/>
     </div>
     <aside class="stack">
       <h2>"Family tree"</h2>

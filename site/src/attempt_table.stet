@@ -13,6 +13,7 @@ data Row {
   choices: List<Size>,
   copied: List<Size>,
   rating: Int?,
+  comments: Int,
 }
 
 Row is fields.Fields
@@ -25,6 +26,7 @@ fn rows_of(notebook: Notebook) -> List<Row> {
     choices: attempt.entry.choices,
     copied: choices_of(notebook, attempt.source_id),
     rating: attempt.entry.rating,
+    comments: attempt.comment_count,
   })
 }
 
@@ -36,6 +38,7 @@ fn columns_of(notebook: Notebook) -> List<data_table.Column> {
   }
 
   columns.push(data_table.column("rating", "Rating"))
+  columns.push(data_table.column("comments", "Comments"))
   if notebook.may_change { columns.push(data_table.actions_column("Copy", width: 110)) }
   columns
 }
@@ -73,6 +76,13 @@ view Cell(notebook: Notebook, row: Row, field: Str) {
         <span><strong>"{rating}"</strong><span class="muted">"/10"</span></span>
       } else {
         <span class="badge warning">"To cook"</span>
+      }
+    }
+    "comments" => {
+      if row.comments > 0 {
+        <span class="comments">
+          <Icon name={icons.message_circle}/>{row.comments.with_noun("comment", "comments")}
+        </span>
       }
     }
     "actions" => {

@@ -1,0 +1,58 @@
+// The conversation between a student and the teachers about one attempt.
+import calls
+import server/backend { Tx, User }
+import server/private_rows { Private }
+import ./access
+import ./account
+import ./state { State }
+
+pub type CommentText = state.CommentText
+
+// A whole thread is sent at once, so it can't be allowed to grow for ever.
+const max_comments = 200
+
+pub data Comment {
+  key id: Text,
+  author: Text,
+  is_from_teacher: Bool,
+  text: Text,
+  written_at: Moment,
+  may_delete: Bool,
+}
+
+pub fn shown(db: State, user: User, id: Str, saved: state.Comment) -> Comment {
+  Comment {
+    id,
+    author: account.name_of(db, saved.author_id),
+    is_from_teacher: saved.is_from_teacher(),
+    text: access.unwrap(user, saved.text),
+    written_at: saved.written_at,
+    may_delete: access.may_delete_comment(user, saved),
+  }
+}
+
+export query thread(user: User, db: State, attempt_id: Text) -> List<Comment> {
+  access.thread(db, user, attempt_id).map(((id, saved)) => shown(db, user, id, saved))
+}
+
+export mutation add(user: User, edit db: State, edit tx: Tx, attempt_id: Text, text: CommentText) {
+  student_id = access.attempt(db, user, attempt_id).origin.student_id
+  if db.comments.count_by(it => it.attempt, attempt_id) >= max_comments {
+    fail calls.invalid("An attempt holds {max_comments} comments, and this one is full.")
+  }
+
+  comment = state.Comment {
+    attempt_id,
+    author_id: user.id,
+    text: Private(student_id, text),
+    written_at: tx.now,
+  }
+
+  db.comments.insert(tx.new_id(), comment)
+}
+
+// A comment never changes, so its id says all that its author saw.
+export mutation delete(user: User, edit db: State, id: Text) {
+  access.check_own_comment(db, user, id)
+  db.comments.remove(id)
+}

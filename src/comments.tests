@@ -1,0 +1,74 @@
+import test_tabs { css }
+import server/scenarios { becomes_true }
+import ./account { joined, signed_in }
+import ./attempts { cook, seen_attempt }
+import ./dishes { open_dish, seen_dish }
+import ./main { play }
+
+with scenarios
+
+test "a teacher comments, and the student sees it at once and replies" with test_tabs {
+  play(() => {
+    (tess, ann) = (signed_in("admin"), joined("ann"))
+    address = "/attempts/{cook(ann, open_dish(tess), [0, 0, 1], 5)}"
+    (teacher, student) = (tess.open_tab(address), ann.open_tab(address))
+    teacher.type("Your comment", "Try resting it.")
+    teacher.click("Send")
+    expect becomes_true(2s, () => student.is_visible("Try resting it."))
+    expect teacher.value("Your comment") == ""
+
+    for text in ["Wil do", "Will do!"] {
+      student.type("Your comment", text)
+      student.click("Send")
+    }
+
+    student.click("Delete the comment “Wil do”")
+    student.click("Delete it")
+    expect student.texts(css(".bubble"))
+      == ["Admin Teacher now Try resting it.", "ann now Delete Will do!"]
+    student.click("Crêpes")
+    expect student.is_visible("2 comments")
+  })
+}
+
+test "another student can't read or add comments, and nobody deletes another's" {
+  play(() => {
+    (tess, ann, bo) = (signed_in("admin"), joined("ann"), joined("bo"))
+    id = cook(ann, open_dish(tess), [0, 0, 1], 5)
+    tess.send(Server.comments.add(id, "Too thick"))
+    ann.send(Server.comments.add(id, "Was it?"))
+    thread = ann.send(Server.comments.thread(id))
+
+    expect bo.send(Server.comments.thread(id)) fails e and e.kind is :not_found
+    expect bo.send(Server.comments.add(id, "Ha")) fails e and e.kind is :not_found
+    expect bo.send(Server.comments.delete(thread[0].id)) fails e and e.kind is :not_found
+    expect ann.send(Server.comments.delete(thread[0].id)) fails e and e.kind is :forbidden
+    expect tess.send(Server.comments.delete(thread[1].id)) fails e and e.kind is :forbidden
+  })
+}
+
+test "an attempt isn't deleted with a comment unread, and then takes its comments along" {
+  play(() => {
+    (tess, ann) = (signed_in("admin"), joined("ann"))
+    id = cook(ann, open_dish(tess), [0, 0, 1], 5)
+    seen = seen_attempt(ann, id)
+    tess.send(Server.comments.add(id, "Keep this one"))
+    comment_id = tess.send(Server.comments.thread(id))[0].id
+    expect ann.send(Server.attempts.delete(seen)) fails e and e.code == "changed_elsewhere"
+
+    ann.send(Server.attempts.delete(seen_attempt(ann, id)))
+    expect tess.send(Server.comments.delete(comment_id)) fails e and e.kind is :not_found
+    expect tess.send(Server.comments.add(id, "Hello?")) fails e and e.kind is :not_found
+  })
+}
+
+test "comments go on after a dish is closed, up to 200" {
+  play(() => {
+    (tess, ann) = (signed_in("admin"), joined("ann"))
+    dish_id = open_dish(tess)
+    id = cook(ann, dish_id, [0, 0, 1], 5)
+    tess.send(Server.dishes.set_open(seen_dish(tess, dish_id), false))
+    for _ in 0..200 { ann.send(Server.comments.add(id, "One more thing")) }
+    expect ann.send(Server.comments.add(id, "And")) fails e and e.message.contains("is full")
+  })
+}
