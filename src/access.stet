@@ -60,6 +60,12 @@ pub fn notebook(db: State, user: User, dish_id: Str, student_id: Str) -> List<(T
   db.attempts.all_with_key(it => it.notebook, (dish_id, student_id)).to_list()
 }
 
+// The ids of everyone who has started a dish.
+pub fn cooks(db: State, user: User, dish_id: Str) -> Set<Text> {
+  if not is_teacher(user) { fail calls.forbidden("Only a teacher can see the class.") }
+  Set.of(db.attempts.all_with_key(it => it.dish, dish_id).map(row => row.value().origin.student_id))
+}
+
 // Another student gets the same answer as for an attempt that doesn't exist.
 pub fn attempt(db: State, user: User, id: Str) -> Attempt {
   if db.attempts.get(id) is some(saved) and may_read_notebook(user, saved.origin.student_id) {

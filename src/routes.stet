@@ -4,6 +4,7 @@ import server/http
 import ./account
 import ./account_mail
 import ./attempts
+import ./classroom
 import ./comments
 import ./dishes
 import ./notebooks
@@ -22,6 +23,7 @@ pub fn config() -> http.Config {
 pub fn add(edit router: backend.Router) {
   account.add_routes(edit router)
   attempts.add_routes(edit router)
+  classroom.add_routes(edit router)
   comments.add_routes(edit router)
   dishes.add_routes(edit router)
   notebooks.add_routes(edit router)

@@ -5,6 +5,7 @@ import site
 import ./layout { Layout }
 import ./account_screen
 import ./attempt_screen
+import ./class_screen
 import ./copy_screen
 import ./dish_editor
 import ./home_screen

@@ -22,6 +22,9 @@ pub view DishLayout(dish_id: Text, children: view()) at "/dishes/{dish_id}" in S
   </header>
   <nav class="sections" aria-label="This dish">
     if @dish.stage != :draft {
+      if @is_teacher {
+        <NavLink to="/dishes/{dish_id}/class"><Icon name={icons.users}/>"Class"</NavLink>
+      }
       <NavLink to="/dishes/{dish_id}"><Icon name={icons.notebook_pen}/>"My notebook"</NavLink>
     }
     <NavLink to="/dishes/{dish_id}/recipe"><Icon name={icons.book_open}/>"Recipe"</NavLink>

@@ -1,4 +1,5 @@
 // A notebook, as its student or a teacher sees it.
+import avatar { Avatar }
 import icons { Icon }
 import ../../src/notebooks { Notebook }
 import ./attempt_table { AttemptTable }
@@ -9,6 +10,19 @@ import ./next_step { NextStep }
 view MyNotebookScreen(dish_id: Text) at "/dishes/{dish_id}" in DishLayout {
   live notebook = await Server.notebooks.mine(dish_id)
 
+  <NotebookPages notebook={@notebook}/>
+}
+
+view StudentNotebookScreen(
+  dish_id: Text,
+  student_id: Text,
+) at "/dishes/{dish_id}/class/{student_id}" in DishLayout {
+  live notebook = await Server.notebooks.of_student(dish_id, student_id)
+
+  <div class="row">
+    <Avatar name={@notebook.student_name} aria-hidden="true"/>
+    <h2>"{@notebook.student_name}'s notebook"</h2>
+  </div>
   <NotebookPages notebook={@notebook}/>
 }
 

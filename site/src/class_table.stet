@@ -1,0 +1,93 @@
+// The class, with a row for each student and a column for each variable.
+import fields
+import icons { Icon }
+import extra/data_table
+import widgets/relative_time { RelativeTime }
+import ../../src/classroom { Student }
+import ../../src/dishes { Dish }
+import ./findings { progress_text }
+
+type Progress = finished | testing | not_started
+
+data Row { student: Student, progress: Progress }
+
+Row is fields.Fields
+
+fn row_of(student: Student) -> Row {
+  progress: Progress = if not student.tested.has(false) {
+    :finished
+  } else if student.last_active is none {
+    :not_started
+  } else {
+    :testing
+  }
+
+  Row { student, progress }
+}
+
+const progress_options = [
+  data_table.FilterOption { value: "finished", label: "Every variable tested" },
+  data_table.FilterOption { value: "testing", label: "Still testing" },
+  data_table.FilterOption { value: "not_started", label: "Not started" },
+]
+
+// A variable's column is named by its position.
+fn columns_of(dish: Dish) -> List<data_table.Column> {
+  var columns: List<data_table.Column> = [
+    data_table.column("student.name", "Student"),
+    data_table.column("progress", "Progress", options: progress_options, searchable: false),
+  ]
+  for i, variable in dish.recipe.variables {
+    columns.push(data_table.column("{i}", variable.name, has_data: false))
+  }
+
+  columns + [
+    data_table.column("student.cooked_count", "Cooked"),
+    data_table.column("student.best_rating", "Best rating"),
+    data_table.column("student.last_active", "Last active"),
+  ]
+}
+
+pub view ClassTable(dish: Dish, students: [Student]) {
+  live rows = students.map(row_of)
+  live columns = columns_of(dish)
+  live table =
+    data_table.table(@rows, row => row.student.id, @columns, default_sort: "progress,student.name")
+
+  <data_table.DataTable
+    table={@table}
+    label="Students"
+    empty="Nobody has joined yet. Send your students this site's address."
+  >
+    view cell(row, field) {
+      match field {
+        "student.name" => {
+          <a class="row-link name" href="/dishes/{dish.id}/class/{row.student.id}">
+            {row.student.name}
+          </a>
+        }
+        "progress" => <ProgressBadge row={row}/>
+        "student.last_active" => {
+          if row.student.last_active is some(at) { <RelativeTime at={at} is_past={true}/> }
+        }
+        "student.cooked_count" | "student.best_rating" => "{@table.cell_text(row, field)}"
+        else => {
+          i = Size.of(field.to_int() else -1) else return
+          if row.student.tested.get(i) == true {
+            <span class="tick color-{i + 1}"><Icon name={icons.check}/>"Tested"</span>
+          } else {
+            <span class="muted">"Not yet"</span>
+          }
+        }
+      }
+    }
+  </data_table.DataTable>
+}
+
+view ProgressBadge(row: Row) {
+  match row.progress {
+    :finished => <span class="badge success">{progress_text(row.student.tested)}</span>
+    :testing => <span class="badge">{progress_text(row.student.tested)}</span>
+    :not_started => <span class="muted">"Not started"</span>
+  }
+}

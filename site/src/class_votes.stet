@@ -1,0 +1,45 @@
+// What the class found: for each two options, how many students preferred each.
+import ../../share/recipe { Variable }
+import ../../src/classroom { Votes }
+
+pub view ClassVotes(variables: [Variable], votes: [Votes]) {
+  <div class="part">
+    <hgroup>
+      <h2>"What the class found"</h2>
+      <p>
+        "Each student who compared two options has one vote, for the one that they rated higher."
+      </p>
+    </hgroup>
+    <div class="variable-cards">
+      for i, variable in variables key i {
+        own = votes.filter(it => it.matchup.variable == i)
+        <article class="color-{i + 1}">
+          <header><h3>{variable.name}</h3></header>
+          if own.is_empty() { <p class="muted">"Nobody has tested this yet."</p> }
+          for tally in own key tally.matchup.order() {
+            <VoteBar variable={variable} votes={tally}/>
+          }
+        </article>
+      }
+    </div>
+  </div>
+}
+
+view VoteBar(variable: Variable, votes: Votes) {
+  <div class="votes">
+    <p>
+      <span class.winner={votes.for_first > votes.for_second}>
+        "{variable.options[votes.matchup.first].label}: {votes.for_first}"
+      </span>
+      if votes.ties > 0 { <span class="muted">"Tied: {votes.ties}"</span> }
+      <span class.winner={votes.for_second > votes.for_first}>
+        "{variable.options[votes.matchup.second].label}: {votes.for_second}"
+      </span>
+    </p>
+    <div class="bar" aria-hidden="true">
+      <span class="first" style.flex-grow="{votes.for_first}"></span>
+      <span class="ties" style.flex-grow="{votes.ties}"></span>
+      <span class="second" style.flex-grow="{votes.for_second}"></span>
+    </div>
+  </div>
+}

@@ -1,0 +1,95 @@
+// What a teacher is shown of the class. The answers here were worked out by hand.
+import test_tabs { css }
+import server/scenarios { TestClient, becomes_true }
+import ./account { joined, signed_in }
+import ./attempts { cook, plan }
+import ./dishes { open_dish }
+import ./findings { fill_notebook }
+import ./main { play }
+import ./notebooks { table_rows }
+import ./people { invited }
+
+with scenarios, test_tabs
+
+// Ann has tested two variables and Bo all three. Cy's one rated attempt would test the pan's heat
+// against Ann's first, Di hasn't started, and Ed has left. Returns the dish's id, and Ann.
+pub fn fill_class(teacher: TestClient) -> (Text, TestClient) {
+  (dish_id, ann, bo, cy) = (open_dish(teacher), joined("ann"), joined("bo"), joined("cy"))
+  _ = fill_notebook(ann, dish_id)
+  _ = (cook(bo, dish_id, [0, 0, 1], 6), cook(bo, dish_id, [1, 0, 1], 9))
+  _ = (cook(bo, dish_id, [0, 1, 1], 6), cook(bo, dish_id, [0, 0, 0], 7))
+  _ = (cook(cy, dish_id, [0, 0, 2], 3), plan(cy, dish_id, [0, 1, 2]))
+  _ = joined("di")
+  teacher.send(Server.people.set_disabled(invited("ed").1, true))
+  (dish_id, ann)
+}
+
+test "a teacher sees who has tested every variable" {
+  play(() => {
+    tess = signed_in("admin")
+    (dish_id, ann) = fill_class(tess)
+
+    // What she tests at another dish doesn't count for this one.
+    other_id = open_dish(tess)
+    _ = (cook(ann, other_id, [0, 0, 1], 5), cook(ann, other_id, [0, 0, 2], 10))
+
+    tab = tess.open_tab("/dishes/{dish_id}/class")
+    expect tab.texts(css(".stats dd")) == ["1 of 4", "1", "10"]
+    expect table_rows(tab) == [
+      "bo Every variable tested Tested Tested Tested 4 9 now",
+      "ann 2 of 3 tested Tested Tested Not yet 5 8 now",
+      "cy 0 of 3 tested Not yet Not yet Not yet 1 3 now",
+      "di Not started Not yet Not yet Not yet 0",
+    ]
+
+    _ = cook(ann, dish_id, [0, 0, 0], 2)
+    expect becomes_true(2s, () => tab.is_visible("2 of 4"))
+  })
+}
+
+test "each student has one vote between two options" {
+  play(() => {
+    tess = signed_in("admin")
+    tab = tess.open_tab("/dishes/{fill_class(tess).0}/class")
+    expect tab.texts(css(".votes p span")) == [
+      "No rest: 0", "30 minutes: 2",
+      "No rest: 0", "Overnight: 1",
+      "30 minutes: 0", "Tied: 1", "Overnight: 0",
+      "Plain: 1", "Tied: 1", "Buckwheat: 0",
+      "Low: 1", "Medium: 0",
+    ]
+    expect tab.texts(css(".winner")) == ["30 minutes: 2", "Overnight: 1", "Plain: 1", "Low: 1"]
+    flour_bar =
+      [".first", ".ties", ".second"].map(part => tab.attribute(css(".color-2 {part}"), "style"))
+    expect flour_bar == [some("flex-grow: 1;"), some("flex-grow: 1;"), some("flex-grow: 0;")]
+  })
+}
+
+test "a teacher opens a student's notebook, and can't copy from it" {
+  play(() => {
+    tess = signed_in("admin")
+    tab = tess.open_tab("/dishes/{fill_class(tess).0}/class")
+    tab.click("ann")
+    expect tab.is_visible("ann's notebook") and tab.is_visible("2 of 3 tested")
+    expect table_rows(tab).size == 6 and tab.count(css("a[href*='/copy']")) == 0
+    tab.click("Attempt 6")
+    tab.click("Crêpes")
+    expect tab.is_visible("ann's notebook")
+  })
+}
+
+test "an empty class says so, and a student can't see the class" {
+  play(() => {
+    tess = signed_in("admin")
+    dish_id = open_dish(tess)
+    tab = tess.open_tab("/dishes/{dish_id}/class")
+    expect tab.texts(css(".stats dd")) == ["0 of 0", "0", "0"]
+    expect tab.has_text(css("main"), "Nobody has joined yet.")
+
+    ann = joined("ann")
+    expect not ann.open_tab("/dishes/{dish_id}").is_visible("Class")
+    expect ann.send(Server.classroom.overview(dish_id)) fails e
+      and e.message == "Only a teacher can see the class."
+    expect ann.send(Server.classroom.roster()) fails e and e.kind is :forbidden
+  })
+}
