@@ -120,3 +120,29 @@ pub fn check_own_comment(db: State, user: User, id: Str) {
 
   fail calls.not_found("That comment has been deleted.")
 }
+
+// ## What's new
+
+// The newest comments that were written to this user, who gets every student's if they're a
+// teacher.
+pub fn latest_comments(db: State, user: User, count: Size) -> List<(Text, Comment)> {
+  if is_teacher(user) {
+    return db.comments.all_by(it => it.to_teachers).reversed().limit(count).to_list()
+  }
+
+  db.comments.all_with_key(it => it.to_student, user.id).reversed().limit(count).to_list()
+}
+
+// For a teacher, the newest rated attempts of other people's that no teacher has commented on.
+pub fn awaiting_comment(db: State, user: User, count: Size) -> List<(Text, Attempt)> {
+  var found = List<(Text, Attempt)>()
+  if not is_teacher(user) { return found }
+  for row in db.attempts.all_by(it => it.rated).reversed() {
+    if found.size == count { break }
+    (id, saved) = (row.key(), row.value())
+    is_answered = thread(db, user, id).any(((_, comment)) => comment.is_from_teacher())
+    if not is_answered and saved.origin.student_id != user.id { found.push((id, saved)) }
+  }
+
+  found
+}

@@ -1,6 +1,6 @@
 import calls { Edit }
 import server/access_test { Customer }
-import server/scenarios { anonymous }
+import server/scenarios { TestClient, anonymous }
 import server/two_worlds
 import ../share/entry { Entry }
 import ../share/recipe { Recipe, crepes }
@@ -20,7 +20,6 @@ test "each route keeps users apart" with scenarios {
     :shared("/_calls/account/join"),
     :shared("/_calls/reset/*"),
     // An open dish is for every student.
-    :shared("/_calls/dishes/list"),
     :shared("/_calls/dishes/get"),
     :shared_input("/_calls/*", "dish_id"),
   ])
@@ -88,7 +87,7 @@ test "a student can't tell what the teacher said to another" with scenarios {
   })
 }
 
-const only_for_teachers = "/_calls/dishes/* except /_calls/dishes/list /_calls/dishes/get"
+const only_for_teachers = "/_calls/dishes/* except /_calls/dishes/get"
 
 // List what a lower role may use after `except`, so that a route that's added later is refused too.
 const only_for_admins = """
@@ -103,15 +102,8 @@ fn set_up_users(name: Str) -> Customer {
   expect signed_out.post("/_calls/sign_out", "").status() == 204
   ((clerk, _), (leaver, leaver_id)) =
     (invited("clerk-{name}", :teacher), invited("left-{name}", :teacher))
-  closed_id = open_dish(admin)
-  admin.send(Server.dishes.set_open(seen_dish(admin, closed_id), false))
-  dish_id = open_dish(admin)
-  first = cook(user, dish_id, [0, 0, 1], 5, notes: "{name} found it rubbery")
-  _ = plan(user, dish_id, [1, 0, 1], source_id: first)
-  user.send(Server.attempts.delete(seen_attempt(user, plan(user, dish_id, [2, 0, 1]))))
-  admin.send(Server.comments.add(first, "Try resting it, {name}"))
-  for text in ["Oops", "Thanks, says {name}"] { user.send(Server.comments.add(first, text)) }
-  user.send(Server.comments.delete(user.send(Server.comments.thread(first))[1].id))
+  joined("new-{name}").send(Server.account.change_password("a-password", "another-password"))
+  use_every_feature(user, admin, name)
   Customer {
     people: [user],
     staff: [copy admin, copy clerk],  // They may see every user's data.
@@ -119,4 +111,17 @@ fn set_up_users(name: Str) -> Customer {
     refused: [(signed_out, "/_calls/account/my_name"), (clerk, only_for_admins)],
     leavers: [(leaver, admin.new_call(Server.people.set_disabled(leaver_id, true)))],
   }
+}
+
+// The test copies these calls, and looks for `name` in what other people are sent.
+fn use_every_feature(student: TestClient, teacher: TestClient, name: Str) {
+  closed_id = open_dish(teacher)
+  teacher.send(Server.dishes.set_open(seen_dish(teacher, closed_id), false))
+  dish_id = open_dish(teacher)
+  first = cook(student, dish_id, [0, 0, 1], 5, notes: "{name} found it rubbery")
+  _ = plan(student, dish_id, [1, 0, 1], source_id: first)
+  student.send(Server.attempts.delete(seen_attempt(student, plan(student, dish_id, [2, 0, 1]))))
+  teacher.send(Server.comments.add(first, "Try resting it, {name}"))
+  for text in ["Oops", "Thanks, says {name}"] { student.send(Server.comments.add(first, text)) }
+  student.send(Server.comments.delete(student.send(Server.comments.thread(first))[1].id))
 }

@@ -14,10 +14,6 @@ pub fn shown(id: Str, saved: state.Dish) -> Dish {
   Dish { id, recipe: saved.recipe, stage: saved.stage }
 }
 
-export query list(user: User, db: State) -> List<Dish> {
-  access.dishes(db, user).map(((id, saved)) => shown(id, saved))
-}
-
 export query get(user: User, db: State, id: Text) -> Dish { shown(id, access.dish(db, user, id)) }
 
 // Saves a draft, and returns its id.

@@ -2,6 +2,7 @@ import test_tabs { css, open_tab }
 import server/scenarios { TestClient, anonymous, wait }
 import ../share/recipe { crepes, variable }
 import ./account { join_by_form, joined, signed_in }
+import ./home
 import ./main { play }
 
 // Has a teacher set a dish and open it, and returns its id.
@@ -19,7 +20,7 @@ test "students see a dish once it's opened, and visitors never do" with scenario
   play(() => {
     (tess, ann) = (signed_in("admin"), joined("ann"))
     id = tess.send(Server.dishes.add(crepes()))
-    expect ann.send(Server.dishes.list()).is_empty()
+    expect ann.send(Server.home.dishes()).is_empty()
     expect ann.send(Server.dishes.get(id)) fails e and e.kind is :not_found
     expect tess.send(Server.dishes.set_open(seen_dish(tess, id), false)) fails e
       and e.message == "That dish hasn't been opened."
@@ -64,7 +65,7 @@ test "a dish isn't opened or deleted from a screen that's out of date" with scen
     expect tess.send(Server.dishes.set_open(seen, true)) fails e and e.code == "changed_elsewhere"
     expect tess.send(Server.dishes.delete(seen)) fails e and e.code == "changed_elsewhere"
     tess.send(Server.dishes.delete(seen_dish(tess, id)))
-    expect tess.send(Server.dishes.list()).is_empty()
+    expect tess.send(Server.home.dishes()).is_empty()
   })
 }
 
@@ -104,6 +105,7 @@ test "a teacher writes a dish and opens it, and a student reads it" with scenari
     tab.click("Open to students")
     wait(2s)
     student.click("Focaccia")
+    student.click("Recipe")
     expect student.texts(css(".method li")) == ["Mix.", "Bake."]
     expect student.texts(css(".option")) == ["70%", "80% (to start)"]
     expect not student.is_visible("Edit dish") and not student.is_visible("Close dish")

@@ -7,6 +7,7 @@ import ./attempts
 import ./classroom
 import ./comments
 import ./dishes
+import ./home
 import ./notebooks
 import ./people
 import ./reset
@@ -26,6 +27,7 @@ pub fn add(edit router: backend.Router) {
   classroom.add_routes(edit router)
   comments.add_routes(edit router)
   dishes.add_routes(edit router)
+  home.add_routes(edit router)
   notebooks.add_routes(edit router)
   people.add_routes(edit router)
   reset.add_routes(edit router)

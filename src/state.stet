@@ -26,6 +26,7 @@ pub data AttemptIndexes {
   dish: store.Index<Text>,
   notebook: store.Index<(Text, Text)>,  // by dish and student
   source: store.Index<Text>,
+  rated: store.Index<Moment>,
 }
 
 pub AttemptIndexes is store.Indexes<Text, Attempt> {
@@ -33,6 +34,7 @@ pub AttemptIndexes is store.Indexes<Text, Attempt> {
     @dish.add(attempt.origin.dish_id)
     @notebook.add((attempt.origin.dish_id, attempt.origin.student_id))
     if attempt.origin.source_id is some(source_id) { @source.add(source_id) }
+    if attempt.entry.read_for_index(@rated).is_cooked() { @rated.add(attempt.edited_at) }
   }
 }
 
@@ -50,10 +52,21 @@ pub data Comment {
 // Nobody but its student and the teachers can comment on an attempt.
 pub fn Comment.is_from_teacher(self) -> Bool { @author_id != @text.owner }
 
-pub data CommentIndexes { attempt: store.Index<Text> }
+pub data CommentIndexes {
+  attempt: store.Index<Text>,
+  to_student: store.Index<Text>,
+  to_teachers: store.Index<Moment>,
+}
 
 pub CommentIndexes is store.Indexes<Text, Comment> {
-  fn add_keys(edit self, _id: Text, comment: Comment) { @attempt.add(comment.attempt_id) }
+  fn add_keys(edit self, _id: Text, comment: Comment) {
+    @attempt.add(comment.attempt_id)
+    if comment.is_from_teacher() {
+      @to_student.add(comment.text.owner)
+    } else {
+      @to_teachers.add(comment.written_at)
+    }
+  }
 }
 
 pub type State {

@@ -1,0 +1,90 @@
+// What's on the first screen: each dish with how far along it is, and what's new.
+import server/backend { User }
+import ../share/experiments
+import ../share/recipe { Stage }
+import ./access
+import ./account
+import ./comments { Comment }
+import ./state { Dish, State }
+
+pub data ClassProgress { started: Int, finished: Int }
+
+// `tested` is the user's own progress. Only a teacher gets the class's, and only while the dish is
+// open, so that this screen doesn't get slower with each dish that the course has finished.
+pub data DishCard {
+  key id: Text,
+  title: Text,
+  goal: Text,
+  stage: Stage,
+  variable_names: List<Text>,
+  tested: List<Bool>,
+  has_started: Bool,
+  class: ClassProgress?,
+}
+
+export query dishes(user: User, db: State) -> List<DishCard> {
+  access.dishes(db, user).map(((id, dish)) => DishCard {
+    id,
+    title: dish.recipe.title,
+    goal: dish.recipe.goal,
+    stage: dish.stage,
+    variable_names: dish.recipe.variables.map(it => it.name),
+    tested: tested_by(db, user, id, dish, user.id),
+    has_started: not access.notebook(db, user, id, user.id).is_empty(),
+    class: class_progress(db, user, id, dish),
+  })
+}
+
+fn tested_by(db: State, user: User, dish_id: Str, dish: Dish, student_id: Str) -> List<Bool> {
+  rows = access.notebook(db, user, dish_id, student_id)
+  experiments.tested(
+    rows.map(((_, it)) => access.unwrap(user, it.entry)),
+    dish.recipe.variables.size,
+  )
+}
+
+fn class_progress(db: State, user: User, dish_id: Str, dish: Dish) -> ClassProgress? {
+  if not access.is_teacher(user) or dish.stage != :open { return none }
+  var progress = ClassProgress { started: 0, finished: 0 }
+  for student_id in access.cooks(db, user, dish_id) {
+    progress.started += 1
+    if not tested_by(db, user, dish_id, dish, student_id).has(false) { progress.finished += 1 }
+  }
+
+  progress
+}
+
+// Enough to name an attempt, and to link to it.
+pub data AttemptLink { id: Text, number: Int, student_name: Text, dish_title: Text }
+
+pub data NewComment { attempt: AttemptLink, comment: Comment }
+pub data NewResult { attempt: AttemptLink, rating: Int, notes: Text }
+
+// Each list has the newest first. `results` are those that have no comment from a teacher yet.
+pub data News { comments: List<NewComment>, results: List<NewResult> }
+
+const news_size = 8
+
+export query news(user: User, db: State) -> News {
+  News {
+    comments: access.latest_comments(db, user, news_size).map(((id, saved)) => NewComment {
+      attempt: link_to(db, user, saved.attempt_id),
+      comment: comments.shown(db, user, id, saved),
+    }),
+    results: access.awaiting_comment(db, user, news_size).map(((id, saved)) => {
+      entry = access.unwrap(user, saved.entry)
+      rating = entry.rating else panic("only rated attempts are in that index")
+      NewResult { attempt: link_to(db, user, id), rating, notes: entry.notes }
+    }),
+  }
+}
+
+fn link_to(db: State, user: User, attempt_id: Str) -> AttemptLink {
+  origin = access.attempt(db, user, attempt_id).origin
+  AttemptLink {
+    id: attempt_id,
+    number: origin.number,
+    student_name: account.name_of(db, origin.student_id),
+    dish_title: access.dish(db, user, origin.dish_id).recipe.title,
+  }
+}

@@ -1,0 +1,51 @@
+import test_tabs { css }
+import server/scenarios { wait }
+import ../share/recipe { Recipe, crepes }
+import ./account { joined, signed_in }
+import ./attempts { cook, plan }
+import ./classroom { fill_class }
+import ./dishes { open_dish }
+import ./main { play }
+
+with scenarios, test_tabs
+
+test "each dish shows a student's own progress, and a teacher the class's" {
+  play(() => {
+    tess = signed_in("admin")
+    (_, ann) = fill_class(tess)
+    _ = open_dish(tess, opened: Recipe { ..crepes(), title: "Blini" })
+    _ = tess.send(Server.dishes.add(Recipe { ..crepes(), title: "Waffles" }))
+
+    student = ann.open_tab("/")
+    expect student.texts(css(".dish h2")) == ["Blini", "Crêpes"]
+    expect student.texts(css(".standing")) == ["Not started", "2 of 3 tested"]
+    expect student.texts(css(".chosen")) == ["Resting time", "Flour"]
+    expect ann.send(Server.home.dishes()).all(card => card.class is none)
+
+    teacher = tess.open_tab("/")
+    expect teacher.texts(css(".dish h2")) == ["Waffles", "Blini", "Crêpes"]
+    expect teacher.texts(css(".standing"))
+      == ["Nobody has started yet", "3 started · 1 tested every variable"]
+  })
+}
+
+test "a rated attempt waits for a teacher's comment, and each side sees the other's comments" {
+  play(() => {
+    (tess, ann, bo) = (signed_in("admin"), joined("ann"), joined("bo"))
+    dish_id = open_dish(tess)
+    (answered, asked) = (cook(ann, dish_id, [0, 0, 1], 5), cook(ann, dish_id, [1, 0, 1], 7))
+    wait(1s)
+    _ = (cook(bo, dish_id, [0, 0, 1], 3, notes: "Burnt"), plan(bo, dish_id, [1, 0, 1]))
+    _ = cook(tess, dish_id, [0, 0, 1], 10)
+    tess.send(Server.comments.add(answered, "Good start"))
+    ann.send(Server.comments.add(asked, "Is this right?"))
+
+    teacher = tess.open_tab("/")
+    expect teacher.texts(css(".results li"))
+      == ["bo rated attempt 1: 3/10 Burnt Crêpes", "ann rated attempt 2: 7/10 Crêpes"]
+    expect teacher.texts(css(".comments li")) == ["ann, on attempt 2 Is this right? Crêpes · now"]
+    expect ann.open_tab("/").texts(css(".comments li"))
+      == ["Admin, on attempt 1 Good start Crêpes · now"]
+    expect bo.send(Server.home.news()) == News { comments: [], results: [] }
+  })
+}
