@@ -16,6 +16,9 @@ pub fn shown(id: Str, saved: state.Dish) -> Dish {
 
 export query get(user: User, db: State, id: Text) -> Dish { shown(id, access.dish(db, user, id)) }
 
+// Once someone has started a dish, its variables are fixed and it can't be deleted.
+export query is_started(_teacher: Staff, db: State, id: Text) -> Bool { db.has_attempts(id) }
+
 // Saves a draft, and returns its id.
 export mutation add(_teacher: Staff, edit db: State, edit tx: Tx, recipe: Recipe) -> Text {
   check_names(recipe)

@@ -2,6 +2,7 @@ import test_tabs { css, open_tab }
 import server/scenarios { TestClient, anonymous, wait }
 import ../share/recipe { crepes, variable }
 import ./account { join_by_form, joined, signed_in }
+import ./attempts { plan }
 import ./home
 import ./main { play }
 
@@ -131,5 +132,23 @@ test "a teacher starts from the example, edits it, closes it and deletes it"
     tab.click("Delete dish")
     tab.click("Delete it")
     expect tab.address() == "/" and tab.is_visible("No dishes yet")
+  })
+}
+
+test "a student starts while the teacher is editing, which locks the variables"
+    with scenarios, test_tabs {
+  play(() => {
+    tess = signed_in("admin")
+    id = open_dish(tess)
+    tab = tess.open_tab("/edit-dish/{id}")
+    tab.type("Dish", "Galettes")
+    tab.type("Variable 2", "Grain")
+    _ = plan(joined("ann"), id, [0, 0, 1])
+    wait(2s)
+    expect tab.has_text(css(".alert"), "Someone has started this dish")
+
+    tab.click("Save")
+    expect tess.send(Server.dishes.get(id)).recipe == Recipe { ..crepes(), title: "Galettes" }
+    expect tab.is_visible("Close dish") and not tab.is_visible("Delete dish")
   })
 }

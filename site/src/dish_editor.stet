@@ -1,5 +1,4 @@
 // The screens where a teacher writes a dish.
-import calls
 import editing { Draft }
 import router
 import ../../share/recipe { Recipe }
@@ -7,26 +6,14 @@ import ../../src/account
 import ../../src/dishes
 import ./example_dish { example }
 import ./layout { Field, Shell }
+import ./recipe_screen { VariableList }
 import ./variable_fields { VariableFields, add_variable }
 
 view NewDishScreen() at "/new-dish" in Shell {
   live is_teacher = await Server.account.is_teacher()
 
   <title>"Set a dish"</title>
-  if @is_teacher { <NewDishForm/> } else { <OnlyForTeachers/> }
-}
-
-view EditDishScreen(id: Text) at "/edit-dish/{id}" in Shell {
-  live is_teacher = await Server.account.is_teacher()
-  live dish = await Server.dishes.get(id)
-
-  <title>"Edit {@dish.recipe.title}"</title>
-  if @is_teacher { <EditDishForm dish={@dish}/> } else { <OnlyForTeachers/> }
-}
-
-view OnlyForTeachers() {
-  <h1>"Only a teacher can set a dish."</h1>
-  <a href="/">"Go to the dishes"</a>
+  if @is_teacher { <NewDishForm/> } else { <h1>"Only a teacher can set a dish."</h1> }
 }
 
 view NewDishForm() {
@@ -61,26 +48,47 @@ view NewDishForm() {
   </form>
 }
 
-view EditDishForm(dish: dishes.Dish) {
-  var draft = Draft.of(dish.recipe)
+view EditDishScreen(id: Text) at "/edit-dish/{id}" in Shell {
+  live dish = await Server.dishes.get(id)
+  live is_started = await Server.dishes.is_started(id)
+  var draft = Draft.of(@dish.recipe)
 
-  <h1>"Edit {dish.recipe.title}"</h1>
+  // A student may start while this is open. What was typed in the variables is then dropped, or
+  // else the rest could never be saved.
+  task drop_locked_changes {
+    restart on @is_started
+
+    if @is_started { @draft.variables.set(@dish.recipe.variables) }
+  }
+
+  <title>"Edit {@dish.recipe.title}"</title>
+  <h1>"Edit {@dish.recipe.title}"</h1>
   <form
     class="wide-form"
     edits={edit @draft}
-    key={dish.id}
+    key={id}
     on.submit={
-      await Server.dishes.update(dish.id, form)
-      router.push("/dishes/{dish.id}/recipe")
+      await Server.dishes.update(id, form)
+      router.push("/dishes/{id}/recipe")
     }
   >
     <div class="columns two-columns">
       <RecipeFields draft={edit @draft}/>
-      <VariableFields variables={edit @draft.variables}/>
+      if @is_started {
+        <div class="stack">
+          <h2>"Things to vary"</h2>
+          <p class="alert">
+            "Someone has started this dish, so these are fixed. That keeps attempts comparable."
+          </p>
+          <VariableList variables={@dish.recipe.variables}/>
+        </div>
+      } else {
+        <VariableFields variables={edit @draft.variables}/>
+      }
     </div>
     <footer>
       <button class="primary">"Save"</button>
-      <button type="button" on.click={router.push("/dishes/{dish.id}/recipe")}>"Cancel"</button>
+      <button type="button" on.click={router.push("/dishes/{id}/recipe")}>"Cancel"</button>
     </footer>
   </form>
 }

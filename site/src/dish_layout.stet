@@ -43,6 +43,7 @@ pub view StageBadge(stage: Stage) {
 
 view TeacherButtons(dish: Dish) {
   live decision = calls.deciding_on(dish)
+  live is_started = Server.dishes.is_started(dish.id)
 
   fn set_open(is_open: Bool) { await Server.dishes.set_open(@decision.seen, is_open) }
 
@@ -67,7 +68,9 @@ view TeacherButtons(dish: Dish) {
 
   <div class="row">
     <a class="button ghost" href="/edit-dish/{dish.id}"><Icon name={icons.pencil}/>"Edit dish"</a>
-    <button class="ghost" on.click={await delete()}>"Delete dish"</button>
+    if @is_started == false {
+      <button class="ghost" on.click={await delete()}>"Delete dish"</button>
+    }
     match dish.stage {
       :draft => <button class="primary" on.click={await set_open(true)}>"Open to students"</button>
       :open => <button on.click={await close()}>"Close dish"</button>
