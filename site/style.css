@@ -10,9 +10,15 @@
 }
 
 h2 { font: 600 1.35rem/1.25 var(--font-heading) }
+
+/* The grids here space their own text. */
+:where(main) :where(h1, h2, h3, p, article > *) { margin-block: 0 }
+hgroup { display: grid; justify-items: start; gap: 0.25rem }
+
 .wide-form { max-width: none }
 .two-columns { --gap: 2.5rem; --column-width: 21rem }
-.two-columns > * { --gap: 0.9rem }
+.two-columns > * { --gap: 1rem }
+th, th button { white-space: normal }
 
 .sign-in { width: 100%; max-width: 24rem; margin-inline: auto }
 .signed-out { visibility: hidden }
@@ -43,7 +49,7 @@ label.option:has(:focus-visible) { outline: 2px solid var(--ring); outline-offse
 label.option:hover { box-shadow: inset 0 0 0 1px var(--ink) }
 
 /* A part of a screen, whose header has a heading and then any buttons. */
-.part { display: grid; grid-template-columns: minmax(0, 1fr); align-content: start; gap: 0.9rem; margin-top: 0.75rem }
+.part { display: grid; grid-template-columns: minmax(0, 1fr); align-content: start; gap: 0.9rem; padding-top: 1rem }
 .part > header { display: flex; flex-wrap: wrap; align-items: end; justify-content: space-between; gap: 0.5rem 1rem }
 
 /* A card for each variable, with its name on a band of its color. */

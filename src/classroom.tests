@@ -59,9 +59,8 @@ test "each student has one vote between two options" {
       "Low: 1", "Medium: 0",
     ]
     expect tab.texts(css(".winner")) == ["30 minutes: 2", "Overnight: 1", "Plain: 1", "Low: 1"]
-    flour_bar =
-      [".first", ".ties", ".second"].map(part => tab.attribute(css(".color-2 {part}"), "style"))
-    expect flour_bar == [some("flex-grow: 1;"), some("flex-grow: 1;"), some("flex-grow: 0;")]
+    flour_bar = [".first", ".second"].map(part => tab.attribute(css(".color-2 {part}"), "style"))
+    expect flour_bar == [some("width: 50%;"), some("width: 0%;")]
   })
 }
 

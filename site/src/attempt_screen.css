@@ -11,4 +11,5 @@
 .rating { flex: none; color: var(--muted-foreground); font-family: var(--font-heading) }
 .rating strong { color: var(--primary-text); font-size: 3.2rem; line-height: 1 }
 .notes { min-width: 0; font: italic 1.15rem/1.45 var(--font-heading); white-space: pre-line; overflow-wrap: anywhere }
+.recipe { --gap: 0.5rem; padding-top: 0.5rem }
 .recipe :global(h2) { font-size: 1.05rem }

@@ -33,6 +33,12 @@ view AttemptScreen(id: Text) at "/attempts/{id}" in Shell {
       if not @is_editing or not @notebook.may_change {
         <ChoiceTiles notebook={@notebook} attempt={@attempt}/>
       }
+      if not @attempt.entry.is_cooked() and not @is_editing {
+        <details open={@notebook.is_mine}>
+          <summary>"The recipe"</summary>
+          <div class="stack recipe"><RecipeText recipe={@notebook.dish.recipe}/></div>
+        </details>
+      }
       if @notebook.may_change and (@is_editing or not @attempt.entry.is_cooked()) {
         <EntryForm
           notebook={@notebook}
@@ -49,10 +55,6 @@ view AttemptScreen(id: Text) at "/attempts/{id}" in Shell {
     <aside class="stack">
       <h2>"Family tree"</h2>
       <FamilyTree notebook={@notebook} selected_id={id}/>
-      <details open={not @attempt.entry.is_cooked()}>
-        <summary>"The recipe"</summary>
-        <div class="stack recipe"><RecipeText recipe={@notebook.dish.recipe}/></div>
-      </details>
     </aside>
   </div>
 }

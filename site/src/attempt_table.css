@@ -1,4 +1,4 @@
-.name { display: block; text-align: start }
+.name { display: block }
 .name a { font-weight: 600 }
 
 /* This lifts the button above the link that covers its row. */

@@ -6,8 +6,10 @@ import ../../share/entry { max_attempts }
 import ../../src/notebooks { Notebook }
 import ./choices { Choice, choices_of, source_name }
 
+// `order` sorts as the number does. As text, its column isn't aligned for figures.
 data Row {
   id: Text,
+  order: Text,
   number: Int,
   source: Text,
   choices: List<Size>,
@@ -21,6 +23,7 @@ Row is fields.Fields
 fn rows_of(notebook: Notebook) -> List<Row> {
   notebook.attempts.map(attempt => Row {
     id: attempt.id,
+    order: attempt.number.zero_pad(9),
     number: attempt.number,
     source: source_name(notebook, attempt.source_id),
     choices: attempt.entry.choices,
@@ -32,9 +35,9 @@ fn rows_of(notebook: Notebook) -> List<Row> {
 
 // A variable's column is named by its position.
 fn columns_of(notebook: Notebook) -> List<data_table.Column> {
-  var columns: List<data_table.Column> = [data_table.column("number", "Attempt")]
+  var columns: List<data_table.Column> = [data_table.column("order", "Attempt")]
   for i, variable in notebook.dish.recipe.variables {
-    columns.push(data_table.column("{i}", variable.name, has_data: false))
+    columns.push(data_table.column("{i}", variable.name, cell_class: "wrap", has_data: false))
   }
 
   columns.push(data_table.column("rating", "Rating"))
@@ -54,7 +57,7 @@ pub view AttemptTable(notebook: Notebook) {
     row => row.id,
     @columns,
     @query,
-    default_sort: "number",
+    default_sort: "order",
     on.query: @query = value,
   )
 
@@ -65,7 +68,7 @@ pub view AttemptTable(notebook: Notebook) {
 
 view Cell(notebook: Notebook, row: Row, field: Str) {
   match field {
-    "number" => {
+    "order" => {
       <span class="name">
         <a class="row-link" href="/attempts/{row.id}">"Attempt {row.number}"</a>
         <small class="muted">" from {row.source}"</small>

@@ -1,2 +1,2 @@
 .name { font-weight: 600 }
-.tick { display: inline-flex; align-items: center; gap: 0.25rem; color: var(--ink); font-weight: 600 }
+.tick { display: flex; align-items: center; gap: 0.25rem; color: var(--ink); font-weight: 600 }

@@ -3,7 +3,7 @@
 .votes p > :last-child { text-align: end }
 .winner { color: var(--ink); font-weight: 600 }
 
-.bar { display: flex; height: 0.6rem; border-radius: 0.3rem; overflow: hidden }
-.first { background: color-mix(in srgb, var(--ink) 40%, var(--tint)) }
-.ties { background: var(--accent) }
-.second { background: var(--ink) }
+.bar { display: grid; grid-template-columns: 1fr 1fr; gap: 3px; height: 0.6rem; margin-bottom: 0.3rem; border-radius: 0.3rem; background: var(--tint) }
+.bar > span { background: var(--ink) }
+.first { justify-self: end; border-radius: 0.3rem 0 0 0.3rem }
+.second { border-radius: 0 0.3rem 0.3rem 0 }

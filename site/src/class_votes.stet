@@ -25,7 +25,10 @@ pub view ClassVotes(variables: [Variable], votes: [Votes]) {
   </div>
 }
 
+// Each side of the bar grows out from the middle, by that option's share of the votes.
 view VoteBar(variable: Variable, votes: Votes) {
+  live total = votes.for_first + votes.ties + votes.for_second
+
   <div class="votes">
     <p>
       <span class.winner={votes.for_first > votes.for_second}>
@@ -37,9 +40,8 @@ view VoteBar(variable: Variable, votes: Votes) {
       </span>
     </p>
     <div class="bar" aria-hidden="true">
-      <span class="first" style.flex-grow="{votes.for_first}"></span>
-      <span class="ties" style.flex-grow="{votes.ties}"></span>
-      <span class="second" style.flex-grow="{votes.for_second}"></span>
+      <span class="first" style.width="{votes.for_first * 100 / @total}%"></span>
+      <span class="second" style.width="{votes.for_second * 100 / @total}%"></span>
     </div>
   </div>
 }

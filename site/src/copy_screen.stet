@@ -40,7 +40,7 @@ view CopyForm(notebook: Notebook, source_id: Text?, vary: Size?) {
   var draft = Draft<List<Size>>.blank().preset((edit new) => new.set(@suggested))
 
   <form
-    class="wide-form part"
+    class="part"
     edits={edit @draft}
     key={option_ids(@variables)}
     on.submit={
@@ -50,7 +50,7 @@ view CopyForm(notebook: Notebook, source_id: Text?, vary: Size?) {
   >
     <h2>"A new attempt, from {source_name(notebook, source_id)}"</h2>
     <div class="columns two-columns">
-      <div class="stack">
+      <div class="stack pickers">
         <ChoicePicker variables={@variables} copied={@copied} choices={edit @draft}/>
       </div>
       <div>

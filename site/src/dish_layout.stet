@@ -11,6 +11,7 @@ import ./layout { NavLink, Shell }
 pub view DishLayout(dish_id: Text, children: view()) at "/dishes/{dish_id}" in Shell {
   live dish = await Server.dishes.get(dish_id)
   live is_teacher = await Server.account.is_teacher()
+  live section = router.segments().get(2) else ""
 
   <title>{@dish.recipe.title}</title>
   <header>
@@ -23,11 +24,17 @@ pub view DishLayout(dish_id: Text, children: view()) at "/dishes/{dish_id}" in S
   <nav class="sections" aria-label="This dish">
     if @dish.stage != :draft {
       if @is_teacher {
-        <NavLink to="/dishes/{dish_id}/class"><Icon name={icons.users}/>"Class"</NavLink>
+        <NavLink to="/dishes/{dish_id}/class" is_current={@section == "class"}>
+          <Icon name={icons.users}/>"Class"
+        </NavLink>
       }
-      <NavLink to="/dishes/{dish_id}"><Icon name={icons.notebook_pen}/>"My notebook"</NavLink>
+      <NavLink to="/dishes/{dish_id}" is_current={@section is "" | "copy"}>
+        <Icon name={icons.notebook_pen}/>"My notebook"
+      </NavLink>
     }
-    <NavLink to="/dishes/{dish_id}/recipe"><Icon name={icons.book_open}/>"Recipe"</NavLink>
+    <NavLink to="/dishes/{dish_id}/recipe" is_current={@section == "recipe"}>
+      <Icon name={icons.book_open}/>"Recipe"
+    </NavLink>
   </nav>
   children()
 }

@@ -37,8 +37,8 @@ view HomeScreen() at "/" in Shell {
         for card in @cards { <DishLink card={card} is_teacher={@is_teacher}/> }
       </div>
       <aside class="stack">
-        if @is_teacher { <LatestResults results={@news.results}/> }
         <LatestComments comments={@news.comments} is_teacher={@is_teacher}/>
+        if @is_teacher { <LatestResults results={@news.results}/> }
       </aside>
     </div>
   }

@@ -28,6 +28,7 @@ pub view NarrowPage(children: view()) in Layout { <main class="flow narrow">chil
 pub view Shell(children: view()) in Layout {
   live name = await Server.account.my_name()
   live is_teacher = await Server.account.is_teacher()
+  live section = router.segments().first() else ""
 
   task live { await Server.follow_changes() }
 
@@ -35,11 +36,17 @@ pub view Shell(children: view()) in Layout {
     <header>
       <a class="brand" href="/"><Icon name={icons.cooking_pot}/>"Change One Thing"</a>
       <nav aria-label="Main">
-        <NavLink to="/"><Icon name={icons.notebook_pen}/>"Dishes"</NavLink>
+        <NavLink to="/" is_current={@section is not "people" | "account"}>
+          <Icon name={icons.notebook_pen}/>"Dishes"
+        </NavLink>
         if @is_teacher {
-          <NavLink to="/people"><Icon name={icons.users}/>"People"</NavLink>
+          <NavLink to="/people" is_current={@section == "people"}>
+            <Icon name={icons.users}/>"People"
+          </NavLink>
         }
-        <NavLink to="/account"><Icon name={icons.circle_user}/>"Account"</NavLink>
+        <NavLink to="/account" is_current={@section == "account"}>
+          <Icon name={icons.circle_user}/>"Account"
+        </NavLink>
       </nav>
       <div class="row">
         <span class="row wide-only"><Avatar name={@name}/>{@name}</span>
@@ -51,11 +58,8 @@ pub view Shell(children: view()) in Layout {
   </div>
 }
 
-// A link that's marked while its screen is the one that's open.
-pub view NavLink(to: Href, children: view()) {
-  live path = "/{router.segments().join("/")}"
-
-  <a href={to} aria-current={if @path == "{to}" { "page" }}>
+pub view NavLink(to: Href, is_current: Bool, children: view()) {
+  <a href={to} aria-current={if is_current { "page" }}>
     children()
   </a>
 }

@@ -1,0 +1,1 @@
+.stats > div { border-top: 0 }
