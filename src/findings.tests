@@ -115,3 +115,24 @@ test "a student is told what their choices would test, before they cook" {
       == ["Tests Resting time, against attempt 2 and attempt 4.", "Tests Flour, against attempt 5."]
   })
 }
+
+test "the chart has a dot for each rating, and a line for each experiment" {
+  play(() => {
+    (dish_id, ann) = (open_dish(signed_in("admin")), joined("ann"))
+    _ = (
+      cook(ann, dish_id, [0, 0, 1], 1),
+      plan(ann, dish_id, [1, 0, 1]),
+      cook(ann, dish_id, [2, 1, 2], 7),
+    )
+    tab = ann.open_tab("/dishes/{dish_id}")
+    expect tab.count(css("figure")) == 0
+
+    _ = cook(ann, dish_id, [0, 1, 1], 10)
+    tab.reload()
+    expect tab.texts(css("svg .attempt")) == ["#1", "#2", "#3", "#4"]
+    expect tab.texts(css("svg .rating")) == ["1", "7", "10"]
+    expect tab.count(css("circle[cx='62.5%'][cy='74']")) == 1
+    expect tab.count(css("line.experiment")) == 1 and tab.texts(css(".key")) == ["Flour"]
+    expect tab.count(css("line.color-2[x1='12.5%'][y1='182'][x2='87.5%'][y2='20']")) == 1
+  })
+}

@@ -1,11 +1,14 @@
 // A notebook, as its student or a teacher sees it.
 import avatar { Avatar }
 import icons { Icon }
+import ../../share/experiments
 import ../../src/notebooks { Notebook }
 import ./attempt_table { AttemptTable }
+import ./choices { entries_of }
 import ./dish_layout { DishLayout }
 import ./findings { Findings }
 import ./next_step { NextStep }
+import ./rating_chart { RatingChart }
 
 view MyNotebookScreen(dish_id: Text) at "/dishes/{dish_id}" in DishLayout {
   live notebook = await Server.notebooks.mine(dish_id)
@@ -45,6 +48,9 @@ view NotebookPages(notebook: Notebook) {
       <p class="empty">"There are no attempts in this notebook yet."</p>
     } else {
       <AttemptTable notebook={notebook}/>
+      if not experiments.find(entries_of(notebook)).is_empty() {
+        <RatingChart notebook={notebook}/>
+      }
     }
   </div>
 }

@@ -1,0 +1,54 @@
+// A notebook's ratings in order, with a line in its variable's color for each experiment.
+import ../../share/effects
+import ../../src/notebooks { Notebook }
+import ./choices { entries_of }
+
+// Across, places are in percent, so that the chart fits any width without stretching its text.
+fn x_of(position: Size, count: Size) -> F64 { (F64(position) + 0.5) * 100.0 / F64(count) }
+
+fn y_of(rating: Int) -> Int { 20 + (10 - rating) * 18 }
+
+pub view RatingChart(notebook: Notebook) {
+  live count = notebook.attempts.size
+  live changes = effects.changes(entries_of(notebook))
+
+  <figure class="card">
+    <div class="scroller">
+      <svg
+        height="225"
+        style.min-width="{@count * 34}px"
+        role="img"
+        aria-label="Each attempt's rating, with a line for each experiment"
+      >
+        for rating in [1, 4, 7, 10] {
+          <line class="rule" x1="0" x2="100%" y1={y_of(rating)} y2={y_of(rating)}/>
+        }
+        for change in @changes key (change.experiment.earlier, change.experiment.later) {
+          <line
+            class="experiment color-{change.experiment.variable + 1}"
+            x1="{x_of(change.experiment.earlier, @count)}%"
+            y1={y_of(change.from_rating)}
+            x2="{x_of(change.experiment.later, @count)}%"
+            y2={y_of(change.to_rating)}
+          />
+        }
+        for position, attempt in notebook.attempts {
+          x = x_of(position, @count)
+          if attempt.entry.rating is some(rating) {
+            <circle cx="{x}%" cy={y_of(rating)} r="13"/>
+            <text class="rating" x="{x}%" y={y_of(rating)}>"{rating}"</text>
+          }
+          <text class="attempt" x="{x}%" y="214">"#{attempt.number}"</text>
+        }
+      </svg>
+    </div>
+    <figcaption>
+      <span class="muted">"Each dot is a rating, and each line is an experiment on:"</span>
+      for i, variable in notebook.dish.recipe.variables key i {
+        if @changes.any(it => it.experiment.variable == i) {
+          <span class="key color-{i + 1}">{variable.name}</span>
+        }
+      }
+    </figcaption>
+  </figure>
+}
