@@ -12,13 +12,17 @@
 h2 { font: 600 1.35rem/1.25 var(--font-heading) }
 
 /* The grids here space their own text. */
-:where(main) :where(h1, h2, h3, p, article > *) { margin-block: 0 }
+:where(main > *) :where(h1, h2, h3, p, article > *) { margin-block: 0 }
 hgroup { display: grid; justify-items: start; gap: 0.25rem }
 
 .wide-form { max-width: none }
 .two-columns { --gap: 2.5rem; --column-width: 21rem }
 .two-columns > * { --gap: 1rem }
-th, th button { white-space: normal }
+
+/* A dish may have six variables with long names, so their columns have to be able to shrink. */
+table th { white-space: normal }
+table th button { white-space: nowrap }
+table td.wrap { min-width: 5rem }
 
 .sign-in { width: 100%; max-width: 24rem; margin-inline: auto }
 .signed-out { visibility: hidden }

@@ -132,7 +132,7 @@ test "the chart has a dot for each rating, and a line for each experiment" {
     expect tab.texts(css("svg .attempt")) == ["#1", "#2", "#3", "#4"]
     expect tab.texts(css("svg .rating")) == ["1", "7", "10"]
     expect tab.count(css("circle[cx='62.5%'][cy='74']")) == 1
-    expect tab.count(css("line.experiment")) == 1 and tab.texts(css(".key")) == ["Flour"]
-    expect tab.count(css("line.color-2[x1='12.5%'][y1='182'][x2='87.5%'][y2='20']")) == 1
+    expect tab.count(css(".experiment")) == 1 and tab.texts(css(".key")) == ["Flour"]
+    expect tab.attribute(css("path.color-2"), "d") == "M 12.5 182 Q 50 145 87.5 20"
   })
 }

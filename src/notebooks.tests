@@ -91,7 +91,7 @@ test "the family tree shows what each attempt was copied from" {
     third = plan(ann, dish_id, [1, 0, 1], source_id: first)
     tab = ann.open_tab("/attempts/{first}")
     expect not tab.is_visible("Delete")
-    expect tab.texts(css("[aria-level='2']")) == ["Attempt 1 5/10", "Attempt 2 6/10"]
+    expect tab.texts(css("[aria-level='2']")) == ["Attempt 1 5/10 (this one)", "Attempt 2 6/10"]
     expect tab.texts(css("[aria-level='3']")) == ["Attempt 3 to cook"]
     tab.click(css("[aria-level='3']"))
     expect tab.address() == "/attempts/{third}"

@@ -1,6 +1,6 @@
 .back { display: inline-flex; align-items: center; gap: 0.3rem; text-decoration: none }
 
-.tiles { display: grid; grid-template-columns: repeat(auto-fit, minmax(6.5rem, 1fr)); gap: 0.6rem; margin: 0 }
+.tiles { display: grid; grid-template-columns: repeat(auto-fit, minmax(9rem, 1fr)); gap: 0.6rem; margin: 0 }
 .tiles > div { padding: 0.7rem 0.9rem; border: 1px solid var(--border); border-radius: var(--radius); overflow-wrap: anywhere }
 .tiles > .changed { border-color: transparent; background: var(--tint); color: var(--ink) }
 .tiles dt { color: var(--ink); font-size: 0.85rem; font-weight: 600 }

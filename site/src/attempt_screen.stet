@@ -54,7 +54,7 @@ view AttemptScreen(id: Text) at "/attempts/{id}" in Shell {
     </div>
     <aside class="stack">
       <h2>"Family tree"</h2>
-      <FamilyTree notebook={@notebook} selected_id={id}/>
+      <FamilyTree notebook={@notebook} current_id={id}/>
     </aside>
   </div>
 }

@@ -14,7 +14,7 @@ view ClassScreen(dish_id: Text) at "/dishes/{dish_id}/class" in DishLayout {
 
   <dl class="stats">
     <div>
-      <dt>"Have tested every variable"</dt>
+      <dt>"Tested everything"</dt>
       <dd>"{@started.count(it => not it.tested.has(false))} of {@everyone.size}"</dd>
     </div>
     <div><dt>"Haven't started"</dt><dd>"{@everyone.size - @started.size}"</dd></div>

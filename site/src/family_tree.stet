@@ -16,7 +16,7 @@ fn copies_of(notebook: Notebook, source_id: Text?) -> List<tree_view.Item> {
   })
 }
 
-pub view FamilyTree(notebook: Notebook, selected_id: Text) {
+pub view FamilyTree(notebook: Notebook, current_id: Text) {
   live root = tree_view.Item {
     id: root_id,
     label: "Starting recipe",
@@ -32,12 +32,17 @@ pub view FamilyTree(notebook: Notebook, selected_id: Text) {
     }
   }
 
+  // The tree would scroll the page down to a `selected` row, so this marks the current one itself.
   <tree_view.Tree
     items={[@root]}
     label="Family tree"
-    selected={selected_id}
     selects_branches={true}
     on.select={go_to(value)}
-    style.max-height="20rem"
-  />
+    class="family-tree"
+  >
+    view text(row) {
+      <tree_view.Label row={row}/>
+      if row.id == current_id { <span class="sr-only current">" (this one)"</span> }
+    }
+  </tree_view.Tree>
 }

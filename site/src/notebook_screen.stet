@@ -36,7 +36,7 @@ view NotebookPages(notebook: Notebook) {
     <header>
       <hgroup>
         <h2>"Attempts"</h2>
-        <p>"A choice is in color if it differs from the attempt's source."</p>
+        <p>"The choices in color are the ones that were changed after copying."</p>
       </hgroup>
       if notebook.may_change {
         <a class="button" href="/dishes/{notebook.dish.id}/copy">

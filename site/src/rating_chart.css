@@ -1,9 +1,9 @@
 figure { display: grid; gap: 0.5rem; margin: 0 }
 .scroller { overflow-x: auto }
-svg { display: block; width: 100%; max-width: none; height: 225px }
+.scroller > svg { display: block; width: 100%; max-width: none; height: 225px }
 
 .rule { stroke: var(--border) }
-.experiment { stroke: var(--line); stroke-width: 3; stroke-linecap: round }
+.experiment { fill: none; vector-effect: non-scaling-stroke; stroke: var(--line); stroke-width: 3; stroke-linecap: round }
 circle { fill: var(--card); stroke: var(--foreground); stroke-width: 1.5 }
 text { text-anchor: middle; dominant-baseline: central }
 .rating { fill: var(--foreground); font-weight: 600 }

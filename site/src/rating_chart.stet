@@ -1,5 +1,6 @@
 // A notebook's ratings in order, with a line in its variable's color for each experiment.
-import ../../share/effects
+import ../../share/effects { Change }
+import ../../share/experiments { Experiment }
 import ../../src/notebooks { Notebook }
 import ./choices { entries_of }
 
@@ -7,6 +8,15 @@ import ./choices { entries_of }
 fn x_of(position: Size, count: Size) -> F64 { (F64(position) + 0.5) * 100.0 / F64(count) }
 
 fn y_of(rating: Int) -> Int { 20 + (10 - rating) * 18 }
+
+// A line that skips some attempts sags, so that it doesn't seem to pass through them.
+fn path_of(change: Change, count: Size) -> Text {
+  Experiment { earlier, later, .. } = change.experiment
+  (x1, x2) = (x_of(earlier, count), x_of(later, count))
+  (y1, y2) = (y_of(change.from_rating), y_of(change.to_rating))
+  sag = if later - earlier > 1 { 44 } else { 0 }
+  "M {x1} {y1} Q {(x1 + x2) / 2.0} {(y1 + y2) / 2 + sag} {x2} {y2}"
+}
 
 pub view RatingChart(notebook: Notebook) {
   live count = notebook.attempts.size
@@ -23,15 +33,15 @@ pub view RatingChart(notebook: Notebook) {
         for rating in [1, 4, 7, 10] {
           <line class="rule" x1="0" x2="100%" y1={y_of(rating)} y2={y_of(rating)}/>
         }
-        for change in @changes key (change.experiment.earlier, change.experiment.later) {
-          <line
-            class="experiment color-{change.experiment.variable + 1}"
-            x1="{x_of(change.experiment.earlier, @count)}%"
-            y1={y_of(change.from_rating)}
-            x2="{x_of(change.experiment.later, @count)}%"
-            y2={y_of(change.to_rating)}
-          />
-        }
+        // A path can't use percents, so these are in a drawing that's 100 wide, and is stretched.
+        <svg viewBox="0 0 100 225" preserveAspectRatio="none">
+          for change in @changes key (change.experiment.earlier, change.experiment.later) {
+            <path
+              class="experiment color-{change.experiment.variable + 1}"
+              d={path_of(change, @count)}
+            />
+          }
+        </svg>
         for position, attempt in notebook.attempts {
           x = x_of(position, @count)
           if attempt.entry.rating is some(rating) {
