@@ -1,6 +1,18 @@
 // Scenes run the real main on a simulated network, disk and clock.
-import server/scenarios
-import ./account { joined }  // so that stet eval has it
+// The ones here are about what happens between people, devices and a server that may fail.
+import calls { Edit }
+import tasks
+import test_tabs { css }
+import server/scenarios { becomes_true, kill, start, wait }
+import ../share/entry { Entry }
+import ../share/recipe { Recipe, crepes, variable }
+import ./account { joined, signed_in }
+import ./attempts { cook, copying, plan, seen_attempt }
+import ./classroom { fill_class }
+import ./comments
+import ./dishes { open_dish, seen_dish }
+import ./notebooks
+import ./people { invited }
 
 // Starts the server and runs a scene. Put any settings that the server needs here, as in "LIMIT=5".
 pub fn play(scene: fn()) {
@@ -13,4 +25,157 @@ pub fn play(scene: fn()) {
   ]
 
   scenarios.run(main, settings: settings, scene)
+}
+
+// ## A bad network, and a server that stops
+
+test "an attempt is started once, whatever the network does" with scenarios, test_tabs {
+  play(() => {
+    (dish_id, ann) = (open_dish(signed_in("admin")), joined("ann"))
+    tab = ann.open_tab("/dishes/{dish_id}/copy")
+    tab.set_network(each(:lost_request(1), :lost_reply(1), :repeat(5s)))
+    tab.click("Start this attempt")
+    wait(45s)
+    expect ann.send(Server.notebooks.mine(dish_id)).attempts.size == 1
+    expect tab.texts(css("h1")) == ["Attempt 1"]
+  })
+}
+
+test "an attempt is saved once, even if the server crashes or its disk fails" with scenarios {
+  play(() => {
+    (dish_id, ann) = (open_dish(signed_in("admin")), joined("ann"))
+    same_call = ann.with_header("idempotency-key", "first-attempt")
+    _ = simulate(() => same_call.post_call(copying(dish_id, [0, 0, 1])))
+    id = same_call.send(copying(dish_id, [0, 0, 1]))
+    expect ann.send(Server.notebooks.mine(dish_id)).attempts.map(it => it.id) == [id]
+  })
+}
+
+test "the class and its comments are the same after a restart" with scenarios {
+  play(() => {
+    tess = signed_in("admin")
+    (dish_id, ann) = fill_class(tess)
+    id = ann.send(Server.notebooks.mine(dish_id)).attempts[0].id
+    tess.send(Server.comments.add(id, "Good start"))
+    before = tess.send(Server.classroom.overview(dish_id))
+    kill()
+    start([])
+    expect tess.send(Server.classroom.overview(dish_id)) == before
+    expect ann.send(Server.comments.thread(id)).map(it => it.text) == ["Good start"]
+  })
+}
+
+// ## Acting at once
+
+test "a first attempt races a change of variables, and just one of them is saved" with scenarios {
+  play(() => {
+    (tess, ann) = (signed_in("admin"), joined("ann"))
+    dish_id = open_dish(tess)
+    varied = Recipe { ..crepes(), variables: crepes().variables.reversed() }
+    replies = simulate(only: [], () => tasks.map_index(2, i => {
+      if i == 0 { return ann.post_call(copying(dish_id, [0, 0, 1])) }
+      tess.post_call(Server.dishes.update(dish_id, Edit.of(crepes(), varied)))
+    }))
+
+    expect replies.map(it => it.status()).sorted() == [200, 400]
+    notebook = ann.send(Server.notebooks.mine(dish_id))
+    expect notebook.attempts.is_empty() == (notebook.dish.recipe == varied)
+  })
+}
+
+test "attempts that are started at once get different numbers, in each notebook" with scenarios {
+  play(() => {
+    (dish_id, students) = (open_dish(signed_in("admin")), [joined("ann"), joined("bo")])
+    _ = simulate(
+      only: [],
+      () => tasks.map_index(6, i => students[i % 2].post_call(copying(dish_id, [0, 0, 1]))),
+    )
+    for student in students {
+      expect student.send(Server.notebooks.mine(dish_id)).attempts.map(it => it.number) == [1, 2, 3]
+    }
+  })
+}
+
+test "a copy races its source's deletion, and is never left without it" with scenarios {
+  play(() => {
+    (dish_id, ann) = (open_dish(signed_in("admin")), joined("ann"))
+    id = cook(ann, dish_id, [0, 0, 1], 5)
+    seen = seen_attempt(ann, id)
+    replies = simulate(only: [], () => tasks.map_index(2, i => {
+      if i == 0 { return ann.post_call(Server.attempts.delete(seen)) }
+      ann.post_call(copying(dish_id, [1, 0, 1], source_id: id))
+    }))
+
+    is_copied = replies[1].status() == 200
+    expect ann.send(Server.notebooks.mine(dish_id)).attempts.size == (if is_copied { 2 } else { 0 })
+  })
+}
+
+// ## A screen that's out of date
+
+test "a rating from a phone isn't overwritten by a laptop until the student says so"
+    with scenarios, test_tabs {
+  play(() => {
+    (dish_id, ann) = (open_dish(signed_in("admin")), joined("ann"))
+    id = plan(ann, dish_id, [0, 0, 1])
+    laptop = ann.open_tab("/attempts/{id}")
+    laptop.click("4")
+    laptop.type("Notes", "Tore twice")
+    from_phone = Entry { choices: [0, 0, 1], rating: 8 }
+    _ = ann.send(Server.attempts.update(id, Edit.of(Entry { choices: [0, 0, 1] }, from_phone)))
+    wait(2s)
+    laptop.click("Save")
+    expect seen_attempt(ann, id).value.entry == from_phone
+    laptop.click("Keep mine")
+    laptop.click("Save")
+    expect seen_attempt(ann, id).value.entry
+      == Entry { ..from_phone, rating: 4, notes: "Tore twice" }
+  })
+}
+
+test "a rating that arrives after the dish has closed is refused, and says why"
+    with scenarios, test_tabs {
+  play(() => {
+    (tess, ann) = (signed_in("admin"), joined("ann"))
+    dish_id = open_dish(tess)
+    id = plan(ann, dish_id, [0, 0, 1])
+    tab = ann.open_tab("/attempts/{id}")
+    tab.click("7")
+    tab.set_network(:late_request(2s))
+    tab.click("Save")
+    tess.send(Server.dishes.set_open(seen_dish(tess, dish_id), false))
+    expect becomes_true(10s, () => tab.has_text(css("body"), "This dish has been closed"))
+    expect seen_attempt(ann, id).value.entry.rating is none
+  })
+}
+
+test "a student who is choosing is shown the teacher's new options first"
+    with scenarios, test_tabs {
+  play(() => {
+    (tess, ann) = (signed_in("admin"), joined("ann"))
+    dish_id = open_dish(tess)
+    tab = ann.open_tab("/dishes/{dish_id}/copy")
+    tab.click("Overnight")
+    varied = Recipe { ..crepes(), variables: [variable(7, "Milk", ["Whole", "Oat"], start: 1)] }
+    _ = tess.send(Server.dishes.update(dish_id, Edit.of(crepes(), varied)))
+    wait(2s)
+    expect tab.texts(css(".chosen")) == ["Oat"]
+    tab.click("Start this attempt")
+    expect ann.send(Server.notebooks.mine(dish_id)).attempts.is_empty()
+    tab.click("Start this attempt")
+    expect ann.send(Server.notebooks.mine(dish_id)).attempts[0].entry.choices == [1]
+  })
+}
+
+test "a teacher who is made a student loses the notebook that they had open"
+    with scenarios, test_tabs {
+  play(() => {
+    (admin, (helper, helper_id)) = (signed_in("admin"), invited("bo", :teacher))
+    id = cook(joined("ann"), open_dish(admin), [0, 0, 1], 2, notes: "Burnt")
+    tab = helper.open_tab("/attempts/{id}")
+    expect tab.is_visible("Burnt")
+    admin.send(Server.people.set_role(helper_id, :student))
+    expect becomes_true(40s, () => not tab.is_visible("Burnt"))
+    expect helper.send(Server.comments.add(id, "Oh dear")) fails e and e.kind is :not_found
+  })
 }

@@ -7,12 +7,11 @@ import widgets/relative_time { RelativeTime }
 import ../../src/attempts
 import ../../src/comments
 import ../../src/notebooks { Attempt, Notebook }
-import ./choices { choices_of, notebook_address, source_name }
-import ./entry_form { EntryForm }
+import ./attempt_entry { AttemptEntry }
+import ./choices { notebook_address, source_name }
 import ./family_tree { FamilyTree }
 import ./findings { AttemptFindings }
 import ./layout { Shell }
-import ./recipe_screen { RecipeText }
 import ./thread { Thread }
 
 view AttemptScreen(id: Text) at "/attempts/{id}" in Shell {
@@ -28,27 +27,17 @@ view AttemptScreen(id: Text) at "/attempts/{id}" in Shell {
       <OwnerButtons notebook={@notebook} attempt={@attempt} on.edit={@is_editing = true}/>
     }
   </header>
+  if @notebook.is_mine and not @notebook.may_change {
+    <p class="alert">"Your teacher has closed this dish. You can still read and comment."</p>
+  }
   <div class="columns two-columns">
     <div class="wide stack">
-      if not @is_editing or not @notebook.may_change {
-        <ChoiceTiles notebook={@notebook} attempt={@attempt}/>
-      }
-      if not @attempt.entry.is_cooked() and not @is_editing {
-        <details open={@notebook.is_mine}>
-          <summary>"The recipe"</summary>
-          <div class="stack recipe"><RecipeText recipe={@notebook.dish.recipe}/></div>
-        </details>
-      }
-      if @notebook.may_change and (@is_editing or not @attempt.entry.is_cooked()) {
-        <EntryForm
-          notebook={@notebook}
-          attempt={@attempt}
-          is_editing={@is_editing}
-          on.close={@is_editing = false}
-        />
-      } else {
-        <Result attempt={@attempt}/>
-      }
+      <AttemptEntry
+        notebook={@notebook}
+        attempt={@attempt}
+        is_editing={@is_editing and @notebook.may_change}
+        on.close={@is_editing = false}
+      />
       if @attempt.entry.is_cooked() { <AttemptFindings notebook={@notebook} attempt_id={id}/> }
       <Thread attempt_id={id} comments={@thread}/>
     </div>
@@ -103,35 +92,5 @@ view OwnerButtons(notebook: Notebook, attempt: Attempt, on.edit) {
     >
       <Icon name={icons.copy_plus}/>"Copy and change one thing"
     </a>
-  </div>
-}
-
-view ChoiceTiles(notebook: Notebook, attempt: Attempt) {
-  live copied = choices_of(notebook, attempt.source_id)
-
-  <dl class="tiles">
-    for i, variable in notebook.dish.recipe.variables key i {
-      (chosen, was) = (attempt.entry.choices[i], @copied[i])
-      <div class="color-{i + 1}" class.changed={chosen != was}>
-        <dt>{variable.name}</dt>
-        <dd>{variable.options[chosen].label}</dd>
-        if chosen != was { <dd class="was">"was {variable.options[was].label}"</dd> }
-      </div>
-    }
-  </dl>
-}
-
-view Result(attempt: Attempt) {
-  <div class="result">
-    if attempt.entry.rating is some(rating) {
-      <p class="rating"><strong>"{rating}"</strong>"/10"</p>
-    } else {
-      <span class="badge warning">"Not cooked yet"</span>
-    }
-    if attempt.entry.notes.is_blank() {
-      <p class="muted">"No notes."</p>
-    } else {
-      <p class="notes">{attempt.entry.notes}</p>
-    }
   </div>
 }

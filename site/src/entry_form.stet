@@ -7,13 +7,14 @@ import ./choices { ChoicePicker, choices_of }
 
 // A plan's form is always there, and only asks how it went. With `is_editing`, it has the choices
 // too, and can be closed.
-pub view EntryForm(notebook: Notebook, attempt: Attempt, is_editing: Bool, on.close) {
+pub view EntryForm(notebook: Notebook, attempt: Attempt, is_editing: Bool, on.begin, on.close) {
   var draft = Draft.of(attempt.entry)
 
   <form
     class="card wide-form"
     edits={edit @draft}
     key={attempt.id}
+    on.input={on.begin()}
     on.submit={
       await Server.attempts.update(attempt.id, form)
       on.close()
