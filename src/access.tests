@@ -1,5 +1,6 @@
 import calls { Edit }
 import server/access_test { Customer }
+import server/request_search
 import server/scenarios { TestClient, anonymous }
 import server/two_worlds
 import ../share/entry { Entry }
@@ -87,6 +88,13 @@ test "a student can't tell what the teacher said to another" with scenarios {
   })
 }
 
+// This sends thousands of made-up calls, and fails if one breaks a rule or gets a 500, which would
+// mean that a mutation lacks a refusal of its own.
+test "no call breaks a rule" (seed: request_search.Seed) with scenarios {
+  set_time_limit(5m)
+  request_search.run(play, seed, set_up_users)
+}
+
 const only_for_teachers = "/_calls/dishes/* except /_calls/dishes/get"
 
 // List what a lower role may use after `except`, so that a route that's added later is refused too.
@@ -117,7 +125,10 @@ fn set_up_users(name: Str) -> Customer {
 fn use_every_feature(student: TestClient, teacher: TestClient, name: Str) {
   closed_id = open_dish(teacher)
   teacher.send(Server.dishes.set_open(seen_dish(teacher, closed_id), false))
+  teacher.send(Server.dishes.delete(seen_dish(teacher, open_dish(teacher))))
   dish_id = open_dish(teacher)
+  reworded = Recipe { ..crepes(), goal: "Thin" }
+  _ = teacher.send(Server.dishes.update(dish_id, Edit.of(crepes(), reworded)))
   first = cook(student, dish_id, [0, 0, 1], 5, notes: "{name} found it rubbery")
   _ = plan(student, dish_id, [1, 0, 1], source_id: first)
   student.send(Server.attempts.delete(seen_attempt(student, plan(student, dish_id, [2, 0, 1]))))
