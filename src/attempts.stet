@@ -83,11 +83,20 @@ export mutation delete(user: User, edit db: State, seen: Seen<notebooks.Attempt>
     fail calls.invalid("A later attempt was copied from this one, so it can't be deleted.")
   }
 
-  for comment_id in db.comments.all_with_key(it => it.attempt, id).keys() {
-    db.comments.remove(comment_id)
-  }
-
+  remove_comments(edit db, id)
   db.attempts.remove(id)
+}
+
+fn remove_comments(edit db: State, attempt_id: Str) {
+  for id in db.comments.all_with_key(it => it.attempt, attempt_id).keys() {
+    // No other attempt's comment is touched.
+    invariant every key: Text {
+      (was, now) = ((old db.comments).row(key), db.comments.row(key))
+      identical(now, was) or (now is none and was?.attempt_id == attempt_id)
+    }
+
+    db.comments.remove(id)
+  }
 }
 
 fn check_choices(choices: [Size], dish: Dish) {

@@ -4,9 +4,10 @@ import server/members
 import server/private_rows { Private }
 import server/saved_state
 import server/store
-import ../share/entry { Entry, choices_fit }
+import ../share/entry { Entry }
 import ../share/recipe { Recipe, Stage }
 import ./roles { Role }
+import ./rule_checks
 
 // A form shows the message that follows each `where`.
 pub type UserName = Text
@@ -26,7 +27,7 @@ pub data AttemptIndexes {
   dish: store.Index<Text>,
   notebook: store.Index<(Text, Text)>,  // by dish and student
   source: store.Index<Text>,
-  rated: store.Index<Moment>,
+  rated: store.Index<Moment>,  // by when it was last edited
 }
 
 pub AttemptIndexes is store.Indexes<Text, Attempt> {
@@ -95,7 +96,7 @@ pub const store_options: saved_state.Options = saved_state.Options {
     token_transport: :cookie,
     names: :confirmed_emails,
     // So that an admin who leaves can be removed by another. Any admin can then demote or disable
-    // the rest, so say that in your README.
+    // the rest.
     top_role: Role.admin.rank(),
   },
 }
@@ -108,122 +109,63 @@ pub State is saved_state.Stored {
   // This runs after every change, whichever mutation, job or sign-up made it. If a rule is broken,
   // nothing is saved. Each `proved require` has `stet prove` show that no mutation can break one.
   fn rules(before: State, after: State, edit tx: saved_state.Tx) {
-    State { names, dishes, attempts, comments } = after
+    // A new table won't compile until it's listed here, which is a reminder to give it a rule.
+    State { names, dishes, attempts: _, comments: _ } = after
     is_teacher = tx.role >= Role.teacher.rank()
 
     only_own_name = names.all_changes(before.names, (member_id, _, _) => member_id == tx.user_id)
     tx.guard_rule("only a teacher can set someone else's name", only_own_name or is_teacher)
 
     only_teachers = dishes.all_changes(before.dishes, (_, _, _) => is_teacher)
-    kept_only_teachers = tx.keeps_rule("only a teacher can change a dish", only_teachers)
-    proved require kept_only_teachers
+    kept_dishes = tx.keeps_rule("only a teacher can change a dish", only_teachers)
+    proved require kept_dishes
 
     kept_variables = tx.keeps_rule(
       "a dish that has attempts keeps its variables, and isn't deleted or hidden",
-      dishes_in_use_stay(before, after),
+      rule_checks.dishes_in_use_stay(before, after),
     )
     proved require kept_variables
 
-    only_own = attempts.all_old_rows(before.attempts, it => it.origin.student_id == tx.user_id)
-      and attempts.all_new_values(
-        before.attempts,
-        it => it.origin.student_id,
-        id => id == tx.user_id,
-      )
-    kept_only_own = tx.keeps_rule("nobody changes someone else's notebook", only_own)
-    proved require kept_only_own
+    kept_notebooks = tx.keeps_rule(
+      "nobody changes someone else's notebook",
+      rule_checks.attempts_are_own(before, after, tx.user_id),
+    )
+    proved require kept_notebooks
 
     kept_sources = tx.keeps_rule(
       "an attempt is a copy of the starting recipe, or of the same student's attempt at that dish",
-      copies_are_own(before, after),
+      rule_checks.copies_are_own(before, after),
     )
     proved require kept_sources
 
     kept_origins = tx.keeps_rule(
       "an attempt's origin never changes, and one that's been copied isn't deleted",
-      origins_stay(before, after),
+      rule_checks.origins_stay(before, after),
     )
     proved require kept_origins
 
-    only_while_open = attempts.all_changes(before.attempts, (_, old_attempt, new_attempt) => {
-      attempt = new_attempt else old_attempt else return true
-      dishes.get(attempt.origin.dish_id)?.stage == :open
-    })
-
-    kept_only_while_open =
-      tx.keeps_rule("attempts only change while their dish is open", only_while_open)
-    proved require kept_only_while_open
-
-    only_set_options = attempts.all_changes(before.attempts, (_, _, new_attempt) => {
-      attempt = new_attempt else return true
-      dishes.get(attempt.origin.dish_id) is some(dish)
-        and attempt.entry.read(private_rows.read_as(attempt.entry.owner)) is some(entry)
-        and choices_fit(entry.choices, dish.recipe.variables)
-    })
+    kept_closed = tx.keeps_rule(
+      "attempts only change while their dish is open",
+      rule_checks.cooked_dishes_are_open(before, after),
+    )
+    proved require kept_closed
 
     kept_options = tx.keeps_rule(
       "an attempt has one of the teacher's options for each variable",
-      only_set_options,
+      rule_checks.choices_are_options(before, after),
     )
     proved require kept_options
 
-    only_invited = comments.all_changes(before.comments, (_, _, new_comment) => {
-      comment = new_comment else return true
-      comment.author_id == tx.user_id
-        and attempts.get(comment.attempt_id)?.origin.student_id == comment.text.owner
-        and (is_teacher or comment.text.owner == tx.user_id)
-    })
-
     kept_commenters = tx.keeps_rule(
       "only a teacher or its student comments on an attempt, in their own name",
-      only_invited,
+      rule_checks.commenters_belong(before, after, tx.user_id, is_teacher),
     )
     proved require kept_commenters
 
-    comments_stay = comments.all_changes(before.comments, (_, old_comment, new_comment) => {
-      previous = old_comment else return true
-      new_comment is none
-        and (previous.author_id == tx.user_id or not attempts.has(previous.attempt_id))
-    })
-
     kept_comments = tx.keeps_rule(
       "a comment isn't edited, and is only deleted by its author or with its attempt",
-      comments_stay,
+      rule_checks.comments_stay(before, after, tx.user_id),
     )
     proved require kept_comments
   }
-}
-
-fn dishes_in_use_stay(before: State, after: State) -> Bool {
-  after.dishes.all_changes(before.dishes, (id, old_dish, new_dish) => {
-    previous = old_dish else return true
-    if not after.has_attempts(id) { return true }
-    new_dish is some(dish)
-      and dish.recipe.variables == previous.recipe.variables
-      and (dish.stage != :draft or previous.stage == :draft)
-  })
-}
-
-fn copies_are_own(before: State, after: State) -> Bool {
-  after.attempts.all_new_values(
-    before.attempts,
-    attempt => attempt.origin,
-    origin => {
-      source_id = origin.source_id else return true
-      before.attempts.get(source_id) is some(source)
-        and source.origin.student_id == origin.student_id
-        and source.origin.dish_id == origin.dish_id
-    },
-  )
-}
-
-fn origins_stay(before: State, after: State) -> Bool {
-  after.attempts.all_changes(before.attempts, (id, old_attempt, new_attempt) => {
-    previous = old_attempt else return true
-    if new_attempt is some(attempt) {
-      attempt.origin == previous.origin
-    } else {
-      not after.has_copies(id)
-    }
-  })
 }
