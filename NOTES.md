@@ -31,3 +31,16 @@ Dishes:
 Comments:
 - Only a teacher, or the student whose attempt it is, comments on an attempt, and only in their own name.
 - A comment is never edited. It goes only when its author deletes it, or with its attempt.
+
+## Other rules
+- A rating is a whole number from 1 to 10. A student may correct an attempt's choices, rating or notes, or take its rating back, and their experiments follow.
+- An attempt may change any number of choices. The page warns when it wouldn't be an experiment, but allows it.
+- A change is shown from the attempt that was started first to the one that was started later. Several experiments between the same two options are averaged.
+- In what the class found, each student has one vote between two options, for the one that they rated higher on average. Only teachers see it.
+- A new dish is a draft, which only teachers see. Once opened, it can be closed and reopened, and its words can always be edited. Comments go on after it's closed.
+- There's one course, and every teacher may change every dish.
+- A teacher may keep a notebook too. A dish's class is everyone who has started it, and every other student who can sign in.
+- A dish has 1 to 6 variables, each with 2 to 6 options. No two variables have the same name, and nor do two options of one variable.
+- A notebook holds 100 attempts, and an attempt 200 comments.
+- An attempt's number is one more than the highest in its notebook, so deleting the newest frees its number.
+- The first screen lists the newest 8 comments that were written to you, and for a teacher, the newest 8 rated attempts that no teacher has commented on.
