@@ -1,6 +1,6 @@
 // What a teacher is shown of the class. The answers here were worked out by hand.
 import test_tabs { css }
-import server/scenarios { TestClient, becomes_true }
+import server/scenarios { TestClient, becomes_true, wait }
 import ./account { joined, signed_in }
 import ./attempts { cook, plan }
 import ./dishes { open_dish }
@@ -12,7 +12,8 @@ import ./people { invited }
 with scenarios, test_tabs
 
 // Ann has tested two variables and Bo all three. Cy's one rated attempt would test the pan's heat
-// against Ann's first, Di hasn't started, and Ed has left. Returns the dish's id, and Ann.
+// against Ann's first, Di hasn't started, Ed has left, and Flo has only been invited. Returns the
+// dish's id, and Ann.
 pub fn fill_class(teacher: TestClient) -> (Text, TestClient) {
   (dish_id, ann, bo, cy) = (open_dish(teacher), joined("ann"), joined("bo"), joined("cy"))
   _ = fill_notebook(ann, dish_id)
@@ -21,6 +22,7 @@ pub fn fill_class(teacher: TestClient) -> (Text, TestClient) {
   _ = (cook(cy, dish_id, [0, 0, 2], 3), plan(cy, dish_id, [0, 1, 2]))
   _ = joined("di")
   teacher.send(Server.people.set_disabled(invited("ed").1, true))
+  teacher.send(Server.people.invite("flo", "flo@example.com", :student))
   (dish_id, ann)
 }
 
@@ -90,5 +92,17 @@ test "an empty class says so, and a student can't see the class" {
     expect ann.send(Server.classroom.overview(dish_id)) fails e
       and e.message == "Only a teacher can see the class."
     expect ann.send(Server.classroom.roster()) fails e and e.kind is :forbidden
+  })
+}
+
+test "a student was last active when they last saved an attempt" {
+  play(() => {
+    (tess, ann) = (signed_in("admin"), joined("ann"))
+    dish_id = open_dish(tess)
+    _ = cook(ann, dish_id, [0, 0, 1], 5)
+    wait(2h)
+    _ = plan(ann, dish_id, [1, 0, 1])
+    wait(5m)
+    expect tess.open_tab("/dishes/{dish_id}/class").texts(css("td time")) == ["5 minutes ago"]
   })
 }

@@ -2,7 +2,7 @@
 import test_tabs { css }
 import server/scenarios { TestClient }
 import ./account { joined, signed_in }
-import ./attempts { cook, plan }
+import ./attempts { cook, plan, seen_attempt }
 import ./dishes { open_dish }
 import ./main { play }
 
@@ -134,5 +134,28 @@ test "the chart has a dot for each rating, and a line for each experiment" {
     expect tab.count(css("circle[cx='62.5%'][cy='74']")) == 1
     expect tab.count(css(".experiment")) == 1 and tab.texts(css(".key")) == ["Flour"]
     expect tab.attribute(css("path.color-2"), "d") == "M 12.5 182 Q 50 145 87.5 20"
+  })
+}
+
+test "attempts keep their numbers when an earlier one is deleted" {
+  play(() => {
+    (dish_id, ann) = (open_dish(signed_in("admin")), joined("ann"))
+    first = cook(ann, dish_id, [2, 1, 2], 1)
+    _ = cook(ann, dish_id, [0, 0, 1], 5)
+    ann.send(Server.attempts.delete(seen_attempt(ann, first)))
+    _ = cook(ann, dish_id, [0, 1, 1], 6)
+    tab = ann.open_tab("/dishes/{dish_id}")
+    expect tab.texts(css(".changes small")) == ["Attempt 2 got 5, attempt 3 got 6"]
+    expect tab.texts(css("svg .attempt")) == ["#2", "#3"]
+  })
+}
+
+test "a tiny average isn't rounded to nothing" {
+  play(() => {
+    (dish_id, ann) = (open_dish(signed_in("admin")), joined("ann"))
+    _ = (cook(ann, dish_id, [0, 0, 1], 5), cook(ann, dish_id, [0, 1, 1], 6))
+    for _ in 0..20 { _ = cook(ann, dish_id, [0, 1, 1], 5) }
+    expect ann.open_tab("/dishes/{dish_id}").texts(css(".verdict"))
+      == ["Buckwheat beat Plain by a hair on average"]
   })
 }

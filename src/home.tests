@@ -49,3 +49,23 @@ test "a rated attempt waits for a teacher's comment, and each side sees the othe
     expect bo.send(Server.home.news()) == News { comments: [], results: [] }
   })
 }
+
+test "each list of what's new has the newest eight" {
+  play(() => {
+    (tess, ann) = (signed_in("admin"), joined("ann"))
+    dish_id = open_dish(tess)
+    id = plan(ann, dish_id, [0, 0, 1])
+    for number in 1..=9 {
+      tess.send(Server.comments.add(id, "{number}"))
+      ann.send(Server.comments.add(id, "{number}"))
+      _ = cook(ann, dish_id, [0, 0, 1], number)
+      wait(1s)
+    }
+
+    newest = "9 8 7 6 5 4 3 2"
+    expect tess.send(Server.home.news()).results.map(it => "{it.rating}").join(" ") == newest
+    for reader in [tess, ann] {
+      expect reader.send(Server.home.news()).comments.map(it => it.comment.text).join(" ") == newest
+    }
+  })
+}
