@@ -119,6 +119,9 @@ test "a teacher starts from the example, edits it, closes it and deletes it"
     with scenarios, test_tabs {
   play(() => {
     tab = signed_in("admin").open_tab("/new-dish")
+    tab.type("Method", "Whisk.")
+    expect not tab.is_visible("Fill in an example")
+    tab.type("Method", "")
     tab.click("Fill in an example")
     tab.click("Save draft")
     expect tab.texts(css(".options h3")) == ["Resting time", "Flour", "Pan heat"]

@@ -16,6 +16,13 @@ view NewDishScreen() at "/new-dish" in Shell {
   if @is_teacher { <NewDishForm/> } else { <h1>"Only a teacher can set a dish."</h1> }
 }
 
+// The example is only offered while there's no typing for it to replace.
+fn is_blank(draft: Draft<Recipe>) -> Bool {
+  [draft.title.text(), draft.goal.text(), draft.ingredients.text(), draft.method.text()].all(
+    it => it.is_empty()
+  ) and draft.variables.all(it => it.name.text().is_empty())
+}
+
 view NewDishForm() {
   var draft = Draft<Recipe>.blank().preset((edit new) => add_variable(edit new.variables, 1))
 
@@ -24,7 +31,7 @@ view NewDishForm() {
       <h1>"Set a dish"</h1>
       <p>"It's saved as a draft, which students can't see until you open it."</p>
     </hgroup>
-    if @draft.title.text().is_empty() {
+    if is_blank(@draft) {
       <button on.click={@draft.set(example)}>"Fill in an example"</button>
     }
   </header>
