@@ -30,7 +30,7 @@ Dishes:
 
 Comments:
 - Only a teacher, or the student whose attempt it is, comments on an attempt, and only in their own name.
-- A comment is never edited. It goes only when its author deletes it, or with its attempt.
+- A comment is never edited. It goes only when its author deletes it, or with its attempt, which it never outlasts.
 
 ## Other rules
 - A rating is a whole number from 1 to 10. A student may correct an attempt's choices, rating or notes, or take its rating back, and their experiments follow.

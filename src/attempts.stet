@@ -88,7 +88,12 @@ export mutation delete(user: User, edit db: State, seen: Seen<notebooks.Attempt>
 }
 
 fn remove_comments(edit db: State, attempt_id: Str) {
-  for id in db.comments.all_with_key(it => it.attempt, attempt_id).keys() {
+  claim db.comment_count(attempt_id) == 0
+
+  ids = db.comments.all_with_key(it => it.attempt, attempt_id).keys()
+  for done, id in ids {
+    invariant every i in 0..done { db.comments.row(ids[i]) is none }
+
     // No other attempt's comment is touched.
     invariant every key: Text {
       (was, now) = ((old db.comments).row(key), db.comments.row(key))

@@ -37,7 +37,7 @@ export query thread(user: User, db: State, attempt_id: Text) -> List<Comment> {
 
 export mutation add(user: User, edit db: State, edit tx: Tx, attempt_id: Text, text: CommentText) {
   student_id = access.attempt(db, user, attempt_id).origin.student_id
-  if db.comments.count_by(it => it.attempt, attempt_id) >= max_comments {
+  if db.comment_count(attempt_id) >= max_comments {
     fail calls.invalid("An attempt holds {max_comments} comments, and this one is full.")
   }
 

@@ -33,7 +33,7 @@ pub fn shown(db: State, user: User, id: Str, saved: state.Attempt) -> Attempt {
     source_id: saved.origin.source_id,
     entry: access.unwrap(user, saved.entry),
     edited_at: saved.edited_at,
-    comment_count: db.comments.count_by(it => it.attempt, id),
+    comment_count: db.comment_count(id),
   }
 }
 

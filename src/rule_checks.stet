@@ -1,5 +1,6 @@
-// The tests behind `State.rules`, which says in words what each one means. They compare the State
-// before a change with the State after it, and only look at the rows that changed.
+// The tests behind `State.rules` and `State.invariants`, which say in words what each one means.
+// They compare the State before a change with the State after it, and only look at the rows that
+// changed.
 import server/private_rows
 import ../share/entry { choices_fit }
 import ./state { State }
@@ -79,4 +80,27 @@ pub fn comments_stay(before: State, after: State, user_id: Str) -> Bool {
     new_comment is none
       and (previous.author_id == user_id or not after.attempts.has(previous.attempt_id))
   })
+}
+
+// ## Invariants
+// A reference can be broken from either end, so each of these looks at two tables.
+
+pub fn comments_have_attempts(before: State, after: State) -> Bool {
+  after.comments.all_new_values(before.comments, it => it.attempt_id, id => after.attempts.has(id))
+    and after.attempts.all_changes(
+      before.attempts,
+      (id, _, new_attempt) => new_attempt is not none or after.comment_count(id) == 0,
+    )
+}
+
+pub fn attempts_have_dishes(before: State, after: State) -> Bool {
+  after.attempts.all_new_values(before.attempts, it => it.origin.dish_id, id => is_shown(after, id))
+    and after.dishes.all_changes(
+      before.dishes,
+      (id, _, _) => is_shown(after, id) or not is_shown(before, id) or not after.has_attempts(id),
+    )
+}
+
+fn is_shown(db: State, dish_id: Str) -> Bool {
+  db.dishes.get(dish_id) is some(dish) and dish.stage != :draft
 }

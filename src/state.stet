@@ -88,6 +88,10 @@ pub fn State.has_copies(self, attempt_id: Str) -> Bool {
   @attempts.count_by(it => it.source, attempt_id) > 0
 }
 
+pub fn State.comment_count(self, attempt_id: Str) -> Int {
+  @comments.count_by(it => it.attempt, attempt_id)
+}
+
 pub const database = saved_state.Database<State>.new()
 
 // Users sign in with an email address that they've shown is theirs. Their session is in a cookie.
@@ -167,5 +171,21 @@ pub State is saved_state.Stored {
       rule_checks.comments_stay(before, after, tx.user_id),
     )
     proved require kept_comments
+  }
+
+  // What has to be true of all the rows. These are proved and run after every change too, and a new
+  // release only starts if the rows that it finds keep them.
+  fn invariants(before: State, after: State, edit checks: saved_state.Checks) {
+    kept_threads = checks.keeps_rule(
+      "a comment's attempt exists",
+      rule_checks.comments_have_attempts(before, after),
+    )
+    proved require kept_threads
+
+    kept_homes = checks.keeps_rule(
+      "an attempt's dish exists, and isn't a draft",
+      rule_checks.attempts_have_dishes(before, after),
+    )
+    proved require kept_homes
   }
 }

@@ -1,11 +1,11 @@
-// These tests break each rule in `State.rules` on purpose. The mutations never do, so nothing else
-// would notice if a rule were weakened or removed.
+// These tests break each of State's rules and invariants on purpose. The mutations never do, so
+// nothing else would notice if one were weakened or removed. Each test names the rule that has to
+// refuse, since otherwise another rule could cover for it.
 import ../share/recipe { crepes, variable }
 
 // Ann has two attempts at crêpes, the second a copy of the first, and one at a dish that's closed.
 // Nobody has started the blini.
-fn sample_state() -> State {
-  var sample = State {}
+fn add_sample(edit sample: State) {
   for id in ["crepes", "blini"] {
     sample.dishes.insert(id, Dish { recipe: crepes(), stage: :open })
   }
@@ -15,7 +15,6 @@ fn sample_state() -> State {
   sample.attempts.insert("second", attempt_by("ann", source_id: "first"))
   sample.attempts.insert("waffle", attempt_by("ann", dish_id: "waffles"))
   sample.comments.insert("praise", comment_by("tess"))
-  sample
 }
 
 fn comment_by(author_id: Str, owner: Str = "ann", text: CommentText = "Lovely") -> Comment {
@@ -40,88 +39,138 @@ fn attempt_by(
   }
 }
 
-// Returns whether the rules let this user make this edit. Tess is the teacher.
-fn is_allowed(user_id: Str, make_edit: fn(edit State)) -> Bool {
+// Returns the first rule that this user would break by this edit. Tess is the teacher.
+fn broken_by(user_id: Str, make_edit: fn(edit State)) -> Text? {
   role = if user_id == "tess" { Role.teacher } else { Role.student }
-  before = sample_state()
+  var before = State {}
+  add_sample(edit before)
   var after = copy before, tx = saved_state.fake_tx(user_id, Moment.epoch(), role.rank())
   make_edit(edit after)
   saved_state.run_rules(before, after, edit tx)
-  tx.broken_rule is none
+  tx.broken_rule.map(it => Text(it.text()))
+}
+
+fn unless(is_allowed: Bool, rule: Str) -> Text? {
+  if is_allowed { none } else { Text(rule) }
+}
+
+fn remove_second(edit db: State) {
+  db.comments.remove("praise")
+  db.attempts.remove("second")
 }
 
 test "only a teacher can set someone else's name" {
-  expect is_allowed(each("ann", "tess"), db => db.names.put("ann", "Ann"))
-  expect not is_allowed("bo", db => db.names.put("ann", "Ann"))
+  user_id = each("ann", "bo", "tess")
+  expect broken_by(user_id, db => db.names.put("ann", "Ann"))
+    == unless(user_id != "bo", "only a teacher can set someone else's name")
 }
 
 test "only a teacher can change a dish" {
   user_id = each("ann", "tess")
   closed = Dish { recipe: crepes(), stage: :closed }
-  expect is_allowed(user_id, db => db.dishes.put(each("crepes", "new"), closed))
-    == (user_id == "tess")
+  expected = unless(user_id == "tess", "only a teacher can change a dish")
+  expect broken_by(user_id, db => db.dishes.put(each("crepes", "new"), closed)) == expected
+  expect broken_by(user_id, db => db.dishes.remove("blini")) == expected
 }
 
 test "a dish that has attempts keeps its variables, and isn't deleted or hidden" {
   id = each("crepes", "blini")
+  expected = unless(
+    id == "blini",
+    "a dish that has attempts keeps its variables, and isn't deleted or hidden",
+  )
   varied = Recipe { ..crepes(), variables: [variable(1, "Milk", ["Whole", "Oat"])] }
   changed = each(Dish { recipe: varied, stage: :open }, Dish { recipe: crepes(), stage: :draft })
-  expect is_allowed("tess", db => db.dishes.put(id, changed)) == (id == "blini")
-  expect is_allowed("tess", db => db.dishes.remove(id)) == (id == "blini")
+  expect broken_by("tess", db => db.dishes.put(id, changed)) == expected
+  expect broken_by("tess", db => db.dishes.remove(id)) == expected
 
   renamed = Dish { recipe: Recipe { ..crepes(), title: "Pancakes" }, stage: :open }
-  expect is_allowed("tess", db => db.dishes.put(id, renamed))
+  expect broken_by("tess", db => db.dishes.put(id, renamed)) is none
 }
 
 test "nobody changes someone else's notebook" {
   user_id = each("ann", "bo", "tess")
+  expected = unless(user_id == "ann", "nobody changes someone else's notebook")
   anns = attempt_by("ann", choices: [1, 1, 1])
-  expect is_allowed(user_id, db => db.attempts.put(each("first", "new"), anns))
-    == (user_id == "ann")
-  expect is_allowed(user_id, db => db.attempts.remove("second")) == (user_id == "ann")
+  expect broken_by(user_id, db => db.attempts.put(each("first", "new"), anns)) == expected
+  expect broken_by(user_id, db => remove_second(edit db)) == expected
 }
 
 test "an attempt is a copy of the starting recipe, or of the same student's attempt at that dish" {
-  expect is_allowed("bo", db => db.attempts.put("new", attempt_by("bo")))
-  expect not is_allowed("bo", db => db.attempts.put("new", attempt_by("bo", source_id: "first")))
+  rule =
+    "an attempt is a copy of the starting recipe, or of the same student's attempt at that dish"
+  expect broken_by("bo", db => db.attempts.put("new", attempt_by("bo"))) is none
+  expect broken_by("bo", db => db.attempts.put("new", attempt_by("bo", source_id: "first"))) == rule
 
   source_id = each("first", "waffle", "missing", "new")
-  expect is_allowed("ann", db => db.attempts.put("new", attempt_by("ann", source_id: source_id)))
-    == (source_id == "first")
+  expect broken_by("ann", db => db.attempts.put("new", attempt_by("ann", source_id: source_id)))
+    == unless(source_id == "first", rule)
 }
 
 test "an attempt's origin never changes, and one that's been copied isn't deleted" {
-  expect not is_allowed("ann", db => db.attempts.put("second", attempt_by("ann")))
-  expect not is_allowed("ann", db => db.attempts.remove("first"))
+  rule = "an attempt's origin never changes, and one that's been copied isn't deleted"
+  expect broken_by("ann", db => db.attempts.put("second", attempt_by("ann"))) == rule
+  expect broken_by("ann", db => db.attempts.remove("first")) == rule
 }
 
 test "attempts only change while their dish is open" {
+  rule = "attempts only change while their dish is open"
   late = attempt_by("ann", dish_id: "waffles", choices: [1, 1, 1])
-  expect not is_allowed("ann", db => db.attempts.put(each("waffle", "new"), late))
-  expect not is_allowed("ann", db => db.attempts.remove("waffle"))
+  expect broken_by("ann", db => db.attempts.put(each("waffle", "new"), late)) == rule
+  expect broken_by("ann", db => db.attempts.remove("waffle")) == rule
 }
 
 test "an attempt has one of the teacher's options for each variable" {
-  choices = each<List<Size>>([0, 2, 0], [0, 0], [0, 0, 0, 0])
-  expect not is_allowed(
-    "ann",
-    db => db.attempts.put(each("first", "new"), attempt_by("ann", choices: choices)),
-  )
+  wrong = attempt_by("ann", choices: each<List<Size>>([0, 2, 0], [0, 0], [0, 0, 0, 0]))
+  expect broken_by("ann", db => db.attempts.put(each("first", "new"), wrong))
+    == "an attempt has one of the teacher's options for each variable"
 }
 
 test "only a teacher or its student comments on an attempt, in their own name" {
   (user_id, author_id, owner) =
     (each("ann", "bo", "tess"), each("ann", "bo", "tess"), each("ann", "bo"))
-  expect is_allowed(user_id, db => db.comments.put("new", comment_by(author_id, owner: owner)))
-    == (user_id == author_id and user_id != "bo" and owner == "ann")
+  expect broken_by(user_id, db => db.comments.put("new", comment_by(author_id, owner: owner)))
+    == unless(
+      user_id == author_id and user_id != "bo" and owner == "ann",
+      "only a teacher or its student comments on an attempt, in their own name",
+    )
 }
 
 test "a comment isn't edited, and is only deleted by its author or with its attempt" {
-  expect not is_allowed("tess", db => db.comments.put("praise", comment_by("tess", text: "Awful")))
-  expect is_allowed("tess", db => db.comments.remove("praise"))
-  expect not is_allowed("ann", db => db.comments.remove("praise"))
-  expect is_allowed("ann", db => {
-    db.comments.remove("praise")
-    db.attempts.remove("second")
-  })
+  rule = "a comment isn't edited, and is only deleted by its author or with its attempt"
+  expect broken_by("tess", db => db.comments.put("praise", comment_by("tess", text: "Awful")))
+    == rule
+  expect broken_by("tess", db => db.comments.remove("praise")) is none
+  expect broken_by("ann", db => db.comments.remove("praise")) == rule
+  expect broken_by("ann", db => remove_second(edit db)) is none
+}
+
+// ## Invariants
+
+// Whether a release would start on the sample, once it's been edited. Every row is then new.
+fn is_kept_at_start(invariant_holds: fn(State, State) -> Bool, make_edit: fn(edit State)) -> Bool {
+  before = State {}
+  var after = copy before
+  add_sample(edit after)
+  make_edit(edit after)
+  invariant_holds(before, after)
+}
+
+test "a comment's attempt exists" {
+  expect broken_by("ann", db => db.attempts.remove("second")) == "a comment's attempt exists"
+  expect is_kept_at_start(rule_checks.comments_have_attempts, _ => {})
+  expect not is_kept_at_start(
+    rule_checks.comments_have_attempts,
+    db => db.attempts.remove("second"),
+  )
+}
+
+test "an attempt's dish exists, and isn't a draft" {
+  id = each("crepes", "blini")
+  expect is_kept_at_start(rule_checks.attempts_have_dishes, db => db.dishes.remove(id))
+    == (id == "blini")
+  expect is_kept_at_start(rule_checks.attempts_have_dishes, db => db.dishes.put(id, Dish {
+    recipe: crepes(),
+    stage: :draft,
+  })) == (id == "blini")
 }
