@@ -23,10 +23,13 @@ Attempts:
 - An attempt has one of the teacher's options for each variable.
 - An attempt that has been copied can't be deleted, and what an attempt was copied from never changes.
 - Attempts are only added, edited or deleted while their dish is open.
+- An attempt's number is one more than the highest in its notebook, so deleting the newest frees its number.
+- A notebook holds 100 attempts, and an attempt 200 comments.
 
 Dishes:
 - Only a teacher sets, edits, opens, closes or deletes a dish.
 - Once a dish has an attempt, its variables and their options are fixed, and it can't be deleted or hidden.
+- No two variables have the same name, and nor do two options of one variable. Case, and spaces at either end, make no difference.
 
 Comments:
 - Only a teacher, or the student whose attempt it is, comments on an attempt, and only in their own name.
@@ -40,7 +43,5 @@ Comments:
 - A new dish is a draft, which only teachers see. Once opened, it can be closed and reopened, and its words can always be edited. Comments go on after it's closed.
 - There's one course, and every teacher may change every dish.
 - A teacher may keep a notebook too. A dish's class is everyone who has started it, and every other student who can sign in.
-- A dish has 1 to 6 variables, each with 2 to 6 options. No two variables have the same name, and nor do two options of one variable.
-- A notebook holds 100 attempts, and an attempt 200 comments.
-- An attempt's number is one more than the highest in its notebook, so deleting the newest frees its number.
+- A dish has 1 to 6 variables, each with 2 to 6 options.
 - The first screen lists the newest 8 comments that were written to you, and for a teacher, the newest 8 rated attempts that no teacher has commented on.

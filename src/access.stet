@@ -46,6 +46,8 @@ pub fn dish_to_change(db: State, _teacher: Staff, id: Str) -> Dish {
 
 // One student's attempts at one dish, with their ids, oldest first.
 pub fn notebook(db: State, user: User, dish_id: Str, student_id: Str) -> List<(Text, Attempt)> {
+  claim if succeeds { identical(result, db.notebook(dish_id, student_id)) }
+
   // Experiments are only looked for within a notebook, so this keeps students' attempts apart.
   claim if succeeds {
     every row in result {
@@ -57,7 +59,21 @@ pub fn notebook(db: State, user: User, dish_id: Str, student_id: Str) -> List<(T
     fail calls.not_found("That notebook isn't one that you can open.")
   }
 
-  db.attempts.all_with_key(it => it.notebook, (dish_id, student_id)).to_list()
+  rows = db.attempts.all_with_key(it => it.notebook, (dish_id, student_id)).to_list()
+  spec wanted = db.notebook(dish_id, student_id)
+  prove rows.strictly_sorted((a, b) => a.0 < b.0)
+  prove db.attempts.entries().strictly_sorted((a, b) => a.0 < b.0)
+  prove wanted.strictly_sorted((a, b) => a.0 < b.0)
+  prove every row in rows {
+    any other in wanted { identical(row, other) }
+  }
+
+  prove every row in wanted {
+    any other in rows { identical(row, other) }
+  }
+
+  proof same_members_sorted(rows, wanted, (a, b) => a.0 < b.0)
+  rows
 }
 
 // The ids of everyone who has started a dish.

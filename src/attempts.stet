@@ -49,11 +49,21 @@ export mutation add(
 }
 
 fn next_number(db: State, user: User, dish_id: Str) -> Int {
-  earlier = access.notebook(db, user, dish_id, user.id)
-  if earlier.size >= max_attempts {
+  claim if succeeds {
+    every key: Text {
+      if db.number_in(dish_id, user.id, key) is some(number) { number < result }
+    }
+  }
+
+  claim if succeeds {
+    result == 1 or any key: Text { db.number_in(dish_id, user.id, key) == result - 1 }
+  }
+
+  if db.attempt_count(dish_id, user.id) >= max_attempts {
     fail calls.invalid("A notebook holds {max_attempts} attempts. Delete one to make room.")
   }
 
+  earlier = access.notebook(db, user, dish_id, user.id)
   (earlier.map(((_, it)) => it.origin.number).max() else 0) + 1
 }
 

@@ -4,6 +4,7 @@ import unicode
 import server/backend { Staff, Tx, User }
 import ../share/recipe { Label, Recipe, Stage }
 import ./access
+import ./rule_checks { has_no_twins }
 import ./state { State }
 
 // A dish as it's shown. A teacher who opens, closes or deletes it passes this back, so that they
@@ -59,6 +60,11 @@ export mutation delete(teacher: Staff, edit db: State, seen: Seen<Dish>) {
 
 // With two options of the same name, attempts that look alike would count as an experiment.
 fn check_names(checked: Recipe) {
+  claim succeeds
+    == (has_no_twins(checked.variables.map(it => it.name)) and every variable in checked.variables {
+      has_no_twins(variable.options.map(it => it.label))
+    })
+
   if first_repeat(checked.variables.map(it => it.name)) is some(name) {
     fail calls.invalid("Two variables are both called “{name}”.")
   }
@@ -71,8 +77,15 @@ fn check_names(checked: Recipe) {
 }
 
 fn first_repeat(names: [Label]) -> Text? {
+  claim (result is none) == has_no_twins(names)
+
   var earlier = Set<Text>()
-  for name in names {
+  for at, name in names {
+    invariant has_no_twins(names[..at])
+    invariant every key: Text {
+      earlier.has(key) == names[..at].any(it => unicode.name_key(it) == key)
+    }
+
     key = unicode.name_key(name)
     if earlier.has(key) { return Text(name.trim()) }
     earlier.add(key)

@@ -1,9 +1,11 @@
 // The tests behind `State.rules` and `State.invariants`, which say in words what each one means.
 // They compare the State before a change with the State after it, and only look at the rows that
 // changed.
+import unicode
 import server/private_rows
 import ../share/entry { choices_fit }
-import ./state { State }
+import ../share/recipe { Label }
+import ./state { Origin, State }
 
 pub fn dishes_in_use_stay(before: State, after: State) -> Bool {
   after.dishes.all_changes(before.dishes, (id, old_dish, new_dish) => {
@@ -80,6 +82,72 @@ pub fn comments_stay(before: State, after: State, user_id: Str) -> Bool {
     new_comment is none
       and (previous.author_id == user_id or not after.attempts.has(previous.attempt_id))
   })
+}
+
+pub fn names_differ(before: State, after: State) -> Bool {
+  after.dishes.all_new_values(
+    before.dishes,
+    dish => dish.recipe.variables,
+    variables => are_distinct(variables.map(it => it.name))
+      and variables.all(variable => are_distinct(variable.options.map(it => it.label))),
+  )
+}
+
+pub spec fn has_no_twins(names: [Label]) -> Bool {
+  every i in 0..names.size {
+    every j in 0..i { unicode.name_key(names[j]) != unicode.name_key(names[i]) }
+  }
+}
+
+fn are_distinct(names: [Label]) -> Bool {
+  claim result == has_no_twins(names)
+
+  for i, name in names {
+    if names[..i].any(other => unicode.name_key(other) == unicode.name_key(name)) { return false }
+  }
+
+  true
+}
+
+pub fn numbers_follow_on(before: State, after: State) -> Bool {
+  after.attempts.all_changes(before.attempts, (id, old_attempt, new_attempt) => {
+    (none, some(attempt)) = (old_attempt, new_attempt) else return true
+    follows_on(before, after, id, attempt.origin)
+  })
+}
+
+// A higher number is allowed only on an attempt that the same change added.
+fn follows_on(before: State, after: State, id: Str, origin: Origin) -> Bool {
+  spec is_highest = every key: Text {
+    if key != id and after.number_in(origin.dish_id, origin.student_id, key) is some(number) {
+      number < origin.number or (number > origin.number and before.attempts.row(key) is none)
+    }
+  }
+
+  spec leaves_no_gap = origin.number == 1
+    or any key: Text { after.number_in(origin.dish_id, origin.student_id, key) == origin.number - 1 }
+  claim result == (is_highest and leaves_no_gap)
+
+  rows = after.attempts.all_with_key(it => it.notebook, (origin.dish_id, origin.student_id)).to_list()
+  rows.all(((key, other)) => {
+    number = other.origin.number
+    key == id or number < origin.number or (number > origin.number and not before.attempts.has(key))
+  })
+    and (origin.number == 1 or rows.any(row => row.1.origin.number == origin.number - 1))
+}
+
+// The limits are written out, so that a slip in the mutations' constants breaks the proof.
+pub fn limits_hold(before: State, after: State) -> Bool {
+  after.attempts.all_new_values(
+    before.attempts,
+    it => it.origin,
+    origin => after.attempt_count(origin.dish_id, origin.student_id) <= 100,
+  )
+    and after.comments.all_new_values(
+      before.comments,
+      it => it.attempt_id,
+      id => after.comment_count(id) <= 200,
+    )
 }
 
 // ## Invariants

@@ -88,8 +88,25 @@ pub fn State.has_copies(self, attempt_id: Str) -> Bool {
   @attempts.count_by(it => it.source, attempt_id) > 0
 }
 
+pub fn State.attempt_count(self, dish_id: Str, student_id: Str) -> Int {
+  @attempts.count_by(it => it.notebook, (dish_id, student_id))
+}
+
 pub fn State.comment_count(self, attempt_id: Str) -> Int {
   @comments.count_by(it => it.attempt, attempt_id)
+}
+
+// What claims mean by a notebook: every one of this student's attempts at this dish, in the order
+// of their ids, which is oldest first. It uses no index, so a slip in `add_keys` breaks the proofs.
+pub spec fn State.notebook(self, dish_id: Str, student_id: Str) -> List<(Text, Attempt)> {
+  @attempts.entries()
+    .filter(row => row.1.origin.dish_id == dish_id and row.1.origin.student_id == student_id)
+}
+
+// The number of the attempt with this id, if it's in this notebook.
+pub spec fn State.number_in(self, dish_id: Str, student_id: Str, id: Str) -> Int? {
+  origin = (try @attempts.row(id)).origin
+  if origin.dish_id == dish_id and origin.student_id == student_id { origin.number } else { none }
 }
 
 pub const database = saved_state.Database<State>.new()
@@ -171,6 +188,24 @@ pub State is saved_state.Stored {
       rule_checks.comments_stay(before, after, tx.user_id),
     )
     proved require kept_comments
+
+    kept_names = tx.keeps_rule(
+      "no two variables have the same name, and nor do two options of one",
+      rule_checks.names_differ(before, after),
+    )
+    proved require kept_names
+
+    kept_numbers = tx.keeps_rule(
+      "an attempt's number is one more than the highest in its notebook",
+      rule_checks.numbers_follow_on(before, after),
+    )
+    proved require kept_numbers
+
+    kept_limits = tx.keeps_rule(
+      "a notebook holds 100 attempts, and an attempt 200 comments",
+      rule_checks.limits_hold(before, after),
+    )
+    proved require kept_limits
   }
 
   // What has to be true of all the rows. These are proved and run after every change too, and a new

@@ -1,7 +1,7 @@
 // These tests break each of State's rules and invariants on purpose. The mutations never do, so
 // nothing else would notice if one were weakened or removed. Each test names the rule that has to
 // refuse, since otherwise another rule could cover for it.
-import ../share/recipe { crepes, variable }
+import ../share/recipe { Variables, crepes, variable }
 
 // Ann has two attempts at crêpes, the second a copy of the first, and one at a dish that's closed.
 // Nobody has started the blini.
@@ -12,7 +12,7 @@ fn add_sample(edit sample: State) {
 
   sample.dishes.insert("waffles", Dish { recipe: crepes(), stage: :closed })
   sample.attempts.insert("first", attempt_by("ann"))
-  sample.attempts.insert("second", attempt_by("ann", source_id: "first"))
+  sample.attempts.insert("second", attempt_by("ann", number: 2, source_id: "first"))
   sample.attempts.insert("waffle", attempt_by("ann", dish_id: "waffles"))
   sample.comments.insert("praise", comment_by("tess"))
 }
@@ -29,11 +29,12 @@ fn comment_by(author_id: Str, owner: Str = "ann", text: CommentText = "Lovely") 
 fn attempt_by(
   student_id: Str,
   dish_id: Str = "crepes",
+  number: Int = 1,
   source_id: Text? = none,
   choices: List<Size> = [0, 0, 1],
 ) -> Attempt {
   Attempt {
-    origin: Origin { dish_id, student_id, number: 1, source_id },
+    origin: Origin { dish_id, student_id, number, source_id },
     entry: Private(student_id, Entry { choices }),
     edited_at: Moment.epoch(),
   }
@@ -91,8 +92,9 @@ test "a dish that has attempts keeps its variables, and isn't deleted or hidden"
 test "nobody changes someone else's notebook" {
   user_id = each("ann", "bo", "tess")
   expected = unless(user_id == "ann", "nobody changes someone else's notebook")
-  anns = attempt_by("ann", choices: [1, 1, 1])
-  expect broken_by(user_id, db => db.attempts.put(each("first", "new"), anns)) == expected
+  (id, number) = each(("first", 1), ("new", 3))
+  anns = attempt_by("ann", number: number, choices: [1, 1, 1])
+  expect broken_by(user_id, db => db.attempts.put(id, anns)) == expected
   expect broken_by(user_id, db => remove_second(edit db)) == expected
 }
 
@@ -103,13 +105,15 @@ test "an attempt is a copy of the starting recipe, or of the same student's atte
   expect broken_by("bo", db => db.attempts.put("new", attempt_by("bo", source_id: "first"))) == rule
 
   source_id = each("first", "waffle", "missing", "new")
-  expect broken_by("ann", db => db.attempts.put("new", attempt_by("ann", source_id: source_id)))
+  copied = attempt_by("ann", number: 3, source_id: source_id)
+  expect broken_by("ann", db => db.attempts.put("new", copied))
     == unless(source_id == "first", rule)
 }
 
 test "an attempt's origin never changes, and one that's been copied isn't deleted" {
   rule = "an attempt's origin never changes, and one that's been copied isn't deleted"
-  expect broken_by("ann", db => db.attempts.put("second", attempt_by("ann"))) == rule
+  expect broken_by("ann", db => db.attempts.put("second", attempt_by("ann", number: 2))) == rule
+  expect broken_by("ann", db => db.attempts.put("first", attempt_by("ann", number: 3))) == rule
   expect broken_by("ann", db => db.attempts.remove("first")) == rule
 }
 
@@ -143,6 +147,49 @@ test "a comment isn't edited, and is only deleted by its author or with its atte
   expect broken_by("tess", db => db.comments.remove("praise")) is none
   expect broken_by("ann", db => db.comments.remove("praise")) == rule
   expect broken_by("ann", db => remove_second(edit db)) is none
+}
+
+test "no two variables have the same name, and nor do two options of one" {
+  (name, label) = (each("Milk", "FLOUR "), each("Whole", " plain"))
+  variables: Variables = [
+    variable(1, "Flour", ["Plain", "Rye"]),
+    variable(2, "Heat", ["Low", "High"]),
+    variable(3, name, ["Plain", "Oat", label]),
+  ]
+  dish = Dish { recipe: Recipe { ..crepes(), variables } }
+  expect broken_by("tess", db => db.dishes.put(each("blini", "new"), dish)) == unless(
+    name == "Milk" and label == "Whole",
+    "no two variables have the same name, and nor do two options of one",
+  )
+}
+
+test "an attempt's number is one more than the highest in its notebook" {
+  rule = "an attempt's number is one more than the highest in its notebook"
+  number = each(0..=4)
+  for (user_id, dish_id, next) in [("ann", "crepes", 3), ("ann", "blini", 1), ("bo", "crepes", 1)] {
+    added = attempt_by(user_id, dish_id: dish_id, number: number)
+    expect broken_by(user_id, db => db.attempts.put("new", added)) == unless(number == next, rule)
+  }
+
+  twin = attempt_by("ann", number: 3)
+  expect broken_by("ann", db => {
+    for id in ["new", "newer"] { db.attempts.put(id, twin) }
+  }) == rule
+}
+
+test "a notebook holds 100 attempts, and an attempt 200 comments" {
+  is_over = each(false, true)
+  extra = if is_over { 1 } else { 0 }
+  expected = unless(not is_over, "a notebook holds 100 attempts, and an attempt 200 comments")
+  expect broken_by("tess", db => {
+    for number in 2..=200 + extra { db.comments.put("{number}", comment_by("tess")) }
+  }) == expected
+
+  expect broken_by("bo", db => {
+    for number in 1..=100 + extra {
+      db.attempts.put("{number}", attempt_by("bo", number: number))
+    }
+  }) == expected
 }
 
 // ## Invariants
