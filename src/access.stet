@@ -139,14 +139,43 @@ pub fn check_own_comment(db: State, user: User, id: Str) {
 
 // ## What's new
 
-// The newest comments that were written to this user, who gets every student's if they're a
-// teacher.
+// Teachers' comments in this user's notebooks, and for a teacher, what others write in their own.
+spec fn is_written_to(user: User, comment: Comment) -> Bool {
+  comment.author_id != user.id
+    and (comment.text.owner == user.id
+      or (user.role >= Role.teacher.rank() and comment.author_id == comment.text.owner))
+}
+
+// The newest comments that were written to this user.
 pub fn latest_comments(db: State, user: User, count: Size) -> List<(Text, Comment)> {
-  if is_teacher(user) {
-    return db.comments.all_by(it => it.to_teachers).reversed().limit(count).to_list()
+  claim result.size <= count
+  claim every row in result { is_written_to(user, row.1) }
+
+  var found = db.comments.all_with_key(it => it.to_student, user.id).reversed().limit(count).to_list()
+  if not is_teacher(user) { return found }
+
+  prove every row in found { is_written_to(user, row.1) }
+  found.append(latest_from_students(db, user, count))
+  prove every row in found { is_written_to(user, row.1) }
+  found.sort_with((a, b) => a.0 > b.0)
+  prove every row in found { is_written_to(user, row.1) }
+  found.truncate(count)
+  found
+}
+
+fn latest_from_students(db: State, teacher: User, count: Size) -> List<(Text, Comment)> {
+  claim every (_, comment) in result {
+    comment.author_id != teacher.id and comment.author_id == comment.text.owner
   }
 
-  db.comments.all_with_key(it => it.to_student, user.id).reversed().limit(count).to_list()
+  var found = List<(Text, Comment)>()
+  for row in db.comments.all_by(it => it.to_teachers).reversed() {
+    if found.size == count { break }
+    comment = row.value()
+    if comment.author_id != teacher.id { found.push((row.key(), comment)) }
+  }
+
+  found
 }
 
 // For a teacher, the newest rated attempts of other people's that no teacher has commented on.

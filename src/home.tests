@@ -6,6 +6,7 @@ import ./attempts { cook, plan }
 import ./classroom { fill_class }
 import ./dishes { open_dish }
 import ./main { play }
+import ./people { invited }
 
 with scenarios, test_tabs
 
@@ -67,5 +68,23 @@ test "each list of what's new has the newest eight" {
     for reader in [tess, ann] {
       expect reader.send(Server.home.news()).comments.map(it => it.comment.text).join(" ") == newest
     }
+  })
+}
+
+test "a teacher who keeps a notebook is told of a colleague's comments, and not of their own" {
+  play(() => {
+    (tess, (una, _), ann) = (signed_in("admin"), invited("una", :teacher), joined("ann"))
+    dish_id = open_dish(tess)
+    (unas, anns) = (plan(una, dish_id, [0, 0, 1]), plan(ann, dish_id, [0, 0, 1]))
+    for number in 1..=5 {
+      ann.send(Server.comments.add(anns, "ann{number}"))
+      tess.send(Server.comments.add(unas, "tess{number}"))
+    }
+
+    for _ in 0..8 { una.send(Server.comments.add(unas, "Thanks")) }
+    expect una.send(Server.home.news()).comments.map(it => it.comment.text).join(" ")
+      == "tess5 ann5 tess4 ann4 tess3 ann3 tess2 ann2"
+    expect tess.send(Server.home.news()).comments.map(it => it.comment.text)
+      == List.filled(8, "Thanks")
   })
 }

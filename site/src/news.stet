@@ -24,7 +24,7 @@ pub view LatestResults(results: [NewResult]) {
 
 pub view LatestComments(comments: [NewComment], is_teacher: Bool) {
   <h2>
-    if is_teacher { "From your students" } else { "From your teacher" }
+    if is_teacher { "Written to you" } else { "From your teacher" }
   </h2>
   if comments.is_empty() { <p class="muted">"There are no comments yet."</p> }
   <ul class="news comments">
