@@ -6,7 +6,27 @@ import server/private_rows { Private }
 import ./roles { Role }
 import ./state { Attempt, Comment, Dish, State }
 
-pub fn is_teacher(user: User) -> Bool { user.role >= Role.teacher.rank() }
+// The rules of NOTES.md, which the functions below are proved to follow. These call none of them,
+// so that one slip can't change both. Everyone who joins has the rank 0.
+pub spec fn teaches(user: User) -> Bool { user.role >= 1 }
+
+pub spec fn reads_for(user: User, student_id: Str) -> Bool {
+  user.id == student_id or teaches(user)
+}
+
+pub spec fn sees_dish(db: State, user: User, id: Str) -> Bool {
+  db.dishes.row(id) is some(saved) and (saved.stage != :draft or teaches(user))
+}
+
+pub spec fn sees_attempt(db: State, user: User, id: Str) -> Bool {
+  db.attempts.row(id) is some(saved) and reads_for(user, saved.origin.student_id)
+}
+
+pub fn is_teacher(user: User) -> Bool {
+  claim result == teaches(user)
+
+  user.role >= Role.teacher.rank()
+}
 
 fn may_read_notebook(user: User, student_id: Str) -> Bool {
   student_id == user.id or is_teacher(user)
@@ -14,7 +34,7 @@ fn may_read_notebook(user: User, student_id: Str) -> Bool {
 
 // This is the only way that a query can look inside what a student has written.
 pub fn unwrap<T: Copy + Owned>(user: User, stored: Private<T>) -> T {
-  claim succeeds == (stored.owner == user.id or user.role >= Role.teacher.rank())
+  claim succeeds == reads_for(user, stored.owner)
 
   if not may_read_notebook(user, stored.owner) { fail calls.not_found() }
   copy (stored.read(private_rows.read_as(stored.owner)) else panic("that's its owner's Reader"))
@@ -26,12 +46,19 @@ fn may_see(user: User, saved: Dish) -> Bool { saved.stage != :draft or is_teache
 
 // The dishes that this user may see, with their ids, newest first.
 pub fn dishes(db: State, user: User) -> List<(Text, Dish)> {
-  db.dishes.all().reversed().to_list().filter(((_, saved)) => may_see(user, saved))
+  claim identical(
+    result,
+    db.dishes.entries().filter(row => row.1.stage != :draft or teaches(user)).reversed(),
+  )
+
+  db.dishes.all().to_list().filter(((_, saved)) => may_see(user, saved)).reversed()
 }
 
 // A student gets the same answer for a draft as for a dish that doesn't exist.
 pub fn dish(db: State, user: User, id: Str) -> Dish {
-  claim if succeeds and result.stage == :draft { is_teacher(user) }
+  claim succeeds == sees_dish(db, user, id)
+  claim if succeeds { identical(some(result), db.dishes.row(id)) }
+  claim if succeeds and result.stage == :draft { teaches(user) }
 
   if db.dishes.get(id) is some(saved) and may_see(user, saved) { return saved }
   fail calls.not_found("That dish isn't in the course. It may have been deleted.")
@@ -46,6 +73,7 @@ pub fn dish_to_change(db: State, _teacher: Staff, id: Str) -> Dish {
 
 // One student's attempts at one dish, with their ids, oldest first.
 pub fn notebook(db: State, user: User, dish_id: Str, student_id: Str) -> List<(Text, Attempt)> {
+  claim succeeds == (reads_for(user, student_id) and db.names.has(student_id))
   claim if succeeds { identical(result, db.notebook(dish_id, student_id)) }
 
   // Experiments are only looked for within a notebook, so this keeps students' attempts apart.
@@ -78,12 +106,34 @@ pub fn notebook(db: State, user: User, dish_id: Str, student_id: Str) -> List<(T
 
 // The ids of everyone who has started a dish.
 pub fn cooks(db: State, user: User, dish_id: Str) -> Set<Text> {
+  claim succeeds == teaches(user)
+  claim if succeeds {
+    every student_id: Text {
+      result.has(student_id) == db.has_started(dish_id, student_id)
+    }
+  }
+
   if not is_teacher(user) { fail calls.forbidden("Only a teacher can see the class.") }
-  Set.of(db.attempts.all_with_key(it => it.dish, dish_id).map(row => row.value().origin.student_id))
+  var ids = Set<Text>()
+  for row in db.attempts.all_with_key(it => it.dish, dish_id) {
+    invariant every student_id in ids { db.has_started(dish_id, student_id) }
+    invariant every key: Text {
+      if db.attempts.row(key) is some(saved) and saved.origin.dish_id == dish_id {
+        _rest.rows_left().has(key) or ids.has(saved.origin.student_id)
+      }
+    }
+
+    ids.add(row.value().origin.student_id)
+  }
+
+  ids
 }
 
 // Another student gets the same answer as for an attempt that doesn't exist.
 pub fn attempt(db: State, user: User, id: Str) -> Attempt {
+  claim succeeds == sees_attempt(db, user, id)
+  claim if succeeds { identical(some(result), db.attempts.row(id)) }
+
   if db.attempts.get(id) is some(saved) and may_read_notebook(user, saved.origin.student_id) {
     return saved
   }
@@ -113,6 +163,11 @@ pub fn dish_to_cook(db: State, user: User, dish_id: Str, student_id: Str) -> Dis
 
 // Returns an attempt that this user may copy, edit or delete, and its dish.
 pub fn own_attempt(db: State, user: User, id: Str) -> (Attempt, Dish) {
+  claim succeeds
+    == (db.attempts.row(id) is some(own)
+      and own.origin.student_id == user.id
+      and db.dishes.row(own.origin.dish_id)?.stage == :open)
+
   saved = attempt(db, user, id)
   (saved, dish_to_cook(db, user, saved.origin.dish_id, saved.origin.student_id))
 }
@@ -122,13 +177,35 @@ pub fn own_attempt(db: State, user: User, id: Str) -> (Attempt, Dish) {
 
 // An attempt's comments, with their ids, oldest first.
 pub fn thread(db: State, user: User, attempt_id: Str) -> List<(Text, Comment)> {
+  claim succeeds == sees_attempt(db, user, attempt_id)
+  claim if succeeds { identical(result, db.thread(attempt_id)) }
+
   _ = attempt(db, user, attempt_id)
-  db.comments.all_with_key(it => it.attempt, attempt_id).to_list()
+  rows = db.comments.all_with_key(it => it.attempt, attempt_id).to_list()
+  spec wanted = db.thread(attempt_id)
+  prove rows.strictly_sorted((a, b) => a.0 < b.0)
+  prove db.comments.entries().strictly_sorted((a, b) => a.0 < b.0)
+  prove wanted.strictly_sorted((a, b) => a.0 < b.0)
+  prove every row in rows {
+    any other in wanted { identical(row, other) }
+  }
+
+  prove every row in wanted {
+    any other in rows { identical(row, other) }
+  }
+
+  proof same_members_sorted(rows, wanted, (a, b) => a.0 < b.0)
+  rows
 }
 
 pub fn may_delete_comment(user: User, saved: Comment) -> Bool { saved.author_id == user.id }
 
 pub fn check_own_comment(db: State, user: User, id: Str) {
+  claim succeeds
+    == (db.comments.row(id) is some(own)
+      and own.author_id == user.id
+      and reads_for(user, own.text.owner))
+
   if db.comments.get(id) is some(saved) and may_read_notebook(user, saved.text.owner) {
     if may_delete_comment(user, saved) { return }
     fail calls.forbidden("You can only delete your own comments.")
@@ -143,7 +220,7 @@ pub fn check_own_comment(db: State, user: User, id: Str) {
 spec fn is_written_to(user: User, comment: Comment) -> Bool {
   comment.author_id != user.id
     and (comment.text.owner == user.id
-      or (user.role >= Role.teacher.rank() and comment.author_id == comment.text.owner))
+      or (teaches(user) and comment.author_id == comment.text.owner))
 }
 
 // The newest comments that were written to this user.
@@ -151,7 +228,8 @@ pub fn latest_comments(db: State, user: User, count: Size) -> List<(Text, Commen
   claim result.size <= count
   claim every row in result { is_written_to(user, row.1) }
 
-  var found = db.comments.all_with_key(it => it.to_student, user.id).reversed().limit(count).to_list()
+  var found =
+    db.comments.all_with_key(it => it.to_student, user.id).reversed().limit(count).to_list()
   if not is_teacher(user) { return found }
 
   prove every row in found { is_written_to(user, row.1) }
@@ -180,6 +258,8 @@ fn latest_from_students(db: State, teacher: User, count: Size) -> List<(Text, Co
 
 // For a teacher, the newest rated attempts of other people's that no teacher has commented on.
 pub fn awaiting_comment(db: State, user: User, count: Size) -> List<(Text, Attempt)> {
+  claim if not teaches(user) { succeeds and result.is_empty() }
+
   var found = List<(Text, Attempt)>()
   if not is_teacher(user) { return found }
   for row in db.attempts.all_by(it => it.rated).reversed() {

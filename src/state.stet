@@ -103,10 +103,19 @@ pub spec fn State.notebook(self, dish_id: Str, student_id: Str) -> List<(Text, A
     .filter(row => row.1.origin.dish_id == dish_id and row.1.origin.student_id == student_id)
 }
 
+// Likewise every comment on an attempt, oldest first.
+pub spec fn State.thread(self, attempt_id: Str) -> List<(Text, Comment)> {
+  @comments.entries().filter(row => row.1.attempt_id == attempt_id)
+}
+
 // The number of the attempt with this id, if it's in this notebook.
 pub spec fn State.number_in(self, dish_id: Str, student_id: Str, id: Str) -> Int? {
   origin = (try @attempts.row(id)).origin
   if origin.dish_id == dish_id and origin.student_id == student_id { origin.number } else { none }
+}
+
+pub spec fn State.has_started(self, dish_id: Str, student_id: Str) -> Bool {
+  any id: Text { @number_in(dish_id, student_id, id) is not none }
 }
 
 pub const database = saved_state.Database<State>.new()
