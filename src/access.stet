@@ -105,13 +105,9 @@ pub fn notebook(db: State, user: User, dish_id: Str, student_id: Str) -> List<(T
 }
 
 // The ids of everyone who has started a dish.
-pub fn cooks(db: State, user: User, dish_id: Str) -> Set<Text> {
+pub fn cooks(db: State, user: User, dish_id: Str) -> List<Text> {
   claim succeeds == teaches(user)
-  claim if succeeds {
-    every student_id: Text {
-      result.has(student_id) == db.has_started(dish_id, student_id)
-    }
-  }
+  claim if succeeds { db.is_class(dish_id, result) }
 
   if not is_teacher(user) { fail calls.forbidden("Only a teacher can see the class.") }
   var ids = Set<Text>()
@@ -126,7 +122,7 @@ pub fn cooks(db: State, user: User, dish_id: Str) -> Set<Text> {
     ids.add(row.value().origin.student_id)
   }
 
-  ids
+  ids.into_list()
 }
 
 // Another student gets the same answer as for an attempt that doesn't exist.

@@ -7,6 +7,7 @@ import ./access
 import ./account
 import ./roles { Role }
 import ./state { database, State }
+import ./ticks
 
 // `tested` has an answer for each of the dish's variables.
 pub data Student {
@@ -26,12 +27,25 @@ pub data Classroom { students: List<Student>, votes: List<Votes> }
 
 // Covers everyone who has started the dish.
 export query overview(user: User, db: State, dish_id: Text) -> Classroom {
+  claim if succeeds {
+    access.teaches(user) and db.is_class(dish_id, result.students.map(it => it.id))
+  }
+
+  claim if succeeds {
+    every student in result.students { ticks.are_right(student.tested, db, dish_id, student.id) }
+  }
+
   student_ids = access.cooks(db, user, dish_id)
   variable_count = access.dish(db, user, dish_id).recipe.variables.size
   var students = List<Student>(), votes = Map<Matchup, Votes>()
-  for id in student_ids {
+  for at, id in student_ids {
+    invariant students.map(it => it.id) == student_ids[..at]
+    invariant every student in students { ticks.are_right(student.tested, db, dish_id, student.id) }
+
     attempts = access.notebook(db, user, dish_id, id).map(((_, attempt)) => attempt)
     entries = attempts.map(it => access.unwrap(user, it.entry))
+    prove identical(entries, db.written_in(dish_id, id))
+    proof ticks.notebook_has_the_evidence(db, dish_id, id)
     students.push(Student {
       id,
       name: account.name_of(db, id),

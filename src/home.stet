@@ -6,6 +6,7 @@ import ./access
 import ./account
 import ./comments { Comment }
 import ./state { Dish, State }
+import ./ticks
 
 pub data ClassProgress { started: Int, finished: Int }
 
@@ -22,8 +23,40 @@ pub data DishCard {
   class: ClassProgress?,
 }
 
+spec fn is_right(card: DishCard, db: State, user: User) -> Bool {
+  ticks.are_right(card.tested, db, card.id, user.id)
+    and card.has_started == db.has_started(card.id, user.id)
+    and (card.class is not none) == (access.teaches(user) and card.stage == :open)
+    and if card.class is some(progress) { counts_the_class(progress, db, card.id) }
+}
+
+spec fn counts_the_class(progress: ClassProgress, db: State, dish_id: Str) -> Bool {
+  any class: List<Text> {
+    db.is_class(dish_id, class)
+      and progress.started == class.size
+      and progress.finished == class.count(id => ticks.has_tested_all(db, dish_id, id))
+  }
+}
+
 export query dishes(user: User, db: State) -> List<DishCard> {
-  access.dishes(db, user).map(((id, dish)) => DishCard {
+  claim if succeeds {
+    every card in result { is_right(card, db, user) }
+  }
+
+  claim if succeeds {
+    every id: Text {
+      result.any(card => card.id == id) == access.sees_dish(db, user, id)
+    }
+  }
+
+  access.dishes(db, user).map(((id, dish)) => card_for(db, user, id, dish))
+}
+
+fn card_for(db: State, user: User, id: Str, dish: Dish) -> DishCard {
+  proved require identical(db.dishes.row(id), some(dish))
+  claim if succeeds { result.id == id and is_right(result, db, user) }
+
+  DishCard {
     id,
     title: dish.recipe.title,
     goal: dish.recipe.goal,
@@ -32,26 +65,38 @@ export query dishes(user: User, db: State) -> List<DishCard> {
     tested: tested_by(db, user, id, dish, user.id),
     has_started: not access.notebook(db, user, id, user.id).is_empty(),
     class: class_progress(db, user, id, dish),
-  })
+  }
 }
 
 fn tested_by(db: State, user: User, dish_id: Str, dish: Dish, student_id: Str) -> List<Bool> {
+  proved require identical(db.dishes.row(dish_id), some(dish))
+  claim if succeeds { ticks.are_right(result, db, dish_id, student_id) }
+
   rows = access.notebook(db, user, dish_id, student_id)
-  experiments.tested(
-    rows.map(((_, it)) => access.unwrap(user, it.entry)),
-    dish.recipe.variables.size,
-  )
+  entries = rows.map(((_, it)) => access.unwrap(user, it.entry))
+  prove identical(entries, db.written_in(dish_id, student_id))
+  proof ticks.notebook_has_the_evidence(db, dish_id, student_id)
+  experiments.tested(entries, dish.recipe.variables.size)
 }
 
 fn class_progress(db: State, user: User, dish_id: Str, dish: Dish) -> ClassProgress? {
-  if not access.is_teacher(user) or dish.stage != :open { return none }
-  var progress = ClassProgress { started: 0, finished: 0 }
-  for student_id in access.cooks(db, user, dish_id) {
-    progress.started += 1
-    if not tested_by(db, user, dish_id, dish, student_id).has(false) { progress.finished += 1 }
+  proved require identical(db.dishes.row(dish_id), some(dish))
+  claim if succeeds {
+    (result is not none) == (access.teaches(user) and dish.stage == :open)
   }
 
-  progress
+  claim if succeeds and result is some(progress) { counts_the_class(progress, db, dish_id) }
+
+  if not access.is_teacher(user) or dish.stage != :open { return none }
+  class = access.cooks(db, user, dish_id)
+  var finished = 0
+  for at, student_id in class {
+    invariant finished == class[..at].count(id => ticks.has_tested_all(db, dish_id, id))
+
+    if not tested_by(db, user, dish_id, dish, student_id).has(false) { finished += 1 }
+  }
+
+  ClassProgress { started: class.size, finished }
 }
 
 // Enough to name an attempt, and to link to it.

@@ -37,7 +37,23 @@ pub fn shown(db: State, user: User, id: Str, saved: state.Attempt) -> Attempt {
   }
 }
 
+// It has the dish, and each of that student's attempts at it, oldest first. The page finds the
+// experiments among those.
+spec fn is_whole(notebook: Notebook, db: State, dish_id: Str, student_id: Str) -> Bool {
+  db.dishes.row(dish_id)?.recipe == notebook.dish.recipe
+    and notebook.student_id == student_id
+    and notebook.attempts.map(it => (it.id, it.number, it.source_id, it.entry))
+      == db.notebook(dish_id, student_id)
+        .map(((id, saved)) => (id, saved.origin.number, saved.origin.source_id, saved.written()))
+}
+
 fn open(db: State, user: User, dish_id: Str, student_id: Str) -> Notebook {
+  claim succeeds
+    == (access.sees_dish(db, user, dish_id)
+      and access.reads_for(user, student_id)
+      and db.names.has(student_id))
+  claim if succeeds { is_whole(result, db, dish_id, student_id) }
+
   dish = access.dish(db, user, dish_id)
   rows = access.notebook(db, user, dish_id, student_id)
   Notebook {
@@ -51,10 +67,14 @@ fn open(db: State, user: User, dish_id: Str, student_id: Str) -> Notebook {
 }
 
 export query mine(user: User, db: State, dish_id: Text) -> Notebook {
+  claim if succeeds { is_whole(result, db, dish_id, user.id) }
+
   open(db, user, dish_id, user.id)
 }
 
 export query of_student(user: User, db: State, dish_id: Text, student_id: Text) -> Notebook {
+  claim if succeeds { is_whole(result, db, dish_id, student_id) }
+
   open(db, user, dish_id, student_id)
 }
 
@@ -62,6 +82,11 @@ export query of_student(user: User, db: State, dish_id: Text, student_id: Text) 
 pub data OpenPage { attempt: Attempt, notebook: Notebook }
 
 export query at_attempt(user: User, db: State, id: Text) -> OpenPage {
+  claim if succeeds {
+    db.attempts.row(id) is some(row)
+      and is_whole(result.notebook, db, row.origin.dish_id, row.origin.student_id)
+  }
+
   saved = access.attempt(db, user, id)
   OpenPage {
     attempt: shown(db, user, id, saved),

@@ -124,16 +124,18 @@ fn follows_on(before: State, after: State, id: Str, origin: Origin) -> Bool {
     }
   }
 
-  spec leaves_no_gap = origin.number == 1
-    or any key: Text { after.number_in(origin.dish_id, origin.student_id, key) == origin.number - 1 }
+  spec leaves_no_gap = origin.number == 1 or any key: Text {
+    after.number_in(origin.dish_id, origin.student_id, key) == origin.number - 1
+  }
+
   claim result == (is_highest and leaves_no_gap)
 
-  rows = after.attempts.all_with_key(it => it.notebook, (origin.dish_id, origin.student_id)).to_list()
+  rows =
+    after.attempts.all_with_key(it => it.notebook, (origin.dish_id, origin.student_id)).to_list()
   rows.all(((key, other)) => {
     number = other.origin.number
     key == id or number < origin.number or (number > origin.number and not before.attempts.has(key))
-  })
-    and (origin.number == 1 or rows.any(row => row.1.origin.number == origin.number - 1))
+  }) and (origin.number == 1 or rows.any(row => row.1.origin.number == origin.number - 1))
 }
 
 // The limits are written out, so that a slip in the mutations' constants breaks the proof.

@@ -23,6 +23,11 @@ pub data Origin { dish_id: Text, student_id: Text, number: Int, source_id: Text?
 pub data Attempt { origin: Origin, entry: Private<Entry>, edited_at: Moment }
   where entry.owner == origin.student_id
 
+// Lets a claim say what's in an attempt. No code can call it, and the Reader always fits.
+pub spec fn Attempt.written(self) -> Entry {
+  @entry.read(private_rows.read_as(@entry.owner)) else Entry { choices: [] }
+}
+
 pub data AttemptIndexes {
   dish: store.Index<Text>,
   notebook: store.Index<(Text, Text)>,  // by dish and student
@@ -103,6 +108,10 @@ pub spec fn State.notebook(self, dish_id: Str, student_id: Str) -> List<(Text, A
     .filter(row => row.1.origin.dish_id == dish_id and row.1.origin.student_id == student_id)
 }
 
+pub spec fn State.written_in(self, dish_id: Str, student_id: Str) -> List<Entry> {
+  @notebook(dish_id, student_id).map(row => row.1.written())
+}
+
 // Likewise every comment on an attempt, oldest first.
 pub spec fn State.thread(self, attempt_id: Str) -> List<(Text, Comment)> {
   @comments.entries().filter(row => row.1.attempt_id == attempt_id)
@@ -116,6 +125,13 @@ pub spec fn State.number_in(self, dish_id: Str, student_id: Str, id: Str) -> Int
 
 pub spec fn State.has_started(self, dish_id: Str, student_id: Str) -> Bool {
   any id: Text { @number_in(dish_id, student_id, id) is not none }
+}
+
+// Whether these are just the people who have started a dish, once each.
+pub spec fn State.is_class(self, dish_id: Str, ids: [Text]) -> Bool {
+  (every id: Text { ids.has(id) == @has_started(dish_id, id) }) and every i in 0..ids.size {
+    every j in 0..i { ids[j] != ids[i] }
+  }
 }
 
 pub const database = saved_state.Database<State>.new()
