@@ -1,8 +1,8 @@
 // What a teacher sees of a whole class: who has tested what, and what they found.
 import server/backend { Staff, User }
 import ../share/effects { Matchup }
-import ../share/entry { Entry }
 import ../share/experiments
+import ../share/voting { Votes, add_votes, tally_of, vote }
 import ./access
 import ./account
 import ./roles { Role }
@@ -19,20 +19,48 @@ pub data Student {
   last_active: Moment?,
 }
 
-// How many students preferred each of two options. Each has one vote, however often they cooked
-// them, and their ratings are only ever compared with their own.
-pub data Votes { matchup: Matchup, for_first: Int = 0, ties: Int = 0, for_second: Int = 0 }
-
 pub data Classroom { students: List<Student>, votes: List<Votes> }
+
+// Each of these students who has compared the two options is counted once, by their own ratings.
+spec fn is_tally(tally: Votes, db: State, dish_id: Str, class: [Text]) -> Bool {
+  tally.for_first == class.count(id => vote(db.written_in(dish_id, id), tally.matchup) == :first)
+    and tally.ties == class.count(id => vote(db.written_in(dish_id, id), tally.matchup) == :tie)
+    and tally.for_second
+      == class.count(id => vote(db.written_in(dish_id, id), tally.matchup) == :second)
+}
+
+// There's one tally for each two options that anyone has compared, and no other.
+spec fn are_counted(votes: [Votes], db: State, dish_id: Str, class: [Text]) -> Bool {
+  (every tally in votes { is_tally(tally, db, dish_id, class) })
+    and (every i in 0..votes.size {
+      every j in 0..i { votes[j].matchup != votes[i].matchup }
+    })
+    and every matchup: Matchup {
+      votes.any(it => it.matchup == matchup)
+        == class.any(id => vote(db.written_in(dish_id, id), matchup) != :not_compared)
+    }
+}
 
 // Covers everyone who has started the dish.
 export query overview(user: User, db: State, dish_id: Text) -> Classroom {
+  claim if db.cooks_have_names() {
+    succeeds == (access.teaches(user) and db.dishes.has(dish_id))
+  }
+
   claim if succeeds {
-    access.teaches(user) and db.is_class(dish_id, result.students.map(it => it.id))
+    class = result.students.map(it => it.id)
+    db.is_class(dish_id, class) and are_counted(result.votes, db, dish_id, class)
   }
 
   claim if succeeds {
     every student in result.students { ticks.are_right(student.tested, db, dish_id, student.id) }
+  }
+
+  // However often a student cooks, they can't outvote the others. The page divides by this total.
+  claim if succeeds {
+    every tally in result.votes {
+      1 <= tally.for_first + tally.ties + tally.for_second <= result.students.size
+    }
   }
 
   student_ids = access.cooks(db, user, dish_id)
@@ -41,6 +69,18 @@ export query overview(user: User, db: State, dish_id: Text) -> Classroom {
   for at, id in student_ids {
     invariant students.map(it => it.id) == student_ids[..at]
     invariant every student in students { ticks.are_right(student.tested, db, dish_id, student.id) }
+
+    invariant every matchup: Matchup {
+      tally_of(votes, matchup).matchup == matchup
+        and is_tally(tally_of(votes, matchup), db, dish_id, student_ids[..at])
+    }
+
+    invariant every matchup: Matchup {
+      votes.has(matchup)
+        == student_ids[..at].any(it => vote(db.written_in(dish_id, it), matchup) != :not_compared)
+    }
+
+    invariant every _, tally in votes { 1 <= tally.for_first + tally.ties + tally.for_second <= at }
 
     attempts = access.notebook(db, user, dish_id, id).map(((_, attempt)) => attempt)
     entries = attempts.map(it => access.unwrap(user, it.entry))
@@ -59,20 +99,6 @@ export query overview(user: User, db: State, dish_id: Text) -> Classroom {
   }
 
   Classroom { students, votes: votes.values().sorted_by(it => it.matchup.order()) }
-}
-
-fn add_votes(edit votes: Map<Matchup, Votes>, entries: [Entry]) {
-  for effect in effects.effects(entries) {
-    edit tally = votes.get_or_insert(effect.matchup, Votes { matchup: effect.matchup })
-    lead = effect.lead()
-    if lead < 0 {
-      tally.for_first += 1
-    } else if lead > 0 {
-      tally.for_second += 1
-    } else {
-      tally.ties += 1
-    }
-  }
 }
 
 pub data Classmate { id: Text, name: Text }

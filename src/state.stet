@@ -134,6 +134,13 @@ pub spec fn State.is_class(self, dish_id: Str, ids: [Text]) -> Bool {
   }
 }
 
+// Every account has a name. Nothing proves that, so the claims that need it say so.
+pub spec fn State.cooks_have_names(self) -> Bool {
+  every id: Text {
+    if @attempts.row(id) is some(saved) { @names.row(saved.origin.student_id) is not none }
+  }
+}
+
 pub const database = saved_state.Database<State>.new()
 
 // Users sign in with an email address that they've shown is theirs. Their session is in a cookie.

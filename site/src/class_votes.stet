@@ -1,6 +1,6 @@
 // What the class found: for each two options, how many students preferred each.
 import ../../share/recipe { Variable }
-import ../../src/classroom { Votes }
+import ../../share/voting { Votes }
 
 pub view ClassVotes(variables: [Variable], votes: [Votes]) {
   <div class="part">
