@@ -219,27 +219,31 @@ spec fn is_written_to(user: User, comment: Comment) -> Bool {
       or (teaches(user) and comment.author_id == comment.text.owner))
 }
 
+spec fn is_saved_for(db: State, user: User, row: (Text, Comment)) -> Bool {
+  identical(db.comments.row(row.0), some(row.1)) and is_written_to(user, row.1)
+}
+
 // The newest comments that were written to this user.
 pub fn latest_comments(db: State, user: User, count: Size) -> List<(Text, Comment)> {
   claim result.size <= count
-  claim every row in result { is_written_to(user, row.1) }
+  claim every row in result { is_saved_for(db, user, row) }
 
   var found =
     db.comments.all_with_key(it => it.to_student, user.id).reversed().limit(count).to_list()
   if not is_teacher(user) { return found }
 
-  prove every row in found { is_written_to(user, row.1) }
+  prove every row in found { is_saved_for(db, user, row) }
   found.append(latest_from_students(db, user, count))
-  prove every row in found { is_written_to(user, row.1) }
+  prove every row in found { is_saved_for(db, user, row) }
   found.sort_with((a, b) => a.0 > b.0)
-  prove every row in found { is_written_to(user, row.1) }
+  prove every row in found { is_saved_for(db, user, row) }
   found.truncate(count)
   found
 }
 
 fn latest_from_students(db: State, teacher: User, count: Size) -> List<(Text, Comment)> {
-  claim every (_, comment) in result {
-    comment.author_id != teacher.id and comment.author_id == comment.text.owner
+  claim if teaches(teacher) {
+    every row in result { is_saved_for(db, teacher, row) }
   }
 
   var found = List<(Text, Comment)>()
@@ -252,16 +256,30 @@ fn latest_from_students(db: State, teacher: User, count: Size) -> List<(Text, Co
   found
 }
 
+spec fn is_awaiting(db: State, user: User, id: Str, saved: Attempt) -> Bool {
+  identical(db.attempts.row(id), some(saved))
+    and saved.origin.student_id != user.id
+    and saved.written().rating is not none
+    and every row in db.thread(id) { row.1.author_id == row.1.text.owner }
+}
+
 // For a teacher, the newest rated attempts of other people's that no teacher has commented on.
 pub fn awaiting_comment(db: State, user: User, count: Size) -> List<(Text, Attempt)> {
-  claim if not teaches(user) { succeeds and result.is_empty() }
+  claim succeeds and result.size <= count and (teaches(user) or result.is_empty())
+  claim succeeds and every row in result { is_awaiting(db, user, row.0, row.1) }
 
   var found = List<(Text, Attempt)>()
   if not is_teacher(user) { return found }
   for row in db.attempts.all_by(it => it.rated).reversed() {
+    invariant every earlier in found { is_awaiting(db, user, earlier.0, earlier.1) }
+
     if found.size == count { break }
     (id, saved) = (row.key(), row.value())
     is_answered = thread(db, user, id).any(((_, comment)) => comment.is_from_teacher())
+    prove identical(db.attempts.row(id), some(saved))
+    prove db.attempts.rows_with(it => it.rated, saved.edited_at).has(id)
+    prove saved.written().rating is not none
+    prove is_answered or every it in db.thread(id) { it.1.author_id == it.1.text.owner }
     if not is_answered and saved.origin.student_id != user.id { found.push((id, saved)) }
   }
 

@@ -39,6 +39,7 @@ spec fn counts_the_class(progress: ClassProgress, db: State, dish_id: Str) -> Bo
 }
 
 export query dishes(user: User, db: State) -> List<DishCard> {
+  claim if db.names.has(user.id) and db.cooks_have_names() { succeeds }
   claim if succeeds {
     every card in result { is_right(card, db, user) }
   }
@@ -54,6 +55,7 @@ export query dishes(user: User, db: State) -> List<DishCard> {
 
 fn card_for(db: State, user: User, id: Str, dish: Dish) -> DishCard {
   proved require identical(db.dishes.row(id), some(dish))
+  claim if db.names.has(user.id) and db.cooks_have_names() { succeeds }
   claim if succeeds { result.id == id and is_right(result, db, user) }
 
   DishCard {
@@ -70,6 +72,7 @@ fn card_for(db: State, user: User, id: Str, dish: Dish) -> DishCard {
 
 fn tested_by(db: State, user: User, dish_id: Str, dish: Dish, student_id: Str) -> List<Bool> {
   proved require identical(db.dishes.row(dish_id), some(dish))
+  claim succeeds == (access.reads_for(user, student_id) and db.names.has(student_id))
   claim if succeeds { ticks.are_right(result, db, dish_id, student_id) }
 
   rows = access.notebook(db, user, dish_id, student_id)
@@ -111,6 +114,8 @@ pub data News { comments: List<NewComment>, results: List<NewResult> }
 const news_size = 8
 
 export query news(user: User, db: State) -> News {
+  claim if db.is_valid() { succeeds }
+
   News {
     comments: access.latest_comments(db, user, news_size).map(((id, saved)) => NewComment {
       attempt: link_to(db, user, saved.attempt_id),

@@ -156,7 +156,11 @@ pub fn limits_hold(before: State, after: State) -> Bool {
 // A reference can be broken from either end, so each of these looks at two tables.
 
 pub fn comments_have_attempts(before: State, after: State) -> Bool {
-  after.comments.all_new_values(before.comments, it => it.attempt_id, id => after.attempts.has(id))
+  after.comments.all_new_values(
+    before.comments,
+    it => (it.attempt_id, it.text.owner),
+    ((id, owner)) => after.attempts.get(id)?.origin.student_id == owner,
+  )
     and after.attempts.all_changes(
       before.attempts,
       (id, _, new_attempt) => new_attempt is not none or after.comment_count(id) == 0,

@@ -141,6 +141,22 @@ pub spec fn State.cooks_have_names(self) -> Bool {
   }
 }
 
+// No row points to one that's missing, or that its reader can't see.
+pub spec fn State.is_valid(self) -> Bool {
+  (every id: Text {
+    if @comments.row(id) is some(comment) {
+      @attempts.row(comment.attempt_id)?.origin.student_id == comment.text.owner
+    }
+  })
+    and every id: Text {
+      if @attempts.row(id) is some(attempt) {
+        @dishes.row(attempt.origin.dish_id) is some(dish) and dish.stage != :draft
+      }
+    }
+}
+
+pub proof fn new_state_is_valid() { claim State {}.is_valid() }
+
 pub const database = saved_state.Database<State>.new()
 
 // Users sign in with an email address that they've shown is theirs. Their session is in a cookie.
@@ -244,7 +260,7 @@ pub State is saved_state.Stored {
   // release only starts if the rows that it finds keep them.
   fn invariants(before: State, after: State, edit checks: saved_state.Checks) {
     kept_threads = checks.keeps_rule(
-      "a comment's attempt exists",
+      "a comment's attempt exists, and is its owner's",
       rule_checks.comments_have_attempts(before, after),
     )
     proved require kept_threads
@@ -254,5 +270,7 @@ pub State is saved_state.Stored {
       rule_checks.attempts_have_dishes(before, after),
     )
     proved require kept_homes
+
+    proved require if before.is_valid() and checks.have_passed() { after.is_valid() }
   }
 }

@@ -203,12 +203,17 @@ fn is_kept_at_start(invariant_holds: fn(State, State) -> Bool, make_edit: fn(edi
   invariant_holds(before, after)
 }
 
-test "a comment's attempt exists" {
-  expect broken_by("ann", db => db.attempts.remove("second")) == "a comment's attempt exists"
+test "a comment's attempt exists, and is its owner's" {
+  expect broken_by("ann", db => db.attempts.remove("second"))
+    == "a comment's attempt exists, and is its owner's"
   expect is_kept_at_start(rule_checks.comments_have_attempts, _ => {})
   expect not is_kept_at_start(
     rule_checks.comments_have_attempts,
     db => db.attempts.remove("second"),
+  )
+  expect not is_kept_at_start(
+    rule_checks.comments_have_attempts,
+    db => db.comments.put("stray", comment_by("tess", owner: "bo")),
   )
 }
 
