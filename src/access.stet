@@ -18,6 +18,10 @@ pub spec fn sees_dish(db: State, user: User, id: Str) -> Bool {
   db.dishes.row(id) is some(saved) and (saved.stage != :draft or teaches(user))
 }
 
+pub spec fn dishes_for(db: State, user: User) -> List<(Text, Dish)> {
+  db.dishes.entries().filter(row => row.1.stage != :draft or teaches(user))
+}
+
 pub spec fn sees_attempt(db: State, user: User, id: Str) -> Bool {
   db.attempts.row(id) is some(saved) and reads_for(user, saved.origin.student_id)
 }
@@ -46,10 +50,7 @@ fn may_see(user: User, saved: Dish) -> Bool { saved.stage != :draft or is_teache
 
 // The dishes that this user may see, with their ids, newest first.
 pub fn dishes(db: State, user: User) -> List<(Text, Dish)> {
-  claim identical(
-    result,
-    db.dishes.entries().filter(row => row.1.stage != :draft or teaches(user)).reversed(),
-  )
+  claim identical(result, dishes_for(db, user).reversed())
 
   db.dishes.all().to_list().filter(((_, saved)) => may_see(user, saved)).reversed()
 }
@@ -223,16 +224,29 @@ spec fn is_saved_for(db: State, user: User, row: (Text, Comment)) -> Bool {
   identical(db.comments.row(row.0), some(row.1)) and is_written_to(user, row.1)
 }
 
+// A comment to this user is only left out if the list is full of newer ones.
+pub spec fn are_newest(rows: [(Text, Comment)], db: State, user: User, count: Size) -> Bool {
+  rows.size <= count
+    and rows.strictly_sorted((a, b) => a.0 > b.0)
+    and (every row in rows { is_saved_for(db, user, row) })
+    and every id: Text {
+      if db.comments.row(id) is some(comment) and is_written_to(user, comment) {
+        rows.any(it => it.0 == id) or (rows.size == count and rows.all(it => it.0 > id))
+      }
+    }
+}
+
 // The newest comments that were written to this user.
 pub fn latest_comments(db: State, user: User, count: Size) -> List<(Text, Comment)> {
   claim result.size <= count
   claim every row in result { is_saved_for(db, user, row) }
+  claim if not teaches(user) { are_newest(result, db, user, count) }
 
   var found =
     db.comments.all_with_key(it => it.to_student, user.id).reversed().limit(count).to_list()
+  prove every row in found { is_saved_for(db, user, row) }
   if not is_teacher(user) { return found }
 
-  prove every row in found { is_saved_for(db, user, row) }
   found.append(latest_from_students(db, user, count))
   prove every row in found { is_saved_for(db, user, row) }
   found.sort_with((a, b) => a.0 > b.0)

@@ -23,8 +23,11 @@ pub data DishCard {
   class: ClassProgress?,
 }
 
-spec fn is_right(card: DishCard, db: State, user: User) -> Bool {
-  ticks.are_right(card.tested, db, card.id, user.id)
+pub spec fn is_right(card: DishCard, db: State, user: User) -> Bool {
+  db.dishes.row(card.id) is some(dish)
+    and (card.title, card.goal, card.stage) == (dish.recipe.title, dish.recipe.goal, dish.stage)
+    and card.variable_names == dish.recipe.variables.map(it => it.name)
+    and ticks.are_right(card.tested, db, card.id, user.id)
     and card.has_started == db.has_started(card.id, user.id)
     and (card.class is not none) == (access.teaches(user) and card.stage == :open)
     and if card.class is some(progress) { counts_the_class(progress, db, card.id) }
@@ -39,15 +42,16 @@ spec fn counts_the_class(progress: ClassProgress, db: State, dish_id: Str) -> Bo
 }
 
 export query dishes(user: User, db: State) -> List<DishCard> {
-  claim if db.names.has(user.id) and db.cooks_have_names() { succeeds }
+  claim if db.names.has(user.id) and (db.cooks_have_names() or not access.teaches(user)) {
+    succeeds
+  }
+
   claim if succeeds {
     every card in result { is_right(card, db, user) }
   }
 
   claim if succeeds {
-    every id: Text {
-      result.any(card => card.id == id) == access.sees_dish(db, user, id)
-    }
+    result.map(it => it.id) == access.dishes_for(db, user).reversed().map(row => row.0)
   }
 
   access.dishes(db, user).map(((id, dish)) => card_for(db, user, id, dish))
@@ -55,7 +59,10 @@ export query dishes(user: User, db: State) -> List<DishCard> {
 
 fn card_for(db: State, user: User, id: Str, dish: Dish) -> DishCard {
   proved require identical(db.dishes.row(id), some(dish))
-  claim if db.names.has(user.id) and db.cooks_have_names() { succeeds }
+  claim if db.names.has(user.id) and (db.cooks_have_names() or not access.teaches(user)) {
+    succeeds
+  }
+
   claim if succeeds { result.id == id and is_right(result, db, user) }
 
   DishCard {

@@ -42,9 +42,18 @@ pub fn shown(db: State, user: User, id: Str, saved: state.Attempt) -> Attempt {
 spec fn is_whole(notebook: Notebook, db: State, dish_id: Str, student_id: Str) -> Bool {
   db.dishes.row(dish_id)?.recipe == notebook.dish.recipe
     and notebook.student_id == student_id
-    and notebook.attempts.map(it => (it.id, it.number, it.source_id, it.entry))
-      == db.notebook(dish_id, student_id)
-        .map(((id, saved)) => (id, saved.origin.number, saved.origin.source_id, saved.written()))
+    and identical(notebook.attempts, as_shown(db, db.notebook(dish_id, student_id)))
+}
+
+pub spec fn as_shown(db: State, rows: [(Text, state.Attempt)]) -> List<Attempt> {
+  rows.map(((id, saved)) => Attempt {
+    id,
+    number: saved.origin.number,
+    source_id: saved.origin.source_id,
+    entry: saved.written(),
+    edited_at: saved.edited_at,
+    comment_count: db.thread_size(id),
+  })
 }
 
 fn open(db: State, user: User, dish_id: Str, student_id: Str) -> Notebook {

@@ -98,6 +98,8 @@ pub fn State.attempt_count(self, dish_id: Str, student_id: Str) -> Int {
 }
 
 pub fn State.comment_count(self, attempt_id: Str) -> Int {
+  claim result == @thread_size(attempt_id)
+
   @comments.count_by(it => it.attempt, attempt_id)
 }
 
@@ -115,6 +117,10 @@ pub spec fn State.written_in(self, dish_id: Str, student_id: Str) -> List<Entry>
 // Likewise every comment on an attempt, oldest first.
 pub spec fn State.thread(self, attempt_id: Str) -> List<(Text, Comment)> {
   @comments.entries().filter(row => row.1.attempt_id == attempt_id)
+}
+
+pub spec fn State.thread_size(self, attempt_id: Str) -> Int {
+  min(@comments.rows_with(it => it.attempt, attempt_id).size(), 1 << 50)
 }
 
 // The number of the attempt with this id, if it's in this notebook.
