@@ -1,16 +1,17 @@
-import calls { Edit }
+import calls { Edit, Seen }
 import server/access_test { Customer }
 import server/request_search
-import server/scenarios { TestClient, anonymous }
+import server/scenarios { Reply, TestClient, anonymous }
 import server/two_worlds
 import ../share/entry { Entry }
 import ../share/recipe { Recipe, crepes }
 import ./account { joined, signed_in }
-import ./attempts { cook, plan, seen_attempt }
+import ./attempts { cook, copying, plan, seen_attempt }
 import ./comments
 import ./dishes { open_dish, seen_dish }
 import ./main { play }
-import ./people { invited }
+import ./notebooks
+import ./people { id_of, invited }
 
 // This fails if a user can see or change what's another's, or use what's only for staff. It finds
 // each export by itself, so keep it when you replace the example. If the app is meant to share
@@ -28,37 +29,78 @@ test "each route keeps users apart" with scenarios {
 
 // The test above lets a `:shared` route send anything. This one plays a scene twice, changing only
 // a secret, and fails if any route then sends an outsider something different. Copy it for each
-// thing that your app hides, such as a private title or a bid.
+// thing that your app hides, such as a private title or a bid. The outsider is invited, so that the
+// search also sees how a password is set.
 test "only staff can tell what a member's email address is" with scenarios {
   set_time_limit(5m)
   two_worlds.run(play, worlds => {
     (admin, (bo, _)) = (signed_in("admin"), invited("bo"))
+    dish_id = open_dish(admin)
     _ = worlds.secretly_either(
       owner: admin,
       outsiders: [bo, anonymous()],
       () => admin.post_call(Server.people.invite("Ann", "ann@example.com", :student)),
       () => admin.post_call(Server.people.invite("Ann", "amy@example.com", :student)),
     )
+    pry(bo, dish_id, dish_id)
   })
 }
+
+// The search can't make up calls whose arguments have to agree, so an outsider sends those here.
+// They work in their own notebook, and try `secret_id` in place of each id.
+fn pry(outsider: TestClient, dish_id: Str, secret_id: Str) {
+  own_id = cook(outsider, dish_id, [0, 0, 1], 5)
+  seen = seen_attempt(outsider, own_id).value
+  was = Entry { choices: [0, 0, 1] }
+  _ = outsider.post_call(copying(secret_id, [0, 0, 1]))
+  _ = outsider.post_call(copying(dish_id, [0, 0, 1], source_id: Text(secret_id)))
+  _ = outsider.post_call(Server.attempts.update(secret_id, Edit.of(was, seen.entry)))
+  _ = outsider.post_call(Server.attempts.delete(Seen.of(notebooks.Attempt {
+    ..seen,
+    id: secret_id,
+  })))
+
+  _ = outsider.post_call(Server.comments.add(secret_id, "Hello?"))
+  _ = outsider.post_call(Server.comments.delete(secret_id))
+  outsider.send(Server.comments.add(own_id, "How's this?"))
+}
+
+// The reply to a call that adds a row is its id, in quotes.
+fn id_in(reply: Reply) -> Text { reply.text_at("") }
 
 test "a student can't tell what's in a draft" with scenarios {
   set_time_limit(5m)
   two_worlds.run(play, worlds => {
-    (tess, bo) = (signed_in("admin"), joined("bo"))
-    _ = worlds.secretly_either(
+    (tess, bo) = (signed_in("admin"), invited("bo").0)
+    dish_id = open_dish(tess)
+    draft = worlds.secretly_either(
       owner: tess,
       outsiders: [bo, anonymous()],
       () => tess.post_call(Server.dishes.add(crepes())),
       () => tess.post_call(Server.dishes.add(Recipe { ..crepes(), title: "Blini" })),
     )
+    pry(bo, dish_id, id_in(draft))
+  })
+}
+
+test "a student can't tell that there's a draft" with scenarios {
+  set_time_limit(5m)
+  two_worlds.run(play, worlds => {
+    (tess, bo) = (signed_in("admin"), invited("bo").0)
+    dish_id = open_dish(tess)
+    draft = worlds.secretly(
+      owner: tess,
+      outsiders: [bo, anonymous()],
+      () => tess.post_call(Server.dishes.add(crepes())),
+    )
+    pry(bo, dish_id, id_in(draft))
   })
 }
 
 test "a student can't tell what's in another's notebook" with scenarios {
   set_time_limit(5m)
   two_worlds.run(play, worlds => {
-    (dish_id, ann, bo) = (open_dish(signed_in("admin")), joined("ann"), joined("bo"))
+    (dish_id, ann, bo) = (open_dish(signed_in("admin")), joined("ann"), invited("bo").0)
     _ = cook(bo, dish_id, [0, 0, 1], 5)
     id = plan(ann, dish_id, [0, 0, 1])
     was = Entry { choices: [0, 0, 1] }
@@ -70,13 +112,30 @@ test "a student can't tell what's in another's notebook" with scenarios {
       () => ann.post_call(Server.attempts.update(id, Edit.of(was, flop))),
       () => ann.post_call(Server.attempts.update(id, Edit.of(was, triumph))),
     )
+
+    // An edit says what it expects to replace, so a refusal mustn't confirm a guess.
+    _ = bo.post_call(Server.attempts.update(id, Edit.of(flop, was)))
+    pry(bo, dish_id, id)
+  })
+}
+
+test "a student can't tell that another has started a dish" with scenarios {
+  set_time_limit(5m)
+  two_worlds.run(play, worlds => {
+    (dish_id, ann, bo) = (open_dish(signed_in("admin")), joined("ann"), invited("bo").0)
+    started = worlds.secretly(
+      owner: ann,
+      outsiders: [bo, anonymous()],
+      () => ann.post_call(copying(dish_id, [0, 0, 1])),
+    )
+    pry(bo, dish_id, id_in(started))
   })
 }
 
 test "a student can't tell what the teacher said to another" with scenarios {
   set_time_limit(5m)
   two_worlds.run(play, worlds => {
-    (tess, ann, bo) = (signed_in("admin"), joined("ann"), joined("bo"))
+    (tess, ann, bo) = (signed_in("admin"), joined("ann"), invited("bo").0)
     dish_id = open_dish(tess)
     (id, _) = (cook(ann, dish_id, [0, 0, 1], 5), cook(bo, dish_id, [0, 0, 1], 5))
     _ = worlds.secretly_either(
@@ -85,6 +144,25 @@ test "a student can't tell what the teacher said to another" with scenarios {
       () => tess.post_call(Server.comments.add(id, "Lovely")),
       () => tess.post_call(Server.comments.add(id, "Try again")),
     )
+    pry(bo, dish_id, id)
+  })
+}
+
+// The secret is a deletion, so that the outsider has the comment's id to try in both worlds.
+test "a student can't tell whether there's a comment on another's attempt" with scenarios {
+  set_time_limit(5m)
+  two_worlds.run(play, worlds => {
+    (tess, ann, bo) = (signed_in("admin"), joined("ann"), invited("bo").0)
+    dish_id = open_dish(tess)
+    id = cook(ann, dish_id, [0, 0, 1], 5)
+    tess.send(Server.comments.add(id, "Lovely"))
+    comment_id = tess.send(Server.comments.thread(id))[0].id
+    _ = worlds.secretly(
+      owner: tess,
+      outsiders: [bo],
+      () => tess.post_call(Server.comments.delete(comment_id)),
+    )
+    for secret_id in [id, comment_id] { pry(bo, dish_id, secret_id) }
   })
 }
 
@@ -112,6 +190,7 @@ fn set_up_users(name: Str) -> Customer {
     (invited("clerk-{name}", :teacher), invited("left-{name}", :teacher))
   joined("new-{name}").send(Server.account.change_password("a-password", "another-password"))
   use_every_feature(user, admin, name)
+  change_people(admin, name)
   Customer {
     people: [user],
     staff: [copy admin, copy clerk],  // They may see every user's data.
@@ -119,6 +198,16 @@ fn set_up_users(name: Str) -> Customer {
     refused: [(signed_out, "/_calls/account/my_name"), (clerk, only_for_admins)],
     leavers: [(leaver, admin.new_call(Server.people.set_disabled(leaver_id, true)))],
   }
+}
+
+// One invitation is left open, for the search to change and withdraw.
+fn change_people(admin: TestClient, name: Str) {
+  for guest in ["gone-{name}", "due-{name}"] {
+    admin.send(Server.people.invite(guest, "{guest}@example.com", :student))
+  }
+
+  admin.send(Server.people.set_role(id_of(admin, "due-{name}"), :teacher))
+  admin.send(Server.people.withdraw(id_of(admin, "gone-{name}")))
 }
 
 // The test copies these calls, and looks for `name` in what other people are sent.

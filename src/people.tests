@@ -14,7 +14,7 @@ pub fn invited(name: Str, role: Role = :student) -> (TestClient, Text) {
   (signed_in(name), id_of(admin, name))
 }
 
-fn id_of(staff: TestClient, name: Str) -> Text {
+pub fn id_of(staff: TestClient, name: Str) -> Text {
   everyone = staff.send(Server.people.list())
   copy (everyone.first_where(it => it.email == "{name}@example.com") else panic("not listed")).id
 }
@@ -58,5 +58,17 @@ test "an admin can disable another, even the first, but not themselves" with sce
     ann.send(Server.people.set_disabled(id_of(ann, "admin"), true))
     expect first.send(Server.people.list()) fails e and e.kind is :signed_out
     expect ann.send(Server.people.set_disabled(ann_id, true)) fails e and e.kind is :forbidden
+  })
+}
+
+// A notebook can't be opened if its student has no name, and only `withdraw` removes one.
+test "an invitation can be withdrawn, but not once it's been accepted" with scenarios {
+  play(() => {
+    (admin, (ann, ann_id)) = (signed_in("admin"), invited("ann"))
+    admin.send(Server.people.invite("bo", "bo@example.com", :student))
+    admin.send(Server.people.withdraw(id_of(admin, "bo")))
+    expect admin.send(Server.people.withdraw(ann_id)) fails e and e.kind is :invalid
+    expect admin.send(Server.people.list()).map(it => it.name) == ["Admin", "ann"]
+    expect ann.send(Server.account.my_name()) == "ann"
   })
 }
