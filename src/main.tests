@@ -3,7 +3,7 @@
 import calls { Edit }
 import tasks
 import test_tabs { css }
-import server/scenarios { becomes_true, kill, start, wait }
+import server/scenarios { Reply, becomes_true, kill, start, wait }
 import ../share/entry { Entry }
 import ../share/recipe { Recipe, crepes, variable }
 import ./account { joined, signed_in }
@@ -66,16 +66,27 @@ test "the class and its comments are the same after a restart" with scenarios {
 }
 
 // ## Acting at once
+// races.tests has generated races too.
+
+// Makes these calls at once. A run is long, so a simulation only tries a dozen orders. Each head
+// start gets its own dozen.
+fn race(count: Size, call: concurrent fn(Size) -> Reply) -> List<Reply> {
+  (early, head_start) = (each(0, count / 2), each(0ms, 1ms, 2ms, 5ms))
+  simulate(only: [], () => tasks.map_index(count, i => {
+    if not (early <= i < early + count / 2) { wait(head_start) }
+    call(i)
+  }))
+}
 
 test "a first attempt races a change of variables, and just one of them is saved" with scenarios {
   play(() => {
     (tess, ann) = (signed_in("admin"), joined("ann"))
     dish_id = open_dish(tess)
     varied = Recipe { ..crepes(), variables: crepes().variables.reversed() }
-    replies = simulate(only: [], () => tasks.map_index(2, i => {
+    replies = race(2, i => {
       if i == 0 { return ann.post_call(copying(dish_id, [0, 0, 1])) }
       tess.post_call(Server.dishes.update(dish_id, Edit.of(crepes(), varied)))
-    }))
+    })
 
     expect replies.map(it => it.status()).sorted() == [200, 400]
     notebook = ann.send(Server.notebooks.mine(dish_id))
@@ -86,10 +97,7 @@ test "a first attempt races a change of variables, and just one of them is saved
 test "attempts that are started at once get different numbers, in each notebook" with scenarios {
   play(() => {
     (dish_id, students) = (open_dish(signed_in("admin")), [joined("ann"), joined("bo")])
-    _ = simulate(
-      only: [],
-      () => tasks.map_index(6, i => students[i % 2].post_call(copying(dish_id, [0, 0, 1]))),
-    )
+    _ = race(6, i => students[i % 2].post_call(copying(dish_id, [0, 0, 1])))
     for student in students {
       expect student.send(Server.notebooks.mine(dish_id)).attempts.map(it => it.number) == [1, 2, 3]
     }
@@ -101,12 +109,13 @@ test "a copy races its source's deletion, and is never left without it" with sce
     (dish_id, ann) = (open_dish(signed_in("admin")), joined("ann"))
     id = cook(ann, dish_id, [0, 0, 1], 5)
     seen = seen_attempt(ann, id)
-    replies = simulate(only: [], () => tasks.map_index(2, i => {
+    replies = race(2, i => {
       if i == 0 { return ann.post_call(Server.attempts.delete(seen)) }
       ann.post_call(copying(dish_id, [1, 0, 1], source_id: id))
-    }))
+    })
 
     is_copied = replies[1].status() == 200
+    expect replies.map(it => it.status()) == (if is_copied { [400, 200] } else { [200, 404] })
     expect ann.send(Server.notebooks.mine(dish_id)).attempts.size == (if is_copied { 2 } else { 0 })
   })
 }
