@@ -37,11 +37,33 @@ pub type Forecast = baseline | experiment(List<Partner>) | repeat(position: Size
 
 // What an attempt with these choices would be, once it and the notebook's other plans are cooked.
 pub fn forecast(entries: [Entry], choices: [Size]) -> Forecast {
+  spec is_repeat = entries.any(it => it.choices == choices)
+  spec has_partner = any other in entries {
+    any variable: Size { experiments.differ_only_in(other.choices, choices, variable) }
+  }
+
+  claim (result is :baseline) == entries.is_empty()
+  claim (result is :repeat(_)) == is_repeat
+  claim (result is :experiment(_)) == (has_partner and not is_repeat)
+  claim if result is :experiment(found) {
+    every it: Partner {
+      found.has(it)
+        == (it.position < entries.size
+          and experiments.differ_only_in(entries[it.position].choices, choices, it.variable))
+    }
+  }
+
   if entries.is_empty() { return :baseline }
   if entries.find_where(it => it.choices == choices) is some(same) { return :repeat(same) }
 
   var partners = List<Partner>()
   for position, other in entries {
+    invariant every it: Partner {
+      partners.has(it)
+        == (it.position < position
+          and experiments.differ_only_in(entries[it.position].choices, choices, it.variable))
+    }
+
     variable = experiments.only_difference(other.choices, choices) else continue
     partners.push(Partner { variable, position })
   }
