@@ -2,6 +2,11 @@ import ./entry { Rating }
 
 pub fn cooked(choices: List<Size>, rating: Rating) -> Entry { Entry { choices, rating } }
 
+test "a rating is from 1 to 10" {
+  number = each(0, 1, 10, 11)
+  expect (Rating.of(number) is not none) == (number is 1 | 10)
+}
+
 test "one change is an experiment, and none or two aren't" {
   start = cooked([0, 0, 1], 5)
   expect find([start, cooked([0, 1, 1], 7)]) == [Experiment { variable: 1, earlier: 0, later: 1 }]

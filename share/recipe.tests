@@ -18,7 +18,8 @@ pub fn variable(id: Int, name: Label, labels: [Label], start: Size = 0) -> Varia
   Variable { id, name, options, start }
 }
 
-test "a dish needs something to vary" {
-  expect Variables.of([]) is none
-  expect Variables.of(crepes().variables) is not none
+test "a dish has 1 to 6 variables" {
+  count = each(0..=7)
+  variables = List.filled(count, crepes().variables[0])
+  expect (Variables.of(variables) is not none) == (1 <= count <= 6)
 }

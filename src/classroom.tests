@@ -1,6 +1,8 @@
 // What a teacher is shown of the class. The answers here were worked out by hand.
+import calls { Edit }
 import test_tabs { css }
 import server/scenarios { TestClient, becomes_true, wait }
+import ../share/entry { Entry }
 import ./account { joined, signed_in }
 import ./attempts { cook, plan }
 import ./dishes { open_dish }
@@ -101,8 +103,13 @@ test "a student was last active when they last saved an attempt" {
     dish_id = open_dish(tess)
     _ = cook(ann, dish_id, [0, 0, 1], 5)
     wait(2h)
-    _ = plan(ann, dish_id, [1, 0, 1])
+    id = plan(ann, dish_id, [1, 0, 1])
     wait(5m)
     expect tess.open_tab("/dishes/{dish_id}/class").texts(css("td time")) == ["5 minutes ago"]
+
+    was = Entry { choices: [1, 0, 1] }
+    _ = ann.send(Server.attempts.update(id, Edit.of(was, Entry { ..was, rating: 6 })))
+    wait(2m)
+    expect tess.open_tab("/dishes/{dish_id}/class").texts(css("td time")) == ["2 minutes ago"]
   })
 }

@@ -57,6 +57,21 @@ test "two variables, or two options of one, can't have the same name" with scena
   })
 }
 
+// The page can't build these, so they're written out as anyone could send them.
+test "a variable has 2 to 6 options, and starts from one of them" with scenarios {
+  play(() => {
+    tess = signed_in("admin")
+    for (count, start, status) in [
+      (1, 0, 400), (2, 1, 200), (2, 2, 400), (6, 0, 200), (7, 0, 400),
+    ] {
+      options = List.filled_by(count, i => "\{\"id\":{i},\"label\":\"{i}\"}").join(",")
+      flour = "\{\"id\":1,\"name\":\"Flour\",\"options\":[{options}],\"start\":{start}}"
+      body = "\{\"recipe\":\{\"title\":\"Bread\",\"variables\":[{flour}]}}"
+      expect tess.post("/_calls/dishes/add", body).status() == status
+    }
+  })
+}
+
 test "a dish isn't opened or deleted from a screen that's out of date" with scenarios {
   play(() => {
     tess = signed_in("admin")

@@ -123,8 +123,13 @@ const news_size = 8
 export query news(user: User, db: State) -> News {
   claim if db.is_valid() { succeeds }
 
+  latest = access.latest_comments(db, user, news_size)
+  prove if db.is_valid() {
+    every row in latest { access.sees_attempt(db, user, row.1.attempt_id) }
+  }
+
   News {
-    comments: access.latest_comments(db, user, news_size).map(((id, saved)) => NewComment {
+    comments: latest.map(((id, saved)) => NewComment {
       attempt: link_to(db, user, saved.attempt_id),
       comment: comments.shown(db, user, id, saved),
     }),
@@ -137,6 +142,8 @@ export query news(user: User, db: State) -> News {
 }
 
 fn link_to(db: State, user: User, attempt_id: Str) -> AttemptLink {
+  claim if db.is_valid() and access.sees_attempt(db, user, attempt_id) { succeeds }
+
   origin = access.attempt(db, user, attempt_id).origin
   AttemptLink {
     id: attempt_id,

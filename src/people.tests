@@ -49,6 +49,11 @@ test "a teacher can't give a role, or change their equals or an admin" with scen
     for person in ann.send(Server.people.list()) {
       expect ann.send(Server.people.set_disabled(person.id, true)) fails e and e.kind is :forbidden
     }
+
+    (_, student_id) = invited("di")
+    for role in Role.all {
+      expect ann.send(Server.people.set_role(student_id, role)) fails e and e.kind is :forbidden
+    }
   })
 }
 

@@ -4,7 +4,13 @@ import ../../share/entry { Entry, starting_choices }
 import ../../share/recipe { Variable }
 import ../../src/notebooks { Attempt, Notebook }
 
-pub fn entries_of(notebook: Notebook) -> List<Entry> { notebook.attempts.map(it => it.entry) }
+// The page finds a notebook's experiments among these, and names them by their positions.
+pub fn entries_of(notebook: Notebook) -> List<Entry> {
+  claim result.size == notebook.attempts.size
+  claim every i in 0..result.size { result[i] == notebook.attempts[i].entry }
+
+  notebook.attempts.map(it => it.entry)
+}
 
 pub fn find_attempt(notebook: Notebook, id: Text?) -> Attempt? {
   notebook.attempts.first_where(it => it.id == id)
