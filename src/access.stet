@@ -89,6 +89,8 @@ pub fn notebook(db: State, user: User, dish_id: Str, student_id: Str) -> List<(T
   }
 
   rows = db.attempts.all_with_key(it => it.notebook, (dish_id, student_id)).to_list()
+
+  // Both lists are in the order of their ids, and they have the same rows.
   spec wanted = db.notebook(dish_id, student_id)
   prove rows.strictly_sorted((a, b) => a.0 < b.0)
   prove db.attempts.entries().strictly_sorted((a, b) => a.0 < b.0)
@@ -179,6 +181,8 @@ pub fn thread(db: State, user: User, attempt_id: Str) -> List<(Text, Comment)> {
 
   _ = attempt(db, user, attempt_id)
   rows = db.comments.all_with_key(it => it.attempt, attempt_id).to_list()
+
+  // This is proved as `notebook` is.
   spec wanted = db.thread(attempt_id)
   prove rows.strictly_sorted((a, b) => a.0 < b.0)
   prove db.comments.entries().strictly_sorted((a, b) => a.0 < b.0)

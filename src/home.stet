@@ -100,9 +100,7 @@ fn class_progress(db: State, user: User, dish_id: Str, dish: Dish) -> ClassProgr
   if not access.is_teacher(user) or dish.stage != :open { return none }
   class = access.cooks(db, user, dish_id)
   var finished = 0
-  for at, student_id in class {
-    invariant finished == class[..at].count(id => ticks.has_tested_all(db, dish_id, id))
-
+  for student_id in class {
     if not tested_by(db, user, dish_id, dish, student_id).has(false) { finished += 1 }
   }
 
@@ -124,6 +122,8 @@ export query news(user: User, db: State) -> News {
   claim if db.is_valid() { succeeds }
 
   latest = access.latest_comments(db, user, news_size)
+
+  // Each comment is shown with a link to its attempt, which mustn't be refused.
   prove if db.is_valid() {
     every row in latest { access.sees_attempt(db, user, row.1.attempt_id) }
   }

@@ -1,0 +1,67 @@
+// The words that claims use for the saved rows. None of this is built into the server.
+part of state
+
+// Lets a claim say what's in an attempt. No code can call it, and the Reader always fits.
+pub spec fn Attempt.written(self) -> Entry {
+  @entry.read(private_rows.read_as(@entry.owner)) else Entry { choices: [] }
+}
+
+// What claims mean by a notebook: every one of this student's attempts at this dish, in the order
+// of their ids, which is oldest first. It uses no index, so a slip in `add_keys` breaks the proofs.
+pub spec fn State.notebook(self, dish_id: Str, student_id: Str) -> List<(Text, Attempt)> {
+  @attempts.entries()
+    .filter(row => row.1.origin.dish_id == dish_id and row.1.origin.student_id == student_id)
+}
+
+pub spec fn State.written_in(self, dish_id: Str, student_id: Str) -> List<Entry> {
+  @notebook(dish_id, student_id).map(row => row.1.written())
+}
+
+// Likewise every comment on an attempt, oldest first.
+pub spec fn State.thread(self, attempt_id: Str) -> List<(Text, Comment)> {
+  @comments.entries().filter(row => row.1.attempt_id == attempt_id)
+}
+
+pub spec fn State.thread_size(self, attempt_id: Str) -> Int {
+  min(@comments.rows_with(it => it.attempt, attempt_id).size(), 1 << 50)
+}
+
+// The number of the attempt with this id, if it's in this notebook.
+pub spec fn State.number_in(self, dish_id: Str, student_id: Str, id: Str) -> Int? {
+  origin = (try @attempts.row(id)).origin
+  if origin.dish_id == dish_id and origin.student_id == student_id { origin.number } else { none }
+}
+
+pub spec fn State.has_started(self, dish_id: Str, student_id: Str) -> Bool {
+  any id: Text { @number_in(dish_id, student_id, id) is not none }
+}
+
+// Whether these are just the people who have started a dish, once each.
+pub spec fn State.is_class(self, dish_id: Str, ids: [Text]) -> Bool {
+  (every id: Text { ids.has(id) == @has_started(dish_id, id) }) and every i in 0..ids.size {
+    every j in 0..i { ids[j] != ids[i] }
+  }
+}
+
+// Every account has a name. Nothing proves that, so the claims that need it say so.
+pub spec fn State.cooks_have_names(self) -> Bool {
+  every id: Text {
+    if @attempts.row(id) is some(saved) { @names.row(saved.origin.student_id) is not none }
+  }
+}
+
+// No row points to one that's missing, or that its reader can't see.
+pub spec fn State.is_valid(self) -> Bool {
+  (every id: Text {
+    if @comments.row(id) is some(comment) {
+      @attempts.row(comment.attempt_id)?.origin.student_id == comment.text.owner
+    }
+  })
+    and every id: Text {
+      if @attempts.row(id) is some(attempt) {
+        @dishes.row(attempt.origin.dish_id) is some(dish) and dish.stage != :draft
+      }
+    }
+}
+
+pub proof fn new_state_is_valid() { claim State {}.is_valid() }
