@@ -12,23 +12,47 @@ It's written in Stet, and needs Node 22.15 or later. Its tests need Chromium and
     stet test --thorough --scripts
 
 ## What's proved
+What people are shown:
 - **Experiments.** Given a notebook, the app finds every pair of rated attempts that differ in exactly one choice, once each, and no other pair. A variable is tested just when there's such a pair for it. So it never is if another variable always changed with it, or if only one attempt has been rated. Each experiment has its own two attempts' options and ratings.
-- **Notebooks.** The attempts that the server fetches as a notebook are all one student's, at one dish. That none is left out is only tested.
-- **Attempts.** No call can add, edit or delete an attempt in someone else's notebook, or record one as a copy of anything but the starting recipe or the same student's attempt at that dish. Attempts only change while their dish is open, and only take the teacher's options. What one was copied from never changes, and isn't deleted.
-- **Dishes.** Only a teacher changes a dish. Once it has an attempt, its variables stay as they are, and it isn't deleted or hidden.
-- **Comments.** Only a teacher or the attempt's student adds one, in their own name. It's never edited, and is only removed by its author or with its attempt.
-- **Privacy.** A query can only get at saved choices, ratings, notes and comments through one function, which refuses everyone but their student and the teachers.
+- **Notebooks.** The notebook that the server sends has every one of that student's attempts at that dish, as they were saved, and no others. They're in the order of their ids, which the store says is oldest first.
+- **Ticks.** In what the server sends for the class's table and the first screen, a variable is ticked just when two of that student's saved, rated attempts at that dish differ in it and in nothing else. The class has everyone who has started, once each, and the first screen counts those who have started and finished rightly.
+- **What beat what.** An option's lead over another is the difference between their ratings, added up over all of the notebook's experiments between the two. So it never leads unless it was rated higher in one of them.
+- **Votes.** Each student who has compared two options has one vote between them, which goes by that lead in their own notebook. Nobody else has one.
+- **Plans.** A plan is called an experiment just when it repeats no attempt, and differs from one in a single choice.
+- **What's new.** A comment is only listed for someone that it was written to, and a student's list has their newest. An attempt only waits for a teacher if it's rated, someone else's, and has no comment but its student's. That a teacher's two lists have the newest is only tested.
 
-The rules for attempts, dishes and comments are also checked on every save. The proofs take Stet's store and sign-in on trust.
+What's saved, whichever call saves it:
+- **Attempts.** No call can add, edit or delete an attempt in someone else's notebook, or record one as a copy of anything but the starting recipe or the same student's attempt at that dish. Attempts only change while their dish is open, and only take the teacher's options. What one was copied from never changes, and isn't deleted. A new one's number is one more than the highest in its notebook, and none is added past 100.
+- **Dishes.** Only a teacher changes a dish. Once it has an attempt, its variables stay as they are, and it isn't deleted or hidden. It's never given two variables of the same name, or two such options of one.
+- **Comments.** Only a teacher or the attempt's student adds one, in their own name, and none is added past 200. It's never edited, and is only removed by its author or with its attempt.
+- **Nothing is left dangling.** Every comment's attempt exists, and so does every attempt's dish, which isn't a draft. So what's new is never refused for a row that's missing.
+
+Who sees what:
+- **Access.** A notebook, an attempt or its comments is given to its student and to teachers, and to nobody else. Only teachers get a draft, or the class's ticks and votes.
+- **Private rows.** A query can only get at saved choices, ratings, notes and comments through one function, which refuses everyone but their student and the teachers.
+- **Nothing shows through.** Adding, changing or removing drafts, other people's attempts, or the comments on those, makes no difference to what a student gets from the eight queries in src/privacy.stet, even in a count or a refusal. Those are all the ones that a student may call and that read those rows.
+
+### Where the proofs stop
+- They take Stet's store and sign-in on trust, and are about calls that don't panic.
+- They end at what the server sends and what share/ works out. What the page draws from that is only tested.
+- That a notebook, the class or the first screen's dishes is given, and not refused, assumes that each account has a name. That's only tested.
+- "Nothing shows through" doesn't cover a mutation's reply, a query that's added later, or how long a reply takes.
+- The rules for what's saved would also hold if every change were refused.
+
+## What's checked as it runs
+- Each rule for what's saved is also checked on every save. A new release checks that nothing dangles in the rows that it starts with, but doesn't check them against the other rules.
+- That only a teacher sets someone else's name is checked on every save, and isn't proved.
+- A rating's range, the numbers of variables and options, and the length of each text are checked as a call is read.
 
 ## What's only tested
-- That the calls which should work do work, and that refusals say why.
-- That a student learns nothing of a draft dish, or of another's notebook, from any reply.
-- The averages, the class's figures and votes, the advice on what to cook, and all that the page draws. These are compared with answers that were worked out by hand.
-- Lost replies, races, screens that are out of date, crashes and restarts.
+- That the changes which should be saved are, and that refusals say why. Generated calls are compared with a plain model, one at a time and racing one another.
+- That a student can't tell from any reply, a mutation's included, whether there's a draft, another's attempt or a comment on it, or what those say. Nor can they tell a member's email address.
+- Joining, signing in, and who may give roles.
+- The averages, the class's other figures, who hasn't started, the advice on what to cook next, and all that the page draws. These are compared with answers that were worked out by hand.
+- Lost replies, screens that are out of date, crashes and restarts.
 
 ## Where things are
-Start with NOTES.md, which has the rules in words, and share/experiments.stet, which has the idea. In src/, state.stet has the saved data and its rules, access.stet says who may see and do what, and most other files export what the screens in site/src/ call.
+Start with NOTES.md, which has the rules in words, and share/experiments.stet, which has the idea. In src/, state.stet has the saved data and its rules, access.stet says who may see and do what, ticks.stet and privacy.stet hold only proofs, and most other files export what the screens in site/src/ call.
 
 The page uses Stet's look, data_table, tree_view, dialog, menus, toasts, avatar, relative_time and icons. It leaves these parts:
 - **tabs,** since a dish's sections have addresses of their own, and so are links.
