@@ -35,7 +35,7 @@ Who sees what:
 ### Where the proofs stop
 - They take Stet's store and sign-in on trust, and are about calls that don't panic.
 - They end at what the server sends and what share/ works out. What the page draws from that is only tested.
-- That a notebook, the class or the first screen's dishes is given, and not refused, assumes that each account has a name. That's only tested.
+- That a notebook, an attempt, the class or the first screen's dishes is given, and not refused, assumes that each account has a name. That's only tested.
 - "Nothing shows through" doesn't cover a mutation's reply, a query that's added later, or how long a reply takes.
 - The rules for what's saved would also hold if every change were refused.
 

@@ -218,7 +218,7 @@ pub fn check_own_comment(db: State, user: User, id: Str) {
 // ## What's new
 
 // Teachers' comments in this user's notebooks, and for a teacher, what others write in their own.
-spec fn is_written_to(user: User, comment: Comment) -> Bool {
+pub spec fn is_written_to(user: User, comment: Comment) -> Bool {
   comment.author_id != user.id
     and (comment.text.owner == user.id
       or (teaches(user) and comment.author_id == comment.text.owner))
@@ -274,7 +274,7 @@ fn latest_from_students(db: State, teacher: User, count: Size) -> List<(Text, Co
   found
 }
 
-spec fn is_awaiting(db: State, user: User, id: Str, saved: Attempt) -> Bool {
+pub spec fn is_awaiting(db: State, user: User, id: Str, saved: Attempt) -> Bool {
   identical(db.attempts.row(id), some(saved))
     and saved.origin.student_id != user.id
     and saved.written().rating is not none

@@ -32,6 +32,11 @@ pub fn shown(db: State, user: User, id: Str, saved: state.Comment) -> Comment {
 }
 
 export query thread(user: User, db: State, attempt_id: Text) -> List<Comment> {
+  claim if db.is_valid() { succeeds == access.sees_attempt(db, user, attempt_id) }
+  claim if succeeds {
+    result.map(it => it.id) == db.thread(attempt_id).map(row => row.0)
+  }
+
   access.thread(db, user, attempt_id).map(((id, saved)) => shown(db, user, id, saved))
 }
 

@@ -15,7 +15,11 @@ pub fn shown(id: Str, saved: state.Dish) -> Dish {
   Dish { id, recipe: saved.recipe, stage: saved.stage }
 }
 
-export query get(user: User, db: State, id: Text) -> Dish { shown(id, access.dish(db, user, id)) }
+export query get(user: User, db: State, id: Text) -> Dish {
+  claim succeeds == access.sees_dish(db, user, id)
+
+  shown(id, access.dish(db, user, id))
+}
 
 // Once someone has started a dish, its variables are fixed and it can't be deleted.
 export query is_started(_teacher: Staff, db: State, id: Text) -> Bool { db.has_attempts(id) }

@@ -120,6 +120,25 @@ const news_size = 8
 
 export query news(user: User, db: State) -> News {
   claim if db.is_valid() { succeeds }
+  claim if succeeds {
+    every it in result.comments {
+      db.comments.row(it.comment.id) is some(row) and access.is_written_to(user, row)
+    }
+  }
+
+  claim if succeeds and not access.teaches(user) {
+    any rows: List<(Text, state.Comment)> {
+      access.are_newest(rows, db, user, 8)
+        and result.comments.map(it => it.comment.id) == rows.map(row => row.0)
+    }
+  }
+
+  claim if succeeds {
+    every it in result.results {
+      db.attempts.row(it.attempt.id) is some(row)
+        and access.is_awaiting(db, user, it.attempt.id, row)
+    }
+  }
 
   latest = access.latest_comments(db, user, news_size)
 

@@ -56,11 +56,14 @@ pub spec fn as_shown(db: State, rows: [(Text, state.Attempt)]) -> List<Attempt> 
   })
 }
 
+spec fn may_open(db: State, user: User, dish_id: Str, student_id: Str) -> Bool {
+  access.sees_dish(db, user, dish_id)
+    and access.reads_for(user, student_id)
+    and db.names.has(student_id)
+}
+
 fn open(db: State, user: User, dish_id: Str, student_id: Str) -> Notebook {
-  claim succeeds
-    == (access.sees_dish(db, user, dish_id)
-      and access.reads_for(user, student_id)
-      and db.names.has(student_id))
+  claim succeeds == may_open(db, user, dish_id, student_id)
   claim if succeeds { is_whole(result, db, dish_id, student_id) }
 
   dish = access.dish(db, user, dish_id)
@@ -76,12 +79,14 @@ fn open(db: State, user: User, dish_id: Str, student_id: Str) -> Notebook {
 }
 
 export query mine(user: User, db: State, dish_id: Text) -> Notebook {
+  claim succeeds == may_open(db, user, dish_id, user.id)
   claim if succeeds { is_whole(result, db, dish_id, user.id) }
 
   open(db, user, dish_id, user.id)
 }
 
 export query of_student(user: User, db: State, dish_id: Text, student_id: Text) -> Notebook {
+  claim succeeds == may_open(db, user, dish_id, student_id)
   claim if succeeds { is_whole(result, db, dish_id, student_id) }
 
   open(db, user, dish_id, student_id)
@@ -91,6 +96,7 @@ export query of_student(user: User, db: State, dish_id: Text, student_id: Text) 
 pub data OpenPage { attempt: Attempt, notebook: Notebook }
 
 export query at_attempt(user: User, db: State, id: Text) -> OpenPage {
+  claim if db.is_valid() and db.cooks_have_names() { succeeds == access.sees_attempt(db, user, id) }
   claim if succeeds {
     db.attempts.row(id) is some(row)
       and is_whole(result.notebook, db, row.origin.dish_id, row.origin.student_id)
