@@ -68,11 +68,16 @@ fn open(db: State, user: User, dish_id: Str, student_id: Str) -> Notebook {
 
   dish = access.dish(db, user, dish_id)
   rows = access.notebook(db, user, dish_id, student_id)
+  attempts = rows.map(((id, saved)) => shown(db, user, id, saved))
+
+  // Each attempt is sent as it was saved.
+  prove every i in 0..rows.size { identical(attempts[i], as_shown(db, rows)[i]) }
+  prove identical(attempts, as_shown(db, rows))
   Notebook {
     dish: dishes.shown(dish_id, dish),
     student_id,
     student_name: account.name_of(db, student_id),
-    attempts: rows.map(((id, saved)) => shown(db, user, id, saved)),
+    attempts,
     is_mine: student_id == user.id,
     may_change: access.cooking_refusal(user, dish, student_id) is none,
   }

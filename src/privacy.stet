@@ -159,5 +159,13 @@ pub fn news_tells_nothing(a: State, b: State, user: User) -> ProofOnly<Bool> fai
     identical(one.comments[i].comment, other.comments[i].comment)
   }
 
+  // Each comment links to one of the student's own attempts, and no results wait for a student.
+  prove every i in 0..ours.size {
+    identical(one.comments[i].attempt, other.comments[i].attempt)
+  }
+
+  prove identical(one.comments, other.comments)
+  prove one.results.is_empty() and other.results.is_empty()
+
   proof_only(identical(one, other))
 }
