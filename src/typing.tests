@@ -1,5 +1,5 @@
 // What someone has typed is theirs until they save it or cancel it.
-import test_tabs { css }
+import test_tabs { BrowserTab, css }
 import server/scenarios
 import ./account { joined, signed_in }
 import ./attempts { cook, plan }
@@ -18,5 +18,69 @@ test "a student looks at an earlier attempt in the family tree, and their notes 
     tab.click(css("[aria-level='2']"))
     tab.back()
     expect tab.value("Notes") == "Lacier than the first" and tab.is_checked("7")
+  })
+}
+
+// ## Every form, and every way to leave it
+
+type Form = rating | correction | comment | new_dish | edited_dish
+type Trip = reload | link_and_back | link_and_return | family_tree
+
+// Opens a form and changes each kind of thing that it has, without saving.
+fn begin(form: Form) -> BrowserTab {
+  (tess, ann) = (signed_in("admin"), joined("ann"))
+  dish_id = open_dish(tess)
+  tab = match form {
+    :rating | :comment => ann.open_tab("/attempts/{plan(ann, dish_id, [0, 0, 1])}")
+    :correction => ann.open_tab("/attempts/{cook(ann, dish_id, [0, 0, 1], 5)}")
+    :new_dish => tess.open_tab("/new-dish")
+    :edited_dish => tess.open_tab("/edit-dish/{dish_id}")
+  }
+
+  if form == :correction {
+    tab.click("Edit")
+    tab.click("Buckwheat")
+  }
+
+  match form {
+    :rating | :correction => {
+      tab.click("7")
+      tab.type("Notes", "Lacy")
+    }
+    :comment => tab.type("Your comment", "Is it meant to tear?")
+    :new_dish | :edited_dish => {
+      tab.type("Method", "Mix.\nBake.")
+      tab.click("Add a variable")
+      added = tab.count(css(".variable"))
+      tab.type("Variable {added}", "Salt")
+      tab.click("Start from option 2 of variable {added}")
+    }
+  }
+
+  tab
+}
+
+// The lines of the screen that show a field's text, or an option that's picked.
+fn forms_on(tab: BrowserTab) -> List<Text> {
+  fields = tab.screen().lines().filter(line => line.contains(": \"") or line.contains(", on]"))
+  fields.map(line => Text(line))
+}
+
+test "a form is as it was left, however its screen is left and returned to" {
+  set_time_limit(5m)
+  play(() => {
+    (form, trip) = (each(Form.all), each(Trip.all))
+    if trip == :family_tree and form is :new_dish | :edited_dish { return }
+    tab = begin(form)
+    (address, left) = (tab.address(), forms_on(tab))
+    match trip {
+      :reload => tab.reload()
+      :link_and_back | :link_and_return => tab.click("Account")
+      :family_tree => tab.click(css("[aria-level='1']"))
+    }
+
+    if trip is :link_and_back | :family_tree { tab.back() }
+    if trip == :link_and_return { tab.visit(address) }
+    expect not left.is_empty() and forms_on(tab) == left
   })
 }
