@@ -44,5 +44,6 @@ Comments:
 - There's one course, and every teacher may change every dish.
 - A teacher may keep a notebook too. A dish's class is everyone who has started it, and every other student who can sign in.
 - A dish has 1 to 6 variables, each with 2 to 6 options.
+- What's typed for a dish, an attempt or a comment is kept on that device until it's saved, canceled or discarded. It stays through a sign-out, and only its own account is shown it.
 - The first screen lists the newest 8 comments that were written to you. Those are the teachers' in your notebooks, and for a teacher, also what other people write in their own.
 - For a teacher, it also lists the newest 8 of other people's rated attempts that no teacher has commented on.

@@ -1,10 +1,12 @@
 // What someone has typed is theirs until they save it or cancel it.
 import test_tabs { BrowserTab, css }
-import server/scenarios
-import ./account { joined, signed_in }
+import server/scenarios { wait }
+import ../share/recipe { Recipe, crepes }
+import ./account { joined, sign_in_by_form, signed_in }
 import ./attempts { cook, plan }
-import ./dishes { open_dish }
+import ./dishes { open_dish, seen_dish }
 import ./main { play }
+import ./home
 
 with scenarios, test_tabs
 
@@ -82,5 +84,68 @@ test "a form is as it was left, however its screen is left and returned to" {
     if trip is :link_and_back | :family_tree { tab.back() }
     if trip == :link_and_return { tab.visit(address) }
     expect not left.is_empty() and forms_on(tab) == left
+  })
+}
+
+test "a form that was canceled stays canceled" {
+  play(() => {
+    form = each(Form.correction, :new_dish, :edited_dish)
+    tab = begin(form)
+    address = tab.address()
+    tab.click("Cancel")
+    tab.visit(address)
+    expect not tab.is_visible("Discard")
+      and not forms_on(tab).any(it => it.contains("Salt") or it.contains("Lacy\""))
+  })
+}
+
+// ## What has changed by the time that a draft comes back
+
+test "other choices that come back with a plan's notes are shown before they're saved" {
+  play(() => {
+    tab = begin(:rating)
+    tab.click("Edit")
+    tab.click("Buckwheat")
+    tab.reload()
+    expect tab.texts(css(".chosen")) == ["No rest", "Buckwheat", "Medium", "7"]
+  })
+}
+
+test "a dish's words can be saved, though a student fixed its variables while they were away" {
+  play(() => {
+    tess = signed_in("admin")
+    id = open_dish(tess)
+    tab = tess.open_tab("/edit-dish/{id}")
+    tab.type("Dish", "Galettes")
+    tab.type("Variable 2", "Grain")
+    tab.click("People")
+    _ = plan(joined("ann"), id, [0, 0, 1])
+    tab.back()
+    tab.click("Save")
+    expect seen_dish(tess, id).value.recipe == Recipe { ..crepes(), title: "Galettes" }
+  })
+}
+
+test "notes can be read while their dish is closed, and are back when it's reopened" {
+  play(() => {
+    (tab, tess) = (begin(:rating), signed_in("admin"))
+    id = tess.send(Server.home.dishes())[0].id
+    tess.send(Server.dishes.set_open(seen_dish(tess, id), false))
+    wait(2s)
+    expect tab.is_visible("Lacy") and not tab.is_visible("Save")
+    tess.send(Server.dishes.set_open(seen_dish(tess, id), true))
+    wait(2s)
+    expect tab.value("Notes") == "Lacy"
+  })
+}
+
+test "the next person to sign in on a device isn't shown a comment that wasn't sent" {
+  play(() => {
+    tab = begin(:comment)
+    address = tab.address()
+    tab.click("Sign out")
+    sign_in_by_form(tab, "admin", "a-password")
+    tab.visit(address)
+    expect tab.value("Your comment") == "" and not tab.screen().contains("tear")
   })
 }

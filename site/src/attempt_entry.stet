@@ -1,12 +1,13 @@
 // What an attempt's student chose and how it turned out, or the form where they say so.
+import drafts
 import ../../src/notebooks { Attempt, Notebook }
 import ./choices { choices_of }
-import ./entry_form { EntryForm }
+import ./entry_form { EntryForm, draft_name }
 import ./recipe_screen { RecipeText }
 
 pub view AttemptEntry(notebook: Notebook, attempt: Attempt, is_editing: Bool, on.close) {
-  // Once they've begun, a plan's form stays even if it's rated on another device.
-  var has_begun = false
+  // Once they've begun, the form stays, even after a reload or a rating from another device.
+  var has_begun = drafts.exists(draft_name)
   live is_plan = not attempt.entry.is_cooked()
 
   if not is_editing {

@@ -1,4 +1,5 @@
 // The screens where a teacher writes a dish.
+import drafts
 import editing { Draft }
 import router
 import ../../share/recipe { Recipe }
@@ -48,9 +49,18 @@ view NewDishForm() {
       <RecipeFields draft={edit @draft}/>
       <VariableFields variables={edit @draft.variables}/>
     </div>
+    <drafts.Autosave name="dish"/>
     <footer>
       <button class="primary">"Save draft"</button>
-      <button type="button" on.click={router.push("/")}>"Cancel"</button>
+      <button
+        type="button"
+        on.click={
+          form.reset()
+          router.push("/")
+        }
+      >
+        "Cancel"
+      </button>
     </footer>
   </form>
 }
@@ -59,13 +69,14 @@ view EditDishScreen(id: Text) at "/edit-dish/{id}" in Shell {
   live dish = await Server.dishes.get(id)
   live is_started = await Server.dishes.is_started(id)
   var draft = Draft.of(@dish.recipe)
+  live has_locked_changes = @is_started and @draft.variables.value() != @dish.recipe.variables
 
-  // A student may start while this is open. What was typed in the variables is then dropped, or
-  // else the rest could never be saved.
+  // A student may start while this is open, or before a draft is brought back. What was typed in
+  // the variables is then dropped, or else the rest could never be saved.
   task drop_locked_changes {
-    restart on @is_started
+    restart on @has_locked_changes
 
-    if @is_started { @draft.variables.set(@dish.recipe.variables) }
+    if @has_locked_changes { @draft.variables.set(@dish.recipe.variables) }
   }
 
   <title>"Edit {@dish.recipe.title}"</title>
@@ -93,9 +104,18 @@ view EditDishScreen(id: Text) at "/edit-dish/{id}" in Shell {
         <VariableFields variables={edit @draft.variables}/>
       }
     </div>
+    <drafts.Autosave name="dish"/>
     <footer>
       <button class="primary">"Save"</button>
-      <button type="button" on.click={router.push("/dishes/{id}/recipe")}>"Cancel"</button>
+      <button
+        type="button"
+        on.click={
+          form.reset()
+          router.push("/dishes/{id}/recipe")
+        }
+      >
+        "Cancel"
+      </button>
     </footer>
   </form>
 }

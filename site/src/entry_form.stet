@@ -1,14 +1,21 @@
 // Where a student rates an attempt, or corrects what they wrote about it.
+import drafts
 import editing { Draft }
 import ../../share/entry { Entry }
 import ../../src/attempts
 import ../../src/notebooks { Attempt, Notebook }
 import ./choices { ChoicePicker, choices_of }
 
-// A plan's form is always there, and only asks how it went. With `is_editing`, it has the choices
-// too, and can be closed.
+pub const draft_name = "entry"
+
+// A plan's form is always there, and only asks how it went. A correction has the choices too, and
+// can be canceled.
 pub view EntryForm(notebook: Notebook, attempt: Attempt, is_editing: Bool, on.begin, on.close) {
   var draft = Draft.of(attempt.entry)
+
+  // A draft that's been brought back may have other choices, which mustn't be saved unseen.
+  live is_correction =
+    is_editing or attempt.entry.is_cooked() or @draft.choices.value() != attempt.entry.choices
 
   <form
     class="card wide-form"
@@ -20,7 +27,7 @@ pub view EntryForm(notebook: Notebook, attempt: Attempt, is_editing: Bool, on.be
       on.close()
     }
   >
-    if is_editing {
+    if @is_correction {
       <ChoicePicker
         variables={notebook.dish.recipe.variables}
         copied={choices_of(notebook, attempt.source_id)}
@@ -36,9 +43,10 @@ pub view EntryForm(notebook: Notebook, attempt: Attempt, is_editing: Bool, on.be
         placeholder="How did it look, feel and taste?"
       ></textarea>
     </label>
+    <drafts.Autosave name={draft_name}/>
     <div class="row">
       <button class="primary">"Save"</button>
-      if is_editing {
+      if @is_correction {
         <button
           type="button"
           on.click={

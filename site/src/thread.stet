@@ -1,8 +1,10 @@
 // An attempt's comments, and the form that adds one.
 import avatar { Avatar }
+import drafts
+import editing { Draft }
 import widgets/dialog
 import widgets/relative_time { RelativeTime }
-import ../../src/comments { Comment }
+import ../../src/comments { Comment, CommentText }
 
 pub view Thread(attempt_id: Text, comments: [Comment]) {
   <div class="part">
@@ -11,25 +13,34 @@ pub view Thread(attempt_id: Text, comments: [Comment]) {
       <p class="muted">"None yet. Only this attempt's cook and the teachers can read them."</p>
     }
     for comment in comments { <CommentRow comment={comment}/> }
-    <form
-      class="wide-form"
-      on.submit={
-        await Server.comments.add(attempt_id, form)
-        form.reset()
-      }
-    >
-      <div>
-        <textarea
-          name="text"
-          rows="2"
-          aria-label="Your comment"
-          placeholder="Write a comment"
-          required
-        ></textarea>
-      </div>
-      <button>"Send"</button>
-    </form>
+    <CommentForm attempt_id={attempt_id}/>
   </div>
+}
+
+view CommentForm(attempt_id: Text) {
+  var draft = Draft<CommentText>.blank()
+
+  <form
+    class="wide-form"
+    edits={edit @draft}
+    key={attempt_id}
+    on.submit={
+      await Server.comments.add(attempt_id, form)
+      form.reset()
+    }
+  >
+    <div>
+      <textarea
+        value={edit @draft}
+        rows="2"
+        aria-label="Your comment"
+        placeholder="Write a comment"
+        required
+      ></textarea>
+      <drafts.Autosave name="comment"/>
+    </div>
+    <button>"Send"</button>
+  </form>
 }
 
 view CommentRow(comment: Comment) {
