@@ -149,3 +149,17 @@ test "the next person to sign in on a device isn't shown a comment that wasn't s
     expect tab.value("Your comment") == "" and not tab.screen().contains("tear")
   })
 }
+
+// ## Buttons that are for something else
+
+test "a student opens Edit to check a plan's choices, and canceling that leaves their notes" {
+  play(() => {
+    tab = begin(:rating)
+    tab.click("Edit")
+    tab.click("Buckwheat")
+    tab.click("Cancel")
+    expect tab.value("Notes") == "Lacy" and tab.texts(css(".chosen")) == ["7"]
+    tab.click("Save")
+    expect tab.texts(css(".tiles dd")) == ["No rest", "Plain", "Medium"]
+  })
+}
