@@ -163,3 +163,11 @@ test "a student opens Edit to check a plan's choices, and canceling that leaves 
     expect tab.texts(css(".tiles dd")) == ["No rest", "Plain", "Medium"]
   })
 }
+
+test "the example doesn't replace an option that a teacher has typed" {
+  play(() => {
+    tab = signed_in("admin").open_tab("/new-dish")
+    tab.type("Name of option 1 of variable 1", "Rye")
+    expect not tab.is_visible("Fill in an example")
+  })
+}
