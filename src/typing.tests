@@ -171,3 +171,34 @@ test "the example doesn't replace an option that a teacher has typed" {
     expect not tab.is_visible("Fill in an example")
   })
 }
+
+test "opening something and canceling it leaves the forms as they were" {
+  play(() => {
+    tab = begin(each(Form.rating, :comment))
+    left = forms_on(tab)
+    tab.click(each("Edit", "Delete"))
+    tab.click("Cancel")
+    expect forms_on(tab) == left
+  })
+}
+
+test "the example is only offered while every field is empty" {
+  play(() => {
+    tab = signed_in("admin").open_tab("/new-dish")
+    tab.click("Add a variable")
+    tab.click("Add an option to variable 2")
+    expect tab.is_visible("Fill in an example")
+
+    // The screen has each field as <Label: "text">, so this also tries one that's added later.
+    labels = tab.screen()
+      .split('<')
+      .list()
+      .filter_map(it => it.cut_text(": \"\">").1.map(_ => Text(it.cut(':').0)))
+    expect labels.size >= 11
+    for label in labels {
+      tab.type(label, "Rye")
+      expect not tab.is_visible("Fill in an example")
+      tab.type(label, "")
+    }
+  })
+}
