@@ -37,6 +37,7 @@ Comments:
 
 ## Other rules
 - A rating is a whole number from 1 to 10. A student may correct an attempt's choices, rating or notes, or take its rating back, and their experiments follow.
+- On an attempt that isn't rated yet, canceling an edit takes back only the choices. The rating and notes stay in its form.
 - An attempt may change any number of choices. The page warns when it wouldn't be an experiment, but allows it.
 - A change is shown from the attempt that was started first to the one that was started later. Several experiments between the same two options are averaged.
 - In what the class found, each student has one vote between two options, for the one that they rated higher on average. Only teachers see it.

@@ -19,9 +19,10 @@ view NewDishScreen() at "/new-dish" in Shell {
 
 // The example is only offered while there's no typing for it to replace.
 fn is_blank(draft: Draft<Recipe>) -> Bool {
-  [draft.title.text(), draft.goal.text(), draft.ingredients.text(), draft.method.text()].all(
-    it => it.is_empty()
-  ) and draft.variables.all(it => it.name.text().is_empty())
+  words = [draft.title.text(), draft.goal.text(), draft.ingredients.text(), draft.method.text()]
+  words.all(it => it.is_empty()) and draft.variables.all(variable => {
+    variable.name.text().is_empty() and variable.options.all(it => it.label.text().is_empty())
+  })
 }
 
 view NewDishForm() {

@@ -50,7 +50,12 @@ pub view EntryForm(notebook: Notebook, attempt: Attempt, is_editing: Bool, on.be
         <button
           type="button"
           on.click={
-            form.reset()
+            // A plan's rating and notes may be from before Edit was pressed, so they stay.
+            if attempt.entry.is_cooked() {
+              form.reset()
+            } else {
+              @draft.choices.set(attempt.entry.choices)
+            }
             on.close()
           }
         >
