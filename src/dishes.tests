@@ -1,10 +1,11 @@
-import test_tabs { css, open_tab }
+import test_tabs { BrowserTab, css, open_tab }
 import server/scenarios { TestClient, anonymous, wait }
 import ../share/recipe { crepes, variable }
 import ./account { join_by_form, joined, signed_in }
 import ./attempts { plan }
 import ./home
 import ./main { play }
+import ./people { invited }
 
 // Has a teacher set a dish and open it, and returns its id.
 pub fn open_dish(teacher: TestClient, opened: Recipe = crepes()) -> Text {
@@ -168,5 +169,28 @@ test "a student starts while the teacher is editing, which locks the variables"
     tab.click("Save")
     expect tess.send(Server.dishes.get(id)).recipe == Recipe { ..crepes(), title: "Galettes" }
     expect tab.is_visible("Close dish") and not tab.is_visible("Delete dish")
+  })
+}
+
+// ## Two teachers at once
+
+// Saves a form that may first be stopped to show someone else's change.
+fn save_after_checking(tab: BrowserTab) {
+  wait(2s)
+  tab.click("Save")
+  if tab.is_visible("Save") { tab.click("Save") }
+}
+
+test "a teacher's starting option stays marked when a colleague removes the one above it"
+    with scenarios, test_tabs {
+  play(() => {
+    (tess, (una, _)) = (signed_in("admin"), invited("una", :teacher))
+    address = "/edit-dish/{open_dish(tess)}"
+    (marker, remover) = (tess.open_tab(address), una.open_tab(address))
+    marker.click("Start from option 2 of variable 1")
+    remover.click("Remove option 1 of variable 1")
+    remover.click("Save")
+    save_after_checking(marker)
+    expect marker.texts(css(".color-1 .option")) == ["30 minutes (to start)", "Overnight"]
   })
 }
