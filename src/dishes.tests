@@ -194,3 +194,28 @@ test "a teacher's starting option stays marked when a colleague removes the one 
     expect marker.texts(css(".color-1 .option")) == ["30 minutes (to start)", "Overnight"]
   })
 }
+
+test "whoever saves first, a dish starts from the option that was marked, unless that's removed"
+    with scenarios, test_tabs {
+  set_time_limit(5m)
+  play(() => {
+    (tess, (una, _)) = (signed_in("admin"), invited("una", :teacher))
+    labels: List<Label> = ["Plain", "Rye", "Spelt", "Teff"]
+    flours = Recipe { ..crepes(), variables: [variable(1, "Flour", labels)] }
+    id = open_dish(tess, opened: flours)
+    (marker, remover) = (tess.open_tab("/edit-dish/{id}"), una.open_tab("/edit-dish/{id}"))
+    (marked, removed, is_marked_first) = (each(1..4), each(1..4), each(true, false))
+    marker.click("Start from option {marked + 1} of variable 1")
+    remover.click("Remove option {removed + 1} of variable 1")
+    for tab in if is_marked_first { [marker, remover] } else { [remover, marker] } {
+      save_after_checking(tab)
+    }
+
+    // If the two disagree, the second can't save until they've picked again.
+    expected = if marked != removed or is_marked_first { labels[marked] } else { "Plain" }
+    shown = tess.open_tab("/dishes/{id}/recipe")
+    expect shown.texts(css(".chosen")) == ["{expected} (to start)"]
+    expect shown.count(css(".option"))
+      == (if marked == removed and is_marked_first { 4 } else { 3 })
+  })
+}
