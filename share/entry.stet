@@ -30,5 +30,5 @@ pub fn choices_fit(choices: [Size], variables: [Variable]) -> Bool {
 pub fn starting_choices(variables: [Variable]) -> List<Size> {
   claim choices_fit(result, variables)
 
-  variables.map(variable => variable.start)
+  variables.map(variable => variable.start())
 }

@@ -66,7 +66,7 @@ test "a variable has 2 to 6 options, and starts from one of them" with scenarios
       (1, 0, 400), (2, 1, 200), (2, 2, 400), (6, 0, 200), (7, 0, 400),
     ] {
       options = List.filled_by(count, i => "\{\"id\":{i},\"label\":\"{i}\"}").join(",")
-      flour = "\{\"id\":1,\"name\":\"Flour\",\"options\":[{options}],\"start\":{start}}"
+      flour = "\{\"id\":1,\"name\":\"Flour\",\"options\":[{options}],\"start_id\":{start}}"
       body = "\{\"recipe\":\{\"title\":\"Bread\",\"variables\":[{flour}]}}"
       expect tess.post("/_calls/dishes/add", body).status() == status
     }

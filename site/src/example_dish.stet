@@ -27,11 +27,13 @@ pub const example = Recipe {
         Option { id: 12, label: "30 minutes" },
         Option { id: 13, label: "Overnight" },
       ],
+      start_id: 11,
     },
     Variable {
       id: 20,
       name: "Flour",
       options: [Option { id: 21, label: "Plain" }, Option { id: 22, label: "Buckwheat" }],
+      start_id: 21,
     },
     Variable {
       id: 30,
@@ -41,7 +43,7 @@ pub const example = Recipe {
         Option { id: 32, label: "Medium" },
         Option { id: 33, label: "High" },
       ],
-      start: 1,
+      start_id: 32,
     },
   ],
 }

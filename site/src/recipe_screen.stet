@@ -48,9 +48,9 @@ pub view VariableList(variables: [Variable]) {
     <div class="options color-{i + 1}">
       <h3>{variable.name}</h3>
       for position, option in variable.options key position {
-        <span class="option" class.chosen={position == variable.start}>
+        <span class="option" class.chosen={position == variable.start()}>
           {option.label}
-          if position == variable.start { <span class="sr-only">" (to start)"</span> }
+          if position == variable.start() { <span class="sr-only">" (to start)"</span> }
         </span>
       }
     </div>

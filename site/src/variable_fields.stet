@@ -8,6 +8,7 @@ pub fn add_variable(edit variables: Draft<Variables>, id: Int) {
   edit variable = variables.add()
   variable.id.set(id)
   for offset in 1..=2 { variable.options.add().id.set(id + offset) }
+  variable.start_id.set(id + 1)
 }
 
 fn new_row_id() -> Int { Random.below(1 << 50) }
@@ -35,14 +36,13 @@ pub view VariableFields(edit variables: Draft<Variables>) {
 }
 
 view VariableCard(edit variable: Draft<Variable>, number: Int, is_removable: Bool, on.remove) {
-  live start = @variable.start.value() else 0
-
-  // The mark stays with its option, or else goes back to the first.
+  // If the marked option goes, the mark goes back to the first.
   fn remove_option(position: Size) {
-    marked = @start
-    _ = @variable.options.remove(position)
-    if marked == position { @variable.start.set(0) }
-    if marked > position { @variable.start.set(marked - 1) }
+    removed = @variable.options.remove(position)
+    if removed.id.value() == @variable.start_id.value()
+        and @variable.options[0].id.value() is some(first) {
+      @variable.start_id.set(first)
+    }
   }
 
   <div class="variable color-{number}">
@@ -61,7 +61,7 @@ view VariableCard(edit variable: Draft<Variable>, number: Int, is_removable: Boo
         on.click={on.remove()}
       />
     </div>
-    for i, _ in @variable.options {
+    for i, option in @variable.options {
       name = "option {i + 1} of variable {number}"
       <div class="line">
         <div>
@@ -75,8 +75,8 @@ view VariableCard(edit variable: Draft<Variable>, number: Int, is_removable: Boo
           <input
             type="radio"
             aria-label="Start from {name}"
-            value={i}
-            checked={edit @variable.start}
+            value={option.id.value()}
+            checked={edit @variable.start_id}
           />
           "Start"
         </label>
