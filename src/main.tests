@@ -158,6 +158,23 @@ test "a rating that arrives after the dish has closed is refused, and says why"
   })
 }
 
+test "a Close that arrives late doesn't undo a newer Reopen" with scenarios, test_tabs {
+  play(() => {
+    tess = signed_in("admin")
+    id = open_dish(tess)
+    phone = tess.open_tab("/dishes/{id}/recipe")
+    phone.set_network(:late_request(20s))
+    phone.click("Close dish")
+    phone.click("Close it")
+    for is_open in [false, true] {
+      tess.send(Server.dishes.set_open(seen_dish(tess, id), is_open))
+    }
+
+    wait(1m)
+    expect seen_dish(tess, id).value.stage == :open
+  })
+}
+
 test "a student who is choosing is shown the teacher's new options first"
     with scenarios, test_tabs {
   play(() => {
