@@ -9,7 +9,7 @@ import ../share/recipe { Recipe, crepes }
 import ./account { joined, signed_in }
 import ./attempts { copying, plan, seen_attempt }
 import ./comments
-import ./dishes { Dish, open_dish }
+import ./dishes { Dish, open_dish, seen_dish }
 import ./main { play }
 import ./notebooks
 
@@ -25,6 +25,7 @@ type Step =
   | delete(Target)
   | comment(Person, Target)
   | set_open(Bool)
+  | close_from_old_screen
   | start_spare
   | vary_spare
   | delete_spare
@@ -40,6 +41,7 @@ data Row { target: Target?, line: Line }
 
 data Model {
   is_open: Bool = true,
+  has_been_closed: Bool = false,
   spare: Spare = :untouched,
   rows: List<Row> = [
     Row { target: :first, line: Line { number: 1, source: none } },
@@ -82,7 +84,11 @@ fn Model.accepts(edit self, step: Step) -> Bool {
     }
     :set_open(is_open) => {
       if @is_open == is_open { return false }
-      @is_open = is_open
+      (@is_open, @has_been_closed) = (is_open, true)
+    }
+    :close_from_old_screen => {
+      if @has_been_closed { return false }
+      (@is_open, @has_been_closed) = (false, true)
     }
     :start_spare => {
       if @spare is :varied | :deleted { return false }
@@ -107,12 +113,7 @@ fn Model.add(edit self, source: Target?) {
 
 // ## The server
 
-data Course {
-  people: List<TestClient>,
-  dish_id: Text,
-  spare_id: Text,
-  targets: List<notebooks.Attempt>,
-}
+data Course { people: List<TestClient>, dish: Dish, spare: Dish, targets: List<notebooks.Attempt> }
 
 fn set_up() -> Course {
   (ann, bo, tess) = (joined("ann"), joined("bo"), signed_in("admin"))
@@ -120,15 +121,16 @@ fn set_up() -> Course {
   first = plan(ann, dish_id, [0, 0, 1])
   second = plan(ann, dish_id, [1, 0, 1], source_id: first)
   targets = [first, second].map(id => seen_attempt(ann, id).value)
-  Course { people: [ann, bo, tess], dish_id, spare_id, targets }
+  (dish, spare) = (seen_dish(tess, dish_id).value, seen_dish(tess, spare_id).value)
+  Course { people: [ann, bo, tess], dish, spare, targets }
 }
 
 fn Course.answer(self, step: Step) -> Answer {
   (ann, tess) = (@people[Int(Person.ann)], @people[Int(Person.tess)])
   reply = match step {
-    :copy_recipe(person) => @people[Int(person)].post_call(copying(@dish_id, [0, 0, 1]))
+    :copy_recipe(person) => @people[Int(person)].post_call(copying(@dish.id, [0, 0, 1]))
     :copy(target) =>
-      ann.post_call(copying(@dish_id, [2, 0, 1], source_id: @targets[Int(target)].id))
+      ann.post_call(copying(@dish.id, [2, 0, 1], source_id: @targets[Int(target)].id))
     :rate(target, rating) => {
       seen = @targets[Int(target)]
       ann.post_call(Server.attempts.update(seen.id, Edit.of(seen.entry, Entry {
@@ -140,18 +142,17 @@ fn Course.answer(self, step: Step) -> Answer {
     :comment(person, target) =>
       @people[Int(person)].post_call(Server.comments.add(@targets[Int(target)].id, "Hello"))
     :set_open(is_open) => {
-      seen = Dish { id: @dish_id, recipe: crepes(), stage: if is_open { :closed } else { :open } }
+      latest = tess.send(Server.dishes.get(@dish.id)) catch e { panic("{e}") }
+      seen = Dish { ..latest, stage: if is_open { :closed } else { :open } }
       tess.post_call(Server.dishes.set_open(Seen.of(seen), is_open))
     }
-    :start_spare => ann.post_call(copying(@spare_id, [0, 0, 1]))
+    :close_from_old_screen => tess.post_call(Server.dishes.set_open(Seen.of(@dish), false))
+    :start_spare => ann.post_call(copying(@spare.id, [0, 0, 1]))
     :vary_spare => {
       varied = Recipe { ..crepes(), variables: crepes().variables.reversed() }
-      tess.post_call(Server.dishes.update(@spare_id, Edit.of(crepes(), varied)))
+      tess.post_call(Server.dishes.update(@spare.id, Edit.of(crepes(), varied)))
     }
-    :delete_spare => {
-      seen = Dish { id: @spare_id, recipe: crepes(), stage: :open }
-      tess.post_call(Server.dishes.delete(Seen.of(seen)))
-    }
+    :delete_spare => tess.post_call(Server.dishes.delete(Seen.of(@spare)))
     :read_notebook => return :notebook(@lines())
   }
 
@@ -161,7 +162,7 @@ fn Course.answer(self, step: Step) -> Answer {
 }
 
 fn Course.lines(self) -> List<Line> {
-  notebook = @people[Int(Person.ann)].send(Server.notebooks.mine(@dish_id)) catch e { panic("{e}") }
+  notebook = @people[Int(Person.ann)].send(Server.notebooks.mine(@dish.id)) catch e { panic("{e}") }
   notebook.attempts.map(it => Line {
     number: it.number,
     source: Target.all.first_where(target => it.source_id == @targets[Int(target)].id),
