@@ -9,10 +9,10 @@ import ./state { State }
 
 // A dish as it's shown. A teacher who opens, closes or deletes it passes this back, so that they
 // never decide on a version that they haven't seen.
-pub data Dish { key id: Text, recipe: Recipe, stage: Stage }
+pub data Dish { key id: Text, recipe: Recipe, stage: Stage, stage_changes: Int }
 
 pub fn shown(id: Str, saved: state.Dish) -> Dish {
-  Dish { id, recipe: saved.recipe, stage: saved.stage }
+  Dish { id, recipe: saved.recipe, stage: saved.stage, stage_changes: saved.stage_changes }
 }
 
 export query get(user: User, db: State, id: Text) -> Dish {
@@ -49,7 +49,11 @@ export mutation set_open(teacher: Staff, edit db: State, seen: Seen<Dish>, is_op
   saved = access.dish_to_change(db, teacher, id)
   seen.check_unchanged(shown(id, saved))
   if saved.stage == :draft and not is_open { fail calls.invalid("That dish hasn't been opened.") }
-  db.dishes.put(id, state.Dish { ..saved, stage: if is_open { :open } else { :closed } })
+  db.dishes.put(id, state.Dish {
+    ..saved,
+    stage: if is_open { :open } else { :closed },
+    stage_changes: saved.stage_changes + 1,
+  })
 }
 
 export mutation delete(teacher: Staff, edit db: State, seen: Seen<Dish>) {

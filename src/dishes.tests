@@ -28,7 +28,8 @@ test "students see a dish once it's opened, and visitors never do" with scenario
       and e.message == "That dish hasn't been opened."
 
     tess.send(Server.dishes.set_open(seen_dish(tess, id), true))
-    expect ann.send(Server.dishes.get(id)) == Dish { id, recipe: crepes(), stage: :open }
+    expect ann.send(Server.dishes.get(id))
+      == Dish { id, recipe: crepes(), stage: :open, stage_changes: 1 }
     expect anonymous().send(Server.dishes.get(id)) fails e and e.kind is :signed_out
   })
 }

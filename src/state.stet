@@ -15,7 +15,8 @@ import ./rule_checks
 pub type UserName = Text
   where not it.is_blank() and it.char_count() <= 100, "Enter a name of up to 100 characters."
 
-pub data Dish { recipe: Recipe, stage: Stage = :draft }
+// `stage_changes` counts its openings and closings, so that a reopened dish isn't as it was before.
+pub data Dish { recipe: Recipe, stage: Stage = :draft, stage_changes: Int = 0 }
 
 // Where an attempt belongs and where it came from, which never changes. `source_id` is the attempt
 // that it was copied from, or none for the teacher's starting recipe.
