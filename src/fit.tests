@@ -1,11 +1,15 @@
 // Whatever the limits allow can be read, on a phone too. These tests run in Chromium.
+import calls { Edit, Seen }
 import test_tabs { BrowserTab, css }
 import server/scenarios { TestClient }
-import ../share/recipe { Recipe, crepes }
+import ../share/entry { Entry, max_attempts }
+import ../share/recipe { Label, Recipe, crepes, max_options, max_variables, variable }
 import ./account { joined, signed_in }
 import ./attempts { plan }
 import ./dishes { open_dish }
 import ./main { play }
+import ./people { id_of }
+import ./comments
 
 with scenarios, test_tabs
 
@@ -36,5 +40,75 @@ test "a link in a recipe doesn't push a phone's page sideways" {
     tab = joined("ann").open_tab("/dishes/{id}/recipe")
     tab.resize(390, 800)
     expect not tab.overflows_horizontally(css("html"))
+  })
+}
+
+// ## At the limits
+
+const widths = [360, 800, 1280]
+
+test "the family tree names every attempt, however long the line of copies" {
+  set_time_limit(5m)
+  play(() => {
+    tab = open_line_of_copies(each(30, max_attempts))
+    for width in widths {
+      tab.resize(width, 800)
+      expect shows_whole_names(tab)
+    }
+  })
+}
+
+// As long a word as a limit allows, which the number tells from the others.
+fn word(size: Size, number: Size = 0) -> Text { "m".repeat(size - 1) + "{number}" }
+
+fn widest_recipe() -> Recipe {
+  labels = List.filled_by(max_options, i => Label(word(40, number: i)))
+  Recipe {
+    title: word(80),
+    goal: word(300),
+    ingredients: word(5_000),
+    method: word(5_000),
+    variables: List.filled_by(max_variables, i => variable(i + 1, labels[i], labels)),
+  }
+}
+
+test "no screen is wider than its window, though each text is one word as long as it may be" {
+  set_time_limit(5m)
+  play(() => {
+    (tess, ann, widest) = (signed_in("admin"), joined("ann"), widest_recipe())
+    _ = tess.send(Server.account.rename(Edit.of("Admin", word(100))))
+    _ = ann.send(Server.account.rename(Edit.of("ann", word(100))))
+    dish_id = open_dish(tess, opened: widest)
+    ids = List.filled_by(3, i => {
+      was = Entry { choices: [i, 0, 0, 0, 0, 0] }
+      id = ann.send(Server.attempts.add(dish_id, Seen.of(widest.variables), none, was.choices))
+      cooked = Entry { ..was, rating: 5 + i, notes: word(2_000) }
+      if i < 2 {
+        _ = ann.send(Server.attempts.update(id, Edit.of(was, cooked)))
+      }
+
+      id
+    })
+
+    for author in [tess, ann] { author.send(Server.comments.add(ids[0], word(2_000))) }
+    dish: Text = "/dishes/{dish_id}"
+    shared: List<Text> =
+      ["/", "/account", dish, "{dish}/recipe", "{dish}/copy"] + ids.map(id => "/attempts/{id}")
+    for_teachers: List<Text> = [
+      "{dish}/class",
+      "{dish}/class/{id_of(tess, "ann")}",
+      "/edit-dish/{dish_id}",
+      "/people",
+    ]
+
+    (reader, addresses) = each((ann, shared), (tess, shared + for_teachers))
+    tab = reader.open_tab("/")
+    tab.resize(widths[each(0..widths.size)], 800)
+    too_wide = addresses.filter(address => {
+      tab.visit(address)
+      tab.overflows_horizontally(css("html"))
+    })
+
+    expect too_wide == []
   })
 }
