@@ -15,6 +15,10 @@ h2 { font: 600 1.35rem/1.25 var(--font-heading) }
 :where(main > *) :where(h1, h2, h3, p, article > *) { margin-block: 0 }
 hgroup { display: grid; justify-items: start; gap: 0.25rem }
 
+/* A link or another long word breaks, and doesn't widen the page. A table's columns keep theirs whole. */
+main { overflow-wrap: anywhere }
+:where(main) :where(table, button, .button, .badge, nav) { overflow-wrap: break-word }
+
 .wide-form { max-width: none }
 .two-columns { --gap: 2.5rem; --column-width: 21rem }
 .two-columns > * { --gap: 1rem }
@@ -68,7 +72,6 @@ label.option:hover { box-shadow: inset 0 0 0 1px var(--ink) }
   border-radius: var(--radius);
   background: var(--card);
   overflow: hidden;
-  overflow-wrap: anywhere;
 }
 
 .variable-cards header { display: flex; justify-content: space-between; gap: 1rem; margin-inline: -1rem; padding: 0.6rem 1rem; background: var(--tint); color: var(--ink) }

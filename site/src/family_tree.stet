@@ -16,6 +16,8 @@ fn copies_of(notebook: Notebook, source_id: Text?) -> List<tree_view.Item> {
   })
 }
 
+fn generations(item: tree_view.Item) -> Int { 1 + (item.children.map(generations).max() else 0) }
+
 pub view FamilyTree(notebook: Notebook, current_id: Text) {
   live root = tree_view.Item {
     id: root_id,
@@ -39,6 +41,7 @@ pub view FamilyTree(notebook: Notebook, current_id: Text) {
     selects_branches={true}
     on.select={go_to(value)}
     class="family-tree"
+    style.--generations={generations(@root)}
   >
     view text(row) {
       <tree_view.Label row={row}/>

@@ -1,0 +1,1 @@
+.own-name { max-width: 14vw; overflow: hidden; text-overflow: ellipsis; white-space: nowrap }
