@@ -43,7 +43,7 @@ def server(folder):
 
 def open_largest_dish():
     options = [{"id": i, "label": f"Option {i}"} for i in range(6)]
-    variables = [{"id": i, "name": f"Variable {i}", "options": options, "start": 0} for i in range(6)]
+    variables = [{"id": i, "name": f"Variable {i}", "options": options, "start_id": 0} for i in range(6)]
     recipe = {"title": "Bread", "ingredients": "é" * 5000, "method": "é" * 5000, "variables": variables}
     dish_id = call("dishes/add", recipe=recipe)
     call("dishes/set_open", seen=call("dishes/get", id=dish_id), is_open=True)
