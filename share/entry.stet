@@ -29,6 +29,7 @@ pub fn choices_fit(choices: [Size], variables: [Variable]) -> Bool {
 
 pub fn starting_choices(variables: [Variable]) -> List<Size> {
   claim choices_fit(result, variables)
+  claim every i in 0..variables.size { variables[i].options[result[i]].id == variables[i].start_id }
 
   variables.map(variable => variable.start())
 }

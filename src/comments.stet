@@ -20,6 +20,14 @@ pub data Comment {
   may_delete: Bool,
 }
 
+// It has a saved comment's own words, under its own author's name.
+pub spec fn is_as_saved(comment: Comment, db: State) -> Bool {
+  db.comments.row(comment.id) is some(saved)
+    and comment.text == saved.said()
+    and comment.author == (db.names.row(saved.author_id) else "")
+    and comment.is_from_teacher == (saved.author_id != saved.text.owner)
+}
+
 pub fn shown(db: State, user: User, id: Str, saved: state.Comment) -> Comment {
   Comment {
     id,
@@ -35,6 +43,10 @@ export query thread(user: User, db: State, attempt_id: Text) -> List<Comment> {
   claim if db.is_valid() { succeeds == access.sees_attempt(db, user, attempt_id) }
   claim if succeeds {
     result.map(it => it.id) == db.thread(attempt_id).map(row => row.0)
+  }
+
+  claim if succeeds {
+    every comment in result { is_as_saved(comment, db) }
   }
 
   access.thread(db, user, attempt_id).map(((id, saved)) => shown(db, user, id, saved))

@@ -122,7 +122,9 @@ export query news(user: User, db: State) -> News {
   claim if db.is_valid() { succeeds }
   claim if succeeds {
     every it in result.comments {
-      db.comments.row(it.comment.id) is some(row) and access.is_written_to(user, row)
+      db.comments.row(it.comment.id) is some(row)
+        and access.is_written_to(user, row)
+        and comments.is_as_saved(it.comment, db)
     }
   }
 
@@ -137,6 +139,8 @@ export query news(user: User, db: State) -> News {
     every it in result.results {
       db.attempts.row(it.attempt.id) is some(row)
         and access.is_awaiting(db, user, it.attempt.id, row)
+        and row.written().rating == it.rating
+        and row.written().notes == it.notes
     }
   }
 

@@ -107,6 +107,10 @@ export query at_attempt(user: User, db: State, id: Text) -> OpenPage {
       and is_whole(result.notebook, db, row.origin.dish_id, row.origin.student_id)
   }
 
+  claim if succeeds and db.attempts.row(id) is some(row) {
+    identical(result.attempt, as_shown(db, [(id, row)])[0])
+  }
+
   saved = access.attempt(db, user, id)
   OpenPage {
     attempt: shown(db, user, id, saved),

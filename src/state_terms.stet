@@ -1,10 +1,13 @@
 // The words that claims use for the saved rows. None of this is built into the server.
 part of state
 
-// Lets a claim say what's in an attempt. No code can call it, and the Reader always fits.
+// Lets a claim say what's in an attempt or a comment. No code can call these, and the Reader always
+// fits.
 pub spec fn Attempt.written(self) -> Entry {
   @entry.read(private_rows.read_as(@entry.owner)) else Entry { choices: [] }
 }
+
+pub spec fn Comment.said(self) -> Text { @text.read(private_rows.read_as(@text.owner)) else "" }
 
 // What claims mean by a notebook: every one of this student's attempts at this dish, in the order
 // of their ids, which is oldest first. It uses no index, so a slip in `add_keys` breaks the proofs.
