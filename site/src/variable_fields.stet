@@ -62,6 +62,7 @@ view VariableCard(edit variable: Draft<Variable>, number: Int, is_removable: Boo
       />
     </div>
     for i, option in @variable.options {
+      id = option.id.value() else panic("an option is given its id as it's added")
       name = "option {i + 1} of variable {number}"
       <div class="line">
         <div>
@@ -75,7 +76,7 @@ view VariableCard(edit variable: Draft<Variable>, number: Int, is_removable: Boo
           <input
             type="radio"
             aria-label="Start from {name}"
-            value={option.id.value()}
+            value={id}
             checked={edit @variable.start_id}
           />
           "Start"
