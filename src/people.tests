@@ -1,5 +1,5 @@
-import test_tabs { open_tab }
-import server/scenarios { TestClient, anonymous, checkpoint }
+import test_tabs { BrowserTab, open_tab }
+import server/scenarios { TestClient, anonymous, checkpoint, wait }
 import ./account { mailed_code, signed_in }
 import ./main { play }
 import ./people
@@ -75,5 +75,24 @@ test "an invitation can be withdrawn, but not once it's been accepted" with scen
     expect admin.send(Server.people.withdraw(ann_id)) fails e and e.kind is :invalid
     expect admin.send(Server.people.list()).map(it => it.name) == ["Admin", "ann"]
     expect ann.send(Server.account.my_name()) == "ann"
+  })
+}
+
+// ## A decision that's held up
+
+fn decide(tab: BrowserTab, decision: Str) {
+  tab.click("Change ann@example.com")
+  tab.click(decision)
+}
+
+test "a promotion that arrives late doesn't undo a newer demotion" with scenarios, test_tabs {
+  play(() => {
+    (admin, (ann, _)) = (signed_in("admin"), invited("ann"))
+    (phone, laptop) = (admin.open_tab("/people"), admin.open_tab("/people"))
+    phone.set_network(:late_request(20s))
+    decide(phone, "Make teacher")
+    for decision in ["Make teacher", "Make student"] { decide(laptop, decision) }
+    wait(1m)
+    expect not ann.send(Server.account.is_teacher())
   })
 }
