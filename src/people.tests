@@ -96,3 +96,21 @@ test "a promotion that arrives late doesn't undo a newer demotion" with scenario
     expect not ann.send(Server.account.is_teacher())
   })
 }
+
+test "no decision about a person that arrives late undoes newer ones" with scenarios, test_tabs {
+  play(() => {
+    (admin, _) = (signed_in("admin"), invited("ann"))
+    (phone, laptop) = (admin.open_tab("/people"), admin.open_tab("/people"))
+    (one, other) =
+      each(("Make teacher", "Make student"), ("Make admin", "Make student"), ("Disable", "Enable"))
+    (late, newer) = each((one, other), (other, one))
+    if late == other { decide(laptop, one) }
+    wait(5s)
+    phone.set_network(:late_request(20s))
+    decide(phone, late)
+    for decision in [late, newer] { decide(laptop, decision) }
+    decided = admin.send(Server.people.list())
+    wait(1m)
+    expect admin.send(Server.people.list()) == decided
+  })
+}
