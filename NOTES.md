@@ -42,6 +42,7 @@ Comments:
 - A change is shown from the attempt that was started first to the one that was started later. Several experiments between the same two options are averaged.
 - In what the class found, each student has one vote between two options, for the one that they rated higher on average. Only teachers see it.
 - A new dish is a draft, which only teachers see. Once opened, it can be closed and reopened, and its words can always be edited. Comments go on after it's closed.
+- Opening or closing a dish, giving a role, and disabling or enabling someone are refused if another such decision about that dish or person has come since the screen was drawn, even one that was then undone.
 - There's one course, and every teacher may change every dish.
 - A teacher may keep a notebook too. A dish's class is everyone who has started it, and every other student who can sign in.
 - A dish has 1 to 6 variables, each with 2 to 6 options.

@@ -11,7 +11,8 @@ import ./comments
 import ./dishes { open_dish, seen_dish }
 import ./main { play }
 import ./notebooks
-import ./people { id_of, invited }
+import ./people { id_of, invited, seen_person }
+import ./roles { Role }
 
 // This fails if a user can see or change what's another's, or use what's only for staff. It finds
 // each export by itself, so keep it when you replace the example. If the app is meant to share
@@ -196,7 +197,9 @@ fn set_up_users(name: Str) -> Customer {
     staff: [copy admin, copy clerk],  // They may see every user's data.
     staff_only: ["/_calls/people/*", "/_calls/classroom/*", only_for_teachers],
     refused: [(signed_out, "/_calls/account/my_name"), (clerk, only_for_admins)],
-    leavers: [(leaver, admin.new_call(Server.people.set_disabled(leaver_id, true)))],
+    leavers: [
+      (leaver, admin.new_call(Server.people.set_disabled(seen_person(admin, leaver_id), true))),
+    ],
   }
 }
 
@@ -206,8 +209,15 @@ fn change_people(admin: TestClient, name: Str) {
     admin.send(Server.people.invite(guest, "{guest}@example.com", :student))
   }
 
-  admin.send(Server.people.set_role(id_of(admin, "due-{name}"), :teacher))
   admin.send(Server.people.withdraw(id_of(admin, "gone-{name}")))
+  id = id_of(admin, "due-{name}")
+  for role in [Role.admin, :teacher] {
+    admin.send(Server.people.set_role(seen_person(admin, id), role))
+  }
+
+  for is_disabled in [true, false] {
+    admin.send(Server.people.set_disabled(seen_person(admin, id), is_disabled))
+  }
 }
 
 // The test copies these calls, and looks for `name` in what other people are sent.

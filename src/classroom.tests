@@ -9,7 +9,7 @@ import ./dishes { open_dish }
 import ./findings { fill_notebook }
 import ./main { play }
 import ./notebooks { table_rows }
-import ./people { invited }
+import ./people { invited, seen_person }
 
 with scenarios, test_tabs
 
@@ -23,7 +23,7 @@ pub fn fill_class(teacher: TestClient) -> (Text, TestClient) {
   _ = (cook(bo, dish_id, [0, 1, 1], 6), cook(bo, dish_id, [0, 0, 0], 7))
   _ = (cook(cy, dish_id, [0, 0, 2], 3), plan(cy, dish_id, [0, 1, 2]))
   _ = joined("di")
-  teacher.send(Server.people.set_disabled(invited("ed").1, true))
+  teacher.send(Server.people.set_disabled(seen_person(teacher, invited("ed").1), true))
   teacher.send(Server.people.invite("flo", "flo@example.com", :student))
   (dish_id, ann)
 }

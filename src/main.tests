@@ -12,7 +12,7 @@ import ./classroom { fill_class }
 import ./comments
 import ./dishes { open_dish, seen_dish }
 import ./notebooks
-import ./people { invited }
+import ./people { invited, seen_person }
 
 // Starts the server and runs a scene. Put any settings that the server needs here, as in "LIMIT=5".
 pub fn play(scene: fn()) {
@@ -200,7 +200,7 @@ test "a teacher who is made a student loses the notebook that they had open"
     id = cook(joined("ann"), open_dish(admin), [0, 0, 1], 2, notes: "Burnt")
     tab = helper.open_tab("/attempts/{id}")
     expect tab.is_visible("Burnt")
-    admin.send(Server.people.set_role(helper_id, :student))
+    admin.send(Server.people.set_role(seen_person(admin, helper_id), :student))
     expect becomes_true(40s, () => not tab.is_visible("Burnt"))
     expect helper.send(Server.comments.add(id, "Oh dear")) fails e and e.kind is :not_found
   })

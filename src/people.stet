@@ -4,6 +4,7 @@
 //
 // Nothing here sets a password or an address, since whoever can do that can sign in as anyone, and
 // read what's private to them. People choose their own passwords, by a link that's mailed to them.
+import calls { Seen }
 import server/backend { After, Staff, Tx }
 import server/members
 import server/password_reset
@@ -26,6 +27,14 @@ pub fn add_first_admin() {
   )
 }
 
+// A decision about someone passes this back, so that one which arrives late can't undo a newer one.
+// It has nothing that they can change themselves, or they could keep from being disabled.
+pub data Standing { key id: Text, change_count: Int }
+
+fn standing_of(db: State, id: Str) -> Standing {
+  Standing { id, change_count: db.account_changes.get(id) else 0 }
+}
+
 pub data Person {
   key id: Text,
   name: Text,
@@ -34,6 +43,7 @@ pub data Person {
   is_invited: Bool,
   is_disabled: Bool,
   may_change: Bool,
+  standing: Standing,
 }
 
 export query list(staff: Staff) -> List<Person> {
@@ -46,6 +56,7 @@ export query list(staff: Staff) -> List<Person> {
     is_disabled: member.disabled,
     may_change: member.role < staff.role
       or (member.role == staff.role and staff.role >= Role.admin.rank() and member.id != staff.id),
+    standing: standing_of(database.state(), member.id),
   })
 }
 
@@ -72,21 +83,38 @@ Invitation is backend.Change {
 export mutation withdraw(staff: Staff, edit db: State, edit tx: Tx, id: Text) {
   members.withdraw_invitation(edit tx, id, members.as_staff(staff), database)
   db.names.remove(id)
+  db.account_changes.remove(id)
 }
 
-export mutation set_role(staff: Staff, edit _db: State, edit tx: Tx, id: Text, role: Role) {
+// Counts a change to this person's account, unless it isn't as it was seen, and returns their id.
+fn count_change(edit db: State, seen: Seen<Standing>) -> Text {
+  current = standing_of(db, seen.value.id)
+  seen.check_unchanged(current)
+  db.account_changes.put(current.id, current.change_count + 1)
+  current.id
+}
+
+export mutation set_role(
+  staff: Staff,
+  edit db: State,
+  edit tx: Tx,
+  seen: Seen<Standing>,
+  role: Role,
+) {
   roles.check_at_least(staff.role, :admin)
+  id = count_change(edit db, seen)
   members.set_role(edit tx, id, role.rank(), members.as_staff(staff), database)
 }
 
 // For someone who has left. They're signed out and can't sign in, and their rows stay.
 export mutation set_disabled(
   staff: Staff,
-  edit _db: State,
+  edit db: State,
   edit tx: Tx,
-  id: Text,
+  seen: Seen<Standing>,
   is_disabled: Bool,
 ) {
+  id = count_change(edit db, seen)
   if is_disabled {
     members.disable(edit tx, id, members.as_staff(staff), database)
   } else {

@@ -1,3 +1,4 @@
+import calls { Edit }
 import test_tabs { BrowserTab, open_tab }
 import server/scenarios { TestClient, anonymous, checkpoint, wait }
 import ./account { mailed_code, signed_in }
@@ -17,6 +18,11 @@ pub fn invited(name: Str, role: Role = :student) -> (TestClient, Text) {
 pub fn id_of(staff: TestClient, name: Str) -> Text {
   everyone = staff.send(Server.people.list())
   copy (everyone.first_where(it => it.email == "{name}@example.com") else panic("not listed")).id
+}
+
+pub fn seen_person(staff: TestClient, id: Str) -> Seen<Standing> {
+  everyone = staff.send(Server.people.list())
+  Seen.of(everyone.first_where(it => it.id == id)?.standing else panic("not listed"))
 }
 
 test "an admin invites someone as a teacher, demotes them, and disables them"
@@ -47,12 +53,14 @@ test "a teacher can't give a role, or change their equals or an admin" with scen
     inviting = Server.people.invite("cy", "cy@example.com", :teacher)
     expect ann.send(inviting) fails e and e.kind is :forbidden
     for person in ann.send(Server.people.list()) {
-      expect ann.send(Server.people.set_disabled(person.id, true)) fails e and e.kind is :forbidden
+      expect ann.send(Server.people.set_disabled(Seen.of(person.standing), true)) fails e
+        and e.kind is :forbidden
     }
 
     (_, student_id) = invited("di")
     for role in Role.all {
-      expect ann.send(Server.people.set_role(student_id, role)) fails e and e.kind is :forbidden
+      expect ann.send(Server.people.set_role(seen_person(ann, student_id), role)) fails e
+        and e.kind is :forbidden
     }
   })
 }
@@ -60,9 +68,10 @@ test "a teacher can't give a role, or change their equals or an admin" with scen
 test "an admin can disable another, even the first, but not themselves" with scenarios {
   play(() => {
     ((ann, ann_id), first) = (invited("ann", :admin), signed_in("admin"))
-    ann.send(Server.people.set_disabled(id_of(ann, "admin"), true))
+    ann.send(Server.people.set_disabled(seen_person(ann, id_of(ann, "admin")), true))
     expect first.send(Server.people.list()) fails e and e.kind is :signed_out
-    expect ann.send(Server.people.set_disabled(ann_id, true)) fails e and e.kind is :forbidden
+    expect ann.send(Server.people.set_disabled(seen_person(ann, ann_id), true)) fails e
+      and e.kind is :forbidden
   })
 }
 
@@ -112,5 +121,15 @@ test "no decision about a person that arrives late undoes newer ones" with scena
     decided = admin.send(Server.people.list())
     wait(1m)
     expect admin.send(Server.people.list()) == decided
+  })
+}
+
+test "nobody keeps from being disabled by changing their name" with scenarios {
+  play(() => {
+    (admin, (ann, id)) = (signed_in("admin"), invited("ann"))
+    seen = seen_person(admin, id)
+    _ = ann.send(Server.account.rename(Edit.of("ann", "Anne")))
+    admin.send(Server.people.set_disabled(seen, true))
+    expect ann.send(Server.account.my_name()) fails e and e.kind is :signed_out
   })
 }

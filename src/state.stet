@@ -76,6 +76,8 @@ pub CommentIndexes is store.Indexes<Text, Comment> {
 pub type State {
   // By user id. Show these to others, and not email addresses.
   pub names: store.Table<Text, UserName> = store.Table(),
+  // By user id, how often someone has been given a role, disabled or enabled.
+  pub account_changes: store.Table<Text, Int> = store.Table(),
   pub dishes: store.Table<Text, Dish> = store.Table(),  // by id
   pub attempts: store.Table<Text, Attempt, store.InMemory, AttemptIndexes> = store.Table(),
   pub comments: store.Table<Text, Comment, store.InMemory, CommentIndexes> = store.Table(),
@@ -123,11 +125,14 @@ pub State is saved_state.Stored {
   // nothing is saved. Each `proved require` has `stet prove` show that no mutation can break one.
   fn rules(before: State, after: State, edit tx: saved_state.Tx) {
     // A new table won't compile until it's listed here, which is a reminder to give it a rule.
-    State { names, dishes, attempts: _, comments: _ } = after
+    State { names, account_changes, dishes, attempts: _, comments: _ } = after
     is_teacher = tx.role >= Role.teacher.rank()
 
     only_own_name = names.all_changes(before.names, (member_id, _, _) => member_id == tx.user_id)
     tx.guard_rule("only a teacher can set someone else's name", only_own_name or is_teacher)
+
+    only_staff = account_changes.all_changes(before.account_changes, (_, _, _) => is_teacher)
+    tx.guard_rule("only a teacher can record a change to an account", only_staff)
 
     only_teachers = dishes.all_changes(before.dishes, (_, _, _) => is_teacher)
     kept_dishes = tx.keeps_rule("only a teacher can change a dish", only_teachers)

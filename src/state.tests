@@ -66,6 +66,12 @@ test "only a teacher can set someone else's name" {
     == unless(user_id != "bo", "only a teacher can set someone else's name")
 }
 
+test "only a teacher can record a change to an account" {
+  user_id = each("ann", "tess")
+  expect broken_by(user_id, db => db.account_changes.put("ann", 1))
+    == unless(user_id == "tess", "only a teacher can record a change to an account")
+}
+
 test "only a teacher can change a dish" {
   user_id = each("ann", "tess")
   closed = Dish { recipe: crepes(), stage: :closed }

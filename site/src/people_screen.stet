@@ -1,6 +1,7 @@
 // The teachers' list of accounts. For anyone else the query is refused, and they get the error
 // page.
 import avatar { Avatar }
+import calls
 import icons { Icon }
 import widgets/menus
 import ../../src/account
@@ -63,14 +64,18 @@ view PersonRow(person: Person, is_admin: Bool) {
 
 // These are in a menu so that a stray tap can't let a student read every notebook.
 view PersonMenu(person: Person, is_admin: Bool) {
+  live decision = calls.deciding_on(person.standing)
+
   <menus.Menu class="ghost icon" aria-label="Change {person.email}">
     view label() { <Icon name={icons.ellipsis}/> }
     for role in Role.all.filter(it => is_admin and it != person.role) key role {
-      <menus.MenuItem on.click={await Server.people.set_role(person.id, role)}>
+      <menus.MenuItem on.click={await Server.people.set_role(@decision.seen, role)}>
         "Make {role.name}"
       </menus.MenuItem>
     }
-    <menus.MenuItem on.click={await Server.people.set_disabled(person.id, not person.is_disabled)}>
+    <menus.MenuItem
+      on.click={await Server.people.set_disabled(@decision.seen, not person.is_disabled)}
+    >
       if person.is_disabled { "Enable" } else { "Disable" }
     </menus.MenuItem>
     if person.is_invited {
