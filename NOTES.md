@@ -4,6 +4,11 @@
 - **Does an attempt count before it's cooked?** The brief only says that two attempts must differ in one choice. Here both must also be rated, since a plan shows nothing about what the change did.
 - **Does the starting recipe count as an attempt?** Not here. It's the teacher's, and the brief asks for two of the same student's attempts. A student who wants it as a baseline copies it unchanged and cooks it.
 - **May students read each other's notebooks?** The brief only forbids copying and editing. Here they can't read them either.
+- **Should anyone be able to join, with no quota?** Here they can. One account can save about 160 MB of comments at each open dish in seconds, and once the server's memory is full, nobody can add anything. A stranger's first attempt also fixes a dish's variables, and their votes count. A teacher can disable them, but can't remove what they saved. The alternatives are invitations only (share/joining.stet), or a quota and a way for teachers to remove someone's work.
+- **May a teacher rewrite the ingredients or the method once students have started?** Here she may, and attempts from before and after still count as differing in one choice. The alternative is to fix those with the variables.
+- **May a student correct the choices of an attempt that's been copied?** Here they may, and its copies are then shown as changed from the corrected choices, which aren't the ones that were copied. The alternative is to refuse that, or to save what each copy began with.
+- **Should a comment on a plan count as an answer to its result?** Here it does, so after a teacher's "Good luck", that attempt never waits for her comment. The alternative is to count only comments that follow its rating.
+- **Must names look different?** Here two people may have the same name, or an invisible one, and the class's table shows nothing else to tell them apart. Two options may also differ only by a doubled space or an invisible character. The alternatives are to show teachers each email address there, and to compare options more loosely.
 
 ## Rules that must always hold
 Who may do what:

@@ -14,15 +14,15 @@ It's written in Stet, and needs Node 22.15 or later. Its tests need Chromium and
 ## What's proved
 What people are shown:
 - **Experiments.** Given a notebook, the app finds every pair of rated attempts that differ in exactly one choice, once each, and no other pair. A variable is tested just when there's such a pair for it. So it never is if another variable always changed with it, or if only one attempt has been rated. Each experiment has its own two attempts' options and ratings.
-- **Notebooks.** The notebook that the server sends has every one of that student's attempts at that dish, as they were saved, and no others. They're in the order of their ids, which the store says is oldest first.
+- **Notebooks.** The notebook that the server sends has every one of that student's attempts at that dish, as they were saved, and no others. They're in the order of their ids, which the store says is oldest first. An attempt's own screen is sent that attempt as it was saved, and all of its comments, each with its own words and author.
 - **Ticks.** In what the server sends for the class's table and the first screen, a variable is ticked just when two of that student's saved, rated attempts at that dish differ in it and in nothing else. The class has everyone who has started, once each, and the first screen counts those who have started and finished rightly.
 - **What beat what.** An option's lead over another is the difference between their ratings, added up over all of the notebook's experiments between the two. So it never leads unless it was rated higher in one of them.
 - **Votes.** Each student who has compared two options has one vote between them, which goes by that lead in their own notebook. Nobody else has one.
 - **Plans.** A plan is called an experiment just when it repeats no attempt, and differs from one in a single choice.
-- **What's new.** A comment is only listed for someone that it was written to, and a student's list has their newest. An attempt only waits for a teacher if it's rated, someone else's, and has no comment but its student's. That a teacher's two lists have the newest is only tested.
+- **What's new.** A comment is only listed for someone that it was written to, and a student's list has their newest. An attempt only waits for a teacher if it's rated, someone else's, and has no comment but its student's. Their words and ratings are the saved ones. That a teacher's two lists have the newest, or anything at all, is only tested.
 
 What's saved, whichever call saves it:
-- **Attempts.** No call can add, edit or delete an attempt in someone else's notebook, or record one as a copy of anything but the starting recipe or the same student's attempt at that dish. Attempts only change while their dish is open, and only take the teacher's options. What one was copied from never changes, and isn't deleted. A new one's number is one more than the highest in its notebook, and none is added past 100.
+- **Attempts.** No call can add, edit or delete an attempt in someone else's notebook, or record one as a copy of anything but the starting recipe or the same student's attempt at that dish. Attempts only change while their dish is open, and only take the teacher's options. Which attempt it was copied from never changes, and that one isn't deleted, though its student can still correct it. A new one's number is one more than the highest in its notebook, and none is added past 100.
 - **Dishes.** Only a teacher changes a dish. Once it has an attempt, its variables stay as they are, and it isn't deleted or hidden. It's never given two variables of the same name, or two such options of one.
 - **Comments.** Only a teacher or the attempt's student adds one, in their own name, and none is added past 200. It's never edited, and is only removed by its author or with its attempt.
 - **Nothing is left dangling.** Every comment's attempt exists, and so does every attempt's dish, which isn't a draft. So what's new is never refused for a row that's missing.
@@ -34,14 +34,14 @@ Who sees what:
 
 ### Where the proofs stop
 - They take Stet's store and sign-in on trust, and are about calls that don't panic.
-- They end at what the server sends and what share/ works out. What the page draws from that is only tested.
+- They end at what the server sends and what share/ works out. What the page draws from that is only tested, and so is whatever else is sent, such as students' names and which buttons to offer.
 - That a notebook, an attempt, the class or the first screen's dishes is given, and not refused, assumes that each account has a name. That's only tested.
-- "Nothing shows through" doesn't cover a mutation's reply, a query that's added later, or how long a reply takes.
-- The rules for what's saved would also hold if every change were refused.
+- "Nothing shows through" doesn't cover a mutation's reply, a query that's added later, or how long a reply takes. An open page is refreshed at each save, so a student can tell when somebody has saved something.
+- The rules for what's saved would also hold if every change were refused, or if a student's own rating or words were saved wrongly.
 
 ## What's checked as it runs
 - Each rule for what's saved is also checked on every save. A new release checks that nothing dangles in the rows that it starts with, but doesn't check them against the other rules.
-- That only a teacher sets someone else's name is checked on every save, and isn't proved.
+- That only a teacher sets someone else's name, or records a change to an account, is checked on every save, and isn't proved.
 - A rating's range, the numbers of variables and options, and the length of each text are checked as a call is read.
 
 ## What's only tested
@@ -49,12 +49,14 @@ Who sees what:
 - That a student can't tell from any reply, a mutation's included, whether there's a draft, another's attempt or a comment on it, or what those say. Nor can they tell a member's email address.
 - Joining, signing in, and who may give roles.
 - The averages, the class's other figures, who hasn't started, the advice on what to cook next, and all that the page draws. These are compared with answers that were worked out by hand.
-- Lost replies, screens that are out of date, crashes and restarts.
+- Lost replies, requests that arrive late, screens that are out of date, crashes and restarts.
+- That unsaved typing comes back after a reload or a link, and that two teachers' edits keep the starting option that was marked.
+- That each screen fits a phone, with the longest words and the deepest family tree.
 
 ## Where things are
 Start with NOTES.md, which has the rules in words, and share/experiments.stet, which has the idea. In src/, state.stet has the saved data and its rules, access.stet says who may see and do what, ticks.stet and privacy.stet hold only proofs, and most other files export what the screens in site/src/ call.
 
-The page uses Stet's look, data_table, tree_view, dialog, menus, toasts, avatar, relative_time and icons. It leaves these parts:
+The page uses Stet's look, data_table, tree_view, dialog, menus, toasts, drafts, avatar, relative_time and icons. It leaves these parts:
 - **tabs,** since a dish's sections have addresses of their own, and so are links.
 - **sortable,** since a teacher types at most six options, in the order that she wants them.
 - **diff_view,** which compares texts, and not choices.
