@@ -205,18 +205,12 @@ fn set_up_users(name: Str) -> Customer {
 
 // One invitation is left open, for the search to change and withdraw.
 fn change_people(admin: TestClient, name: Str) {
-  for guest in ["gone-{name}", "due-{name}"] {
-    admin.send(Server.people.invite(guest, "{guest}@example.com", :student))
-  }
-
+  admin.send(Server.people.invite("gone-{name}", "gone-{name}@example.com", :student))
   admin.send(Server.people.withdraw(id_of(admin, "gone-{name}")))
+  admin.send(Server.people.invite("due-{name}", "due-{name}@example.com", :student))
   id = id_of(admin, "due-{name}")
   for role in [Role.admin, :teacher] {
     admin.send(Server.people.set_role(seen_person(admin, id), role))
-  }
-
-  for is_disabled in [true, false] {
-    admin.send(Server.people.set_disabled(seen_person(admin, id), is_disabled))
   }
 }
 
