@@ -41,6 +41,16 @@ pub fn seen_attempt(client: TestClient, id: Str) -> Seen<notebooks.Attempt> {
   Seen.of(client.send(Server.notebooks.at_attempt(id)).attempt)
 }
 
+// Saves a change to what a student has written about an attempt.
+pub fn correct(student: TestClient, id: Str, change: fn(Entry) -> Entry) {
+  was = seen_attempt(student, id).value.entry
+  _ = student.send(Server.attempts.update(id, Edit.of(was, change(was))))
+}
+
+pub fn rate(student: TestClient, id: Str, rating: Rating?) {
+  correct(student, id, was => Entry { ..was, rating })
+}
+
 fn rating_call(id: Str) -> ExportCall<Entry> {
   Server.attempts.update(
     id,
