@@ -1,13 +1,14 @@
 // Which results wait for a teacher's comment.
 import test_tabs { css }
 import server/scenarios { TestClient, kill, start }
-import ../share/entry { Entry }
+import ../share/entry { Entry, Rating }
 import ./account { joined, signed_in }
 import ./attempts { cook, correct, plan, rate }
 import ./comments
 import ./dishes { open_dish }
 import ./home
 import ./main { play }
+import ./people { invited }
 
 with scenarios
 
@@ -46,5 +47,70 @@ test "a corrected result doesn't wait again, but one that's rated afresh does" {
     rate(ann, id, none)
     rate(ann, id, 6)
     expect waiting_for(tess) == [id]
+  })
+}
+
+// ## Any history, against a plain model
+
+// Una is a teacher who keeps a notebook, so both the cook and the colleague may be a teacher.
+type Person = ann | una | tess
+
+type Event =
+  | rate(Rating)
+  | take_rating_back
+  | correct_notes_and_choices
+  | comment(Person)
+  | delete_oldest_comment
+  | delete_newest_comment
+  | restart
+
+type History = List<Event> where it.size <= 16
+
+data Remark { author: Person, follows_rating: Bool }
+
+test "a result waits just until another teacher comments after its rating" (history: History) {
+  set_time_limit(5m)
+  play(() => {
+    people = [joined("ann"), invited("una", :teacher).0, signed_in("admin")]
+    owner = each(Person.ann, Person.una)
+    student = people[Int(owner)]
+    id = plan(student, open_dish(people[Int(Person.tess)]), [0, 0, 1])
+    var is_rated = false, remarks = List<Remark>()
+    for at, event in history {
+      match event {
+        :rate(rating) => {
+          rate(student, id, rating)
+          is_rated = true
+        }
+        :take_rating_back => {
+          rate(student, id, none)
+          is_rated = false
+          for edit remark in remarks { remark.follows_rating = false }
+        }
+        :correct_notes_and_choices =>
+          correct(student, id, was => Entry { ..was, choices: [at % 3, 1, 1], notes: "{at}" })
+        :comment(author) => {
+          if author == :ann and owner != :ann { continue }
+          people[Int(author)].send(Server.comments.add(id, "Hello"))
+          remarks.push(Remark { author, follows_rating: is_rated })
+        }
+        :delete_oldest_comment | :delete_newest_comment => {
+          if remarks.is_empty() { continue }
+          position = if event is :delete_oldest_comment { 0 } else { remarks.size - 1 }
+          comment_id = student.send(Server.comments.thread(id))[position].id
+          people[Int(remarks.remove(position).author)].send(Server.comments.delete(comment_id))
+        }
+        :restart => {
+          kill()
+          start([])
+        }
+      }
+
+      waits = is_rated and not remarks.any(it => it.follows_rating and it.author != owner)
+      for reader in Person.all {
+        expect waiting_for(people[Int(reader)]).has(id)
+          == (waits and reader != owner and reader != :ann)
+      }
+    }
   })
 }
