@@ -7,7 +7,6 @@
 - **Should anyone be able to join, with no quota?** Here they can. One account can save about 160 MB of comments at each open dish in seconds, and once the server's memory is full, nobody can add anything. A stranger's first attempt also fixes a dish's variables, and their votes count. A teacher can disable them, but can't remove what they saved. The alternatives are invitations only (share/joining.stet), or a quota and a way for teachers to remove someone's work.
 - **May a teacher rewrite the ingredients or the method once students have started?** Here she may, and attempts from before and after still count as differing in one choice. The alternative is to fix those with the variables.
 - **May a student correct the choices of an attempt that's been copied?** Here they may, and its copies are then shown as changed from the corrected choices, which aren't the ones that were copied. The alternative is to refuse that, or to save what each copy began with.
-- **Should a comment on a plan count as an answer to its result?** Here it does, so after a teacher's "Good luck", that attempt never waits for her comment. The alternative is to count only comments that follow its rating.
 - **Must names look different?** Here two people may have the same name, or an invisible one, and the class's table shows nothing else to tell them apart. Two options may also differ only by a doubled space or an invisible character. The alternatives are to show teachers each email address there, and to compare options more loosely.
 
 ## Rules that must always hold
@@ -39,6 +38,7 @@ Dishes:
 Comments:
 - Only a teacher, or the student whose attempt it is, comments on an attempt, and only in their own name.
 - A comment is never edited. It goes only when its author deletes it, or with its attempt, which it never outlasts.
+- A comment on an unrated attempt never counts as answering its result. The exception is a rating from before the app counted ratings (January 2027), which any teacher's comment answers.
 
 ## Other rules
 - A rating is a whole number from 1 to 10. A student may correct an attempt's choices, rating or notes, or take its rating back, and their experiments follow.
@@ -53,4 +53,5 @@ Comments:
 - A dish has 1 to 6 variables, each with 2 to 6 options.
 - What's typed for a dish, an attempt or a comment is kept on that device until it's saved, canceled or discarded. It stays through a sign-out, and only its own account is shown it.
 - The first screen lists the newest 8 comments that were written to you. Those are the teachers' in your notebooks, and for a teacher, also what other people write in their own.
-- For a teacher, it also lists the newest 8 of other people's rated attempts that no teacher has commented on.
+- For a teacher, it also lists the newest 8 of other people's results that are waiting.
+- A rated attempt waits until a teacher, other than its student, comments on it after it was rated. Correcting its rating, notes or choices doesn't make it wait again. Taking the rating back and rating it afresh does, and so does deleting the only such comment.

@@ -19,12 +19,13 @@ What people are shown:
 - **What beat what.** An option's lead over another is the difference between their ratings, added up over all of the notebook's experiments between the two. So it never leads unless it was rated higher in one of them.
 - **Votes.** Each student who has compared two options has one vote between them, which goes by that lead in their own notebook. Nobody else has one.
 - **Plans.** A plan is called an experiment just when it repeats no attempt, and differs from one in a single choice.
-- **What's new.** A comment is only listed for someone that it was written to, and a student's list has their newest. An attempt only waits for a teacher if it's rated, someone else's, and has no comment but its student's. Their words and ratings are the saved ones. That a teacher's two lists have the newest, or anything at all, is only tested.
+- **What's new.** A comment is only listed for someone that it was written to, and a student's list has their newest. An attempt only waits for a teacher if it's rated, someone else's, and has no comment but its student's since it was last rated afresh. Their words and ratings are the saved ones. That a teacher's two lists have the newest, or anything at all, is only tested.
 
 What's saved, whichever call saves it:
 - **Attempts.** No call can add, edit or delete an attempt in someone else's notebook, or record one as a copy of anything but the starting recipe or the same student's attempt at that dish. Attempts only change while their dish is open, and only take the teacher's options. Which attempt it was copied from never changes, and that one isn't deleted, though its student can still correct it. A new one's number is one more than the highest in its notebook, and none is added past 100.
 - **Dishes.** Only a teacher changes a dish. Once it has an attempt, its variables stay as they are, and it isn't deleted or hidden. It's never given two variables of the same name, or two such options of one.
 - **Comments.** Only a teacher or the attempt's student adds one, in their own name, and none is added past 200. It's never edited, and is only removed by its author or with its attempt.
+- **Answers.** When an attempt is rated, for the first time or afresh, none of the comments that it already has answers it. A correction changes nothing about which do.
 - **Nothing is left dangling.** Every comment's attempt exists, and so does every attempt's dish, which isn't a draft. So what's new is never refused for a row that's missing.
 
 Who sees what:
@@ -47,6 +48,7 @@ Who sees what:
 ## What's only tested
 - That the changes which should be saved are, and that refusals say why. Generated calls are compared with a plain model, one at a time and racing one another.
 - That a student can't tell from any reply, a mutation's included, whether there's a draft, another's attempt or a comment on it, or what those say. Nor can they tell a member's email address.
+- That a result waits whenever it should. Generated histories of ratings, comments and restarts are compared with a plain model.
 - Joining, signing in, and who may give roles.
 - The averages, the class's other figures, who hasn't started, the advice on what to cook next, and all that the page draws. These are compared with answers that were worked out by hand.
 - Lost replies, requests that arrive late, screens that are out of date, crashes and restarts.

@@ -278,10 +278,12 @@ pub spec fn is_awaiting(db: State, user: User, id: Str, saved: Attempt) -> Bool 
   identical(db.attempts.row(id), some(saved))
     and saved.origin.student_id != user.id
     and saved.written().rating is not none
-    and every row in db.thread(id) { row.1.author_id == row.1.text.owner }
+    and every row in db.thread(id) {
+      row.1.author_id == row.1.text.owner or row.1.times_rated != saved.times_rated
+    }
 }
 
-// For a teacher, the newest rated attempts of other people's that no teacher has commented on.
+// For a teacher, the newest rated attempts of other people's that no teacher has answered.
 pub fn awaiting_comment(db: State, user: User, count: Size) -> List<(Text, Attempt)> {
   claim succeeds and result.size <= count and (teaches(user) or result.is_empty())
   claim succeeds and every row in result { is_awaiting(db, user, row.0, row.1) }
@@ -293,11 +295,11 @@ pub fn awaiting_comment(db: State, user: User, count: Size) -> List<(Text, Attem
 
     if found.size == count { break }
     (id, saved) = (row.key(), row.value())
-    is_answered = thread(db, user, id).any(((_, comment)) => comment.is_from_teacher())
+    is_answered = thread(db, user, id).any(((_, comment)) => comment.answers(saved))
     prove identical(db.attempts.row(id), some(saved))
     prove db.attempts.rows_with(it => it.rated, saved.edited_at).has(id)
     prove saved.written().rating is not none
-    prove is_answered or every it in db.thread(id) { it.1.author_id == it.1.text.owner }
+    prove is_answered or every it in db.thread(id) { not it.1.answers(saved) }
     if not is_answered and saved.origin.student_id != user.id { found.push((id, saved)) }
   }
 

@@ -79,7 +79,13 @@ export mutation update(
   edited = change.over(previous)
   check_choices(edited.choices, dish)
   if edited != previous {
-    db.attempts.put(id, Attempt { ..saved, entry: Private(user.id, edited), edited_at: tx.now })
+    is_rated_afresh = edited.is_cooked() and not previous.is_cooked()
+    db.attempts.put(id, Attempt {
+      ..saved,
+      entry: Private(user.id, edited),
+      edited_at: tx.now,
+      times_rated: saved.times_rated + (if is_rated_afresh { 1 } else { 0 }),
+    })
   }
 
   edited

@@ -53,7 +53,7 @@ export query thread(user: User, db: State, attempt_id: Text) -> List<Comment> {
 }
 
 export mutation add(user: User, edit db: State, edit tx: Tx, attempt_id: Text, text: CommentText) {
-  student_id = access.attempt(db, user, attempt_id).origin.student_id
+  attempt = access.attempt(db, user, attempt_id)
   if db.comment_count(attempt_id) >= max_comments {
     fail calls.invalid("An attempt holds {max_comments} comments, and this one is full.")
   }
@@ -61,8 +61,9 @@ export mutation add(user: User, edit db: State, edit tx: Tx, attempt_id: Text, t
   comment = state.Comment {
     attempt_id,
     author_id: user.id,
-    text: Private(student_id, text),
+    text: Private(attempt.origin.student_id, text),
     written_at: tx.now,
+    times_rated: attempt.times_rated,
   }
 
   db.comments.insert(tx.new_id(), comment)

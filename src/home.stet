@@ -113,7 +113,7 @@ pub data AttemptLink { id: Text, number: Int, student_name: Text, dish_title: Te
 pub data NewComment { attempt: AttemptLink, comment: Comment }
 pub data NewResult { attempt: AttemptLink, rating: Int, notes: Text }
 
-// Each list has the newest first. `results` are those that have no comment from a teacher yet.
+// Each list has the newest first. `results` are those that no teacher has answered yet.
 pub data News { comments: List<NewComment>, results: List<NewResult> }
 
 const news_size = 8

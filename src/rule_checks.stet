@@ -5,7 +5,7 @@ import unicode
 import server/private_rows
 import ../share/entry { choices_fit }
 import ../share/recipe { Label }
-import ./state { Origin, State }
+import ./state { Attempt, Origin, State }
 
 pub fn dishes_in_use_stay(before: State, after: State) -> Bool {
   after.dishes.all_changes(before.dishes, (id, old_dish, new_dish) => {
@@ -81,6 +81,33 @@ pub fn comments_stay(before: State, after: State, user_id: Str) -> Bool {
     previous = old_comment else return true
     new_comment is none
       and (previous.author_id == user_id or not after.attempts.has(previous.attempt_id))
+  })
+}
+
+// This looks inside anyone's attempt too.
+fn is_rated(saved: Attempt?) -> Bool {
+  attempt = saved else return false
+  attempt.entry.read(private_rows.read_as(attempt.entry.owner))?.rating is not none
+}
+
+pub fn ratings_are_counted(before: State, after: State) -> Bool {
+  after.attempts.all_changes(before.attempts, (_, old_attempt, new_attempt) => {
+    attempt = new_attempt else return true
+    is_fresh = is_rated(new_attempt) and not is_rated(old_attempt)
+    attempt.times_rated == (old_attempt?.times_rated else 0) + (if is_fresh { 1 } else { 0 })
+  })
+    and after.comments.all_new_values(
+      before.comments,
+      it => (it.attempt_id, it.times_rated),
+      ((id, times_rated)) => after.attempts.get(id)?.times_rated == times_rated,
+    )
+}
+
+pub fn fresh_results_wait(before: State, after: State) -> Bool {
+  after.attempts.all_changes(before.attempts, (id, old_attempt, new_attempt) => {
+    attempt = new_attempt else return true
+    if is_rated(old_attempt) or not is_rated(new_attempt) { return true }
+    after.comments.all_with_key(it => it.attempt, id).values().all(it => not it.answers(attempt))
   })
 }
 
@@ -165,6 +192,18 @@ pub fn comments_have_attempts(before: State, after: State) -> Bool {
       before.attempts,
       (id, _, new_attempt) => new_attempt is not none or after.comment_count(id) == 0,
     )
+}
+
+pub fn comments_follow_ratings(before: State, after: State) -> Bool {
+  after.comments.all_new_values(
+    before.comments,
+    it => (it.attempt_id, it.times_rated),
+    ((id, times_rated)) => after.attempts.get(id) is some(it) and times_rated <= it.times_rated,
+  )
+    and after.attempts.all_changes(before.attempts, (_, old_attempt, new_attempt) => {
+      (some(previous), some(attempt)) = (old_attempt, new_attempt) else return true
+      previous.times_rated <= attempt.times_rated
+    })
 }
 
 pub fn attempts_have_dishes(before: State, after: State) -> Bool {

@@ -22,8 +22,10 @@ pub data Dish { recipe: Recipe, stage: Stage = :draft, stage_changes: Int = 0 }
 // that it was copied from, or none for the teacher's starting recipe.
 pub data Origin { dish_id: Text, student_id: Text, number: Int, source_id: Text? }
 
-// What the student wrote is private, and only access.stet can look inside it.
-pub data Attempt { origin: Origin, entry: Private<Entry>, edited_at: Moment }
+// What the student wrote is private, and only access.stet can look inside it. `times_rated`
+// counts its fresh ratings, and not their corrections. It's 0 for a rating that's older than the
+// count.
+pub data Attempt { origin: Origin, entry: Private<Entry>, edited_at: Moment, times_rated: Int = 0 }
   where entry.owner == origin.student_id
 
 pub data AttemptIndexes {
@@ -45,16 +47,23 @@ pub AttemptIndexes is store.Indexes<Text, Attempt> {
 pub type CommentText = Text
   where not it.is_blank() and it.char_count() <= 2_000, "Write a comment of up to 2,000 characters."
 
-// The text's owner is the student whose attempt it's on, whoever wrote it.
+// The text's owner is the student whose attempt it's on, whoever wrote it. `times_rated` is what
+// that attempt's was when the comment was written.
 pub data Comment {
   attempt_id: Text,
   author_id: Text,
   text: Private<CommentText>,
   written_at: Moment,
+  times_rated: Int = 0,
 }
 
 // Nobody but its student and the teachers can comment on an attempt.
 pub fn Comment.is_from_teacher(self) -> Bool { @author_id != @text.owner }
+
+// Whether a teacher wrote this since its attempt, which has a rating, was last rated afresh.
+pub fn Comment.answers(self, rated: Attempt) -> Bool {
+  @is_from_teacher() and @times_rated == rated.times_rated
+}
 
 pub data CommentIndexes {
   attempt: store.Index<Text>,
@@ -186,6 +195,18 @@ pub State is saved_state.Stored {
     )
     proved require kept_comments
 
+    kept_counts = tx.keeps_rule(
+      "an attempt counts its fresh ratings, and a new comment takes that count",
+      rule_checks.ratings_are_counted(before, after),
+    )
+    proved require kept_counts
+
+    is_unanswered = rule_checks.fresh_results_wait(before, after)
+    tx.guard_rule("no comment from before a rating answers it", is_unanswered)
+    if not tx.skips_proof {
+      proved require if before.is_valid() { is_unanswered }
+    }
+
     kept_names = tx.keeps_rule(
       "no two variables have the same name, and nor do two options of one",
       rule_checks.names_differ(before, after),
@@ -213,6 +234,12 @@ pub State is saved_state.Stored {
       rule_checks.comments_have_attempts(before, after),
     )
     proved require kept_threads
+
+    kept_order = checks.keeps_rule(
+      "no comment is on a rating that's still to come",
+      rule_checks.comments_follow_ratings(before, after),
+    )
+    proved require kept_order
 
     kept_homes = checks.keeps_rule(
       "an attempt's dish exists, and isn't a draft",

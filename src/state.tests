@@ -1,6 +1,7 @@
 // These tests break each of State's rules and invariants on purpose. The mutations never do, so
 // nothing else would notice if one were weakened or removed. Each test names the rule that has to
 // refuse, since otherwise another rule could cover for it.
+import ../share/entry { Rating }
 import ../share/recipe { Variables, crepes, variable }
 
 // Ann has two attempts at crêpes, the second a copy of the first, and one at a dish that's closed.
@@ -155,6 +156,44 @@ test "a comment isn't edited, and is only deleted by its author or with its atte
   expect broken_by("ann", db => remove_second(edit db)) is none
 }
 
+fn rated_second(rating: Rating?, times_rated: Int) -> Attempt {
+  Attempt {
+    ..attempt_by("ann", number: 2, source_id: "first"),
+    entry: Private("ann", Entry { choices: [0, 0, 1], rating }),
+    times_rated,
+  }
+}
+
+test "an attempt counts its fresh ratings, and a new comment takes that count" {
+  rule = "an attempt counts its fresh ratings, and a new comment takes that count"
+  (rating, times_rated) = (each<Rating?>(none, 5), each(0..=2))
+  expect broken_by("ann", db => db.attempts.put("second", rated_second(rating, times_rated)))
+    == unless(times_rated == (if rating is none { 0 } else { 1 }), rule)
+
+  comment = Comment { ..comment_by("tess"), times_rated }
+  expect broken_by("tess", db => db.comments.put("new", comment)) == unless(times_rated == 0, rule)
+}
+
+// The other rules leave no way to break this one, so its test is called directly.
+test "no comment from before a rating answers it" {
+  times_rated = each(0, 1)
+  var before = State {}
+  add_sample(edit before)
+  var after = copy before
+  after.attempts.put("second", rated_second(5, times_rated))
+  expect rule_checks.fresh_results_wait(before, after) == (times_rated == 1)
+}
+
+// Rows that were saved before ratings were counted are read with the defaults, as these are built.
+test "any teacher's comment answers a rating that's older than the count" {
+  old_result = Attempt {
+    ..attempt_by("ann"),
+    entry: Private("ann", Entry { choices: [0, 0, 1], rating: 5 }),
+  }
+
+  expect comment_by("tess").answers(old_result) and not comment_by("ann").answers(old_result)
+}
+
 test "no two variables have the same name, and nor do two options of one" {
   (name, label) = (each("Milk", "FLOUR "), each("Whole", " plain"))
   variables: Variables = [
@@ -221,6 +260,14 @@ test "a comment's attempt exists, and is its owner's" {
     rule_checks.comments_have_attempts,
     db => db.comments.put("stray", comment_by("tess", owner: "bo")),
   )
+}
+
+test "no comment is on a rating that's still to come" {
+  times_rated = each(0..=2)
+  expect is_kept_at_start(rule_checks.comments_follow_ratings, db => {
+    db.attempts.put("second", rated_second(5, 1))
+    db.comments.put("new", Comment { ..comment_by("tess"), times_rated })
+  }) == (times_rated <= 1)
 }
 
 test "an attempt's dish exists, and isn't a draft" {

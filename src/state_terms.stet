@@ -53,11 +53,13 @@ pub spec fn State.cooks_have_names(self) -> Bool {
   }
 }
 
-// No row points to one that's missing, or that its reader can't see.
+// No row points to one that's missing, to one that its reader can't see, or to a later rating.
 pub spec fn State.is_valid(self) -> Bool {
   (every id: Text {
     if @comments.row(id) is some(comment) {
-      @attempts.row(comment.attempt_id)?.origin.student_id == comment.text.owner
+      @attempts.row(comment.attempt_id) is some(attempt)
+        and attempt.origin.student_id == comment.text.owner
+        and comment.times_rated <= attempt.times_rated
     }
   })
     and every id: Text {
