@@ -1,7 +1,7 @@
 import test_tabs { css }
-import server/scenarios { becomes_true }
+import server/scenarios { TestClient, becomes_true }
 import ./account { joined, signed_in }
-import ./attempts { cook, seen_attempt }
+import ./attempts { cook, plan, seen_attempt }
 import ./dishes { open_dish, seen_dish }
 import ./main { play }
 
@@ -70,5 +70,60 @@ test "comments go on after a dish is closed, up to 200" {
     tess.send(Server.dishes.set_open(seen_dish(tess, dish_id), false))
     for _ in 0..200 { ann.send(Server.comments.add(id, "One more thing")) }
     expect ann.send(Server.comments.add(id, "And")) fails e and e.message.contains("is full")
+  })
+}
+
+// ## A person's own comments in one notebook
+
+const notebook_is_full = "A notebook holds 200 of your own comments. Delete one to make room."
+
+fn chatter(author: TestClient, attempt_id: Str, count: Size) {
+  for _ in 0..count {
+    author.send(Server.comments.add(attempt_id, "One more thing"))
+  }
+}
+
+fn is_turned_away(author: TestClient, attempt_id: Str) -> Bool {
+  author.send(Server.comments.add(attempt_id, "And")) catch e {
+    expect e.message == notebook_is_full
+    return true
+  }
+
+  false
+}
+
+test "a notebook holds 200 of its student's own comments, over all of its attempts" {
+  set_time_limit(2m)
+  play(() => {
+    (tess, ann) = (signed_in("admin"), joined("ann"))
+    dish_id = open_dish(tess)
+    ids = List.filled_by(3, _ => plan(ann, dish_id, [0, 0, 1]))
+    chatter(ann, ids[0], 150)
+    chatter(ann, ids[1], 50)
+    for id in ids {
+      expect is_turned_away(ann, id) and not is_turned_away(tess, id)
+    }
+
+    expect not is_turned_away(ann, plan(ann, open_dish(tess), [0, 0, 1]))
+
+    ann.send(Server.comments.delete(ann.send(Server.comments.thread(ids[0]))[0].id))
+    expect not is_turned_away(ann, ids[2])
+    expect is_turned_away(ann, ids[2])
+
+    ann.send(Server.attempts.delete(seen_attempt(ann, ids[1])))
+    chatter(ann, ids[2], 50)
+    expect is_turned_away(ann, ids[0])
+  })
+}
+
+test "a comment that there's no room for stays in its form, with the limit" with test_tabs {
+  set_time_limit(2m)
+  play(() => {
+    (dish_id, ann) = (open_dish(signed_in("admin")), joined("ann"))
+    chatter(ann, plan(ann, dish_id, [0, 0, 1]), 200)
+    tab = ann.open_tab("/attempts/{plan(ann, dish_id, [1, 0, 1])}")
+    tab.type("Your comment", "Is it too thick?")
+    tab.click("Send")
+    expect tab.is_visible(notebook_is_full) and tab.value("Your comment") == "Is it too thick?"
   })
 }
