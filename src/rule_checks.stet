@@ -179,6 +179,16 @@ pub fn limits_hold(before: State, after: State) -> Bool {
     )
 }
 
+// Only a new comment is tested, so a notebook that's already over the limit keeps what it has.
+pub fn own_comments_fit(before: State, after: State) -> Bool {
+  after.comments.all_changes(before.comments, (_, _, new_comment) => {
+    comment = new_comment else return true
+    comment.author_id != comment.text.owner
+      or (after.attempts.get(comment.attempt_id) is some(attempt)
+        and after.own_comment_count(attempt.origin.dish_id, comment.author_id) <= 200)
+  })
+}
+
 // ## Invariants
 // A reference can be broken from either end, so each of these looks at two tables.
 

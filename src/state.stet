@@ -67,6 +67,7 @@ pub fn Comment.answers(self, rated: Attempt) -> Bool {
 
 pub data CommentIndexes {
   attempt: store.Index<Text>,
+  own: store.Index<Text>,  // by attempt, those that its student wrote
   to_student: store.Index<Text>,
   to_teachers: store.Index<Moment>,
 }
@@ -77,6 +78,7 @@ pub CommentIndexes is store.Indexes<Text, Comment> {
     if comment.is_from_teacher() {
       @to_student.add(comment.text.owner)
     } else {
+      @own.add(comment.attempt_id)
       @to_teachers.add(comment.written_at)
     }
   }
@@ -110,6 +112,12 @@ pub fn State.comment_count(self, attempt_id: Str) -> Int {
   claim result == @thread_size(attempt_id)
 
   @comments.count_by(it => it.attempt, attempt_id)
+}
+
+// How many comments a student has written in their own notebook, over all of its attempts.
+pub fn State.own_comment_count(self, dish_id: Str, student_id: Str) -> Int {
+  ids = @attempts.all_with_key(it => it.notebook, (dish_id, student_id)).keys()
+  ids.sum(id => @comments.count_by(it => it.own, id))
 }
 
 pub const database = saved_state.Database<State>.new()
@@ -224,6 +232,12 @@ pub State is saved_state.Stored {
       rule_checks.limits_hold(before, after),
     )
     proved require kept_limits
+
+    kept_quota = tx.keeps_rule(
+      "nobody adds a comment to their own notebook once it holds 200 of their own",
+      rule_checks.own_comments_fit(before, after),
+    )
+    proved require kept_quota
   }
 
   // What has to be true of all the rows. These are proved and run after every change too, and a new

@@ -43,9 +43,13 @@ fn attempt_by(
 
 // Returns the first rule that this user would break by this edit. Tess is the teacher.
 fn broken_by(user_id: Str, make_edit: fn(edit State)) -> Text? {
-  role = if user_id == "tess" { Role.teacher } else { Role.student }
   var before = State {}
   add_sample(edit before)
+  broken_from(before, user_id, make_edit)
+}
+
+fn broken_from(before: State, user_id: Str, make_edit: fn(edit State)) -> Text? {
+  role = if user_id == "tess" { Role.teacher } else { Role.student }
   var after = copy before, tx = saved_state.fake_tx(user_id, Moment.epoch(), role.rank())
   make_edit(edit after)
   saved_state.run_rules(before, after, edit tx)
@@ -235,6 +239,27 @@ test "a notebook holds 100 attempts, and an attempt 200 comments" {
       db.attempts.put("{number}", attempt_by("bo", number: number))
     }
   }) == expected
+}
+
+test "nobody adds a comment to their own notebook once it holds 200 of their own" {
+  rule = "nobody adds a comment to their own notebook once it holds 200 of their own"
+  count = each(199, 200, 250)
+  var before = State {}
+  add_sample(edit before)
+  for number in 0..count {
+    attempt_id = if number % 2 == 0 { "first" } else { "second" }
+    before.comments.put("{number}", Comment { ..comment_by("ann"), attempt_id })
+  }
+
+  expect broken_from(before, "ann", db => db.comments.put("new", comment_by("ann")))
+    == unless(count < 200, rule)
+
+  // Nothing else is held up, even in a notebook that's already over.
+  elsewhere = Comment { ..comment_by("ann"), attempt_id: "waffle" }
+  expect broken_from(before, "ann", db => db.comments.put("new", elsewhere)) is none
+  expect broken_from(before, "ann", db => db.comments.remove("0")) is none
+  expect broken_from(before, "ann", db => db.attempts.put("second", rated_second(5, 1))) is none
+  expect broken_from(before, "tess", db => db.comments.put("new", comment_by("tess"))) is none
 }
 
 // ## Invariants
