@@ -4,7 +4,6 @@
 - **Does an attempt count before it's cooked?** The brief only says that two attempts must differ in one choice. Here both must also be rated, since a plan shows nothing about what the change did.
 - **Does the starting recipe count as an attempt?** Not here. It's the teacher's, and the brief asks for two of the same student's attempts. A student who wants it as a baseline copies it unchanged and cooks it.
 - **May students read each other's notebooks?** The brief only forbids copying and editing. Here they can't read them either.
-- **Should anyone be able to join, with no quota?** Here they can. One account can save about 160 MB of comments at each open dish in seconds, and once the server's memory is full, nobody can add anything. A stranger's first attempt also fixes a dish's variables, and their votes count. A teacher can disable them, but can't remove what they saved. The alternatives are invitations only (share/joining.stet), or a quota and a way for teachers to remove someone's work.
 - **May a teacher rewrite the ingredients or the method once students have started?** Here she may, and attempts from before and after still count as differing in one choice. The alternative is to fix those with the variables.
 - **May a student correct the choices of an attempt that's been copied?** Here they may, and its copies are then shown as changed from the corrected choices, which aren't the ones that were copied. The alternative is to refuse that, or to save what each copy began with.
 - **Must names look different?** Here two people may have the same name, or an invisible one, and the class's table shows nothing else to tell them apart. Two options may also differ only by a doubled space or an invisible character. The alternatives are to show teachers each email address there, and to compare options more loosely.
@@ -38,6 +37,7 @@ Dishes:
 Comments:
 - Only a teacher, or the student whose attempt it is, comments on an attempt, and only in their own name.
 - A comment is never edited. It goes only when its author deletes it, or with its attempt, which it never outlasts.
+- Nobody adds a comment to their own notebook once it holds 200 of their own, over all of its attempts. Teachers' comments in other people's notebooks don't count.
 - A comment on an unrated attempt never counts as answering its result. The exception is a rating from before the app counted ratings (January 2027), which any teacher's comment answers.
 
 ## Other rules
@@ -48,6 +48,7 @@ Comments:
 - In what the class found, each student has one vote between two options, for the one that they rated higher on average. Only teachers see it.
 - A new dish is a draft, which only teachers see. Once opened, it can be closed and reopened, and its words can always be edited. Comments go on after it's closed.
 - Opening or closing a dish, giving a role, and disabling or enabling someone are refused if another such decision about that dish or person has come since the screen was drawn, even one that was then undone.
+- A comment that there's no room for is refused with the limit, and what was typed stays. Deleting a comment, or its attempt, makes room. A notebook that was already over the limit keeps its comments.
 - There's one course, and every teacher may change every dish.
 - A teacher may keep a notebook too. A dish's class is everyone who has started it, and every other student who can sign in.
 - A dish has 1 to 6 variables, each with 2 to 6 options.

@@ -24,7 +24,7 @@ What people are shown:
 What's saved, whichever call saves it:
 - **Attempts.** No call can add, edit or delete an attempt in someone else's notebook, or record one as a copy of anything but the starting recipe or the same student's attempt at that dish. Attempts only change while their dish is open, and only take the teacher's options. Which attempt it was copied from never changes, and that one isn't deleted, though its student can still correct it. A new one's number is one more than the highest in its notebook, and none is added past 100.
 - **Dishes.** Only a teacher changes a dish. Once it has an attempt, its variables stay as they are, and it isn't deleted or hidden. It's never given two variables of the same name, or two such options of one.
-- **Comments.** Only a teacher or the attempt's student adds one, in their own name, and none is added past 200. It's never edited, and is only removed by its author or with its attempt.
+- **Comments.** Only a teacher or the attempt's student adds one, in their own name, and none is added past 200 on an attempt. Nobody adds one to their own notebook once 200 of their own are counted there, though the counting is only tested. A comment is never edited, and is only removed by its author or with its attempt.
 - **Answers.** When an attempt is rated, for the first time or afresh, none of the comments that it already has answers it. A correction changes nothing about which do.
 - **Nothing is left dangling.** Every comment's attempt exists, and so does every attempt's dish, which isn't a draft. So what's new is never refused for a row that's missing.
 
@@ -54,6 +54,11 @@ Who sees what:
 - Lost replies, requests that arrive late, screens that are out of date, crashes and restarts.
 - That unsaved typing comes back after a reload or a link, and that two teachers' edits keep the starting option that was marked.
 - That each screen fits a phone, with the longest words and the deepest family tree.
+
+## How much one account can save
+Anyone may join, and a student can save about 2.4 MB at each dish that's been opened: 100 attempts' notes and 200 comments, each of 2,000 characters of up to 4 bytes. Nothing limits how many accounts someone with many addresses makes. A teacher's comments in other people's notebooks are only limited to 200 on each attempt.
+
+Stet also remembers an account's saves for a day, so that none is done twice. That stops at 100,000 saves, which took about 95 MB in a trial. On a server with less room, that account was refused first, and others could still save.
 
 ## Where things are
 Start with NOTES.md, which has the rules in words, and share/experiments.stet, which has the idea. In src/, state.stet has the saved data and its rules, access.stet says who may see and do what, ticks.stet and privacy.stet hold only proofs, and most other files export what the screens in site/src/ call.

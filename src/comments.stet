@@ -11,6 +11,9 @@ pub type CommentText = state.CommentText
 // A whole thread is sent at once, so it can't be allowed to grow for ever.
 const max_comments = 200
 
+// Anyone may join, so one account mustn't be able to fill the server from its notebook.
+const max_own_comments = 200
+
 pub data Comment {
   key id: Text,
   author: Text,
@@ -58,15 +61,44 @@ export mutation add(user: User, edit db: State, edit tx: Tx, attempt_id: Text, t
     fail calls.invalid("An attempt holds {max_comments} comments, and this one is full.")
   }
 
+  origin = attempt.origin
+  if origin.student_id == user.id
+      and db.own_comment_count(origin.dish_id, user.id) >= max_own_comments {
+    fail calls.invalid(
+      "A notebook holds {max_own_comments} of your own comments. Delete one to make room."
+    )
+  }
+
   comment = state.Comment {
     attempt_id,
     author_id: user.id,
-    text: Private(attempt.origin.student_id, text),
+    text: Private(origin.student_id, text),
     written_at: tx.now,
     times_rated: attempt.times_rated,
   }
 
+  spec before = db
   db.comments.insert(tx.new_id(), comment)
+  proof adds_at_most_one(before, db, attempt_id, origin.dish_id, user.id)
+}
+
+// A comment is on one attempt, so it only adds to one term of a notebook's count.
+proof fn adds_at_most_one(before: State, after: State, id: Str, dish_id: Str, student_id: Str) {
+  require identical(before.attempts, after.attempts)
+  require after.own_comments_on(id) <= before.own_comments_on(id) + 1
+  require every other: Text {
+    other == id or after.own_comments_on(other) == before.own_comments_on(other)
+  }
+
+  claim after.own_comments_in(dish_id, student_id)
+    <= before.own_comments_in(dish_id, student_id) + 1
+
+  spec ids = before.attempt_ids(dish_id, student_id)
+  if ids.find(Text(id)) is some(at) {
+    sum_differs_at(ids, at, it => after.own_comments_on(it), it => before.own_comments_on(it))
+  } else {
+    sum_same(ids, it => after.own_comments_on(it), it => before.own_comments_on(it))
+  }
 }
 
 // A comment never changes, so its id says all that its author saw.

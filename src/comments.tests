@@ -77,7 +77,7 @@ test "comments go on after a dish is closed, up to 200" {
 
 const notebook_is_full = "A notebook holds 200 of your own comments. Delete one to make room."
 
-fn chatter(author: TestClient, attempt_id: Str, count: Size) {
+pub fn chatter(author: TestClient, attempt_id: Str, count: Size) {
   for _ in 0..count {
     author.send(Server.comments.add(attempt_id, "One more thing"))
   }

@@ -9,7 +9,7 @@ import ../share/recipe { Recipe, crepes, variable }
 import ./account { joined, signed_in }
 import ./attempts { cook, copying, plan, seen_attempt }
 import ./classroom { fill_class }
-import ./comments
+import ./comments { chatter }
 import ./dishes { open_dish, seen_dish }
 import ./notebooks
 import ./people { invited, seen_person }
@@ -117,6 +117,17 @@ test "a copy races its source's deletion, and is never left without it" with sce
     is_copied = replies[1].status() == 200
     expect replies.map(it => it.status()) == (if is_copied { [400, 200] } else { [200, 404] })
     expect ann.send(Server.notebooks.mine(dish_id)).attempts.size == (if is_copied { 2 } else { 0 })
+  })
+}
+
+test "comments on two attempts race for a notebook's last place, and one gets it" with scenarios {
+  set_time_limit(5m)
+  play(() => {
+    (dish_id, ann) = (open_dish(signed_in("admin")), joined("ann"))
+    ids = List.filled_by(2, _ => plan(ann, dish_id, [0, 0, 1]))
+    chatter(ann, ids[0], 199)
+    replies = tasks.map_index(4, i => ann.post_call(Server.comments.add(ids[i % 2], "Me first")))
+    expect replies.map(it => it.status()).sorted() == [200, 400, 400, 400]
   })
 }
 

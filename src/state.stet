@@ -114,10 +114,15 @@ pub fn State.comment_count(self, attempt_id: Str) -> Int {
   @comments.count_by(it => it.attempt, attempt_id)
 }
 
+pub fn State.attempt_ids(self, dish_id: Str, student_id: Str) -> List<Text> {
+  @attempts.all_with_key(it => it.notebook, (dish_id, student_id)).keys()
+}
+
 // How many comments a student has written in their own notebook, over all of its attempts.
 pub fn State.own_comment_count(self, dish_id: Str, student_id: Str) -> Int {
-  ids = @attempts.all_with_key(it => it.notebook, (dish_id, student_id)).keys()
-  ids.sum(id => @comments.count_by(it => it.own, id))
+  claim result == @own_comments_in(dish_id, student_id)
+
+  @attempt_ids(dish_id, student_id).sum(id => @comments.count_by(it => it.own, id))
 }
 
 pub const database = saved_state.Database<State>.new()

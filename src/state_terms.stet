@@ -29,6 +29,15 @@ pub spec fn State.thread_size(self, attempt_id: Str) -> Int {
   min(@comments.rows_with(it => it.attempt, attempt_id).size(), 1 << 50)
 }
 
+// How many comments a student has written on an attempt of theirs, and in a whole notebook.
+pub spec fn State.own_comments_on(self, attempt_id: Str) -> Int {
+  min(@comments.rows_with(it => it.own, attempt_id).size(), 1 << 50)
+}
+
+pub spec fn State.own_comments_in(self, dish_id: Str, student_id: Str) -> Int {
+  @attempt_ids(dish_id, student_id).sum(id => @own_comments_on(id))
+}
+
 // The number of the attempt with this id, if it's in this notebook.
 pub spec fn State.number_in(self, dish_id: Str, student_id: Str, id: Str) -> Int? {
   origin = (try @attempts.row(id)).origin

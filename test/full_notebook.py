@@ -7,6 +7,7 @@ import os
 import subprocess
 import tempfile
 import time
+import urllib.error
 import urllib.request
 
 URL = os.environ["URL"]
@@ -58,6 +59,16 @@ def fill_notebook(dish_id, variables):
         source_id = call("attempts/add", dish_id=dish_id, variables=variables, source_id=source_id, choices=choices)
         rated = {"choices": choices, "rating": number % 6 + 1, "notes": "🥖" * 2000}
         call("attempts/update", id=source_id, change={"was": {"choices": choices}, "now": rated})
+        for _ in range(2):
+            call("comments/add", attempt_id=source_id, text="🥖" * 2000)
+
+
+def refusal(name, **arguments):
+    try:
+        call(name, **arguments)
+    except urllib.error.HTTPError as error:
+        return error.read().decode()
+    raise SystemExit(f"{name} wasn't refused")
 
 
 with tempfile.TemporaryDirectory() as parent:
@@ -71,4 +82,6 @@ with tempfile.TemporaryDirectory() as parent:
         print(f"the class's overview took {time.monotonic() - began:.3f} s")
         assert overview["students"][0]["tested"] == [True] + [False] * 5, overview["students"]
         assert [votes["for_second"] for votes in overview["votes"]] == [1] * 15, overview["votes"]
-        assert len(call("notebooks/mine", dish_id=dish_id)["attempts"]) == 100
+        attempts = call("notebooks/mine", dish_id=dish_id)["attempts"]
+        assert [attempt["comment_count"] for attempt in attempts] == [2] * 100
+        assert "200 of your own comments" in refusal("comments/add", attempt_id=attempts[0]["id"], text="And")
