@@ -1,0 +1,96 @@
+// Someone who is disabled is left out of the class and of what's new, and loses nothing.
+import calls { Edit }
+import test_tabs { BrowserTab, css }
+import server/scenarios { TestClient, wait }
+import ../share/recipe { Recipe, crepes }
+import ./account { joined, signed_in }
+import ./attempts { cook }
+import ./comments
+import ./dishes { open_dish, seen_dish }
+import ./home
+import ./main { play }
+import ./notebooks { table_rows }
+import ./people { id_of, invited, seen_person }
+
+with scenarios
+
+fn set_disabled(admin: TestClient, name: Str, is_disabled: Bool) {
+  admin.send(Server.people.set_disabled(seen_person(admin, id_of(admin, name)), is_disabled))
+}
+
+fn lines(tab: BrowserTab, selector: Str) -> Text { tab.texts(css(selector)).join(" | ") }
+
+test "a disabled stranger leaves the class and both lists, until they're enabled" with test_tabs {
+  play(() => {
+    (tess, ann, zed) = (signed_in("admin"), joined("ann"), joined("zed"))
+    dish_id = open_dish(tess)
+    ann.send(Server.comments.add(cook(ann, dish_id, [0, 0, 1], 7), "Is this right?"))
+    wait(1s)
+    _ = cook(ann, dish_id, [1, 0, 1], 5)
+    wait(1s)
+    _ = (cook(zed, dish_id, [0, 0, 1], 2), cook(zed, dish_id, [1, 0, 1], 9))
+    for _ in 0..8 {
+      zed.send(Server.comments.add(cook(zed, dish_id, [0, 0, 1], 2), "Junk"))
+    }
+
+    (class, first) = (tess.open_tab("/dishes/{dish_id}/class"), tess.open_tab("/"))
+    for is_disabled in [false, true, false] {
+      set_disabled(tess, "zed", is_disabled)
+      wait(2s)
+      if is_disabled {
+        expect lines(class, ".name") == "ann" and lines(class, ".stats dd") == "0 of 1 | 0 | 2"
+        expect lines(class, ".votes p span") == "No rest: 1 | 30 minutes: 0"
+        expect lines(first, ".standing") == "1 started · 0 tested every variable"
+        expect lines(first, ".results strong")
+          == "ann rated attempt 2: 5/10 | ann rated attempt 1: 7/10"
+        expect lines(first, ".comments p") == "Is this right?"
+      } else {
+        expect lines(class, ".name") == "ann | zed"
+        expect lines(class, ".stats dd") == "0 of 2 | 0 | 12"
+        expect lines(class, ".votes p span") == "No rest: 1 | 30 minutes: 1"
+        expect lines(first, ".standing") == "2 started · 0 tested every variable"
+        expect first.texts(css(".results strong")).map(it => it.first_bytes(3))
+          == List.filled(8, "zed")
+        expect first.texts(css(".comments p")) == List.filled(8, "Junk")
+      }
+    }
+  })
+}
+
+test "a disabled person's attempt can still be opened, and still fixes its dish" with test_tabs {
+  play(() => {
+    tess = signed_in("admin")
+    dish_id = open_dish(tess)
+    id = cook(joined("zed"), dish_id, [0, 0, 1], 2, notes: "Junk")
+    set_disabled(tess, "zed", true)
+
+    tab = tess.open_tab("/attempts/{id}")
+    expect tab.is_visible("zed's attempt 1") and tab.is_visible("Junk")
+    tab.click("Crêpes")
+    expect tab.is_visible("zed's notebook") and table_rows(tab).size == 1
+
+    varied = Recipe { ..crepes(), variables: crepes().variables.reversed() }
+    expect tess.send(Server.dishes.update(dish_id, Edit.of(crepes(), varied))) fails e
+      and e.message.contains("its variables can't change")
+    expect tess.send(Server.dishes.delete(seen_dish(tess, dish_id))) fails e
+      and e.message.contains("closed but not deleted")
+    tab.visit("/")
+    expect lines(tab, ".standing") == "Nobody has started yet"
+  })
+}
+
+test "a disabled teacher's comments in other notebooks stay listed, and still answer" {
+  play(() => {
+    (tess, (una, _), ann) = (signed_in("admin"), invited("una", :teacher), joined("ann"))
+    dish_id = open_dish(tess)
+    for student in [ann, tess, una] {
+      una.send(Server.comments.add(cook(student, dish_id, [0, 0, 1], 5), "Good start"))
+    }
+
+    set_disabled(tess, "una", true)
+    for reader in [ann, tess] {
+      news = reader.send(Server.home.news())
+      expect news.comments.map(it => it.comment.author) == ["una"] and news.results.is_empty()
+    }
+  })
+}
