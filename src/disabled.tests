@@ -2,12 +2,14 @@
 import calls { Edit }
 import test_tabs { BrowserTab, css }
 import server/scenarios { TestClient, wait }
+import ../share/entry { Rating }
 import ../share/recipe { Recipe, crepes }
 import ./account { joined, signed_in }
-import ./attempts { cook }
+import ./attempts { cook, seen_attempt }
+import ./classroom { Classroom }
 import ./comments
 import ./dishes { open_dish, seen_dish }
-import ./home
+import ./home { DishCard, News }
 import ./main { play }
 import ./notebooks { table_rows }
 import ./people { id_of, invited, seen_person }
@@ -92,5 +94,67 @@ test "a disabled teacher's comments in other notebooks stay listed, and still an
       news = reader.send(Server.home.news())
       expect news.comments.map(it => it.comment.author) == ["una"] and news.results.is_empty()
     }
+  })
+}
+
+// ## Any course, against the same course without that person's notebooks
+
+// Una and Tess are teachers.
+type Person = ann | bo | una | tess
+
+// Someone cooks an attempt, which they and then Una may comment on.
+data Work {
+  cook: Person,
+  is_second_dish: Bool,
+  choices: [Bool; 3],
+  rating: Rating,
+  has_question: Bool,
+  has_answer: Bool,
+}
+
+type Course = List<Work> where it.size <= 24
+
+// All that a teacher is sent about everyone's work at once.
+fn summaries(teacher: TestClient, dish_ids: [Text]) -> (List<Classroom>, List<DishCard>, News) {
+  (
+    dish_ids.map(id => teacher.send(Server.classroom.overview(id))),
+    teacher.send(Server.home.dishes()),
+    teacher.send(Server.home.news()),
+  )
+}
+
+test "disabling someone hides just what deleting their attempts would, and loses nothing" (
+  course: Course,
+) {
+  set_time_limit(5m)
+  play(() => {
+    people = [joined("ann"), joined("bo"), invited("una", :teacher).0, signed_in("admin")]
+    (una, tess) = (people[Int(Person.una)], people[Int(Person.tess)])
+    dish_ids = [open_dish(tess), open_dish(tess)]
+    leaver = each(Person.bo, Person.una)
+    var leavers_ids = List<Text>()
+    for work in course {
+      student = people[Int(work.cook)]
+      choices = work.choices.map(it => Size(if it { 1 } else { 0 }))
+      id = cook(student, dish_ids[if work.is_second_dish { 1 } else { 0 }], choices, work.rating)
+      if work.has_question { student.send(Server.comments.add(id, "Is this right?")) }
+      if work.has_answer { una.send(Server.comments.add(id, "Yes")) }
+      if work.cook == leaver { leavers_ids.push(id) }
+    }
+
+    at_first = summaries(tess, dish_ids)
+    saved = leavers_ids.map(id => seen_attempt(tess, id).value)
+    set_disabled(tess, leaver.name, true)
+    while_disabled = summaries(tess, dish_ids)
+    set_disabled(tess, leaver.name, false)
+    expect summaries(tess, dish_ids) == at_first
+
+    returned = signed_in(leaver.name)
+    expect leavers_ids.map(id => seen_attempt(returned, id).value) == saved
+    for id in leavers_ids {
+      returned.send(Server.attempts.delete(seen_attempt(returned, id)))
+    }
+
+    expect summaries(tess, dish_ids) == while_disabled
   })
 }
