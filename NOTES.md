@@ -40,6 +40,9 @@ Comments:
 - Nobody adds a comment to their own notebook once it holds 200 of their own, over all of its attempts. Teachers' comments in other people's notebooks don't count.
 - A comment on an unrated attempt never counts as answering its result. The exception is a rating from before the app counted ratings (January 2027), which any teacher's comment answers.
 
+People who are disabled:
+- A disabled person has no effect on the class's table, figures or votes, or on the first screen's counts, and loses nothing that they saved. Enabling them brings everything back.
+
 ## Other rules
 - A rating is a whole number from 1 to 10. A student may correct an attempt's choices, rating or notes, or take its rating back, and their experiments follow.
 - On an attempt that isn't rated yet, canceling an edit takes back only the choices. The rating and notes stay in its form.
@@ -50,7 +53,9 @@ Comments:
 - Opening or closing a dish, giving a role, and disabling or enabling someone are refused if another such decision about that dish or person has come since the screen was drawn, even one that was then undone.
 - A comment that there's no room for is refused with the limit, and what was typed stays. Deleting a comment, or its attempt, makes room. A notebook that was already over the limit keeps its comments.
 - There's one course, and every teacher may change every dish.
-- A teacher may keep a notebook too. A dish's class is everyone who has started it, and every other student who can sign in.
+- A teacher may keep a notebook too. A dish's class is everyone who has started it and isn't disabled, and every other student who can sign in.
+- What's in a disabled person's notebooks is left out of teachers' two lists, which fill up with the next newest. Their attempts still fix a dish's variables, and a teacher can still open them from a link.
+- A disabled teacher's comments in other people's notebooks stay listed, and still count as answers.
 - A dish has 1 to 6 variables, each with 2 to 6 options.
 - What's typed for a dish, an attempt or a comment is kept on that device until it's saved, canceled or discarded. It stays through a sign-out, and only its own account is shown it.
 - The first screen lists the newest 8 comments that were written to you. Those are the teachers' in your notebooks, and for a teacher, also what other people write in their own.

@@ -15,11 +15,11 @@ It's written in Stet, and needs Node 22.15 or later. Its tests need Chromium and
 What people are shown:
 - **Experiments.** Given a notebook, the app finds every pair of rated attempts that differ in exactly one choice, once each, and no other pair. A variable is tested just when there's such a pair for it. So it never is if another variable always changed with it, or if only one attempt has been rated. Each experiment has its own two attempts' options and ratings.
 - **Notebooks.** The notebook that the server sends has every one of that student's attempts at that dish, as they were saved, and no others. They're in the order of their ids, which the store says is oldest first. An attempt's own screen is sent that attempt as it was saved, and all of its comments, each with its own words and author.
-- **Ticks.** In what the server sends for the class's table and the first screen, a variable is ticked just when two of that student's saved, rated attempts at that dish differ in it and in nothing else. The class has everyone who has started, once each, and the first screen counts those who have started and finished rightly.
+- **Ticks.** In what the server sends for the class's table and the first screen, a variable is ticked just when two of that student's saved, rated attempts at that dish differ in it and in nothing else. The class has everyone who has started and isn't disabled, once each, and nobody else. The first screen rightly counts those of them who have started and finished.
 - **What beat what.** An option's lead over another is the difference between their ratings, added up over all of the notebook's experiments between the two. So it never leads unless it was rated higher in one of them.
-- **Votes.** Each student who has compared two options has one vote between them, which goes by that lead in their own notebook. Nobody else has one.
+- **Votes.** Each student in that class who has compared two options has one vote between them, which goes by that lead in their own notebook. Nobody else has one.
 - **Plans.** A plan is called an experiment just when it repeats no attempt, and differs from one in a single choice.
-- **What's new.** A comment is only listed for someone that it was written to, and a student's list has their newest. An attempt only waits for a teacher if it's rated, someone else's, and has no comment but its student's since it was last rated afresh. Their words and ratings are the saved ones. That a teacher's two lists have the newest, or anything at all, is only tested.
+- **What's new.** A comment is only listed for someone that it was written to, and a student's list has their newest. An attempt only waits for a teacher if it's rated, someone else's, and has no comment but its student's since it was last rated afresh. Neither of a teacher's lists has anything from a disabled person's notebook. Their words and ratings are the saved ones. That a teacher's two lists have the newest, or anything at all, is only tested.
 
 What's saved, whichever call saves it:
 - **Attempts.** No call can add, edit or delete an attempt in someone else's notebook, or record one as a copy of anything but the starting recipe or the same student's attempt at that dish. Attempts only change while their dish is open, and only take the teacher's options. Which attempt it was copied from never changes, and that one isn't deleted, though its student can still correct it. A new one's number is one more than the highest in its notebook, and none is added past 100.
@@ -35,6 +35,7 @@ Who sees what:
 
 ### Where the proofs stop
 - They take Stet's store and sign-in on trust, and are about calls that don't panic.
+- The queries for the class and the first screen fetch the saved rows and the accounts in one line, and pass them to a function that has the proofs. Each is proved to send that function's answer for its caller. That it passes the current rows, and passes a refusal on unchanged, is only tested.
 - They end at what the server sends and what share/ works out. What the page draws from that is only tested, and so is whatever else is sent, such as students' names and which buttons to offer.
 - That a notebook, an attempt, the class or the first screen's dishes is given, and not refused, assumes that each account has a name. That's only tested.
 - "Nothing shows through" doesn't cover a mutation's reply, a query that's added later, or how long a reply takes. An open page is refreshed at each save, so a student can tell when somebody has saved something.
@@ -49,6 +50,7 @@ Who sees what:
 - That the changes which should be saved are, and that refusals say why. Generated calls are compared with a plain model, one at a time and racing one another.
 - That a student can't tell from any reply, a mutation's included, whether there's a draft, another's attempt or a comment on it, or what those say. Nor can they tell a member's email address.
 - That a result waits whenever it should. Generated histories of ratings, comments and restarts are compared with a plain model.
+- That disabling someone hides just what deleting their attempts would, and that enabling them brings it all back.
 - Joining, signing in, and who may give roles.
 - The averages, the class's other figures, who hasn't started, the advice on what to cook next, and all that the page draws. These are compared with answers that were worked out by hand.
 - Lost replies, requests that arrive late, screens that are out of date, crashes and restarts.

@@ -2,6 +2,7 @@
 // test the user themselves.
 import calls
 import server/backend { Staff, User }
+import server/members { Members }
 import server/private_rows { Private }
 import ./roles { Role }
 import ./state { Attempt, Comment, Dish, State }
@@ -35,6 +36,9 @@ pub fn is_teacher(user: User) -> Bool {
 fn may_read_notebook(user: User, student_id: Str) -> Bool {
   student_id == user.id or is_teacher(user)
 }
+
+// Such a person keeps their rows, but is left out of the class and of the teachers' lists.
+fn is_disabled(accounts: Members, id: Str) -> Bool { accounts.get(id)?.disabled == true }
 
 // This is the only way that a query can look inside what a student has written.
 pub fn unwrap<T: Copy + Owned>(user: User, stored: Private<T>) -> T {
@@ -107,10 +111,10 @@ pub fn notebook(db: State, user: User, dish_id: Str, student_id: Str) -> List<(T
   rows
 }
 
-// The ids of everyone who has started a dish.
-pub fn cooks(db: State, user: User, dish_id: Str) -> List<Text> {
+// The ids of everyone who has started a dish, and isn't disabled.
+pub fn cooks(db: State, accounts: Members, user: User, dish_id: Str) -> List<Text> {
   claim succeeds == teaches(user)
-  claim if succeeds { db.is_class(dish_id, result) }
+  claim if succeeds { db.is_class(accounts, dish_id, result) }
 
   if not is_teacher(user) { fail calls.forbidden("Only a teacher can see the class.") }
   var ids = Set<Text>()
@@ -125,7 +129,7 @@ pub fn cooks(db: State, user: User, dish_id: Str) -> List<Text> {
     ids.add(row.value().origin.student_id)
   }
 
-  ids.into_list()
+  ids.into_list().filter(id => not is_disabled(accounts, id))
 }
 
 // Another student gets the same answer as for an attempt that doesn't exist.
@@ -228,6 +232,11 @@ spec fn is_saved_for(db: State, user: User, row: (Text, Comment)) -> Bool {
   identical(db.comments.row(row.0), some(row.1)) and is_written_to(user, row.1)
 }
 
+// It's in this user's own notebook, or in that of someone who isn't disabled.
+pub spec fn is_in_listed_notebook(accounts: Members, user: User, comment: Comment) -> Bool {
+  comment.text.owner == user.id or accounts.get(comment.text.owner)?.disabled != true
+}
+
 // A comment to this user is only left out if the list is full of newer ones.
 pub spec fn are_newest(rows: [(Text, Comment)], db: State, user: User, count: Size) -> Bool {
   rows.size <= count
@@ -241,9 +250,15 @@ pub spec fn are_newest(rows: [(Text, Comment)], db: State, user: User, count: Si
 }
 
 // The newest comments that were written to this user.
-pub fn latest_comments(db: State, user: User, count: Size) -> List<(Text, Comment)> {
+pub fn latest_comments(
+  db: State,
+  accounts: Members,
+  user: User,
+  count: Size,
+) -> List<(Text, Comment)> {
   claim result.size <= count
   claim every row in result { is_saved_for(db, user, row) }
+  claim every row in result { is_in_listed_notebook(accounts, user, row.1) }
   claim if not teaches(user) { are_newest(result, db, user, count) }
 
   var found =
@@ -251,7 +266,7 @@ pub fn latest_comments(db: State, user: User, count: Size) -> List<(Text, Commen
   prove every row in found { is_saved_for(db, user, row) }
   if not is_teacher(user) { return found }
 
-  found.append(latest_from_students(db, user, count))
+  found.append(latest_from_students(db, accounts, user, count))
   prove every row in found { is_saved_for(db, user, row) }
   found.sort_with((a, b) => a.0 > b.0)
   prove every row in found { is_saved_for(db, user, row) }
@@ -259,7 +274,13 @@ pub fn latest_comments(db: State, user: User, count: Size) -> List<(Text, Commen
   found
 }
 
-fn latest_from_students(db: State, teacher: User, count: Size) -> List<(Text, Comment)> {
+fn latest_from_students(
+  db: State,
+  accounts: Members,
+  teacher: User,
+  count: Size,
+) -> List<(Text, Comment)> {
+  claim every row in result { is_in_listed_notebook(accounts, teacher, row.1) }
   claim if teaches(teacher) {
     every row in result { is_saved_for(db, teacher, row) }
   }
@@ -268,15 +289,18 @@ fn latest_from_students(db: State, teacher: User, count: Size) -> List<(Text, Co
   for row in db.comments.all_by(it => it.to_teachers).reversed() {
     if found.size == count { break }
     comment = row.value()
-    if comment.author_id != teacher.id { found.push((row.key(), comment)) }
+    if comment.author_id != teacher.id and not is_disabled(accounts, comment.text.owner) {
+      found.push((row.key(), comment))
+    }
   }
 
   found
 }
 
-pub spec fn is_awaiting(db: State, user: User, id: Str, saved: Attempt) -> Bool {
+pub spec fn is_awaiting(db: State, accounts: Members, user: User, id: Str, saved: Attempt) -> Bool {
   identical(db.attempts.row(id), some(saved))
     and saved.origin.student_id != user.id
+    and accounts.get(saved.origin.student_id)?.disabled != true
     and saved.written().rating is not none
     and every row in db.thread(id) {
       row.1.author_id == row.1.text.owner or row.1.times_rated != saved.times_rated
@@ -284,17 +308,23 @@ pub spec fn is_awaiting(db: State, user: User, id: Str, saved: Attempt) -> Bool 
 }
 
 // For a teacher, the newest rated attempts of other people's that no teacher has answered.
-pub fn awaiting_comment(db: State, user: User, count: Size) -> List<(Text, Attempt)> {
+pub fn awaiting_comment(
+  db: State,
+  accounts: Members,
+  user: User,
+  count: Size,
+) -> List<(Text, Attempt)> {
   claim succeeds and result.size <= count and (teaches(user) or result.is_empty())
-  claim succeeds and every row in result { is_awaiting(db, user, row.0, row.1) }
+  claim succeeds and every row in result { is_awaiting(db, accounts, user, row.0, row.1) }
 
   var found = List<(Text, Attempt)>()
   if not is_teacher(user) { return found }
   for row in db.attempts.all_by(it => it.rated).reversed() {
-    invariant every earlier in found { is_awaiting(db, user, earlier.0, earlier.1) }
+    invariant every earlier in found { is_awaiting(db, accounts, user, earlier.0, earlier.1) }
 
     if found.size == count { break }
     (id, saved) = (row.key(), row.value())
+    if is_disabled(accounts, saved.origin.student_id) { continue }
     is_answered = thread(db, user, id).any(((_, comment)) => comment.answers(saved))
     prove identical(db.attempts.row(id), some(saved))
     prove db.attempts.rows_with(it => it.rated, saved.edited_at).has(id)

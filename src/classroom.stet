@@ -1,5 +1,6 @@
 // What a teacher sees of a whole class: who has tested what, and what they found.
 import server/backend { Staff, User }
+import server/members { Members }
 import ../share/effects { Matchup }
 import ../share/experiments
 import ../share/voting { Votes, add_votes, tally_of, vote }
@@ -41,15 +42,26 @@ spec fn are_counted(votes: [Votes], db: State, dish_id: Str, class: [Text]) -> B
     }
 }
 
-// Covers everyone who has started the dish.
-export query overview(user: User, db: State, dish_id: Text) -> Classroom {
+// Covers everyone who has started the dish, and isn't disabled. A query that takes `db` can't read
+// the accounts, so this one fetches both.
+export query overview(user: User, dish_id: Text) -> Classroom {
+  claim if succeeds {
+    any overview_for(reader, _, _, id) returned reply {
+      identical((reader, id, reply), (user, dish_id, result))
+    }
+  }
+
+  overview_for(user, database.state(), database.members(), dish_id)
+}
+
+pub fn overview_for(user: User, db: State, accounts: Members, dish_id: Text) -> Classroom {
   claim if db.cooks_have_names() {
     succeeds == (access.teaches(user) and db.dishes.has(dish_id))
   }
 
   claim if succeeds {
     class = result.students.map(it => it.id)
-    db.is_class(dish_id, class) and are_counted(result.votes, db, dish_id, class)
+    db.is_class(accounts, dish_id, class) and are_counted(result.votes, db, dish_id, class)
   }
 
   claim if succeeds {
@@ -63,7 +75,7 @@ export query overview(user: User, db: State, dish_id: Text) -> Classroom {
     }
   }
 
-  student_ids = access.cooks(db, user, dish_id)
+  student_ids = access.cooks(db, accounts, user, dish_id)
   variable_count = access.dish(db, user, dish_id).recipe.variables.size
   var students = List<Student>(), votes = Map<Matchup, Votes>()
   for at, id in student_ids {
@@ -98,6 +110,8 @@ export query overview(user: User, db: State, dish_id: Text) -> Classroom {
     add_votes(edit votes, entries)
   }
 
+  prove students.map(it => it.id) == student_ids
+  prove every tally in votes.values() { is_tally(tally, db, dish_id, student_ids) }
   Classroom { students, votes: votes.values().sorted_by(it => it.matchup.order()) }
 }
 

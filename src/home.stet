@@ -1,11 +1,12 @@
 // What's on the first screen: each dish with how far along it is, and what's new.
 import server/backend { User }
+import server/members { Members }
 import ../share/experiments
 import ../share/recipe { Stage }
 import ./access
 import ./account
 import ./comments { Comment }
-import ./state { Dish, State }
+import ./state { database, Dish, State }
 import ./ticks
 
 pub data ClassProgress { started: Int, finished: Int }
@@ -23,47 +24,61 @@ pub data DishCard {
   class: ClassProgress?,
 }
 
-pub spec fn is_right(card: DishCard, db: State, user: User) -> Bool {
+pub spec fn is_right(card: DishCard, db: State, accounts: Members, user: User) -> Bool {
   db.dishes.row(card.id) is some(dish)
     and (card.title, card.goal, card.stage) == (dish.recipe.title, dish.recipe.goal, dish.stage)
     and card.variable_names == dish.recipe.variables.map(it => it.name)
     and ticks.are_right(card.tested, db, card.id, user.id)
     and card.has_started == db.has_started(card.id, user.id)
     and (card.class is not none) == (access.teaches(user) and card.stage == :open)
-    and if card.class is some(progress) { counts_the_class(progress, db, card.id) }
+    and if card.class is some(progress) { counts_the_class(progress, db, accounts, card.id) }
 }
 
-spec fn counts_the_class(progress: ClassProgress, db: State, dish_id: Str) -> Bool {
+spec fn counts_the_class(
+  progress: ClassProgress,
+  db: State,
+  accounts: Members,
+  dish_id: Str,
+) -> Bool {
   any class: List<Text> {
-    db.is_class(dish_id, class)
+    db.is_class(accounts, dish_id, class)
       and progress.started == class.size
       and progress.finished == class.count(id => ticks.has_tested_all(db, dish_id, id))
   }
 }
 
-export query dishes(user: User, db: State) -> List<DishCard> {
+// A query that takes `db` can't read the accounts, so the two here fetch both.
+export query dishes(user: User) -> List<DishCard> {
+  claim if succeeds {
+    any cards_for(reader, _, _) returned reply { identical((reader, reply), (user, result)) }
+  }
+
+  cards_for(user, database.state(), database.members())
+}
+
+pub fn cards_for(user: User, db: State, accounts: Members) -> List<DishCard> {
   claim if db.names.has(user.id) and (db.cooks_have_names() or not access.teaches(user)) {
     succeeds
   }
 
   claim if succeeds {
-    every card in result { is_right(card, db, user) }
+    every card in result { is_right(card, db, accounts, user) }
   }
 
   claim if succeeds {
     result.map(it => it.id) == access.dishes_for(db, user).reversed().map(row => row.0)
   }
 
-  access.dishes(db, user).map(((id, dish)) => card_for(db, user, id, dish))
+  access.dishes(db, user).map(((id, dish)) => card_for(db, accounts, user, id, dish))
 }
 
-fn card_for(db: State, user: User, id: Str, dish: Dish) -> DishCard {
+fn card_for(db: State, accounts: Members, user: User, id: Str, dish: Dish) -> DishCard {
   proved require identical(db.dishes.row(id), some(dish))
   claim if db.names.has(user.id) and (db.cooks_have_names() or not access.teaches(user)) {
     succeeds
   }
 
-  claim if succeeds { result.id == id and is_right(result, db, user) }
+  claim if succeeds { result.id == id and is_right(result, db, accounts, user) }
 
   DishCard {
     id,
@@ -73,7 +88,7 @@ fn card_for(db: State, user: User, id: Str, dish: Dish) -> DishCard {
     variable_names: dish.recipe.variables.map(it => it.name),
     tested: tested_by(db, user, id, dish, user.id),
     has_started: not access.notebook(db, user, id, user.id).is_empty(),
-    class: class_progress(db, user, id, dish),
+    class: class_progress(db, accounts, user, id, dish),
   }
 }
 
@@ -89,16 +104,24 @@ fn tested_by(db: State, user: User, dish_id: Str, dish: Dish, student_id: Str) -
   experiments.tested(entries, dish.recipe.variables.size)
 }
 
-fn class_progress(db: State, user: User, dish_id: Str, dish: Dish) -> ClassProgress? {
+fn class_progress(
+  db: State,
+  accounts: Members,
+  user: User,
+  dish_id: Str,
+  dish: Dish,
+) -> ClassProgress? {
   proved require identical(db.dishes.row(dish_id), some(dish))
   claim if succeeds {
     (result is not none) == (access.teaches(user) and dish.stage == :open)
   }
 
-  claim if succeeds and result is some(progress) { counts_the_class(progress, db, dish_id) }
+  claim if succeeds and result is some(progress) {
+    counts_the_class(progress, db, accounts, dish_id)
+  }
 
   if not access.is_teacher(user) or dish.stage != :open { return none }
-  class = access.cooks(db, user, dish_id)
+  class = access.cooks(db, accounts, user, dish_id)
   var finished = 0
   for student_id in class {
     if not tested_by(db, user, dish_id, dish, student_id).has(false) { finished += 1 }
@@ -118,12 +141,21 @@ pub data News { comments: List<NewComment>, results: List<NewResult> }
 
 const news_size = 8
 
-export query news(user: User, db: State) -> News {
+export query news(user: User) -> News {
+  claim if succeeds {
+    any news_for(reader, _, _) returned reply { identical((reader, reply), (user, result)) }
+  }
+
+  news_for(user, database.state(), database.members())
+}
+
+pub fn news_for(user: User, db: State, accounts: Members) -> News {
   claim if db.is_valid() { succeeds }
   claim if succeeds {
     every it in result.comments {
       db.comments.row(it.comment.id) is some(row)
         and access.is_written_to(user, row)
+        and access.is_in_listed_notebook(accounts, user, row)
         and comments.is_as_saved(it.comment, db)
     }
   }
@@ -138,13 +170,13 @@ export query news(user: User, db: State) -> News {
   claim if succeeds {
     every it in result.results {
       db.attempts.row(it.attempt.id) is some(row)
-        and access.is_awaiting(db, user, it.attempt.id, row)
+        and access.is_awaiting(db, accounts, user, it.attempt.id, row)
         and row.written().rating == it.rating
         and row.written().notes == it.notes
     }
   }
 
-  latest = access.latest_comments(db, user, news_size)
+  latest = access.latest_comments(db, accounts, user, news_size)
 
   // Each comment is shown with a link to its attempt, which mustn't be refused.
   prove if db.is_valid() {
@@ -156,7 +188,7 @@ export query news(user: User, db: State) -> News {
       attempt: link_to(db, user, saved.attempt_id),
       comment: comments.shown(db, user, id, saved),
     }),
-    results: access.awaiting_comment(db, user, news_size).map(((id, saved)) => {
+    results: access.awaiting_comment(db, accounts, user, news_size).map(((id, saved)) => {
       entry = access.unwrap(user, saved.entry)
       rating = entry.rating else panic("only rated attempts are in that index")
       NewResult { attempt: link_to(db, user, id), rating, notes: entry.notes }

@@ -1,9 +1,11 @@
 // Proves that a student learns nothing of a draft, or of anyone else's attempts and comments, from
 // what a query returns or refuses. Nothing calls this code. Each new query that a student may
-// call, and that reads those tables, needs a function here.
+// call, and that reads those tables, needs a function here. If it reads the accounts too, its
+// function takes any two sets of them.
 part privacy_lemmas
 
 import server/backend { User }
+import server/members { Members }
 import ./access { teaches }
 import ./classroom
 import ./comments
@@ -59,13 +61,19 @@ pub fn dish_tells_nothing(a: State, b: State, user: User, id: Text) -> ProofOnly
   proof_only(identical(one, other))
 }
 
-pub fn class_tells_nothing(a: State, b: State, user: User, id: Text) -> ProofOnly<Bool>
-    fails nothing {
+pub fn class_tells_nothing(
+  a: State,
+  b: State,
+  a_accounts: Members,
+  b_accounts: Members,
+  user: User,
+  id: Text,
+) -> ProofOnly<Bool> fails nothing {
   proved require look_alike(a, b, user)
   claim result
 
-  (one, other) =
-    (outcome(() => classroom.overview(user, a, id)), outcome(() => classroom.overview(user, b, id)))
+  one = outcome(() => classroom.overview_for(user, a, a_accounts, id))
+  other = outcome(() => classroom.overview_for(user, b, b_accounts, id))
   proof_only(identical(one, other))
 }
 
@@ -125,34 +133,50 @@ pub fn attempt_tells_nothing(a: State, b: State, user: User, id: Text) -> ProofO
   proof_only(identical(one, other))
 }
 
-pub fn cards_tell_nothing(a: State, b: State, user: User) -> ProofOnly<Bool> fails nothing {
+pub fn cards_tell_nothing(
+  a: State,
+  b: State,
+  a_accounts: Members,
+  b_accounts: Members,
+  user: User,
+) -> ProofOnly<Bool> fails nothing {
   proved require look_alike(a, b, user)
   claim result
 
-  one = home.dishes(user, a) catch _ { return proof_only(false) }
-  other = home.dishes(user, b) catch _ { return proof_only(false) }
+  one = home.cards_for(user, a, a_accounts) catch _ { return proof_only(false) }
+  other = home.cards_for(user, b, b_accounts) catch _ { return proof_only(false) }
   proof same_dishes(a, b, user)
 
   prove every i in 0..one.size { identical(one[i], other[i]) } by {
-    same_card(a, b, user, one[i], other[i])
+    same_card(a, b, a_accounts, b_accounts, user, one[i], other[i])
   }
 
   proof_only(identical(one, other))
 }
 
-pub fn news_tells_nothing(a: State, b: State, user: User) -> ProofOnly<Bool> fails nothing {
+pub fn news_tells_nothing(
+  a: State,
+  b: State,
+  a_accounts: Members,
+  b_accounts: Members,
+  user: User,
+) -> ProofOnly<Bool> fails nothing {
   proved require look_alike(a, b, user)
   claim result
 
-  ours = access.latest_comments(a, user, 8)
-  theirs = access.latest_comments(b, user, 8)
+  ours = access.latest_comments(a, a_accounts, user, 8)
+  theirs = access.latest_comments(b, b_accounts, user, 8)
   proof same_news(a, b, user, ours, theirs, 8)
-  one = home.news(user, a) catch _ { return proof_only(false) }
-  other = home.news(user, b) catch _ { return proof_only(false) }
+  one = home.news_for(user, a, a_accounts) catch _ { return proof_only(false) }
+  other = home.news_for(user, b, b_accounts) catch _ { return proof_only(false) }
   prove one.comments.size == ours.size and other.comments.size == ours.size
   prove every row in ours {
     identical(own_attempt(b, user, row.1.attempt_id), a.attempts.row(row.1.attempt_id))
       and own_attempt(a, user, row.1.attempt_id) is not none
+  }
+
+  prove every i in 0..ours.size {
+    one.comments[i].comment.id == ours[i].0 and other.comments[i].comment.id == ours[i].0
   }
 
   prove every i in 0..ours.size {

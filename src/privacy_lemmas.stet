@@ -66,9 +66,17 @@ proof fn same_dishes(a: State, b: State, user: User) {
   same_members_sorted(ours, theirs, (x, y) => x.0 < y.0)
 }
 
-proof fn same_card(a: State, b: State, user: User, one: home.DishCard, other: home.DishCard) {
+proof fn same_card(
+  a: State,
+  b: State,
+  a_accounts: Members,
+  b_accounts: Members,
+  user: User,
+  one: home.DishCard,
+  other: home.DishCard,
+) {
   require look_alike(a, b, user), one.id == other.id, shown_dish(a, one.id) is not none
-  require home.is_right(one, a, user), home.is_right(other, b, user)
+  require home.is_right(one, a, a_accounts, user), home.is_right(other, b, b_accounts, user)
   claim identical(one, other)
 
   same_notebook(a, b, user, one.id)

@@ -48,11 +48,14 @@ pub spec fn State.has_started(self, dish_id: Str, student_id: Str) -> Bool {
   any id: Text { @number_in(dish_id, student_id, id) is not none }
 }
 
-// Whether these are just the people who have started a dish, once each.
-pub spec fn State.is_class(self, dish_id: Str, ids: [Text]) -> Bool {
-  (every id: Text { ids.has(id) == @has_started(dish_id, id) }) and every i in 0..ids.size {
-    every j in 0..i { ids[j] != ids[i] }
-  }
+// Whether these are just the people who have started a dish and aren't disabled, once each.
+pub spec fn State.is_class(self, accounts: members.Members, dish_id: Str, ids: [Text]) -> Bool {
+  (every id: Text {
+    ids.has(id) == (@has_started(dish_id, id) and accounts.get(id)?.disabled != true)
+  })
+    and every i in 0..ids.size {
+      every j in 0..i { ids[j] != ids[i] }
+    }
 }
 
 // Every account has a name. Nothing proves that, so the claims that need it say so.
