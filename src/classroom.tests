@@ -113,3 +113,29 @@ test "a student was last active when they last saved an attempt" {
     expect tess.open_tab("/dishes/{dish_id}/class").texts(css("td time")) == ["2 minutes ago"]
   })
 }
+
+// ## People who share a name
+
+fn called_sarah(client: TestClient) -> TestClient {
+  _ = client.send(Server.account.rename(Edit.of(client.send(Server.account.my_name()), "Sarah")))
+  client
+}
+
+test "a teacher tells two Sarahs apart by their addresses, and searches for one" {
+  play(() => {
+    (tess, first, _) =
+      (signed_in("admin"), called_sarah(joined("sarah.a")), called_sarah(joined("sarah.b")))
+    dish_id = open_dish(tess)
+    _ = plan(first, dish_id, [0, 0, 1])
+    tab = tess.open_tab("/dishes/{dish_id}/class")
+    rows: List<Text> = [
+      "Sarah sarah.a@example.com 0 of 3 tested Not yet Not yet Not yet 0 now",
+      "Sarah sarah.b@example.com Not started Not yet Not yet Not yet 0",
+    ]
+    expect table_rows(tab) == rows
+    tab.type(css("input[type=search]"), "sarah.b")
+    expect becomes_true(2s, () => table_rows(tab) == [rows[1]])
+    tab.click("Sarah")
+    expect tab.texts(css(".cook")) == ["Sarah's notebook sarah.b@example.com"]
+  })
+}
