@@ -7,6 +7,7 @@ import ../share/entry { Entry }
 import ../share/recipe { Recipe, crepes }
 import ./account { joined, signed_in }
 import ./attempts { cook, copying, plan, seen_attempt }
+import ./classroom { called_sarah }
 import ./comments
 import ./dishes { open_dish, seen_dish }
 import ./main { play }
@@ -45,6 +46,27 @@ test "only staff can tell what a member's email address is" with scenarios {
     )
     pry(bo, dish_id, dish_id)
   })
+}
+
+// Signing in is left out, since the search would have her do that with the classmate's password.
+test "a student can't tell the address of a classmate who has their name" with scenarios {
+  set_time_limit(5m)
+  two_worlds.run(
+    play,
+    worlds => {
+      (tess, sarah) = (signed_in("admin"), called_sarah(invited("sarah.b").0))
+      dish_id = open_dish(tess)
+      started = worlds.secretly_either(
+        owner: tess,
+        outsiders: [sarah, anonymous()],
+        () => called_sarah(invited("sarah.a").0).post_call(copying(dish_id, [0, 0, 1])),
+        () => called_sarah(invited("sarah.c").0).post_call(copying(dish_id, [0, 0, 1])),
+      )
+      _ = tess.send(Server.classroom.overview(dish_id))
+      pry(sarah, dish_id, id_in(started))
+    },
+    except: ["POST /_calls/account/sign_in"],
+  )
 }
 
 // The search can't make up calls whose arguments have to agree, so an outsider sends those here.

@@ -9,7 +9,7 @@ import ./dishes { open_dish }
 import ./findings { fill_notebook }
 import ./main { play }
 import ./notebooks { table_rows }
-import ./people { invited, seen_person }
+import ./people { id_of, invited, seen_person }
 
 with scenarios, test_tabs
 
@@ -116,7 +116,7 @@ test "a student was last active when they last saved an attempt" {
 
 // ## People who share a name
 
-fn called_sarah(client: TestClient) -> TestClient {
+pub fn called_sarah(client: TestClient) -> TestClient {
   _ = client.send(Server.account.rename(Edit.of(client.send(Server.account.my_name()), "Sarah")))
   client
 }
@@ -137,5 +137,29 @@ test "a teacher tells two Sarahs apart by their addresses, and searches for one"
     expect becomes_true(2s, () => table_rows(tab) == [rows[1]])
     tab.click("Sarah")
     expect tab.texts(css(".cook")) == ["Sarah's notebook sarah.b@example.com"]
+  })
+}
+
+test "whoever is in the class, their row and their notebook have their own address" {
+  set_time_limit(5m)
+  play(() => {
+    tess = called_sarah(signed_in("admin"))
+    dish_id = open_dish(tess)
+    (role, has_started) =
+      each((Role.student, false), (Role.student, true), (Role.teacher, true), (Role.admin, true))
+    (other, (person, _)) = (called_sarah(joined("ann")), invited("bo", role))
+    _ = called_sarah(person)
+    for starter in [tess, other] { _ = plan(starter, dish_id, [0, 0, 1]) }
+    if has_started { _ = plan(person, dish_id, [0, 0, 1]) }
+
+    tab = tess.open_tab("/")
+    for name in ["admin", "ann", "bo"] {
+      tab.visit("/dishes/{dish_id}/class")
+      tab.click(css("tr:has(a[href$='{id_of(tess, name)}']) a"))
+      expect tab.texts(css(".cook")) == ["Sarah's notebook {name}@example.com"]
+      tab.back()
+      expect tab.texts(css("tr:has(a[href$='{id_of(tess, name)}']) .email"))
+        == ["{name}@example.com"]
+    }
   })
 }
