@@ -14,6 +14,7 @@ Who may do what:
 - A student sees the dishes that have been opened, their own attempts, and the comments on those.
 - A teacher sets dishes, reads every notebook, comments, and sees who has tested every variable.
 - An admin is a teacher who also gives out roles.
+- A student is never sent anyone else's email address.
 
 Experiments:
 - Two attempts are an experiment when they're the same student's, at the same dish, both rated, and differ in exactly one choice.
@@ -56,6 +57,7 @@ People who are disabled:
 - A teacher may keep a notebook too. A dish's class is everyone who has started it and isn't disabled, and every other student who can sign in.
 - What's in a disabled person's notebooks is left out of teachers' two lists, which fill up with the next newest. Their attempts still fix a dish's variables, and a teacher can still open them from a link.
 - A disabled teacher's comments in other people's notebooks stay listed, and still count as answers.
+- People may share a name. So teachers see each person's email address with their name, in the class's table and atop their notebook, and the table's search finds it.
 - A dish has 1 to 6 variables, each with 2 to 6 options.
 - What's typed for a dish, an attempt or a comment is kept on that device until it's saved, canceled or discarded. It stays through a sign-out, and only its own account is shown it.
 - The first screen lists the newest 8 comments that were written to you. Those are the teachers' in your notebooks, and for a teacher, also what other people write in their own.

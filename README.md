@@ -29,14 +29,14 @@ What's saved, whichever call saves it:
 - **Nothing is left dangling.** Every comment's attempt exists, and so does every attempt's dish, which isn't a draft. So what's new is never refused for a row that's missing.
 
 Who sees what:
-- **Access.** A notebook, an attempt or its comments is given to its student and to teachers, and to nobody else. Only teachers get a draft, or the class's ticks and votes.
+- **Access.** A notebook, an attempt or its comments is given to its student and to teachers, and to nobody else. Only teachers get a draft, the class's ticks and votes, or the address that goes atop a notebook.
 - **Private rows.** A query can only get at saved choices, ratings, notes and comments through one function, which refuses everyone but their student and the teachers.
-- **Nothing shows through.** Adding, changing or removing drafts, other people's attempts, or the comments on those, makes no difference to what a student gets from the eight queries in src/privacy.stet, even in a count or a refusal. Those are all the ones that a student may call and that read those rows.
+- **Nothing shows through.** Adding, changing or removing drafts, other people's attempts, or the comments on those, makes no difference to what a student gets from the eight queries in src/privacy.stet, even in a count or a refusal. Those are all the ones that a student may call and that read those rows. Nor do people's addresses, or who is disabled, make a difference to them.
 
 ### Where the proofs stop
 - They take Stet's store and sign-in on trust, and are about calls that don't panic.
 - The queries for the class and the first screen fetch the saved rows and the accounts in one line, and pass them to a function that has the proofs. Each is proved to send that function's answer for its caller. That it passes the current rows, and passes a refusal on unchanged, is only tested.
-- They end at what the server sends and what share/ works out. What the page draws from that is only tested, and so is whatever else is sent, such as students' names and which buttons to offer.
+- They end at what the server sends and what share/ works out. What the page draws from that is only tested, and so is whatever else is sent, such as students' names, whose address is whose, and which buttons to offer.
 - That a notebook, an attempt, the class or the first screen's dishes is given, and not refused, assumes that each account has a name. That's only tested.
 - "Nothing shows through" doesn't cover a mutation's reply, a query that's added later, or how long a reply takes. An open page is refreshed at each save, so a student can tell when somebody has saved something.
 - The rules for what's saved would also hold if every change were refused, or if a student's own rating or words were saved wrongly.

@@ -40,6 +40,13 @@ fn may_read_notebook(user: User, student_id: Str) -> Bool {
 // Such a person keeps their rows, but is left out of the class and of the teachers' lists.
 fn is_disabled(accounts: Members, id: Str) -> Bool { accounts.get(id)?.disabled == true }
 
+// People may share a name, so a teacher is also given their addresses. Nobody else gets any.
+pub fn email(accounts: Members, user: User, id: Str) -> Text? {
+  claim result == (if teaches(user) { accounts.get(id)?.name } else { none })
+
+  if is_teacher(user) { accounts.get(id)?.name } else { none }
+}
+
 // This is the only way that a query can look inside what a student has written.
 pub fn unwrap<T: Copy + Owned>(user: User, stored: Private<T>) -> T {
   claim succeeds == reads_for(user, stored.owner)

@@ -24,6 +24,12 @@ export mutation rename(user: User, edit db: State, name: Edit<UserName>) -> User
   chosen
 }
 
+export query email_of(user: User, id: Text) -> Text? {
+  claim if succeeds and result is not none { access.teaches(user) }
+
+  access.email(database.members(), user, id)
+}
+
 export query is_teacher(user: User) -> Bool { access.is_teacher(user) }
 export query is_admin(user: User) -> Bool { user.role >= Role.admin.rank() }
 

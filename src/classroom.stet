@@ -14,6 +14,7 @@ import ./ticks
 pub data Student {
   key id: Text,
   name: Text,
+  email: Text?,
   tested: List<Bool>,
   cooked_count: Int,
   best_rating: Int?,
@@ -101,6 +102,7 @@ pub fn overview_for(user: User, db: State, accounts: Members, dish_id: Text) -> 
     students.push(Student {
       id,
       name: account.name_of(db, id),
+      email: access.email(accounts, user, id),
       tested: experiments.tested(entries, variable_count),
       cooked_count: entries.count(it => it.is_cooked()),
       best_rating: entries.filter_map(it => it.rating).max(),
@@ -115,12 +117,16 @@ pub fn overview_for(user: User, db: State, accounts: Members, dish_id: Text) -> 
   Classroom { students, votes: votes.values().sorted_by(it => it.matchup.order()) }
 }
 
-pub data Classmate { id: Text, name: Text }
+pub data Classmate { id: Text, name: Text, email: Text }
 
 // Every student who can sign in, so that the page can also list those who haven't started.
 export query roster(_teacher: Staff) -> List<Classmate> {
   database.members()
     .list().items
     .filter(it => it.role == Role.student.rank() and not it.disabled and not it.invited)
-    .map(it => Classmate { id: it.id, name: account.name_of(database.state(), it.id) })
+    .map(it => Classmate {
+      id: it.id,
+      name: account.name_of(database.state(), it.id),
+      email: it.name,
+    })
 }

@@ -40,10 +40,10 @@ test "a teacher sees who has tested every variable" {
     tab = tess.open_tab("/dishes/{dish_id}/class")
     expect tab.texts(css(".stats dd")) == ["1 of 4", "1", "10"]
     expect table_rows(tab) == [
-      "bo Every variable tested Tested Tested Tested 4 9 now",
-      "ann 2 of 3 tested Tested Tested Not yet 5 8 now",
-      "cy 0 of 3 tested Not yet Not yet Not yet 1 3 now",
-      "di Not started Not yet Not yet Not yet 0",
+      "bo bo@example.com Every variable tested Tested Tested Tested 4 9 now",
+      "ann ann@example.com 2 of 3 tested Tested Tested Not yet 5 8 now",
+      "cy cy@example.com 0 of 3 tested Not yet Not yet Not yet 1 3 now",
+      "di di@example.com Not started Not yet Not yet Not yet 0",
     ]
 
     _ = cook(ann, dish_id, [0, 0, 0], 2)
@@ -93,6 +93,7 @@ test "an empty class says so, and a student can't see the class" {
     expect not ann.open_tab("/dishes/{dish_id}").is_visible("Class")
     expect ann.send(Server.classroom.overview(dish_id)) fails e
       and e.message == "Only a teacher can see the class."
+    expect ann.send(Server.account.email_of(id_of(tess, "admin"))) is none
     expect ann.send(Server.classroom.roster()) fails e and e.kind is :forbidden
   })
 }

@@ -1,15 +1,16 @@
 // Whatever the limits allow can be read, on a phone too. These tests run in Chromium.
 import calls { Edit, Seen }
 import test_tabs { BrowserTab, css }
-import server/scenarios { TestClient }
+import server/scenarios { TestClient, anonymous, checkpoint }
 import ../share/entry { Entry, max_attempts }
 import ../share/recipe { Label, Recipe, crepes, max_options, max_variables, variable }
-import ./account { joined, signed_in }
+import ./account { code_mailed_to, joined, signed_in }
 import ./attempts { plan }
 import ./dishes { open_dish }
 import ./main { play }
 import ./people { id_of }
 import ./comments
+import ./reset
 
 with scenarios, test_tabs
 
@@ -110,5 +111,23 @@ test "no screen is wider than its window, though each text is one word as long a
     })
 
     expect too_wide == []
+  })
+}
+
+test "the longest address can be read in the class's table and atop its notebook" {
+  play(() => {
+    tess = signed_in("admin")
+    dish_id = open_dish(tess)
+    address: Text = "{word(64)}@{word(63)}.{word(63)}.{word(57)}.com"
+    since = checkpoint()
+    tess.send(Server.people.invite("ann", address, :student))
+    anonymous().send(Server.reset.set_password(code_mailed_to(address, since), "a-password"))
+
+    tab = tess.open_tab("/dishes/{dish_id}/class")
+    tab.resize(widths[each(0..widths.size)], 800)
+    expect tab.texts(css(".email")) == [address]
+    expect not tab.overflows_horizontally(css("html, .email"))
+    tab.click("ann")
+    expect tab.is_visible(address) and not tab.overflows_horizontally(css("html"))
   })
 }

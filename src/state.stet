@@ -85,7 +85,7 @@ pub CommentIndexes is store.Indexes<Text, Comment> {
 }
 
 pub type State {
-  // By user id. Show these to others, and not email addresses.
+  // By user id. Show these to others. Only teachers are shown email addresses.
   pub names: store.Table<Text, UserName> = store.Table(),
   // By user id, how often someone has been given a role, disabled or enabled.
   pub account_changes: store.Table<Text, Int> = store.Table(),

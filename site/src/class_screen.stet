@@ -32,6 +32,7 @@ fn not_started(roster: [Classmate], started: [Student], variable_count: Size) ->
   roster.filter(it => not started_ids.has(it.id)).map(it => Student {
     id: it.id,
     name: it.name,
+    email: it.email,
     tested: List.filled(variable_count, false),
     cooked_count: 0,
     best_rating: none,

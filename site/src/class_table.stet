@@ -34,7 +34,7 @@ const progress_options = [
 // A variable's column is named by its position.
 fn columns_of(dish: Dish) -> List<data_table.Column> {
   var columns: List<data_table.Column> = [
-    data_table.column("student.name", "Student"),
+    data_table.column("student.name", "Student", also_shows: ["student.email"]),
     data_table.column("progress", "Progress", options: progress_options, searchable: false),
   ]
   for i, variable in dish.recipe.variables {
@@ -65,6 +65,7 @@ pub view ClassTable(dish: Dish, students: [Student]) {
           <a class="row-link name" href="/dishes/{dish.id}/class/{row.student.id}">
             {row.student.name}
           </a>
+          if row.student.email is some(email) { <small class="email muted">{email}</small> }
         }
         "progress" => <ProgressBadge row={row}/>
         "student.last_active" => {

@@ -2,6 +2,7 @@
 import avatar { Avatar }
 import icons { Icon }
 import ../../share/experiments
+import ../../src/account
 import ../../src/notebooks { Notebook }
 import ./attempt_table { AttemptTable }
 import ./choices { entries_of }
@@ -21,10 +22,14 @@ view StudentNotebookScreen(
   student_id: Text,
 ) at "/dishes/{dish_id}/class/{student_id}" in DishLayout {
   live notebook = await Server.notebooks.of_student(dish_id, student_id)
+  live email = await Server.account.email_of(student_id)
 
   <div class="row">
     <Avatar name={@notebook.student_name} aria-hidden="true"/>
-    <h2>"{@notebook.student_name}'s notebook"</h2>
+    <hgroup class="cook">
+      <h2>"{@notebook.student_name}'s notebook"</h2>
+      if @email is some(email) { <p>{email}</p> }
+    </hgroup>
   </div>
   <NotebookPages notebook={@notebook}/>
 }
