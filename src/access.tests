@@ -20,7 +20,7 @@ import ./roles { Role }
 // something, list that here.
 test "each route keeps users apart" with scenarios {
   set_time_limit(5m)
-  access_test.run(play, set_up_users, [
+  access_test.run(play_with_leavers, set_up_users, [
     :shared("/_calls/account/join"),
     :shared("/_calls/reset/*"),
     // An open dish is for every student.
@@ -193,7 +193,7 @@ test "a student can't tell whether there's a comment on another's attempt" with 
 // mean that a mutation lacks a refusal of its own.
 test "no call breaks a rule" (seed: request_search.Seed) with scenarios {
   set_time_limit(5m)
-  request_search.run(play, seed, set_up_users)
+  request_search.run(play_with_leavers, seed, set_up_users)
 }
 
 const only_for_teachers = "/_calls/dishes/* except /_calls/dishes/get"
@@ -204,13 +204,29 @@ const only_for_admins = """
   /_calls/people/set_disabled
   """
 
+// The test copies the set-up's decisions onto other people, and one about a leaver would make the
+// call that removes them stale. So leavers start with a count of changes that no such copy has.
+fn play_with_leavers(scene: fn()) {
+  play(() => {
+    admin = signed_in("admin")
+    for name in access_test.names {
+      (_, id) = invited("left-{name}", :teacher)
+      for role in [Role.student, :admin, :teacher] {
+        admin.send(Server.people.set_role(seen_person(admin, id), role))
+      }
+    }
+
+    scene()
+  })
+}
+
 // This is called for each of two users, on one server. If the test can't make an export work, it
 // prints a line to add here, and a release waits for that.
 fn set_up_users(name: Str) -> Customer {
   (user, signed_out, admin) = (joined(name), joined("old-{name}"), signed_in("admin"))
   expect signed_out.post("/_calls/sign_out", "").status() == 204
-  ((clerk, _), (leaver, leaver_id)) =
-    (invited("clerk-{name}", :teacher), invited("left-{name}", :teacher))
+  (clerk, _) = invited("clerk-{name}", :teacher)
+  (leaver, leaver_id) = (signed_in("left-{name}"), id_of(admin, "left-{name}"))
   joined("new-{name}").send(Server.account.change_password("a-password", "another-password"))
   use_every_feature(user, admin, name)
   change_people(admin, name)
