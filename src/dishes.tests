@@ -59,6 +59,38 @@ test "two variables, or two options of one, can't have the same name" with scena
   })
 }
 
+// Whether a dish is saved with these as two options of a variable, and as two variables' names.
+fn accepts_pair(teacher: TestClient, one: Label, other: Label) -> (Bool, Bool) {
+  as_options = Recipe { ..crepes(), variables: [variable(1, "Flour", [one, "Teff", other])] }
+  as_names = Recipe {
+    ..crepes(),
+    variables: [variable(1, one, ["Yes", "No"]), variable(2, other, ["Yes", "No"])],
+  }
+
+  (is_saved(teacher, as_options), is_saved(teacher, as_names))
+}
+
+fn is_saved(teacher: TestClient, recipe: Recipe) -> Bool {
+  added = teacher.post_call(Server.dishes.add(recipe))
+  id = teacher.send(Server.dishes.add(crepes()))
+  edited = teacher.post_call(Server.dishes.update(id, Edit.of(crepes(), recipe)))
+  expect added.status() is 200 | 400 and edited.status() == added.status()
+  added.status() == 200
+}
+
+test "names that only differ by their spacing, or by what can't be seen, are refused"
+    with scenarios {
+  play(() => {
+    tess = signed_in("admin")
+    expect accepts_pair(tess, "Strong white", "Strong  white") == (false, false)
+    expect accepts_pair(tess, "Strong white", "Strong\u{a0}white") == (false, false)
+    expect accepts_pair(tess, "Rye", "Rye\u{200b}") == (false, false)
+    expect accepts_pair(tess, "Wholemeal", "Whole\u{ad}meal") == (false, false)
+    expect accepts_pair(tess, "Wholemeal", "Whole meal") == (true, true)
+    expect accepts_pair(tess, "1.5 h", "15 h") == (true, true)
+  })
+}
+
 // The page can't build these, so they're written out as anyone could send them.
 test "a variable has 2 to 6 options, and starts from one of them" with scenarios {
   play(() => {
