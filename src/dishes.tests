@@ -1,6 +1,6 @@
 import test_tabs { BrowserTab, css, open_tab }
 import server/scenarios { TestClient, anonymous, wait }
-import ../share/recipe { crepes, variable }
+import ../share/recipe { Variables, crepes, variable }
 import ./account { join_by_form, joined, signed_in }
 import ./attempts { plan }
 import ./home
@@ -89,6 +89,70 @@ test "names that only differ by their spacing, or by what can't be seen, are ref
     expect accepts_pair(tess, "Wholemeal", "Whole meal") == (true, true)
     expect accepts_pair(tess, "1.5 h", "15 h") == (true, true)
   })
+}
+
+// A name is made of what a reader sees, and then written out in some way that reads the same.
+type Glyph = a | e_acute | dot | gap
+type Space = Size where it < 8
+type Unseen = Size where it < 8
+data Writing { is_capital: Bool, is_composed: Bool, spaces: [Space; 2], unseen: Unseen }
+
+const spaces: List<Text> = [" ", "  ", "\u{a0}", "\n", "\r\n", "\t", "\u{202f}", "\u{3000}"]
+
+const unseen: List<Text> = [
+  "",
+  "\u{200b}",
+  "\u{200c}",
+  "\u{200d}",
+  "\u{ad}",
+  "\u{2060}",
+  "\u{feff}",
+  "\u{200e}",
+]
+
+fn written(glyph: Glyph, way: Writing) -> Text {
+  hidden = unseen[way.unseen]
+  match glyph {
+    :a => "{hidden}{if way.is_capital { "A" } else { "a" }}"
+    :e_acute => if way.is_composed { "\u{c9}{hidden}" } else { "e{hidden}\u{301}" }
+    :dot => ".{hidden}"
+    :gap => "{spaces[way.spaces[0]]}{hidden}{spaces[way.spaces[1]]}"
+  }
+}
+
+// Each name starts with a gap and a letter, so it isn't blank.
+fn name_from(glyphs: [Glyph; 3], ways: [Writing; 5]) -> Label {
+  parts = [Glyph.gap, Glyph.a, glyphs[0], glyphs[1], glyphs[2]]
+  Label(List.filled_by(5, i => written(parts[i], ways[i])).join(""))
+}
+
+fn as_read(glyphs: [Glyph; 3]) -> List<Glyph> {
+  var seen = List<Glyph>()
+  for glyph in glyphs {
+    if glyph != :gap or seen.last() != Glyph.gap { seen.push(glyph) }
+  }
+
+  if seen.last() == Glyph.gap { _ = seen.pop() }
+  seen
+}
+
+test "two names are refused just when they read the same, however they're written" (
+  glyphs: [Glyph; 3],
+  other_glyphs: [Glyph; 3],
+  ways: [Writing; 5],
+  other_ways: [Writing; 5],
+) {
+  compared = each(glyphs, other_glyphs)
+  names = [name_from(glyphs, ways), name_from(compared, other_ways)]
+  variables = each<Variables>(
+    [variable(1, "Flour", names)],
+    [variable(1, names[0], ["Yes", "No"]), variable(2, names[1], ["Yes", "No"])],
+  )
+  if as_read(glyphs) == as_read(compared) {
+    expect check_names(Recipe { ..crepes(), variables }) fails _
+  } else {
+    check_names(Recipe { ..crepes(), variables })
+  }
 }
 
 // The page can't build these, so they're written out as anyone could send them.
