@@ -6,7 +6,6 @@
 - **May students read each other's notebooks?** The brief only forbids copying and editing. Here they can't read them either.
 - **May a teacher rewrite the ingredients or the method once students have started?** Here she may, and attempts from before and after still count as differing in one choice. The alternative is to fix those with the variables.
 - **May a student correct the choices of an attempt that's been copied?** Here they may, and its copies are then shown as changed from the corrected choices, which aren't the ones that were copied. The alternative is to refuse that, or to save what each copy began with.
-- **Must names look different?** Here two people may have the same name, or an invisible one, and the class's table shows nothing else to tell them apart. Two options may also differ only by a doubled space or an invisible character. The alternatives are to show teachers each email address there, and to compare options more loosely.
 
 ## Rules that must always hold
 Who may do what:
@@ -33,7 +32,7 @@ Attempts:
 Dishes:
 - Only a teacher sets, edits, opens, closes or deletes a dish.
 - Once a dish has an attempt, its variables and their options are fixed, and it can't be deleted or hidden.
-- No two variables have the same name, and nor do two options of one variable. Case, and spaces at either end, make no difference.
+- No two variables have the same name, and nor do two options of one variable. Case, white space at either end and invisible characters make no difference, and any run of white space counts as one space. A dish that was already saved with such names still works, and its words can be edited, but a change to its variables has to mend them.
 
 Comments:
 - Only a teacher, or the student whose attempt it is, comments on an attempt, and only in their own name.

@@ -23,7 +23,7 @@ What people are shown:
 
 What's saved, whichever call saves it:
 - **Attempts.** No call can add, edit or delete an attempt in someone else's notebook, or record one as a copy of anything but the starting recipe or the same student's attempt at that dish. Attempts only change while their dish is open, and only take the teacher's options. Which attempt it was copied from never changes, and that one isn't deleted, though its student can still correct it. A new one's number is one more than the highest in its notebook, and none is added past 100.
-- **Dishes.** Only a teacher changes a dish. Once it has an attempt, its variables stay as they are, and it isn't deleted or hidden. It's never given two variables of the same name, or two such options of one.
+- **Dishes.** Only a teacher changes a dish. Once it has an attempt, its variables stay as they are, and it isn't deleted or hidden. It's never given two variables of the same name, or two such options of one. Which names count as the same is only tested.
 - **Comments.** Only a teacher or the attempt's student adds one, in their own name, and none is added past 200 on an attempt. Nobody adds one to their own notebook once 200 of their own are counted there, though the counting is only tested. A comment is never edited, and is only removed by its author or with its attempt.
 - **Answers.** When an attempt is rated, for the first time or afresh, none of the comments that it already has answers it. A correction changes nothing about which do.
 - **Nothing is left dangling.** Every comment's attempt exists, and so does every attempt's dish, which isn't a draft. So what's new is never refused for a row that's missing.
@@ -51,11 +51,22 @@ Who sees what:
 - That a student can't tell from any reply, a mutation's included, whether there's a draft, another's attempt or a comment on it, or what those say. Nor can they tell a member's email address.
 - That a result waits whenever it should. Generated histories of ratings, comments and restarts are compared with a plain model.
 - That disabling someone hides just what deleting their attempts would, and that enabling them brings it all back.
+- That names which read the same are refused, and that others aren't.
 - Joining, signing in, and who may give roles.
 - The averages, the class's other figures, who hasn't started, the advice on what to cook next, and all that the page draws. These are compared with answers that were worked out by hand.
 - Lost replies, requests that arrive late, screens that are out of date, crashes and restarts.
 - That unsaved typing comes back after a reload or a link, and that two teachers' edits keep the starting option that was marked.
 - That each screen fits a phone, with the longest words and the deepest family tree.
+
+## Names that look alike
+Two variables' names, or two options of one variable, are compared without regard to case, to how an accented letter was typed, or to white space at either end. Any run of white space counts as one space. The characters that Unicode calls default-ignorable are left out, which include the zero-width space, the joiners and the soft hyphen. So two emoji that differ only by those, such as the flags of Scotland and Wales, count as the same.
+
+These still get through:
+- Letters and signs that only resemble one another, such as a Latin and a Cyrillic "a", "l" and "I", "-" and "–", or full-width letters.
+- A blank that Unicode doesn't count as white space or as ignorable, such as the empty Braille pattern or a control character.
+- Text that's typed backward behind a right-to-left override.
+- One name that's wholly invisible, though not two.
+- Whatever a dish was already saved with.
 
 ## How much one account can save
 Anyone may join, and a student can save about 2.4 MB at each dish that's been opened: 100 attempts' notes and 200 comments, each of 2,000 characters of up to 4 bytes. Nothing limits how many accounts someone with many addresses makes. A teacher's comments in other people's notebooks are only limited to 200 on each attempt.

@@ -1,10 +1,9 @@
 // The dishes that teachers set.
 import calls { Edit, Seen }
-import unicode
 import server/backend { Staff, Tx, User }
 import ../share/recipe { Label, Recipe, Stage }
 import ./access
-import ./rule_checks { has_no_twins }
+import ./rule_checks { has_no_twins, look_of }
 import ./state { State }
 
 // A dish as it's shown. A teacher who opens, closes or deletes it passes this back, so that they
@@ -35,13 +34,20 @@ export mutation add(_teacher: Staff, edit db: State, edit tx: Tx, recipe: Recipe
 export mutation update(teacher: Staff, edit db: State, id: Text, change: Edit<Recipe>) -> Recipe {
   saved = access.dish_to_change(db, teacher, id)
   edited = change.over(saved.recipe)
-  check_names(edited)
-  if edited.variables != saved.recipe.variables and db.has_attempts(id) {
-    fail calls.invalid("Someone has started this dish, so its variables can't change any more.")
-  }
-
+  check_edit(saved.recipe, edited, db.has_attempts(id))
   db.dishes.put(id, state.Dish { ..saved, recipe: edited })
   edited
+}
+
+// A dish's words can always be edited, even if it was saved with names that are now refused.
+fn check_edit(saved: Recipe, edited: Recipe, has_attempts: Bool) {
+  claim if edited.variables == saved.variables { succeeds }
+
+  if edited.variables == saved.variables { return }
+  check_names(edited)
+  if has_attempts {
+    fail calls.invalid("Someone has started this dish, so its variables can't change any more.")
+  }
 }
 
 export mutation set_open(teacher: Staff, edit db: State, seen: Seen<Dish>, is_open: Bool) {
@@ -91,10 +97,10 @@ fn first_repeat(names: [Label]) -> Text? {
   for at, name in names {
     invariant has_no_twins(names[..at])
     invariant every key: Text {
-      earlier.has(key) == names[..at].any(it => unicode.name_key(it) == key)
+      earlier.has(key) == names[..at].any(it => look_of(it) == key)
     }
 
-    key = unicode.name_key(name)
+    key = look_of(name)
     if earlier.has(key) { return Text(name.trim()) }
     earlier.add(key)
   }

@@ -155,6 +155,15 @@ test "two names are refused just when they read the same, however they're writte
   }
 }
 
+test "a dish that was saved with look-alikes can be reworded, but not given new ones" {
+  saved = Recipe { ..crepes(), variables: [variable(1, "Flour", ["Rye", "Rye\u{200b}"])] }
+  check_edit(saved, Recipe { ..saved, goal: "Thin" }, each(false, true))
+  check_edit(saved, crepes(), false)
+
+  varied = Recipe { ..saved, variables: [variable(1, "Flour", ["Rye", "Rye\u{ad}"])] }
+  expect check_edit(saved, varied, false) fails _
+}
+
 // The page can't build these, so they're written out as anyone could send them.
 test "a variable has 2 to 6 options, and starts from one of them" with scenarios {
   play(() => {

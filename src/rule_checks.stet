@@ -111,6 +111,7 @@ pub fn fresh_results_wait(before: State, after: State) -> Bool {
   })
 }
 
+// Variables that were saved before names were compared this way may stay as they are.
 pub fn names_differ(before: State, after: State) -> Bool {
   after.dishes.all_new_values(
     before.dishes,
@@ -120,9 +121,20 @@ pub fn names_differ(before: State, after: State) -> Bool {
   )
 }
 
+// Two names look alike if this is the same for both. What can't be seen goes first, since it may
+// stand between two spaces, or between a letter and its accent.
+pub fn look_of(name: Str) -> Text {
+  var visible = ""
+  for c in name.chars {
+    if not unicode.is_default_ignorable(c) { visible.push_char(c) }
+  }
+
+  unicode.name_key(unicode.words(visible).join(" "))
+}
+
 pub spec fn has_no_twins(names: [Label]) -> Bool {
   every i in 0..names.size {
-    every j in 0..i { unicode.name_key(names[j]) != unicode.name_key(names[i]) }
+    every j in 0..i { look_of(names[j]) != look_of(names[i]) }
   }
 }
 
@@ -130,7 +142,7 @@ fn are_distinct(names: [Label]) -> Bool {
   claim result == has_no_twins(names)
 
   for i, name in names {
-    if names[..i].any(other => unicode.name_key(other) == unicode.name_key(name)) { return false }
+    if names[..i].any(other => look_of(other) == look_of(name)) { return false }
   }
 
   true

@@ -199,7 +199,7 @@ test "any teacher's comment answers a rating that's older than the count" {
 }
 
 test "no two variables have the same name, and nor do two options of one" {
-  (name, label) = (each("Milk", "FLOUR "), each("Whole", " plain"))
+  (name, label) = (each("Milk", "FLOUR ", "Fl\u{ad}our"), each("Whole", " plain", "Oat\u{200b}"))
   variables: Variables = [
     variable(1, "Flour", ["Plain", "Rye"]),
     variable(2, "Heat", ["Low", "High"]),
@@ -210,6 +210,16 @@ test "no two variables have the same name, and nor do two options of one" {
     name == "Milk" and label == "Whole",
     "no two variables have the same name, and nor do two options of one",
   )
+}
+
+test "a dish that was saved with look-alikes can still be reworded, closed and cooked" {
+  twins = Recipe { ..crepes(), variables: [variable(1, "Flour", ["Rye", "Rye\u{200b}"])] }
+  var before = State {}
+  before.dishes.insert("bread", Dish { recipe: twins, stage: :open })
+  changed = Dish { recipe: Recipe { ..twins, goal: "Crusty" }, stage: :closed }
+  expect broken_from(before, "tess", db => db.dishes.put("bread", changed)) is none
+  cooked = attempt_by("ann", dish_id: "bread", choices: [1])
+  expect broken_from(before, "ann", db => db.attempts.put("new", cooked)) is none
 }
 
 test "an attempt's number is one more than the highest in its notebook" {
