@@ -1,22 +1,20 @@
 # Notes
 
 ## Open questions
-- **Does an attempt count before it's cooked?** The brief only says that two attempts must differ in one choice. Here both must also be rated, since a plan shows nothing about what the change did.
-- **Does the starting recipe count as an attempt?** Not here. It's the teacher's, and the brief asks for two of the same student's attempts. A student who wants it as a baseline copies it unchanged and cooks it.
-- **May students read each other's notebooks?** The brief only forbids copying and editing. Here they can't read them either.
-- **May a teacher rewrite the ingredients or the method once students have started?** Here she may, and attempts from before and after still count as differing in one choice. The alternative is to fix those with the variables.
-- **May a student correct the choices of an attempt that's been copied?** Here they may, and its copies are then shown as changed from the corrected choices, which aren't the ones that were copied. The alternative is to refuse that, or to save what each copy began with.
+There are none.
 
 ## Rules that must always hold
 Who may do what:
 - A visitor sees only the sign-in screen. Anyone may join, and starts as a student.
-- A student sees the dishes that have been opened, their own attempts, and the comments on those.
+- A student sees the dishes that have been opened, their own attempts, and the comments on those. Students can't read each other's notebooks.
 - A teacher sets dishes, reads every notebook, comments, and sees who has tested every variable.
 - An admin is a teacher who also gives out roles.
 - A student is never sent anyone else's email address.
 
 Experiments:
 - Two attempts are an experiment when they're the same student's, at the same dish, both rated, and differ in exactly one choice.
+- Only rated attempts count in experiments.
+- The starting recipe isn't a student's attempt. A student who wants it as a baseline copies it unchanged and cooks it.
 - Every such pair is found, whether or not one was copied from the other.
 - A variable counts as tested only when the student has an experiment on it.
 
@@ -45,6 +43,8 @@ People who are disabled:
 
 ## Other rules
 - A rating is a whole number from 1 to 10. A student may correct an attempt's choices, rating or notes, or take its rating back, and their experiments follow.
+- A student may correct an attempt that has been copied. Its copies are then shown as changed from the corrected choices.
+- A teacher may rewrite the ingredients and method at any time, and attempts from before and after are still compared.
 - On an attempt that isn't rated yet, canceling an edit takes back only the choices. The rating and notes stay in its form.
 - An attempt may change any number of choices. The page warns when it wouldn't be an experiment, but allows it.
 - A change is shown from the attempt that was started first to the one that was started later. Several experiments between the same two options are averaged.

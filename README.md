@@ -19,7 +19,7 @@ What people are shown:
 - **What beat what.** An option's lead over another is the difference between their ratings, added up over all of the notebook's experiments between the two. So it never leads unless it was rated higher in one of them.
 - **Votes.** Each student in that class who has compared two options has one vote between them, which goes by that lead in their own notebook. Nobody else has one.
 - **Plans.** A plan is called an experiment just when it repeats no attempt, and differs from one in a single choice.
-- **What's new.** A comment is only listed for someone that it was written to, and a student's list has their newest. An attempt only waits for a teacher if it's rated, someone else's, and has no comment but its student's since it was last rated afresh. Neither of a teacher's lists has anything from a disabled person's notebook. Their words and ratings are the saved ones. That a teacher's two lists have the newest, or anything at all, is only tested.
+- **What's new.** A comment is only listed for someone that it was written to, and a student's list has their newest. An attempt only waits for a teacher if it's rated, someone else's, and has no comment but its student's since it was last rated afresh. Their words and ratings are the saved ones. Neither of a teacher's lists has anything from a disabled person's notebook. That a teacher's two lists have the newest, or anything at all, is only tested.
 
 What's saved, whichever call saves it:
 - **Attempts.** No call can add, edit or delete an attempt in someone else's notebook, or record one as a copy of anything but the starting recipe or the same student's attempt at that dish. Attempts only change while their dish is open, and only take the teacher's options. Which attempt it was copied from never changes, and that one isn't deleted, though its student can still correct it. A new one's number is one more than the highest in its notebook, and none is added past 100.
