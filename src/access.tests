@@ -29,7 +29,20 @@ test "each route keeps users apart" with scenarios {
   ])
 }
 
-// The test above lets a `:shared` route send anything. This one plays a scene twice, changing only
+// The test above can't replay these two, since each only works once.
+test "a student can't withdraw an invitation, and a leaver can't delete an attempt" with scenarios {
+  play(() => {
+    (admin, ann, (leaver, leaver_id)) = (signed_in("admin"), joined("ann"), invited("bo", :teacher))
+    admin.send(Server.people.invite("cy", "cy@example.com", :student))
+    expect ann.send(Server.people.withdraw(id_of(admin, "cy"))) fails e and e.kind is :forbidden
+
+    seen = seen_attempt(leaver, plan(leaver, open_dish(admin), [0, 0, 1]))
+    admin.send(Server.people.set_disabled(seen_person(admin, leaver_id), true))
+    expect leaver.send(Server.attempts.delete(seen)) fails e and e.kind is :signed_out
+  })
+}
+
+// The first test lets a `:shared` route send anything. This one plays a scene twice, changing only
 // a secret, and fails if any route then sends an outsider something different. Copy it for each
 // thing that your app hides, such as a private title or a bid. The outsider is invited, so that the
 // search also sees how a password is set.
