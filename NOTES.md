@@ -17,6 +17,12 @@ Experiments:
 - The starting recipe isn't a student's attempt. A student who wants it as a baseline copies it unchanged and cooks it.
 - Every such pair is found, whether or not one was copied from the other.
 - A variable counts as tested only when the student has an experiment on it.
+- An option counts as tried only when it's on either side of an experiment on its variable. Cooking it isn't enough.
+
+The recipe to keep:
+- A recipe to keep was rated at least twice by its own student, who has tried every option and has no version that scores higher.
+- Following the advice always ends in a recipe to keep, whatever the ratings, unless the notebook fills. Each change that it suggests is an experiment that tries an untried option.
+- Only its student and teachers learn anything about a recipe to keep.
 
 Attempts:
 - Every attempt starts from the teacher's starting recipe, or from an earlier attempt of the same student's at the same dish.
@@ -39,7 +45,7 @@ Comments:
 - A comment on an unrated attempt never counts as answering its result. The exception is a rating from before the app counted ratings (January 2027), which any teacher's comment answers.
 
 People who are disabled:
-- A disabled person has no effect on the class's table, figures or votes, or on the first screen's counts, and loses nothing that they saved. Enabling them brings everything back.
+- A disabled person has no effect on the class's table, figures, votes or counts of recipes to keep, or on the first screen's counts, and loses nothing that they saved. Enabling them brings everything back.
 
 ## Other rules
 - A rating is a whole number from 1 to 10. A student may correct an attempt's choices, rating or notes, or take its rating back, and their experiments follow.
@@ -48,13 +54,27 @@ People who are disabled:
 - On an attempt that isn't rated yet, canceling an edit takes back only the choices. The rating and notes stay in its form.
 - An attempt may change any number of choices. The page warns when it wouldn't be an experiment, but allows it.
 - A change is shown from the attempt that was started first to the one that was started later. Several experiments between the same two options are averaged.
+- A verdict with experiments that favor each of its two options is marked "Mixed", with how many favor each and how many tie. That changes no lead or vote.
+- A verdict with more than three experiments has them folded away until they're asked for. With more than 12 experiments, the chart draws one variable's lines at a time, which the reader picks from those that have any.
+- Each variable's findings name its untried options.
+- A version is one set of choices that a student has rated in a notebook. Its score is the average of those ratings. Scores are compared exactly, and shown to one decimal, with a half rounded up and no ".0".
+- The best version has the highest score. Ties go to more ratings, and then to the highest-numbered rated attempt. The notebook shows it, and suggestions copy its highest-numbered rated attempt.
+- The recipe to keep is the best version, once every option is tried and that version has at least two ratings. It follows every correction and deletion, so it can change or go. Plans don't affect it.
+- Its page has the dish's title, the choices, the score, the ingredients, the method, and the notes of that version's rated attempts, and prints without menus or buttons. The notebook links to it, even once the dish is closed. Without a recipe to keep, the page says what's missing.
+- The advice is the first of these that applies:
+  1. Cook the newest plan, begin, or test the first untested variable by moving the best version on to its next option.
+  2. Try the first untried option, in the teacher's order of variables and options. If the best version already has it, change to the next option, wrapping round.
+  3. Cook the best version again, if it has one rating.
+  4. See the recipe to keep. Students may go on cooking.
+- Where the advice needs a new attempt and the notebook is full, it says so instead. A full notebook's findings suggest no new attempt either.
+- The class's table has each person's count of tried options, their best version's score and a link to any recipe to keep, and can be filtered to those with or without one. The class's screen counts those recipes, and how many of them use each option.
 - In what the class found, each student has one vote between two options, for the one that they rated higher on average. Only teachers see it.
 - A new dish is a draft, which only teachers see. Once opened, it can be closed and reopened, and its words can always be edited. Comments go on after it's closed.
 - Opening or closing a dish, giving a role, and disabling or enabling someone are refused if another such decision about that dish or person has come since the screen was drawn, even one that was then undone.
 - A comment that there's no room for is refused with the limit, and what was typed stays. Deleting a comment, or its attempt, makes room. A notebook that was already over the limit keeps its comments.
 - There's one course, and every teacher may change every dish.
 - A teacher may keep a notebook too. A dish's class is everyone who has started it and isn't disabled, and every other student who can sign in.
-- What's in a disabled person's notebooks is left out of teachers' two lists, which fill up with the next newest. Their attempts still fix a dish's variables, and a teacher can still open them from a link.
+- What's in a disabled person's notebooks is left out of teachers' two lists, which fill up with the next newest. Their attempts still fix a dish's variables, and a teacher can still open them, and their recipe to keep, from a link.
 - A disabled teacher's comments in other people's notebooks stay listed, and still count as answers.
 - People may share a name. So teachers see each person's email address with their name, in the class's table and atop their notebook, and the table's search finds it.
 - A dish has 1 to 6 variables, each with 2 to 6 options.
