@@ -35,7 +35,7 @@ Who sees what:
 
 ### Where the proofs stop
 - They take Stet's store and sign-in on trust, and are about calls that don't panic.
-- The queries for the class and the first screen fetch the saved rows and the accounts in one line, and pass them to a function that has the proofs. Each is proved to send that function's answer for its caller. That it passes the current rows, and passes a refusal on unchanged, is only tested.
+- The queries for the class and the first screen fetch the saved rows and the accounts themselves. Each is proved to work from what the store has just given it, and to send its caller the proved answer or refusal unchanged. The rows and the accounts are two reads, one straight after the other.
 - They end at what the server sends and what share/ works out. What the page draws from that is only tested, and so is whatever else is sent, such as students' names, whose address is whose, and which buttons to offer.
 - That a notebook, an attempt, the class or the first screen's dishes is given, and not refused, assumes that each account has a name. That's only tested.
 - "Nothing shows through" doesn't cover a mutation's reply, a query that's added later, or how long a reply takes. An open page is refreshed at each save, so a student can tell when somebody has saved something.

@@ -1,4 +1,5 @@
 // What a teacher sees of a whole class: who has tested what, and what they found.
+import calls { CallError }
 import server/backend { Staff, User }
 import server/members { Members }
 import ../share/effects { Matchup }
@@ -46,10 +47,16 @@ spec fn are_counted(votes: [Votes], db: State, dish_id: Str, class: [Text]) -> B
 // Covers everyone who has started the dish, and isn't disabled. A query that takes `db` can't read
 // the accounts, so this one fetches both.
 export query overview(user: User, dish_id: Text) -> Classroom {
+  claim before overview_for(reader, db, accounts, id) {
+    identical((reader, id), (user, dish_id)) and state.were_just_fetched(db, accounts)
+  }
+
   claim if succeeds {
-    any overview_for(reader, _, _, id) returned reply {
-      identical((reader, id, reply), (user, dish_id, result))
-    }
+    last overview_for returned reply and identical(reply, result)
+  }
+
+  claim if fails {
+    fails CallError(refusal) and any overview_for failed reason { identical(reason, refusal) }
   }
 
   overview_for(user, database.state(), database.members(), dish_id)

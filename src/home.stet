@@ -1,4 +1,5 @@
 // What's on the first screen: each dish with how far along it is, and what's new.
+import calls { CallError }
 import server/backend { User }
 import server/members { Members }
 import ../share/experiments
@@ -49,8 +50,13 @@ spec fn counts_the_class(
 
 // A query that takes `db` can't read the accounts, so the two here fetch both.
 export query dishes(user: User) -> List<DishCard> {
-  claim if succeeds {
-    any cards_for(reader, _, _) returned reply { identical((reader, reply), (user, result)) }
+  claim before cards_for(reader, db, accounts) {
+    identical(reader, user) and state.were_just_fetched(db, accounts)
+  }
+
+  claim if succeeds { last cards_for returned reply and identical(reply, result) }
+  claim if fails {
+    fails CallError(refusal) and any cards_for failed reason { identical(reason, refusal) }
   }
 
   cards_for(user, database.state(), database.members())
@@ -142,8 +148,13 @@ pub data News { comments: List<NewComment>, results: List<NewResult> }
 const news_size = 8
 
 export query news(user: User) -> News {
-  claim if succeeds {
-    any news_for(reader, _, _) returned reply { identical((reader, reply), (user, result)) }
+  claim before news_for(reader, db, accounts) {
+    identical(reader, user) and state.were_just_fetched(db, accounts)
+  }
+
+  claim if succeeds { last news_for returned reply and identical(reply, result) }
+  claim if fails {
+    fails CallError(refusal) and any news_for failed reason { identical(reason, refusal) }
   }
 
   news_for(user, database.state(), database.members())

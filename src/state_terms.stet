@@ -58,6 +58,13 @@ pub spec fn State.is_class(self, accounts: members.Members, dish_id: Str, ids: [
     }
 }
 
+// These are the rows and the accounts that the store last gave to this call.
+pub spec fn were_just_fetched(db: State, accounts: members.Members) -> Bool {
+  (last saved_state.Database<State>.state returned rows and identical(rows.value, db))
+    and (last saved_state.Database<State>.members returned people
+      and identical(people.value, accounts))
+}
+
 // Every account has a name. Nothing proves that, so the claims that need it say so.
 pub spec fn State.cooks_have_names(self) -> Bool {
   every id: Text {
