@@ -52,6 +52,7 @@ Who sees what:
 - That a result waits whenever it should. Generated histories of ratings, comments and restarts are compared with a plain model.
 - That disabling someone hides just what deleting their attempts would, and that enabling them brings it all back.
 - That names which read the same are refused, and that others aren't.
+- That no generated request panics or breaks a rule. The search gets every mutation to save, withdrawing an invitation included, but for setting a password, which needs the code from a mail.
 - Joining, signing in, and who may give roles.
 - The averages, the class's other figures, who hasn't started, the advice on what to cook next, and all that the page draws. These are compared with answers that were worked out by hand.
 - Lost replies, requests that arrive late, screens that are out of date, crashes and restarts.

@@ -29,7 +29,7 @@ test "each route keeps users apart" with scenarios {
   ])
 }
 
-// The test above can't replay these two, since each only works once.
+// Each of these only works once, so the test above may not get to try it.
 test "a student can't withdraw an invitation, and a leaver can't delete an attempt" with scenarios {
   play(() => {
     (admin, ann, (leaver, leaver_id)) = (signed_in("admin"), joined("ann"), invited("bo", :teacher))
@@ -236,7 +236,12 @@ fn play_with_leavers(scene: fn()) {
 // This is called for each of two users, on one server. If the test can't make an export work, it
 // prints a line to add here, and a release waits for that.
 fn set_up_users(name: Str) -> Customer {
-  (user, signed_out, admin) = (joined(name), joined("old-{name}"), signed_in("admin"))
+  // The search has to find this invitation and withdraw it by itself, since it can't replay a
+  // withdrawal. It only finds one that's near the top of the list of people.
+  admin = signed_in("admin")
+  admin.send(Server.people.invite("unwanted-{name}", "unwanted-{name}@example.com", :student))
+
+  (user, signed_out) = (joined(name), joined("old-{name}"))
   expect signed_out.post("/_calls/sign_out", "").status() == 204
   (clerk, _) = invited("clerk-{name}", :teacher)
   (leaver, leaver_id) = (signed_in("left-{name}"), id_of(admin, "left-{name}"))
@@ -254,10 +259,8 @@ fn set_up_users(name: Str) -> Customer {
   }
 }
 
-// One invitation is left open, for the search to change and withdraw.
+// This invitation is left open too, for the search to change.
 fn change_people(admin: TestClient, name: Str) {
-  admin.send(Server.people.invite("gone-{name}", "gone-{name}@example.com", :student))
-  admin.send(Server.people.withdraw(id_of(admin, "gone-{name}")))
   admin.send(Server.people.invite("due-{name}", "due-{name}@example.com", :student))
   id = id_of(admin, "due-{name}")
   for role in [Role.admin, :teacher] {
