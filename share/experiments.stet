@@ -1,6 +1,7 @@
 // Finds the experiments in a notebook, which is one student's entries for one dish, oldest first.
 // The server and the page both use this, so they can't disagree about what's been tested.
 import ./entry { Entry }
+import ./recipe { Variable }
 
 // `earlier` and `later` are positions in the notebook, and `variable` is one in the dish.
 pub data Experiment { variable: Size, earlier: Size, later: Size }
@@ -116,4 +117,65 @@ pub proof fn no_credit_without_evidence(entries: [Entry], count: Size, a: Size, 
       not tested(entries, count)[a]
     }
   }
+}
+
+// ## Options that have been tried
+
+// An option is tried when it's on either side of an experiment on its variable.
+pub spec fn is_tried(entries: [Entry], variable: Int, option: Int) -> Bool {
+  any later in 0..entries.size {
+    any earlier in 0..later {
+      is_experiment(entries, variable, earlier, later)
+        and (entries[earlier].choices[variable] == option
+          or entries[later].choices[variable] == option)
+    }
+  }
+}
+
+// One option of one variable, by their positions.
+pub data Setting { variable: Size, option: Size }
+
+pub spec fn is_offered(variables: [Variable], variable: Int, option: Int) -> Bool {
+  0 <= variable < variables.size and 0 <= option < variables[variable].options.size
+}
+
+pub spec fn comes_before(a: Setting, b: Setting) -> Bool {
+  a.variable < b.variable or (a.variable == b.variable and a.option < b.option)
+}
+
+// Every option of the dish, in the teacher's order.
+pub fn settings(variables: [Variable]) -> List<Setting> {
+  claim every it: Setting {
+    result.has(it) == is_offered(variables, it.variable, it.option)
+  }
+
+  claim result.strictly_sorted((a, b) => comes_before(a, b))
+
+  var all = List<Setting>()
+  for variable in 0..variables.size {
+    for option in 0..variables[variable].options.size { all.push(Setting { variable, option }) }
+  }
+
+  all
+}
+
+// The options that the student hasn't tried, in the teacher's order.
+pub fn untried(entries: [Entry], variables: [Variable]) -> List<Setting> {
+  claim every it: Setting {
+    result.has(it)
+      == (is_offered(variables, it.variable, it.option)
+        and not is_tried(entries, it.variable, it.option))
+  }
+
+  claim result.strictly_sorted((a, b) => comes_before(a, b))
+
+  found = find(entries)
+  settings(variables).filter(setting => not found.any(it => tries(entries, it, setting)))
+}
+
+fn tries(entries: [Entry], experiment: Experiment, setting: Setting) -> Bool {
+  Experiment { variable, earlier, later } = experiment
+  variable == setting.variable
+    and (entries[earlier].choices[variable] == setting.option
+      or entries[later].choices[variable] == setting.option)
 }

@@ -1,4 +1,5 @@
 import ./entry { Rating }
+import ./recipe { crepes }
 
 pub fn cooked(choices: List<Size>, rating: Rating) -> Entry { Entry { choices, rating } }
 
@@ -33,4 +34,22 @@ test "an attempt that changed two things is rescued by one that falls between" {
 test "changing two things again and again tests neither" {
   entries = [cooked([0, 0], 5), cooked([1, 1], 6), cooked([2, 2], 7), cooked([0, 0], 4)]
   expect tested(entries, 2) == [false, false]
+}
+
+fn untried_crepes(entries: [Entry]) -> List<(Size, Size)> {
+  untried(entries, crepes().variables).map(it => (it.variable, it.option))
+}
+
+test "an option is tried by either side of an experiment on it, and not by cooking it" {
+  expect untried_crepes([]) == [(0, 0), (0, 1), (0, 2), (1, 0), (1, 1), (2, 0), (2, 1), (2, 2)]
+
+  // Plain and Medium are in the one experiment, but it isn't on them. The last is only a plan.
+  entries = [
+    cooked([1, 0, 1], 5),
+    cooked([0, 0, 1], 6),
+    cooked([2, 1, 0], 9),
+    Entry { choices: [2, 0, 1] },
+  ]
+
+  expect untried_crepes(entries) == [(0, 2), (1, 0), (1, 1), (2, 0), (2, 1), (2, 2)]
 }

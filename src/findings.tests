@@ -49,6 +49,17 @@ test "a notebook shows every pair that differs in one choice, and what the chang
   })
 }
 
+test "each variable's findings name its untried options, even one that's been cooked" {
+  play(() => {
+    (dish_id, ann) = (open_dish(signed_in("admin")), joined("ann"))
+    _ = (cook(ann, dish_id, [0, 0, 1], 5), cook(ann, dish_id, [1, 0, 1], 6))
+    _ = (cook(ann, dish_id, [0, 1, 1], 4), cook(ann, dish_id, [2, 1, 0], 9))
+    tab = ann.open_tab("/dishes/{dish_id}")
+    expect [1, 2, 3].map(it => tab.texts(css(".color-{it} .untried")).join(""))
+      == ["Untried: Overnight", "", "Untried: Low, Medium, and High"]
+  })
+}
+
 test "rating a plan makes its experiment, and deleting it takes that away" {
   play(() => {
     (dish_id, ann) = (open_dish(signed_in("admin")), joined("ann"))

@@ -12,6 +12,7 @@ pub view Findings(notebook: Notebook) {
   live variables = notebook.dish.recipe.variables
   live entries = entries_of(notebook)
   live tested = experiments.tested(@entries, @variables.size)
+  live untried = experiments.untried(@entries, @variables)
   live found = effects.effects(@entries)
 
   <div class="part">
@@ -38,10 +39,9 @@ pub view Findings(notebook: Notebook) {
           for effect in @found.filter(it => it.matchup.variable == i) key effect.matchup.order() {
             <EffectSummary notebook={notebook} variable={variable} effect={effect}/>
           }
+          left = @untried.filter(it => it.variable == i).map(it => variable.options[it.option].label)
+          if not left.is_empty() { <p class="untried muted">"Untried: {locale.list(left)}"</p> }
           if not @tested[i] {
-            <p class="muted">
-              "{locale.list(variable.options.map(it => it.label), list_type: :disjunction)}?"
-            </p>
             if notebook.may_change and advice.best(@entries) is some(best) {
               <a
                 class="button small"
