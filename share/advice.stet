@@ -2,21 +2,16 @@
 import ./entry { Entry }
 import ./experiments
 import ./recipe { Variable }
+import ./versions
 
 // The numbers are positions, in the notebook or among the dish's variables.
 pub type NextStep = begin | cook(plan: Size) | vary(variable: Size, source: Size) | done(best: Size)
 
 pub fn next_step(entries: [Entry], variable_count: Size) -> NextStep {
   if entries.find_last_where(it => not it.is_cooked()) is some(plan) { return :cook(plan) }
-  source = best(entries) else return :begin
+  source = versions.best(entries)?.latest else return :begin
   variable = experiments.tested(entries, variable_count).find(false) else return :done(source)
   :vary(variable, source)
-}
-
-// The attempt with the highest rating. Of several, it's the latest.
-pub fn best(entries: [Entry]) -> Size? {
-  top = try entries.filter_map(it => it.rating).max()
-  entries.find_last_where(it => it.rating == top)
 }
 
 // Moves one variable on to its next option, so that the result is an experiment on that variable.

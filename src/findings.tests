@@ -108,6 +108,24 @@ test "a student who only follows the banner tests every variable in four attempt
   })
 }
 
+test "the notebook shows the best version, and suggestions copy its latest rated attempt" {
+  play(() => {
+    (dish_id, ann) = (open_dish(signed_in("admin")), joined("ann"))
+    tab = ann.open_tab("/dishes/{dish_id}")
+    expect tab.count(css(".best")) == 0
+
+    _ = (cook(ann, dish_id, [0, 0, 1], 9), cook(ann, dish_id, [1, 0, 1], 8))
+    tab.reload()
+    expect tab.texts(css(".best p")) == ["No rest · Plain · Medium", "9/10 from 1 rating"]
+
+    _ = (cook(ann, dish_id, [1, 0, 1], 7), cook(ann, dish_id, [0, 0, 1], 2))
+    tab.reload()
+    expect tab.texts(css(".best p")) == ["30 minutes · Plain · Medium", "7.5/10 from 2 ratings"]
+    tab.click(each("Plan this experiment", "Test Pan heat"))
+    expect tab.is_visible("A new attempt, from attempt 3")
+  })
+}
+
 test "a student is told what their choices would test, before they cook" {
   play(() => {
     (dish_id, ann) = (open_dish(signed_in("admin")), joined("ann"))

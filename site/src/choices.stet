@@ -22,6 +22,11 @@ pub fn choices_of(notebook: Notebook, source_id: Text?) -> List<Size> {
     else starting_choices(notebook.dish.recipe.variables)
 }
 
+pub fn choices_text(notebook: Notebook, chosen: [Size]) -> Text {
+  variables = notebook.dish.recipe.variables
+  List.filled_by(chosen.size, i => variables[i].options[chosen[i]].label).join(" · ")
+}
+
 pub fn source_name(notebook: Notebook, source_id: Text?) -> Text {
   source = find_attempt(notebook, source_id) else return "the starting recipe"
   "attempt {source.number}"

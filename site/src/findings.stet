@@ -1,10 +1,10 @@
 // What each change did: a notebook's experiments, under the variable that they test.
 import icons { Icon }
 import locale
-import ../../share/advice
 import ../../share/effects { Change, Effect }
 import ../../share/experiments
 import ../../share/recipe { Variable }
+import ../../share/versions
 import ../../src/notebooks { Notebook }
 import ./choices { entries_of }
 
@@ -42,7 +42,7 @@ pub view Findings(notebook: Notebook) {
           left = @untried.filter(it => it.variable == i).map(it => variable.options[it.option].label)
           if not left.is_empty() { <p class="untried muted">"Untried: {locale.list(left)}"</p> }
           if not @tested[i] {
-            if notebook.may_change and advice.best(@entries) is some(best) {
+            if notebook.may_change and versions.best(@entries)?.latest is some(best) {
               <a
                 class="button small"
                 href="/dishes/{notebook.dish.id}/copy?source={notebook.attempts[best].id}&vary={i}"

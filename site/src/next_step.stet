@@ -1,7 +1,7 @@
 // The banner at the top of a student's notebook, which says what to do next.
 import ../../share/advice
-import ../../src/notebooks { Attempt, Notebook }
-import ./choices { entries_of }
+import ../../src/notebooks { Notebook }
+import ./choices { choices_text, entries_of }
 
 pub view NextStep(notebook: Notebook) {
   live dish_id = notebook.dish.id
@@ -18,7 +18,7 @@ pub view NextStep(notebook: Notebook) {
     }
     :cook(position) => {
       plan = notebook.attempts[position]
-      <Banner title="Attempt {plan.number} is ready to cook" detail={choices_text(notebook, plan)}>
+      <Banner title="Attempt {plan.number} is ready to cook" detail={choices_text(notebook, plan.entry.choices)}>
         <a class="button primary" href="/attempts/{plan.id}">"Cook and rate it"</a>
       </Banner>
     }
@@ -37,17 +37,12 @@ pub view NextStep(notebook: Notebook) {
       best = notebook.attempts[position]
       <Banner
         title="You've tested every variable"
-        detail="Your best is attempt {best.number}: {choices_text(notebook, best)}"
+        detail="Your best is attempt {best.number}: {choices_text(notebook, best.entry.choices)}"
       >
         <a class="button" href="/dishes/{@dish_id}/copy?source={best.id}">"Try to beat it"</a>
       </Banner>
     }
   }
-}
-
-fn choices_text(notebook: Notebook, attempt: Attempt) -> Text {
-  (variables, chosen) = (notebook.dish.recipe.variables, attempt.entry.choices)
-  List.filled_by(chosen.size, i => variables[i].options[chosen[i]].label).join(" · ")
 }
 
 view Banner(title: Str, detail: Str, children: view()) {

@@ -5,6 +5,7 @@ import ../../share/experiments
 import ../../src/account
 import ../../src/notebooks { Notebook }
 import ./attempt_table { AttemptTable }
+import ./best_version { BestVersion }
 import ./choices { entries_of }
 import ./dish_layout { DishLayout }
 import ./findings { Findings }
@@ -36,6 +37,7 @@ view StudentNotebookScreen(
 
 view NotebookPages(notebook: Notebook) {
   if notebook.may_change { <NextStep notebook={notebook}/> }
+  <BestVersion notebook={notebook}/>
   <Findings notebook={notebook}/>
   <div class="part">
     <header>
