@@ -159,15 +159,17 @@ pub fn settings(variables: [Variable]) -> List<Setting> {
   all
 }
 
-// The options that the student hasn't tried, in the teacher's order.
-pub fn untried(entries: [Entry], variables: [Variable]) -> List<Setting> {
-  claim every it: Setting {
-    result.has(it)
+// These are just the options that the student hasn't tried, in the teacher's order.
+pub spec fn are_untried(left: [Setting], entries: [Entry], variables: [Variable]) -> Bool {
+  left.strictly_sorted((a, b) => comes_before(a, b)) and every it: Setting {
+    left.has(it)
       == (is_offered(variables, it.variable, it.option)
         and not is_tried(entries, it.variable, it.option))
   }
+}
 
-  claim result.strictly_sorted((a, b) => comes_before(a, b))
+pub fn untried(entries: [Entry], variables: [Variable]) -> List<Setting> {
+  claim are_untried(result, entries, variables)
 
   found = find(entries)
   settings(variables).filter(setting => not found.any(it => tries(entries, it, setting)))

@@ -10,6 +10,7 @@ import ./attempts { cook, copying, plan, seen_attempt }
 import ./classroom { called_sarah }
 import ./comments
 import ./dishes { open_dish, seen_dish }
+import ./keeping { anns_attempts, cook_all }
 import ./main { play }
 import ./notebooks
 import ./people { id_of, invited, seen_person }
@@ -151,6 +152,25 @@ test "a student can't tell what's in another's notebook" with scenarios {
 
     // An edit says what it expects to replace, so a refusal mustn't confirm a guess.
     _ = bo.post_call(Server.attempts.update(id, Edit.of(flop, was)))
+    pry(bo, dish_id, id)
+  })
+}
+
+test "a student can't tell whether another has a recipe to keep" with scenarios {
+  set_time_limit(5m)
+  two_worlds.run(play, worlds => {
+    (dish_id, ann, bo) = (open_dish(signed_in("admin")), joined("ann"), invited("bo").0)
+    _ = cook_all(ann, dish_id, anns_attempts[..7])
+    (id, was) = (plan(ann, dish_id, [1, 0, 1]), Entry { choices: [1, 0, 1] })
+    ann_id = ann.send(Server.notebooks.mine(dish_id)).student_id
+    _ = worlds.secretly(
+      owner: ann,
+      outsiders: [bo, anonymous()],
+      () => ann.post_call(Server.attempts.update(id, Edit.of(was, Entry { ..was, rating: 8 }))),
+    )
+
+    _ = bo.post_call(Server.notebooks.of_student(dish_id, ann_id))
+    _ = bo.post_call(Server.classroom.overview(dish_id))
     pry(bo, dish_id, id)
   })
 }

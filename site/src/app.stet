@@ -9,6 +9,7 @@ import ./class_screen
 import ./copy_screen
 import ./dish_editor
 import ./home_screen
+import ./keep_screen
 import ./notebook_screen
 import ./people_screen
 import ./recipe_screen

@@ -1,17 +1,27 @@
-// A notebook's best version, with its score.
+// A notebook's best version, with its score, and the way to its recipe to keep.
+import icons { Icon }
 import locale
+import ../../share/keeping
 import ../../share/versions { Version }
 import ../../src/notebooks { Notebook }
-import ./choices { choices_text, entries_of }
+import ./choices { choices_text, entries_of, keep_address }
 
 pub view BestVersion(notebook: Notebook) {
-  if versions.best(entries_of(notebook)) is some(best) {
+  live summary = keeping.summarize(entries_of(notebook), notebook.dish.recipe.variables)
+  live address = keep_address(notebook.dish.id, notebook.student_id)
+
+  if @summary.best is some(best) {
     <div class="card best">
       <hgroup>
         <h2>"Best version"</h2>
         <p class="choices">{choices_text(notebook, best.choices)}</p>
       </hgroup>
       <Score version={best}/>
+      if @summary.recipe_to_keep() is none {
+        <a href={@address}>"What's missing for a recipe to keep"</a>
+      } else {
+        <a class="button" href={@address}><Icon name={icons.scroll_text}/>"Recipe to keep"</a>
+      }
     </div>
   }
 }

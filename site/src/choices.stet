@@ -1,6 +1,8 @@
 // How an attempt's choices are shown and picked.
 import editing { Draft }
+import locale
 import ../../share/entry { Entry, starting_choices }
+import ../../share/experiments { Setting }
 import ../../share/recipe { Variable }
 import ../../src/notebooks { Attempt, Notebook }
 
@@ -27,6 +29,12 @@ pub fn choices_text(notebook: Notebook, chosen: [Size]) -> Text {
   List.filled_by(chosen.size, i => variables[i].options[chosen[i]].label).join(" · ")
 }
 
+// Names the untried options of the variable that's at this position, if it has any.
+pub fn untried_text(variable: Variable, position: Size, untried: [Setting]) -> Text? {
+  own = untried.filter(it => it.variable == position)
+  if own.is_empty() { none } else { locale.list(own.map(it => variable.options[it.option].label)) }
+}
+
 pub fn source_name(notebook: Notebook, source_id: Text?) -> Text {
   source = find_attempt(notebook, source_id) else return "the starting recipe"
   "attempt {source.number}"
@@ -36,6 +44,8 @@ pub fn notebook_address(notebook: Notebook) -> Href {
   if notebook.is_mine { return "/dishes/{notebook.dish.id}" }
   "/dishes/{notebook.dish.id}/class/{notebook.student_id}"
 }
+
+pub fn keep_address(dish_id: Str, student_id: Str) -> Href { "/dishes/{dish_id}/keep/{student_id}" }
 
 // One choice. It's filled in if it isn't what the attempt was copied with.
 pub view Choice(variables: [Variable], variable: Size, option: Size, is_changed: Bool) {

@@ -6,7 +6,7 @@ import ../../share/experiments
 import ../../share/recipe { Variable }
 import ../../share/versions
 import ../../src/notebooks { Notebook }
-import ./choices { entries_of }
+import ./choices { entries_of, untried_text }
 
 pub view Findings(notebook: Notebook) {
   live variables = notebook.dish.recipe.variables
@@ -39,8 +39,9 @@ pub view Findings(notebook: Notebook) {
           for effect in @found.filter(it => it.matchup.variable == i) key effect.matchup.order() {
             <EffectSummary notebook={notebook} variable={variable} effect={effect}/>
           }
-          left = @untried.filter(it => it.variable == i).map(it => variable.options[it.option].label)
-          if not left.is_empty() { <p class="untried muted">"Untried: {locale.list(left)}"</p> }
+          if untried_text(variable, i, @untried) is some(options) {
+            <p class="untried muted">"Untried: {options}"</p>
+          }
           if not @tested[i] {
             if notebook.may_change and versions.best(@entries)?.latest is some(best) {
               <a
