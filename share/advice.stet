@@ -1,27 +1,58 @@
 // What a student might cook next, and what a plan would show them.
-import ./entry { Entry }
-import ./experiments
+import ./entry { Entry, max_attempts }
+import ./experiments { Setting }
+import ./keeping
 import ./recipe { Variable }
-import ./versions
 
-// The numbers are positions, in the notebook or among the dish's variables.
-pub type NextStep = begin | cook(plan: Size) | vary(variable: Size, source: Size) | done(best: Size)
+// The numbers are positions, in the notebook or among the dish's variables. `source` is the best
+// version's latest rated attempt.
+pub type NextStep =
+  | begin
+  | cook(plan: Size)
+  | vary(variable: Size, source: Size)
+  | try_option(untried: Setting, source: Size)
+  | cook_again(source: Size)
+  | keep(source: Size)
+  | full
 
-pub fn next_step(entries: [Entry], variable_count: Size) -> NextStep {
+pub fn next_step(entries: [Entry], variables: [Variable]) -> NextStep {
   if entries.find_last_where(it => not it.is_cooked()) is some(plan) { return :cook(plan) }
-  source = versions.best(entries)?.latest else return :begin
-  variable = experiments.tested(entries, variable_count).find(false) else return :done(source)
-  :vary(variable, source)
+  summary = keeping.summarize(entries, variables)
+  source = summary.best?.latest else return :begin
+  if summary.recipe_to_keep() is not none { return :keep(source) }
+  if is_full(entries) { return :full }
+  if experiments.tested(entries, variables.size).find(false) is some(variable) {
+    return :vary(variable, source)
+  }
+
+  if summary.untried.first() is some(untried) { return :try_option(untried, source) }
+  :cook_again(source)
 }
 
-// Moves one variable on to its next option, so that the result is an experiment on that variable.
-pub fn varied(choices: [Size], variables: [Variable], variable: Size) -> List<Size> {
+pub fn is_full(entries: [Entry]) -> Bool { entries.size >= max_attempts }
+
+// Changes one variable, so that the result is an experiment on it, with any `wanted` option on one
+// side. It moves on to the next option unless another is wanted.
+pub fn varied(
+  choices: [Size],
+  variables: [Variable],
+  variable: Size,
+  wanted: Size? = none,
+) -> List<Size> {
   require entry.choices_fit(choices, variables) and variable < variables.size
   claim experiments.differ_only_in(choices, result, variable)
   claim entry.choices_fit(result, variables)
+  claim if wanted is some(option) and option < variables[variable].options.size {
+    choices[variable] == option or result[variable] == option
+  }
 
+  (current, count) = (choices[variable], variables[variable].options.size)
   var changed: List<Size> = choices
-  changed[variable] = (choices[variable] + 1) % variables[variable].options.size
+  changed[variable] = match wanted {
+    some(option) if option != current and option < count => option
+    else => (current + 1) % count
+  }
+
   changed
 }
 

@@ -103,7 +103,8 @@ test "a student who only follows the banner tests every variable in four attempt
       tab.click("Plan this experiment")
     }
 
-    expect tab.texts(css(".next-step p")) == ["Your best is attempt 2: 30 minutes · Plain · Medium"]
+    expect tab.texts(css(".next-step p"))
+      == ["Attempt 2 is your best so far. Copy it, and change only Resting time, to Overnight."]
     expect tab.is_visible("Every variable tested")
   })
 }

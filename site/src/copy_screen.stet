@@ -10,11 +10,13 @@ import ./choices { ChoicePicker, choices_of, find_attempt, source_name }
 import ./dish_layout { DishLayout }
 import ./forecast { Forecast }
 
-// `vary` is a variable to change for them, when they've come to test that one.
+// `vary` is a variable to change for them, when they've come to test that one, and `option` is
+// the one of its options that they've come to try.
 view CopyScreen(
   dish_id: Text,
   source: Text? = none,
   vary: Size? = none,
+  option: Size? = none,
 ) at "/dishes/{dish_id}/copy" in DishLayout {
   live notebook = await Server.notebooks.mine(dish_id)
 
@@ -23,16 +25,16 @@ view CopyScreen(
   } else if source is not none and find_attempt(@notebook, source) is none {
     <p class="empty">"That attempt isn't in your notebook, so you can't copy it."</p>
   } else {
-    <CopyForm notebook={@notebook} source_id={source} vary={vary} key={(source, vary)}/>
+    <CopyForm notebook={@notebook} source_id={source} vary={vary} option={option} key={(source, vary, option)}/>
   }
 }
 
-view CopyForm(notebook: Notebook, source_id: Text?, vary: Size?) {
+view CopyForm(notebook: Notebook, source_id: Text?, vary: Size?, option: Size?) {
   live dish_id = notebook.dish.id
   live variables = notebook.dish.recipe.variables
   live copied = choices_of(notebook, source_id)
   live suggested = match vary {
-    some(variable) if variable < @variables.size => advice.varied(@copied, @variables, variable)
+    some(variable) if variable < @variables.size => advice.varied(@copied, @variables, variable, wanted: option)
     else => @copied
   }
 

@@ -1,6 +1,7 @@
 // What each change did: a notebook's experiments, under the variable that they test.
 import icons { Icon }
 import locale
+import ../../share/advice
 import ../../share/effects { Change, Effect }
 import ../../share/experiments
 import ../../share/recipe { Variable }
@@ -13,6 +14,7 @@ pub view Findings(notebook: Notebook) {
   live entries = entries_of(notebook)
   live tested = experiments.tested(@entries, @variables.size)
   live untried = experiments.untried(@entries, @variables)
+  live may_add = notebook.may_change and not advice.is_full(@entries)
   live found = effects.effects(@entries)
 
   <div class="part">
@@ -43,7 +45,7 @@ pub view Findings(notebook: Notebook) {
             <p class="untried muted">"Untried: {options}"</p>
           }
           if not @tested[i] {
-            if notebook.may_change and versions.best(@entries)?.latest is some(best) {
+            if @may_add and versions.best(@entries)?.latest is some(best) {
               <a
                 class="button small"
                 href="/dishes/{notebook.dish.id}/copy?source={notebook.attempts[best].id}&vary={i}"

@@ -1,13 +1,16 @@
 // The banner at the top of a student's notebook, which says what to do next.
 import ../../share/advice
-import ../../src/notebooks { Notebook }
-import ./choices { choices_text, entries_of }
+import ../../share/entry { max_attempts }
+import ../../share/experiments { Setting }
+import ../../src/notebooks { Attempt, Notebook }
+import ./choices { choices_text, entries_of, keep_address }
 
 pub view NextStep(notebook: Notebook) {
   live dish_id = notebook.dish.id
   live variables = notebook.dish.recipe.variables
+  live entries = entries_of(notebook)
 
-  match advice.next_step(entries_of(notebook), @variables.size) {
+  match advice.next_step(@entries, @variables) {
     :begin => {
       <Banner
         title="Begin with the starting recipe"
@@ -33,19 +36,67 @@ pub view NextStep(notebook: Notebook) {
         </a>
       </Banner>
     }
-    :done(position) => {
-      best = notebook.attempts[position]
+    :try_option(untried, position) => {
+      <TryOption notebook={notebook} untried={untried} source={notebook.attempts[position]}/>
+    }
+    :cook_again(position) => {
+      source = notebook.attempts[position]
       <Banner
-        title="You've tested every variable"
-        detail="Your best is attempt {best.number}: {choices_text(notebook, best.entry.choices)}"
+        title="Cook attempt {source.number} again"
+        detail="You've tried every option. Your best version has one rating, and needs a second."
       >
-        <a class="button" href="/dishes/{@dish_id}/copy?source={best.id}">"Try to beat it"</a>
+        <a class="button primary" href="/dishes/{@dish_id}/copy?source={source.id}">
+          "Plan this repeat"
+        </a>
       </Banner>
+    }
+    :keep(position) => {
+      <Banner
+        title="You have a recipe to keep"
+        detail="You've tried every option, and cooked your best version more than once."
+      >
+        <div class="row">
+          <a class="button primary" href={keep_address(@dish_id, notebook.student_id)}>
+            "See your recipe"
+          </a>
+          if not advice.is_full(@entries) {
+            <a class="button" href="/dishes/{@dish_id}/copy?source={notebook.attempts[position].id}">
+              "Try to beat it"
+            </a>
+          }
+        </div>
+      </Banner>
+    }
+    :full => {
+      <Banner
+        title="Your notebook is full"
+        detail="It holds {max_attempts} attempts. Delete one to make room for the next step."
+      />
     }
   }
 }
 
-view Banner(title: Str, detail: Str, children: view()) {
+view TryOption(notebook: Notebook, untried: Setting, source: Attempt) {
+  live variables = notebook.dish.recipe.variables
+  live variable = @variables[untried.variable]
+  live planned =
+    advice.varied(source.entry.choices, @variables, untried.variable, wanted: untried.option)
+  live change = "{@variable.name}, to {@variable.options[@planned[untried.variable]].label}"
+
+  <Banner
+    title="Next to try: {@variable.options[untried.option].label}"
+    detail="Attempt {source.number} is your best so far. Copy it, and change only {@change}."
+  >
+    <a
+      class="button primary"
+      href="/dishes/{notebook.dish.id}/copy?source={source.id}&vary={untried.variable}&option={untried.option}"
+    >
+      "Plan this experiment"
+    </a>
+  </Banner>
+}
+
+view Banner(title: Str, detail: Str, children: view() = view() {}) {
   <div class="next-step">
     <div><h2>{title}</h2><p>{detail}</p></div>
     children()
