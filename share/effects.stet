@@ -15,6 +15,11 @@ pub data Change {
 
 pub fn Change.gain(self) -> Int { @to_rating - @from_rating }
 
+// How many points one of its two options is ahead by.
+fn Change.lead_of(self, option: Size) -> Int {
+  if @to_option == option { @gain() } else { -@gain() }
+}
+
 // What each of the notebook's experiments did.
 pub fn changes(entries: [Entry]) -> List<Change> {
   claim result.map(it => it.experiment) == experiments.find(entries)
@@ -55,9 +60,20 @@ fn Change.matchup(self) -> Matchup {
 pub data Effect { matchup: Matchup, changes: List<Change> }
 
 // How many points the second option is ahead by, over all of the experiments.
-pub fn Effect.lead(self) -> Int {
-  @changes.sum(it => if it.to_option == @matchup.second { it.gain() } else { -it.gain() })
+pub fn Effect.lead(self) -> Int { @changes.sum(it => it.lead_of(@matchup.second)) }
+
+// How many of the experiments favor each option, and how many tie.
+pub data Split { for_first: Int, ties: Int, for_second: Int }
+
+pub fn Effect.split(self) -> Split {
+  Split {
+    for_first: @changes.count(it => it.lead_of(@matchup.second) < 0),
+    ties: @changes.count(it => it.lead_of(@matchup.second) == 0),
+    for_second: @changes.count(it => it.lead_of(@matchup.second) > 0),
+  }
 }
+
+pub fn Split.is_mixed(self) -> Bool { @for_first > 0 and @for_second > 0 }
 
 // The notebook's experiments in groups, in the order of the teacher's variables and options.
 pub fn effects(entries: [Entry]) -> List<Effect> {

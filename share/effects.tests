@@ -30,3 +30,31 @@ test "each lead is what comparing every two attempts gives" (
 
   expect Map.of(effects(entries), it => (it.matchup, it.lead())) == expected
 }
+
+test "each split is what comparing every two attempts gives" (
+  attempts: List<(Small, Small, entry.Rating)>,
+) {
+  entries = attempts.map(((a, b, rating)) => cooked([a, b], rating))
+  for effect in effects(entries).filter(it => it.matchup.variable == 0) {
+    var expected = Split { for_first: 0, ties: 0, for_second: 0 }
+    for (a, b, rating) in attempts {
+      for (other_a, other_b, other_rating) in attempts {
+        if a != effect.matchup.first or other_a != effect.matchup.second or b != other_b {
+          continue
+        }
+
+        if rating > other_rating { expected.for_first += 1 }
+        if rating == other_rating { expected.ties += 1 }
+        if rating < other_rating { expected.for_second += 1 }
+      }
+    }
+
+    expect effect.split() == expected
+  }
+}
+
+test "a tie beside a win isn't mixed, and two wins that cancel out are" {
+  start = [cooked([0], 5), cooked([1], 7)]
+  expect not effects(start + [cooked([1], 5)])[0].split().is_mixed()
+  expect effects(start + [cooked([1], 3)])[0].split().is_mixed()
+}

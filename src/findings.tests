@@ -1,9 +1,10 @@
 // What the page says that each change did. The answers here were worked out by hand.
-import test_tabs { css }
+import test_tabs { BrowserTab, css }
 import server/scenarios { TestClient }
 import ./account { joined, signed_in }
 import ./attempts { cook, plan, seen_attempt }
 import ./dishes { open_dish }
+import ./keeping { anns_attempts, cook_all }
 import ./main { play }
 
 with scenarios, test_tabs
@@ -187,5 +188,75 @@ test "a tiny average isn't rounded to nothing" {
     for _ in 0..20 { _ = cook(ann, dish_id, [0, 1, 1], 5) }
     expect ann.open_tab("/dishes/{dish_id}").texts(css(".verdict"))
       == ["Buckwheat beat Plain by a hair on average"]
+  })
+}
+
+// ## Mixed results, and long notebooks
+
+// Each verdict on the pan's heat, with whatever is under it but its experiments.
+fn heat_verdicts(tab: BrowserTab) -> List<Text> {
+  tab.texts(css(".color-3 .verdict, .color-3 .mixed, .color-3 summary"))
+}
+
+test "a verdict is marked as mixed when an experiment favors each option" {
+  play(() => {
+    (dish_id, ann) = (open_dish(signed_in("admin")), joined("ann"))
+    _ = cook_all(ann, dish_id, anns_attempts[..7])
+    tab = ann.open_tab("/dishes/{dish_id}")
+    expect heat_verdicts(tab) == [
+      "Medium beat Low by 4",
+      "High beat Low by 3.5 on average",
+      "Medium beat High by 0.5 on average",
+      "Mixed 1 for Medium, 1 for High, 0 tied",
+    ]
+
+    _ = cook_all(ann, dish_id, anns_attempts[7..])
+    tab.reload()
+    expect heat_verdicts(tab)[2..] == [
+      "Medium beat High by 1 on average",
+      "Mixed 2 for Medium, 1 for High, 1 tied",
+      "4 experiments",
+    ]
+
+    expect tab.texts(css(".color-3 .gain")) == ["−4", "+5", "−5", "+2"]
+    tab.click("4 experiments")
+    expect tab.texts(css(".color-3 details .gain")) == ["+1", "−2", "Same", "+3"]
+  })
+}
+
+test "three experiments are shown, and a fourth folds them away" {
+  play(() => {
+    (dish_id, ann) = (open_dish(signed_in("admin")), joined("ann"))
+    for flour in [Size(0), 1, 1, 1] { _ = cook(ann, dish_id, [0, flour, 1], 5) }
+    tab = ann.open_tab("/dishes/{dish_id}")
+    expect tab.count(css(".changes li")) == 3 and tab.count(css("summary")) == 0
+    _ = cook(ann, dish_id, [0, 1, 1], 5)
+    tab.reload()
+    for shown in [0, 4, 0] {
+      expect tab.texts(css(".changes li")).size == shown
+      tab.click("4 experiments")
+    }
+  })
+}
+
+// Di cooks each of the 18 versions once, and rates them all 5.
+fn open_every_version() -> BrowserTab {
+  (dish_id, di) = (open_dish(signed_in("admin")), joined("di"))
+  for i in 0..18 {
+    _ = cook(di, dish_id, [Size(i / 6), Size(i / 3 % 2), Size(i % 3)], 5)
+  }
+
+  di.open_tab("/dishes/{dish_id}")
+}
+
+test "a notebook with every version has seven verdicts, with their 45 experiments folded away" {
+  play(() => {
+    tab = open_every_version()
+    expect tab.texts(css(".verdict")).map(it => it.contains(" tied with ")) == List.filled(7, true)
+    expect tab.texts(css("summary")) == [6, 6, 6, 9, 6, 6, 6].map(it => "{it} experiments")
+    expect tab.count(css(".mixed, .changes li")) == 0
+    tab.click(css(".color-2 summary"))
+    expect tab.texts(css(".changes li p")) == List.filled(9, "Plain → Buckwheat")
+    expect tab.is_visible("Cook attempt 18 again")
   })
 }

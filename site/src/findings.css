@@ -1,6 +1,7 @@
 .effect { display: grid; gap: 0.4rem }
 .effect + .effect { padding-top: 0.8rem; border-top: 1px solid var(--border) }
 .verdict { font: 600 1.15rem/1.3 var(--font-heading) }
+.mixed { font-size: 0.9rem }
 
 .changes { display: grid; gap: 0.5rem; margin: 0; padding: 0; list-style: none }
 .changes li { display: flex; align-items: center; justify-content: space-between; gap: 0.75rem }

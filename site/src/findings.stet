@@ -66,15 +66,41 @@ pub fn progress_text(tested: [Bool]) -> Text {
   "{tested.count(it => it)} of {tested.size} tested"
 }
 
+// A verdict with more experiments than this has them folded away.
+const max_unfolded = 3
+
 view EffectSummary(notebook: Notebook, variable: Variable, effect: Effect) {
+  var was_opened = false
+  live split = effect.split()
+
   <div class="effect">
     <p class="verdict">{verdict(variable, effect)}</p>
-    <ul class="changes">
-      for change in effect.changes key (change.experiment.earlier, change.experiment.later) {
-        <ChangeRow notebook={notebook} change={change}/>
-      }
-    </ul>
+    if @split.is_mixed() {
+      first = variable.options[effect.matchup.first].label
+      second = variable.options[effect.matchup.second].label
+      <p class="mixed">
+        <span class="badge warning">"Mixed"</span>
+        " {@split.for_first} for {first}, {@split.for_second} for {second}, {@split.ties} tied"
+      </p>
+    }
+    if effect.changes.size <= max_unfolded {
+      <ChangeList notebook={notebook} changes={effect.changes}/>
+    } else {
+      // A full notebook can have thousands, so they're only drawn once they're asked for.
+      <details on.toggle={@was_opened = true}>
+        <summary>"{effect.changes.size.with_commas()} experiments"</summary>
+        if @was_opened { <ChangeList notebook={notebook} changes={effect.changes}/> }
+      </details>
+    }
   </div>
+}
+
+view ChangeList(notebook: Notebook, changes: [Change]) {
+  <ul class="changes">
+    for change in changes key (change.experiment.earlier, change.experiment.later) {
+      <ChangeRow notebook={notebook} change={change}/>
+    }
+  </ul>
 }
 
 fn verdict(variable: Variable, effect: Effect) -> Text {
@@ -134,11 +160,7 @@ pub view AttemptFindings(notebook: Notebook, attempt_id: Text) {
         if changes.is_empty() { continue }
         <article class="color-{i + 1}">
           <header><h3>{variable.name}</h3></header>
-          <ul class="changes">
-            for change in changes key (change.experiment.earlier, change.experiment.later) {
-              <ChangeRow notebook={notebook} change={change}/>
-            }
-          </ul>
+          <ChangeList notebook={notebook} changes={changes}/>
         </article>
       }
     </div>
