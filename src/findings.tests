@@ -1,8 +1,8 @@
 // What the page says that each change did. The answers here were worked out by hand.
 import test_tabs { BrowserTab, css }
-import server/scenarios { TestClient }
+import server/scenarios { TestClient, wait }
 import ./account { joined, signed_in }
-import ./attempts { cook, plan, seen_attempt }
+import ./attempts { cook, plan, rate, seen_attempt }
 import ./dishes { open_dish }
 import ./keeping { anns_attempts, cook_all }
 import ./main { play }
@@ -258,5 +258,45 @@ test "a notebook with every version has seven verdicts, with their 45 experiment
     tab.click(css(".color-2 summary"))
     expect tab.texts(css(".changes li p")) == List.filled(9, "Plain → Buckwheat")
     expect tab.is_visible("Cook attempt 18 again")
+  })
+}
+
+// How many lines the chart has for each of the three variables.
+fn line_counts(tab: BrowserTab) -> List<Int> {
+  [1, 2, 3].map(it => tab.count(css("path.experiment.color-{it}")))
+}
+
+test "a crowded chart draws the lines of the variable that's picked" {
+  play(() => {
+    tab = open_every_version()
+    expect line_counts(tab) == [18, 0, 0] and tab.texts(css("figure .chosen")) == ["Resting time"]
+    tab.click("Flour")
+    expect line_counts(tab) == [0, 9, 0] and tab.texts(css("figure .chosen")) == ["Flour"]
+    tab.click("Pan heat")
+    expect line_counts(tab) == [0, 0, 18] and tab.count(css("svg .rating")) == 18
+  })
+}
+
+test "the chart draws 12 experiments at once but not 13, and only offers variables with lines" {
+  play(() => {
+    (dish_id, ann) = (open_dish(signed_in("admin")), joined("ann"))
+    _ = cook(ann, dish_id, [0, 0, 1], 5)
+    for _ in 0..11 { _ = cook(ann, dish_id, [0, 1, 1], 6) }
+    hotter = cook(ann, dish_id, [0, 0, 2], 7)
+    tab = ann.open_tab("/dishes/{dish_id}")
+    expect line_counts(tab) == [0, 11, 1] and tab.count(css("figure input")) == 0
+
+    _ = cook(ann, dish_id, [0, 1, 1], 6)
+    wait(2s)
+    expect line_counts(tab) == [0, 12, 0]
+      and tab.texts(css("figure label")) == ["Flour", "Pan heat"]
+    tab.click("Pan heat")
+    _ = cook(ann, dish_id, [0, 1, 1], 6)
+    wait(2s)
+    expect line_counts(tab) == [0, 0, 1]
+
+    rate(ann, hotter, none)
+    wait(2s)
+    expect line_counts(tab) == [0, 13, 0] and tab.is_checked("Flour")
   })
 }

@@ -12,6 +12,6 @@ text { text-anchor: middle; dominant-baseline: central }
 /* The variables' inks are too dark to tell apart as thin lines. */
 .experiment, .key { --line: oklch(from var(--ink) 0.66 0.15 h) }
 
-figcaption { display: flex; flex-wrap: wrap; gap: 0.25rem 1rem; font-size: 0.9rem }
+figcaption { display: flex; flex-wrap: wrap; align-items: center; gap: 0.25rem 1rem; font-size: 0.9rem }
 .key { display: inline-flex; align-items: center; gap: 0.4rem; color: var(--ink); font-weight: 600 }
 .key::before { content: ""; width: 1.2rem; height: 3px; border-radius: 2px; background: var(--line) }

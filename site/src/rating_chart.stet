@@ -18,9 +18,19 @@ fn path_of(change: Change, count: Size) -> Text {
   "M {x1} {y1} Q {(x1 + x2) / 2.0} {(y1 + y2) / 2 + sag} {x2} {y2}"
 }
 
+// With more experiments than this, the chart draws one variable's at a time.
+const max_lines = 12
+
 pub view RatingChart(notebook: Notebook) {
+  var picked: Size? = none
   live count = notebook.attempts.size
   live changes = effects.changes(entries_of(notebook))
+  live tested = Set.of(@changes.map(it => it.experiment.variable)).into_list().sorted()
+  live is_crowded = @changes.size > max_lines
+
+  // The variable that they picked may have lost its experiments since.
+  live shown = @tested.first_where(it => it == @picked) else @tested.first()
+  live lines = @changes.filter(it => not @is_crowded or it.experiment.variable == @shown)
 
   <figure class="card">
     <div class="scroller">
@@ -35,7 +45,7 @@ pub view RatingChart(notebook: Notebook) {
         }
         // A path can't use percents, so these are in a drawing that's 100 wide, and is stretched.
         <svg viewBox="0 0 100 225" preserveAspectRatio="none">
-          for change in @changes key (change.experiment.earlier, change.experiment.later) {
+          for change in @lines key (change.experiment.earlier, change.experiment.later) {
             <path
               class="experiment color-{change.experiment.variable + 1}"
               d={path_of(change, @count)}
@@ -54,9 +64,18 @@ pub view RatingChart(notebook: Notebook) {
     </div>
     <figcaption>
       <span class="muted">"Each dot is a rating, and each line is an experiment on:"</span>
-      for i, variable in notebook.dish.recipe.variables key i {
-        if @changes.any(it => it.experiment.variable == i) {
-          <span class="key color-{i + 1}">{variable.name}</span>
+      if @is_crowded {
+        <fieldset class="options" aria-label="The variable to draw">
+          for i in @tested {
+            <label class="option color-{i + 1}" class.chosen={i == @shown}>
+              <input type="radio" name="lines" checked={i == @shown} on.change={@picked = i}/>
+              {notebook.dish.recipe.variables[i].name}
+            </label>
+          }
+        </fieldset>
+      } else {
+        for i in @tested {
+          <span class="key color-{i + 1}">{notebook.dish.recipe.variables[i].name}</span>
         }
       }
     </figcaption>
