@@ -10,7 +10,7 @@ import ./attempts { cook, copying, plan, seen_attempt }
 import ./classroom { called_sarah }
 import ./comments
 import ./dishes { open_dish, seen_dish }
-import ./keeping { anns_attempts, cook_all }
+import ./kept_recipe { anns_attempts, cook_all }
 import ./main { play }
 import ./notebooks
 import ./people { id_of, invited, seen_person }

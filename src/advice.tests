@@ -5,7 +5,7 @@ import ../share/entry { Rating }
 import ./account { joined, signed_in }
 import ./attempts { cook, plan, rate }
 import ./dishes { open_dish }
-import ./keeping { anns_attempts, bos_attempts, cook_all }
+import ./kept_recipe { anns_attempts, bos_attempts, cook_all }
 import ./main { play }
 
 with scenarios, test_tabs

@@ -4,6 +4,7 @@ import server/backend { Staff, User }
 import server/members { Members }
 import ../share/effects { Matchup }
 import ../share/experiments
+import ../share/keeping { Summary }
 import ../share/voting { Votes, add_votes, tally_of, vote }
 import ./access
 import ./account
@@ -18,11 +19,17 @@ pub data Student {
   email: Text?,
   tested: List<Bool>,
   cooked_count: Int,
-  best_rating: Int?,
+  summary: Summary,
   last_active: Moment?,
 }
 
 pub data Classroom { students: List<Student>, votes: List<Votes> }
+
+// Their best version and untried options are those of their own saved attempts at this dish.
+spec fn is_summed_up(student: Student, db: State, dish_id: Str) -> Bool {
+  db.dishes.row(dish_id) is some(dish)
+    and keeping.sums_up(student.summary, db.written_in(dish_id, student.id), dish.recipe.variables)
+}
 
 // Each of these students who has compared the two options is counted once, by their own ratings.
 spec fn is_tally(tally: Votes, db: State, dish_id: Str, class: [Text]) -> Bool {
@@ -76,6 +83,10 @@ pub fn overview_for(user: User, db: State, accounts: Members, dish_id: Text) -> 
     every student in result.students { ticks.are_right(student.tested, db, dish_id, student.id) }
   }
 
+  claim if succeeds {
+    every student in result.students { is_summed_up(student, db, dish_id) }
+  }
+
   // However often a student cooks, they can't outvote the others. The page divides by this total.
   claim if succeeds {
     every tally in result.votes {
@@ -84,11 +95,12 @@ pub fn overview_for(user: User, db: State, accounts: Members, dish_id: Text) -> 
   }
 
   student_ids = access.cooks(db, accounts, user, dish_id)
-  variable_count = access.dish(db, user, dish_id).recipe.variables.size
+  variables = access.dish(db, user, dish_id).recipe.variables
   var students = List<Student>(), votes = Map<Matchup, Votes>()
   for at, id in student_ids {
     invariant students.map(it => it.id) == student_ids[..at]
     invariant every student in students { ticks.are_right(student.tested, db, dish_id, student.id) }
+    invariant every student in students { is_summed_up(student, db, dish_id) }
 
     invariant every matchup: Matchup {
       tally_of(votes, matchup).matchup == matchup
@@ -110,9 +122,9 @@ pub fn overview_for(user: User, db: State, accounts: Members, dish_id: Text) -> 
       id,
       name: account.name_of(db, id),
       email: access.email(accounts, user, id),
-      tested: experiments.tested(entries, variable_count),
+      tested: experiments.tested(entries, variables.size),
       cooked_count: entries.count(it => it.is_cooked()),
-      best_rating: entries.filter_map(it => it.rating).max(),
+      summary: keeping.summarize(entries, variables),
       last_active: attempts.map(it => it.edited_at).max(),
     })
 

@@ -7,6 +7,7 @@ import ./account { joined, signed_in }
 import ./attempts { cook, plan }
 import ./dishes { open_dish }
 import ./findings { fill_notebook }
+import ./kept_recipe { anns_attempts, bos_attempts, cook_all, keep_address }
 import ./main { play }
 import ./notebooks { table_rows }
 import ./people { id_of, invited, seen_person }
@@ -38,12 +39,12 @@ test "a teacher sees who has tested every variable" {
     _ = (cook(ann, other_id, [0, 0, 1], 5), cook(ann, other_id, [0, 0, 2], 10))
 
     tab = tess.open_tab("/dishes/{dish_id}/class")
-    expect tab.texts(css(".stats dd")) == ["1 of 4", "1", "10"]
+    expect tab.texts(css(".stats dd")) == ["1 of 4", "1", "10", "0"]
     expect table_rows(tab) == [
-      "bo bo@example.com Every variable tested Tested Tested Tested 4 9 now",
-      "ann ann@example.com 2 of 3 tested Tested Tested Not yet 5 8 now",
-      "cy cy@example.com 0 of 3 tested Not yet Not yet Not yet 1 3 now",
-      "di di@example.com Not started Not yet Not yet Not yet 0",
+      "bo bo@example.com Every variable tested Tested Tested Tested 6 of 8 4 9 now",
+      "ann ann@example.com 2 of 3 tested Tested Tested Not yet 5 of 8 5 8 now",
+      "cy cy@example.com 0 of 3 tested Not yet Not yet Not yet 0 of 8 1 3 now",
+      "di di@example.com Not started Not yet Not yet Not yet 0 of 8 0",
     ]
 
     _ = cook(ann, dish_id, [0, 0, 0], 2)
@@ -86,7 +87,7 @@ test "an empty class says so, and a student can't see the class" {
     tess = signed_in("admin")
     dish_id = open_dish(tess)
     tab = tess.open_tab("/dishes/{dish_id}/class")
-    expect tab.texts(css(".stats dd")) == ["0 of 0", "0", "0"]
+    expect tab.texts(css(".stats dd")) == ["0 of 0", "0", "0", "0"]
     expect tab.has_text(css("main"), "Nobody has joined yet.")
 
     ann = joined("ann")
@@ -115,6 +116,71 @@ test "a student was last active when they last saved an attempt" {
   })
 }
 
+// ## Recipes to keep
+
+// Ann has a recipe to keep, Bo has options to try, and Cy hasn't started. Returns the dish's id,
+// and Ann.
+fn fill_with_a_recipe(teacher: TestClient) -> (Text, TestClient) {
+  (dish_id, ann, bo, _) = (open_dish(teacher), joined("ann"), joined("bo"), joined("cy"))
+  _ = (cook_all(ann, dish_id, anns_attempts), cook_all(bo, dish_id, bos_attempts))
+  (dish_id, ann)
+}
+
+test "a teacher sees each person's tried options, score and recipe, until they're disabled" {
+  play(() => {
+    tess = signed_in("admin")
+    (dish_id, ann) = fill_with_a_recipe(tess)
+    tab = tess.open_tab("/dishes/{dish_id}/class")
+    expect table_rows(tab) == [
+      "ann ann@example.com Every variable tested Tested Tested Tested 8 of 8 8 7.5 Recipe now",
+      "bo bo@example.com Every variable tested Tested Tested Tested 6 of 8 5 9 now",
+      "cy cy@example.com Not started Not yet Not yet Not yet 0 of 8 0",
+    ]
+
+    expect tab.texts(css(".stats > div"))[3] == "Have a recipe to keep 1"
+    expect tab.texts(css(".uses > div")) == [
+      "No rest 0", "30 minutes 1", "Overnight 0",
+      "Plain 1", "Buckwheat 0",
+      "Low 0", "Medium 1", "High 0",
+    ]
+
+    tab.click("Recipe of ann")
+    expect tab.address() == keep_address(ann, dish_id) and tab.is_visible("ann's recipe to keep")
+
+    tess.send(Server.people.set_disabled(seen_person(tess, id_of(tess, "ann")), true))
+    tab.reload()
+    expect tab.texts(css(".score")) == ["7.5/10 from 2 ratings"]
+    tab.back()
+    expect tab.texts(css(".stats > div"))[3] == "Have a recipe to keep 0"
+    expect tab.texts(css(".uses dd")) == List.filled(8, "0") and tab.count(css(".keep")) == 0
+  })
+}
+
+test "each recipe to keep counts once for each of its options, and a teacher's counts too" {
+  play(() => {
+    tess = signed_in("admin")
+    (dish_id, _) = fill_with_a_recipe(tess)
+    _ = cook_all(tess, dish_id, anns_attempts[..6] + [([1, 0, 2], 9)])
+    tab = tess.open_tab("/dishes/{dish_id}/class")
+    expect tab.texts(css(".stats dd"))[3] == "2"
+    expect tab.texts(css(".uses dd")).join(" ") == "0 2 0 2 0 0 1 1"
+  })
+}
+
+test "the class can be filtered to those with a recipe to keep or without, and sorted by score" {
+  play(() => {
+    tess = signed_in("admin")
+    tab = tess.open_tab("/dishes/{fill_with_a_recipe(tess).0}/class")
+    for _ in 0..2 { tab.click(css("th button", text: "Best score")) }
+    expect tab.texts(css(".name")) == ["bo", "ann", "cy"]
+
+    (wanted, names) = each(("With a recipe", "ann"), ("Without one", "bo cy"))
+    tab.click(css("button:not(th *)", text: "Recipe to keep"))
+    tab.click(wanted)
+    expect tab.texts(css(".name")).join(" ") == names
+  })
+}
+
 // ## People who share a name
 
 pub fn called_sarah(client: TestClient) -> TestClient {
@@ -130,8 +196,8 @@ test "a teacher tells two Sarahs apart by their addresses, and searches for one"
     _ = plan(first, dish_id, [0, 0, 1])
     tab = tess.open_tab("/dishes/{dish_id}/class")
     rows: List<Text> = [
-      "Sarah sarah.a@example.com 0 of 3 tested Not yet Not yet Not yet 0 now",
-      "Sarah sarah.b@example.com Not started Not yet Not yet Not yet 0",
+      "Sarah sarah.a@example.com 0 of 3 tested Not yet Not yet Not yet 0 of 8 0 now",
+      "Sarah sarah.b@example.com Not started Not yet Not yet Not yet 0 of 8 0",
     ]
     expect table_rows(tab) == rows
     tab.type(css("input[type=search]"), "sarah.b")

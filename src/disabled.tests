@@ -40,7 +40,7 @@ test "a disabled stranger leaves the class and both lists, until they're enabled
       set_disabled(tess, "zed", is_disabled)
       wait(2s)
       if is_disabled {
-        expect lines(class, ".name") == "ann" and lines(class, ".stats dd") == "0 of 1 | 0 | 2"
+        expect lines(class, ".name") == "ann" and lines(class, ".stats dd") == "0 of 1 | 0 | 2 | 0"
         expect lines(class, ".votes p span") == "No rest: 1 | 30 minutes: 0"
         expect lines(first, ".standing") == "1 started · 0 tested every variable"
         expect lines(first, ".results strong")
@@ -48,7 +48,7 @@ test "a disabled stranger leaves the class and both lists, until they're enabled
         expect lines(first, ".comments p") == "Is this right?"
       } else {
         expect lines(class, ".name") == "ann | zed"
-        expect lines(class, ".stats dd") == "0 of 2 | 0 | 12"
+        expect lines(class, ".stats dd") == "0 of 2 | 0 | 12 | 0"
         expect lines(class, ".votes p span") == "No rest: 1 | 30 minutes: 1"
         expect lines(first, ".standing") == "2 started · 0 tested every variable"
         expect first.texts(css(".results strong")).map(it => it.first_bytes(3))

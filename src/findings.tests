@@ -4,7 +4,7 @@ import server/scenarios { TestClient, wait }
 import ./account { joined, signed_in }
 import ./attempts { cook, plan, rate, seen_attempt }
 import ./dishes { open_dish }
-import ./keeping { anns_attempts, cook_all }
+import ./kept_recipe { anns_attempts, cook_all }
 import ./main { play }
 
 with scenarios, test_tabs

@@ -3,3 +3,6 @@
 
 /* A long address wraps, so that it doesn't push the other columns out of sight. */
 .email { display: block; width: max-content; max-width: 16rem; white-space: normal; overflow-wrap: anywhere }
+
+/* This lifts the link above the one that covers its row. */
+.keep { position: relative; z-index: 1 }

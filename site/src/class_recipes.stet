@@ -1,0 +1,31 @@
+// How many of the class's recipes to keep use each option.
+import ../../share/recipe { Variable }
+import ../../share/versions { Version }
+
+pub view ClassRecipes(variables: [Variable], recipes: [Version]) {
+  <div class="part">
+    <hgroup>
+      <h2>"Recipes to keep"</h2>
+      <p>
+        if recipes.is_empty() {
+          "Nobody has a recipe to keep yet."
+        } else {
+          "How many of them use each option."
+        }
+      </p>
+    </hgroup>
+    <div class="variable-cards">
+      for i, variable in variables key i {
+        <article class="color-{i + 1}">
+          <header><h3>{variable.name}</h3></header>
+          <dl class="uses">
+            for position, option in variable.options key position {
+              count = recipes.count(it => it.choices[i] == position)
+              <div class.used={count > 0}><dt>{option.label}</dt><dd>"{count}"</dd></div>
+            }
+          </dl>
+        </article>
+      }
+    </div>
+  </div>
+}
