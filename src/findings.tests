@@ -207,14 +207,14 @@ test "a verdict is marked as mixed when an experiment favors each option" {
       "Medium beat Low by 4",
       "High beat Low by 3.5 on average",
       "Medium beat High by 0.5 on average",
-      "Mixed 1 for Medium, 1 for High, 0 tied",
+      "Mixed 1 favors Medium, 1 favors High, 0 tied",
     ]
 
     _ = cook_all(ann, dish_id, anns_attempts[7..])
     tab.reload()
     expect heat_verdicts(tab)[2..] == [
       "Medium beat High by 1 on average",
-      "Mixed 2 for Medium, 1 for High, 1 tied",
+      "Mixed 2 favor Medium, 1 favors High, 1 tied",
       "4 experiments",
     ]
 

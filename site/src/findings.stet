@@ -76,11 +76,11 @@ view EffectSummary(notebook: Notebook, variable: Variable, effect: Effect) {
   <div class="effect">
     <p class="verdict">{verdict(variable, effect)}</p>
     if @split.is_mixed() {
-      first = variable.options[effect.matchup.first].label
-      second = variable.options[effect.matchup.second].label
+      first = favoring(@split.for_first, variable.options[effect.matchup.first].label)
+      second = favoring(@split.for_second, variable.options[effect.matchup.second].label)
       <p class="mixed">
         <span class="badge warning">"Mixed"</span>
-        " {@split.for_first} for {first}, {@split.for_second} for {second}, {@split.ties} tied"
+        " {first}, {second}, {@split.ties} tied"
       </p>
     }
     if effect.changes.size <= max_unfolded {
@@ -94,6 +94,8 @@ view EffectSummary(notebook: Notebook, variable: Variable, effect: Effect) {
     }
   </div>
 }
+
+fn favoring(count: Int, option: Str) -> Text { "{count.with_noun("favors", "favor")} {option}" }
 
 view ChangeList(notebook: Notebook, changes: [Change]) {
   <ul class="changes">
