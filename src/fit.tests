@@ -2,11 +2,12 @@
 import calls { Edit, Seen }
 import test_tabs { BrowserTab, css }
 import server/scenarios { TestClient, anonymous, checkpoint }
-import ../share/entry { Entry, max_attempts }
+import ../share/entry { Entry, Rating, max_attempts }
 import ../share/recipe { Label, Recipe, crepes, max_options, max_variables, variable }
 import ./account { code_mailed_to, joined, signed_in }
 import ./attempts { plan }
 import ./dishes { open_dish }
+import ./kept_recipe { keep_address }
 import ./main { play }
 import ./people { id_of }
 import ./comments
@@ -93,8 +94,14 @@ test "no screen is wider than its window, though each text is one word as long a
 
     for author in [tess, ann] { author.send(Server.comments.add(ids[0], word(2_000))) }
     dish: Text = "/dishes/{dish_id}"
-    shared: List<Text> =
-      ["/", "/account", dish, "{dish}/recipe", "{dish}/copy"] + ids.map(id => "/attempts/{id}")
+    shared: List<Text> = [
+      "/",
+      "/account",
+      dish,
+      "{dish}/recipe",
+      "{dish}/copy",
+      keep_address(ann, dish_id),
+    ] + ids.map(id => "/attempts/{id}")
     for_teachers: List<Text> = [
       "{dish}/class",
       "{dish}/class/{id_of(tess, "ann")}",
@@ -111,6 +118,50 @@ test "no screen is wider than its window, though each text is one word as long a
     })
 
     expect too_wide == []
+  })
+}
+
+fn cook_widest(student: TestClient, dish_id: Str, variable: Size, option: Size, rating: Rating) {
+  was = Entry {
+    choices: List.filled_by(max_variables, i => if i == variable { option } else { 0 }),
+  }
+
+  seen = Seen.of(widest_recipe().variables)
+  id = student.send(Server.attempts.add(dish_id, seen, none, was.choices))
+  _ = student.send(Server.attempts.update(id, Edit.of(was, Entry {
+    ..was,
+    rating,
+    notes: word(2_000),
+  })))
+}
+
+test "a long notebook, its recipe to keep and its class fit too, with the longest words" {
+  set_time_limit(5m)
+  play(() => {
+    (tess, ann) = (signed_in("admin"), joined("ann"))
+    _ = ann.send(Server.account.rename(Edit.of("ann", word(100))))
+    dish_id = open_dish(tess, opened: widest_recipe())
+
+    // Every verdict on the first option is mixed and folded, and one option is left to try.
+    for rating in [Rating(1), 10, 10, 10] { cook_widest(ann, dish_id, 0, 0, rating) }
+    for i in 0..29 { cook_widest(ann, dish_id, i / 5, i % 5 + 1, 5) }
+    tab = ann.open_tab("/dishes/{dish_id}")
+    width = widths[each(0..widths.size)]
+    tab.resize(width, 800)
+    tab.click(css(".color-1 .effect:first-of-type summary"))
+    expect tab.count(css(".mixed")) == 29 and tab.count(css("figure input")) == 6
+    expect tab.has_text(css(".next-step"), "Next to try")
+    expect not tab.overflows_horizontally(css("html, article, .best, figcaption"))
+
+    cook_widest(ann, dish_id, 5, 5, 5)
+    tab.reload()
+    expect not tab.overflows_horizontally(css("html"))
+    tab.click("See your recipe")
+    expect tab.count(css(".note")) == 4 and not tab.overflows_horizontally(css("html"))
+
+    class = tess.open_tab("/dishes/{dish_id}/class")
+    class.resize(width, 800)
+    expect class.count(css(".used")) == 6 and not class.overflows_horizontally(css("html, article"))
   })
 }
 

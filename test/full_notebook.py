@@ -82,6 +82,9 @@ with tempfile.TemporaryDirectory() as parent:
         print(f"the class's overview took {time.monotonic() - began:.3f} s")
         assert overview["students"][0]["tested"] == [True] + [False] * 5, overview["students"]
         assert [votes["for_second"] for votes in overview["votes"]] == [1] * 15, overview["votes"]
+        summary = overview["students"][0]["summary"]
+        assert summary["best"] == {"choices": [5, 0, 0, 0, 0, 0], "total": 96, "count": 16, "latest": 95}, summary
+        assert len(summary["untried"]) == 30, summary
         attempts = call("notebooks/mine", dish_id=dish_id)["attempts"]
         assert [attempt["comment_count"] for attempt in attempts] == [2] * 100
         assert "200 of your own comments" in refusal("comments/add", attempt_id=attempts[0]["id"], text="And")
