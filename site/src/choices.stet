@@ -32,7 +32,11 @@ pub fn choices_text(notebook: Notebook, chosen: [Size]) -> Text {
 // Names the untried options of the variable that's at this position, if it has any.
 pub fn untried_text(variable: Variable, position: Size, untried: [Setting]) -> Text? {
   own = untried.filter(it => it.variable == position)
-  if own.is_empty() { none } else { locale.list(own.map(it => variable.options[it.option].label)) }
+  if own.is_empty() {
+    none
+  } else {
+    locale.list(own.map(it => variable.options[it.option].label))
+  }
 }
 
 pub fn source_name(notebook: Notebook, source_id: Text?) -> Text {

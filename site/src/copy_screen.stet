@@ -25,7 +25,13 @@ view CopyScreen(
   } else if source is not none and find_attempt(@notebook, source) is none {
     <p class="empty">"That attempt isn't in your notebook, so you can't copy it."</p>
   } else {
-    <CopyForm notebook={@notebook} source_id={source} vary={vary} option={option} key={(source, vary, option)}/>
+    <CopyForm
+      notebook={@notebook}
+      source_id={source}
+      vary={vary}
+      option={option}
+      key={(source, vary, option)}
+    />
   }
 }
 
@@ -34,7 +40,8 @@ view CopyForm(notebook: Notebook, source_id: Text?, vary: Size?, option: Size?) 
   live variables = notebook.dish.recipe.variables
   live copied = choices_of(notebook, source_id)
   live suggested = match vary {
-    some(variable) if variable < @variables.size => advice.varied(@copied, @variables, variable, wanted: option)
+    some(variable) if variable < @variables.size =>
+      advice.varied(@copied, @variables, variable, wanted: option)
     else => @copied
   }
 

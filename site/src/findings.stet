@@ -89,7 +89,9 @@ view EffectSummary(notebook: Notebook, variable: Variable, effect: Effect) {
       // A full notebook can have thousands, so they're only drawn once they're asked for.
       <details on.toggle={@was_opened = true}>
         <summary>"{effect.changes.size.with_commas()} experiments"</summary>
-        if @was_opened { <ChangeList notebook={notebook} changes={effect.changes}/> }
+        if @was_opened {
+          <ChangeList notebook={notebook} changes={effect.changes}/>
+        }
       </details>
     }
   </div>

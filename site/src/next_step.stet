@@ -21,7 +21,10 @@ pub view NextStep(notebook: Notebook) {
     }
     :cook(position) => {
       plan = notebook.attempts[position]
-      <Banner title="Attempt {plan.number} is ready to cook" detail={choices_text(notebook, plan.entry.choices)}>
+      <Banner
+        title="Attempt {plan.number} is ready to cook"
+        detail={choices_text(notebook, plan.entry.choices)}
+      >
         <a class="button primary" href="/attempts/{plan.id}">"Cook and rate it"</a>
       </Banner>
     }
@@ -60,7 +63,10 @@ pub view NextStep(notebook: Notebook) {
             "See your recipe"
           </a>
           if not advice.is_full(@entries) {
-            <a class="button" href="/dishes/{@dish_id}/copy?source={notebook.attempts[position].id}">
+            <a
+              class="button"
+              href="/dishes/{@dish_id}/copy?source={notebook.attempts[position].id}"
+            >
               "Try to beat it"
             </a>
           }
