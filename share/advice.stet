@@ -1,8 +1,11 @@
 // What a student might cook next, and what a plan would show them.
+part advice_proofs
+
 import ./entry { Entry, max_attempts }
 import ./experiments { Setting }
 import ./keeping
 import ./recipe { Variable }
+import ./versions
 
 // The numbers are positions, in the notebook or among the dish's variables. `source` is the best
 // version's latest rated attempt.
@@ -16,6 +19,8 @@ pub type NextStep =
   | full
 
 pub fn next_step(entries: [Entry], variables: [Variable]) -> NextStep {
+  claim is_due(result, entries, variables)
+
   if entries.find_last_where(it => not it.is_cooked()) is some(plan) { return :cook(plan) }
   summary = keeping.summarize(entries, variables)
   source = summary.best?.latest else return :begin

@@ -85,3 +85,27 @@ spec fn was_rated_above(entries: [Entry], variable: Size, winner: Size, loser: S
     }
   }
 }
+
+// How many more points the second option got than the first, in one experiment.
+spec fn gap_in(entries: [Entry], experiment: Experiment, matchup: Matchup) -> Int {
+  rating_of(entries, experiment, matchup.second) - rating_of(entries, experiment, matchup.first)
+}
+
+// Each of the notebook's experiments between the two is counted once, for the one it rated higher.
+pub proof fn splits_are_right(entries: [Entry], effect: Effect) {
+  require effects(entries).has(effect)
+
+  spec found = between(entries, effect.matchup)
+  spec split = effect.split()
+  claim split.for_first == found.count(it => gap_in(entries, it, effect.matchup) < 0)
+  claim split.ties == found.count(it => gap_in(entries, it, effect.matchup) == 0)
+  claim split.for_second == found.count(it => gap_in(entries, it, effect.matchup) > 0)
+
+  prove identical(effect.changes.map(it => it.experiment), found) by {
+    group_is_right(entries, effect.matchup)
+  }
+
+  prove every it in effect.changes {
+    it.lead_of(effect.matchup.second) == gap_in(entries, it.experiment, effect.matchup)
+  }
+}

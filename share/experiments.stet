@@ -153,10 +153,30 @@ pub fn settings(variables: [Variable]) -> List<Setting> {
 
   var all = List<Setting>()
   for variable in 0..variables.size {
-    for option in 0..variables[variable].options.size { all.push(Setting { variable, option }) }
+    invariant has_settings_before(all, variables, variable, 0)
+
+    for option in 0..variables[variable].options.size {
+      invariant has_settings_before(all, variables, variable, option)
+
+      all.push(Setting { variable, option })
+    }
   }
 
   all
+}
+
+// What `settings` has listed by the time that it comes to this option.
+spec fn has_settings_before(
+  all: [Setting],
+  variables: [Variable],
+  variable: Int,
+  option: Int,
+) -> Bool {
+  all.strictly_sorted((a, b) => comes_before(a, b)) and every it: Setting {
+    all.has(it)
+      == (is_offered(variables, it.variable, it.option)
+        and (it.variable < variable or (it.variable == variable and it.option < option)))
+  }
 }
 
 // These are just the options that the student hasn't tried, in the teacher's order.

@@ -28,13 +28,18 @@ pub spec fn is_version(entries: [Entry], version: Version) -> Bool {
 
 // It has the highest score. Ties go to more ratings, and then to the latest rated attempt.
 pub spec fn is_best(entries: [Entry], version: Version) -> Bool {
-  is_version(entries, version) and every at, other in entries {
-    gap = score_gap(entries, version.choices, other.choices)
-    extra_ratings = version.count - rating_count(entries, other.choices)
-    other.rating is none
-      or gap > 0
-      or (gap == 0 and (extra_ratings > 0 or (extra_ratings == 0 and at <= version.latest)))
-  }
+  is_version(entries, version) and every at in 0..entries.size { leads(entries, version, at) }
+}
+
+spec fn leads(entries: [Entry], version: Version, at: Int) -> Bool {
+  require 0 <= at < entries.size
+
+  other = entries[at]
+  gap = score_gap(entries, version.choices, other.choices)
+  extra_ratings = version.count - rating_count(entries, other.choices)
+  other.rating is none
+    or gap > 0
+    or (gap == 0 and (extra_ratings > 0 or (extra_ratings == 0 and at <= version.latest)))
 }
 
 pub fn best(entries: [Entry]) -> Version? {
@@ -43,13 +48,45 @@ pub fn best(entries: [Entry]) -> Version? {
 
   var leader: Version? = none
   for at, attempt in entries {
+    invariant (leader is none) == entries[..at].all(it => it.rating is none)
+    invariant if leader is some(so_far) {
+      is_version(entries, so_far)
+        and so_far.latest < at
+        and every seen in 0..at { leads(entries, so_far, seen) }
+    }
+
     if not attempt.is_cooked() { continue }
     version = version_at(entries, at)
     if leader is some(so_far) and so_far.beats(version) { continue }
+    prove every seen in 0..at { leads(entries, version, seen) } by {
+      if leader is some(so_far) { lead_passes_on(entries, so_far, version, seen) }
+    }
+
     leader = version
   }
 
   leader
+}
+
+// A later version that's as good as the leader leads whatever that one did.
+proof fn lead_passes_on(entries: [Entry], leader: Version, later: Version, at: Int) {
+  require 0 <= at < later.latest, is_version(entries, leader), is_version(entries, later)
+  require leads(entries, leader, at), leads(entries, later, leader.latest)
+  claim leads(entries, later, at)
+
+  spec (total, count) =
+    (rating_total(entries, entries[at].choices), rating_count(entries, entries[at].choices))
+  if entries[at].rating is not none {
+    prove count >= 1
+    averages_chain((later.total, later.count), (leader.total, leader.count), (total, count))
+  }
+}
+
+// Each pair is a total and a count.
+proof fn averages_chain(a: (Int, Int), b: (Int, Int), c: (Int, Int)) {
+  require a.1 >= 1, b.1 >= 1, c.1 >= 1, a.0 * b.1 >= b.0 * a.1, b.0 * c.1 >= c.0 * b.1
+  claim a.0 * c.1 >= c.0 * a.1
+  claim if a.0 * c.1 == c.0 * a.1 { a.0 * b.1 == b.0 * a.1 and b.0 * c.1 == c.0 * b.1 }
 }
 
 // The version that a rated attempt belongs to, as if that were its latest.
