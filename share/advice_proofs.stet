@@ -116,6 +116,8 @@ pub proof fn advice_makes_progress(entries: [Entry], next: [Entry], variables: [
         and to_repeat(next) < to_repeat(entries))
   }
 
+  // Cooking leaves one less to cook, either change one less to try, and a repeat one less to
+  // repeat.
   changes_try_something_new(entries, next, variables)
   if step is :vary(variable, source) {
     one_less_to_try(entries, next, variables, source, Setting {
@@ -142,15 +144,6 @@ proof fn one_less_to_try(
   require newly_tries(entries, next, source, tried),
     experiments.is_offered(variables, tried.variable, tried.option)
   claim to_try(next, variables) < to_try(entries, variables)
-
-  prove every it: Setting {
-    if experiments.is_tried(entries, it.variable, it.option) {
-      experiments.is_tried(next, it.variable, it.option)
-    }
-  }
-
-  prove experiments.is_tried(next, tried.variable, tried.option)
-  prove experiments.settings(variables).has(tried)
 }
 
 proof fn repeat_settles_one(entries: [Entry], next: [Entry], source: Size) {
@@ -159,11 +152,8 @@ proof fn repeat_settles_one(entries: [Entry], next: [Entry], source: Size) {
   claim to_repeat(next) < to_repeat(entries)
 
   spec repeated = entries[source].choices
-  prove identical(next, entries + [next[entries.size]])
   prove every it in next {
     versions.rating_count(next, it.choices)
       == versions.rating_count(entries, it.choices) + (if it.choices == repeated { 1 } else { 0 })
   }
-
-  prove to_repeat(next) == entries.count(it => versions.rating_count(next, it.choices) == 1)
 }

@@ -153,8 +153,6 @@ pub fn settings(variables: [Variable]) -> List<Setting> {
 
   var all = List<Setting>()
   for variable in 0..variables.size {
-    invariant has_settings_before(all, variables, variable, 0)
-
     for option in 0..variables[variable].options.size {
       invariant has_settings_before(all, variables, variable, option)
 

@@ -77,7 +77,6 @@ proof fn lead_passes_on(entries: [Entry], leader: Version, later: Version, at: I
   spec (total, count) =
     (rating_total(entries, entries[at].choices), rating_count(entries, entries[at].choices))
   if entries[at].rating is not none {
-    prove count >= 1
     averages_chain((later.total, later.count), (leader.total, leader.count), (total, count))
   }
 }
