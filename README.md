@@ -1,6 +1,6 @@
 # Change One Thing
 
-A cooking course notebook. A teacher sets a dish and a few things to vary. Each student copies an earlier attempt, changes their choices, cooks it and rates it. The app finds every pair of their attempts that differs in just one choice, shows what that change did, and suggests what to cook next. The teacher comments, and sees who has tested every variable and what the class preferred.
+A cooking course notebook. A teacher sets a dish and a few things to vary. Each student copies an earlier attempt, changes their choices, cooks it and rates it. The app finds every pair of their attempts that differs in just one choice, shows what that change did, and suggests what to cook next, until they have a recipe to keep and print. The teacher comments, and sees who has tested every variable, who has a recipe to keep, and what the class preferred.
 
     ADMIN_EMAIL=you@example.com ADMIN_PASSWORD=a-long-password stet run --watch
 
@@ -16,9 +16,14 @@ What people are shown:
 - **Experiments.** Given a notebook, the app finds every pair of rated attempts that differ in exactly one choice, once each, and no other pair. A variable is tested just when there's such a pair for it. So it never is if another variable always changed with it, or if only one attempt has been rated. Each experiment has its own two attempts' options and ratings.
 - **Notebooks.** The notebook that the server sends has every one of that student's attempts at that dish, as they were saved, and no others. They're in the order of their ids, which the store says is oldest first. An attempt's own screen is sent that attempt as it was saved, and all of its comments, each with its own words and author.
 - **Ticks.** In what the server sends for the class's table and the first screen, a variable is ticked just when two of that student's saved, rated attempts at that dish differ in it and in nothing else. The class has everyone who has started and isn't disabled, once each, and nobody else. The first screen rightly counts those of them who have started and finished.
-- **What beat what.** An option's lead over another is the difference between their ratings, added up over all of the notebook's experiments between the two. So it never leads unless it was rated higher in one of them.
+- **What beat what.** An option's lead over another is the difference between their ratings, added up over all of the notebook's experiments between the two. So it never leads unless it was rated higher in one of them. Each of those experiments is counted once, for the option that it rated higher or as a tie. Calling a verdict mixed from those counts is only tested.
 - **Votes.** Each student in that class who has compared two options has one vote between them, which goes by that lead in their own notebook. Nobody else has one.
 - **Plans.** A plan is called an experiment just when it repeats no attempt, and differs from one in a single choice.
+- **Tried options.** The untried options are just those that are on neither side of an experiment on their variable, in the teacher's order.
+- **The best version.** A notebook has one as soon as it has a rating. Its total and count are those of all its ratings, and no version has a higher average, compared exactly. Ties go to more ratings, and then to the rated attempt that's latest in the notebook. That this is the highest-numbered one rests on the store's order of ids.
+- **The recipe to keep.** It's the best version, just when every option is tried and that version has two ratings or more. So it was rated at least twice in that notebook, and nothing there scores higher. The best version and untried options that the class's table is sent for each person are those of their own saved attempts at that dish.
+- **The advice.** Each step is only given when it's the first that applies, and copies the best version's latest rated attempt. It asks for no new attempt in a full notebook, and only says that one is full when it has no plan to cook and no recipe to keep. Each change that it suggests, once rated, is an experiment that tries an untried option. That the form opens with that change is only tested.
+- **The advice ends.** Whatever the rating, each step that's followed leaves fewer attempts to cook, or else fewer untried options, or else fewer versions with one rating, and adds to none that comes earlier in that list. So it ends in a recipe to keep, unless the notebook fills.
 - **What's new.** A comment is only listed for someone that it was written to, and a student's list has their newest. An attempt only waits for a teacher if it's rated, someone else's, and has no comment but its student's since it was last rated afresh. Their words and ratings are the saved ones. Neither of a teacher's lists has anything from a disabled person's notebook. That a teacher's two lists have the newest, or anything at all, is only tested.
 
 What's saved, whichever call saves it:
@@ -29,7 +34,7 @@ What's saved, whichever call saves it:
 - **Nothing is left dangling.** Every comment's attempt exists, and so does every attempt's dish, which isn't a draft. So what's new is never refused for a row that's missing.
 
 Who sees what:
-- **Access.** A notebook, an attempt or its comments is given to its student and to teachers, and to nobody else. Only teachers get a draft, the class's ticks and votes, or the address that goes atop a notebook.
+- **Access.** A notebook, an attempt or its comments is given to its student and to teachers, and to nobody else. Only teachers get a draft, the class's ticks and votes, or the address that goes atop a notebook. A recipe to keep isn't saved and has no query of its own. It's worked out from the notebook or the class, so these proofs cover it.
 - **Private rows.** A query can only get at saved choices, ratings, notes and comments through one function, which refuses everyone but their student and the teachers.
 - **Nothing shows through.** Adding, changing or removing drafts, other people's attempts, or the comments on those, makes no difference to what a student gets from the eight queries in src/privacy.stet, even in a count or a refusal. Those are all the ones that a student may call and that read those rows. Nor do people's addresses, or who is disabled, make a difference to them.
 
@@ -54,10 +59,12 @@ Who sees what:
 - That names which read the same are refused, and that others aren't.
 - That no generated request panics or breaks a rule. The search gets every mutation to save, withdrawing an invitation included, but for setting a password, which needs the code from a mail.
 - Joining, signing in, and who may give roles.
-- The averages, the class's other figures, who hasn't started, the advice on what to cook next, and all that the page draws. These are compared with answers that were worked out by hand.
+- That following the advice from a dozen attempts or fewer reaches a recipe to keep before the notebook fills, on generated dishes and ratings.
+- That plans make no difference to a recipe to keep.
+- The verdicts' averages, how a score is rounded, the class's other figures and its counts of recipes to keep, who hasn't started, and all that the page draws, such as a recipe's notes. These are compared with answers that were worked out by hand.
 - Lost replies, requests that arrive late, screens that are out of date, crashes and restarts.
 - That unsaved typing comes back after a reload or a link, and that two teachers' edits keep the starting option that was marked.
-- That each screen fits a phone, with the longest words and the deepest family tree.
+- That each screen fits a phone, with the longest words and the deepest family tree, and that a recipe to keep prints without menus or buttons.
 
 ## Names that look alike
 Two variables' names, or two options of one variable, are compared without regard to case, to how an accented letter was typed, or to white space at either end. Any run of white space counts as one space. The characters that Unicode calls default-ignorable are left out, which include the zero-width space, the joiners and the soft hyphen. So two emoji that differ only by those, such as the flags of Scotland and Wales, count as the same.
@@ -75,10 +82,10 @@ Anyone may join, and a student can save about 2.4 MB at each dish that's been op
 Stet also remembers an account's saves for a day, so that none is done twice. That stops at 100,000 saves, which took about 95 MB in a trial. On a server with less room, that account was refused first, and others could still save.
 
 ## Where things are
-Start with NOTES.md, which has the rules in words, and share/experiments.stet, which has the idea. In src/, state.stet has the saved data and its rules, access.stet says who may see and do what, ticks.stet and privacy.stet hold only proofs, and most other files export what the screens in site/src/ call.
+Start with NOTES.md, which has the rules in words, and share/experiments.stet, which has the idea. Beside it, versions.stet, keeping.stet and advice.stet lead from there to a recipe to keep. In src/, state.stet has the saved data and its rules, access.stet says who may see and do what, ticks.stet and privacy.stet hold only proofs, and most other files export what the screens in site/src/ call.
 
 The page uses Stet's look, data_table, tree_view, dialog, menus, toasts, drafts, avatar, relative_time and icons. It leaves these parts:
-- **tabs,** since a dish's sections have addresses of their own, and so are links.
+- **tabs,** since a dish's sections have addresses of their own, and so are links. The chart's variable is picked with the same radio buttons as an attempt's options, which wrap on a phone.
 - **sortable,** since a teacher types at most six options, in the order that she wants them.
 - **diff_view,** which compares texts, and not choices.
 - **uploads,** since a photo from someone's kitchen may say where they live, and this copy of Stet lacks the packages that remove that.

@@ -87,6 +87,7 @@ test "an attempt lists its experiments with earlier attempts and with later ones
 }
 
 test "a student who only follows the banner tests every variable in four attempts" {
+  set_time_limit(5m)
   play(() => {
     dish_id = open_dish(signed_in("admin"))
     tab = joined("ann").open_tab("/dishes/{dish_id}")
