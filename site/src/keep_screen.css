@@ -13,6 +13,6 @@ dd { margin: 0; font: 600 1.2rem/1.3 var(--font-heading) }
 /* Nothing that the layout puts around this screen is printed. */
 @media print {
   .back, button { display: none }
-  :global(.shell:has(.keep-heading) > header), :global(body:has(.keep-heading) .toasts) { display: none }
+  :global(header:has(~ main > .keep-heading)), :global(.toasts) { display: none }
   :global(.keep-heading ~ :not(.kept, .unfinished)) { display: none }
 }
