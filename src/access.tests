@@ -171,7 +171,7 @@ test "a student can't tell whether another has a recipe to keep" with scenarios 
 
     _ = bo.post_call(Server.notebooks.of_student(dish_id, ann_id))
     _ = bo.post_call(Server.classroom.overview(dish_id))
-    pry(bo, dish_id, id)
+    pry(called_sarah(bo), dish_id, id)
   })
 }
 
