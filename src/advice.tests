@@ -71,8 +71,9 @@ test "if the best version has the untried option, the advice changes it to the n
     tab = bo.open_tab("/dishes/{dish_id}")
     expect tab.is_visible("Every variable tested")
     expect tab.texts(css(".untried")) == ["Untried: Overnight", "Untried: Low"]
-    expect tab.texts(css(".next-step p"))
-      == ["Attempt 5 is your best so far. Copy it, and change only Resting time, to No rest."]
+    expect tab.texts(css(".next-step p")) == [
+      "Attempt 5 is your best so far, and already has it. Copy it, and change only Resting time, to No rest.",
+    ]
     expect follow(tab, 6) == "attempt 5, No rest, Buckwheat, Low"
     expect tab.count(css(".untried")) == 0 and advice(tab) == "Cook attempt 5 again"
   })

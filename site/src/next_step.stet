@@ -88,10 +88,12 @@ view TryOption(notebook: Notebook, untried: Setting, source: Attempt) {
   live planned =
     advice.varied(source.entry.choices, @variables, untried.variable, wanted: untried.option)
   live change = "{@variable.name}, to {@variable.options[@planned[untried.variable]].label}"
+  live has_it = source.entry.choices[untried.variable] == untried.option
+  live standing = if @has_it { "your best so far, and already has it" } else { "your best so far" }
 
   <Banner
     title="Next to try: {@variable.options[untried.option].label}"
-    detail="Attempt {source.number} is your best so far. Copy it, and change only {@change}."
+    detail="Attempt {source.number} is {@standing}. Copy it, and change only {@change}."
   >
     <a
       class="button primary"
