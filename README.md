@@ -22,7 +22,7 @@ What people are shown:
 - **Tried options.** The untried options are just those that are on neither side of an experiment on their variable, in the teacher's order.
 - **The best version.** A notebook has one as soon as it has a rating. Its total and count are those of all its ratings, and no version has a higher average, compared exactly. Ties go to more ratings, and then to the rated attempt that's latest in the notebook. That this is the highest-numbered one rests on the store's order of ids.
 - **The recipe to keep.** It's the best version, just when every option is tried and that version has two ratings or more. So it was rated at least twice in that notebook, and nothing there scores higher. The best version and untried options that the class's table is sent for each person are those of their own saved attempts at that dish.
-- **The advice.** Each step is only given when it's the first that applies, and copies the best version's latest rated attempt. It asks for no new attempt in a full notebook, and only says that one is full when it has no plan to cook and no recipe to keep. Each change that it suggests, once rated, is an experiment that tries an untried option. That the form opens with that change is only tested.
+- **The advice.** Each step is only given when it's the first that applies, and any attempt that it says to copy is the best version's latest rated one. It asks for no new attempt in a full notebook, and only says that one is full when it has no plan to cook and no recipe to keep. Each change that it suggests, once rated, is an experiment that tries an untried option. That the form opens with that change is only tested.
 - **The advice ends.** Whatever the rating, each step that's followed leaves fewer attempts to cook, or else fewer untried options, or else fewer versions with one rating, and adds to none that comes earlier in that list. So it ends in a recipe to keep, unless the notebook fills.
 - **What's new.** A comment is only listed for someone that it was written to, and a student's list has their newest. An attempt only waits for a teacher if it's rated, someone else's, and has no comment but its student's since it was last rated afresh. Their words and ratings are the saved ones. Neither of a teacher's lists has anything from a disabled person's notebook. That a teacher's two lists have the newest, or anything at all, is only tested.
 
