@@ -1,7 +1,7 @@
 # Notes
 
 ## Open questions
-There are none.
+- **Should "Clear my plans" delete a plan that a rated attempt came from?** The ticket counts every unrated attempt as a plan. But an attempt that has been copied can't be deleted, what an attempt was copied from never changes, and clearing never changes a rated attempt. Those rules win for now, so such a plan stays, and the list says why. The advice still says to cook it.
 
 ## Rules that must always hold
 Who may do what:
@@ -28,10 +28,14 @@ Attempts:
 - Every attempt starts from the teacher's starting recipe, or from an earlier attempt of the same student's at the same dish.
 - Nobody adds, edits or deletes an attempt in someone else's notebook, not even a teacher.
 - An attempt has one of the teacher's options for each variable.
-- An attempt that has been copied can't be deleted, and what an attempt was copied from never changes.
+- An attempt that has been copied can't be deleted while a copy of it remains, and what an attempt was copied from never changes.
 - Attempts are only added, edited or deleted while their dish is open.
 - An attempt's number is one more than the highest in its notebook, so deleting the newest frees its number.
 - A notebook holds 100 attempts, and an attempt 200 comments.
+
+Clearing plans:
+- Clearing plans never deletes or changes a rated attempt, so the findings, the best version and any recipe to keep stay as they were.
+- Only plans that the student was shown are cleared, and either all of those go or none does.
 
 Dishes:
 - Only a teacher sets, edits, opens, closes or deletes a dish.
@@ -52,6 +56,10 @@ People who are disabled:
 - A student may correct an attempt that has been copied. Its copies are then shown as changed from the corrected choices.
 - A teacher may rewrite the ingredients and method at any time, and attempts from before and after are still compared.
 - On an attempt that isn't rated yet, canceling an edit takes back only the choices. The rating and notes stay in its form.
+- A plan is an attempt with no rating, including one whose rating was taken back. "Clear my plans" is offered in a person's own notebook, while its dish is open and there's a plan that can go.
+- A plan stays if a rated attempt came from it, directly or through other plans. One whose copies are all cleared goes with them.
+- "Clear my plans" asks first. It lists the plans that will go, in order of number, each with its choices, whether it has notes and any count of comments, and names those that stay. The list doesn't change while it's open. Confirming deletes the listed plans with their notes and comments, and says how many.
+- Nothing is cleared if a listed plan has since been rated, edited, deleted or copied, or its comments aren't the same ones. The list then closes, and the student is told to check it again. A comment that was written and deleted meanwhile makes no difference, and nor does a plan that was started from anything else, which stays.
 - An attempt may change any number of choices. The page warns when it wouldn't be an experiment, but allows it.
 - A change is shown from the attempt that was started first to the one that was started later. Several experiments between the same two options are averaged.
 - A verdict with experiments that favor each of its two options is marked "Mixed", with how many favor each and how many tie. That changes no lead or vote.
