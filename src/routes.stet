@@ -10,6 +10,7 @@ import ./dishes
 import ./home
 import ./notebooks
 import ./people
+import ./plans
 import ./reset
 import ./state { database }
 
@@ -30,6 +31,7 @@ pub fn add(edit router: backend.Router) {
   home.add_routes(edit router)
   notebooks.add_routes(edit router)
   people.add_routes(edit router)
+  plans.add_routes(edit router)
   reset.add_routes(edit router)
   backend.add_sign_out(edit router, database)
   router.background(() => account_mail.send_codes(database))

@@ -114,6 +114,10 @@ pub fn State.comment_count(self, attempt_id: Str) -> Int {
   @comments.count_by(it => it.attempt, attempt_id)
 }
 
+pub fn State.comment_ids(self, attempt_id: Str) -> List<Text> {
+  @comments.all_with_key(it => it.attempt, attempt_id).keys()
+}
+
 pub fn State.attempt_ids(self, dish_id: Str, student_id: Str) -> List<Text> {
   @attempts.all_with_key(it => it.notebook, (dish_id, student_id)).keys()
 }
