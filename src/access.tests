@@ -14,6 +14,7 @@ import ./kept_recipe { anns_attempts, cook_all }
 import ./main { play }
 import ./notebooks
 import ./people { id_of, invited, seen_person }
+import ./plans { Plan, clearing }
 import ./roles { Role }
 
 // This fails if a user can see or change what's another's, or use what's only for staff. It finds
@@ -96,6 +97,14 @@ fn pry(outsider: TestClient, dish_id: Str, secret_id: Str) {
     ..seen,
     id: secret_id,
   })))
+
+  _ = plan(outsider, dish_id, [1, 0, 1])
+  _ = outsider.send(clearing(outsider, dish_id))
+  guess = notebooks.Attempt { ..seen, id: secret_id, entry: was }
+  guessed: List<Plan> = [Plan { attempt: guess, last_comment_id: none }]
+  for id in [dish_id, secret_id] {
+    _ = outsider.post_call(Server.plans.clear(id, Seen.of(guessed)))
+  }
 
   _ = outsider.post_call(Server.comments.add(secret_id, "Hello?"))
   _ = outsider.post_call(Server.comments.delete(secret_id))
@@ -297,6 +306,8 @@ fn use_every_feature(student: TestClient, teacher: TestClient, name: Str) {
   reworded = Recipe { ..crepes(), goal: "Thin" }
   _ = teacher.send(Server.dishes.update(dish_id, Edit.of(crepes(), reworded)))
   first = cook(student, dish_id, [0, 0, 1], 5, notes: "{name} found it rubbery")
+  _ = plan(student, dish_id, [0, 1, 1])
+  _ = student.send(clearing(student, dish_id))
   _ = plan(student, dish_id, [1, 0, 1], source_id: first)
   student.send(Server.attempts.delete(seen_attempt(student, plan(student, dish_id, [2, 0, 1]))))
   teacher.send(Server.comments.add(first, "Try resting it, {name}"))

@@ -103,7 +103,7 @@ export mutation delete(user: User, edit db: State, seen: Seen<notebooks.Attempt>
   db.attempts.remove(id)
 }
 
-fn remove_comments(edit db: State, attempt_id: Str) {
+pub fn remove_comments(edit db: State, attempt_id: Str) {
   claim db.comment_count(attempt_id) == 0
 
   ids = db.comment_ids(attempt_id)

@@ -13,6 +13,7 @@ import ./comments { chatter }
 import ./dishes { open_dish, seen_dish }
 import ./notebooks
 import ./people { invited, seen_person }
+import ./plans { clearing, numbers, plan_three }
 
 // Starts the server and runs a scene. Put any settings that the server needs here, as in "LIMIT=5".
 pub fn play(scene: fn()) {
@@ -117,6 +118,27 @@ test "a copy races its source's deletion, and is never left without it" with sce
     is_copied = replies[1].status() == 200
     expect replies.map(it => it.status()) == (if is_copied { [400, 200] } else { [200, 404] })
     expect ann.send(Server.notebooks.mine(dish_id)).attempts.size == (if is_copied { 2 } else { 0 })
+  })
+}
+
+test "clearing plans races a rating, a comment or a copy, and just one is saved" with scenarios {
+  set_time_limit(5m)
+  play(() => {
+    (tess, ann) = (signed_in("admin"), joined("ann"))
+    dish_id = open_dish(tess)
+    id = plan_three(ann, dish_id)[3]
+    (clear, rival) = (clearing(ann, dish_id), each(0..3))
+    was = Entry { choices: [1, 0, 2] }
+    replies = race(2, i => match (i, rival) {
+      (0, _) => ann.post_call(clear)
+      (_, 0) => ann.post_call(Server.attempts.update(id, Edit.of(was, Entry { ..was, rating: 8 })))
+      (_, 1) => tess.post_call(Server.comments.add(id, "Do try this"))
+      else => ann.post_call(copying(dish_id, [0, 0, 2], source_id: id))
+    })
+
+    is_cleared = replies[0].status() == 200
+    expect replies.map(it => it.status()) == (if is_cleared { [200, 404] } else { [400, 200] })
+    expect numbers(ann, dish_id).size == (if is_cleared { 2 } else if rival < 2 { 5 } else { 6 })
   })
 }
 

@@ -1,5 +1,8 @@
 // Clearing a notebook's plans in one go. A plan is an attempt with no rating.
+import calls { Seen }
 import server/backend { User }
+import ./access
+import ./attempts
 import ./notebooks { Attempt }
 import ./state { State }
 
@@ -10,11 +13,11 @@ pub data Plan { attempt: Attempt, last_comment_id: Text? }
 pub data Listing { plans: List<Plan>, staying: List<Int> }
 
 export query list(user: User, db: State, dish_id: Text) -> Listing {
-  attempts = notebooks.mine(user, db, dish_id).attempts
-  kept = kept_ids(attempts)
+  notebook = notebooks.mine(user, db, dish_id).attempts
+  kept = kept_ids(notebook)
   Listing {
-    plans: attempts.filter(it => not kept.has(it.id)).map(it => as_plan(db, it)),
-    staying: attempts
+    plans: notebook.filter(it => not kept.has(it.id)).map(it => as_plan(db, it)),
+    staying: notebook
       .filter(it => kept.has(it.id) and not it.entry.is_cooked())
       .map(it => it.number),
   }
@@ -22,9 +25,9 @@ export query list(user: User, db: State, dish_id: Text) -> Listing {
 
 // The rated attempts, and every attempt that one of them came from, since a copy never loses its
 // source. A copy comes after its source, so one pass from the end finds them all.
-fn kept_ids(attempts: [Attempt]) -> Set<Text> {
+fn kept_ids(notebook: [Attempt]) -> Set<Text> {
   var kept = Set<Text>()
-  for attempt in reverse attempts {
+  for attempt in reverse notebook {
     if attempt.entry.is_cooked() { kept.add(attempt.id) }
     if kept.has(attempt.id) and attempt.source_id is some(source_id) { kept.add(source_id) }
   }
@@ -34,4 +37,25 @@ fn kept_ids(attempts: [Attempt]) -> Set<Text> {
 
 fn as_plan(db: State, attempt: Attempt) -> Plan {
   Plan { attempt, last_comment_id: db.comment_ids(attempt.id).last() }
+}
+
+const has_changed = "Your plans have changed, so nothing was cleared. Check the list again."
+
+// Deletes all of the plans that were seen, or else none, and returns how many.
+export mutation clear(user: User, edit db: State, dish_id: Text, seen: Seen<List<Plan>>) -> Int {
+  _ = access.dish_to_cook(db, user, dish_id, user.id)
+  ids = seen.value.map(it => it.attempt.id)
+
+  // A plan that has been started since isn't cleared, so nor is one that it was copied from.
+  current = list(user, db, dish_id).plans.filter(it => {
+    ids.has(it.attempt.id) and db.copy_ids(it.attempt.id).all(copy_id => ids.has(copy_id))
+  })
+
+  seen.check_unchanged(current, message: has_changed)
+  for id in ids {
+    attempts.remove_comments(edit db, id)
+    db.attempts.remove(id)
+  }
+
+  ids.size
 }

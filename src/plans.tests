@@ -1,8 +1,11 @@
 // Which plans are listed and cleared, through the server's calls.
-import server/scenarios { TestClient }
+import calls { CallErrorKind, ExportCall }
+import server/scenarios { TestClient, kill, start, wait }
+import ../share/entry { Entry }
 import ./account { joined, signed_in }
-import ./attempts { cook, plan, rate }
-import ./dishes { open_dish }
+import ./attempts { cook, correct, plan, rate, seen_attempt }
+import ./comments
+import ./dishes { open_dish, seen_dish }
 import ./main { play }
 
 with scenarios
@@ -44,5 +47,130 @@ test "a plan stays if a rated attempt came from it, even through another plan" {
     expect listed(ann, dish_id) == ([4, 5], [1, 2])
     rate(ann, third, none)
     expect listed(ann, dish_id) == ([1, 2, 3, 4, 5], [])
+  })
+}
+
+// ## Clearing
+
+pub fn seen_plans(student: TestClient, dish_id: Str) -> Seen<List<Plan>> {
+  Seen.of(student.send(Server.plans.list(dish_id)).plans)
+}
+
+// The call that clears the plans which are listed now.
+pub fn clearing(student: TestClient, dish_id: Str) -> ExportCall<Int> {
+  Server.plans.clear(dish_id, seen_plans(student, dish_id))
+}
+
+fn notebook_of(student: TestClient, dish_id: Str) -> List<Attempt> {
+  student.send(Server.notebooks.mine(dish_id)).attempts
+}
+
+pub fn numbers(student: TestClient, dish_id: Str) -> List<Int> {
+  notebook_of(student, dish_id).map(it => it.number)
+}
+
+test "a line of plans goes in one go, but not one that a rated attempt came from" {
+  play(() => {
+    (dish_id, ann) = (open_dish(signed_in("admin")), joined("ann"))
+    var id = plan(ann, dish_id, [0, 0, 1])
+    id = cook(ann, dish_id, [1, 0, 1], 6, source_id: id)
+    for _ in 0..3 { id = plan(ann, dish_id, [2, 0, 1], source_id: id) }
+    before = notebook_of(ann, dish_id)
+    expect ann.send(clearing(ann, dish_id)) == 3
+    expect notebook_of(ann, dish_id) == before[..2]
+  })
+}
+
+type Meanwhile =
+  | rated
+  | rated_and_taken_back
+  | choice_edited
+  | notes_edited
+  | commented_on
+  | comment_replaced
+  | comment_deleted
+  | deleted
+  | copied
+
+test "nothing is cleared if anything has happened to a listed plan" {
+  play(() => {
+    (tess, ann) = (signed_in("admin"), joined("ann"))
+    dish_id = open_dish(tess)
+    id = plan_three(ann, dish_id)[3]
+    correct(ann, id, was => Entry { ..was, notes: "Get a pan" })
+    tess.send(Server.comments.add(id, "Go on"))
+    comment_id = tess.send(Server.comments.thread(id))[0].id
+    call = clearing(ann, dish_id)
+    wait(1s)
+    match Meanwhile.all[each(0..Meanwhile.all.size)] {
+      :rated => rate(ann, id, 8)
+      :rated_and_taken_back => {
+        rate(ann, id, 8)
+        rate(ann, id, none)
+      }
+      :choice_edited => correct(ann, id, was => Entry { ..was, choices: [1, 0, 0] })
+      :notes_edited => correct(ann, id, was => Entry { ..was, notes: "Got a pan" })
+      :commented_on => ann.send(Server.comments.add(id, "I will"))
+      :comment_replaced => {
+        tess.send(Server.comments.delete(comment_id))
+        tess.send(Server.comments.add(id, "Wait for me"))
+      }
+      :comment_deleted => tess.send(Server.comments.delete(comment_id))
+      :deleted => ann.send(Server.attempts.delete(seen_attempt(ann, id)))
+      :copied => _ = plan(ann, dish_id, [0, 0, 2], source_id: id)
+    }
+
+    before = notebook_of(ann, dish_id)
+    expect ann.send(call) fails e and e.message == has_changed
+    expect notebook_of(ann, dish_id) == before
+  })
+}
+
+test "a made-up list clears no rated attempt, no copy's source, and nothing at another dish" {
+  play(() => {
+    (tess, ann) = (signed_in("admin"), joined("ann"))
+    dish_id = open_dish(tess)
+    source_id = plan(ann, dish_id, [0, 0, 1])
+    rated_id = cook(ann, dish_id, [1, 0, 1], 6, source_id: source_id)
+    (free_id, far_id) = (plan(ann, dish_id, [2, 0, 1]), plan(ann, open_dish(tess), [0, 0, 1]))
+    lists: List<List<Text>> = [
+      [rated_id],
+      [source_id],
+      [source_id, rated_id],
+      [free_id, far_id],
+      [free_id, free_id],
+    ]
+    for ids in lists {
+      made_up = ids.map(id => Plan { attempt: seen_attempt(ann, id).value, last_comment_id: none })
+      expect ann.send(Server.plans.clear(dish_id, Seen.of(made_up))) fails e
+        and e.message == has_changed
+    }
+
+    expect numbers(ann, dish_id) == [1, 2, 3]
+  })
+}
+
+test "nobody clears someone else's plans, not even a teacher, who can clear her own" {
+  play(() => {
+    (tess, ann, bo) = (signed_in("admin"), joined("ann"), joined("bo"))
+    dish_id = open_dish(tess)
+    for student in [tess, ann, bo] { _ = plan_three(student, dish_id) }
+    for other in [tess, bo] {
+      expect other.send(clearing(ann, dish_id)) fails e and e.message == has_changed
+    }
+
+    expect tess.send(clearing(tess, dish_id)) == 3 and numbers(tess, dish_id) == [1, 2]
+    for student in [ann, bo] { expect numbers(student, dish_id) == [1, 2, 3, 4, 5] }
+  })
+}
+
+test "plans are cleared once and all together, even if the server crashes or its disk fails" {
+  play(() => {
+    (dish_id, ann) = (open_dish(signed_in("admin")), joined("ann"))
+    _ = plan_three(ann, dish_id)
+    (call, same_call) = (clearing(ann, dish_id), ann.with_header("idempotency-key", "clearing"))
+    _ = simulate(() => same_call.post_call(call))
+    expect numbers(ann, dish_id) is [1, 2] | [1, 2, 3, 4, 5]
+    expect same_call.send(call) == 3 and numbers(ann, dish_id) == [1, 2]
   })
 }

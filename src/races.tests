@@ -12,6 +12,7 @@ import ./comments
 import ./dishes { Dish, open_dish, seen_dish }
 import ./main { play }
 import ./notebooks
+import ./plans { Plan, seen_plans }
 
 // Ann starts with two plans, the second a copy of the first. Nobody has started the spare dish.
 type Person = ann | bo | tess
@@ -23,6 +24,7 @@ type Step =
   | copy(Target)
   | rate(Target, Rating)
   | delete(Target)
+  | clear_plans
   | comment(Person, Target)
   | set_open(Bool)
   | close_from_old_screen
@@ -77,6 +79,14 @@ fn Model.accepts(edit self, step: Step) -> Bool {
       if not @is_open or not is_as_seen or is_copied { return false }
       _ = @rows.remove(at)
     }
+    :clear_plans => {
+      listed = @rows.filter(it => it.target is not none)
+      is_as_seen =
+        listed.size == 2 and listed.all(it => it.line.rating is none and it.line.comment_count == 0)
+      is_copied_since = @rows.any(it => it.target is none and it.line.source is not none)
+      if not @is_open or not is_as_seen or is_copied_since { return false }
+      @rows.retain(it => it.target is none)
+    }
     :comment(person, target) => {
       at = @position(target) else return false
       if person == :bo { return false }
@@ -113,7 +123,13 @@ fn Model.add(edit self, source: Target?) {
 
 // ## The server
 
-data Course { people: List<TestClient>, dish: Dish, spare: Dish, targets: List<notebooks.Attempt> }
+data Course {
+  people: List<TestClient>,
+  dish: Dish,
+  spare: Dish,
+  targets: List<notebooks.Attempt>,
+  listed: List<Plan>,
+}
 
 fn set_up() -> Course {
   (ann, bo, tess) = (joined("ann"), joined("bo"), signed_in("admin"))
@@ -122,7 +138,7 @@ fn set_up() -> Course {
   second = plan(ann, dish_id, [1, 0, 1], source_id: first)
   targets = [first, second].map(id => seen_attempt(ann, id).value)
   (dish, spare) = (seen_dish(tess, dish_id).value, seen_dish(tess, spare_id).value)
-  Course { people: [ann, bo, tess], dish, spare, targets }
+  Course { people: [ann, bo, tess], dish, spare, targets, listed: seen_plans(ann, dish_id).value }
 }
 
 fn Course.answer(self, step: Step) -> Answer {
@@ -139,6 +155,7 @@ fn Course.answer(self, step: Step) -> Answer {
       })))
     }
     :delete(target) => ann.post_call(Server.attempts.delete(Seen.of(@targets[Int(target)])))
+    :clear_plans => ann.post_call(Server.plans.clear(@dish.id, Seen.of(@listed)))
     :comment(person, target) =>
       @people[Int(person)].post_call(Server.comments.add(@targets[Int(target)].id, "Hello"))
     :set_open(is_open) => {

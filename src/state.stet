@@ -104,6 +104,10 @@ pub fn State.has_copies(self, attempt_id: Str) -> Bool {
   @attempts.count_by(it => it.source, attempt_id) > 0
 }
 
+pub fn State.copy_ids(self, attempt_id: Str) -> List<Text> {
+  @attempts.all_with_key(it => it.source, attempt_id).keys()
+}
+
 pub fn State.attempt_count(self, dish_id: Str, student_id: Str) -> Int {
   @attempts.count_by(it => it.notebook, (dish_id, student_id))
 }
