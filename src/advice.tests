@@ -10,7 +10,7 @@ import ./main { play }
 
 with scenarios, test_tabs
 
-fn advice(tab: BrowserTab) -> Text { tab.texts(css(".next-step h2")).join("") }
+pub fn advice(tab: BrowserTab) -> Text { tab.texts(css(".next-step h2")).join("") }
 
 // Starts the attempt that the banner suggests and rates it. Returns what the form opened with.
 fn follow(tab: BrowserTab, rating: Rating) -> Text {

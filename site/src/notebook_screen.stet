@@ -7,6 +7,7 @@ import ../../src/notebooks { Notebook }
 import ./attempt_table { AttemptTable }
 import ./best_version { BestVersion }
 import ./choices { entries_of }
+import ./clear_plans { ClearPlans }
 import ./dish_layout { DishLayout }
 import ./findings { Findings }
 import ./next_step { NextStep }
@@ -45,10 +46,15 @@ view NotebookPages(notebook: Notebook) {
         <h2>"Attempts"</h2>
         <p>"The choices in color are the ones that were changed after copying."</p>
       </hgroup>
-      if notebook.may_change {
-        <a class="button" href="/dishes/{notebook.dish.id}/copy">
-          <Icon name={icons.copy_plus}/>"Copy the starting recipe"
-        </a>
+      if notebook.is_mine {
+        <div class="row">
+          <ClearPlans notebook={notebook}/>
+          if notebook.may_change {
+            <a class="button" href="/dishes/{notebook.dish.id}/copy">
+              <Icon name={icons.copy_plus}/>"Copy the starting recipe"
+            </a>
+          }
+        </div>
       }
     </header>
     if notebook.attempts.is_empty() {
