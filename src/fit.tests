@@ -5,7 +5,8 @@ import server/scenarios { TestClient, anonymous, checkpoint }
 import ../share/entry { Entry, Rating, max_attempts }
 import ../share/recipe { Label, Recipe, crepes, max_options, max_variables, variable }
 import ./account { code_mailed_to, joined, signed_in }
-import ./attempts { plan }
+import ./attempts { cook, plan }
+import ./clearing { open_list, start_next }
 import ./dishes { open_dish }
 import ./kept_recipe { keep_address }
 import ./main { play }
@@ -180,5 +181,57 @@ test "the longest address can be read in the class's table and atop its notebook
     expect not tab.overflows_horizontally(css("html, .email"))
     tab.click("ann")
     expect tab.is_visible(address) and not tab.overflows_horizontally(css("html"))
+  })
+}
+
+// Whether all of this is within a window of that height, with no need to scroll.
+fn is_in_view(tab: BrowserTab, target: Str, height: F64) -> Bool {
+  box = tab.bounding_box(target)
+  box.y >= 0.0 and box.y + box.height <= height
+}
+
+test "Ed can read all of his 99 plans on a phone, and reach both buttons" {
+  set_time_limit(5m)
+  play(() => {
+    (dish_id, ed) = (open_dish(signed_in("admin")), joined("ed"))
+    first = cook(ed, dish_id, [0, 0, 1], 5)
+    for _ in 0..99 { _ = plan(ed, dish_id, [0, 0, 1], source_id: first) }
+    tab = open_list(ed, dish_id)
+    (width, height) = each((360, 640), (640, 360))
+    tab.resize(width, height)
+    expect tab.texts(css(".plans strong")) == List.filled_by(99, i => "Attempt {i + 2}")
+    expect not tab.overflows_horizontally(css("html, dialog, .plans"))
+    for (row, scroll) in [("first", 0.0), ("last", 20_000.0)] {
+      tab.scroll_by(css(".plans"), 0.0, scroll)
+      for target in [css(".plans li:{row}-child"), "Cancel", "Clear plans"] {
+        expect is_in_view(tab, target, F64(height))
+      }
+    }
+
+    tab.click("Clear plans")
+    expect tab.is_visible("99 plans were cleared.") and start_next(tab) == ["Attempt 2"]
+  })
+}
+
+// The page sends back the plans that it listed, and a control character is the longest to send.
+test "a full notebook of plans fits a phone and is cleared, with the longest words and notes" {
+  set_time_limit(5m)
+  play(() => {
+    (ann, widest) = (joined("ann"), widest_recipe())
+    dish_id = open_dish(signed_in("admin"), opened: widest)
+    notes = each("🥖", "\u{1}").repeat(2_000)
+    for _ in 0..max_attempts {
+      id = ann.send(Server.attempts.add(dish_id, Seen.of(widest.variables), none, [
+        0, 1, 2, 3, 4, 5,
+      ]))
+      was = Entry { choices: [0, 1, 2, 3, 4, 5] }
+      _ = ann.send(Server.attempts.update(id, Edit.of(was, Entry { ..was, notes })))
+    }
+
+    tab = open_list(ann, dish_id)
+    tab.resize(widths[0], 640)
+    expect not tab.overflows_horizontally(css("html, dialog, .plans"))
+    tab.click("Clear plans")
+    expect tab.is_visible("100 plans were cleared.")
   })
 }

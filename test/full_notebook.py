@@ -1,5 +1,5 @@
 #!/usr/bin/env python3
-"""Fills the largest notebook that's allowed through the built server, and reads it after a restart."""
+"""Fills the largest notebook that's allowed through the built server, reads it after a restart, and clears it."""
 import contextlib
 import http.cookiejar
 import json
@@ -16,7 +16,7 @@ browser = urllib.request.build_opener(urllib.request.HTTPCookieProcessor(http.co
 
 def call(name, **arguments):
     headers = {"Content-Type": "application/json", "Origin": URL}
-    request = urllib.request.Request(f"{URL}/_calls/{name}", json.dumps(arguments).encode(), headers)
+    request = urllib.request.Request(f"{URL}/_calls/{name}", json.dumps(arguments, ensure_ascii=False).encode(), headers)
     with browser.open(request, timeout=30) as reply:
         return json.loads(reply.read() or "null")
 
@@ -63,6 +63,18 @@ def fill_notebook(dish_id, variables):
             call("comments/add", attempt_id=source_id, text="🥖" * 2000)
 
 
+def clear_notebook(dish_id, attempts):
+    """Takes back every rating, the newest last, since all the other attempts led to that one."""
+    for attempt in attempts:
+        assert call("plans/list", dish_id=dish_id)["plans"] == []
+        entry = attempt["entry"]
+        call("attempts/update", id=attempt["id"], change={"was": entry, "now": entry | {"rating": None}})
+
+    began = time.monotonic()
+    assert call("plans/clear", dish_id=dish_id, seen=call("plans/list", dish_id=dish_id)["plans"]) == 100
+    print(f"listing and clearing the plans took {time.monotonic() - began:.3f} s")
+
+
 def refusal(name, **arguments):
     try:
         call(name, **arguments)
@@ -88,3 +100,7 @@ with tempfile.TemporaryDirectory() as parent:
         attempts = call("notebooks/mine", dish_id=dish_id)["attempts"]
         assert [attempt["comment_count"] for attempt in attempts] == [2] * 100
         assert "200 of your own comments" in refusal("comments/add", attempt_id=attempts[0]["id"], text="And")
+        clear_notebook(dish_id, attempts)
+
+    with server(f"{parent}/data"):
+        assert call("notebooks/mine", dish_id=dish_id)["attempts"] == []
