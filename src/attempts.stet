@@ -106,7 +106,7 @@ export mutation delete(user: User, edit db: State, seen: Seen<notebooks.Attempt>
 pub fn remove_comments(edit db: State, attempt_id: Str) {
   claim db.comment_count(attempt_id) == 0
 
-  ids = db.comment_ids(attempt_id)
+  ids = db.comments.all_with_key(it => it.attempt, attempt_id).keys()
   for done, id in ids {
     invariant every i in 0..done { db.comments.row(ids[i]) is none }
 

@@ -12,6 +12,7 @@ import ./comments
 import ./dishes
 import ./home
 import ./notebooks
+import ./plans
 import ./state { Attempt, Comment, Dish, State }
 import ./ticks
 
@@ -130,6 +131,27 @@ pub fn attempt_tells_nothing(a: State, b: State, user: User, id: Text) -> ProofO
 
   one = outcome(() => notebooks.at_attempt(user, a, id))
   other = outcome(() => notebooks.at_attempt(user, b, id))
+  proof_only(identical(one, other))
+}
+
+pub fn plans_tell_nothing(a: State, b: State, user: User, dish_id: Text) -> ProofOnly<Bool>
+    fails nothing {
+  proved require look_alike(a, b, user)
+  claim result
+
+  proof same_pages(a, b, user, dish_id)
+  prove every row in a.notebook(dish_id, user.id) {
+    identical(a.thread(row.0), b.thread(row.0))
+  } by {
+    same_thread(a, b, user, row.0)
+  }
+
+  one = outcome(() => plans.list(user, a, dish_id))
+  other = outcome(() => plans.list(user, b, dish_id))
+  prove if one is :replied(x) and other is :replied(y) {
+    every i in 0..x.plans.size { identical(x.plans[i], y.plans[i]) }
+  }
+
   proof_only(identical(one, other))
 }
 

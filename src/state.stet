@@ -105,6 +105,10 @@ pub fn State.has_copies(self, attempt_id: Str) -> Bool {
 }
 
 pub fn State.copy_ids(self, attempt_id: Str) -> List<Text> {
+  claim every id: Text {
+    result.has(id) == (@attempts.row(id)?.origin.source_id == attempt_id)
+  }
+
   @attempts.all_with_key(it => it.source, attempt_id).keys()
 }
 
@@ -116,10 +120,6 @@ pub fn State.comment_count(self, attempt_id: Str) -> Int {
   claim result == @thread_size(attempt_id)
 
   @comments.count_by(it => it.attempt, attempt_id)
-}
-
-pub fn State.comment_ids(self, attempt_id: Str) -> List<Text> {
-  @comments.all_with_key(it => it.attempt, attempt_id).keys()
 }
 
 pub fn State.attempt_ids(self, dish_id: Str, student_id: Str) -> List<Text> {

@@ -30,6 +30,8 @@ pub view ClearPlans(notebook: Notebook) {
 
   fn clear(plans: List<Plan>) {
     @listing = none
+
+    // allow(unchecked-edit): no refresh changes the list, so these are the plans that were read.
     count = await Server.plans.clear(notebook.dish.id, Seen.of(plans))
     toasts.show("{count.with_noun("plan was", "plans were")} cleared.", kind: :success)
   }
@@ -76,7 +78,9 @@ view PlanRow(notebook: Notebook, attempt: Attempt) {
       <p>{choices_text(notebook, attempt.entry.choices)}</p>
       <small>
         if attempt.entry.notes.is_blank() { "No notes" } else { "Has notes" }
-        if attempt.comment_count > 0 { " · {attempt.comment_count.with_noun("comment", "comments")}" }
+        if attempt.comment_count > 0 {
+          " · {attempt.comment_count.with_noun("comment", "comments")}"
+        }
       </small>
     </div>
   </li>
@@ -84,6 +88,9 @@ view PlanRow(notebook: Notebook, attempt: Attempt) {
 
 fn staying_text(numbers: [Int]) -> Text {
   named = locale.list(numbers.map(it => "{it}"))
-  if numbers.size == 1 { return "Attempt {named} stays, since a rated attempt came from it." }
+  if numbers.size == 1 {
+    return "Attempt {named} stays, since a rated attempt came from it."
+  }
+
   "Attempts {named} stay, since a rated attempt came from each."
 }
