@@ -81,6 +81,39 @@ test "a line of plans goes in one go, but not one that a rated attempt came from
   })
 }
 
+// `back` says how many attempts back its source is. With none there, it's the starting recipe.
+type Back = Size where 1 <= it <= 4
+data Branch { back: Back, is_rated: Bool }
+type Tree = List<Branch> where it.size <= 12
+
+test "clearing leaves just what deleting plans one at a time would" (tree: Tree) {
+  set_time_limit(5m)
+  play(() => {
+    (dish_id, ann, bo) = (open_dish(signed_in("admin")), joined("ann"), joined("bo"))
+    for student in [ann, bo] {
+      var ids = List<Text>()
+      for i, branch in tree {
+        source_id: Text? = if i >= branch.back { ids[i - branch.back] } else { none }
+        ids.push(plan(student, dish_id, [0, 0, 1], source_id: source_id))
+        if branch.is_rated { rate(student, ids[i], 5) }
+      }
+    }
+
+    // Bo tries each plan, newest first, and is refused those that still have a copy.
+    for attempt in reverse notebook_of(bo, dish_id) {
+      if not attempt.entry.is_cooked() {
+        _ = bo.post_call(Server.attempts.delete(Seen.of(attempt)))
+      }
+    }
+
+    left = notebook_of(bo, dish_id)
+    staying = left.filter(it => not it.entry.is_cooked()).map(it => it.number)
+    expect listed(ann, dish_id).1 == staying
+    expect ann.send(clearing(ann, dish_id)) == tree.size - left.size
+    expect numbers(ann, dish_id) == numbers(bo, dish_id)
+  })
+}
+
 type Meanwhile =
   | rated
   | rated_and_taken_back
