@@ -1,6 +1,6 @@
 # Change One Thing
 
-A cooking course notebook. A teacher sets a dish and a few things to vary. Each student copies an earlier attempt, changes their choices, cooks it and rates it. The app finds every pair of their attempts that differs in just one choice, shows what that change did, and suggests what to cook next, until they have a recipe to keep and print. The teacher comments, and sees who has tested every variable, who has a recipe to keep, and what the class preferred.
+A cooking course notebook. A teacher sets a dish and a few things to vary. Each student copies an earlier attempt, changes their choices, cooks it and rates it. The app finds every pair of their attempts that differs in just one choice, shows what that change did, and suggests what to cook next, until they have a recipe to keep and print. Plans that they've given up can be cleared in one go. The teacher comments, and sees who has tested every variable, who has a recipe to keep, and what the class preferred.
 
     ADMIN_EMAIL=you@example.com ADMIN_PASSWORD=a-long-password stet run --watch
 
@@ -33,10 +33,15 @@ What's saved, whichever call saves it:
 - **Answers.** When an attempt is rated, for the first time or afresh, none of the comments that it already has answers it. A correction changes nothing about which do.
 - **Nothing is left dangling.** Every comment's attempt exists, and so does every attempt's dish, which isn't a draft. So what's new is never refused for a row that's missing.
 
+Clearing plans:
+- **The list.** It has only the caller's own unrated attempts at that dish, as they're saved, in the order of their ids. A plan is only left out if it has a copy that's left out too. That every plan on it can go is only tested.
+- **All or none.** A clearing that's refused changes nothing. One that's accepted deletes just the plans that the page sent back, and just their comments. Each of them still had the choices, notes, time of saving, count of comments and last comment that were sent. That the page sends the list which it showed, and that an unchanged list is accepted, are only tested.
+- **Results stay.** Whatever list is sent, no rated attempt is deleted or changed, and no attempt loses the one that it was copied from. That the findings, the best version and the recipe to keep then read the same is only tested.
+
 Who sees what:
 - **Access.** A notebook, an attempt or its comments is given to its student and to teachers, and to nobody else. Only teachers get a draft, the class's ticks and votes, or the address that goes atop a notebook. A recipe to keep isn't saved and has no query of its own. It's worked out from the notebook or the class, so these proofs cover it.
 - **Private rows.** A query can only get at saved choices, ratings, notes and comments through one function, which refuses everyone but their student and the teachers.
-- **Nothing shows through.** Adding, changing or removing drafts, other people's attempts, or the comments on those, makes no difference to what a student gets from the eight queries in src/privacy.stet, even in a count or a refusal. Those are all the ones that a student may call and that read those rows. Nor do people's addresses, or who is disabled, make a difference to them.
+- **Nothing shows through.** Adding, changing or removing drafts, other people's attempts, or the comments on those, makes no difference to what a student gets from the nine queries in src/privacy.stet, even in a count or a refusal. Those are all the ones that a student may call and that read those rows. Nor do people's addresses, or who is disabled, make a difference to them.
 
 ### Where the proofs stop
 - They take Stet's store and sign-in on trust, and are about calls that don't panic.
@@ -61,10 +66,11 @@ Who sees what:
 - Joining, signing in, and who may give roles.
 - That following the advice from a dozen attempts or fewer reaches a recipe to keep before the notebook fills, on generated dishes and ratings.
 - That plans make no difference to a recipe to keep.
+- That clearing plans leaves just what deleting them one at a time would, in generated notebooks, and says rightly how many went and which stay.
 - The verdicts' averages, how a score is rounded, the class's other figures and its counts of recipes to keep, who hasn't started, and all that the page draws, such as a recipe's notes. These are compared with answers that were worked out by hand.
 - Lost replies, requests that arrive late, screens that are out of date, crashes and restarts.
 - That unsaved typing comes back after a reload or a link, and that two teachers' edits keep the starting option that was marked.
-- That each screen fits a phone, with the longest words and the deepest family tree, and that a recipe to keep prints without menus or buttons.
+- That each screen fits a phone, with the longest words, the deepest family tree and the longest list of plans, and that a recipe to keep prints without menus or buttons.
 
 ## Names that look alike
 Two variables' names, or two options of one variable, are compared without regard to case, to how an accented letter was typed, or to white space at either end. Any run of white space counts as one space. The characters that Unicode calls default-ignorable are left out, which include the zero-width space, the joiners and the soft hyphen. So two emoji that differ only by those, such as the flags of Scotland and Wales, count as the same.
@@ -85,6 +91,7 @@ Stet also remembers an account's saves for a day, so that none is done twice. Th
 Start with NOTES.md, which has the rules in words, and share/experiments.stet, which has the idea. Beside it, versions.stet, keeping.stet and advice.stet lead from there to a recipe to keep. In src/, state.stet has the saved data and its rules, access.stet says who may see and do what, ticks.stet and privacy.stet hold only proofs, and most other files export what the screens in site/src/ call.
 
 The page uses Stet's look, data_table, tree_view, dialog, menus, toasts, drafts, avatar, relative_time and icons. It leaves these parts:
+- **data_table,** for the plans to clear alone, which are a list to read in one order, with nothing to sort or pick.
 - **tabs,** since a dish's sections have addresses of their own, and so are links. The chart's variable is picked with the same radio buttons as an attempt's options, which wrap on a phone.
 - **sortable,** since a teacher types at most six options, in the order that she wants them.
 - **diff_view,** which compares texts, and not choices.
