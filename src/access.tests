@@ -275,8 +275,10 @@ fn set_up_users(name: Str) -> Customer {
   (clerk, _) = invited("clerk-{name}", :teacher)
   (leaver, leaver_id) = (signed_in("left-{name}"), id_of(admin, "left-{name}"))
   joined("new-{name}").send(Server.account.change_password("a-password", "another-password"))
-  use_every_feature(user, admin, name)
+
+  // In the other order, the access test notes that it has left giving a role untested.
   change_people(admin, name)
+  use_every_feature(user, admin, name)
   Customer {
     people: [user],
     staff: [copy admin, copy clerk],  // They may see every user's data.
