@@ -12,47 +12,54 @@ It's written in Stet, and needs Node 22.15 or later. Its tests need Chromium and
     stet test --thorough --scripts
 
 ## What's proved
-What people are shown:
-- **Experiments.** Given a notebook, the app finds every pair of rated attempts that differ in exactly one choice, once each, and no other pair. A variable is tested just when there's such a pair for it. So it never is if another variable always changed with it, or if only one attempt has been rated. Each experiment has its own two attempts' options and ratings.
-- **Notebooks.** The notebook that the server sends has every one of that student's attempts at that dish, as they were saved, and no others. They're in the order of their ids, which the store says is oldest first. An attempt's own screen is sent that attempt as it was saved, and all of its comments, each with its own words and author.
-- **Ticks.** In what the server sends for the class's table and the first screen, a variable is ticked just when two of that student's saved, rated attempts at that dish differ in it and in nothing else. The class has everyone who has started and isn't disabled, once each, and nobody else. The first screen rightly counts those of them who have started and finished.
-- **What beat what.** An option's lead over another is the difference between their ratings, added up over all of the notebook's experiments between the two. So it never leads unless it was rated higher in one of them. Each of those experiments is counted once, for the option that it rated higher or as a tie. Calling a verdict mixed from those counts is only tested.
-- **Votes.** Each student in that class who has compared two options has one vote between them, which goes by that lead in their own notebook. Nobody else has one.
-- **Plans.** A plan is called an experiment just when it repeats no attempt, and differs from one in a single choice.
-- **Tried options.** The untried options are just those that are on neither side of an experiment on their variable, in the teacher's order.
-- **The best version.** A notebook has one as soon as it has a rating. Its total and count are those of all its ratings, and no version has a higher average, compared exactly. Ties go to more ratings, and then to the rated attempt that's latest in the notebook. That this is the highest-numbered one rests on the store's order of ids.
-- **The recipe to keep.** It's the best version, just when every option is tried and that version has two ratings or more. So it was rated at least twice in that notebook, and nothing there scores higher. The best version and untried options that the class's table is sent for each person are those of their own saved attempts at that dish.
-- **The advice.** Each step is only given when it's the first that applies, and any attempt that it says to copy is the best version's latest rated one. It asks for no new attempt in a full notebook, and only says that one is full when it has no plan to cook and no recipe to keep. Each change that it suggests, once rated, is an experiment that tries an untried option. That the form opens with that change is only tested.
-- **The advice ends.** Whatever the rating, each step that's followed leaves fewer attempts to cook, or else fewer untried options, or else fewer versions with one rating, and adds to none that comes earlier in that list. So it ends in a recipe to keep, unless the notebook fills.
-- **What's new.** A comment is only listed for someone that it was written to, and a student's list has their newest. An attempt only waits for a teacher if it's rated, someone else's, and has no comment but its student's since it was last rated afresh. Their words and ratings are the saved ones. Neither of a teacher's lists has anything from a disabled person's notebook. That a teacher's two lists have the newest, or anything at all, is only tested.
+A notebook is one student's attempts at one dish. A plan is an attempt with no rating, and a version is a set of choices that has been rated.
 
-What's saved, whichever call saves it:
-- **Attempts.** No call can add, edit or delete an attempt in someone else's notebook, or record one as a copy of anything but the starting recipe or the same student's attempt at that dish. Attempts only change while their dish is open, and only take the teacher's options. Which attempt it was copied from never changes, and that one isn't deleted, though its student can still correct it. A new one's number is one more than the highest in its notebook, and none is added past 100.
+What a notebook shows:
+- **Experiments.** The app finds every pair of rated attempts that differ in exactly one choice, once each, and no other pair. Each is given its own two attempts' options and ratings.
+- **Tested variables.** A variable is tested just when there's an experiment on it. So it never is if another variable always changed with it, or if only one attempt has been rated.
+- **Tried options.** An option is tried just when it's on either side of an experiment on its variable. The rest are listed in the teacher's order.
+- **What beat what.** One option's lead over another is the difference in their ratings, added up over all the experiments between them. So it never leads unless it was once rated higher. Each of those experiments is counted once, as a win for one option or as a tie. Calling a verdict mixed is only tested.
+- **Before cooking.** New choices are called an experiment just when they repeat no attempt, and differ from some attempt, rated or not, in a single choice.
+- **The best version.** A notebook has one as soon as it has a rating. It's scored by all of its ratings, and no version has a higher average. Ties go to more ratings, and then to the newest rated attempt.
+- **The recipe to keep.** The best version is the recipe to keep just when every option is tried and that version has two ratings or more.
+- **The advice.** It gives the first step in NOTES.md that applies, and asks for no new attempt in a full notebook. What it says to copy is the best version's newest rated attempt. Each change that it suggests, once rated, is an experiment that tries an untried option. Which plan it says to cook, which option a change moves on to, and that the form opens with that change are only tested.
+- **The advice ends.** Following it leads to a recipe to keep, whatever the ratings, unless the notebook fills first.
+
+What the server sends:
+- **Notebooks.** A notebook has all of that student's attempts at that dish, as they were saved, oldest first, and no others. An attempt's own screen gets that attempt, and all of its comments, each with its own words and author.
+- **The class.** Everyone who has started a dish and isn't disabled is listed once, with the ticks, untried options and best version of their own notebook. Adding those who haven't started is only tested.
+- **Votes.** Each of those people who has compared two options has one vote between them, which goes by the lead in their own notebook. Nobody else has one.
+- **The first screen.** Its ticks are those of your own notebooks. For a teacher, it rightly counts who has started each open dish, and who has tested every variable.
+- **What's new.** A comment is only listed for someone that it was written to, and a student's list has their newest. A result only waits for a teacher if it's someone else's, and no teacher's comment has answered it. Both lists have the saved words and ratings, and nothing from a disabled person's notebook. That a teacher's lists have the newest, or anything at all, is only tested.
+
+What can be saved, by any call:
+- **Attempts.** Nobody adds, edits or deletes an attempt in someone else's notebook. Attempts only change while their dish is open, and only take the teacher's options. A new one's number is one more than the highest in its notebook. None is added once 100 are counted there, though the counting is only tested.
+- **Copies.** An attempt is a copy of the starting recipe, or of the same student's attempt at that dish, and which one never changes. An attempt isn't deleted while copies of it are found, though finding them is only tested.
 - **Dishes.** Only a teacher changes a dish. Once it has an attempt, its variables stay as they are, and it isn't deleted or hidden. It's never given two variables of the same name, or two such options of one. Which names count as the same is only tested.
-- **Comments.** Only a teacher or the attempt's student adds one, in their own name, and none is added past 200 on an attempt. Nobody adds one to their own notebook once 200 of their own are counted there, though the counting is only tested. A comment is never edited, and is only removed by its author or with its attempt.
-- **Answers.** When an attempt is rated, for the first time or afresh, none of the comments that it already has answers it. A correction changes nothing about which do.
-- **Nothing is left dangling.** Every comment's attempt exists, and so does every attempt's dish, which isn't a draft. So what's new is never refused for a row that's missing.
+- **Comments.** Only a teacher or the attempt's student adds one, in their own name, and none is added past 200 on an attempt. Nobody adds one to their own notebook once 200 of their own are counted there, though the counting is only tested. A comment is never edited, never outlasts its attempt, and is otherwise only removed by its author.
+- **Answers.** No comment that was saved before an attempt was rated answers that result, and correcting a result doesn't change which comments answer it. This goes by when a comment reaches the server, and not by when it was sent.
 
 Clearing plans:
-- **The list.** It has only the caller's own unrated attempts at that dish, as they're saved, in the order of their ids. A plan is only left out if it has a copy that's left out too. That every plan on it can go is only tested.
-- **All or none.** A clearing that's refused changes nothing. One that's accepted deletes just the plans that the page sent back, and just their comments. Each of them still had the choices, notes, time of saving, count of comments and last comment that were sent. That the page sends the list which it showed, and that an unchanged list is accepted, are only tested.
+- **The list.** It has only your own plans at that dish, as they're saved, oldest first. A plan is only left out if a rated attempt came from it, directly or through other plans.
+- **All or none.** A clearing that's refused changes nothing. One that's accepted deletes just the plans that the page sent back, and their comments. It's refused unless each of those is still unrated, and has the same choices, notes, time of saving, count of comments and last comment. That the page sends the list which it showed, and that an unchanged list is accepted, are only tested.
 - **Results stay.** Whatever list is sent, no rated attempt is deleted or changed, and no attempt loses the one that it was copied from. That the findings, the best version and the recipe to keep then read the same is only tested.
 
 Who sees what:
-- **Access.** A notebook, an attempt or its comments is given to its student and to teachers, and to nobody else. Only teachers get a draft, the class's ticks and votes, or the address that goes atop a notebook. A recipe to keep isn't saved and has no query of its own. It's worked out from the notebook or the class, so these proofs cover it.
-- **Private rows.** A query can only get at saved choices, ratings, notes and comments through one function, which refuses everyone but their student and the teachers.
-- **Nothing shows through.** Adding, changing or removing drafts, other people's attempts, or the comments on those, makes no difference to what a student gets from the nine queries in src/privacy.stet, even in a count or a refusal. Those are all the ones that a student may call and that read those rows. Nor do people's addresses, or who is disabled, make a difference to them.
+- **Access.** A notebook, with its attempts, comments and recipe to keep, is given to its student and to teachers, and to nobody else. Only teachers get a draft, the class's ticks and votes, or the email address that goes atop a notebook.
+- **Nothing shows through.** Drafts, other people's attempts and the comments on those make no difference to what a student is sent, even in a count or a refusal. Nor do people's addresses, or who is disabled. This covers the nine queries in src/privacy.stet, which are all those that a student may call and that read dishes, attempts or comments.
+- **Later queries.** Any query, even one that's added later, can only read saved choices, ratings, notes and comments through one function, which refuses everyone but their student and the teachers.
 
 ### Where the proofs stop
-- They take Stet's store and sign-in on trust, and are about calls that don't panic.
-- The queries for the class and the first screen fetch the saved rows and the accounts themselves. Each is proved to work from what the store has just given it, and to send its caller the proved answer or refusal unchanged. The rows and the accounts are two reads, one straight after the other.
+- They trust Stet's store and sign-in, and are about calls that don't panic. "Oldest" and "newest" go by the store's order of ids.
+- They take each person's role as given. Who gets a role is only tested.
 - They end at what the server sends and what share/ works out. What the page draws from that is only tested, and so is whatever else is sent, such as students' names, whose address is whose, and which buttons to offer.
-- That a notebook, an attempt, the class or the first screen's dishes is given, and not refused, assumes that each account has a name. That's only tested.
-- "Nothing shows through" doesn't cover a mutation's reply, a query that's added later, or how long a reply takes. An open page is refreshed at each save, so a student can tell when somebody has saved something.
-- The rules for what's saved would also hold if every change were refused, or if a student's own rating or words were saved wrongly.
+- The rules for what can be saved only forbid changes. That an allowed change is saved, with the choices, rating or words that were entered, is only tested.
+- That nobody is refused a notebook, an attempt, the class or the first screen that they may see assumes that each account has a name, which is only tested.
+- The class and the first screen read the notebooks and then the accounts, so those two may be a moment apart.
+- "Nothing shows through" doesn't cover the reply to a save, a query that's added later, or how long a reply takes. An open page is refreshed at each save, so a student can tell when somebody has saved something.
 
 ## What's checked as it runs
-- Each rule for what's saved is also checked on every save. A new release checks that nothing dangles in the rows that it starts with, but doesn't check them against the other rules.
+- Each rule for what's saved is also checked on every save. A new release checks that each comment's attempt and each attempt's dish exist in the rows that it starts with, but doesn't check those rows against the other rules.
 - That only a teacher sets someone else's name, or records a change to an account, is checked on every save, and isn't proved.
 - A rating's range, the numbers of variables and options, and the length of each text are checked as a call is read.
 
