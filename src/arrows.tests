@@ -2,8 +2,9 @@
 import test_tabs { BrowserTab, css }
 import server/scenarios
 import ./account { joined, signed_in }
-import ./attempts { cook }
+import ./attempts { cook, plan }
 import ./dishes { open_dish, seen_dish }
+import ./findings { open_every_version }
 import ./main { play }
 
 with scenarios, test_tabs
@@ -56,5 +57,80 @@ test "the down arrow on one variable's last Start leaves the others' starting op
     tab.press("down")
     tab.click("Save")
     expect seen_dish(tess, id).value.recipe.variables.map(it => it.start()) == [0, 0, 1]
+  })
+}
+
+// ## Every group, on every screen that has one
+
+type Screen = new_attempt | plan | correction | new_dish | edited_dish | rearranged_dish | chart
+
+// Opens a screen, and gives a selector for each of its groups, in order.
+fn open(screen: Screen) -> (BrowserTab, List<Text>) {
+  rows: List<Text> = [1, 2, 3].map(it => "fieldset.color-{it}")
+  marks: List<Text> = [1, 2, 3].map(it => ".variable.color-{it}")
+  if screen == :chart { return (open_every_version(), ["figure fieldset"]) }
+
+  (tess, ann) = (signed_in("admin"), joined("ann"))
+  dish_id = open_dish(tess)
+  match screen {
+    :new_attempt => (ann.open_tab("/dishes/{dish_id}/copy"), rows)
+    :plan => (ann.open_tab("/attempts/{plan(ann, dish_id, [0, 0, 1])}"), [".scale"])
+    :correction => {
+      tab = ann.open_tab("/attempts/{cook(ann, dish_id, [0, 0, 1], 5)}")
+      tab.click("Edit")
+      (tab, rows + [".scale"])
+    }
+    :new_dish => {
+      tab = tess.open_tab("/new-dish")
+      for _ in 0..2 { tab.click("Add a variable") }
+      (tab, marks)
+    }
+    else => {
+      tab = tess.open_tab("/edit-dish/{dish_id}")
+      if screen == :rearranged_dish {
+        for step in ["Remove variable 1", "Add a variable"] { tab.click(step) }
+      }
+
+      (tab, marks)
+    }
+  }
+}
+
+fn radios(group: Str, state: Str = "") -> Text { css("{group} input[type=radio]{state}") }
+
+// What the browser has picked in a group.
+fn pick_in(tab: BrowserTab, group: Str) -> Text? {
+  picked = radios(group, state: ":checked")
+  if tab.count(picked) == 0 { none } else { tab.name_of(picked) }
+}
+
+test "Tab reaches each group, and each arrow goes round that group and changes no other" {
+  set_time_limit(5m)
+  play(() => {
+    (opened, groups) = open(each(Screen.all))
+    tab = in_chromium(opened)
+    expect groups.sum(it => tab.count(radios(it))) == tab.count(radios("body"))
+    expect groups.all(it => it == ".scale" or pick_in(tab, it) is not none)
+    tab.focus("Sign out")
+    for group in groups {
+      others = groups.filter(it => it != group)
+      before = others.map(it => pick_in(tab, it))
+      for _ in 0..100 {
+        if tab.count(radios(group, state: ":focus")) == 1 { break }
+        tab.press("tab")
+      }
+
+      for arrow in arrows {
+        var reached = Set<Text?>()
+        for _ in 0..tab.count(radios(group)) {
+          tab.press(arrow)
+          expect tab.count(radios(group, state: ":focus:checked")) == 1
+          expect others.map(it => pick_in(tab, it)) == before
+          reached.add(pick_in(tab, group))
+        }
+
+        expect reached.size == tab.count(radios(group))
+      }
+    }
   })
 }

@@ -241,7 +241,7 @@ test "three experiments are shown, and a fourth folds them away" {
 }
 
 // Di cooks each of the 18 versions once, and rates them all 5.
-fn open_every_version() -> BrowserTab {
+pub fn open_every_version() -> BrowserTab {
   (dish_id, di) = (open_dish(signed_in("admin")), joined("di"))
   for i in 0..18 {
     _ = cook(di, dish_id, [Size(i / 6), Size(i / 3 % 2), Size(i % 3)], 5)
