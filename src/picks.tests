@@ -1,9 +1,12 @@
 // Back, Forward and a reload lose no pick.
+import random
 import test_tabs { BrowserTab, css }
-import server/scenarios { TestClient }
+import server/scenarios { TestClient, wait }
+import ../share/recipe { crepes }
 import ./account { joined, signed_in }
 import ./attempts { cook }
 import ./dishes { open_dish }
+import ./findings { open_every_version }
 import ./main { play }
 import ./notebooks
 
@@ -47,5 +50,90 @@ test "a copy of the starting recipe has all three picks after a reload" {
     for step in ["Overnight", "Buckwheat", "High"] { tab.click(step) }
     tab.reload()
     expect chosen(tab) == "Overnight/Buckwheat/High"
+  })
+}
+
+test "a crowded chart keeps its variable after Back or a reload" {
+  play(() => {
+    tab = open_every_version()
+    tab.click("Flour")
+    if each("back", "reload") == "back" {
+      tab.click("Recipe")
+      tab.back()
+    } else {
+      tab.reload()
+    }
+
+    expect chosen(tab) == "Flour"
+  })
+}
+
+// ## Any browsing, against a plain model
+
+type Move = pick | open_afresh | leave | back | forward | reload | change_the_notebook
+
+// A page of the tab's history is the form, with its choices, or else none.
+data Browsing { pages: List<List<Size>?>, at: Size }
+
+fn Browsing.visit(edit self, page: List<Size>?) {
+  @pages.truncate(@at + 1)
+  @pages.push(page)
+  @at += 1
+}
+
+// Each run needs Chromium, so there are a few long ones, drawn from seeds.
+test "each visit's form is as it was left, and a link opens a fresh one" {
+  set_time_limit(5m)
+  play(() => {
+    (dish_id, ann) = (open_dish(signed_in("admin")), joined("ann"))
+    (tab, variables) = (plan_an_experiment(ann, dish_id), crepes().variables)
+    suggested: List<Size> = [1, 1, 1]
+    var model = Browsing { pages: [none, copy suggested], at: 1 }
+    var dice = random.new(each(0..8))
+    for _ in 0..60 {
+      match Move.all[dice.below(Move.all.size)] {
+        :pick => {
+          edit choices = model.pages[model.at] else continue
+          for i, variable in variables {
+            if dice.below(3) == 0 { continue }
+            choices[i] = dice.below(variable.options.size)
+            tab.click(variable.options[choices[i]].label)
+          }
+        }
+        :open_afresh => {
+          if tab.address() != "/dishes/{dish_id}" {
+            tab.click("My notebook")
+            model.visit(none)
+          }
+
+          tab.click("Plan this experiment")
+          model.visit(suggested)
+        }
+        :leave => {
+          if model.pages[model.at] is none { continue }
+          tab.click("Recipe")
+          model.visit(none)
+        }
+        :back => {
+          if model.at == 0 { continue }
+          tab.back()
+          model.at -= 1
+        }
+        :forward => {
+          if model.at == model.pages.size - 1 { continue }
+          tab.forward()
+          model.at += 1
+        }
+        :reload => tab.reload()
+        :change_the_notebook => {
+          _ = cook(ann, dish_id, [0, 0, 1], 5)
+          wait(2s)
+        }
+      }
+
+      choices = model.pages[model.at] else continue
+      labels = List.filled_by(3, i => variables[i].options[choices[i]].label)
+      expect chosen(tab) == labels.join("/")
+    }
   })
 }
