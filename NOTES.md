@@ -86,6 +86,7 @@ People who are disabled:
 - A disabled teacher's comments in other people's notebooks stay listed, and still count as answers.
 - People may share a name. So teachers see each person's email address with their name, in the class's table and atop their notebook, and the table's search finds it.
 - A dish has 1 to 6 variables, each with 2 to 6 options.
+- An arrow key picks only within its own group: one variable's options, one variable's "Start" marks, the rating, or the chart's variables. Tab reaches each group.
 - What's typed for a dish, an attempt or a comment is kept on that device until it's saved, canceled or discarded. It stays through a sign-out, and only its own account is shown it.
 - The first screen lists the newest 8 comments that were written to you. Those are the teachers' in your notebooks, and for a teacher, also what other people write in their own.
 - For a teacher, it also lists the newest 8 of other people's results that are waiting.

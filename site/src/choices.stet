@@ -73,7 +73,7 @@ pub view ChoicePicker(variables: [Variable], copied: [Size], edit choices: Draft
       </legend>
       for position, option in variable.options key position {
         <label class="option" class.chosen={@choices[i].value() == position}>
-          <input type="radio" value={position} checked={edit @choices[i]}/>
+          <input type="radio" name="choice-{i}" value={position} checked={edit @choices[i]}/>
           {option.label}
         </label>
       }

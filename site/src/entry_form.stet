@@ -77,7 +77,7 @@ view RatingPicker(edit draft: Draft<Entry>, goal: Str) {
     <div class="scale">
       for rating in 1..=10 {
         <label class="option" class.chosen={@draft.rating.value() == rating}>
-          <input type="radio" value={rating} checked={edit @draft.rating}/>
+          <input type="radio" name="rating" value={rating} checked={edit @draft.rating}/>
           "{rating}"
         </label>
       }

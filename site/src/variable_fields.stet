@@ -75,6 +75,7 @@ view VariableCard(edit variable: Draft<Variable>, number: Int, is_removable: Boo
         <label>
           <input
             type="radio"
+            name="start-{@variable.id.text()}"
             aria-label="Start from {name}"
             value={id}
             checked={edit @variable.start_id}
