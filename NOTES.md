@@ -48,6 +48,10 @@ Comments:
 - Nobody adds a comment to their own notebook once it holds 200 of their own, over all of its attempts. Teachers' comments in other people's notebooks don't count.
 - A comment on an unrated attempt never counts as answering its result. The exception is a rating from before the app counted ratings (January 2027), which any teacher's comment answers.
 
+Picking:
+- Picking one thing never changes another.
+- Back or a reload loses no pick of an option, a rating, a "Start" mark or the chart's variable.
+
 People who are disabled:
 - A disabled person has no effect on the class's table, figures, votes or counts of recipes to keep, or on the first screen's counts, and loses nothing that they saved. Enabling them brings everything back.
 
@@ -86,6 +90,7 @@ People who are disabled:
 - A disabled teacher's comments in other people's notebooks stay listed, and still count as answers.
 - People may share a name. So teachers see each person's email address with their name, in the class's table and atop their notebook, and the table's search finds it.
 - A dish has 1 to 6 variables, each with 2 to 6 options.
+- After Back, Forward or a reload, a new attempt's form has every pick as it was left, apart from an option that the teacher has since removed. A link opens it afresh. Its picks are in its address, and Cancel drops them.
 - An arrow key picks only within its own group: one variable's options, one variable's "Start" marks, the rating, or the chart's variables. Tab reaches each group.
 - What's typed for a dish, an attempt or a comment is kept on that device until it's saved, canceled or discarded. It stays through a sign-out, and only its own account is shown it.
 - The first screen lists the newest 8 comments that were written to you. Those are the teachers' in your notebooks, and for a teacher, also what other people write in their own.

@@ -1,4 +1,5 @@
 // Back, Forward and a reload lose no pick.
+import calls { Edit }
 import random
 import test_tabs { BrowserTab, css }
 import server/scenarios { TestClient, wait }
@@ -50,6 +51,31 @@ test "a copy of the starting recipe has all three picks after a reload" {
     for step in ["Overnight", "Buckwheat", "High"] { tab.click(step) }
     tab.reload()
     expect chosen(tab) == "Overnight/Buckwheat/High"
+  })
+}
+
+test "a form that was canceled has no picks when Forward returns to it" {
+  play(() => {
+    tab = plan_an_experiment(joined("ann"), open_dish(signed_in("admin")))
+    for step in ["High", "Plain", "Cancel"] { tab.click(step) }
+    tab.forward()
+    expect chosen(tab) == "30 minutes/Buckwheat/Medium"
+  })
+}
+
+test "picks stay with their options, though the teacher removes some while the form is left" {
+  play(() => {
+    tess = signed_in("admin")
+    dish_id = open_dish(tess)
+    tab = joined("ann").open_tab("/dishes/{dish_id}/copy")
+    for step in ["Overnight", "Buckwheat", "High", "Recipe"] { tab.click(step) }
+    var fewer = crepes()
+    fewer.variables[0].options.truncate(2)
+    _ = fewer.variables[2].options.remove(0)
+    _ = tess.send(Server.dishes.update(dish_id, Edit.of(crepes(), fewer)))
+    tab.back()
+    wait(2s)
+    expect chosen(tab) == "No rest/Buckwheat/High"
   })
 }
 

@@ -1,5 +1,4 @@
 // How an attempt's choices are shown and picked.
-import editing { Draft }
 import locale
 import ../../share/entry { Entry, starting_choices }
 import ../../share/experiments { Setting }
@@ -60,20 +59,24 @@ pub view Choice(variables: [Variable], variable: Size, option: Size, is_changed:
 }
 
 // A row of options for each variable. `copied` has the choices that the attempt was copied with.
-pub view ChoicePicker(variables: [Variable], copied: [Size], edit choices: Draft<List<Size>>) {
+// `radio` draws the button for a variable's option, given their positions.
+pub view ChoicePicker(
+  variables: [Variable],
+  copied: [Size],
+  chosen: [Size?],
+  radio: view(Size, Size),
+) {
   for i, variable in variables key i {
-    // The draft is a moment behind if the teacher has just added a variable.
-    if i >= @choices.size { continue }
     <fieldset class="options color-{i + 1}">
       <legend>
         {variable.name}
-        if copied.get(i) is some(was) and @choices[i].value() != was {
+        if copied.get(i) is some(was) and chosen[i] != was {
           <small>" changed from {variable.options[was].label}"</small>
         }
       </legend>
       for position, option in variable.options key position {
-        <label class="option" class.chosen={@choices[i].value() == position}>
-          <input type="radio" name="choice-{i}" value={position} checked={edit @choices[i]}/>
+        <label class="option" class.chosen={chosen[i] == position}>
+          radio(i, position)
           {option.label}
         </label>
       }

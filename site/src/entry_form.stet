@@ -31,8 +31,12 @@ pub view EntryForm(notebook: Notebook, attempt: Attempt, is_editing: Bool, on.be
       <ChoicePicker
         variables={notebook.dish.recipe.variables}
         copied={choices_of(notebook, attempt.source_id)}
-        choices={edit @draft.choices}
-      />
+        chosen={@draft.choices.map(it => it.value())}
+      >
+        view radio(i, position) {
+          <input type="radio" name="choice-{i}" value={position} checked={edit @draft.choices[i]}/>
+        }
+      </ChoicePicker>
     }
     <RatingPicker draft={edit @draft} goal={notebook.dish.recipe.goal}/>
     <label>
