@@ -95,3 +95,61 @@ test "a role or a withdrawal that's held up doesn't undo a newer invitation" {
     expect cys_badges(zed) == "invited teacher" and has_notice(zed)
   })
 }
+
+// ## Every decision, held up behind every other
+
+type Decision = invite | withdraw | change_role | disable
+
+fn decide(tab: BrowserTab, decision: Decision, role: Role, name: Str = "cy") {
+  match decision {
+    :invite => invite_by_form(tab, name, role)
+    :withdraw => choose(tab, "Withdraw the invitation", name: name)
+    :change_role => choose(tab, "Make {role.name}", name: name)
+    :disable => choose(tab, "Disable", name: name)
+  }
+}
+
+// What a decision that gives the role of admin makes of an invited teacher.
+table badges_after(decision: Decision) -> Str? {
+  :invite or :change_role => "invited admin"
+  :withdraw               => none
+  :disable                => "invited disabled teacher"
+}
+
+test "a decision that's held up is refused just if another about that person came first" {
+  set_time_limit(5m)
+  play(() => {
+    (tess, zed) = open_lists()
+    for name in ["cy", "di"] { invite_by_form(tess, name, :teacher) }
+    settle()
+    (late, newer, subject) = (each(Decision.all), each(Decision.all), each("cy", "di"))
+    tess.set_network(:late_request(5s))
+    decide(tess, late, :admin)
+    decide(zed, newer, :student, name: subject)
+
+    // He comes back as he was, but as a new account.
+    if newer == :withdraw and each(false, true) { invite_by_form(zed, subject, :teacher) }
+    wait(1s)
+    (decided, since) = (cys_badges(zed), checkpoint())
+    settle()
+    is_refused = subject == "cy"
+    expect cys_badges(zed)
+      == (if is_refused { decided } else { badges_after(late).map(it => Text(it)) })
+    expect has_notice(tess) == is_refused
+    expect mails_to_cy(since) == (if late == :invite and not is_refused { 1 } else { 0 })
+  })
+}
+
+test "a first invitation that's held up is refused just if the address has an account by then" {
+  play(() => {
+    (tess, zed) = open_lists()
+    tess.set_network(:late_request(5s))
+    invite_by_form(tess, "cy", :teacher)
+    invite_by_form(zed, "cy", :student)
+    is_withdrawn = each(false, true)
+    if is_withdrawn { choose(zed, "Withdraw the invitation") }
+    settle()
+    expect cys_badges(zed) == (if is_withdrawn { "invited teacher" } else { "invited" })
+    expect has_notice(tess) == not is_withdrawn
+  })
+}

@@ -1,6 +1,7 @@
 // Starts the server, which embeds the built page. Its settings are HOST, PORT, HOSTS, DATA,
 // STET_BEHIND_PROXY, ADMIN_EMAIL, ADMIN_PASSWORD and those in mail_settings.stet.
 
+import calls
 import cores
 import settings
 import system
@@ -10,6 +11,8 @@ import server/compression
 import server/config
 import server/earlier_pages
 import server/http
+import server/members
+import server/password_reset
 import server/private_rows
 import server/saved_state
 import ./access
@@ -20,6 +23,13 @@ import ./state { database }
 
 // Nothing else can look inside what a student has written. This doesn't cover a copy of it.
 claim never uses private_rows.read_as except [access.unwrap, state.State.rules]
+
+// No account is changed without comparing it with what the sender's screen showed.
+claim before password_reset.invite { calls.Seen.check_unchanged returned _ }
+claim before members.withdraw_invitation { calls.Seen.check_unchanged returned _ }
+claim before members.set_role { calls.Seen.check_unchanged returned _ }
+claim before members.disable { calls.Seen.check_unchanged returned _ }
+claim before members.enable { calls.Seen.check_unchanged returned _ }
 
 fn main() {
   system.private_file_modes()  // so that this machine's other users can't read what it saves
