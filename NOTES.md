@@ -9,6 +9,7 @@ Who may do what:
 - A student sees the dishes that have been opened, their own attempts, and the comments on those. Students can't read each other's notebooks.
 - A teacher sets dishes, reads every notebook, comments, and sees who has tested every variable.
 - An admin is a teacher who also gives out roles.
+- No decision about a person that arrives late undoes a newer one.
 - A student is never sent anyone else's email address.
 
 Experiments:
@@ -82,7 +83,8 @@ People who are disabled:
 - The class's table has each person's count of tried options, their best version's score and a link to any recipe to keep, and can be filtered to those with or without one. The class's screen counts those recipes, and how many of them use each option.
 - In what the class found, each student has one vote between two options, for the one that they rated higher on average. Only teachers see it.
 - A new dish is a draft, which only teachers see. Once opened, it can be closed and reopened, and its words can always be edited. Comments go on after it's closed.
-- Opening or closing a dish, giving a role, and disabling or enabling someone are refused if another such decision about that dish or person has come since the screen was drawn, even one that was then undone.
+- Opening or closing a dish, inviting someone, withdrawing an invitation, giving a role, and disabling or enabling someone are refused, with a notice, if another such decision about that dish or person has come since the screen was drawn, even one that was then undone.
+- A refused invitation changes nothing, sends no mail, and stays in the form to be sent again. An invitation goes by the list of people as it's shown when Invite is pressed. An address that had no account there, and has none when the request arrives, can always be invited.
 - A comment that there's no room for is refused with the limit, and what was typed stays. Deleting a comment, or its attempt, makes room. A notebook that was already over the limit keeps its comments.
 - There's one course, and every teacher may change every dish.
 - A teacher may keep a notebook too. A dish's class is everyone who has started it and isn't disabled, and every other student who can sign in.

@@ -13,7 +13,7 @@ import ./dishes { open_dish, seen_dish }
 import ./kept_recipe { anns_attempts, cook_all }
 import ./main { play }
 import ./notebooks
-import ./people { id_of, invited, seen_person }
+import ./people { Standing, id_of, invited, inviting, seen_person }
 import ./plans { Plan, clearing }
 import ./roles { Role }
 
@@ -35,8 +35,9 @@ test "each route keeps users apart" with scenarios {
 test "a student can't withdraw an invitation, and a leaver can't delete an attempt" with scenarios {
   play(() => {
     (admin, ann, (leaver, leaver_id)) = (signed_in("admin"), joined("ann"), invited("bo", :teacher))
-    admin.send(Server.people.invite("cy", "cy@example.com", :student))
-    expect ann.send(Server.people.withdraw(id_of(admin, "cy"))) fails e and e.kind is :forbidden
+    admin.send(inviting("cy", "cy@example.com", :student))
+    expect ann.send(Server.people.withdraw(seen_person(admin, id_of(admin, "cy")))) fails e
+      and e.kind is :forbidden
 
     seen = seen_attempt(leaver, plan(leaver, open_dish(admin), [0, 0, 1]))
     admin.send(Server.people.set_disabled(seen_person(admin, leaver_id), true))
@@ -56,8 +57,8 @@ test "only staff can tell what a member's email address is" with scenarios {
     _ = worlds.secretly_either(
       owner: admin,
       outsiders: [bo, anonymous()],
-      () => admin.post_call(Server.people.invite("Ann", "ann@example.com", :student)),
-      () => admin.post_call(Server.people.invite("Ann", "amy@example.com", :student)),
+      () => admin.post_call(inviting("Ann", "ann@example.com", :student)),
+      () => admin.post_call(inviting("Ann", "amy@example.com", :student)),
     )
     pry(bo, dish_id, dish_id)
   })
@@ -108,6 +109,11 @@ fn pry(outsider: TestClient, dish_id: Str, secret_id: Str) {
 
   _ = outsider.post_call(Server.comments.add(secret_id, "Hello?"))
   _ = outsider.post_call(Server.comments.delete(secret_id))
+  _ = outsider.post_call(Server.people.withdraw(Seen.of(Standing {
+    id: secret_id,
+    change_count: 1,
+  })))
+
   outsider.send(Server.comments.add(own_id, "How's this?"))
 }
 
@@ -268,7 +274,7 @@ fn set_up_users(name: Str) -> Customer {
   // The search has to find this invitation and withdraw it by itself, since it can't replay a
   // withdrawal. It only finds one that's near the top of the list of people.
   admin = signed_in("admin")
-  admin.send(Server.people.invite("unwanted-{name}", "unwanted-{name}@example.com", :student))
+  admin.send(inviting("unwanted-{name}", "unwanted-{name}@example.com", :student))
 
   (user, signed_out) = (joined(name), joined("old-{name}"))
   expect signed_out.post("/_calls/sign_out", "").status() == 204
@@ -292,7 +298,7 @@ fn set_up_users(name: Str) -> Customer {
 
 // This invitation is left open too, for the search to change.
 fn change_people(admin: TestClient, name: Str) {
-  admin.send(Server.people.invite("due-{name}", "due-{name}@example.com", :student))
+  admin.send(inviting("due-{name}", "due-{name}@example.com", :admin))
   id = id_of(admin, "due-{name}")
   for role in [Role.admin, :teacher] {
     admin.send(Server.people.set_role(seen_person(admin, id), role))

@@ -10,7 +10,7 @@ import ./findings { fill_notebook }
 import ./kept_recipe { anns_attempts, bos_attempts, cook_all, keep_address }
 import ./main { play }
 import ./notebooks { table_rows }
-import ./people { id_of, invited, seen_person }
+import ./people { id_of, invited, inviting, seen_person }
 
 with scenarios, test_tabs
 
@@ -25,7 +25,7 @@ pub fn fill_class(teacher: TestClient) -> (Text, TestClient) {
   _ = (cook(cy, dish_id, [0, 0, 2], 3), plan(cy, dish_id, [0, 1, 2]))
   _ = joined("di")
   teacher.send(Server.people.set_disabled(seen_person(teacher, invited("ed").1), true))
-  teacher.send(Server.people.invite("flo", "flo@example.com", :student))
+  teacher.send(inviting("flo", "flo@example.com", :student))
   (dish_id, ann)
 }
 

@@ -10,7 +10,7 @@ import ./clearing { open_list, start_next }
 import ./dishes { open_dish }
 import ./kept_recipe { keep_address }
 import ./main { play }
-import ./people { id_of }
+import ./people { id_of, inviting }
 import ./comments
 import ./reset
 
@@ -172,7 +172,7 @@ test "the longest address can be read in the class's table and atop its notebook
     dish_id = open_dish(tess)
     address: Text = "{word(64)}@{word(63)}.{word(63)}.{word(57)}.com"
     since = checkpoint()
-    tess.send(Server.people.invite("ann", address, :student))
+    tess.send(inviting("ann", address, :student))
     anonymous().send(Server.reset.set_password(code_mailed_to(address, since), "a-password"))
 
     tab = tess.open_tab("/dishes/{dish_id}/class")

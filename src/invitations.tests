@@ -1,9 +1,9 @@
 // Inviting someone and withdrawing their invitation are decisions about them, like the others.
 import test_tabs { BrowserTab, css }
-import server/scenarios { Checkpoint, TestClient, checkpoint, wait }
+import server/scenarios { Checkpoint, checkpoint, wait }
 import ./account { signed_in }
 import ./main { play }
-import ./people { invited }
+import ./people { invited, inviting }
 import ./roles { Role }
 
 with scenarios, test_tabs
@@ -151,5 +151,91 @@ test "a first invitation that's held up is refused just if the address has an ac
     settle()
     expect cys_badges(zed) == (if is_withdrawn { "invited teacher" } else { "invited" })
     expect has_notice(tess) == not is_withdrawn
+  })
+}
+
+// ## What the screen showed
+
+test "an invitation goes by the list as it's drawn at the press, which may be out of date" {
+  play(() => {
+    (tess, zed) = open_lists()
+    invite_by_form(tess, "cy", :teacher)
+    settle()
+    fill_in(tess, "cy", :admin)
+    is_behind = each(false, true)
+    if is_behind { tess.set_network(:offline) }
+    choose(zed, "Make student")
+    wait(2s)
+    expect cys_badges(tess) == (if is_behind { "invited teacher" } else { "invited" })
+    tess.click("Invite")
+    tess.set_network(:ok)
+    settle()
+    expect has_notice(tess) == is_behind
+    expect cys_badges(tess) == (if is_behind { "invited" } else { "invited admin" })
+  })
+}
+
+test "an invitation is sent once and isn't refused, whatever the network does" {
+  play(() => {
+    (tess, _) = open_lists()
+    since = checkpoint()
+    tess.set_network(each(:lost_request(1), :lost_reply(1), :late_request(20s), :repeat(5s)))
+    invite_by_form(tess, "cy", :teacher)
+    wait(1m)
+    expect cys_badges(tess) == "invited teacher" and mails_to_cy(since) == 1
+    expect not has_notice(tess)
+  })
+}
+
+test "an address that has no account is invited, though it had one while the form was filled in" {
+  play(() => {
+    (tess, zed) = open_lists()
+    fill_in(tess, "cy", :teacher)
+    invite_by_form(zed, "cy", :student)
+    settle()
+    choose(zed, "Withdraw the invitation")
+    settle()
+    tess.click("Invite")
+    expect cys_badges(tess) == "invited teacher"
+  })
+}
+
+test "an invitation that's left for another screen can be sent after Back" {
+  play(() => {
+    (tess, _) = open_lists()
+    invite_by_form(tess, "cy", :student)
+    settle()
+    fill_in(tess, "cy", :teacher)
+    tess.click("Account")
+    tess.back()
+    tess.click("Invite")
+    expect cys_badges(tess) == "invited teacher"
+  })
+}
+
+// If the page and the server disagreed on whose address it is, it would be refused every time.
+test "an address can be invited however it's spelled" {
+  play(() => {
+    tess = signed_in("admin")
+    (listed, typed, count) = each(
+      ("Cy@Example.com", "cY@example.COM", 2),
+      ("\u{212a}y@example.com", "ky@example.com", 3),
+      ("\u{17f}y@example.com", "sy@example.com", 3),
+      ("straße@example.com", "strasse@example.com", 3),
+    )
+    tess.send(inviting("cy", listed, :student))
+    tab = tess.open_tab("/people")
+    fill_in(tab, "cy", :teacher)
+    tab.type("Their email", typed)
+    tab.click("Invite")
+    expect not has_notice(tab) and tab.count(css("main li")) == count
+  })
+}
+
+test "inviting someone who has joined says that they have an account" {
+  play(() => {
+    (tess, _) = open_lists()
+    invite_by_form(tess, each("zed", "admin"), :student)
+    expect tess.is_visible("That name or email address already has an account.")
   })
 }

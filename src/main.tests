@@ -1,6 +1,6 @@
 // Scenes run the real main on a simulated network, disk and clock.
 // The ones here are about what happens between people, devices and a server that may fail.
-import calls { Edit }
+import calls { Edit, Seen }
 import tasks
 import test_tabs { css }
 import server/scenarios { Reply, becomes_true, kill, start, wait }
@@ -12,8 +12,9 @@ import ./classroom { fill_class }
 import ./comments { chatter }
 import ./dishes { open_dish, seen_dish }
 import ./notebooks
-import ./people { invited, seen_person }
+import ./people { id_of, invited, inviting, seen_person }
 import ./plans { clearing, numbers, plan_three }
+import ./roles { Role }
 
 // Starts the server and runs a scene. Put any settings that the server needs here, as in "LIMIT=5".
 pub fn play(scene: fn()) {
@@ -150,6 +151,28 @@ test "comments on two attempts race for a notebook's last place, and one gets it
     chatter(ann, ids[0], 199)
     replies = tasks.map_index(4, i => ann.post_call(Server.comments.add(ids[i % 2], "Me first")))
     expect replies.map(it => it.status()).sorted() == [200, 400, 400, 400]
+  })
+}
+
+test "an invitation races another decision about that person, and just one is saved"
+    with scenarios {
+  play(() => {
+    (tess, (zed, _)) = (signed_in("admin"), invited("zed", :admin))
+    tess.send(inviting("cy", "cy@example.com", :student))
+    (seen, rival) = (seen_person(tess, id_of(tess, "cy")), each(0..3))
+    again = Seen.of(some(seen.value))
+    replies = race(2, i => match (i, rival) {
+      (0, _) => tess.post_call(Server.people.invite(again, "cy", "cy@example.com", :teacher))
+      (_, 0) => zed.post_call(Server.people.invite(again, "cy", "cy@example.com", :admin))
+      (_, 1) => zed.post_call(Server.people.set_role(seen, :admin))
+      else => zed.post_call(Server.people.withdraw(seen))
+    })
+
+    is_invited = replies[0].status() == 200
+    expect replies.map(it => it.status()) == (if is_invited { [200, 400] } else { [400, 200] })
+    cy = tess.send(Server.people.list()).first_where(it => it.name == "cy")
+    expect cy?.role
+      == (if is_invited { some(Role.teacher) } else if rival < 2 { some(Role.admin) } else { none })
   })
 }
 

@@ -1,4 +1,4 @@
-import calls { Edit }
+import calls { Edit, ExportCall }
 import test_tabs { BrowserTab, open_tab }
 import server/scenarios { TestClient, anonymous, checkpoint, wait }
 import ./account { mailed_code, signed_in }
@@ -7,10 +7,15 @@ import ./people
 import ./reset
 import ./roles { Role }
 
+// The call that invites an address which has no account.
+pub fn inviting(name: Str, email: Str, role: Role) -> ExportCall<()> {
+  Server.people.invite(Seen<Standing?>.of(none), name, email, role)
+}
+
 // Returns someone whom the admin has invited, and their account's id.
 pub fn invited(name: Str, role: Role = :student) -> (TestClient, Text) {
   (admin, since) = (signed_in("admin"), checkpoint())
-  admin.send(Server.people.invite(name, "{name}@example.com", role))
+  admin.send(inviting(name, "{name}@example.com", role))
   anonymous().send(Server.reset.set_password(mailed_code(name, since), "a-password"))
   (signed_in(name), id_of(admin, name))
 }
@@ -50,8 +55,7 @@ test "an admin invites someone as a teacher, demotes them, and disables them"
 test "a teacher can't give a role, or change their equals or an admin" with scenarios {
   play(() => {
     ((ann, _), _) = (invited("ann", :teacher), invited("bo", :teacher))
-    inviting = Server.people.invite("cy", "cy@example.com", :teacher)
-    expect ann.send(inviting) fails e and e.kind is :forbidden
+    expect ann.send(inviting("cy", "cy@example.com", :teacher)) fails e and e.kind is :forbidden
     for person in ann.send(Server.people.list()) {
       expect ann.send(Server.people.set_disabled(Seen.of(person.standing), true)) fails e
         and e.kind is :forbidden
@@ -79,9 +83,10 @@ test "an admin can disable another, even the first, but not themselves" with sce
 test "an invitation can be withdrawn, but not once it's been accepted" with scenarios {
   play(() => {
     (admin, (ann, ann_id)) = (signed_in("admin"), invited("ann"))
-    admin.send(Server.people.invite("bo", "bo@example.com", :student))
-    admin.send(Server.people.withdraw(id_of(admin, "bo")))
-    expect admin.send(Server.people.withdraw(ann_id)) fails e and e.kind is :invalid
+    admin.send(inviting("bo", "bo@example.com", :student))
+    admin.send(Server.people.withdraw(seen_person(admin, id_of(admin, "bo"))))
+    expect admin.send(Server.people.withdraw(seen_person(admin, ann_id))) fails e
+      and e.kind is :invalid
     expect admin.send(Server.people.list()).map(it => it.name) == ["Admin", "ann"]
     expect ann.send(Server.account.my_name()) == "ann"
   })

@@ -87,7 +87,7 @@ pub CommentIndexes is store.Indexes<Text, Comment> {
 pub type State {
   // By user id. Show these to others. Only teachers are shown email addresses.
   pub names: store.Table<Text, UserName> = store.Table(),
-  // By user id, how often someone has been given a role, disabled or enabled.
+  // By user id, how often someone has been invited, given a role, disabled or enabled.
   pub account_changes: store.Table<Text, Int> = store.Table(),
   pub dishes: store.Table<Text, Dish> = store.Table(),  // by id
   pub attempts: store.Table<Text, Attempt, store.InMemory, AttemptIndexes> = store.Table(),

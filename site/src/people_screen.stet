@@ -1,10 +1,11 @@
 // The teachers' list of accounts. For anyone else the query is refused, and they get the error
 // page.
 import avatar { Avatar }
-import calls
+import calls { Seen }
 import icons { Icon }
+import unicode
 import widgets/menus
-import ../../src/account
+import ../../src/account { UserName }
 import ../../src/people { Person }
 import ../../src/roles { Role }
 import ./layout { Field, Shell }
@@ -22,15 +23,31 @@ view PeopleScreen() at "/people" in Shell {
     <ul class="list wide">
       for person in @everyone { <PersonRow person={person} is_admin={@is_admin}/> }
     </ul>
-    <div class="stack"><h2>"Invite someone"</h2><InviteForm is_admin={@is_admin}/></div>
+    <div class="stack">
+      <h2>"Invite someone"</h2><InviteForm everyone={@everyone} is_admin={@is_admin}/>
+    </div>
   </div>
 }
 
-view InviteForm(is_admin: Bool) {
+// Accounts tell addresses apart by this. It ignores case and how an accent was typed, but never
+// takes a sign such as the kelvin's for an ASCII letter.
+fn address_key(email: Str) -> (Text, Bool) {
+  (unicode.fold_simple(unicode.nfc(email)), email.char_count() == email.size)
+}
+
+view InviteForm(everyone: [Person], is_admin: Bool) {
+  fn invite(name: UserName, email: Text, role: Role) {
+    wanted = address_key(email)
+    shown = everyone.first_where(it => address_key(it.email) == wanted)?.standing
+
+    // allow(unchecked-edit): whom it's about is only known at the press, so it goes by the list then.
+    await Server.people.invite(Seen.of(shown), name, email, role)
+  }
+
   <form
     class="card"
     on.submit={
-      await Server.people.invite(form)
+      await invite(form)
       form.reset()
     }
   >
@@ -79,7 +96,7 @@ view PersonMenu(person: Person, is_admin: Bool) {
       if person.is_disabled { "Enable" } else { "Disable" }
     </menus.MenuItem>
     if person.is_invited {
-      <menus.MenuItem on.click={await Server.people.withdraw(person.id)}>
+      <menus.MenuItem on.click={await Server.people.withdraw(@decision.seen)}>
         "Withdraw the invitation"
       </menus.MenuItem>
     }
