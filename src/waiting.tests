@@ -1,6 +1,6 @@
 // Which results wait for a teacher's comment.
-import test_tabs { css }
-import server/scenarios { TestClient, kill, start }
+import test_tabs { BrowserTab, css }
+import server/scenarios { TestClient, kill, start, wait }
 import ../share/entry { Entry, Rating }
 import ./account { joined, signed_in }
 import ./attempts { cook, correct, plan, rate }
@@ -47,6 +47,53 @@ test "a corrected result doesn't wait again, but one that's rated afresh does" {
     rate(ann, id, none)
     rate(ann, id, 6)
     expect waiting_for(tess) == [id]
+  })
+}
+
+// ## A comment that's held up
+
+fn send_comment(tab: BrowserTab, text: Str) {
+  tab.type("Your comment", text)
+  tab.click("Send")
+}
+
+test "a comment that was sent on a plan doesn't answer the result that came before it arrived"
+    with test_tabs {
+  play(() => {
+    (tess, ann) = (signed_in("admin"), joined("ann"))
+    id = plan(ann, open_dish(tess), [0, 0, 1])
+    tab = tess.open_tab("/attempts/{id}")
+    tab.set_network(each(:offline, :late_request(5s), :lost_request(1), :lost_reply(1)))
+    send_comment(tab, "Good plan, go ahead")
+    rate(ann, id, 2)
+    wait(5s)
+    tab.set_network(:ok)
+    wait(30s)
+    expect tab.texts(css(".rating, .bubble p")) == ["2/10", "Good plan, go ahead"]
+    expect waiting_for(tess) == [id]
+    kill()
+    start([])
+    expect tess.open_tab("/").texts(css(".results li")) == ["ann rated attempt 1: 2/10 Crêpes"]
+
+    send_comment(tab, "What went wrong?")
+    expect waiting_for(tess) == []
+  })
+}
+
+test "a comment that's held up answers a corrected result, but not one that's rated afresh"
+    with test_tabs {
+  play(() => {
+    (tess, ann) = (signed_in("admin"), joined("ann"))
+    id = cook(ann, open_dish(tess), [0, 0, 1], 2)
+    tab = tess.open_tab("/attempts/{id}")
+    tab.set_network(:late_request(5s))
+    send_comment(tab, "What went wrong?")
+    is_afresh = each(false, true)
+    if is_afresh { rate(ann, id, none) }
+    rate(ann, id, if is_afresh { 2 } else { 3 })
+    wait(30s)
+    expect tab.texts(css(".bubble p")) == ["What went wrong?"]
+    expect waiting_for(tess).has(id) == is_afresh
   })
 }
 
