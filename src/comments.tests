@@ -1,3 +1,4 @@
+import calls { ExportCall }
 import test_tabs { css }
 import server/scenarios { TestClient, becomes_true }
 import ./account { joined, signed_in }
@@ -6,6 +7,11 @@ import ./dishes { open_dish, seen_dish }
 import ./main { play }
 
 with scenarios
+
+// The call that this person's page would make, if it were drawn now.
+pub fn commenting(_author: TestClient, attempt_id: Str, text: CommentText) -> ExportCall<()> {
+  Server.comments.add(attempt_id, text)
+}
 
 test "a teacher comments, and the student sees it at once and replies" with test_tabs {
   play(() => {

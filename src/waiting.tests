@@ -1,10 +1,11 @@
 // Which results wait for a teacher's comment.
+import calls { ExportCall }
 import test_tabs { BrowserTab, css }
 import server/scenarios { TestClient, kill, start, wait }
 import ../share/entry { Entry, Rating }
 import ./account { joined, signed_in }
 import ./attempts { cook, correct, plan, rate }
-import ./comments
+import ./comments { commenting }
 import ./dishes { open_dish }
 import ./home
 import ./main { play }
@@ -107,15 +108,18 @@ type Event =
   | take_rating_back
   | correct_notes_and_choices
   | comment(Person)
+  | hold_up_comment(Person)
+  | deliver_comments
   | delete_oldest_comment
   | delete_newest_comment
   | restart
 
 type History = List<Event> where it.size <= 16
 
-data Remark { author: Person, follows_rating: Bool }
+// `saw_result` is whether its author's screen showed the result that the attempt has now.
+data Remark { author: Person, saw_result: Bool }
 
-test "a result waits just until another teacher comments after its rating" (history: History) {
+test "a result waits just until another teacher comments having seen it" (history: History) {
   set_time_limit(5m)
   play(() => {
     people = [joined("ann"), invited("una", :teacher).0, signed_in("admin")]
@@ -123,6 +127,7 @@ test "a result waits just until another teacher comments after its rating" (hist
     student = people[Int(owner)]
     id = plan(student, open_dish(people[Int(Person.tess)]), [0, 0, 1])
     var is_rated = false, remarks = List<Remark>()
+    var held = List<(Remark, ExportCall<()>)>()
     for at, event in history {
       match event {
         :rate(rating) => {
@@ -132,14 +137,29 @@ test "a result waits just until another teacher comments after its rating" (hist
         :take_rating_back => {
           rate(student, id, none)
           is_rated = false
-          for edit remark in remarks { remark.follows_rating = false }
+          for edit remark in remarks { remark.saw_result = false }
+          for edit waiting in held { waiting.0.saw_result = false }
         }
         :correct_notes_and_choices =>
           correct(student, id, was => Entry { ..was, choices: [at % 3, 1, 1], notes: "{at}" })
-        :comment(author) => {
+        :comment(author) | :hold_up_comment(author) => {
           if author == :ann and owner != :ann { continue }
-          people[Int(author)].send(Server.comments.add(id, "Hello"))
-          remarks.push(Remark { author, follows_rating: is_rated })
+          remark = Remark { author, saw_result: is_rated }
+          call = commenting(people[Int(author)], id, "Hello")
+          if event is :hold_up_comment(_) {
+            held.push((remark, call))
+          } else {
+            people[Int(author)].send(call)
+            remarks.push(remark)
+          }
+        }
+        :deliver_comments => {
+          for (remark, call) in held {
+            people[Int(remark.author)].send(call)
+            remarks.push(remark)
+          }
+
+          held.clear()
         }
         :delete_oldest_comment | :delete_newest_comment => {
           if remarks.is_empty() { continue }
@@ -153,7 +173,8 @@ test "a result waits just until another teacher comments after its rating" (hist
         }
       }
 
-      waits = is_rated and not remarks.any(it => it.follows_rating and it.author != owner)
+      expect student.send(Server.comments.thread(id)).size == remarks.size
+      waits = is_rated and not remarks.any(it => it.saw_result and it.author != owner)
       for reader in Person.all {
         expect waiting_for(people[Int(reader)]).has(id)
           == (waits and reader != owner and reader != :ann)
