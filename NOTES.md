@@ -47,7 +47,7 @@ Comments:
 - Only a teacher, or the student whose attempt it is, comments on an attempt, and only in their own name.
 - A comment is never edited. It goes only when its author deletes it, or with its attempt, which it never outlasts.
 - Nobody adds a comment to their own notebook once it holds 200 of their own, over all of its attempts. Teachers' comments in other people's notebooks don't count.
-- A comment on an unrated attempt never counts as answering its result. The exception is a rating from before the app counted ratings (January 2027), which any teacher's comment answers.
+- A comment never answers a result that its teacher's screen didn't show when she sent it. The exceptions are from before the app recorded that (January 2027). An older comment answers the result that its attempt had when it arrived, and any teacher's older comment answers a rating from before ratings were counted.
 
 Picking:
 - Picking one thing never changes another.
@@ -97,4 +97,4 @@ People who are disabled:
 - What's typed for a dish, an attempt or a comment is kept on that device until it's saved, canceled or discarded. It stays through a sign-out, and only its own account is shown it.
 - The first screen lists the newest 8 comments that were written to you. Those are the teachers' in your notebooks, and for a teacher, also what other people write in their own.
 - For a teacher, it also lists the newest 8 of other people's results that are waiting.
-- A rated attempt waits until a teacher, other than its student, comments on it after it was rated. Correcting its rating, notes or choices doesn't make it wait again. Taking the rating back and rating it afresh does, and so does deleting the only such comment.
+- A rated attempt waits until a teacher, other than its student, sends a comment from a screen that shows that result. A comment that arrives late is still saved and shown, once. Correcting its rating, notes or choices doesn't make it wait again. Taking the rating back and rating it afresh does, and so does deleting the only such comment.

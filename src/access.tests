@@ -8,7 +8,7 @@ import ../share/recipe { Recipe, crepes }
 import ./account { joined, signed_in }
 import ./attempts { cook, copying, plan, seen_attempt }
 import ./classroom { called_sarah }
-import ./comments
+import ./comments { comment_on }
 import ./dishes { open_dish, seen_dish }
 import ./kept_recipe { anns_attempts, cook_all }
 import ./main { play }
@@ -107,14 +107,14 @@ fn pry(outsider: TestClient, dish_id: Str, secret_id: Str) {
     _ = outsider.post_call(Server.plans.clear(id, Seen.of(guessed)))
   }
 
-  _ = outsider.post_call(Server.comments.add(secret_id, "Hello?"))
+  _ = outsider.post_call(Server.comments.add(secret_id, 0, "Hello?"))
   _ = outsider.post_call(Server.comments.delete(secret_id))
   _ = outsider.post_call(Server.people.withdraw(Seen.of(Standing {
     id: secret_id,
     change_count: 1,
   })))
 
-  outsider.send(Server.comments.add(own_id, "How's this?"))
+  comment_on(outsider, own_id, "How's this?")
 }
 
 // The reply to a call that adds a row is its id, in quotes.
@@ -212,8 +212,8 @@ test "a student can't tell what the teacher said to another" with scenarios {
     _ = worlds.secretly_either(
       owner: tess,
       outsiders: [bo],
-      () => tess.post_call(Server.comments.add(id, "Lovely")),
-      () => tess.post_call(Server.comments.add(id, "Try again")),
+      () => tess.post_call(Server.comments.add(id, 1, "Lovely")),
+      () => tess.post_call(Server.comments.add(id, 1, "Try again")),
     )
     pry(bo, dish_id, id)
   })
@@ -226,7 +226,7 @@ test "a student can't tell whether there's a comment on another's attempt" with 
     (tess, ann, bo) = (signed_in("admin"), joined("ann"), invited("bo").0)
     dish_id = open_dish(tess)
     id = cook(ann, dish_id, [0, 0, 1], 5)
-    tess.send(Server.comments.add(id, "Lovely"))
+    comment_on(tess, id, "Lovely")
     comment_id = tess.send(Server.comments.thread(id))[0].id
     _ = worlds.secretly(
       owner: tess,
@@ -318,7 +318,7 @@ fn use_every_feature(student: TestClient, teacher: TestClient, name: Str) {
   _ = student.send(clearing(student, dish_id))
   _ = plan(student, dish_id, [1, 0, 1], source_id: first)
   student.send(Server.attempts.delete(seen_attempt(student, plan(student, dish_id, [2, 0, 1]))))
-  teacher.send(Server.comments.add(first, "Try resting it, {name}"))
-  for text in ["Oops", "Thanks, says {name}"] { student.send(Server.comments.add(first, text)) }
+  comment_on(teacher, first, "Try resting it, {name}")
+  for text in ["Oops", "Thanks, says {name}"] { comment_on(student, first, text) }
   student.send(Server.comments.delete(student.send(Server.comments.thread(first))[1].id))
 }

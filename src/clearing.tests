@@ -7,7 +7,7 @@ import ../share/recipe { Recipe, crepes, variable }
 import ./account { joined, signed_in }
 import ./advice { advice }
 import ./attempts { cook, correct, plan, rate, seen_attempt }
-import ./comments
+import ./comments { comment_on }
 import ./dishes { open_dish, seen_dish }
 import ./kept_recipe { anns_attempts, cook_all }
 import ./main { play }
@@ -73,7 +73,7 @@ test "Bo's plans go with their notes and comments, and his other attempts keep t
     _ = cook(bo, dish_id, [0, 0, 1], 5)
     second = plan(bo, dish_id, [1, 0, 1])
     correct(bo, second, was => Entry { ..was, notes: "Start the night before" })
-    tess.send(Server.comments.add(second, "Good idea"))
+    comment_on(tess, second, "Good idea")
     rate(bo, cook(bo, dish_id, [0, 1, 1], 4), none)
     _ = cook(bo, dish_id, [0, 0, 2], 6)
     first_screen = bo.open_tab("/")
@@ -98,7 +98,7 @@ test "a rating or a comment since the list was shown stops it, until it has been
     dish_id = open_dish(tess)
     ids = plan_three(ann, dish_id)
     (tab, is_rated) = (open_list(ann, dish_id), each(true, false))
-    if is_rated { rate(ann, ids[3], 8) } else { tess.send(Server.comments.add(ids[2], "Do!")) }
+    if is_rated { rate(ann, ids[3], 8) } else { comment_on(tess, ids[2], "Do!") }
     expect listed(tab) == three_plans
     tab.click("Clear plans")
     expect tab.is_visible(check_again) and numbers(ann, dish_id) == [1, 2, 3, 4, 5]

@@ -55,8 +55,27 @@ export query thread(user: User, db: State, attempt_id: Text) -> List<Comment> {
   access.thread(db, user, attempt_id).map(((id, saved)) => shown(db, user, id, saved))
 }
 
-export mutation add(user: User, edit db: State, edit tx: Tx, attempt_id: Text, text: CommentText) {
+// `times_rated` comes from the screen that it was sent from, so a comment that's held up doesn't
+// answer a result that came meanwhile.
+export mutation add(
+  user: User,
+  edit db: State,
+  edit tx: Tx,
+  attempt_id: Text,
+  times_rated: Int,
+  text: CommentText,
+) {
+  claim every id: Text {
+    if (old db.comments).row(id) is none and db.comments.row(id) is some(added) {
+      added.attempt_id == attempt_id and added.times_rated == times_rated
+    }
+  }
+
   attempt = access.attempt(db, user, attempt_id)
+  if times_rated > attempt.times_rated {
+    fail calls.invalid("This attempt hasn't had that result. Reload it, and try again.")
+  }
+
   if db.comment_count(attempt_id) >= max_comments {
     fail calls.invalid("An attempt holds {max_comments} comments, and this one is full.")
   }
@@ -74,7 +93,7 @@ export mutation add(user: User, edit db: State, edit tx: Tx, attempt_id: Text, t
     author_id: user.id,
     text: Private(origin.student_id, text),
     written_at: tx.now,
-    times_rated: attempt.times_rated,
+    times_rated,
   }
 
   spec before = db

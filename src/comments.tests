@@ -5,12 +5,18 @@ import ./account { joined, signed_in }
 import ./attempts { cook, plan, seen_attempt }
 import ./dishes { open_dish, seen_dish }
 import ./main { play }
+import ./notebooks
 
 with scenarios
 
 // The call that this person's page would make, if it were drawn now.
-pub fn commenting(_author: TestClient, attempt_id: Str, text: CommentText) -> ExportCall<()> {
-  Server.comments.add(attempt_id, text)
+pub fn commenting(author: TestClient, attempt_id: Str, text: CommentText) -> ExportCall<()> {
+  shown = author.send(Server.notebooks.at_attempt(attempt_id))
+  Server.comments.add(attempt_id, shown.times_rated, text)
+}
+
+pub fn comment_on(author: TestClient, attempt_id: Str, text: CommentText) {
+  author.send(commenting(author, attempt_id, text))
 }
 
 test "a teacher comments, and the student sees it at once and replies" with test_tabs {
@@ -41,12 +47,12 @@ test "another student can't read or add comments, and nobody deletes another's" 
   play(() => {
     (tess, ann, bo) = (signed_in("admin"), joined("ann"), joined("bo"))
     id = cook(ann, open_dish(tess), [0, 0, 1], 5)
-    tess.send(Server.comments.add(id, "Too thick"))
-    ann.send(Server.comments.add(id, "Was it?"))
+    comment_on(tess, id, "Too thick")
+    comment_on(ann, id, "Was it?")
     thread = ann.send(Server.comments.thread(id))
 
     expect bo.send(Server.comments.thread(id)) fails e and e.kind is :not_found
-    expect bo.send(Server.comments.add(id, "Ha")) fails e and e.kind is :not_found
+    expect bo.send(Server.comments.add(id, 0, "Ha")) fails e and e.kind is :not_found
     expect bo.send(Server.comments.delete(thread[0].id)) fails e and e.kind is :not_found
     expect ann.send(Server.comments.delete(thread[0].id)) fails e and e.kind is :forbidden
     expect tess.send(Server.comments.delete(thread[1].id)) fails e and e.kind is :forbidden
@@ -58,13 +64,13 @@ test "an attempt isn't deleted with a comment unread, and then takes its comment
     (tess, ann) = (signed_in("admin"), joined("ann"))
     id = cook(ann, open_dish(tess), [0, 0, 1], 5)
     seen = seen_attempt(ann, id)
-    tess.send(Server.comments.add(id, "Keep this one"))
+    comment_on(tess, id, "Keep this one")
     comment_id = tess.send(Server.comments.thread(id))[0].id
     expect ann.send(Server.attempts.delete(seen)) fails e and e.code == "changed_elsewhere"
 
     ann.send(Server.attempts.delete(seen_attempt(ann, id)))
     expect tess.send(Server.comments.delete(comment_id)) fails e and e.kind is :not_found
-    expect tess.send(Server.comments.add(id, "Hello?")) fails e and e.kind is :not_found
+    expect tess.send(Server.comments.add(id, 0, "Hello?")) fails e and e.kind is :not_found
   })
 }
 
@@ -74,8 +80,8 @@ test "comments go on after a dish is closed, up to 200" {
     dish_id = open_dish(tess)
     id = cook(ann, dish_id, [0, 0, 1], 5)
     tess.send(Server.dishes.set_open(seen_dish(tess, dish_id), false))
-    for _ in 0..200 { ann.send(Server.comments.add(id, "One more thing")) }
-    expect ann.send(Server.comments.add(id, "And")) fails e and e.message.contains("is full")
+    for _ in 0..200 { comment_on(ann, id, "One more thing") }
+    expect ann.send(Server.comments.add(id, 0, "And")) fails e and e.message.contains("is full")
   })
 }
 
@@ -84,13 +90,12 @@ test "comments go on after a dish is closed, up to 200" {
 const notebook_is_full = "A notebook holds 200 of your own comments. Delete one to make room."
 
 pub fn chatter(author: TestClient, attempt_id: Str, count: Size) {
-  for _ in 0..count {
-    author.send(Server.comments.add(attempt_id, "One more thing"))
-  }
+  call = commenting(author, attempt_id, "One more thing")
+  for _ in 0..count { author.send(call) }
 }
 
 fn is_turned_away(author: TestClient, attempt_id: Str) -> Bool {
-  author.send(Server.comments.add(attempt_id, "And")) catch e {
+  comment_on(author, attempt_id, "And") catch e {
     expect e.message == notebook_is_full
     return true
   }

@@ -7,7 +7,7 @@ import ../share/recipe { Recipe, crepes }
 import ./account { joined, signed_in }
 import ./attempts { cook, seen_attempt }
 import ./classroom { Classroom }
-import ./comments
+import ./comments { comment_on }
 import ./dishes { open_dish, seen_dish }
 import ./home { DishCard, News }
 import ./main { play }
@@ -26,14 +26,12 @@ test "a disabled stranger leaves the class and both lists, until they're enabled
   play(() => {
     (tess, ann, zed) = (signed_in("admin"), joined("ann"), joined("zed"))
     dish_id = open_dish(tess)
-    ann.send(Server.comments.add(cook(ann, dish_id, [0, 0, 1], 7), "Is this right?"))
+    comment_on(ann, cook(ann, dish_id, [0, 0, 1], 7), "Is this right?")
     wait(1s)
     _ = cook(ann, dish_id, [1, 0, 1], 5)
     wait(1s)
     _ = (cook(zed, dish_id, [0, 0, 1], 2), cook(zed, dish_id, [1, 0, 1], 9))
-    for _ in 0..8 {
-      zed.send(Server.comments.add(cook(zed, dish_id, [0, 0, 1], 2), "Junk"))
-    }
+    for _ in 0..8 { comment_on(zed, cook(zed, dish_id, [0, 0, 1], 2), "Junk") }
 
     (class, first) = (tess.open_tab("/dishes/{dish_id}/class"), tess.open_tab("/"))
     for is_disabled in [false, true, false] {
@@ -86,7 +84,7 @@ test "a disabled teacher's comments in other notebooks stay listed, and still an
     (tess, (una, _), ann) = (signed_in("admin"), invited("una", :teacher), joined("ann"))
     dish_id = open_dish(tess)
     for student in [ann, tess, una] {
-      una.send(Server.comments.add(cook(student, dish_id, [0, 0, 1], 5), "Good start"))
+      comment_on(una, cook(student, dish_id, [0, 0, 1], 5), "Good start")
     }
 
     set_disabled(tess, "una", true)
@@ -137,8 +135,8 @@ test "disabling someone hides just what deleting their attempts would, and loses
       student = people[Int(work.cook)]
       choices = work.choices.map(it => Size(if it { 1 } else { 0 }))
       id = cook(student, dish_ids[if work.is_second_dish { 1 } else { 0 }], choices, work.rating)
-      if work.has_question { student.send(Server.comments.add(id, "Is this right?")) }
-      if work.has_answer { una.send(Server.comments.add(id, "Yes")) }
+      if work.has_question { comment_on(student, id, "Is this right?") }
+      if work.has_answer { comment_on(una, id, "Yes") }
       if work.cook == leaver { leavers_ids.push(id) }
     }
 

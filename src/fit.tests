@@ -11,7 +11,7 @@ import ./dishes { open_dish }
 import ./kept_recipe { keep_address }
 import ./main { play }
 import ./people { id_of, inviting }
-import ./comments
+import ./comments { comment_on }
 import ./reset
 
 with scenarios, test_tabs
@@ -93,7 +93,7 @@ test "no screen is wider than its window, though each text is one word as long a
       id
     })
 
-    for author in [tess, ann] { author.send(Server.comments.add(ids[0], word(2_000))) }
+    for author in [tess, ann] { comment_on(author, ids[0], word(2_000)) }
     dish: Text = "/dishes/{dish_id}"
     shared: List<Text> = [
       "/",

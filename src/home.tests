@@ -4,6 +4,7 @@ import ../share/recipe { Recipe, crepes }
 import ./account { joined, signed_in }
 import ./attempts { cook, plan }
 import ./classroom { fill_class }
+import ./comments { comment_on }
 import ./dishes { open_dish }
 import ./main { play }
 import ./people { invited }
@@ -38,8 +39,8 @@ test "a rated attempt waits for a teacher's comment, and each side sees the othe
     wait(1s)
     _ = (cook(bo, dish_id, [0, 0, 1], 3, notes: "Burnt"), plan(bo, dish_id, [1, 0, 1]))
     _ = cook(tess, dish_id, [0, 0, 1], 10)
-    tess.send(Server.comments.add(answered, "Good start"))
-    ann.send(Server.comments.add(asked, "Is this right?"))
+    comment_on(tess, answered, "Good start")
+    comment_on(ann, asked, "Is this right?")
 
     teacher = tess.open_tab("/")
     expect teacher.texts(css(".results li"))
@@ -57,8 +58,8 @@ test "each list of what's new has the newest eight" {
     dish_id = open_dish(tess)
     id = plan(ann, dish_id, [0, 0, 1])
     for number in 1..=9 {
-      tess.send(Server.comments.add(id, "{number}"))
-      ann.send(Server.comments.add(id, "{number}"))
+      comment_on(tess, id, "{number}")
+      comment_on(ann, id, "{number}")
       _ = cook(ann, dish_id, [0, 0, 1], number)
       wait(1s)
     }
@@ -77,11 +78,11 @@ test "a teacher who keeps a notebook is told of a colleague's comments, and not 
     dish_id = open_dish(tess)
     (unas, anns) = (plan(una, dish_id, [0, 0, 1]), plan(ann, dish_id, [0, 0, 1]))
     for number in 1..=5 {
-      ann.send(Server.comments.add(anns, "ann{number}"))
-      tess.send(Server.comments.add(unas, "tess{number}"))
+      comment_on(ann, anns, "ann{number}")
+      comment_on(tess, unas, "tess{number}")
     }
 
-    for _ in 0..8 { una.send(Server.comments.add(unas, "Thanks")) }
+    for _ in 0..8 { comment_on(una, unas, "Thanks") }
     expect una.send(Server.home.news()).comments.map(it => it.comment.text).join(" ")
       == "tess5 ann5 tess4 ann4 tess3 ann3 tess2 ann2"
     expect tess.send(Server.home.news()).comments.map(it => it.comment.text)

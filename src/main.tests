@@ -9,7 +9,7 @@ import ../share/recipe { Recipe, crepes, variable }
 import ./account { joined, signed_in }
 import ./attempts { cook, copying, plan, seen_attempt }
 import ./classroom { fill_class }
-import ./comments { chatter }
+import ./comments { chatter, comment_on }
 import ./dishes { open_dish, seen_dish }
 import ./notebooks
 import ./people { id_of, invited, inviting, seen_person }
@@ -58,7 +58,7 @@ test "the class and its comments are the same after a restart" with scenarios {
     tess = signed_in("admin")
     (dish_id, ann) = fill_class(tess)
     id = ann.send(Server.notebooks.mine(dish_id)).attempts[0].id
-    tess.send(Server.comments.add(id, "Good start"))
+    comment_on(tess, id, "Good start")
     before = tess.send(Server.classroom.overview(dish_id))
     kill()
     start([])
@@ -133,7 +133,7 @@ test "clearing plans races a rating, a comment or a copy, and just one is saved"
     replies = race(2, i => match (i, rival) {
       (0, _) => ann.post_call(clear)
       (_, 0) => ann.post_call(Server.attempts.update(id, Edit.of(was, Entry { ..was, rating: 8 })))
-      (_, 1) => tess.post_call(Server.comments.add(id, "Do try this"))
+      (_, 1) => tess.post_call(Server.comments.add(id, 0, "Do try this"))
       else => ann.post_call(copying(dish_id, [0, 0, 2], source_id: id))
     })
 
@@ -149,7 +149,7 @@ test "comments on two attempts race for a notebook's last place, and one gets it
     (dish_id, ann) = (open_dish(signed_in("admin")), joined("ann"))
     ids = List.filled_by(2, _ => plan(ann, dish_id, [0, 0, 1]))
     chatter(ann, ids[0], 199)
-    replies = tasks.map_index(4, i => ann.post_call(Server.comments.add(ids[i % 2], "Me first")))
+    replies = tasks.map_index(4, i => ann.post_call(Server.comments.add(ids[i % 2], 0, "Me first")))
     expect replies.map(it => it.status()).sorted() == [200, 400, 400, 400]
   })
 }
@@ -258,6 +258,6 @@ test "a teacher who is made a student loses the notebook that they had open"
     expect tab.is_visible("Burnt")
     admin.send(Server.people.set_role(seen_person(admin, helper_id), :student))
     expect becomes_true(40s, () => not tab.is_visible("Burnt"))
-    expect helper.send(Server.comments.add(id, "Oh dear")) fails e and e.kind is :not_found
+    expect helper.send(Server.comments.add(id, 0, "Oh dear")) fails e and e.kind is :not_found
   })
 }

@@ -4,7 +4,7 @@ import server/scenarios { TestClient, kill, start, wait }
 import ../share/entry { Entry }
 import ./account { joined, signed_in }
 import ./attempts { cook, correct, plan, rate, seen_attempt }
-import ./comments
+import ./comments { comment_on }
 import ./dishes { open_dish, seen_dish }
 import ./main { play }
 
@@ -131,7 +131,7 @@ test "nothing is cleared if anything has happened to a listed plan" {
     dish_id = open_dish(tess)
     id = plan_three(ann, dish_id)[3]
     correct(ann, id, was => Entry { ..was, notes: "Get a pan" })
-    tess.send(Server.comments.add(id, "Go on"))
+    comment_on(tess, id, "Go on")
     comment_id = tess.send(Server.comments.thread(id))[0].id
     call = clearing(ann, dish_id)
     wait(1s)
@@ -143,10 +143,10 @@ test "nothing is cleared if anything has happened to a listed plan" {
       }
       :choice_edited => correct(ann, id, was => Entry { ..was, choices: [1, 0, 0] })
       :notes_edited => correct(ann, id, was => Entry { ..was, notes: "Got a pan" })
-      :commented_on => ann.send(Server.comments.add(id, "I will"))
+      :commented_on => comment_on(ann, id, "I will")
       :comment_replaced => {
         tess.send(Server.comments.delete(comment_id))
-        tess.send(Server.comments.add(id, "Wait for me"))
+        comment_on(tess, id, "Wait for me")
       }
       :comment_deleted => tess.send(Server.comments.delete(comment_id))
       :deleted => ann.send(Server.attempts.delete(seen_attempt(ann, id)))

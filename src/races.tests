@@ -157,7 +157,7 @@ fn Course.answer(self, step: Step) -> Answer {
     :delete(target) => ann.post_call(Server.attempts.delete(Seen.of(@targets[Int(target)])))
     :clear_plans => ann.post_call(Server.plans.clear(@dish.id, Seen.of(@listed)))
     :comment(person, target) =>
-      @people[Int(person)].post_call(Server.comments.add(@targets[Int(target)].id, "Hello"))
+      @people[Int(person)].post_call(Server.comments.add(@targets[Int(target)].id, 0, "Hello"))
     :set_open(is_open) => {
       latest = tess.send(Server.dishes.get(@dish.id)) catch e { panic("{e}") }
       seen = Dish { ..latest, stage: if is_open { :closed } else { :open } }

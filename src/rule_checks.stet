@@ -96,11 +96,6 @@ pub fn ratings_are_counted(before: State, after: State) -> Bool {
     is_fresh = is_rated(new_attempt) and not is_rated(old_attempt)
     attempt.times_rated == (old_attempt?.times_rated else 0) + (if is_fresh { 1 } else { 0 })
   })
-    and after.comments.all_new_values(
-      before.comments,
-      it => (it.attempt_id, it.times_rated),
-      ((id, times_rated)) => after.attempts.get(id)?.times_rated == times_rated,
-    )
 }
 
 pub fn fresh_results_wait(before: State, after: State) -> Bool {

@@ -48,7 +48,7 @@ pub type CommentText = Text
   where not it.is_blank() and it.char_count() <= 2_000, "Write a comment of up to 2,000 characters."
 
 // The text's owner is the student whose attempt it's on, whoever wrote it. `times_rated` is what
-// that attempt's was when the comment was written.
+// that attempt's was on the screen that the comment was sent from.
 pub data Comment {
   attempt_id: Text,
   author_id: Text,
@@ -60,7 +60,8 @@ pub data Comment {
 // Nobody but its student and the teachers can comment on an attempt.
 pub fn Comment.is_from_teacher(self) -> Bool { @author_id != @text.owner }
 
-// Whether a teacher wrote this since its attempt, which has a rating, was last rated afresh.
+// Whether a teacher sent this from a screen that showed its attempt's present result. A screen with
+// no rating has a lower count than any result that follows it.
 pub fn Comment.answers(self, rated: Attempt) -> Bool {
   @is_from_teacher() and @times_rated == rated.times_rated
 }
@@ -217,7 +218,7 @@ pub State is saved_state.Stored {
     proved require kept_comments
 
     kept_counts = tx.keeps_rule(
-      "an attempt counts its fresh ratings, and a new comment takes that count",
+      "an attempt counts its fresh ratings",
       rule_checks.ratings_are_counted(before, after),
     )
     proved require kept_counts

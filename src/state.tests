@@ -168,14 +168,11 @@ fn rated_second(rating: Rating?, times_rated: Int) -> Attempt {
   }
 }
 
-test "an attempt counts its fresh ratings, and a new comment takes that count" {
-  rule = "an attempt counts its fresh ratings, and a new comment takes that count"
+test "an attempt counts its fresh ratings" {
+  rule = "an attempt counts its fresh ratings"
   (rating, times_rated) = (each<Rating?>(none, 5), each(0..=2))
   expect broken_by("ann", db => db.attempts.put("second", rated_second(rating, times_rated)))
     == unless(times_rated == (if rating is none { 0 } else { 1 }), rule)
-
-  comment = Comment { ..comment_by("tess"), times_rated }
-  expect broken_by("tess", db => db.comments.put("new", comment)) == unless(times_rated == 0, rule)
 }
 
 // The other rules leave no way to break this one, so its test is called directly.
@@ -299,9 +296,12 @@ test "a comment's attempt exists, and is its owner's" {
 
 test "no comment is on a rating that's still to come" {
   times_rated = each(0..=2)
+  comment = Comment { ..comment_by("tess"), times_rated }
+  expect broken_by("tess", db => db.comments.put("new", comment))
+    == unless(times_rated == 0, "no comment is on a rating that's still to come")
   expect is_kept_at_start(rule_checks.comments_follow_ratings, db => {
     db.attempts.put("second", rated_second(5, 1))
-    db.comments.put("new", Comment { ..comment_by("tess"), times_rated })
+    db.comments.put("new", comment)
   }) == (times_rated <= 1)
 }
 

@@ -5,7 +5,7 @@ import server/scenarios { TestClient, kill, start, wait }
 import ../share/entry { Entry, Rating }
 import ./account { joined, signed_in }
 import ./attempts { cook, correct, plan, rate }
-import ./comments { commenting }
+import ./comments { comment_on, commenting }
 import ./dishes { open_dish }
 import ./home
 import ./main { play }
@@ -21,13 +21,13 @@ test "a comment on a plan doesn't answer its result" with test_tabs {
   play(() => {
     (tess, ann) = (signed_in("admin"), joined("ann"))
     id = plan(ann, open_dish(tess), [0, 0, 1])
-    tess.send(Server.comments.add(id, "Good luck"))
+    comment_on(tess, id, "Good luck")
     rate(ann, id, 3)
     expect tess.open_tab("/").texts(css(".results li")) == ["ann rated attempt 1: 3/10 Crêpes"]
 
-    ann.send(Server.comments.add(id, "What went wrong?"))
+    comment_on(ann, id, "What went wrong?")
     expect waiting_for(tess) == [id]
-    tess.send(Server.comments.add(id, "Try a rest"))
+    comment_on(tess, id, "Try a rest")
     expect waiting_for(tess) == []
     tess.send(Server.comments.delete(tess.send(Server.comments.thread(id))[2].id))
     expect waiting_for(tess) == [id]
@@ -38,7 +38,7 @@ test "a corrected result doesn't wait again, but one that's rated afresh does" {
   play(() => {
     (tess, ann) = (signed_in("admin"), joined("ann"))
     id = cook(ann, open_dish(tess), [0, 0, 1], 5)
-    tess.send(Server.comments.add(id, "Good start"))
+    comment_on(tess, id, "Good start")
     correct(ann, id, was => Entry { ..was, rating: 6, notes: "Better cold" })
     expect waiting_for(tess) == []
     kill()
@@ -95,6 +95,29 @@ test "a comment that's held up answers a corrected result, but not one that's ra
     wait(30s)
     expect tab.texts(css(".bubble p")) == ["What went wrong?"]
     expect waiting_for(tess).has(id) == is_afresh
+  })
+}
+
+test "a comment can't answer a result that's still to come" {
+  play(() => {
+    tess = signed_in("admin")
+    id = plan(joined("ann"), open_dish(tess), [0, 0, 1])
+    expect tess.send(Server.comments.add(id, 1, "Well done")) fails e and e.kind is :invalid
+  })
+}
+
+test "a comment that was begun on a plan answers the result that's shown when it's sent"
+    with test_tabs {
+  play(() => {
+    (tess, ann) = (signed_in("admin"), joined("ann"))
+    id = plan(ann, open_dish(tess), [0, 0, 1])
+    tab = tess.open_tab("/attempts/{id}")
+    tab.type("Your comment", "How did it go?")
+    rate(ann, id, 2)
+    wait(2s)
+    expect tab.is_visible("2/10")
+    tab.click("Send")
+    expect waiting_for(tess) == []
   })
 }
 

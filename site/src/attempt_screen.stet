@@ -39,7 +39,7 @@ view AttemptScreen(id: Text) at "/attempts/{id}" in Shell {
         on.close={@is_editing = false}
       />
       if @attempt.entry.is_cooked() { <AttemptFindings notebook={@notebook} attempt_id={id}/> }
-      <Thread attempt_id={id} comments={@thread}/>
+      <Thread attempt_id={id} times_rated={@page.times_rated} comments={@thread}/>
     </div>
     <aside class="stack">
       <h2>"Family tree"</h2>

@@ -6,18 +6,18 @@ import widgets/dialog
 import widgets/relative_time { RelativeTime }
 import ../../src/comments { Comment, CommentText }
 
-pub view Thread(attempt_id: Text, comments: [Comment]) {
+pub view Thread(attempt_id: Text, times_rated: Int, comments: [Comment]) {
   <div class="part">
     <h2>"Comments"</h2>
     if comments.is_empty() {
       <p class="muted">"None yet. Only this attempt's cook and the teachers can read them."</p>
     }
     for comment in comments { <CommentRow comment={comment}/> }
-    <CommentForm attempt_id={attempt_id}/>
+    <CommentForm attempt_id={attempt_id} times_rated={times_rated}/>
   </div>
 }
 
-view CommentForm(attempt_id: Text) {
+view CommentForm(attempt_id: Text, times_rated: Int) {
   var draft = Draft<CommentText>.blank()
 
   <form
@@ -25,7 +25,7 @@ view CommentForm(attempt_id: Text) {
     edits={edit @draft}
     key={attempt_id}
     on.submit={
-      await Server.comments.add(attempt_id, form)
+      await Server.comments.add(attempt_id, times_rated, form)
       form.reset()
     }
   >
