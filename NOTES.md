@@ -67,6 +67,7 @@ People who are disabled:
 - Nothing is cleared if a listed plan has since been rated, edited, deleted or copied, or its comments aren't the same ones. The list then closes, and the student is told to check it again. A comment that was written and deleted meanwhile makes no difference, and nor does a plan that was started from anything else, which stays.
 - An attempt may change any number of choices. The page warns when it wouldn't be an experiment, but allows it.
 - A change is shown from the attempt that was started first to the one that was started later. Several experiments between the same two options are averaged.
+- A name in a right-to-left script reads as it does alone, on every screen and in print, and leaves the names, numbers and signs around it in place. So a change's arrow always points from the earlier option, on the left, to the later. That goes for the names of dishes, variables, options and people, and a field for one takes its direction. The app stays in English.
 - A verdict with experiments that favor each of its two options is marked "Mixed", with how many favor each and how many tie. That changes no lead or vote.
 - A verdict with more than three experiments has them folded away until they're asked for. With more than 12 experiments, the chart draws one variable's lines at a time, which the reader picks from those that have any.
 - Each variable's findings name its untried options.

@@ -1,6 +1,7 @@
 // The dishes that teachers set.
 import calls { Edit, Seen }
 import server/backend { Staff, Tx, User }
+import ../share/names { isolated }
 import ../share/recipe { Label, Recipe, Stage }
 import ./access
 import ./rule_checks { has_no_twins, look_of }
@@ -80,12 +81,12 @@ fn check_names(checked: Recipe) {
     })
 
   if first_repeat(checked.variables.map(it => it.name)) is some(name) {
-    fail calls.invalid("Two variables are both called “{name}”.")
+    fail calls.invalid("Two variables are both called “{isolated(name)}”.")
   }
 
   for variable in checked.variables {
     if first_repeat(variable.options.map(it => it.label)) is some(label) {
-      fail calls.invalid("{variable.name} has “{label}” twice.")
+      fail calls.invalid("{isolated(variable.name)} has “{isolated(label)}” twice.")
     }
   }
 }

@@ -25,7 +25,7 @@ view NameForm(name: account.UserName) {
       toasts.show("Your name has been changed.", kind: :success)
     }
   >
-    <Field label="Your name" value={edit @draft} required autocomplete="name"/>
+    <Field label="Your name" value={edit @draft} required autocomplete="name" dir="auto"/>
     <button>"Change name"</button>
   </form>
 }

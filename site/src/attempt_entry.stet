@@ -42,9 +42,11 @@ view ChoiceTiles(notebook: Notebook, attempt: Attempt) {
     for i, variable in notebook.dish.recipe.variables key i {
       (chosen, was) = (attempt.entry.choices[i], @copied[i])
       <div class="color-{i + 1}" class.changed={chosen != was}>
-        <dt>{variable.name}</dt>
-        <dd>{variable.options[chosen].label}</dd>
-        if chosen != was { <dd class="was">"was {variable.options[was].label}"</dd> }
+        <dt><bdi>{variable.name}</bdi></dt>
+        <dd><bdi>{variable.options[chosen].label}</bdi></dd>
+        if chosen != was {
+          <dd class="was">"was " <bdi>{variable.options[was].label}</bdi></dd>
+        }
       </div>
     }
   </dl>

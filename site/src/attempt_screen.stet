@@ -4,6 +4,7 @@ import icons { Icon }
 import router
 import widgets/dialog
 import widgets/relative_time { RelativeTime }
+import ../../share/names { isolated }
 import ../../src/attempts
 import ../../src/comments
 import ../../src/notebooks { Attempt, Notebook }
@@ -20,7 +21,7 @@ view AttemptScreen(id: Text) at "/attempts/{id}" in Shell {
   live (attempt, notebook) = (@page.attempt, @page.notebook)
   var is_editing = false
 
-  <title>"Attempt {@attempt.number} at {@notebook.dish.recipe.title}"</title>
+  <title>"Attempt {@attempt.number} at {isolated(@notebook.dish.recipe.title)}"</title>
   <header>
     <Heading notebook={@notebook} attempt={@attempt}/>
     if @notebook.may_change and not @is_editing {
@@ -51,13 +52,13 @@ view AttemptScreen(id: Text) at "/attempts/{id}" in Shell {
 view Heading(notebook: Notebook, attempt: Attempt) {
   <hgroup>
     <a class="back" href={notebook_address(notebook)}>
-      <Icon name={icons.arrow_left}/>{notebook.dish.recipe.title}
+      <Icon name={icons.arrow_left}/><bdi>{notebook.dish.recipe.title}</bdi>
     </a>
     <h1>
       if notebook.is_mine {
         "Attempt {attempt.number}"
       } else {
-        "{notebook.student_name}'s attempt {attempt.number}"
+        <bdi>{notebook.student_name}</bdi> "'s attempt {attempt.number}"
       }
     </h1>
     <p>

@@ -3,6 +3,7 @@ import fields
 import icons { Icon }
 import extra/data_table
 import ../../share/entry { max_attempts }
+import ../../share/names { isolated }
 import ../../src/notebooks { Notebook }
 import ./choices { Choice, choices_of, source_name }
 
@@ -37,7 +38,9 @@ fn rows_of(notebook: Notebook) -> List<Row> {
 fn columns_of(notebook: Notebook) -> List<data_table.Column> {
   var columns: List<data_table.Column> = [data_table.column("order", "Attempt")]
   for i, variable in notebook.dish.recipe.variables {
-    columns.push(data_table.column("{i}", variable.name, cell_class: "wrap", has_data: false))
+    columns.push(
+      data_table.column("{i}", isolated(variable.name), cell_class: "wrap", has_data: false)
+    )
   }
 
   columns.push(data_table.column("rating", "Rating"))

@@ -4,7 +4,7 @@ import locale
 import ../../share/keeping
 import ../../share/versions { Version }
 import ../../src/notebooks { Notebook }
-import ./choices { choices_text, entries_of, keep_address }
+import ./choices { ChoiceNames, entries_of, keep_address }
 
 pub view BestVersion(notebook: Notebook) {
   live summary = keeping.summarize(entries_of(notebook), notebook.dish.recipe.variables)
@@ -14,7 +14,7 @@ pub view BestVersion(notebook: Notebook) {
     <div class="card best">
       <hgroup>
         <h2>"Best version"</h2>
-        <p class="choices">{choices_text(notebook, best.choices)}</p>
+        <p class="choices"><ChoiceNames notebook={notebook} chosen={best.choices}/></p>
       </hgroup>
       <Score version={best}/>
       if @summary.recipe_to_keep() is none {

@@ -2,6 +2,7 @@
 import locale
 import ../../share/entry { Entry, starting_choices }
 import ../../share/experiments { Setting }
+import ../../share/names { isolated }
 import ../../share/recipe { Variable }
 import ../../src/notebooks { Attempt, Notebook }
 
@@ -23,18 +24,13 @@ pub fn choices_of(notebook: Notebook, source_id: Text?) -> List<Size> {
     else starting_choices(notebook.dish.recipe.variables)
 }
 
-pub fn choices_text(notebook: Notebook, chosen: [Size]) -> Text {
-  variables = notebook.dish.recipe.variables
-  List.filled_by(chosen.size, i => variables[i].options[chosen[i]].label).join(" · ")
-}
-
 // Names the untried options of the variable that's at this position, if it has any.
 pub fn untried_text(variable: Variable, position: Size, untried: [Setting]) -> Text? {
   own = untried.filter(it => it.variable == position)
   if own.is_empty() {
     none
   } else {
-    locale.list(own.map(it => variable.options[it.option].label))
+    locale.list(own.map(it => isolated(variable.options[it.option].label)))
   }
 }
 
@@ -50,10 +46,17 @@ pub fn notebook_address(notebook: Notebook) -> Href {
 
 pub fn keep_address(dish_id: Str, student_id: Str) -> Href { "/dishes/{dish_id}/keep/{student_id}" }
 
+pub view ChoiceNames(notebook: Notebook, chosen: [Size]) {
+  for i, option in chosen key i {
+    if i > 0 { " · " }
+    <bdi>{notebook.dish.recipe.variables[i].options[option].label}</bdi>
+  }
+}
+
 // One choice. It's filled in if it isn't what the attempt was copied with.
 pub view Choice(variables: [Variable], variable: Size, option: Size, is_changed: Bool) {
   <span class="choice color-{variable + 1}" class.changed={is_changed}>
-    {variables[variable].options[option].label}
+    <bdi>{variables[variable].options[option].label}</bdi>
     if is_changed { <span class="sr-only">" (changed)"</span> }
   </span>
 }
@@ -69,15 +72,15 @@ pub view ChoicePicker(
   for i, variable in variables key i {
     <fieldset class="options color-{i + 1}">
       <legend>
-        {variable.name}
+        <bdi>{variable.name}</bdi>
         if copied.get(i) is some(was) and chosen[i] != was {
-          <small>" changed from {variable.options[was].label}"</small>
+          <small>" changed from " <bdi>{variable.options[was].label}</bdi></small>
         }
       </legend>
       for position, option in variable.options key position {
         <label class="option" class.chosen={chosen[i] == position}>
           radio(i, position)
-          {option.label}
+          <bdi>{option.label}</bdi>
         </label>
       }
     </fieldset>

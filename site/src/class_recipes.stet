@@ -17,11 +17,11 @@ pub view ClassRecipes(variables: [Variable], recipes: [Version]) {
     <div class="variable-cards">
       for i, variable in variables key i {
         <article class="color-{i + 1}">
-          <header><h3>{variable.name}</h3></header>
+          <header><h3><bdi>{variable.name}</bdi></h3></header>
           <dl class="uses">
             for position, option in variable.options key position {
               count = recipes.count(it => it.choices[i] == position)
-              <div class.used={count > 0}><dt>{option.label}</dt><dd>"{count}"</dd></div>
+              <div class.used={count > 0}><dt><bdi>{option.label}</bdi></dt><dd>"{count}"</dd></div>
             }
           </dl>
         </article>

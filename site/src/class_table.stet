@@ -3,6 +3,7 @@ import fields
 import icons { Icon }
 import extra/data_table
 import widgets/relative_time { RelativeTime }
+import ../../share/names { isolated }
 import ../../src/classroom { Student }
 import ../../src/dishes { Dish }
 import ./best_version { score_text }
@@ -54,7 +55,7 @@ fn columns_of(dish: Dish) -> List<data_table.Column> {
     data_table.column("progress", "Progress", options: progress_options, searchable: false),
   ]
   for i, variable in dish.recipe.variables {
-    columns.push(data_table.column("{i}", variable.name, has_data: false))
+    columns.push(data_table.column("{i}", isolated(variable.name), has_data: false))
   }
 
   columns + [
@@ -82,7 +83,7 @@ pub view ClassTable(dish: Dish, students: [Student]) {
       match field {
         "student.name" => {
           <a class="row-link name" href="/dishes/{dish.id}/class/{row.student.id}">
-            {row.student.name}
+            <bdi>{row.student.name}</bdi>
           </a>
           if row.student.email is some(email) { <small class="email muted">{email}</small> }
         }

@@ -14,7 +14,7 @@ pub view ClassVotes(variables: [Variable], votes: [Votes]) {
       for i, variable in variables key i {
         own = votes.filter(it => it.matchup.variable == i)
         <article class="color-{i + 1}">
-          <header><h3>{variable.name}</h3></header>
+          <header><h3><bdi>{variable.name}</bdi></h3></header>
           if own.is_empty() { <p class="muted">"Nobody has tested this yet."</p> }
           for tally in own key tally.matchup.order() {
             <VoteBar variable={variable} votes={tally}/>
@@ -32,11 +32,11 @@ view VoteBar(variable: Variable, votes: Votes) {
   <div class="votes">
     <p>
       <span class.winner={votes.for_first > votes.for_second}>
-        "{variable.options[votes.matchup.first].label}: {votes.for_first}"
+        <bdi>{variable.options[votes.matchup.first].label}</bdi> ": {votes.for_first}"
       </span>
       if votes.ties > 0 { <span class="muted">"Tied: {votes.ties}"</span> }
       <span class.winner={votes.for_second > votes.for_first}>
-        "{variable.options[votes.matchup.second].label}: {votes.for_second}"
+        <bdi>{variable.options[votes.matchup.second].label}</bdi> ": {votes.for_second}"
       </span>
     </p>
     <div class="bar" aria-hidden="true">

@@ -6,7 +6,7 @@ import widgets/dialog
 import widgets/toasts
 import ../../src/notebooks { Attempt, Notebook }
 import ../../src/plans { Listing, Plan }
-import ./choices { choices_text }
+import ./choices { ChoiceNames }
 
 // If any plan can go, then so can one that has no copies.
 fn has_plan_to_clear(notebook: Notebook) -> Bool {
@@ -75,7 +75,7 @@ view PlanRow(notebook: Notebook, attempt: Attempt) {
   <li>
     <div>
       <strong>"Attempt {attempt.number}"</strong>
-      <p>{choices_text(notebook, attempt.entry.choices)}</p>
+      <p><ChoiceNames notebook={notebook} chosen={attempt.entry.choices}/></p>
       <small>
         if attempt.entry.notes.is_blank() { "No notes" } else { "Has notes" }
         if attempt.comment_count > 0 {

@@ -2,6 +2,7 @@
 import drafts
 import editing { Draft }
 import router
+import ../../share/names { isolated }
 import ../../share/recipe { Recipe }
 import ../../src/account
 import ../../src/dishes
@@ -80,8 +81,8 @@ view EditDishScreen(id: Text) at "/edit-dish/{id}" in Shell {
     if @has_locked_changes { @draft.variables.set(@dish.recipe.variables) }
   }
 
-  <title>"Edit {@dish.recipe.title}"</title>
-  <h1>"Edit {@dish.recipe.title}"</h1>
+  <title>"Edit {isolated(@dish.recipe.title)}"</title>
+  <h1>"Edit " <bdi>{@dish.recipe.title}</bdi></h1>
   <form
     class="wide-form"
     edits={edit @draft}
@@ -124,7 +125,7 @@ view EditDishScreen(id: Text) at "/edit-dish/{id}" in Shell {
 view RecipeFields(edit draft: Draft<Recipe>) {
   <div class="stack">
     <h2>"The recipe"</h2>
-    <Field label="Dish" value={edit @draft.title} required/>
+    <Field label="Dish" value={edit @draft.title} required dir="auto"/>
     <label>
       "What to rate it for"
       <textarea rows="2" value={edit @draft.goal} placeholder="What would a 10 be like?"></textarea>

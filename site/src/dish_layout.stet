@@ -3,6 +3,7 @@ import calls
 import icons { Icon }
 import router
 import widgets/dialog
+import ../../share/names { isolated }
 import ../../share/recipe { Stage }
 import ../../src/account
 import ../../src/dishes { Dish }
@@ -13,10 +14,12 @@ pub view DishLayout(dish_id: Text, children: view()) at "/dishes/{dish_id}" in S
   live is_teacher = await Server.account.is_teacher()
   live section = router.segments().get(2) else ""
 
-  <title>{@dish.recipe.title}</title>
+  <title>{isolated(@dish.recipe.title)}</title>
   <header>
     <hgroup>
-      <div class="row"><h1>{@dish.recipe.title}</h1><StageBadge stage={@dish.stage}/></div>
+      <div class="row">
+        <h1><bdi>{@dish.recipe.title}</bdi></h1><StageBadge stage={@dish.stage}/>
+      </div>
       <p class="goal">{@dish.recipe.goal}</p>
     </hgroup>
     if @is_teacher { <TeacherButtons dish={@dish}/> }
@@ -57,14 +60,18 @@ view TeacherButtons(dish: Dish) {
   fn close() {
     detail =
       "Students can still read and comment, but can't change their attempts. You can reopen it."
-    if await dialog.confirm("Close {dish.recipe.title}?", detail: detail, accept: "Close it") {
+    if await dialog.confirm(
+      "Close {isolated(dish.recipe.title)}?",
+      detail: detail,
+      accept: "Close it",
+    ) {
       await set_open(false)
     }
   }
 
   fn delete() {
     if await dialog.confirm(
-      "Delete {dish.recipe.title}?",
+      "Delete {isolated(dish.recipe.title)}?",
       accept: "Delete it",
       is_destructive: true,
     ) {

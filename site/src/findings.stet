@@ -31,7 +31,7 @@ pub view Findings(notebook: Notebook) {
       for i, variable in @variables key i {
         <article class="color-{i + 1}" class.untested={not @tested[i]}>
           <header>
-            <h3>{variable.name}</h3>
+            <h3><bdi>{variable.name}</bdi></h3>
             if @tested[i] {
               <span><Icon name={icons.check}/>"Tested"</span>
             } else {
@@ -74,13 +74,13 @@ view EffectSummary(notebook: Notebook, variable: Variable, effect: Effect) {
   live split = effect.split()
 
   <div class="effect">
-    <p class="verdict">{verdict(variable, effect)}</p>
+    <p class="verdict"><Verdict variable={variable} effect={effect}/></p>
     if @split.is_mixed() {
-      first = favoring(@split.for_first, variable.options[effect.matchup.first].label)
-      second = favoring(@split.for_second, variable.options[effect.matchup.second].label)
       <p class="mixed">
         <span class="badge warning">"Mixed"</span>
-        " {first}, {second}, {@split.ties} tied"
+        <Favoring count={@split.for_first} option={variable.options[effect.matchup.first].label}/>
+        <Favoring count={@split.for_second} option={variable.options[effect.matchup.second].label}/>
+        " {@split.ties} tied"
       </p>
     }
     if effect.changes.size <= max_unfolded {
@@ -97,7 +97,9 @@ view EffectSummary(notebook: Notebook, variable: Variable, effect: Effect) {
   </div>
 }
 
-fn favoring(count: Int, option: Str) -> Text { "{count.with_noun("favors", "favor")} {option}" }
+view Favoring(count: Int, option: Str) {
+  " {count.with_noun("favors", "favor")} " <bdi>{option}</bdi> ","
+}
 
 view ChangeList(notebook: Notebook, changes: [Change]) {
   <ul class="changes">
@@ -107,17 +109,22 @@ view ChangeList(notebook: Notebook, changes: [Change]) {
   </ul>
 }
 
-fn verdict(variable: Variable, effect: Effect) -> Text {
+view Verdict(variable: Variable, effect: Effect) {
   first = variable.options[effect.matchup.first].label
   second = variable.options[effect.matchup.second].label
   (lead, count) = (effect.lead(), effect.changes.size)
   on_average = if count > 1 { " on average" } else { "" }
-  if lead == 0 { return "{first} tied with {second}{on_average}" }
+
+  if lead == 0 {
+    <bdi>{first}</bdi> " tied with " <bdi>{second}</bdi> {on_average}
+    return
+  }
 
   (winner, loser) = if lead > 0 { (second, first) } else { (first, second) }
   margin = F64(lead.abs()) / F64(count)
   points = if margin < 0.1 { "a hair" } else { locale.number(margin, max_decimals: 1) }
-  "{winner} beat {loser} by {points}{on_average}"
+
+  <bdi>{winner}</bdi> " beat " <bdi>{loser}</bdi> " by {points}{on_average}"
 }
 
 // One experiment: the change, the two attempts, and what it did to the rating.
@@ -130,7 +137,9 @@ pub view ChangeRow(notebook: Notebook, change: Change) {
   <li>
     <div>
       <p>
-        "{@variable.options[change.from_option].label} → {@variable.options[change.to_option].label}"
+        <bdi>{@variable.options[change.from_option].label}</bdi>
+        " → "
+        <bdi>{@variable.options[change.to_option].label}</bdi>
       </p>
       <small class="muted">
         <a href="/attempts/{@earlier.id}">"Attempt {@earlier.number}"</a>
@@ -163,7 +172,7 @@ pub view AttemptFindings(notebook: Notebook, attempt_id: Text) {
         changes = @own.filter(it => it.experiment.variable == i)
         if changes.is_empty() { continue }
         <article class="color-{i + 1}">
-          <header><h3>{variable.name}</h3></header>
+          <header><h3><bdi>{variable.name}</bdi></h3></header>
           <ChangeList notebook={notebook} changes={changes}/>
         </article>
       }

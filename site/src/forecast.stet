@@ -3,6 +3,7 @@
 import icons { Icon }
 import locale
 import ../../share/advice { Partner }
+import ../../share/names { isolated }
 import ../../src/notebooks { Notebook }
 import ./choices { entries_of }
 
@@ -52,7 +53,7 @@ fn partner_lines(notebook: Notebook, partners: [Partner]) -> List<Text> {
     })
 
     if not against.is_empty() {
-      lines.push("Tests {variable.name}, against {locale.list(against)}.")
+      lines.push("Tests {isolated(variable.name)}, against {locale.list(against)}.")
     }
   }
 

@@ -47,7 +47,7 @@ view HomeScreen() at "/" in Shell {
 view DishLink(card: DishCard, is_teacher: Bool) {
   <a class="card dish" href={first_screen(card, is_teacher)} aria-label={card.title}>
     <div class="row">
-      <h2>{card.title}</h2>
+      <h2><bdi>{card.title}</bdi></h2>
       <StageBadge stage={card.stage}/>
     </div>
     if not card.goal.is_blank() { <p class="muted">{card.goal}</p> }
@@ -56,7 +56,7 @@ view DishLink(card: DishCard, is_teacher: Bool) {
         is_tested = card.tested[i] and not is_teacher
         <span class="option color-{i + 1}" class.chosen={is_tested}>
           if is_tested { <Icon name={icons.check}/> }
-          {name}
+          <bdi>{name}</bdi>
         </span>
       }
     </div>

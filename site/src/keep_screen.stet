@@ -2,10 +2,11 @@
 import icons { Icon }
 import page { Window }
 import ../../share/keeping { Summary }
+import ../../share/names { isolated }
 import ../../share/versions { Version }
 import ../../src/notebooks { Notebook }
 import ./best_version { Score }
-import ./choices { choices_text, entries_of, notebook_address, untried_text }
+import ./choices { ChoiceNames, entries_of, notebook_address, untried_text }
 import ./layout { Shell }
 import ./recipe_screen { RecipeText }
 
@@ -15,14 +16,14 @@ view KeepScreen(dish_id: Text, student_id: Text) at "/dishes/{dish_id}/keep/{stu
   live summary = keeping.summarize(entries_of(@notebook), @recipe.variables)
   live kept = @summary.recipe_to_keep()
 
-  <title>"{@recipe.title}: a recipe to keep"</title>
+  <title>"{isolated(@recipe.title)}: a recipe to keep"</title>
   <header class="keep-heading">
     <hgroup>
       <a class="back" href={notebook_address(@notebook)}>
         <Icon name={icons.arrow_left}/>"Notebook"
       </a>
-      <h1>{@recipe.title}</h1>
-      <p>"{@notebook.student_name}'s recipe to keep"</p>
+      <h1><bdi>{@recipe.title}</bdi></h1>
+      <p><bdi>{@notebook.student_name}</bdi> "'s recipe to keep"</p>
     </hgroup>
     if @kept is not none {
       <button class="primary" on.click={Window.print()}>
@@ -46,8 +47,8 @@ view KeptRecipe(notebook: Notebook, version: Version) {
     <dl class="chosen-options">
       for i, variable in notebook.dish.recipe.variables key i {
         <div class="color-{i + 1}">
-          <dt>{variable.name}</dt>
-          <dd>{variable.options[version.choices[i]].label}</dd>
+          <dt><bdi>{variable.name}</bdi></dt>
+          <dd><bdi>{variable.options[version.choices[i]].label}</bdi></dd>
         </div>
       }
     </dl>
@@ -73,11 +74,15 @@ view WhatsMissing(notebook: Notebook, summary: Summary) {
       if summary.best is none { <li>"No attempt has been rated."</li> }
       for i, variable in notebook.dish.recipe.variables key i {
         if untried_text(variable, i, summary.untried) is some(options) {
-          <li>"Untried for {variable.name}: {options}"</li>
+          <li>"Untried for " <bdi>{variable.name}</bdi> ": {options}"</li>
         }
       }
       if summary.best is some(best) and best.count == 1 {
-        <li>"The best version, {choices_text(notebook, best.choices)}, needs a second rating."</li>
+        <li>
+          "The best version, "
+          <ChoiceNames notebook={notebook} chosen={best.choices}/>
+          ", needs a second rating."
+        </li>
       }
     </ul>
   </div>

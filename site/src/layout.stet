@@ -51,7 +51,7 @@ pub view Shell(children: view()) in Layout {
       </nav>
       <div class="row">
         <span class="row wide-only">
-          <Avatar name={@name}/><span class="own-name">{@name}</span>
+          <Avatar name={@name}/><bdi class="own-name">{@name}</bdi>
         </span>
         // This waits for unfinished saves itself, and holds even if the tab is closed meanwhile.
         <button class="ghost small" on.click={Server.sign_out("/")}>"Sign out"</button>

@@ -12,10 +12,11 @@ pub view LatestResults(results: [NewResult]) {
       <li>
         <a href="/attempts/{it.attempt.id}">
           <strong>
-            "{it.attempt.student_name} rated attempt {it.attempt.number}: {it.rating}/10"
+            <bdi>{it.attempt.student_name}</bdi>
+            " rated attempt {it.attempt.number}: {it.rating}/10"
           </strong>
           if not it.notes.is_blank() { <p>{it.notes}</p> }
-          <small class="muted">{it.attempt.dish_title}</small>
+          <small class="muted"><bdi>{it.attempt.dish_title}</bdi></small>
         </a>
       </li>
     }
@@ -31,10 +32,10 @@ pub view LatestComments(comments: [NewComment], is_teacher: Bool) {
     for it in comments key it.comment.id {
       <li>
         <a href="/attempts/{it.attempt.id}">
-          <strong>"{it.comment.author}, on attempt {it.attempt.number}"</strong>
+          <strong><bdi>{it.comment.author}</bdi> ", on attempt {it.attempt.number}"</strong>
           <p>{it.comment.text}</p>
           <small class="muted">
-            "{it.attempt.dish_title} · "
+            <bdi>{it.attempt.dish_title}</bdi> " · "
             <RelativeTime at={it.comment.written_at} is_past={true}/>
           </small>
         </a>

@@ -2,8 +2,9 @@
 import ../../share/advice
 import ../../share/entry { max_attempts }
 import ../../share/experiments { Setting }
+import ../../share/names { isolated }
 import ../../src/notebooks { Attempt, Notebook }
-import ./choices { choices_text, entries_of, keep_address }
+import ./choices { ChoiceNames, entries_of, keep_address }
 
 pub view NextStep(notebook: Notebook) {
   live dish_id = notebook.dish.id
@@ -21,15 +22,15 @@ pub view NextStep(notebook: Notebook) {
     }
     :cook(position) => {
       plan = notebook.attempts[position]
-      <Banner
-        title="Attempt {plan.number} is ready to cook"
-        detail={choices_text(notebook, plan.entry.choices)}
-      >
+      <Banner title="Attempt {plan.number} is ready to cook">
+        view choices() {
+          <ChoiceNames notebook={notebook} chosen={plan.entry.choices}/>
+        }
         <a class="button primary" href="/attempts/{plan.id}">"Cook and rate it"</a>
       </Banner>
     }
     :vary(variable, position) => {
-      (source, name) = (notebook.attempts[position], @variables[variable].name)
+      (source, name) = (notebook.attempts[position], isolated(@variables[variable].name))
       <Banner
         title="Next to test: {name}"
         detail="Attempt {source.number} is your best so far. Copy it, and change only this."
@@ -87,12 +88,13 @@ view TryOption(notebook: Notebook, untried: Setting, source: Attempt) {
   live variable = @variables[untried.variable]
   live planned =
     advice.varied(source.entry.choices, @variables, untried.variable, wanted: untried.option)
-  live change = "{@variable.name}, to {@variable.options[@planned[untried.variable]].label}"
+  live target = @variable.options[@planned[untried.variable]].label
+  live change = "{isolated(@variable.name)}, to {isolated(@target)}"
   live has_it = source.entry.choices[untried.variable] == untried.option
   live standing = if @has_it { "your best so far, and already has it" } else { "your best so far" }
 
   <Banner
-    title="Next to try: {@variable.options[untried.option].label}"
+    title="Next to try: {isolated(@variable.options[untried.option].label)}"
     detail="Attempt {source.number} is {@standing}. Copy it, and change only {@change}."
   >
     <a
@@ -104,9 +106,14 @@ view TryOption(notebook: Notebook, untried: Setting, source: Attempt) {
   </Banner>
 }
 
-view Banner(title: Str, detail: Str, children: view() = view() {}) {
+view Banner(
+  title: Str,
+  detail: Str = "",
+  choices: view() = view() {},
+  children: view() = view() {},
+) {
   <div class="next-step">
-    <div><h2>{title}</h2><p>{detail}</p></div>
+    <div><h2>{title}</h2><p>{detail} choices()</p></div>
     children()
   </div>
 }

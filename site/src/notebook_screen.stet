@@ -29,7 +29,7 @@ view StudentNotebookScreen(
   <div class="row">
     <Avatar name={@notebook.student_name} aria-hidden="true"/>
     <hgroup class="cook">
-      <h2>"{@notebook.student_name}'s notebook"</h2>
+      <h2><bdi>{@notebook.student_name}</bdi> "'s notebook"</h2>
       if @email is some(email) { <p>{email}</p> }
     </hgroup>
   </div>

@@ -51,7 +51,7 @@ view InviteForm(everyone: [Person], is_admin: Bool) {
       form.reset()
     }
   >
-    <Field label="Their name" name="name" required autocomplete="off"/>
+    <Field label="Their name" name="name" required autocomplete="off" dir="auto"/>
     <Field label="Their email" name="email" type="email" required autocomplete="off"/>
     <label>
       "Their role"
@@ -71,7 +71,7 @@ view InviteForm(everyone: [Person], is_admin: Bool) {
 view PersonRow(person: Person, is_admin: Bool) {
   <li tabindex="-1">
     <Avatar name={person.name} aria-hidden="true"/>
-    <div>{person.name}<small>{person.email}</small></div>
+    <div><bdi>{person.name}</bdi><small>{person.email}</small></div>
     if person.is_invited { <span class="badge warning">"invited"</span> }
     if person.is_disabled { <span class="badge danger">"disabled"</span> }
     if person.role != :student { <span class="badge primary">{person.role.name}</span> }

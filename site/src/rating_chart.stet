@@ -69,13 +69,13 @@ pub view RatingChart(notebook: Notebook) {
           for i in @tested {
             <label class="option color-{i + 1}" class.chosen={i == @shown}>
               <input type="radio" name="lines" checked={i == @shown} on.change={@picked = i}/>
-              {notebook.dish.recipe.variables[i].name}
+              <bdi>{notebook.dish.recipe.variables[i].name}</bdi>
             </label>
           }
         </fieldset>
       } else {
         for i in @tested {
-          <span class="key color-{i + 1}">{notebook.dish.recipe.variables[i].name}</span>
+          <span class="key color-{i + 1}"><bdi>{notebook.dish.recipe.variables[i].name}</bdi></span>
         }
       }
     </figcaption>

@@ -46,10 +46,10 @@ fn filled_lines(text: Str) -> List<Text> {
 pub view VariableList(variables: [Variable]) {
   for i, variable in variables key i {
     <div class="options color-{i + 1}">
-      <h3>{variable.name}</h3>
+      <h3><bdi>{variable.name}</bdi></h3>
       for position, option in variable.options key position {
         <span class="option" class.chosen={position == variable.start()}>
-          {option.label}
+          <bdi>{option.label}</bdi>
           if position == variable.start() { <span class="sr-only">" (to start)"</span> }
         </span>
       }

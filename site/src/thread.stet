@@ -54,7 +54,7 @@ view CommentRow(comment: Comment) {
     <Avatar name={comment.author} aria-hidden="true"/>
     <div class="bubble" class.teacher={comment.is_from_teacher}>
       <div class="row">
-        <strong>{comment.author}</strong>
+        <strong><bdi>{comment.author}</bdi></strong>
         if comment.is_from_teacher { <small class="primary">"Teacher"</small> }
         <small class="muted"><RelativeTime at={comment.written_at} is_past={true}/></small>
         if comment.may_delete {

@@ -52,6 +52,7 @@ view VariableCard(edit variable: Draft<Variable>, number: Int, is_removable: Boo
           class="name"
           aria-label="Variable {number}"
           placeholder="Something to vary, such as flour"
+          dir="auto"
           value={edit @variable.name}
         />
       </div>
@@ -69,6 +70,7 @@ view VariableCard(edit variable: Draft<Variable>, number: Int, is_removable: Boo
           <input
             aria-label="Name of {name}"
             placeholder="Option {i + 1}"
+            dir="auto"
             value={edit @variable.options[i].label}
           />
         </div>
