@@ -1,7 +1,7 @@
 # Notes
 
 ## Open questions
-- **Should "Clear my plans" delete a plan that a rated attempt came from?** The ticket counts every unrated attempt as a plan. But an attempt that has been copied can't be deleted, what an attempt was copied from never changes, and clearing never changes a rated attempt. Those rules win for now, so such a plan stays, and the list says why. The advice still says to cook it.
+- **Does "Back or a reload loses no pick" reach beyond cooking and setting a dish?** For now it covers the options, the rating, the "Start" marks and the chart's variable. The class's table still forgets its filters, and a reload empties an invitation that has an address in it, since the address is kept off the device.
 
 ## Rules that must always hold
 Who may do what:
@@ -62,7 +62,7 @@ People who are disabled:
 - A teacher may rewrite the ingredients and method at any time, and attempts from before and after are still compared.
 - On an attempt that isn't rated yet, canceling an edit takes back only the choices. The rating and notes stay in its form.
 - A plan is an attempt with no rating, including one whose rating was taken back. "Clear my plans" is offered in a person's own notebook, while its dish is open and there's a plan that can go.
-- A plan stays if a rated attempt came from it, directly or through other plans. One whose copies are all cleared goes with them.
+- A plan stays if a rated attempt came from it, directly or through other plans. The advice still says to cook it, and its student can cook it or edit it. One whose copies are all cleared goes with them.
 - "Clear my plans" asks first. It lists the plans that will go, in order of number, each with its choices, whether it has notes and any count of comments, and names those that stay. The list doesn't change while it's open. Confirming deletes the listed plans with their notes and comments, and says how many.
 - Nothing is cleared if a listed plan has since been rated, edited, deleted or copied, or its comments aren't the same ones. The list then closes, and the student is told to check it again. A comment that was written and deleted meanwhile makes no difference, and nor does a plan that was started from anything else, which stays.
 - An attempt may change any number of choices. The page warns when it wouldn't be an experiment, but allows it.
@@ -95,7 +95,7 @@ People who are disabled:
 - A dish has 1 to 6 variables, each with 2 to 6 options.
 - After Back, Forward or a reload, a new attempt's form has every pick as it was left, apart from an option that the teacher has since removed. A link opens it afresh. Its picks are in its address, and Cancel drops them.
 - An arrow key picks only within its own group: one variable's options, one variable's "Start" marks, the rating, or the chart's variables. Tab reaches each group.
-- What's typed for a dish, an attempt or a comment is kept on that device until it's saved, canceled or discarded. It stays through a sign-out, and only its own account is shown it.
+- What's typed for a dish, an attempt or a comment is kept on that device until it's saved, canceled or discarded. It stays through a sign-out, and only its own account is shown it. But a teacher's unsaved changes to a dish's variables are dropped once someone starts it. Her other typing stays.
 - The first screen lists the newest 8 comments that were written to you. Those are the teachers' in your notebooks, and for a teacher, also what other people write in their own.
 - For a teacher, it also lists the newest 8 of other people's results that are waiting.
 - A rated attempt waits until a teacher, other than its student, sends a comment from a screen that shows that result. A comment that arrives late is still saved and shown, once. Correcting its rating, notes or choices doesn't make it wait again. Taking the rating back and rating it afresh does, and so does deleting the only such comment.

@@ -176,6 +176,7 @@ test "the list names a plan that has to stay, and isn't offered for such plans a
     expect tab.is_visible("Attempts 1 and 2 stay, since a rated attempt came from each.")
     tab.click("Clear plans")
     expect numbers(ann, dish_id) == [1, 2, 3] and not tab.is_visible("Clear my plans")
+    expect advice(tab) == "Attempt 2 is ready to cook"
   })
 }
 
