@@ -37,7 +37,8 @@ What can be saved, by any call:
 - **Copies.** An attempt is a copy of the starting recipe, or of the same student's attempt at that dish, and which one never changes. An attempt isn't deleted while copies of it are found, though finding them is only tested.
 - **Dishes.** Only a teacher changes a dish. Once it has an attempt, its variables stay as they are, and it isn't deleted or hidden. It's never given two variables of the same name, or two such options of one. Which names count as the same is only tested.
 - **Comments.** Only a teacher or the attempt's student adds one, in their own name, and none is added past 200 on an attempt. Nobody adds one to their own notebook once 200 of their own are counted there, though the counting is only tested. A comment is never edited, never outlasts its attempt, and is otherwise only removed by its author.
-- **Answers.** No comment that was saved before an attempt was rated answers that result, and correcting a result doesn't change which comments answer it. This goes by when a comment reaches the server, and not by when it was sent.
+- **Answers.** No comment that was saved before an attempt was rated answers that result, and correcting a result doesn't change which comments answer it. An attempt's screen is sent how often it has been rated afresh, and a comment is saved with the count that's sent back, which is never that of a result to come. That the page sends back the count which it showed, so that a late comment answers nothing newer, is only tested.
+- **Decisions about people.** Nobody is invited, withdrawn, given a role, disabled or enabled until a check of what the sender saw has passed. That it checks the right person, and that each decision is counted against later ones, are only tested.
 
 Clearing plans:
 - **The list.** It has only your own plans at that dish, as they're saved, oldest first. A plan is only left out if a rated attempt came from it, directly or through other plans.
@@ -66,17 +67,21 @@ Who sees what:
 ## What's only tested
 - That the changes which should be saved are, and that refusals say why. Generated calls are compared with a plain model, one at a time and racing one another.
 - That a student can't tell from any reply, a mutation's included, whether there's a draft, another's attempt or a comment on it, or what those say. Nor can they tell a member's email address.
-- That a result waits whenever it should. Generated histories of ratings, comments and restarts are compared with a plain model.
+- That a result waits whenever it should. Generated histories of ratings, comments that may be held up, and restarts are compared with a plain model.
 - That disabling someone hides just what deleting their attempts would, and that enabling them brings it all back.
 - That names which read the same are refused, and that others aren't.
-- That no generated request panics or breaks a rule. The search gets every mutation to save, withdrawing an invitation included, but for setting a password, which needs the code from a mail.
+- That no generated request panics or breaks a rule. With `--thorough`, the search gets every mutation to save, withdrawing an invitation included, but for setting a password, which needs the code from a mail.
 - Joining, signing in, and who may give roles.
+- That a decision about someone which is held up is refused just if another about them came first. Inviting, withdrawing, giving a role and disabling are each tried behind each.
 - That following the advice from a dozen attempts or fewer reaches a recipe to keep before the notebook fills, on generated dishes and ratings.
 - That plans make no difference to a recipe to keep.
 - That clearing plans leaves just what deleting them one at a time would, in generated notebooks, and says rightly how many went and which stay.
 - The verdicts' averages, how a score is rounded, the class's other figures and its counts of recipes to keep, who hasn't started, and all that the page draws, such as a recipe's notes. These are compared with answers that were worked out by hand.
 - Lost replies, requests that arrive late, screens that are out of date, crashes and restarts.
 - That unsaved typing comes back after a reload or a link, and that two teachers' edits keep the starting option that was marked.
+- That Tab reaches each group of radio buttons in Chromium, and that arrow keys stay within it.
+- That a new attempt's form keeps its picks through Back, Forward and reloads. Long random walks are compared with a plain model of the tab's history.
+- That each right-to-left name is set apart on every screen, and that a change, a best version and the votes are drawn in order.
 - That each screen fits a phone, with the longest words, the deepest family tree and the longest list of plans, and that a recipe to keep prints without menus or buttons.
 
 ## Names that look alike
@@ -88,6 +93,9 @@ These still get through:
 - Text that's typed backward behind a right-to-left override.
 - One name that's wholly invisible, though not two.
 - Whatever a dish was already saved with.
+
+## Names that run from right to left
+Each name takes its direction from its first letter, and is set apart from what's around it. That doesn't cover longer texts, such as notes, comments and a method, or the typing that Stet's own notices quote. A name with an unpaired one of Unicode's invisible isolates (U+2066 to U+2069) can still disturb the rest of its line.
 
 ## How much one account can save
 Anyone may join, and a student can save about 2.4 MB at each dish that's been opened: 100 attempts' notes and 200 comments, each of 2,000 characters of up to 4 bytes. Nothing limits how many accounts someone with many addresses makes. A teacher's comments in other people's notebooks are only limited to 200 on each attempt.
