@@ -40,7 +40,7 @@ view InviteForm(everyone: [Person], is_admin: Bool) {
     wanted = address_key(email)
     shown = everyone.first_where(it => address_key(it.email) == wanted)?.standing
 
-    // allow(unchecked-edit): whom it's about is only known at the press, so it goes by the list then.
+    // allow(unchecked-edit): whom it's about is only known at the press.
     await Server.people.invite(Seen.of(shown), name, email, role)
   }
 
