@@ -6,15 +6,19 @@ import server/two_worlds
 import ../share/entry { Entry }
 import ../share/recipe { Recipe, crepes }
 import ./account { joined, signed_in }
-import ./attempts { cook, copying, plan, seen_attempt }
+import ./attempts
 import ./classroom { called_sarah }
-import ./comments { comment_on }
-import ./dishes { open_dish, seen_dish }
-import ./kept_recipe { anns_attempts, cook_all }
+import ./comments
+import ./dishes
+import ./helpers/actions {
+  clearing, comment_on, cook, cook_all, copying, id_of, inviting, open_dish, plan, seen_attempt,
+  seen_dish, seen_person,
+}
+import ./kept_recipe { anns_attempts }
 import ./main { play }
 import ./notebooks
-import ./people { Standing, id_of, invited, inviting, seen_person }
-import ./plans { Plan, clearing }
+import ./people { Standing, invited }
+import ./plans { Plan }
 import ./roles { Role }
 
 // This fails if a user can see or change what's another's, or use what's only for staff. It finds

@@ -3,9 +3,8 @@ import test_tabs { BrowserTab, css }
 import server/scenarios
 import ../share/entry { Rating }
 import ./account { joined, signed_in }
-import ./attempts { cook, plan, rate }
-import ./dishes { open_dish }
-import ./kept_recipe { anns_attempts, bos_attempts, cook_all }
+import ./helpers/actions { cook, cook_all, open_dish, plan, rate }
+import ./kept_recipe { anns_attempts, bos_attempts }
 import ./main { play }
 
 with scenarios, test_tabs

@@ -2,9 +2,8 @@
 import test_tabs { BrowserTab, css }
 import server/scenarios
 import ./account { joined, signed_in }
-import ./attempts { cook, plan }
-import ./dishes { open_dish, seen_dish }
 import ./findings { open_every_version }
+import ./helpers/actions { cook, open_dish, plan, seen_dish }
 import ./main { play }
 
 with scenarios, test_tabs

@@ -1,55 +1,11 @@
 import calls { CallErrorKind, ExportCall }
-import server/scenarios { TestClient }
-import ../share/entry { Notes, Rating }
+import server/scenarios
 import ../share/recipe { Recipe, crepes, variable }
 import ./account { joined, signed_in }
-import ./dishes { open_dish, seen_dish }
+import ./dishes
+import ./helpers/actions { cook, copying, open_dish, plan, seen_attempt, seen_dish }
 import ./main { play }
-
-// The call that starts an attempt at a dish which has the crêpes' variables.
-pub fn copying(dish_id: Str, choices: List<Size>, source_id: Text? = none) -> ExportCall<Text> {
-  Server.attempts.add(dish_id, Seen.of(crepes().variables), source_id, choices)
-}
-
-// Starts an attempt, and returns its id.
-pub fn plan(
-  student: TestClient,
-  dish_id: Str,
-  choices: List<Size>,
-  source_id: Text? = none,
-) -> Text {
-  student.send(copying(dish_id, choices, source_id: source_id))
-}
-
-// Starts an attempt and rates it, and returns its id.
-pub fn cook(
-  student: TestClient,
-  dish_id: Str,
-  choices: List<Size>,
-  rating: Rating,
-  source_id: Text? = none,
-  notes: Notes = "",
-) -> Text {
-  id = plan(student, dish_id, choices, source_id: source_id)
-  _ = student.send(
-    Server.attempts.update(id, Edit.of(Entry { choices }, Entry { choices, rating, notes }))
-  )
-  id
-}
-
-pub fn seen_attempt(client: TestClient, id: Str) -> Seen<notebooks.Attempt> {
-  Seen.of(client.send(Server.notebooks.at_attempt(id)).attempt)
-}
-
-// Saves a change to what a student has written about an attempt.
-pub fn correct(student: TestClient, id: Str, change: fn(Entry) -> Entry) {
-  was = seen_attempt(student, id).value.entry
-  _ = student.send(Server.attempts.update(id, Edit.of(was, change(was))))
-}
-
-pub fn rate(student: TestClient, id: Str, rating: Rating?) {
-  correct(student, id, was => Entry { ..was, rating })
-}
+import ./notebooks
 
 fn rating_call(id: Str) -> ExportCall<Entry> {
   Server.attempts.update(

@@ -4,13 +4,13 @@ import test_tabs { css }
 import server/scenarios { TestClient, becomes_true, wait }
 import ../share/entry { Entry }
 import ./account { joined, signed_in }
-import ./attempts { cook, plan }
-import ./dishes { open_dish }
+import ./attempts
 import ./findings { fill_notebook }
-import ./kept_recipe { anns_attempts, bos_attempts, cook_all, keep_address }
+import ./helpers/actions { cook, cook_all, id_of, inviting, open_dish, plan, seen_person }
+import ./kept_recipe { anns_attempts, bos_attempts, keep_address }
 import ./main { play }
 import ./notebooks { table_rows }
-import ./people { id_of, invited, inviting, seen_person }
+import ./people { invited }
 
 with scenarios, test_tabs
 

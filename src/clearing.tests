@@ -6,14 +6,14 @@ import ../share/entry { Entry }
 import ../share/recipe { Recipe, crepes, variable }
 import ./account { joined, signed_in }
 import ./advice { advice }
-import ./attempts { cook, correct, plan, rate, seen_attempt }
-import ./comments { comment_on }
-import ./dishes { open_dish, seen_dish }
-import ./kept_recipe { anns_attempts, cook_all }
+import ./dishes
+import ./helpers/actions {
+  clearing, comment_on, cook, cook_all, correct, id_of, numbers, open_dish, plan, rate, seen_dish,
+}
+import ./kept_recipe { anns_attempts }
 import ./main { play }
 import ./notebooks { table_rows }
-import ./people { id_of }
-import ./plans { clearing, numbers, plan_three }
+import ./plans { plan_three }
 
 with scenarios, test_tabs
 

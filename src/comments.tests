@@ -1,23 +1,12 @@
-import calls { ExportCall }
 import test_tabs { css }
 import server/scenarios { TestClient, becomes_true }
 import ./account { joined, signed_in }
-import ./attempts { cook, plan, seen_attempt }
-import ./dishes { open_dish, seen_dish }
+import ./attempts
+import ./dishes
+import ./helpers/actions { chatter, comment_on, cook, open_dish, plan, seen_attempt, seen_dish }
 import ./main { play }
-import ./notebooks
 
 with scenarios
-
-// The call that this person's page would make, if it were drawn now.
-pub fn commenting(author: TestClient, attempt_id: Str, text: CommentText) -> ExportCall<()> {
-  shown = author.send(Server.notebooks.at_attempt(attempt_id))
-  Server.comments.add(attempt_id, shown.times_rated, text)
-}
-
-pub fn comment_on(author: TestClient, attempt_id: Str, text: CommentText) {
-  author.send(commenting(author, attempt_id, text))
-}
 
 test "a teacher comments, and the student sees it at once and replies" with test_tabs {
   play(() => {
@@ -88,11 +77,6 @@ test "comments go on after a dish is closed, up to 200" {
 // ## A person's own comments in one notebook
 
 const notebook_is_full = "A notebook holds 200 of your own comments. Delete one to make room."
-
-pub fn chatter(author: TestClient, attempt_id: Str, count: Size) {
-  call = commenting(author, attempt_id, "One more thing")
-  for _ in 0..count { author.send(call) }
-}
 
 fn is_turned_away(author: TestClient, attempt_id: Str) -> Bool {
   comment_on(author, attempt_id, "And") catch e {

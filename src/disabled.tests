@@ -5,14 +5,16 @@ import server/scenarios { TestClient, wait }
 import ../share/entry { Rating }
 import ../share/recipe { Recipe, crepes }
 import ./account { joined, signed_in }
-import ./attempts { cook, seen_attempt }
+import ./attempts
 import ./classroom { Classroom }
-import ./comments { comment_on }
-import ./dishes { open_dish, seen_dish }
+import ./dishes
+import ./helpers/actions {
+  comment_on, cook, id_of, open_dish, seen_attempt, seen_dish, seen_person,
+}
 import ./home { DishCard, News }
 import ./main { play }
 import ./notebooks { table_rows }
-import ./people { id_of, invited, seen_person }
+import ./people { invited }
 
 with scenarios
 

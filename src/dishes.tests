@@ -2,21 +2,10 @@ import test_tabs { BrowserTab, css, open_tab }
 import server/scenarios { TestClient, anonymous, wait }
 import ../share/recipe { Variables, crepes, variable }
 import ./account { join_by_form, joined, signed_in }
-import ./attempts { plan }
+import ./helpers/actions { open_dish, plan, seen_dish }
 import ./home
 import ./main { play }
 import ./people { invited }
-
-// Has a teacher set a dish and open it, and returns its id.
-pub fn open_dish(teacher: TestClient, opened: Recipe = crepes()) -> Text {
-  id = teacher.send(Server.dishes.add(opened))
-  teacher.send(Server.dishes.set_open(seen_dish(teacher, id), true))
-  id
-}
-
-pub fn seen_dish(client: TestClient, id: Str) -> Seen<Dish> {
-  Seen.of(client.send(Server.dishes.get(id)))
-}
 
 test "students see a dish once it's opened, and visitors never do" with scenarios {
   play(() => {

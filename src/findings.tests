@@ -2,9 +2,9 @@
 import test_tabs { BrowserTab, css }
 import server/scenarios { TestClient, wait }
 import ./account { joined, signed_in }
-import ./attempts { cook, plan, rate, seen_attempt }
-import ./dishes { open_dish }
-import ./kept_recipe { anns_attempts, cook_all }
+import ./attempts
+import ./helpers/actions { cook, cook_all, open_dish, plan, rate, seen_attempt }
+import ./kept_recipe { anns_attempts }
 import ./main { play }
 
 with scenarios, test_tabs

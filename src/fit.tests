@@ -5,13 +5,11 @@ import server/scenarios { TestClient, anonymous, checkpoint }
 import ../share/entry { Entry, Rating, max_attempts }
 import ../share/recipe { Label, Recipe, crepes, max_options, max_variables, variable }
 import ./account { code_mailed_to, joined, signed_in }
-import ./attempts { cook, plan }
+import ./attempts
 import ./clearing { open_list, start_next }
-import ./dishes { open_dish }
+import ./helpers/actions { comment_on, cook, id_of, inviting, open_dish, plan }
 import ./kept_recipe { keep_address }
 import ./main { play }
-import ./people { id_of, inviting }
-import ./comments { comment_on }
 import ./reset
 
 with scenarios, test_tabs

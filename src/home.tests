@@ -2,10 +2,9 @@ import test_tabs { css }
 import server/scenarios { wait }
 import ../share/recipe { Recipe, crepes }
 import ./account { joined, signed_in }
-import ./attempts { cook, plan }
 import ./classroom { fill_class }
-import ./comments { comment_on }
-import ./dishes { open_dish }
+import ./dishes
+import ./helpers/actions { comment_on, cook, open_dish, plan }
 import ./main { play }
 import ./people { invited }
 

@@ -2,8 +2,9 @@
 import test_tabs { BrowserTab, css }
 import server/scenarios { Checkpoint, checkpoint, wait }
 import ./account { signed_in }
+import ./helpers/actions { inviting }
 import ./main { play }
-import ./people { invited, inviting }
+import ./people { invited }
 import ./roles { Role }
 
 with scenarios, test_tabs

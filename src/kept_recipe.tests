@@ -3,8 +3,9 @@ import test_tabs { BrowserTab, css }
 import server/scenarios { TestClient, anonymous, kill, start, wait }
 import ../share/entry { Entry, Rating }
 import ./account { joined, signed_in }
-import ./attempts { cook, correct, plan, rate, seen_attempt }
-import ./dishes { open_dish, seen_dish }
+import ./attempts
+import ./dishes
+import ./helpers/actions { cook_all, correct, open_dish, plan, rate, seen_attempt, seen_dish }
 import ./main { play }
 import ./notebooks
 
@@ -24,13 +25,6 @@ pub const bos_attempts: List<(List<Size>, Rating)> = [
   ([0, 0, 2], 4),
   ([2, 1, 0], 9),
 ]
-
-// Returns the attempts' ids. Each has a note with its number.
-pub fn cook_all(student: TestClient, dish_id: Str, attempts: [(List<Size>, Rating)]) -> List<Text> {
-  List.filled_by(attempts.size, i => {
-    cook(student, dish_id, attempts[i].0, attempts[i].1, notes: "Note {i + 1}")
-  })
-}
 
 pub fn keep_address(student: TestClient, dish_id: Str) -> Text {
   "/dishes/{dish_id}/keep/{student.send(Server.notebooks.mine(dish_id)).student_id}"

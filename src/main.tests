@@ -7,13 +7,17 @@ import server/scenarios { Reply, becomes_true, kill, start, wait }
 import ../share/entry { Entry }
 import ../share/recipe { Recipe, crepes, variable }
 import ./account { joined, signed_in }
-import ./attempts { cook, copying, plan, seen_attempt }
+import ./attempts
 import ./classroom { fill_class }
-import ./comments { chatter, comment_on }
-import ./dishes { open_dish, seen_dish }
+import ./comments
+import ./dishes
+import ./helpers/actions {
+  chatter, clearing, comment_on, cook, copying, id_of, inviting, numbers, open_dish, plan,
+  seen_attempt, seen_dish, seen_person,
+}
 import ./notebooks
-import ./people { id_of, invited, inviting, seen_person }
-import ./plans { clearing, numbers, plan_three }
+import ./people { invited }
+import ./plans { plan_three }
 import ./roles { Role }
 
 // Starts the server and runs a scene. Put any settings that the server needs here, as in "LIMIT=5".

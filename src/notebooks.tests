@@ -1,9 +1,9 @@
 // A notebook, through the page.
-import test_tabs { BrowserTab, css, open_tab }
-import server/scenarios { wait }
+import test_tabs { BrowserTab, css }
+import server/scenarios
 import ./account { joined, signed_in }
-import ./attempts { cook, plan }
-import ./dishes { open_dish, seen_dish }
+import ./dishes
+import ./helpers/actions { cook, open_dish, plan, seen_dish }
 import ./main { play }
 
 with scenarios, test_tabs

@@ -1,16 +1,12 @@
-import calls { Edit, ExportCall }
-import test_tabs { BrowserTab, open_tab }
+import calls { Edit }
+import test_tabs { BrowserTab }
 import server/scenarios { TestClient, anonymous, checkpoint, wait }
 import ./account { mailed_code, signed_in }
+import ./helpers/actions { id_of, inviting, seen_person }
 import ./main { play }
 import ./people
 import ./reset
 import ./roles { Role }
-
-// The call that invites an address which has no account.
-pub fn inviting(name: Str, email: Str, role: Role) -> ExportCall<()> {
-  Server.people.invite(Seen<Standing?>.of(none), name, email, role)
-}
 
 // Returns someone whom the admin has invited, and their account's id.
 pub fn invited(name: Str, role: Role = :student) -> (TestClient, Text) {
@@ -18,16 +14,6 @@ pub fn invited(name: Str, role: Role = :student) -> (TestClient, Text) {
   admin.send(inviting(name, "{name}@example.com", role))
   anonymous().send(Server.reset.set_password(mailed_code(name, since), "a-password"))
   (signed_in(name), id_of(admin, name))
-}
-
-pub fn id_of(staff: TestClient, name: Str) -> Text {
-  everyone = staff.send(Server.people.list())
-  copy (everyone.first_where(it => it.email == "{name}@example.com") else panic("not listed")).id
-}
-
-pub fn seen_person(staff: TestClient, id: Str) -> Seen<Standing> {
-  everyone = staff.send(Server.people.list())
-  Seen.of(everyone.first_where(it => it.id == id)?.standing else panic("not listed"))
 }
 
 test "an admin invites someone as a teacher, demotes them, and disables them"

@@ -5,9 +5,9 @@ import test_tabs { BrowserTab, css }
 import server/scenarios { TestClient, wait }
 import ../share/recipe { crepes }
 import ./account { joined, signed_in }
-import ./attempts { cook }
-import ./dishes { open_dish }
+import ./dishes
 import ./findings { open_every_version }
+import ./helpers/actions { cook, open_dish }
 import ./main { play }
 import ./notebooks
 

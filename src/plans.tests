@@ -1,11 +1,12 @@
 // Which plans are listed and cleared, through the server's calls.
-import calls { CallErrorKind, ExportCall }
-import server/scenarios { TestClient, kill, start, wait }
+import server/scenarios { TestClient, wait }
 import ../share/entry { Entry }
 import ./account { joined, signed_in }
-import ./attempts { cook, correct, plan, rate, seen_attempt }
-import ./comments { comment_on }
-import ./dishes { open_dish, seen_dish }
+import ./attempts
+import ./comments
+import ./helpers/actions {
+  clearing, comment_on, cook, correct, notebook_of, numbers, open_dish, plan, rate, seen_attempt,
+}
 import ./main { play }
 
 with scenarios
@@ -51,23 +52,6 @@ test "a plan stays if a rated attempt came from it, even through another plan" {
 }
 
 // ## Clearing
-
-pub fn seen_plans(student: TestClient, dish_id: Str) -> Seen<List<Plan>> {
-  Seen.of(student.send(Server.plans.list(dish_id)).plans)
-}
-
-// The call that clears the plans which are listed now.
-pub fn clearing(student: TestClient, dish_id: Str) -> ExportCall<Int> {
-  Server.plans.clear(dish_id, seen_plans(student, dish_id))
-}
-
-fn notebook_of(student: TestClient, dish_id: Str) -> List<Attempt> {
-  student.send(Server.notebooks.mine(dish_id)).attempts
-}
-
-pub fn numbers(student: TestClient, dish_id: Str) -> List<Int> {
-  notebook_of(student, dish_id).map(it => it.number)
-}
 
 test "a line of plans goes in one go, but not one that a rated attempt came from" {
   play(() => {

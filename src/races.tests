@@ -1,18 +1,19 @@
 // Generated calls, alone and at the same time, against a plain model of NOTES.md's rules. The
 // store's rules would hold if every call were refused, so this says exactly which are accepted.
 import calls { Edit, Seen }
-import concurrency_check { Call, Timing }
+import concurrency_check { Timing }
 import tasks
-import server/scenarios { Reply, TestClient }
+import server/scenarios { TestClient }
 import ../share/entry { Entry, Rating }
 import ../share/recipe { Recipe, crepes }
 import ./account { joined, signed_in }
-import ./attempts { copying, plan, seen_attempt }
+import ./attempts
 import ./comments
-import ./dishes { Dish, open_dish, seen_dish }
+import ./dishes { Dish }
+import ./helpers/actions { copying, open_dish, plan, seen_attempt, seen_dish, seen_plans }
 import ./main { play }
 import ./notebooks
-import ./plans { Plan, seen_plans }
+import ./plans { Plan }
 
 // Ann starts with two plans, the second a copy of the first. Nobody has started the spare dish.
 type Person = ann | bo | tess

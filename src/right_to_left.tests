@@ -5,11 +5,9 @@ import server/scenarios { TestClient }
 import ../share/entry { Entry, Rating }
 import ../share/recipe { Label, Recipe, variable }
 import ./account { joined, signed_in }
-import ./dishes { open_dish, seen_dish }
+import ./attempts
+import ./helpers/actions { comment_on, id_of, open_dish, rate, seen_dish }
 import ./main { play }
-import ./people { id_of }
-import ./attempts { rate }
-import ./comments { comment_on }
 
 with scenarios, test_tabs
 

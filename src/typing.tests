@@ -3,10 +3,10 @@ import test_tabs { BrowserTab, css }
 import server/scenarios { wait }
 import ../share/recipe { Recipe, crepes }
 import ./account { joined, sign_in_by_form, signed_in }
-import ./attempts { cook, plan }
-import ./dishes { open_dish, seen_dish }
-import ./main { play }
+import ./dishes
+import ./helpers/actions { cook, open_dish, plan, seen_dish }
 import ./home
+import ./main { play }
 
 with scenarios, test_tabs
 

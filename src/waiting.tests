@@ -4,9 +4,8 @@ import test_tabs { BrowserTab, css }
 import server/scenarios { TestClient, kill, start, wait }
 import ../share/entry { Entry, Rating }
 import ./account { joined, signed_in }
-import ./attempts { cook, correct, plan, rate }
-import ./comments { comment_on, commenting }
-import ./dishes { open_dish }
+import ./comments
+import ./helpers/actions { comment_on, commenting, cook, correct, open_dish, plan, rate }
 import ./home
 import ./main { play }
 import ./people { invited }
