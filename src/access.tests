@@ -11,8 +11,8 @@ import ./classroom { called_sarah }
 import ./comments
 import ./dishes
 import ./helpers/actions {
-  clearing, comment_on, cook, cook_all, copying, id_of, inviting, open_dish, plan, seen_attempt,
-  seen_dish, seen_person,
+  clearing, close_dish, comment_on, cook, cook_all, copying, id_of, inviting, open_dish, plan,
+  seen_attempt, seen_dish, seen_person, set_disabled,
 }
 import ./kept_recipe { anns_attempts }
 import ./main { play }
@@ -38,13 +38,13 @@ test "each route keeps users apart" with scenarios {
 // Each of these only works once, so the test above may not get to try it.
 test "a student can't withdraw an invitation, and a leaver can't delete an attempt" with scenarios {
   play(() => {
-    (admin, ann, (leaver, leaver_id)) = (signed_in("admin"), joined("ann"), invited("bo", :teacher))
+    (admin, ann, (leaver, _)) = (signed_in("admin"), joined("ann"), invited("bo", :teacher))
     admin.send(inviting("cy", "cy@example.com", :student))
     expect ann.send(Server.people.withdraw(seen_person(admin, id_of(admin, "cy")))) fails e
       and e.kind is :forbidden
 
     seen = seen_attempt(leaver, plan(leaver, open_dish(admin), [0, 0, 1]))
-    admin.send(Server.people.set_disabled(seen_person(admin, leaver_id), true))
+    set_disabled(admin, "bo", true)
     expect leaver.send(Server.attempts.delete(seen)) fails e and e.kind is :signed_out
   })
 }
@@ -312,7 +312,7 @@ fn change_people(admin: TestClient, name: Str) {
 // The test copies these calls, and looks for `name` in what other people are sent.
 fn use_every_feature(student: TestClient, teacher: TestClient, name: Str) {
   closed_id = open_dish(teacher)
-  teacher.send(Server.dishes.set_open(seen_dish(teacher, closed_id), false))
+  close_dish(teacher, closed_id)
   teacher.send(Server.dishes.delete(seen_dish(teacher, open_dish(teacher))))
   dish_id = open_dish(teacher)
   reworded = Recipe { ..crepes(), goal: "Thin" }

@@ -3,7 +3,10 @@ import server/scenarios
 import ../share/recipe { Recipe, crepes, variable }
 import ./account { joined, signed_in }
 import ./dishes
-import ./helpers/actions { cook, copying, open_dish, plan, seen_attempt, seen_dish }
+import ./helpers/actions {
+  close_dish, cook, copying, open_dish, plan, reopen_dish, seen_attempt, seen_dish,
+}
+import ./helpers/fixtures { reversed_crepes }
 import ./main { play }
 import ./notebooks
 
@@ -92,13 +95,13 @@ test "attempts can't change before a dish is opened, or while it's closed" with 
 
     dish_id = open_dish(tess)
     id = plan(ann, dish_id, [0, 0, 1])
-    tess.send(Server.dishes.set_open(seen_dish(tess, dish_id), false))
+    close_dish(tess, dish_id)
     expect ann.send(copying(dish_id, [0, 0, 1])) fails e and e.message.contains("been closed")
     expect ann.send(rating_call(id)) fails e and e.message.contains("been closed")
     expect ann.send(Server.attempts.delete(seen_attempt(ann, id))) fails e
       and e.message.contains("been closed")
 
-    tess.send(Server.dishes.set_open(seen_dish(tess, dish_id), true))
+    reopen_dish(tess, dish_id)
     expect ann.send(rating_call(id)).rating == 1
   })
 }
@@ -107,7 +110,7 @@ test "the first attempt fixes a dish's variables, but not its words" with scenar
   play(() => {
     (tess, ann) = (signed_in("admin"), joined("ann"))
     dish_id = open_dish(tess)
-    varied = Recipe { ..crepes(), variables: crepes().variables.reversed() }
+    varied = reversed_crepes()
     _ = tess.send(Server.dishes.update(dish_id, Edit.of(crepes(), varied)))
     expect ann.send(copying(dish_id, [0, 0, 1])) fails e
       and e.message.contains("changed the options")

@@ -6,7 +6,7 @@ import ../share/entry { Entry }
 import ./account { joined, signed_in }
 import ./attempts
 import ./findings { fill_notebook }
-import ./helpers/actions { cook, cook_all, id_of, inviting, open_dish, plan, seen_person }
+import ./helpers/actions { cook, cook_all, id_of, inviting, open_dish, plan, rename, set_disabled }
 import ./kept_recipe { anns_attempts, bos_attempts, keep_address }
 import ./main { play }
 import ./notebooks { table_rows }
@@ -23,8 +23,8 @@ pub fn fill_class(teacher: TestClient) -> (Text, TestClient) {
   _ = (cook(bo, dish_id, [0, 0, 1], 6), cook(bo, dish_id, [1, 0, 1], 9))
   _ = (cook(bo, dish_id, [0, 1, 1], 6), cook(bo, dish_id, [0, 0, 0], 7))
   _ = (cook(cy, dish_id, [0, 0, 2], 3), plan(cy, dish_id, [0, 1, 2]))
-  _ = joined("di")
-  teacher.send(Server.people.set_disabled(seen_person(teacher, invited("ed").1), true))
+  _ = (joined("di"), invited("ed"))
+  set_disabled(teacher, "ed", true)
   teacher.send(inviting("flo", "flo@example.com", :student))
   (dish_id, ann)
 }
@@ -147,7 +147,7 @@ test "a teacher sees each person's tried options, score and recipe, until they'r
     tab.click("Recipe of ann")
     expect tab.address() == keep_address(ann, dish_id) and tab.is_visible("ann's recipe to keep")
 
-    tess.send(Server.people.set_disabled(seen_person(tess, id_of(tess, "ann")), true))
+    set_disabled(tess, "ann", true)
     tab.reload()
     expect tab.texts(css(".score")) == ["7.5/10 from 2 ratings"]
     tab.back()
@@ -184,7 +184,7 @@ test "the class can be filtered to those with a recipe to keep or without, and s
 // ## People who share a name
 
 pub fn called_sarah(client: TestClient) -> TestClient {
-  _ = client.send(Server.account.rename(Edit.of(client.send(Server.account.my_name()), "Sarah")))
+  rename(client, "Sarah")
   client
 }
 

@@ -8,7 +8,7 @@ import ./account { joined, signed_in }
 import ./advice { advice }
 import ./dishes
 import ./helpers/actions {
-  clearing, comment_on, cook, cook_all, correct, id_of, numbers, open_dish, plan, rate, seen_dish,
+  clearing, close_dish, comment_on, cook, cook_all, correct, id_of, numbers, open_dish, plan, rate,
 }
 import ./kept_recipe { anns_attempts }
 import ./main { play }
@@ -153,7 +153,7 @@ test "a teacher is only offered it in her own notebook, and nobody is once the d
       expect other.post_call(clearing(ann, dish_id)).status() == 400
     }
 
-    tess.send(Server.dishes.set_open(seen_dish(tess, dish_id), false))
+    close_dish(tess, dish_id)
     expect listed(tab) == three_plans
     tab.click("Clear plans")
     expect tab.is_visible("This dish has been closed, so its attempts can't change.")

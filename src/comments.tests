@@ -2,8 +2,7 @@ import test_tabs { css }
 import server/scenarios { TestClient, becomes_true }
 import ./account { joined, signed_in }
 import ./attempts
-import ./dishes
-import ./helpers/actions { chatter, comment_on, cook, open_dish, plan, seen_attempt, seen_dish }
+import ./helpers/actions { chatter, close_dish, comment_on, cook, open_dish, plan, seen_attempt }
 import ./main { play }
 
 with scenarios
@@ -68,7 +67,7 @@ test "comments go on after a dish is closed, up to 200" {
     (tess, ann) = (signed_in("admin"), joined("ann"))
     dish_id = open_dish(tess)
     id = cook(ann, dish_id, [0, 0, 1], 5)
-    tess.send(Server.dishes.set_open(seen_dish(tess, dish_id), false))
+    close_dish(tess, dish_id)
     for _ in 0..200 { comment_on(ann, id, "One more thing") }
     expect ann.send(Server.comments.add(id, 0, "And")) fails e and e.message.contains("is full")
   })

@@ -3,24 +3,19 @@ import calls { Edit }
 import test_tabs { BrowserTab, css }
 import server/scenarios { TestClient, wait }
 import ../share/entry { Rating }
-import ../share/recipe { Recipe, crepes }
+import ../share/recipe { crepes }
 import ./account { joined, signed_in }
 import ./attempts
 import ./classroom { Classroom }
 import ./dishes
-import ./helpers/actions {
-  comment_on, cook, id_of, open_dish, seen_attempt, seen_dish, seen_person,
-}
+import ./helpers/actions { comment_on, cook, open_dish, seen_attempt, seen_dish, set_disabled }
+import ./helpers/fixtures { reversed_crepes }
 import ./home { DishCard, News }
 import ./main { play }
 import ./notebooks { table_rows }
 import ./people { invited }
 
 with scenarios
-
-fn set_disabled(admin: TestClient, name: Str, is_disabled: Bool) {
-  admin.send(Server.people.set_disabled(seen_person(admin, id_of(admin, name)), is_disabled))
-}
 
 fn lines(tab: BrowserTab, selector: Str) -> Text { tab.texts(css(selector)).join(" | ") }
 
@@ -71,7 +66,7 @@ test "a disabled person's attempt can still be opened, and still fixes its dish"
     tab.click("Crêpes")
     expect tab.is_visible("zed's notebook") and table_rows(tab).size == 1
 
-    varied = Recipe { ..crepes(), variables: crepes().variables.reversed() }
+    varied = reversed_crepes()
     expect tess.send(Server.dishes.update(dish_id, Edit.of(crepes(), varied))) fails e
       and e.message.contains("its variables can't change")
     expect tess.send(Server.dishes.delete(seen_dish(tess, dish_id))) fails e

@@ -1,13 +1,11 @@
 // Whatever the limits allow can be read, on a phone too. These tests run in Chromium.
-import calls { Edit, Seen }
 import test_tabs { BrowserTab, css }
-import server/scenarios { TestClient, anonymous, checkpoint }
-import ../share/entry { Entry, Rating, max_attempts }
+import server/scenarios { anonymous, checkpoint }
+import ../share/entry { Entry, Notes, Rating, max_attempts }
 import ../share/recipe { Label, Recipe, crepes, max_options, max_variables, variable }
 import ./account { code_mailed_to, joined, signed_in }
-import ./attempts
 import ./clearing { open_list, start_next }
-import ./helpers/actions { comment_on, cook, id_of, inviting, open_dish, plan }
+import ./helpers/actions { comment_on, cook, correct, id_of, inviting, open_dish, plan, rename }
 import ./kept_recipe { keep_address }
 import ./main { play }
 import ./reset
@@ -73,23 +71,24 @@ fn widest_recipe() -> Recipe {
   }
 }
 
+// The widest recipe's starting choices, with one variable changed to this option.
+fn varying(variable: Size, option: Size) -> List<Size> {
+  List.filled_by(max_variables, i => if i == variable { option } else { 0 })
+}
+
+const longest_notes: Notes = word(2_000)
+
 test "no screen is wider than its window, though each text is one word as long as it may be" {
   set_time_limit(5m)
   play(() => {
-    (tess, ann, widest) = (signed_in("admin"), joined("ann"), widest_recipe())
-    _ = tess.send(Server.account.rename(Edit.of("Admin", word(100))))
-    _ = ann.send(Server.account.rename(Edit.of("ann", word(100))))
-    dish_id = open_dish(tess, opened: widest)
-    ids = List.filled_by(3, i => {
-      was = Entry { choices: [i, 0, 0, 0, 0, 0] }
-      id = ann.send(Server.attempts.add(dish_id, Seen.of(widest.variables), none, was.choices))
-      cooked = Entry { ..was, rating: 5 + i, notes: word(2_000) }
-      if i < 2 {
-        _ = ann.send(Server.attempts.update(id, Edit.of(was, cooked)))
-      }
-
-      id
-    })
+    (tess, ann) = (signed_in("admin"), joined("ann"))
+    for person in [tess, ann] { rename(person, word(100)) }
+    dish_id = open_dish(tess, opened: widest_recipe())
+    ids = [
+      cook(ann, dish_id, varying(0, 0), 5, notes: longest_notes),
+      cook(ann, dish_id, varying(0, 1), 6, notes: longest_notes),
+      plan(ann, dish_id, varying(0, 2)),
+    ]
 
     for author in [tess, ann] { comment_on(author, ids[0], word(2_000)) }
     dish: Text = "/dishes/{dish_id}"
@@ -120,30 +119,22 @@ test "no screen is wider than its window, though each text is one word as long a
   })
 }
 
-fn cook_widest(student: TestClient, dish_id: Str, variable: Size, option: Size, rating: Rating) {
-  was = Entry {
-    choices: List.filled_by(max_variables, i => if i == variable { option } else { 0 }),
-  }
-
-  seen = Seen.of(widest_recipe().variables)
-  id = student.send(Server.attempts.add(dish_id, seen, none, was.choices))
-  _ = student.send(Server.attempts.update(id, Edit.of(was, Entry {
-    ..was,
-    rating,
-    notes: word(2_000),
-  })))
-}
-
 test "a long notebook, its recipe to keep and its class fit too, with the longest words" {
   set_time_limit(5m)
   play(() => {
     (tess, ann) = (signed_in("admin"), joined("ann"))
-    _ = ann.send(Server.account.rename(Edit.of("ann", word(100))))
+    rename(ann, word(100))
     dish_id = open_dish(tess, opened: widest_recipe())
 
     // Every verdict on the first option is mixed and folded, and one option is left to try.
-    for rating in [Rating(1), 10, 10, 10] { cook_widest(ann, dish_id, 0, 0, rating) }
-    for i in 0..29 { cook_widest(ann, dish_id, i / 5, i % 5 + 1, 5) }
+    for rating in [Rating(1), 10, 10, 10] {
+      _ = cook(ann, dish_id, varying(0, 0), rating, notes: longest_notes)
+    }
+
+    for i in 0..29 {
+      _ = cook(ann, dish_id, varying(i / 5, i % 5 + 1), 5, notes: longest_notes)
+    }
+
     tab = ann.open_tab("/dishes/{dish_id}")
     width = widths[each(0..widths.size)]
     tab.resize(width, 800)
@@ -152,7 +143,7 @@ test "a long notebook, its recipe to keep and its class fit too, with the longes
     expect tab.has_text(css(".next-step"), "Next to try")
     expect not tab.overflows_horizontally(css("html, article, .best, figcaption"))
 
-    cook_widest(ann, dish_id, 5, 5, 5)
+    _ = cook(ann, dish_id, varying(5, 5), 5, notes: longest_notes)
     tab.reload()
     expect not tab.overflows_horizontally(css("html"))
     tab.click("See your recipe")
@@ -215,15 +206,10 @@ test "Ed can read all of his 99 plans on a phone, and reach both buttons" {
 test "a full notebook of plans fits a phone and is cleared, with the longest words and notes" {
   set_time_limit(5m)
   play(() => {
-    (ann, widest) = (joined("ann"), widest_recipe())
-    dish_id = open_dish(signed_in("admin"), opened: widest)
+    (dish_id, ann) = (open_dish(signed_in("admin"), opened: widest_recipe()), joined("ann"))
     notes = each("🥖", "\u{1}").repeat(2_000)
     for _ in 0..max_attempts {
-      id = ann.send(Server.attempts.add(dish_id, Seen.of(widest.variables), none, [
-        0, 1, 2, 3, 4, 5,
-      ]))
-      was = Entry { choices: [0, 1, 2, 3, 4, 5] }
-      _ = ann.send(Server.attempts.update(id, Edit.of(was, Entry { ..was, notes })))
+      correct(ann, plan(ann, dish_id, [0, 1, 2, 3, 4, 5]), was => Entry { ..was, notes })
     }
 
     tab = open_list(ann, dish_id)

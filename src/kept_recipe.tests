@@ -4,8 +4,7 @@ import server/scenarios { TestClient, anonymous, kill, start, wait }
 import ../share/entry { Entry, Rating }
 import ./account { joined, signed_in }
 import ./attempts
-import ./dishes
-import ./helpers/actions { cook_all, correct, open_dish, plan, rate, seen_attempt, seen_dish }
+import ./helpers/actions { close_dish, cook_all, correct, open_dish, plan, rate, seen_attempt }
 import ./main { play }
 import ./notebooks
 
@@ -96,7 +95,7 @@ test "a recipe to keep outlasts a plan, a restart and the dish's closing, but no
     tab.reload()
     expect kept(tab) == anns_recipe
 
-    tess.send(Server.dishes.set_open(seen_dish(tess, dish_id), false))
+    close_dish(tess, dish_id)
     anns_notebook = keep_address(ann, dish_id).replace("/keep/", "/class/")
     for reader in [ann.open_tab("/dishes/{dish_id}"), tess.open_tab(anns_notebook)] {
       reader.click("Recipe to keep")

@@ -12,9 +12,10 @@ import ./classroom { fill_class }
 import ./comments
 import ./dishes
 import ./helpers/actions {
-  chatter, clearing, comment_on, cook, copying, id_of, inviting, numbers, open_dish, plan,
-  seen_attempt, seen_dish, seen_person,
+  chatter, clearing, close_dish, comment_on, cook, copying, id_of, inviting, numbers, open_dish,
+  plan, reopen_dish, seen_attempt, seen_dish, seen_person,
 }
+import ./helpers/fixtures { reversed_crepes }
 import ./notebooks
 import ./people { invited }
 import ./plans { plan_three }
@@ -88,7 +89,7 @@ test "a first attempt races a change of variables, and just one of them is saved
   play(() => {
     (tess, ann) = (signed_in("admin"), joined("ann"))
     dish_id = open_dish(tess)
-    varied = Recipe { ..crepes(), variables: crepes().variables.reversed() }
+    varied = reversed_crepes()
     replies = race(2, i => {
       if i == 0 { return ann.post_call(copying(dish_id, [0, 0, 1])) }
       tess.post_call(Server.dishes.update(dish_id, Edit.of(crepes(), varied)))
@@ -212,7 +213,7 @@ test "a rating that arrives after the dish has closed is refused, and says why"
     tab.click("7")
     tab.set_network(:late_request(2s))
     tab.click("Save")
-    tess.send(Server.dishes.set_open(seen_dish(tess, dish_id), false))
+    close_dish(tess, dish_id)
     expect becomes_true(10s, () => tab.has_text(css("body"), "This dish has been closed"))
     expect seen_attempt(ann, id).value.entry.rating is none
   })
@@ -226,10 +227,8 @@ test "a Close that arrives late doesn't undo a newer Reopen" with scenarios, tes
     phone.set_network(:late_request(20s))
     phone.click("Close dish")
     phone.click("Close it")
-    for is_open in [false, true] {
-      tess.send(Server.dishes.set_open(seen_dish(tess, id), is_open))
-    }
-
+    close_dish(tess, id)
+    reopen_dish(tess, id)
     wait(1m)
     expect seen_dish(tess, id).value.stage == :open
   })

@@ -2,8 +2,7 @@
 import test_tabs { BrowserTab, css }
 import server/scenarios
 import ./account { joined, signed_in }
-import ./dishes
-import ./helpers/actions { cook, open_dish, plan, seen_dish }
+import ./helpers/actions { close_dish, cook, open_dish, plan }
 import ./main { play }
 
 with scenarios, test_tabs
@@ -45,7 +44,7 @@ test "the page offers no copy of someone else's attempt, or at a closed dish" {
     tab = ann.open_tab("/dishes/{dish_id}/copy?source={plan(joined("bo"), dish_id, [0, 0, 1])}")
     expect tab.is_visible("That attempt isn't in your notebook, so you can't copy it.")
 
-    tess.send(Server.dishes.set_open(seen_dish(tess, dish_id), false))
+    close_dish(tess, dish_id)
     tab.visit("/dishes/{dish_id}/copy")
     expect tab.is_visible("This dish isn't open, so it takes no new attempts.")
     tab.click("My notebook")

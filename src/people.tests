@@ -1,8 +1,7 @@
-import calls { Edit }
 import test_tabs { BrowserTab }
 import server/scenarios { TestClient, anonymous, checkpoint, wait }
 import ./account { mailed_code, signed_in }
-import ./helpers/actions { id_of, inviting, seen_person }
+import ./helpers/actions { id_of, inviting, rename, seen_person }
 import ./main { play }
 import ./people
 import ./reset
@@ -119,7 +118,7 @@ test "nobody keeps from being disabled by changing their name" with scenarios {
   play(() => {
     (admin, (ann, id)) = (signed_in("admin"), invited("ann"))
     seen = seen_person(admin, id)
-    _ = ann.send(Server.account.rename(Edit.of("ann", "Anne")))
+    rename(ann, "Anne")
     admin.send(Server.people.set_disabled(seen, true))
     expect ann.send(Server.account.my_name()) fails e and e.kind is :signed_out
   })

@@ -5,12 +5,13 @@ import concurrency_check { Timing }
 import tasks
 import server/scenarios { TestClient }
 import ../share/entry { Entry, Rating }
-import ../share/recipe { Recipe, crepes }
+import ../share/recipe { crepes }
 import ./account { joined, signed_in }
 import ./attempts
 import ./comments
 import ./dishes { Dish }
 import ./helpers/actions { copying, open_dish, plan, seen_attempt, seen_dish, seen_plans }
+import ./helpers/fixtures { reversed_crepes }
 import ./main { play }
 import ./notebooks
 import ./plans { Plan }
@@ -166,10 +167,8 @@ fn Course.answer(self, step: Step) -> Answer {
     }
     :close_from_old_screen => tess.post_call(Server.dishes.set_open(Seen.of(@dish), false))
     :start_spare => ann.post_call(copying(@spare.id, [0, 0, 1]))
-    :vary_spare => {
-      varied = Recipe { ..crepes(), variables: crepes().variables.reversed() }
-      tess.post_call(Server.dishes.update(@spare.id, Edit.of(crepes(), varied)))
-    }
+    :vary_spare =>
+      tess.post_call(Server.dishes.update(@spare.id, Edit.of(crepes(), reversed_crepes())))
     :delete_spare => tess.post_call(Server.dishes.delete(Seen.of(@spare)))
     :read_notebook => return :notebook(@lines())
   }

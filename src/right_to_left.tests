@@ -1,27 +1,16 @@
 // A name in a right-to-left script is set apart from the English around it.
-import calls { Edit, Seen }
 import test_tabs { BrowserTab, css }
-import server/scenarios { TestClient }
-import ../share/entry { Entry, Rating }
+import server/scenarios
+import ../share/entry { Rating }
 import ../share/recipe { Label, Recipe, variable }
 import ./account { joined, signed_in }
-import ./attempts
-import ./helpers/actions { comment_on, id_of, open_dish, rate, seen_dish }
+import ./helpers/actions { comment_on, cook, id_of, open_dish, plan, rate, rename }
 import ./main { play }
 
 with scenarios, test_tabs
 
 const zaatar = "زعتر"
 const sumac = "سماق"
-
-fn start(student: TestClient, dish_id: Str, choices: List<Size>, rating: Rating?) -> Text {
-  variables = seen_dish(student, dish_id).value.recipe.variables
-  id = student.send(Server.attempts.add(dish_id, Seen.of(variables), none, choices))
-  _ = student.send(
-    Server.attempts.update(id, Edit.of(Entry { choices }, Entry { choices, rating }))
-  )
-  id
-}
 
 // Whether these names are each drawn in one piece, from left to right, on one line of an element.
 fn are_in_order(tab: BrowserTab, within: Str, wanted: [Str]) -> Bool {
@@ -34,8 +23,8 @@ test "za'atar is drawn to the left of sumac, and sumac to the left of 1% and of 
     (tess, ann) = (signed_in("admin"), joined("ann"))
     variables = [variable(1, "Spice", [zaatar, sumac]), variable(2, "Salt", ["1%", "2%"])]
     dish_id = open_dish(tess, opened: Recipe { title: "Flatbread", variables })
-    _ = start(ann, dish_id, [0, 0], 4)
-    second = start(ann, dish_id, [1, 0], 9)
+    _ = cook(ann, dish_id, [0, 0], 4)
+    second = cook(ann, dish_id, [1, 0], 9)
     tab = ann.open_tab("/attempts/{second}")
     for screen in ["attempt", "notebook"] {
       if screen == "notebook" { tab.click("Flatbread") }
@@ -93,8 +82,8 @@ test "every name is set apart, on each screen, as a notebook goes from empty to 
   set_time_limit(5m)
   play(() => {
     (tess, ann) = (signed_in("admin"), joined("ann"))
-    _ = tess.send(Server.account.rename(Edit.of("Admin", Text(names[8]))))
-    _ = ann.send(Server.account.rename(Edit.of("ann", Text(names[9]))))
+    rename(tess, names[8])
+    rename(ann, names[9])
     dish_id = open_dish(tess, opened: named_recipe())
     dish: Text = "/dishes/{dish_id}"
     ann_id = id_of(tess, "ann")
@@ -109,19 +98,19 @@ test "every name is set apart, on each screen, as a notebook goes from empty to 
     }
 
     // The advice is to test a variable, to try an option, and then to cook a plan.
-    _ = start(ann, dish_id, [0, 0], 4)
+    _ = cook(ann, dish_id, [0, 0], 4)
     tour(student, [dish, keep, "{dish}/copy?vary=0"])
-    _ = (start(ann, dish_id, [1, 0], 4), start(ann, dish_id, [0, 1], 6))
+    _ = (cook(ann, dish_id, [1, 0], 4), cook(ann, dish_id, [0, 1], 6))
     tour(student, [dish])
-    id = start(ann, dish_id, [2, 0], none)
+    id = plan(ann, dish_id, [2, 0])
     tour(student, ["/attempts/{id}", dish])
     student.click("Clear my plans")
     check_names(student)
 
     // A verdict is mixed, the chart is crowded, and there's a recipe to keep.
     rate(ann, id, 5)
-    for rating in [Rating(1), 9, 9] { _ = start(ann, dish_id, [0, 0], rating) }
-    _ = start(ann, dish_id, [0, 1], 8)
+    for rating in [Rating(1), 9, 9] { _ = cook(ann, dish_id, [0, 0], rating) }
+    _ = cook(ann, dish_id, [0, 1], 8)
     for author in [ann, tess] { comment_on(author, id, "Hello") }
     tour(student, ["/", "/attempts/{id}"])
     student.click("Edit")

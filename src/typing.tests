@@ -3,8 +3,7 @@ import test_tabs { BrowserTab, css }
 import server/scenarios { wait }
 import ../share/recipe { Recipe, crepes }
 import ./account { joined, sign_in_by_form, signed_in }
-import ./dishes
-import ./helpers/actions { cook, open_dish, plan, seen_dish }
+import ./helpers/actions { close_dish, cook, open_dish, plan, reopen_dish, seen_dish }
 import ./home
 import ./main { play }
 
@@ -130,10 +129,10 @@ test "notes can be read while their dish is closed, and are back when it's reope
   play(() => {
     (tab, tess) = (begin(:rating), signed_in("admin"))
     id = tess.send(Server.home.dishes())[0].id
-    tess.send(Server.dishes.set_open(seen_dish(tess, id), false))
+    close_dish(tess, id)
     wait(2s)
     expect tab.is_visible("Lacy") and not tab.is_visible("Save")
-    tess.send(Server.dishes.set_open(seen_dish(tess, id), true))
+    reopen_dish(tess, id)
     wait(2s)
     expect tab.value("Notes") == "Lacy"
   })

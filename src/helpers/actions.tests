@@ -3,6 +3,7 @@ import calls { Edit, ExportCall, Seen }
 import server/scenarios { TestClient }
 import ../../share/entry { Entry, Notes, Rating }
 import ../../share/recipe { Recipe, crepes }
+import ../account { UserName }
 import ../attempts
 import ../comments { CommentText }
 import ../dishes { Dish }
@@ -24,21 +25,31 @@ pub fn seen_dish(client: TestClient, id: Str) -> Seen<Dish> {
   Seen.of(client.send(Server.dishes.get(id)))
 }
 
+pub fn close_dish(teacher: TestClient, id: Str) {
+  teacher.send(Server.dishes.set_open(seen_dish(teacher, id), false))
+}
+
+pub fn reopen_dish(teacher: TestClient, id: Str) {
+  teacher.send(Server.dishes.set_open(seen_dish(teacher, id), true))
+}
+
 // ## Attempts
 
-// The call that starts an attempt at a dish which has the crêpes' variables.
+// The call that starts an attempt, from a screen that showed the crêpes' variables. It doesn't read
+// the dish, so it also suits one that has changed since, or that its sender can't see.
 pub fn copying(dish_id: Str, choices: List<Size>, source_id: Text? = none) -> ExportCall<Text> {
   Server.attempts.add(dish_id, Seen.of(crepes().variables), source_id, choices)
 }
 
-// Starts an attempt, and returns its id.
+// Starts an attempt at any dish, and returns its id.
 pub fn plan(
   student: TestClient,
   dish_id: Str,
   choices: List<Size>,
   source_id: Text? = none,
 ) -> Text {
-  student.send(copying(dish_id, choices, source_id: source_id))
+  variables = seen_dish(student, dish_id).value.recipe.variables
+  student.send(Server.attempts.add(dish_id, Seen.of(variables), source_id, choices))
 }
 
 // Starts an attempt and rates it, and returns its id.
@@ -127,4 +138,13 @@ pub fn id_of(staff: TestClient, name: Str) -> Text {
 pub fn seen_person(staff: TestClient, id: Str) -> Seen<Standing> {
   everyone = staff.send(Server.people.list())
   Seen.of(everyone.first_where(it => it.id == id)?.standing else panic("not listed"))
+}
+
+pub fn set_disabled(admin: TestClient, name: Str, is_disabled: Bool) {
+  admin.send(Server.people.set_disabled(seen_person(admin, id_of(admin, name)), is_disabled))
+}
+
+pub fn rename(client: TestClient, name: Str) {
+  was = client.send(Server.account.my_name())
+  _ = client.send(Server.account.rename(Edit.of(was, UserName(name))))
 }
