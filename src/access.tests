@@ -7,14 +7,14 @@ import ../share/entry { Entry }
 import ../share/recipe { Recipe, crepes }
 import ./account { joined, signed_in }
 import ./attempts
-import ./classroom { called_sarah }
+import ./classroom
 import ./comments
 import ./dishes
 import ./helpers/actions {
   clearing, close_dish, comment_on, cook, cook_all, copying, id_of, inviting, open_dish, plan,
   seen_attempt, seen_dish, seen_person, set_disabled,
 }
-import ./kept_recipe { anns_attempts }
+import ./helpers/fixtures { anns_attempts, called_sarah }
 import ./main { play }
 import ./notebooks
 import ./people { Standing, invited }

@@ -4,12 +4,11 @@ import server/scenarios
 import ../share/entry { Rating }
 import ./account { joined, signed_in }
 import ./helpers/actions { cook, cook_all, open_dish, plan, rate }
-import ./kept_recipe { anns_attempts, bos_attempts }
+import ./helpers/fixtures { anns_attempts, bos_attempts }
+import ./helpers/screens { advice }
 import ./main { play }
 
 with scenarios, test_tabs
-
-pub fn advice(tab: BrowserTab) -> Text { tab.texts(css(".next-step h2")).join("") }
 
 // Starts the attempt that the banner suggests and rates it. Returns what the form opened with.
 fn follow(tab: BrowserTab, rating: Rating) -> Text {

@@ -2,8 +2,9 @@
 import test_tabs { BrowserTab, css }
 import server/scenarios
 import ./account { joined, signed_in }
-import ./findings { open_every_version }
 import ./helpers/actions { cook, open_dish, plan, seen_dish }
+import ./helpers/fixtures { open_every_version }
+import ./helpers/screens { chosen }
 import ./main { play }
 
 with scenarios, test_tabs
@@ -15,8 +16,6 @@ fn in_chromium(take tab: BrowserTab) -> BrowserTab {
   _ = tab.bounding_box(css("main"))
   tab
 }
-
-fn chosen(tab: BrowserTab) -> List<Text> { tab.texts(css("form .chosen")) }
 
 test "arrows pressed on a rating or an option leave the other choices as they were" {
   set_time_limit(5m)

@@ -5,29 +5,13 @@ import server/scenarios { TestClient, becomes_true, wait }
 import ../share/entry { Entry }
 import ./account { joined, signed_in }
 import ./attempts
-import ./findings { fill_notebook }
-import ./helpers/actions { cook, cook_all, id_of, inviting, open_dish, plan, rename, set_disabled }
-import ./kept_recipe { anns_attempts, bos_attempts, keep_address }
+import ./helpers/actions { cook, cook_all, id_of, open_dish, plan, set_disabled }
+import ./helpers/fixtures { anns_attempts, bos_attempts, called_sarah, fill_class }
+import ./helpers/screens { keep_address, table_rows }
 import ./main { play }
-import ./notebooks { table_rows }
 import ./people { invited }
 
 with scenarios, test_tabs
-
-// Ann has tested two variables and Bo all three. Cy's one rated attempt would test the pan's heat
-// against Ann's first, Di hasn't started, Ed has left, and Flo has only been invited. Returns the
-// dish's id, and Ann.
-pub fn fill_class(teacher: TestClient) -> (Text, TestClient) {
-  (dish_id, ann, bo, cy) = (open_dish(teacher), joined("ann"), joined("bo"), joined("cy"))
-  _ = fill_notebook(ann, dish_id)
-  _ = (cook(bo, dish_id, [0, 0, 1], 6), cook(bo, dish_id, [1, 0, 1], 9))
-  _ = (cook(bo, dish_id, [0, 1, 1], 6), cook(bo, dish_id, [0, 0, 0], 7))
-  _ = (cook(cy, dish_id, [0, 0, 2], 3), plan(cy, dish_id, [0, 1, 2]))
-  _ = (joined("di"), invited("ed"))
-  set_disabled(teacher, "ed", true)
-  teacher.send(inviting("flo", "flo@example.com", :student))
-  (dish_id, ann)
-}
 
 test "a teacher sees who has tested every variable" {
   play(() => {
@@ -182,11 +166,6 @@ test "the class can be filtered to those with a recipe to keep or without, and s
 }
 
 // ## People who share a name
-
-pub fn called_sarah(client: TestClient) -> TestClient {
-  rename(client, "Sarah")
-  client
-}
 
 test "a teacher tells two Sarahs apart by their addresses, and searches for one" {
   play(() => {

@@ -1,38 +1,24 @@
 // Clearing plans, through the page. The answers here were worked out by hand.
 import calls { Edit }
 import test_tabs { BrowserTab, css }
-import server/scenarios { TestClient, kill, start, wait }
+import server/scenarios { kill, start, wait }
 import ../share/entry { Entry }
 import ../share/recipe { Recipe, crepes, variable }
 import ./account { joined, signed_in }
-import ./advice { advice }
 import ./dishes
 import ./helpers/actions {
   clearing, close_dish, comment_on, cook, cook_all, correct, id_of, numbers, open_dish, plan, rate,
 }
-import ./kept_recipe { anns_attempts }
+import ./helpers/fixtures { anns_attempts, plan_three }
+import ./helpers/screens { advice, open_list, start_next, table_rows }
 import ./main { play }
-import ./notebooks { table_rows }
-import ./plans { plan_three }
 
 with scenarios, test_tabs
-
-pub fn open_list(student: TestClient, dish_id: Str) -> BrowserTab {
-  tab = student.open_tab("/dishes/{dish_id}")
-  tab.click("Clear my plans")
-  tab
-}
 
 // The list's titles, once the page has had time to follow any change.
 fn listed(tab: BrowserTab) -> List<Text> {
   wait(2s)
   tab.texts(css(".plans strong"))
-}
-
-// Starts a copy of the starting recipe from the notebook, and returns its heading.
-pub fn start_next(tab: BrowserTab) -> List<Text> {
-  for step in ["Copy the starting recipe", "Start this attempt"] { tab.click(step) }
-  tab.texts(css("h1"))
 }
 
 const three_plans: List<Text> = ["Attempt 3", "Attempt 4", "Attempt 5"]

@@ -10,9 +10,9 @@ import ./classroom { Classroom }
 import ./dishes
 import ./helpers/actions { comment_on, cook, open_dish, seen_attempt, seen_dish, set_disabled }
 import ./helpers/fixtures { reversed_crepes }
+import ./helpers/screens { table_rows }
 import ./home { DishCard, News }
 import ./main { play }
-import ./notebooks { table_rows }
 import ./people { invited }
 
 with scenarios

@@ -3,6 +3,7 @@ import server/scenarios { TestClient, anonymous, wait }
 import ../share/recipe { Variables, crepes, variable }
 import ./account { join_by_form, joined, signed_in }
 import ./helpers/actions { open_dish, plan, seen_dish }
+import ./helpers/screens { chosen }
 import ./home
 import ./main { play }
 import ./people { invited }
@@ -309,7 +310,7 @@ test "whoever saves first, a dish starts from the option that was marked, unless
     // If the two disagree, the second can't save until they've picked again.
     expected = if marked != removed or is_marked_first { labels[marked] } else { "Plain" }
     shown = tess.open_tab("/dishes/{id}/recipe")
-    expect shown.texts(css(".chosen")) == ["{expected} (to start)"]
+    expect chosen(shown) == ["{expected} (to start)"]
     expect shown.count(css(".option"))
       == (if marked == removed and is_marked_first { 4 } else { 3 })
   })

@@ -1,25 +1,13 @@
 // What the page says that each change did. The answers here were worked out by hand.
 import test_tabs { BrowserTab, css }
-import server/scenarios { TestClient, wait }
+import server/scenarios { wait }
 import ./account { joined, signed_in }
 import ./attempts
 import ./helpers/actions { cook, cook_all, open_dish, plan, rate, seen_attempt }
-import ./kept_recipe { anns_attempts }
+import ./helpers/fixtures { anns_attempts, fill_notebook, open_every_version }
 import ./main { play }
 
 with scenarios, test_tabs
-
-// Returns the ids of six attempts. The second changes two things from the first, and the only one
-// that would test the pan's heat hasn't been cooked.
-pub fn fill_notebook(student: TestClient, dish_id: Str) -> List<Text> {
-  first = cook(student, dish_id, [0, 0, 1], 4)
-  second = cook(student, dish_id, [1, 1, 1], 6, source_id: first)
-  third = cook(student, dish_id, [1, 0, 1], 8, source_id: second)
-  fourth = cook(student, dish_id, [0, 1, 1], 5, source_id: second)
-  fifth = cook(student, dish_id, [2, 0, 1], 8, source_id: third)
-  sixth = plan(student, dish_id, [2, 0, 2], source_id: fifth)
-  [first, second, third, fourth, fifth, sixth]
-}
 
 test "a notebook shows every pair that differs in one choice, and what the change did" {
   play(() => {
@@ -238,16 +226,6 @@ test "three experiments are shown, and a fourth folds them away" {
       tab.click("4 experiments")
     }
   })
-}
-
-// Di cooks each of the 18 versions once, and rates them all 5.
-pub fn open_every_version() -> BrowserTab {
-  (dish_id, di) = (open_dish(signed_in("admin")), joined("di"))
-  for i in 0..18 {
-    _ = cook(di, dish_id, [Size(i / 6), Size(i / 3 % 2), Size(i % 3)], 5)
-  }
-
-  di.open_tab("/dishes/{dish_id}")
 }
 
 test "a notebook with every version has seven verdicts, with their 45 experiments folded away" {

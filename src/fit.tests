@@ -4,9 +4,8 @@ import server/scenarios { anonymous, checkpoint }
 import ../share/entry { Entry, Notes, Rating, max_attempts }
 import ../share/recipe { Label, Recipe, crepes, max_options, max_variables, variable }
 import ./account { code_mailed_to, joined, signed_in }
-import ./clearing { open_list, start_next }
 import ./helpers/actions { comment_on, cook, correct, id_of, inviting, open_dish, plan, rename }
-import ./kept_recipe { keep_address }
+import ./helpers/screens { keep_address, open_list, start_next }
 import ./main { play }
 import ./reset
 

@@ -2,9 +2,10 @@ import test_tabs { css }
 import server/scenarios { wait }
 import ../share/recipe { Recipe, crepes }
 import ./account { joined, signed_in }
-import ./classroom { fill_class }
 import ./dishes
 import ./helpers/actions { comment_on, cook, open_dish, plan }
+import ./helpers/fixtures { fill_class }
+import ./helpers/screens { chosen }
 import ./main { play }
 import ./people { invited }
 
@@ -20,7 +21,7 @@ test "each dish shows a student's own progress, and a teacher the class's" {
     student = ann.open_tab("/")
     expect student.texts(css(".dish h2")) == ["Blini", "Crêpes"]
     expect student.texts(css(".standing")) == ["Not started", "2 of 3 tested"]
-    expect student.texts(css(".chosen")) == ["Resting time", "Flour"]
+    expect chosen(student) == ["Resting time", "Flour"]
     expect ann.send(Server.home.dishes()).all(card => card.class is none)
 
     teacher = tess.open_tab("/")

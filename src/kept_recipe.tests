@@ -1,33 +1,15 @@
 // The recipe to keep, through the page. The answers here were worked out by hand.
 import test_tabs { BrowserTab, css }
-import server/scenarios { TestClient, anonymous, kill, start, wait }
-import ../share/entry { Entry, Rating }
+import server/scenarios { anonymous, kill, start, wait }
+import ../share/entry { Entry }
 import ./account { joined, signed_in }
 import ./attempts
 import ./helpers/actions { close_dish, cook_all, correct, open_dish, plan, rate, seen_attempt }
+import ./helpers/fixtures { anns_attempts }
+import ./helpers/screens { keep_address }
 import ./main { play }
-import ./notebooks
 
 with scenarios, test_tabs
-
-// The sixth tries Ann's last option, and with the eighth she has a recipe to keep.
-pub const anns_attempts: List<(List<Size>, Rating)> = [
-  ([0, 0, 1], 5), ([1, 0, 1], 7), ([1, 1, 1], 6), ([1, 0, 2], 8),
-  ([2, 0, 2], 6), ([1, 0, 0], 3), ([1, 0, 2], 5), ([1, 0, 1], 8),
-]
-
-// Bo has tested every variable, but has only cooked Overnight and Low together.
-pub const bos_attempts: List<(List<Size>, Rating)> = [
-  ([0, 0, 1], 5),
-  ([1, 0, 1], 6),
-  ([0, 1, 1], 4),
-  ([0, 0, 2], 4),
-  ([2, 1, 0], 9),
-]
-
-pub fn keep_address(student: TestClient, dish_id: Str) -> Text {
-  "/dishes/{dish_id}/keep/{student.send(Server.notebooks.mine(dish_id)).student_id}"
-}
 
 // The choices and the score, once the page has had time to follow a change.
 fn kept(tab: BrowserTab) -> Text {

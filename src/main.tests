@@ -8,17 +8,17 @@ import ../share/entry { Entry }
 import ../share/recipe { Recipe, crepes, variable }
 import ./account { joined, signed_in }
 import ./attempts
-import ./classroom { fill_class }
+import ./classroom
 import ./comments
 import ./dishes
 import ./helpers/actions {
   chatter, clearing, close_dish, comment_on, cook, copying, id_of, inviting, numbers, open_dish,
   plan, reopen_dish, seen_attempt, seen_dish, seen_person,
 }
-import ./helpers/fixtures { reversed_crepes }
+import ./helpers/fixtures { fill_class, plan_three, reversed_crepes }
+import ./helpers/screens { chosen }
 import ./notebooks
 import ./people { invited }
-import ./plans { plan_three }
 import ./roles { Role }
 
 // Starts the server and runs a scene. Put any settings that the server needs here, as in "LIMIT=5".
@@ -244,7 +244,7 @@ test "a student who is choosing is shown the teacher's new options first"
     varied = Recipe { ..crepes(), variables: [variable(7, "Milk", ["Whole", "Oat"], start: 1)] }
     _ = tess.send(Server.dishes.update(dish_id, Edit.of(crepes(), varied)))
     wait(2s)
-    expect tab.texts(css(".chosen")) == ["Oat"]
+    expect chosen(tab) == ["Oat"]
     tab.click("Start this attempt")
     expect ann.send(Server.notebooks.mine(dish_id)).attempts.is_empty()
     tab.click("Start this attempt")

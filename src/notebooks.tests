@@ -1,14 +1,12 @@
 // A notebook, through the page.
-import test_tabs { BrowserTab, css }
+import test_tabs { css }
 import server/scenarios
 import ./account { joined, signed_in }
 import ./helpers/actions { close_dish, cook, open_dish, plan }
+import ./helpers/screens { chosen, table_rows }
 import ./main { play }
 
 with scenarios, test_tabs
-
-// The text of each row of the screen's table.
-pub fn table_rows(tab: BrowserTab) -> List<Text> { tab.texts(css("tbody tr:has(a)")) }
 
 test "a student copies the starting recipe, and then their own attempt" {
   play(() => {
@@ -16,13 +14,13 @@ test "a student copies the starting recipe, and then their own attempt" {
     tab = joined("ann").open_tab("/dishes/{dish_id}")
     expect tab.is_visible("There are no attempts in this notebook yet.")
     tab.click("Copy the starting recipe")
-    expect tab.texts(css(".chosen")) == ["No rest", "Plain", "Medium"]
+    expect chosen(tab) == ["No rest", "Plain", "Medium"]
     tab.click("Overnight")
     tab.click("Start this attempt")
 
     tab.click("Crêpes")
     tab.click("Copy attempt 1")
-    expect tab.texts(css(".chosen")) == ["Overnight", "Plain", "Medium"]
+    expect chosen(tab) == ["Overnight", "Plain", "Medium"]
     tab.click("Buckwheat")
     expect tab.texts(css("legend")) == ["Resting time", "Flour changed from Plain", "Pan heat"]
     tab.click("Start this attempt")

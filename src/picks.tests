@@ -1,19 +1,18 @@
 // Back, Forward and a reload lose no pick.
 import calls { Edit }
 import random
-import test_tabs { BrowserTab, css }
+import test_tabs { BrowserTab }
 import server/scenarios { TestClient, wait }
 import ../share/recipe { crepes }
 import ./account { joined, signed_in }
 import ./dishes
-import ./findings { open_every_version }
 import ./helpers/actions { cook, open_dish }
+import ./helpers/fixtures { open_every_version }
+import ./helpers/screens { chosen }
 import ./main { play }
 import ./notebooks
 
 with scenarios, test_tabs
-
-fn chosen(tab: BrowserTab) -> Text { tab.texts(css(".chosen")).join("/") }
 
 // The form opens with 30 minutes/Buckwheat/Medium.
 fn plan_an_experiment(ann: TestClient, dish_id: Str) -> BrowserTab {
@@ -30,7 +29,7 @@ test "a planned experiment has both of Ann's picks after Back and a reload, unti
     for step in ["High", "Plain", "Recipe"] { tab.click(step) }
     for is_reload in [false, true] {
       if is_reload { tab.reload() } else { tab.back() }
-      expect chosen(tab) == "30 minutes/Plain/High"
+      expect chosen(tab) == ["30 minutes", "Plain", "High"]
       expect tab.is_visible("Tests Pan heat, against attempt 2.")
     }
 
@@ -39,7 +38,7 @@ test "a planned experiment has both of Ann's picks after Back and a reload, unti
       expect ann.send(Server.notebooks.mine(dish_id)).attempts[2].entry.choices == [1, 0, 2]
     } else {
       for step in ["Cancel", "Plan this experiment"] { tab.click(step) }
-      expect chosen(tab) == "30 minutes/Buckwheat/Medium"
+      expect chosen(tab) == ["30 minutes", "Buckwheat", "Medium"]
     }
   })
 }
@@ -50,7 +49,7 @@ test "a copy of the starting recipe has all three picks after a reload" {
     tab = joined("ann").open_tab("/dishes/{dish_id}/copy")
     for step in ["Overnight", "Buckwheat", "High"] { tab.click(step) }
     tab.reload()
-    expect chosen(tab) == "Overnight/Buckwheat/High"
+    expect chosen(tab) == ["Overnight", "Buckwheat", "High"]
   })
 }
 
@@ -59,7 +58,7 @@ test "a form that was canceled has no picks when Forward returns to it" {
     tab = plan_an_experiment(joined("ann"), open_dish(signed_in("admin")))
     for step in ["High", "Plain", "Cancel"] { tab.click(step) }
     tab.forward()
-    expect chosen(tab) == "30 minutes/Buckwheat/Medium"
+    expect chosen(tab) == ["30 minutes", "Buckwheat", "Medium"]
   })
 }
 
@@ -75,7 +74,7 @@ test "picks stay with their options, though the teacher removes some while the f
     _ = tess.send(Server.dishes.update(dish_id, Edit.of(crepes(), fewer)))
     tab.back()
     wait(2s)
-    expect chosen(tab) == "No rest/Buckwheat/High"
+    expect chosen(tab) == ["No rest", "Buckwheat", "High"]
   })
 }
 
@@ -90,7 +89,7 @@ test "a crowded chart keeps its variable after Back or a reload" {
       tab.reload()
     }
 
-    expect chosen(tab) == "Flour"
+    expect chosen(tab) == ["Flour"]
   })
 }
 
@@ -158,8 +157,7 @@ test "each visit's form is as it was left, and a link opens a fresh one" {
       }
 
       choices = model.pages[model.at] else continue
-      labels = List.filled_by(3, i => variables[i].options[choices[i]].label)
-      expect chosen(tab) == labels.join("/")
+      expect chosen(tab) == List.filled_by(3, i => Text(variables[i].options[choices[i]].label))
     }
   })
 }

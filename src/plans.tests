@@ -7,17 +7,10 @@ import ./comments
 import ./helpers/actions {
   clearing, comment_on, cook, correct, notebook_of, numbers, open_dish, plan, rate, seen_attempt,
 }
+import ./helpers/fixtures { plan_three }
 import ./main { play }
 
 with scenarios
-
-// Two rated attempts, and three plans that are copies of the second. Returns their ids.
-pub fn plan_three(student: TestClient, dish_id: Str) -> List<Text> {
-  (first, second) = (cook(student, dish_id, [0, 0, 1], 5), cook(student, dish_id, [1, 0, 1], 7))
-  planned: List<List<Size>> = [[1, 1, 1], [1, 0, 2], [2, 0, 1]]
-  ids = planned.map(choices => plan(student, dish_id, choices, source_id: second))
-  [first, second] + ids
-}
 
 // The numbers of the plans that would go, and of those that would stay.
 fn listed(student: TestClient, dish_id: Str) -> (List<Int>, List<Int>) {

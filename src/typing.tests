@@ -4,6 +4,7 @@ import server/scenarios { wait }
 import ../share/recipe { Recipe, crepes }
 import ./account { joined, sign_in_by_form, signed_in }
 import ./helpers/actions { close_dish, cook, open_dish, plan, reopen_dish, seen_dish }
+import ./helpers/screens { chosen }
 import ./home
 import ./main { play }
 
@@ -106,7 +107,7 @@ test "other choices that come back with a plan's notes are shown before they're 
     tab.click("Edit")
     tab.click("Buckwheat")
     tab.reload()
-    expect tab.texts(css(".chosen")) == ["No rest", "Buckwheat", "Medium", "7"]
+    expect chosen(tab) == ["No rest", "Buckwheat", "Medium", "7"]
   })
 }
 
@@ -157,7 +158,7 @@ test "a student opens Edit to check a plan's choices, and canceling that leaves 
     tab.click("Edit")
     tab.click("Buckwheat")
     tab.click("Cancel")
-    expect tab.value("Notes") == "Lacy" and tab.texts(css(".chosen")) == ["7"]
+    expect tab.value("Notes") == "Lacy" and chosen(tab) == ["7"]
     tab.click("Save")
     expect tab.texts(css(".tiles dd")) == ["No rest", "Plain", "Medium"]
   })
