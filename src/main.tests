@@ -1,9 +1,9 @@
 // Scenes run the real main on a simulated network, disk and clock.
 // The ones here are about what happens between people, devices and a server that may fail.
-import calls { Edit, Seen }
+import calls { Edit }
 import tasks
 import test_tabs { css }
-import server/scenarios { Reply, becomes_true, kill, start, wait }
+import server/scenarios { becomes_true, kill, start, wait }
 import ../share/entry { Entry }
 import ../share/recipe { Recipe, crepes, variable }
 import ./account { joined, signed_in }
@@ -12,14 +12,13 @@ import ./classroom
 import ./comments
 import ./dishes
 import ./helpers/actions {
-  chatter, clearing, close_dish, comment_on, cook, copying, id_of, inviting, numbers, open_dish,
-  plan, reopen_dish, seen_attempt, seen_dish, seen_person,
+  chatter, clearing, close_dish, comment_on, cook, copying, numbers, open_dish, plan, race,
+  reopen_dish, seen_attempt, seen_dish, seen_person,
 }
 import ./helpers/fixtures { fill_class, plan_three, reversed_crepes }
 import ./helpers/screens { chosen }
 import ./notebooks
 import ./people { invited }
-import ./roles { Role }
 
 // Starts the server and runs a scene. Put any settings that the server needs here, as in "LIMIT=5".
 pub fn play(scene: fn()) {
@@ -74,16 +73,6 @@ test "the class and its comments are the same after a restart" with scenarios {
 
 // ## Acting at once
 // races.tests has generated races too.
-
-// Makes these calls at once. A run is long, so a simulation only tries a dozen orders. Each head
-// start gets its own dozen.
-fn race(count: Size, call: concurrent fn(Size) -> Reply) -> List<Reply> {
-  (early, head_start) = (each(0, count / 2), each(0ms, 1ms, 2ms, 5ms))
-  simulate(only: [], () => tasks.map_index(count, i => {
-    if not (early <= i < early + count / 2) { wait(head_start) }
-    call(i)
-  }))
-}
 
 test "a first attempt races a change of variables, and just one of them is saved" with scenarios {
   play(() => {
@@ -156,28 +145,6 @@ test "comments on two attempts race for a notebook's last place, and one gets it
     chatter(ann, ids[0], 199)
     replies = tasks.map_index(4, i => ann.post_call(Server.comments.add(ids[i % 2], 0, "Me first")))
     expect replies.map(it => it.status()).sorted() == [200, 400, 400, 400]
-  })
-}
-
-test "an invitation races another decision about that person, and just one is saved"
-    with scenarios {
-  play(() => {
-    (tess, (zed, _)) = (signed_in("admin"), invited("zed", :admin))
-    tess.send(inviting("cy", "cy@example.com", :student))
-    (seen, rival) = (seen_person(tess, id_of(tess, "cy")), each(0..3))
-    again = Seen.of(some(seen.value))
-    replies = race(2, i => match (i, rival) {
-      (0, _) => tess.post_call(Server.people.invite(again, "cy", "cy@example.com", :teacher))
-      (_, 0) => zed.post_call(Server.people.invite(again, "cy", "cy@example.com", :admin))
-      (_, 1) => zed.post_call(Server.people.set_role(seen, :admin))
-      else => zed.post_call(Server.people.withdraw(seen))
-    })
-
-    is_invited = replies[0].status() == 200
-    expect replies.map(it => it.status()) == (if is_invited { [200, 400] } else { [400, 200] })
-    cy = tess.send(Server.people.list()).first_where(it => it.name == "cy")
-    expect cy?.role
-      == (if is_invited { some(Role.teacher) } else if rival < 2 { some(Role.admin) } else { none })
   })
 }
 

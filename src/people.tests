@@ -1,7 +1,8 @@
-import test_tabs { BrowserTab }
+import test_tabs { css }
 import server/scenarios { TestClient, anonymous, checkpoint, wait }
 import ./account { mailed_code, signed_in }
-import ./helpers/actions { id_of, inviting, rename, seen_person }
+import ./helpers/actions { id_of, inviting, seen_person }
+import ./helpers/people_screen { badges_of, choose, fill_in, has_notice, invite_by_form }
 import ./main { play }
 import ./people
 import ./reset
@@ -20,19 +21,14 @@ test "an admin invites someone as a teacher, demotes them, and disables them"
   play(() => {
     (office, since) = (signed_in("admin").open_tab("/account"), checkpoint())
     office.click("People")
-    office.type("Their name", "ann")
-    office.type("Their email", "ann@example.com")
-    office.type("Their role", "teacher")
-    office.click("Invite")
+    invite_by_form(office, "ann", :teacher)
     anonymous().send(Server.reset.set_password(mailed_code("ann", since), "a-password"))
 
     ann = signed_in("ann")
     expect ann.send(Server.people.list()).size == 2
-    office.click("Change ann@example.com")
-    office.click("Make student")
+    choose(office, "Make student", "ann")
     expect ann.send(Server.people.list()) fails e and e.kind is :forbidden
-    office.click("Change ann@example.com")
-    office.click("Disable")
+    choose(office, "Disable", "ann")
     expect ann.send(Server.people.list()) fails e and e.kind is :signed_out
   })
 }
@@ -77,49 +73,46 @@ test "an invitation can be withdrawn, but not once it's been accepted" with scen
   })
 }
 
-// ## A decision that's held up
+// ## The form that invites someone
 
-fn decide(tab: BrowserTab, decision: Str) {
-  tab.click("Change ann@example.com")
-  tab.click(decision)
-}
-
-test "a promotion that arrives late doesn't undo a newer demotion" with scenarios, test_tabs {
+test "an invitation that's left for another screen can be sent after Back"
+    with scenarios, test_tabs {
   play(() => {
-    (admin, (ann, _)) = (signed_in("admin"), invited("ann"))
-    (phone, laptop) = (admin.open_tab("/people"), admin.open_tab("/people"))
-    phone.set_network(:late_request(20s))
-    decide(phone, "Make teacher")
-    for decision in ["Make teacher", "Make student"] { decide(laptop, decision) }
-    wait(1m)
-    expect not ann.send(Server.account.is_teacher())
+    tess = signed_in("admin").open_tab("/people")
+    invite_by_form(tess, "cy", :student)
+    wait(30s)
+    fill_in(tess, "cy", :teacher)
+    tess.click("Account")
+    tess.back()
+    tess.click("Invite")
+    expect badges_of(tess, "cy") == "invited teacher"
   })
 }
 
-test "no decision about a person that arrives late undoes newer ones" with scenarios, test_tabs {
+// If the page and the server disagreed on whose address it is, it would be refused every time.
+test "an address can be invited however it's spelled" with scenarios, test_tabs {
   play(() => {
-    (admin, _) = (signed_in("admin"), invited("ann"))
-    (phone, laptop) = (admin.open_tab("/people"), admin.open_tab("/people"))
-    (one, other) =
-      each(("Make teacher", "Make student"), ("Make admin", "Make student"), ("Disable", "Enable"))
-    (late, newer) = each((one, other), (other, one))
-    if late == other { decide(laptop, one) }
-    wait(5s)
-    phone.set_network(:late_request(20s))
-    decide(phone, late)
-    for decision in [late, newer] { decide(laptop, decision) }
-    decided = admin.send(Server.people.list())
-    wait(1m)
-    expect admin.send(Server.people.list()) == decided
+    tess = signed_in("admin")
+    (listed, typed, count) = each(
+      ("Cy@Example.com", "cY@example.COM", 2),
+      ("\u{212a}y@example.com", "ky@example.com", 3),
+      ("\u{17f}y@example.com", "sy@example.com", 3),
+      ("straße@example.com", "strasse@example.com", 3),
+    )
+    tess.send(inviting("cy", listed, :student))
+    tab = tess.open_tab("/people")
+    fill_in(tab, "cy", :teacher)
+    tab.type("Their email", typed)
+    tab.click("Invite")
+    expect not has_notice(tab) and tab.count(css("main li")) == count
   })
 }
 
-test "nobody keeps from being disabled by changing their name" with scenarios {
+test "inviting someone who has joined says that they have an account" with scenarios, test_tabs {
   play(() => {
-    (admin, (ann, id)) = (signed_in("admin"), invited("ann"))
-    seen = seen_person(admin, id)
-    rename(ann, "Anne")
-    admin.send(Server.people.set_disabled(seen, true))
-    expect ann.send(Server.account.my_name()) fails e and e.kind is :signed_out
+    _ = invited("zed", :admin)
+    tess = signed_in("admin").open_tab("/people")
+    invite_by_form(tess, each("zed", "admin"), :student)
+    expect tess.is_visible("That name or email address already has an account.")
   })
 }

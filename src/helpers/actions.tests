@@ -1,6 +1,7 @@
 // What people do, as calls to the server. A name such as `copying` makes a call without sending it.
 import calls { Edit, ExportCall, Seen }
-import server/scenarios { TestClient }
+import tasks
+import server/scenarios { Reply, TestClient, wait }
 import ../../share/entry { Entry, Notes, Rating }
 import ../../share/recipe { Recipe, crepes }
 import ../account { UserName }
@@ -147,4 +148,16 @@ pub fn set_disabled(admin: TestClient, name: Str, is_disabled: Bool) {
 pub fn rename(client: TestClient, name: Str) {
   was = client.send(Server.account.my_name())
   _ = client.send(Server.account.rename(Edit.of(was, UserName(name))))
+}
+
+// ## Acting at once
+
+// Makes these calls at once. A run is long, so a simulation only tries a dozen orders. Each head
+// start gets its own dozen.
+pub fn race(count: Size, call: concurrent fn(Size) -> Reply) -> List<Reply> {
+  (early, head_start) = (each(0, count / 2), each(0ms, 1ms, 2ms, 5ms))
+  simulate(only: [], () => tasks.map_index(count, i => {
+    if not (early <= i < early + count / 2) { wait(head_start) }
+    call(i)
+  }))
 }
