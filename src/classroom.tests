@@ -36,6 +36,21 @@ test "a teacher sees who has tested every variable" {
   })
 }
 
+test "filtering by progress narrows the table but not the figures, until a reload" {
+  play(() => {
+    (tess, ann, bo, _) = (signed_in("admin"), joined("ann"), joined("bo"), joined("cy"))
+    dish_id = open_dish(tess)
+    _ = (cook_all(ann, dish_id, anns_attempts[..4]), plan(bo, dish_id, [0, 0, 1]))
+    tab = tess.open_tab("/dishes/{dish_id}/class")
+    tab.click(css("button:not(th *)", text: "Progress"))
+    tab.click("Still testing")
+    expect tab.texts(css(".name")) == ["bo"]
+    expect tab.texts(css(".stats > div"))[..2] == ["Tested everything 1 of 3", "Haven't started 1"]
+    tab.reload()
+    expect tab.texts(css(".name")) == ["ann", "bo", "cy"]
+  })
+}
+
 test "each student has one vote between two options" {
   play(() => {
     tess = signed_in("admin")

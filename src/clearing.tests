@@ -5,6 +5,7 @@ import server/scenarios { kill, start, wait }
 import ../share/entry { Entry }
 import ../share/recipe { Recipe, crepes, variable }
 import ./account { joined, signed_in }
+import ./comments
 import ./dishes
 import ./helpers/actions {
   clearing, close_dish, comment_on, cook, cook_all, correct, id_of, numbers, open_dish, plan, rate,
@@ -94,6 +95,20 @@ test "a rating or a comment since the list was shown stops it, until it has been
     tab.click("Clear plans")
     expect numbers(ann, dish_id) == (if is_rated { [1, 2, 4] } else { [1, 2] })
     expect not tab.is_visible(check_again)
+  })
+}
+
+test "a comment that was written and deleted since the list was shown doesn't stop it" {
+  play(() => {
+    (tess, ann) = (signed_in("admin"), joined("ann"))
+    dish_id = open_dish(tess)
+    id = plan(ann, dish_id, [0, 0, 1])
+    tab = open_list(ann, dish_id)
+    comment_on(tess, id, "Do!")
+    expect listed(tab) == ["Attempt 1"]
+    tess.send(Server.comments.delete(tess.send(Server.comments.thread(id))[0].id))
+    tab.click("Clear plans")
+    expect tab.is_visible("1 plan was cleared.") and advice(tab) == "Begin with the starting recipe"
   })
 }
 

@@ -250,6 +250,16 @@ test "a teacher starts from the example, edits it, closes it and deletes it"
   })
 }
 
+test "a variable whose starting option is removed starts from its first" with scenarios, test_tabs {
+  play(() => {
+    tess = signed_in("admin")
+    tab = tess.open_tab("/edit-dish/{open_dish(tess)}")
+    for step in ["Remove option 2 of variable 3", "Save"] { tab.click(step) }
+    expect tab.texts(css(".color-3 .option")) == ["Low (to start)", "High"]
+    expect chosen(tab) == ["No rest (to start)", "Plain (to start)", "Low (to start)"]
+  })
+}
+
 test "a student starts while the teacher is editing, which locks the variables"
     with scenarios, test_tabs {
   play(() => {

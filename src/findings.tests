@@ -5,6 +5,7 @@ import ./account { joined, signed_in }
 import ./attempts
 import ./helpers/actions { cook, cook_all, open_dish, plan, rate, seen_attempt }
 import ./helpers/fixtures { anns_attempts, fill_notebook, open_every_version }
+import ./helpers/screens { advice }
 import ./main { play }
 
 with scenarios, test_tabs
@@ -62,6 +63,23 @@ test "rating a plan makes its experiment, and deleting it takes that away" {
     tab.click("Delete")
     tab.click("Delete it")
     expect tab.is_visible("2 of 3 tested")
+  })
+}
+
+test "correcting an attempt that has been copied changes what its copy shows and tests" {
+  play(() => {
+    (dish_id, ann) = (open_dish(signed_in("admin")), joined("ann"))
+    first = cook(ann, dish_id, [0, 0, 1], 5)
+    second = cook(ann, dish_id, [1, 0, 1], 7, source_id: first)
+    tab = ann.open_tab("/attempts/{first}")
+    for step in ["Edit", "Buckwheat", "Save"] { tab.click(step) }
+
+    tab.visit("/attempts/{second}")
+    expect tab.texts(css(".tiles > div"))
+      == ["Resting time 30 minutes was No rest", "Flour Plain was Buckwheat", "Pan heat Medium"]
+    expect tab.is_visible("No other rated attempt differs from this one in just one choice.")
+    tab.click("Crêpes")
+    expect tab.is_visible("0 of 3 tested") and advice(tab) == "Next to test: Resting time"
   })
 }
 

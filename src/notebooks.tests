@@ -34,6 +34,21 @@ test "a student copies the starting recipe, and then their own attempt" {
   })
 }
 
+test "a new attempt's address can ask for one change, and what doesn't fit the dish is ignored" {
+  play(() => {
+    (dish_id, ann) = (open_dish(signed_in("admin")), joined("ann"))
+    id = cook(ann, dish_id, [0, 0, 1], 5)
+    (asked, heat) = each(
+      ("vary=2&option=0", "Low"),
+      ("vary=2&option=9", "High"),
+      ("vary=9", "Medium"),
+      ("option=0", "Medium"),
+    )
+    tab = ann.open_tab("/dishes/{dish_id}/copy?source={id}&{asked}")
+    expect chosen(tab) == ["No rest", "Plain", heat]
+  })
+}
+
 test "the page offers no copy of someone else's attempt, or at a closed dish" {
   play(() => {
     (tess, ann) = (signed_in("admin"), joined("ann"))
@@ -48,6 +63,25 @@ test "the page offers no copy of someone else's attempt, or at a closed dish" {
     tab.click("My notebook")
     expect table_rows(tab) == ["Attempt 1 from the starting recipe No rest Plain Medium 5/10"]
     expect not tab.is_visible("Copy the starting recipe")
+  })
+}
+
+test "at a closed dish, an attempt can only be read and commented on, and its result still waits" {
+  play(() => {
+    (tess, ann) = (signed_in("admin"), joined("ann"))
+    dish_id = open_dish(tess)
+    id = cook(ann, dish_id, [0, 0, 1], 5)
+    close_dish(tess, dish_id)
+
+    student = ann.open_tab("/attempts/{id}")
+    expect student.is_visible("Your teacher has closed this dish. You can still read and comment.")
+    expect student.texts(css("main button, main .button")) == ["Send"]
+    student.visit("/")
+    expect student.texts(css(".dish .badge, .dish .standing")) == ["Closed", "0 of 3 tested"]
+
+    teacher = tess.open_tab("/")
+    expect teacher.texts(css(".dish .badge, .dish .standing")) == ["Closed"]
+    expect teacher.texts(css(".results li")) == ["ann rated attempt 1: 5/10 Crêpes"]
   })
 }
 

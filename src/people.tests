@@ -116,3 +116,38 @@ test "inviting someone who has joined says that they have an account" with scena
     expect tess.is_visible("That name or email address already has an account.")
   })
 }
+
+test "a teacher who isn't an admin only invites and withdraws students" with scenarios, test_tabs {
+  play(() => {
+    (tess, (una, _)) = (signed_in("admin"), invited("una", :teacher))
+    tess.send(inviting("cy", "cy@example.com", :student))
+    tess.send(inviting("di", "di@example.com", :teacher))
+    tab = una.open_tab("/people")
+    expect tab.texts(css("option")) == ["student"]
+    expect tab.count(css("li [aria-label^='Change ']")) == 1
+    tab.click("Change cy@example.com")
+    expect tab.texts(css("[role=menuitem]")) == ["Disable", "Withdraw the invitation"]
+    tab.click("Withdraw the invitation")
+    expect badges_of(tab, "cy") is none
+
+    invite_by_form(tab, "di", :student)
+    expect tab.is_visible("You don't have permission to do that.")
+    expect badges_of(tess.open_tab("/people"), "di") == "invited teacher"
+  })
+}
+
+test "someone who was disabled before accepting is only invited again once they're enabled"
+    with scenarios, test_tabs {
+  play(() => {
+    tab = signed_in("admin").open_tab("/people")
+    invite_by_form(tab, "cy", :student)
+    choose(tab, "Disable", "cy")
+    invite_by_form(tab, "cy", :student)
+    expect tab.is_visible("That name or email address already has an account.")
+
+    choose(tab, "Enable", "cy")
+    tab.click("Invite")
+    expect not has_notice(tab) and badges_of(tab, "cy") == "invited"
+    expect tab.value("Their name") == "" and tab.value("Their email") == ""
+  })
+}
