@@ -1,5 +1,5 @@
 // Who may see and do what. Queries and mutations get their rows from these functions, and don't
-// test the user themselves.
+// decide that themselves.
 import calls
 import server/backend { Staff, User }
 import server/members { Members }
@@ -38,7 +38,7 @@ fn may_read_notebook(user: User, student_id: Str) -> Bool {
 }
 
 // Such a person keeps their rows, but is left out of the class and of the teachers' lists.
-fn is_disabled(accounts: Members, id: Str) -> Bool { accounts.get(id)?.disabled == true }
+pub fn is_disabled(accounts: Members, id: Str) -> Bool { accounts.get(id)?.disabled == true }
 
 // People may share a name, so a teacher is also given their addresses. Nobody else gets any.
 pub fn email(accounts: Members, user: User, id: Str) -> Text? {
@@ -224,121 +224,4 @@ pub fn check_own_comment(db: State, user: User, id: Str) {
   }
 
   fail calls.not_found("That comment has been deleted.")
-}
-
-// ## What's new
-
-// Teachers' comments in this user's notebooks, and for a teacher, what others write in their own.
-pub spec fn is_written_to(user: User, comment: Comment) -> Bool {
-  comment.author_id != user.id
-    and (comment.text.owner == user.id
-      or (teaches(user) and comment.author_id == comment.text.owner))
-}
-
-spec fn is_saved_for(db: State, user: User, row: (Text, Comment)) -> Bool {
-  identical(db.comments.row(row.0), some(row.1)) and is_written_to(user, row.1)
-}
-
-// It's in this user's own notebook, or in that of someone who isn't disabled.
-pub spec fn is_in_listed_notebook(accounts: Members, user: User, comment: Comment) -> Bool {
-  comment.text.owner == user.id or accounts.get(comment.text.owner)?.disabled != true
-}
-
-// A comment to this user is only left out if the list is full of newer ones.
-pub spec fn are_newest(rows: [(Text, Comment)], db: State, user: User, count: Size) -> Bool {
-  rows.size <= count
-    and rows.strictly_sorted((a, b) => a.0 > b.0)
-    and (every row in rows { is_saved_for(db, user, row) })
-    and every id: Text {
-      if db.comments.row(id) is some(comment) and is_written_to(user, comment) {
-        rows.any(it => it.0 == id) or (rows.size == count and rows.all(it => it.0 > id))
-      }
-    }
-}
-
-// The newest comments that were written to this user.
-pub fn latest_comments(
-  db: State,
-  accounts: Members,
-  user: User,
-  count: Size,
-) -> List<(Text, Comment)> {
-  claim result.size <= count
-  claim every row in result { is_saved_for(db, user, row) }
-  claim every row in result { is_in_listed_notebook(accounts, user, row.1) }
-  claim if not teaches(user) { are_newest(result, db, user, count) }
-
-  var found =
-    db.comments.all_with_key(it => it.to_student, user.id).reversed().limit(count).to_list()
-  prove every row in found { is_saved_for(db, user, row) }
-  if not is_teacher(user) { return found }
-
-  found.append(latest_from_students(db, accounts, user, count))
-  prove every row in found { is_saved_for(db, user, row) }
-  found.sort_with((a, b) => a.0 > b.0)
-  prove every row in found { is_saved_for(db, user, row) }
-  found.truncate(count)
-  found
-}
-
-fn latest_from_students(
-  db: State,
-  accounts: Members,
-  teacher: User,
-  count: Size,
-) -> List<(Text, Comment)> {
-  claim every row in result { is_in_listed_notebook(accounts, teacher, row.1) }
-  claim if teaches(teacher) {
-    every row in result { is_saved_for(db, teacher, row) }
-  }
-
-  var found = List<(Text, Comment)>()
-  for row in db.comments.all_by(it => it.to_teachers).reversed() {
-    if found.size == count { break }
-    comment = row.value()
-    if comment.author_id != teacher.id and not is_disabled(accounts, comment.text.owner) {
-      found.push((row.key(), comment))
-    }
-  }
-
-  found
-}
-
-pub spec fn is_awaiting(db: State, accounts: Members, user: User, id: Str, saved: Attempt) -> Bool {
-  identical(db.attempts.row(id), some(saved))
-    and saved.origin.student_id != user.id
-    and accounts.get(saved.origin.student_id)?.disabled != true
-    and saved.written().rating is not none
-    and every row in db.thread(id) {
-      row.1.author_id == row.1.text.owner or row.1.times_rated != saved.times_rated
-    }
-}
-
-// For a teacher, the newest rated attempts of other people's that no teacher has answered.
-pub fn awaiting_comment(
-  db: State,
-  accounts: Members,
-  user: User,
-  count: Size,
-) -> List<(Text, Attempt)> {
-  claim succeeds and result.size <= count and (teaches(user) or result.is_empty())
-  claim succeeds and every row in result { is_awaiting(db, accounts, user, row.0, row.1) }
-
-  var found = List<(Text, Attempt)>()
-  if not is_teacher(user) { return found }
-  for row in db.attempts.all_by(it => it.rated).reversed() {
-    invariant every earlier in found { is_awaiting(db, accounts, user, earlier.0, earlier.1) }
-
-    if found.size == count { break }
-    (id, saved) = (row.key(), row.value())
-    if is_disabled(accounts, saved.origin.student_id) { continue }
-    is_answered = thread(db, user, id).any(((_, comment)) => comment.answers(saved))
-    prove identical(db.attempts.row(id), some(saved))
-    prove db.attempts.rows_with(it => it.rated, saved.edited_at).has(id)
-    prove saved.written().rating is not none
-    prove is_answered or every it in db.thread(id) { not it.1.answers(saved) }
-    if not is_answered and saved.origin.student_id != user.id { found.push((id, saved)) }
-  }
-
-  found
 }

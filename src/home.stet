@@ -1,4 +1,6 @@
-// What's on the first screen: each dish with how far along it is, and what's new.
+// The first screen's dishes, each with how far along it is. Its two lists are in home_news.stet.
+part home_news
+
 import calls { CallError }
 import server/backend { User }
 import server/members { Members }
@@ -6,8 +8,8 @@ import ../share/experiments
 import ../share/recipe { Stage }
 import ./access
 import ./account
-import ./comments { Comment }
-import ./state { database, Dish, State }
+import ./comments
+import ./state { Attempt, Comment, Dish, State, database }
 import ./ticks
 
 pub data ClassProgress { started: Int, finished: Int }
@@ -48,7 +50,7 @@ spec fn counts_the_class(
   }
 }
 
-// A query that takes `db` can't read the accounts, so the two here fetch both.
+// A query that takes `db` can't read the accounts, so this one and `news` fetch both.
 export query dishes(user: User) -> List<DishCard> {
   claim before cards_for(reader, db, accounts) {
     identical(reader, user) and state.were_just_fetched(db, accounts)
@@ -134,87 +136,4 @@ fn class_progress(
   }
 
   ClassProgress { started: class.size, finished }
-}
-
-// Enough to name an attempt, and to link to it.
-pub data AttemptLink { id: Text, number: Int, student_name: Text, dish_title: Text }
-
-pub data NewComment { attempt: AttemptLink, comment: Comment }
-pub data NewResult { attempt: AttemptLink, rating: Int, notes: Text }
-
-// Each list has the newest first. `results` are those that no teacher has answered yet.
-pub data News { comments: List<NewComment>, results: List<NewResult> }
-
-const news_size = 8
-
-export query news(user: User) -> News {
-  claim before news_for(reader, db, accounts) {
-    identical(reader, user) and state.were_just_fetched(db, accounts)
-  }
-
-  claim if succeeds { last news_for returned reply and identical(reply, result) }
-  claim if fails {
-    fails CallError(refusal) and any news_for failed reason { identical(reason, refusal) }
-  }
-
-  news_for(user, database.state(), database.members())
-}
-
-pub fn news_for(user: User, db: State, accounts: Members) -> News {
-  claim if db.is_valid() { succeeds }
-  claim if succeeds {
-    every it in result.comments {
-      db.comments.row(it.comment.id) is some(row)
-        and access.is_written_to(user, row)
-        and access.is_in_listed_notebook(accounts, user, row)
-        and comments.is_as_saved(it.comment, db)
-    }
-  }
-
-  claim if succeeds and not access.teaches(user) {
-    any rows: List<(Text, state.Comment)> {
-      access.are_newest(rows, db, user, 8)
-        and result.comments.map(it => it.comment.id) == rows.map(row => row.0)
-    }
-  }
-
-  claim if succeeds {
-    every it in result.results {
-      db.attempts.row(it.attempt.id) is some(row)
-        and access.is_awaiting(db, accounts, user, it.attempt.id, row)
-        and row.written().rating == it.rating
-        and row.written().notes == it.notes
-    }
-  }
-
-  latest = access.latest_comments(db, accounts, user, news_size)
-
-  // Each comment is shown with a link to its attempt, which mustn't be refused.
-  prove if db.is_valid() {
-    every row in latest { access.sees_attempt(db, user, row.1.attempt_id) }
-  }
-
-  News {
-    comments: latest.map(((id, saved)) => NewComment {
-      attempt: link_to(db, user, saved.attempt_id),
-      comment: comments.shown(db, user, id, saved),
-    }),
-    results: access.awaiting_comment(db, accounts, user, news_size).map(((id, saved)) => {
-      entry = access.unwrap(user, saved.entry)
-      rating = entry.rating else panic("only rated attempts are in that index")
-      NewResult { attempt: link_to(db, user, id), rating, notes: entry.notes }
-    }),
-  }
-}
-
-fn link_to(db: State, user: User, attempt_id: Str) -> AttemptLink {
-  claim if db.is_valid() and access.sees_attempt(db, user, attempt_id) { succeeds }
-
-  origin = access.attempt(db, user, attempt_id).origin
-  AttemptLink {
-    id: attempt_id,
-    number: origin.number,
-    student_name: account.name_of(db, origin.student_id),
-    dish_title: access.dish(db, user, origin.dish_id).recipe.title,
-  }
 }

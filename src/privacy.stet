@@ -186,8 +186,8 @@ pub fn news_tells_nothing(
   proved require look_alike(a, b, user)
   claim result
 
-  ours = access.latest_comments(a, a_accounts, user, 8)
-  theirs = access.latest_comments(b, b_accounts, user, 8)
+  ours = home.latest_comments(a, a_accounts, user, 8)
+  theirs = home.latest_comments(b, b_accounts, user, 8)
   proof same_news(a, b, user, ours, theirs, 8)
   one = home.news_for(user, a, a_accounts) catch _ { return proof_only(false) }
   other = home.news_for(user, b, b_accounts) catch _ { return proof_only(false) }

@@ -108,7 +108,7 @@ proof fn same_news(
   count: Size,
 ) {
   require look_alike(a, b, user)
-  require access.are_newest(one, a, user, count), access.are_newest(other, b, user, count)
+  require home.are_newest(one, a, user, count), home.are_newest(other, b, user, count)
   claim identical(one, other)
 
   same_start(one, other, count, one.size)
