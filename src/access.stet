@@ -55,6 +55,23 @@ pub fn unwrap<T: Copy + Owned>(user: User, stored: Private<T>) -> T {
   copy (stored.read(private_rows.read_as(stored.owner)) else panic("that's its owner's Reader"))
 }
 
+// The code finds rows by an index, and the claims by filtering a whole table. Both lists are in the
+// order of their ids, so they're equal if they have the same rows.
+proof fn same_rows<T>(found: [(Text, T)], wanted: [(Text, T)]) {
+  require found.strictly_sorted((a, b) => a.0 < b.0), wanted.strictly_sorted((a, b) => a.0 < b.0)
+  require every row in found {
+    any other in wanted { identical(row, other) }
+  }
+
+  require every row in wanted {
+    any other in found { identical(row, other) }
+  }
+
+  claim identical(found, wanted)
+
+  same_members_sorted(found, wanted, (a, b) => a.0 < b.0)
+}
+
 // ## Dishes
 
 fn may_see(user: User, saved: Dish) -> Bool { saved.stage != :draft or is_teacher(user) }
@@ -100,21 +117,7 @@ pub fn notebook(db: State, user: User, dish_id: Str, student_id: Str) -> List<(T
   }
 
   rows = db.attempts.all_with_key(it => it.notebook, (dish_id, student_id)).to_list()
-
-  // Both lists are in the order of their ids, and they have the same rows.
-  spec wanted = db.notebook(dish_id, student_id)
-  prove rows.strictly_sorted((a, b) => a.0 < b.0)
-  prove db.attempts.entries().strictly_sorted((a, b) => a.0 < b.0)
-  prove wanted.strictly_sorted((a, b) => a.0 < b.0)
-  prove every row in rows {
-    any other in wanted { identical(row, other) }
-  }
-
-  prove every row in wanted {
-    any other in rows { identical(row, other) }
-  }
-
-  proof same_members_sorted(rows, wanted, (a, b) => a.0 < b.0)
+  proof same_rows(rows, db.notebook(dish_id, student_id))
   rows
 }
 
@@ -192,21 +195,7 @@ pub fn thread(db: State, user: User, attempt_id: Str) -> List<(Text, Comment)> {
 
   _ = attempt(db, user, attempt_id)
   rows = db.comments.all_with_key(it => it.attempt, attempt_id).to_list()
-
-  // This is proved as `notebook` is.
-  spec wanted = db.thread(attempt_id)
-  prove rows.strictly_sorted((a, b) => a.0 < b.0)
-  prove db.comments.entries().strictly_sorted((a, b) => a.0 < b.0)
-  prove wanted.strictly_sorted((a, b) => a.0 < b.0)
-  prove every row in rows {
-    any other in wanted { identical(row, other) }
-  }
-
-  prove every row in wanted {
-    any other in rows { identical(row, other) }
-  }
-
-  proof same_members_sorted(rows, wanted, (a, b) => a.0 < b.0)
+  proof same_rows(rows, db.thread(attempt_id))
   rows
 }
 

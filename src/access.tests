@@ -10,7 +10,10 @@ import ./attempts
 import ./classroom
 import ./comments
 import ./dishes
-import ./helpers/actions { clearing, close_dish, comment_on, cook, cook_all, copying, id_of, inviting, open_dish, plan, seen_attempt, seen_dish, seen_person, set_disabled }
+import ./helpers/actions {
+  clearing, close_dish, comment_on, cook, cook_all, copying, id_of, inviting, open_dish, plan,
+  seen_attempt, seen_dish, seen_person, set_disabled,
+}
 import ./helpers/fixtures { anns_attempts, called_sarah }
 import ./main { play }
 import ./notebooks

@@ -3,7 +3,9 @@ import server/scenarios
 import ../share/recipe { Recipe, crepes, variable }
 import ./account { joined, signed_in }
 import ./dishes
-import ./helpers/actions { close_dish, cook, copying, open_dish, plan, reopen_dish, seen_attempt, seen_dish }
+import ./helpers/actions {
+  close_dish, cook, copying, open_dish, plan, reopen_dish, seen_attempt, seen_dish,
+}
 import ./helpers/fixtures { reversed_crepes }
 import ./main { play }
 import ./notebooks

@@ -11,7 +11,10 @@ import ./attempts
 import ./classroom
 import ./comments
 import ./dishes
-import ./helpers/actions { chatter, clearing, close_dish, comment_on, cook, copying, numbers, open_dish, plan, race, reopen_dish, seen_attempt, seen_dish, seen_person }
+import ./helpers/actions {
+  chatter, clearing, close_dish, comment_on, cook, copying, numbers, open_dish, plan, race,
+  reopen_dish, seen_attempt, seen_dish, seen_person,
+}
 import ./helpers/fixtures { fill_class, plan_three, reversed_crepes }
 import ./helpers/screens { chosen }
 import ./notebooks

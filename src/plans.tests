@@ -4,7 +4,9 @@ import ../share/entry { Entry }
 import ./account { joined, signed_in }
 import ./attempts
 import ./comments
-import ./helpers/actions { clearing, comment_on, cook, correct, notebook_of, numbers, open_dish, plan, rate, seen_attempt }
+import ./helpers/actions {
+  clearing, comment_on, cook, correct, notebook_of, numbers, open_dish, plan, rate, seen_attempt,
+}
 import ./helpers/fixtures { plan_three }
 import ./main { play }
 
