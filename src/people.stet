@@ -6,7 +6,7 @@
 // read what's private to them. People choose their own passwords, by a link that's mailed to them.
 import calls { Seen }
 import server/backend { After, Staff, Tx }
-import server/members
+import server/members { Members }
 import server/password_reset
 import ./account
 import ./account { UserName }
@@ -28,11 +28,31 @@ pub fn add_first_admin() {
 }
 
 // A decision about someone passes this back, so that one which arrives late can't undo a newer one.
-// It has nothing that they can change themselves, or they could keep from being disabled.
+// Each decision checks it, changes the account, and then counts itself. A Standing has nothing that
+// its person can change, or they could keep from being disabled.
 pub data Standing { key id: Text, change_count: Int }
 
 fn standing_of(db: State, id: Str) -> Standing {
   Standing { id, change_count: db.account_changes.get(id) else 0 }
+}
+
+// Refuses a decision if another has come since this person was seen, and otherwise gives their id.
+fn check_person(db: State, seen: Seen<Standing>) -> Text {
+  current = standing_of(db, seen.value.id)
+  seen.check_unchanged(current)
+  current.id
+}
+
+// An invitation goes by an address instead, which may have gained or lost its account since.
+fn check_address(db: State, accounts: Members, seen: Seen<Standing?>, email: Str) {
+  seen.check_unchanged(
+    accounts.by_name(email).map(it => standing_of(db, it.id)),
+    message: "Someone has just changed this person's account. Check the list, and try again.",
+  )
+}
+
+fn count_change(edit db: State, id: Str) {
+  db.account_changes.put(id, standing_of(db, id).change_count + 1)
 }
 
 pub data Person {
@@ -81,33 +101,21 @@ data Invitation { seen: Seen<Standing?>, name: UserName, email: Text, role: Role
 Invitation is backend.Change {
   fn save(self, staff: Staff, edit db: State, edit tx: Tx) {
     if @role is not :student { roles.check_at_least(staff.role, :admin) }
-    @seen.check_unchanged(
-      tx.members.by_name(@email).map(it => standing_of(db, it.id)),
-      message: "Someone has just changed this person's account. Check the list, and try again.",
-    )
-
+    check_address(db, tx.members, @seen, @email)
     member = password_reset.invite(edit tx, @email, members.as_staff(staff), database)
     members.set_role(edit tx, member.id, @role.rank(), members.as_staff(staff), database)
     db.names.put(member.id, @name)
-    db.account_changes.put(member.id, standing_of(db, member.id).change_count + 1)
+    count_change(edit db, member.id)
   }
 }
 
 // Removes someone who hasn't accepted, which ends their link and frees their address. Their count
 // can go too, since a later invitation makes an account with another id.
 export mutation withdraw(staff: Staff, edit db: State, edit tx: Tx, seen: Seen<Standing>) {
-  id = count_change(edit db, seen)
+  id = check_person(db, seen)
   members.withdraw_invitation(edit tx, id, members.as_staff(staff), database)
   db.names.remove(id)
   db.account_changes.remove(id)
-}
-
-// Counts a change to this person's account, unless it isn't as it was seen, and returns their id.
-fn count_change(edit db: State, seen: Seen<Standing>) -> Text {
-  current = standing_of(db, seen.value.id)
-  seen.check_unchanged(current)
-  db.account_changes.put(current.id, current.change_count + 1)
-  current.id
 }
 
 export mutation set_role(
@@ -118,8 +126,9 @@ export mutation set_role(
   role: Role,
 ) {
   roles.check_at_least(staff.role, :admin)
-  id = count_change(edit db, seen)
+  id = check_person(db, seen)
   members.set_role(edit tx, id, role.rank(), members.as_staff(staff), database)
+  count_change(edit db, id)
 }
 
 // For someone who has left. They're signed out and can't sign in, and their rows stay.
@@ -130,10 +139,12 @@ export mutation set_disabled(
   seen: Seen<Standing>,
   is_disabled: Bool,
 ) {
-  id = count_change(edit db, seen)
+  id = check_person(db, seen)
   if is_disabled {
     members.disable(edit tx, id, members.as_staff(staff), database)
   } else {
     members.enable(edit tx, id, members.as_staff(staff), database)
   }
+
+  count_change(edit db, id)
 }

@@ -29,10 +29,15 @@ view PeopleScreen() at "/people" in Shell {
   </div>
 }
 
-// Accounts tell addresses apart by this. It ignores case and how an accent was typed, but never
-// takes a sign such as the kelvin's for an ASCII letter.
-fn address_key(email: Str) -> (Text, Bool) {
-  (unicode.fold_simple(unicode.nfc(email)), email.char_count() == email.size)
+// Accounts tell addresses apart by this. `folded` ignores case and how an accent was typed, and
+// `is_ascii` keeps a sign such as the kelvin's from passing for the letter that it folds to.
+data AddressKey { folded: Text, is_ascii: Bool }
+
+fn address_key(email: Str) -> AddressKey {
+  AddressKey {
+    folded: unicode.fold_simple(unicode.nfc(email)),
+    is_ascii: email.char_count() == email.size,
+  }
 }
 
 view InviteForm(everyone: [Person], is_admin: Bool) {
