@@ -11,8 +11,8 @@ import ./classroom
 import ./comments
 import ./dishes
 import ./helpers/actions {
-  clearing, close_dish, comment_on, cook, cook_all, copying, id_of, inviting, open_dish, plan,
-  seen_attempt, seen_dish, seen_person, set_disabled,
+  clearing, close_dish, comment_on, cook, cook_all, copying, first_result, id_of, inviting,
+  no_result, open_dish, plan, seen_attempt, seen_dish, seen_person, set_disabled,
 }
 import ./helpers/fixtures { anns_attempts, called_sarah }
 import ./main { play }
@@ -111,7 +111,7 @@ fn pry(outsider: TestClient, dish_id: Str, secret_id: Str) {
     _ = outsider.post_call(Server.plans.clear(id, Seen.of(guessed)))
   }
 
-  _ = outsider.post_call(Server.comments.add(secret_id, 0, "Hello?"))
+  _ = outsider.post_call(Server.comments.add(secret_id, no_result, "Hello?"))
   _ = outsider.post_call(Server.comments.delete(secret_id))
   _ = outsider.post_call(Server.people.withdraw(Seen.of(Standing {
     id: secret_id,
@@ -216,8 +216,8 @@ test "a student can't tell what the teacher said to another" with scenarios {
     _ = worlds.secretly_either(
       owner: tess,
       outsiders: [bo],
-      () => tess.post_call(Server.comments.add(id, 1, "Lovely")),
-      () => tess.post_call(Server.comments.add(id, 1, "Try again")),
+      () => tess.post_call(Server.comments.add(id, first_result, "Lovely")),
+      () => tess.post_call(Server.comments.add(id, first_result, "Try again")),
     )
     pry(bo, dish_id, id)
   })

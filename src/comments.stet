@@ -8,6 +8,12 @@ import ./state { State }
 
 pub type CommentText = state.CommentText
 
+// Which of an attempt's results a screen showed: 0 before any, 1 for the first, 2 once that has
+// been taken back and rated afresh, and so on. It's what the attempt's `times_rated` then was, and
+// has that name in calls and in a saved comment. A comment passes it back, so one that's held up
+// doesn't answer a result that came meanwhile.
+pub type ShownResult = distinct Int
+
 // A whole thread is sent at once, so it can't be allowed to grow for ever.
 const max_comments = 200
 
@@ -55,24 +61,22 @@ export query thread(user: User, db: State, attempt_id: Text) -> List<Comment> {
   access.thread(db, user, attempt_id).map(((id, saved)) => shown(db, user, id, saved))
 }
 
-// `times_rated` comes from the screen that it was sent from, so a comment that's held up doesn't
-// answer a result that came meanwhile.
 export mutation add(
   user: User,
   edit db: State,
   edit tx: Tx,
   attempt_id: Text,
-  times_rated: Int,
+  times_rated: ShownResult,
   text: CommentText,
 ) {
   claim every id: Text {
     if (old db.comments).row(id) is none and db.comments.row(id) is some(added) {
-      added.attempt_id == attempt_id and added.times_rated == times_rated
+      added.attempt_id == attempt_id and added.times_rated == Int(times_rated)
     }
   }
 
   attempt = access.attempt(db, user, attempt_id)
-  if times_rated > attempt.times_rated {
+  if Int(times_rated) > attempt.times_rated {
     fail calls.invalid("This attempt hasn't had that result. Reload it, and try again.")
   }
 
@@ -93,7 +97,7 @@ export mutation add(
     author_id: user.id,
     text: Private(origin.student_id, text),
     written_at: tx.now,
-    times_rated,
+    times_rated: Int(times_rated),
   }
 
   spec before = db

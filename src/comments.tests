@@ -2,7 +2,9 @@ import test_tabs { css }
 import server/scenarios { TestClient, becomes_true }
 import ./account { joined, signed_in }
 import ./attempts
-import ./helpers/actions { chatter, close_dish, comment_on, cook, open_dish, plan, seen_attempt }
+import ./helpers/actions {
+  chatter, close_dish, comment_on, cook, no_result, open_dish, plan, seen_attempt,
+}
 import ./main { play }
 
 with scenarios
@@ -40,7 +42,7 @@ test "another student can't read or add comments, and nobody deletes another's" 
     thread = ann.send(Server.comments.thread(id))
 
     expect bo.send(Server.comments.thread(id)) fails e and e.kind is :not_found
-    expect bo.send(Server.comments.add(id, 0, "Ha")) fails e and e.kind is :not_found
+    expect bo.send(Server.comments.add(id, no_result, "Ha")) fails e and e.kind is :not_found
     expect bo.send(Server.comments.delete(thread[0].id)) fails e and e.kind is :not_found
     expect ann.send(Server.comments.delete(thread[0].id)) fails e and e.kind is :forbidden
     expect tess.send(Server.comments.delete(thread[1].id)) fails e and e.kind is :forbidden
@@ -58,7 +60,7 @@ test "an attempt isn't deleted with a comment unread, and then takes its comment
 
     ann.send(Server.attempts.delete(seen_attempt(ann, id)))
     expect tess.send(Server.comments.delete(comment_id)) fails e and e.kind is :not_found
-    expect tess.send(Server.comments.add(id, 0, "Hello?")) fails e and e.kind is :not_found
+    expect tess.send(Server.comments.add(id, no_result, "Hello?")) fails e and e.kind is :not_found
   })
 }
 
@@ -69,7 +71,8 @@ test "comments go on after a dish is closed, up to 200" {
     id = cook(ann, dish_id, [0, 0, 1], 5)
     close_dish(tess, dish_id)
     for _ in 0..200 { comment_on(ann, id, "One more thing") }
-    expect ann.send(Server.comments.add(id, 0, "And")) fails e and e.message.contains("is full")
+    expect ann.send(Server.comments.add(id, no_result, "And")) fails e
+      and e.message.contains("is full")
   })
 }
 

@@ -12,8 +12,8 @@ import ./classroom
 import ./comments
 import ./dishes
 import ./helpers/actions {
-  chatter, clearing, close_dish, comment_on, cook, copying, numbers, open_dish, plan, race,
-  reopen_dish, seen_attempt, seen_dish, seen_person,
+  chatter, clearing, close_dish, comment_on, cook, copying, no_result, numbers, open_dish, plan,
+  race, reopen_dish, seen_attempt, seen_dish, seen_person,
 }
 import ./helpers/fixtures { fill_class, plan_three, reversed_crepes }
 import ./helpers/screens { chosen }
@@ -127,7 +127,7 @@ test "clearing plans races a rating, a comment or a copy, and just one is saved"
     replies = race(2, i => match (i, rival) {
       (0, _) => ann.post_call(clear)
       (_, 0) => ann.post_call(Server.attempts.update(id, Edit.of(was, Entry { ..was, rating: 8 })))
-      (_, 1) => tess.post_call(Server.comments.add(id, 0, "Do try this"))
+      (_, 1) => tess.post_call(Server.comments.add(id, no_result, "Do try this"))
       else => ann.post_call(copying(dish_id, [0, 0, 2], source_id: id))
     })
 
@@ -143,7 +143,8 @@ test "comments on two attempts race for a notebook's last place, and one gets it
     (dish_id, ann) = (open_dish(signed_in("admin")), joined("ann"))
     ids = List.filled_by(2, _ => plan(ann, dish_id, [0, 0, 1]))
     chatter(ann, ids[0], 199)
-    replies = tasks.map_index(4, i => ann.post_call(Server.comments.add(ids[i % 2], 0, "Me first")))
+    replies =
+      tasks.map_index(4, i => ann.post_call(Server.comments.add(ids[i % 2], no_result, "Me first")))
     expect replies.map(it => it.status()).sorted() == [200, 400, 400, 400]
   })
 }
@@ -228,6 +229,7 @@ test "a teacher who is made a student loses the notebook that they had open"
     expect tab.is_visible("Burnt")
     admin.send(Server.people.set_role(seen_person(admin, helper_id), :student))
     expect becomes_true(40s, () => not tab.is_visible("Burnt"))
-    expect helper.send(Server.comments.add(id, 0, "Oh dear")) fails e and e.kind is :not_found
+    expect helper.send(Server.comments.add(id, no_result, "Oh dear")) fails e
+      and e.kind is :not_found
   })
 }

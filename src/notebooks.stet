@@ -3,6 +3,7 @@ import server/backend { User }
 import ../share/entry { Entry }
 import ./access
 import ./account
+import ./comments { ShownResult }
 import ./dishes { Dish }
 import ./state { State }
 
@@ -97,11 +98,9 @@ export query of_student(user: User, db: State, dish_id: Text, student_id: Text) 
   open(db, user, dish_id, student_id)
 }
 
-// An attempt, and the notebook that it's in. A comment passes `times_rated` back, to say which
-// result it was written under.
-pub data OpenPage { attempt: Attempt, times_rated: Int, notebook: Notebook }
+pub data AttemptInNotebook { attempt: Attempt, times_rated: ShownResult, notebook: Notebook }
 
-export query at_attempt(user: User, db: State, id: Text) -> OpenPage {
+export query at_attempt(user: User, db: State, id: Text) -> AttemptInNotebook {
   claim if db.is_valid() and db.cooks_have_names() { succeeds == access.sees_attempt(db, user, id) }
   claim if succeeds {
     db.attempts.row(id) is some(row)
@@ -110,13 +109,13 @@ export query at_attempt(user: User, db: State, id: Text) -> OpenPage {
 
   claim if succeeds and db.attempts.row(id) is some(row) {
     identical(result.attempt, as_shown(db, [(id, row)])[0])
-      and result.times_rated == row.times_rated
+      and Int(result.times_rated) == row.times_rated
   }
 
   saved = access.attempt(db, user, id)
-  OpenPage {
+  AttemptInNotebook {
     attempt: shown(db, user, id, saved),
-    times_rated: saved.times_rated,
+    times_rated: ShownResult(saved.times_rated),
     notebook: open(db, user, saved.origin.dish_id, saved.origin.student_id),
   }
 }

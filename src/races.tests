@@ -10,7 +10,9 @@ import ./account { joined, signed_in }
 import ./attempts
 import ./comments
 import ./dishes { Dish }
-import ./helpers/actions { copying, open_dish, plan, seen_attempt, seen_dish, seen_plans }
+import ./helpers/actions {
+  copying, no_result, open_dish, plan, seen_attempt, seen_dish, seen_plans,
+}
 import ./helpers/fixtures { reversed_crepes }
 import ./main { play }
 import ./notebooks
@@ -158,8 +160,9 @@ fn Course.answer(self, step: Step) -> Answer {
     }
     :delete(target) => ann.post_call(Server.attempts.delete(Seen.of(@targets[Int(target)])))
     :clear_plans => ann.post_call(Server.plans.clear(@dish.id, Seen.of(@listed)))
-    :comment(person, target) =>
-      @people[Int(person)].post_call(Server.comments.add(@targets[Int(target)].id, 0, "Hello"))
+    :comment(person, target) => @people[Int(person)].post_call(
+      Server.comments.add(@targets[Int(target)].id, no_result, "Hello")
+    )
     :set_open(is_open) => {
       latest = tess.send(Server.dishes.get(@dish.id)) catch e { panic("{e}") }
       seen = Dish { ..latest, stage: if is_open { :closed } else { :open } }

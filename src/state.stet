@@ -47,8 +47,8 @@ pub AttemptIndexes is store.Indexes<Text, Attempt> {
 pub type CommentText = Text
   where not it.is_blank() and it.char_count() <= 2_000, "Write a comment of up to 2,000 characters."
 
-// The text's owner is the student whose attempt it's on, whoever wrote it. `times_rated` is what
-// that attempt's was on the screen that the comment was sent from.
+// The text's owner is the student whose attempt it's on, whoever wrote it. Here `times_rated`
+// counts nothing, but says which result its author's screen showed (see `comments.ShownResult`).
 pub data Comment {
   attempt_id: Text,
   author_id: Text,

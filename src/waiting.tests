@@ -5,7 +5,9 @@ import server/scenarios { TestClient, kill, start, wait }
 import ../share/entry { Entry, Rating }
 import ./account { joined, signed_in }
 import ./comments
-import ./helpers/actions { comment_on, commenting, cook, correct, open_dish, plan, rate }
+import ./helpers/actions {
+  comment_on, commenting, cook, correct, first_result, open_dish, plan, rate,
+}
 import ./home
 import ./main { play }
 import ./people { invited }
@@ -101,7 +103,8 @@ test "a comment can't answer a result that's still to come" {
   play(() => {
     tess = signed_in("admin")
     id = plan(joined("ann"), open_dish(tess), [0, 0, 1])
-    expect tess.send(Server.comments.add(id, 1, "Well done")) fails e and e.kind is :invalid
+    expect tess.send(Server.comments.add(id, first_result, "Well done")) fails e
+      and e.kind is :invalid
   })
 }
 

@@ -11,6 +11,7 @@ import urllib.error
 import urllib.request
 
 URL = os.environ["URL"]
+FIRST_RESULT = 1  # A comment says which of its attempt's results its screen showed.
 browser = urllib.request.build_opener(urllib.request.HTTPCookieProcessor(http.cookiejar.CookieJar()))
 
 
@@ -60,7 +61,7 @@ def fill_notebook(dish_id, variables):
         rated = {"choices": choices, "rating": number % 6 + 1, "notes": "🥖" * 2000}
         call("attempts/update", id=source_id, change={"was": {"choices": choices}, "now": rated})
         for _ in range(2):
-            call("comments/add", attempt_id=source_id, times_rated=1, text="🥖" * 2000)
+            call("comments/add", attempt_id=source_id, times_rated=FIRST_RESULT, text="🥖" * 2000)
 
 
 def clear_notebook(dish_id, attempts):
@@ -99,7 +100,7 @@ with tempfile.TemporaryDirectory() as parent:
         assert len(summary["untried"]) == 30, summary
         attempts = call("notebooks/mine", dish_id=dish_id)["attempts"]
         assert [attempt["comment_count"] for attempt in attempts] == [2] * 100
-        assert "200 of your own comments" in refusal("comments/add", attempt_id=attempts[0]["id"], times_rated=1, text="And")
+        assert "200 of your own comments" in refusal("comments/add", attempt_id=attempts[0]["id"], times_rated=FIRST_RESULT, text="And")
         clear_notebook(dish_id, attempts)
 
     with server(f"{parent}/data"):

@@ -16,9 +16,9 @@ import ./layout { Shell }
 import ./thread { Thread }
 
 view AttemptScreen(id: Text) at "/attempts/{id}" in Shell {
-  live page = await Server.notebooks.at_attempt(id)
+  live opened = await Server.notebooks.at_attempt(id)
   live thread = await Server.comments.thread(id)
-  live (attempt, notebook) = (@page.attempt, @page.notebook)
+  live (attempt, notebook) = (@opened.attempt, @opened.notebook)
   var is_editing = false
 
   <title>"Attempt {@attempt.number} at {isolated(@notebook.dish.recipe.title)}"</title>
@@ -40,7 +40,7 @@ view AttemptScreen(id: Text) at "/attempts/{id}" in Shell {
         on.close={@is_editing = false}
       />
       if @attempt.entry.is_cooked() { <AttemptFindings notebook={@notebook} attempt_id={id}/> }
-      <Thread attempt_id={id} times_rated={@page.times_rated} comments={@thread}/>
+      <Thread attempt_id={id} shown_result={@opened.times_rated} comments={@thread}/>
     </div>
     <aside class="stack">
       <h2>"Family tree"</h2>

@@ -4,20 +4,20 @@ import drafts
 import editing { Draft }
 import widgets/dialog
 import widgets/relative_time { RelativeTime }
-import ../../src/comments { Comment, CommentText }
+import ../../src/comments { Comment, CommentText, ShownResult }
 
-pub view Thread(attempt_id: Text, times_rated: Int, comments: [Comment]) {
+pub view Thread(attempt_id: Text, shown_result: ShownResult, comments: [Comment]) {
   <div class="part">
     <h2>"Comments"</h2>
     if comments.is_empty() {
       <p class="muted">"None yet. Only this attempt's cook and the teachers can read them."</p>
     }
     for comment in comments { <CommentRow comment={comment}/> }
-    <CommentForm attempt_id={attempt_id} times_rated={times_rated}/>
+    <CommentForm attempt_id={attempt_id} shown_result={shown_result}/>
   </div>
 }
 
-view CommentForm(attempt_id: Text, times_rated: Int) {
+view CommentForm(attempt_id: Text, shown_result: ShownResult) {
   var draft = Draft<CommentText>.blank()
 
   <form
@@ -25,7 +25,7 @@ view CommentForm(attempt_id: Text, times_rated: Int) {
     edits={edit @draft}
     key={attempt_id}
     on.submit={
-      await Server.comments.add(attempt_id, times_rated, form)
+      await Server.comments.add(attempt_id, shown_result, form)
       form.reset()
     }
   >

@@ -6,7 +6,7 @@ import ../../share/entry { Entry, Notes, Rating }
 import ../../share/recipe { Recipe, crepes }
 import ../account { UserName }
 import ../attempts
-import ../comments { CommentText }
+import ../comments { CommentText, ShownResult }
 import ../dishes { Dish }
 import ../notebooks { Attempt }
 import ../people { Standing }
@@ -108,6 +108,10 @@ pub fn clearing(student: TestClient, dish_id: Str) -> ExportCall<Int> {
 }
 
 // ## Comments
+
+// What a comment says that its screen showed, for a call that's made without reading the attempt.
+pub const no_result = ShownResult(0)
+pub const first_result = ShownResult(1)
 
 // The call that this person's page would make, if it were drawn now.
 pub fn commenting(author: TestClient, attempt_id: Str, text: CommentText) -> ExportCall<()> {
