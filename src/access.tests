@@ -22,8 +22,7 @@ import ./plans { Plan }
 import ./roles { Role }
 
 // This fails if a user can see or change what's another's, or use what's only for staff. It finds
-// each export by itself, so keep it when you replace the example. If the app is meant to share
-// something, list that here.
+// each export by itself. The list has what's meant to be shared.
 test "each route keeps users apart" with scenarios {
   set_time_limit(5m)
   access_test.run(play_with_leavers, set_up_users, [
@@ -50,9 +49,9 @@ test "a student can't withdraw an invitation, and a leaver can't delete an attem
 }
 
 // The first test lets a `:shared` route send anything. This one plays a scene twice, changing only
-// a secret, and fails if any route then sends an outsider something different. Copy it for each
-// thing that your app hides, such as a private title or a bid. The outsider is invited, so that the
-// search also sees how a password is set.
+// a secret, and fails if any route then sends an outsider something different. Those that follow do
+// the same for each other thing that's hidden. The outsider is invited, so that the search also
+// sees how a password is set.
 test "only staff can tell what a member's email address is" with scenarios {
   set_time_limit(5m)
   two_worlds.run(play, worlds => {

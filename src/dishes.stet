@@ -4,7 +4,7 @@ import server/backend { Staff, Tx, User }
 import ../share/names { isolated }
 import ../share/recipe { Label, Recipe, Stage }
 import ./access
-import ./rule_checks { has_no_twins, look_of }
+import ./look_alikes { has_no_twins, look_of }
 import ./state { State }
 
 // A dish as it's shown. A teacher who opens, closes or deletes it passes this back, so that they

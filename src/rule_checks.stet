@@ -1,10 +1,10 @@
 // The tests behind `State.rules` and `State.invariants`, which say in words what each one means.
 // They compare the State before a change with the State after it, and only look at the rows that
 // changed.
-import unicode
 import server/private_rows
 import ../share/entry { choices_fit }
 import ../share/recipe { Label }
+import ./look_alikes { has_no_twins, look_of }
 import ./state { Attempt, Origin, State }
 
 pub fn dishes_in_use_stay(before: State, after: State) -> Bool {
@@ -114,23 +114,6 @@ pub fn names_differ(before: State, after: State) -> Bool {
     variables => are_distinct(variables.map(it => it.name))
       and variables.all(variable => are_distinct(variable.options.map(it => it.label))),
   )
-}
-
-// Two names look alike if this is the same for both. What can't be seen goes first, since it may
-// stand between two spaces, or between a letter and its accent.
-pub fn look_of(name: Str) -> Text {
-  var visible = ""
-  for c in name.chars {
-    if not unicode.is_default_ignorable(c) { visible.push_char(c) }
-  }
-
-  unicode.name_key(unicode.words(visible).join(" "))
-}
-
-pub spec fn has_no_twins(names: [Label]) -> Bool {
-  every i in 0..names.size {
-    every j in 0..i { look_of(names[j]) != look_of(names[i]) }
-  }
 }
 
 fn are_distinct(names: [Label]) -> Bool {

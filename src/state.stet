@@ -223,6 +223,9 @@ pub State is saved_state.Stored {
     )
     proved require kept_counts
 
+    // This rule only follows if the rows were valid before, which `keeps_rule` has no way to say.
+    // So the `if` does by hand what that does for the others. It leaves a change out of the proof
+    // if it skips proofs, as the tests that break a rule on purpose do. No mutation does.
     is_unanswered = rule_checks.fresh_results_wait(before, after)
     tx.guard_rule("no comment from before a rating answers it", is_unanswered)
     if not tx.skips_proof {

@@ -25,13 +25,17 @@ pub spec fn State.thread(self, attempt_id: Str) -> List<(Text, Comment)> {
   @comments.entries().filter(row => row.1.attempt_id == attempt_id)
 }
 
+// The store's `count_by` only promises to count this far (stet doc STORE-PROOFS), so the counts
+// below stop there too, or they couldn't be proved equal to it. No table comes near it.
+const max_count = 1 << 50
+
 pub spec fn State.thread_size(self, attempt_id: Str) -> Int {
-  min(@comments.rows_with(it => it.attempt, attempt_id).size(), 1 << 50)
+  min(@comments.rows_with(it => it.attempt, attempt_id).size(), max_count)
 }
 
 // How many comments a student has written on an attempt of theirs, and in a whole notebook.
 pub spec fn State.own_comments_on(self, attempt_id: Str) -> Int {
-  min(@comments.rows_with(it => it.own, attempt_id).size(), 1 << 50)
+  min(@comments.rows_with(it => it.own, attempt_id).size(), max_count)
 }
 
 pub spec fn State.own_comments_in(self, dish_id: Str, student_id: Str) -> Int {

@@ -128,7 +128,7 @@ view Verdict(variable: Variable, effect: Effect) {
 }
 
 // One experiment: the change, the two attempts, and what it did to the rating.
-pub view ChangeRow(notebook: Notebook, change: Change) {
+view ChangeRow(notebook: Notebook, change: Change) {
   live variable = notebook.dish.recipe.variables[change.experiment.variable]
   live earlier = notebook.attempts[change.experiment.earlier]
   live later = notebook.attempts[change.experiment.later]
