@@ -1,8 +1,8 @@
 // What an attempt's student chose and how it turned out, or the form where they say so.
 import drafts
 import ../../src/notebooks { Attempt, Notebook }
-import ./choices { choices_of }
 import ./entry_form { EntryForm, draft_name }
+import ./lookups { choices_of }
 import ./recipe_screen { RecipeText }
 
 pub view AttemptEntry(notebook: Notebook, attempt: Attempt, is_editing: Bool, on.close) {

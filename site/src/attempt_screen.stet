@@ -8,11 +8,12 @@ import ../../share/names { isolated }
 import ../../src/attempts
 import ../../src/comments
 import ../../src/notebooks { Attempt, Notebook }
+import ./addresses { copy_address, notebook_address }
 import ./attempt_entry { AttemptEntry }
-import ./choices { notebook_address, source_name }
 import ./family_tree { FamilyTree }
 import ./findings { AttemptFindings }
 import ./layout { Shell }
+import ./lookups { source_name }
 import ./thread { Thread }
 
 view AttemptScreen(id: Text) at "/attempts/{id}" in Shell {
@@ -89,7 +90,7 @@ view OwnerButtons(notebook: Notebook, attempt: Attempt, on.edit) {
     <a
       class="button"
       class.primary={attempt.entry.is_cooked()}
-      href="/dishes/{notebook.dish.id}/copy?source={attempt.id}"
+      href={copy_address(notebook.dish.id, source_id: attempt.id)}
     >
       <Icon name={icons.copy_plus}/>"Copy and change one thing"
     </a>

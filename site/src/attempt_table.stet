@@ -5,7 +5,9 @@ import extra/data_table
 import ../../share/entry { max_attempts }
 import ../../share/names { isolated }
 import ../../src/notebooks { Notebook }
-import ./choices { Choice, choices_of, source_name }
+import ./addresses { copy_address }
+import ./choices { Choice }
+import ./lookups { choices_of, source_name }
 
 // `order` sorts as the number does. As text, its column isn't aligned for figures.
 data Row {
@@ -94,7 +96,7 @@ view Cell(notebook: Notebook, row: Row, field: Str) {
     "actions" => {
       <a
         class="button small ghost"
-        href="/dishes/{notebook.dish.id}/copy?source={row.id}"
+        href={copy_address(notebook.dish.id, source_id: row.id)}
         aria-label="Copy attempt {row.number}"
       >
         <Icon name={icons.copy_plus}/>"Copy"

@@ -4,7 +4,9 @@ import locale
 import ../../share/keeping
 import ../../share/versions { Version }
 import ../../src/notebooks { Notebook }
-import ./choices { ChoiceNames, entries_of, keep_address }
+import ./addresses { keep_address }
+import ./choices { ChoiceNames }
+import ./lookups { entries_of }
 
 pub view BestVersion(notebook: Notebook) {
   live summary = keeping.summarize(entries_of(notebook), notebook.dish.recipe.variables)

@@ -6,9 +6,9 @@ import widgets/relative_time { RelativeTime }
 import ../../share/names { isolated }
 import ../../src/classroom { Student }
 import ../../src/dishes { Dish }
+import ./addresses { keep_address }
 import ./best_version { score_text }
-import ./choices { keep_address }
-import ./findings { progress_text }
+import ./progress { progress_text }
 
 type Progress = finished | testing | not_started
 type Keeping = with_recipe | without_recipe

@@ -4,9 +4,10 @@ import router
 import ../../share/advice
 import ../../src/attempts
 import ../../src/notebooks { Notebook }
-import ./choices { ChoicePicker, choices_of, find_attempt, source_name }
+import ./choices { ChoicePicker }
 import ./dish_layout { DishLayout }
 import ./forecast { Forecast }
+import ./lookups { choices_of, find_attempt, source_name }
 
 // `vary` is a variable to change for them, when they've come to test that one, and `option` is
 // the one of its options that they've come to try.

@@ -4,7 +4,8 @@ import editing { Draft }
 import ../../share/entry { Entry }
 import ../../src/attempts
 import ../../src/notebooks { Attempt, Notebook }
-import ./choices { ChoicePicker, choices_of }
+import ./choices { ChoicePicker }
+import ./lookups { choices_of }
 
 pub const draft_name = "entry"
 

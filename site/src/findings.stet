@@ -7,7 +7,9 @@ import ../../share/experiments
 import ../../share/recipe { Variable }
 import ../../share/versions
 import ../../src/notebooks { Notebook }
-import ./choices { entries_of, untried_text }
+import ./addresses { experiment_address }
+import ./lookups { entries_of }
+import ./progress { progress_text, untried_text }
 
 pub view Findings(notebook: Notebook) {
   live variables = notebook.dish.recipe.variables
@@ -48,7 +50,7 @@ pub view Findings(notebook: Notebook) {
             if @may_add and versions.best(@entries)?.latest is some(best) {
               <a
                 class="button small"
-                href="/dishes/{notebook.dish.id}/copy?source={notebook.attempts[best].id}&vary={i}"
+                href={experiment_address(notebook.dish.id, notebook.attempts[best].id, i)}
                 aria-label="Test {variable.name}"
               >
                 "Test it"
@@ -59,11 +61,6 @@ pub view Findings(notebook: Notebook) {
       }
     </div>
   </div>
-}
-
-pub fn progress_text(tested: [Bool]) -> Text {
-  if not tested.has(false) { return "Every variable tested" }
-  "{tested.count(it => it)} of {tested.size} tested"
 }
 
 // A verdict with more experiments than this has them folded away.

@@ -5,7 +5,7 @@ import locale
 import ../../share/advice { Partner }
 import ../../share/names { isolated }
 import ../../src/notebooks { Notebook }
-import ./choices { entries_of }
+import ./lookups { entries_of }
 
 pub view Forecast(notebook: Notebook, planned: [Size]) {
   live forecast = advice.forecast(entries_of(notebook), planned)

@@ -3,9 +3,9 @@ import icons { Icon }
 import ../../src/account
 import ../../src/home { DishCard }
 import ./dish_layout { StageBadge }
-import ./findings { progress_text }
 import ./layout { Shell }
 import ./news { LatestComments, LatestResults }
+import ./progress { progress_text }
 
 view HomeScreen() at "/" in Shell {
   live cards = await Server.home.dishes()

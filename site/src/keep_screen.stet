@@ -5,9 +5,12 @@ import ../../share/keeping { Summary }
 import ../../share/names { isolated }
 import ../../share/versions { Version }
 import ../../src/notebooks { Notebook }
+import ./addresses { notebook_address }
 import ./best_version { Score }
-import ./choices { ChoiceNames, entries_of, notebook_address, untried_text }
+import ./choices { ChoiceNames }
 import ./layout { Shell }
+import ./lookups { entries_of }
+import ./progress { untried_text }
 import ./recipe_screen { RecipeText }
 
 view KeepScreen(dish_id: Text, student_id: Text) at "/dishes/{dish_id}/keep/{student_id}" in Shell {

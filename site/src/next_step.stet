@@ -4,7 +4,9 @@ import ../../share/entry { max_attempts }
 import ../../share/experiments { Setting }
 import ../../share/names { isolated }
 import ../../src/notebooks { Attempt, Notebook }
-import ./choices { ChoiceNames, entries_of, keep_address }
+import ./addresses { copy_address, experiment_address, keep_address }
+import ./choices { ChoiceNames }
+import ./lookups { entries_of }
 
 pub view NextStep(notebook: Notebook) {
   live dish_id = notebook.dish.id
@@ -17,7 +19,7 @@ pub view NextStep(notebook: Notebook) {
         title="Begin with the starting recipe"
         detail="Cook it and rate it, so that you have something to compare with."
       >
-        <a class="button primary" href="/dishes/{@dish_id}/copy">"Start your first attempt"</a>
+        <a class="button primary" href={copy_address(@dish_id)}>"Start your first attempt"</a>
       </Banner>
     }
     :cook(position) => {
@@ -35,7 +37,7 @@ pub view NextStep(notebook: Notebook) {
         title="Next to test: {name}"
         detail="Attempt {source.number} is your best so far. Copy it, and change only this."
       >
-        <a class="button primary" href="/dishes/{@dish_id}/copy?source={source.id}&vary={variable}">
+        <a class="button primary" href={experiment_address(@dish_id, source.id, variable)}>
           "Plan this experiment"
         </a>
       </Banner>
@@ -49,7 +51,7 @@ pub view NextStep(notebook: Notebook) {
         title="Cook attempt {source.number} again"
         detail="You've tried every option. Your best version has one rating, and needs a second."
       >
-        <a class="button primary" href="/dishes/{@dish_id}/copy?source={source.id}">
+        <a class="button primary" href={copy_address(@dish_id, source_id: source.id)}>
           "Plan this repeat"
         </a>
       </Banner>
@@ -66,7 +68,7 @@ pub view NextStep(notebook: Notebook) {
           if not advice.is_full(@entries) {
             <a
               class="button"
-              href="/dishes/{@dish_id}/copy?source={notebook.attempts[position].id}"
+              href={copy_address(@dish_id, source_id: notebook.attempts[position].id)}
             >
               "Try to beat it"
             </a>
@@ -92,17 +94,13 @@ view TryOption(notebook: Notebook, untried: Setting, source: Attempt) {
   live change = "{isolated(@variable.name)}, to {isolated(@target)}"
   live has_it = source.entry.choices[untried.variable] == untried.option
   live standing = if @has_it { "your best so far, and already has it" } else { "your best so far" }
+  live address = experiment_address(notebook.dish.id, source.id, untried.variable, option: untried.option)
 
   <Banner
     title="Next to try: {isolated(@variable.options[untried.option].label)}"
     detail="Attempt {source.number} is {@standing}. Copy it, and change only {@change}."
   >
-    <a
-      class="button primary"
-      href="/dishes/{notebook.dish.id}/copy?source={source.id}&vary={untried.variable}&option={untried.option}"
-    >
-      "Plan this experiment"
-    </a>
+    <a class="button primary" href={@address}>"Plan this experiment"</a>
   </Banner>
 }
 

@@ -4,12 +4,13 @@ import icons { Icon }
 import ../../share/experiments
 import ../../src/account
 import ../../src/notebooks { Notebook }
+import ./addresses { copy_address }
 import ./attempt_table { AttemptTable }
 import ./best_version { BestVersion }
-import ./choices { entries_of }
 import ./clear_plans { ClearPlans }
 import ./dish_layout { DishLayout }
 import ./findings { Findings }
+import ./lookups { entries_of }
 import ./next_step { NextStep }
 import ./rating_chart { RatingChart }
 
@@ -50,7 +51,7 @@ view NotebookPages(notebook: Notebook) {
         <div class="row">
           <ClearPlans notebook={notebook}/>
           if notebook.may_change {
-            <a class="button" href="/dishes/{notebook.dish.id}/copy">
+            <a class="button" href={copy_address(notebook.dish.id)}>
               <Icon name={icons.copy_plus}/>"Copy the starting recipe"
             </a>
           }

@@ -2,7 +2,7 @@
 import ../../share/effects { Change }
 import ../../share/experiments { Experiment }
 import ../../src/notebooks { Notebook }
-import ./choices { entries_of }
+import ./lookups { entries_of }
 
 // Across, places are in percent, so that the chart fits any width without stretching its text.
 fn x_of(position: Size, count: Size) -> F64 { (F64(position) + 0.5) * 100.0 / F64(count) }
