@@ -60,20 +60,5 @@ label.option:hover { box-shadow: inset 0 0 0 1px var(--ink) }
 .part { display: grid; grid-template-columns: minmax(0, 1fr); align-content: start; gap: 0.9rem; padding-top: 1rem }
 .part > header { display: flex; flex-wrap: wrap; align-items: end; justify-content: space-between; gap: 0.5rem 1rem }
 
-/* A card for each variable, with its name on a band of its color. */
+/* Holds a VariableCard for each variable. */
 .variable-cards { display: grid; grid-template-columns: repeat(auto-fill, minmax(min(18rem, 100%), 1fr)); gap: 1rem }
-
-.variable-cards > article {
-  display: grid;
-  align-content: start;
-  gap: 0.8rem;
-  padding: 0 1rem 1rem;
-  border: 1px solid var(--border);
-  border-radius: var(--radius);
-  background: var(--card);
-  overflow: hidden;
-}
-
-.variable-cards header { display: flex; justify-content: space-between; gap: 1rem; margin-inline: -1rem; padding: 0.6rem 1rem; background: var(--tint); color: var(--ink) }
-.variable-cards header h3 { color: inherit; font-size: 1rem }
-.variable-cards header span { display: flex; flex: none; align-items: center; gap: 0.25rem; font-size: 0.9rem }

@@ -1,6 +1,7 @@
 // How many of the class's recipes to keep use each option.
 import ../../share/recipe { Variable }
 import ../../share/versions { Version }
+import ./variable_card { VariableCard }
 
 pub view ClassRecipes(variables: [Variable], recipes: [Version]) {
   <div class="part">
@@ -16,15 +17,14 @@ pub view ClassRecipes(variables: [Variable], recipes: [Version]) {
     </hgroup>
     <div class="variable-cards">
       for i, variable in variables key i {
-        <article class="color-{i + 1}">
-          <header><h3><bdi>{variable.name}</bdi></h3></header>
+        <VariableCard variable={variable} position={i}>
           <dl class="uses">
             for position, option in variable.options key position {
               count = recipes.count(it => it.choices[i] == position)
               <div class.used={count > 0}><dt><bdi>{option.label}</bdi></dt><dd>"{count}"</dd></div>
             }
           </dl>
-        </article>
+        </VariableCard>
       }
     </div>
   </div>

@@ -1,6 +1,7 @@
 // What the class found: for each two options, how many students preferred each.
 import ../../share/recipe { Variable }
 import ../../share/voting { Votes }
+import ./variable_card { VariableCard }
 
 pub view ClassVotes(variables: [Variable], votes: [Votes]) {
   <div class="part">
@@ -13,13 +14,12 @@ pub view ClassVotes(variables: [Variable], votes: [Votes]) {
     <div class="variable-cards">
       for i, variable in variables key i {
         own = votes.filter(it => it.matchup.variable == i)
-        <article class="color-{i + 1}">
-          <header><h3><bdi>{variable.name}</bdi></h3></header>
+        <VariableCard variable={variable} position={i}>
           if own.is_empty() { <p class="muted">"Nobody has tested this yet."</p> }
           for tally in own key tally.matchup.order() {
             <VoteBar variable={variable} votes={tally}/>
           }
-        </article>
+        </VariableCard>
       }
     </div>
   </div>

@@ -9,8 +9,4 @@ summary { padding-block: 0.25rem; color: var(--primary-text) }
 .changes li { display: flex; align-items: center; justify-content: space-between; gap: 0.75rem }
 .changes a { color: inherit }
 .gain { flex: none; min-width: 2.4rem; justify-content: center; font-size: 1rem; font-weight: 600 }
-
-article.untested { border-style: dashed; border-color: var(--input); background: none }
-article.untested > header { padding-bottom: 0; background: none }
-article.untested > header span { color: var(--muted-foreground) }
-article.untested .button { justify-self: start }
+.button { justify-self: start }

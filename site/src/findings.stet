@@ -1,5 +1,4 @@
 // What each change did: a notebook's experiments, under the variable that they test.
-import icons { Icon }
 import locale
 import ../../share/advice
 import ../../share/effects { Change, Effect }
@@ -10,6 +9,7 @@ import ../../src/notebooks { Notebook }
 import ./addresses { experiment_address }
 import ./lookups { entries_of }
 import ./progress { progress_text, untried_text }
+import ./variable_card { VariableCard }
 
 pub view Findings(notebook: Notebook) {
   live variables = notebook.dish.recipe.variables
@@ -31,15 +31,7 @@ pub view Findings(notebook: Notebook) {
     </header>
     <div class="variable-cards">
       for i, variable in @variables key i {
-        <article class="color-{i + 1}" class.untested={not @tested[i]}>
-          <header>
-            <h3><bdi>{variable.name}</bdi></h3>
-            if @tested[i] {
-              <span><Icon name={icons.check}/>"Tested"</span>
-            } else {
-              <span>"Not tested"</span>
-            }
-          </header>
+        <VariableCard variable={variable} position={i} is_tested={@tested[i]}>
           for effect in @found.filter(it => it.matchup.variable == i) key effect.matchup.order() {
             <EffectSummary notebook={notebook} variable={variable} effect={effect}/>
           }
@@ -57,7 +49,7 @@ pub view Findings(notebook: Notebook) {
               </a>
             }
           }
-        </article>
+        </VariableCard>
       }
     </div>
   </div>
@@ -168,10 +160,9 @@ pub view AttemptFindings(notebook: Notebook, attempt_id: Text) {
       for i, variable in notebook.dish.recipe.variables key i {
         changes = @own.filter(it => it.experiment.variable == i)
         if changes.is_empty() { continue }
-        <article class="color-{i + 1}">
-          <header><h3><bdi>{variable.name}</bdi></h3></header>
+        <VariableCard variable={variable} position={i}>
           <ChangeList notebook={notebook} changes={changes}/>
-        </article>
+        </VariableCard>
       }
     </div>
   </div>

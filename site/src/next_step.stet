@@ -94,7 +94,8 @@ view TryOption(notebook: Notebook, untried: Setting, source: Attempt) {
   live change = "{isolated(@variable.name)}, to {isolated(@target)}"
   live has_it = source.entry.choices[untried.variable] == untried.option
   live standing = if @has_it { "your best so far, and already has it" } else { "your best so far" }
-  live address = experiment_address(notebook.dish.id, source.id, untried.variable, option: untried.option)
+  live address =
+    experiment_address(notebook.dish.id, source.id, untried.variable, option: untried.option)
 
   <Banner
     title="Next to try: {isolated(@variable.options[untried.option].label)}"

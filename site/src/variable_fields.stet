@@ -20,7 +20,7 @@ pub view VariableFields(edit variables: Draft<Variables>) {
       <p>"Give each its options, and mark the one that your starting recipe uses."</p>
     </hgroup>
     for i, _ in @variables {
-      <VariableCard
+      <VariableEditor
         variable={edit @variables[i]}
         number={i + 1}
         is_removable={@variables.size > 1}
@@ -35,7 +35,7 @@ pub view VariableFields(edit variables: Draft<Variables>) {
   </div>
 }
 
-view VariableCard(edit variable: Draft<Variable>, number: Int, is_removable: Bool, on.remove) {
+view VariableEditor(edit variable: Draft<Variable>, number: Int, is_removable: Bool, on.remove) {
   // If the marked option goes, the mark goes back to the first.
   fn remove_option(position: Size) {
     removed = @variable.options.remove(position)
