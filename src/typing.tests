@@ -1,9 +1,10 @@
 // What someone has typed is theirs until they save it or cancel it.
 import test_tabs { BrowserTab, css }
 import server/scenarios { wait }
+import ../share/entry { Entry }
 import ../share/recipe { Recipe, crepes }
 import ./account { joined, sign_in_by_form, signed_in }
-import ./helpers/actions { close_dish, cook, open_dish, plan, reopen_dish, seen_dish }
+import ./helpers/actions { close_dish, cook, correct, open_dish, plan, reopen_dish, seen_dish }
 import ./helpers/screens { chosen }
 import ./home
 import ./main { play }
@@ -136,6 +137,20 @@ test "notes can be read while their dish is closed, and are back when it's reope
     reopen_dish(tess, id)
     wait(2s)
     expect tab.value("Notes") == "Lacy"
+  })
+}
+
+test "choices that were corrected elsewhere meanwhile are asked about among the options" {
+  play(() => {
+    tab = begin(:correction)
+    id = Text(tab.address().strip_prefix("/attempts/") else panic("it's at the attempt"))
+    correct(signed_in("ann"), id, was => Entry { ..was, choices: [2, 0, 0] })
+    wait(2s)
+    tab.click("Save")
+    expect tab.has_text(css("fieldset.color-1"), "This changed while you were editing.")
+    expect tab.is_focused("No rest")
+    for step in ["Keep mine", "Save"] { tab.click(step) }
+    expect tab.texts(css(".tiles dd:not(.was)")) == ["No rest", "Buckwheat", "Medium"]
   })
 }
 
