@@ -2,9 +2,11 @@
 import calls
 import router
 import ../../share/advice
+import ../../share/experiments { Setting }
+import ../../share/recipe { Variable }
 import ../../src/attempts
 import ../../src/notebooks { Notebook }
-import ./choices { ChoicePicker }
+import ./choice_picker { ChoicePicker }
 import ./dish_layout { DishLayout }
 import ./forecast { Forecast }
 import ./lookups { choices_of, find_attempt, source_name }
@@ -31,42 +33,46 @@ view CopyScreen(
     <CopyForm
       notebook={@notebook}
       source_id={source}
-      vary={vary}
-      option={option}
+      suggested={suggested_choices(@notebook, source, vary, option)}
       picks={edit @picks}
       key={(source, vary, option)}
     />
   }
 }
 
-view CopyForm(
+// What the form opens with: its source's choices, with any change that the address asks for.
+fn suggested_choices(
   notebook: Notebook,
   source_id: Text?,
   vary: Size?,
   option: Size?,
-  edit picks: List<Int>,
-) {
+) -> List<Size> {
+  (copied, variables) = (choices_of(notebook, source_id), notebook.dish.recipe.variables)
+  match vary {
+    some(variable) if variable < variables.size =>
+      advice.varied(copied, variables, variable, wanted: option)
+    else => copied
+  }
+}
+
+// Choices are positions, but picks are ids, since the teacher may remove or move an option while
+// they're in an address. Only this and `picks_after` go between the two.
+fn choices_from(picks: [Int], suggested: [Size], variables: [Variable]) -> List<Size> {
+  List.filled_by(variables.size, i => {
+    variables[i].options.find_where(it => it.id == picks.get(i)) else suggested[i]
+  })
+}
+
+fn picks_after(picked: Setting, take choices: List<Size>, variables: [Variable]) -> List<Int> {
+  choices[picked.variable] = picked.option
+  List.filled_by(variables.size, i => variables[i].options[choices[i]].id)
+}
+
+view CopyForm(notebook: Notebook, source_id: Text?, suggested: [Size], edit picks: List<Int>) {
   live dish_id = notebook.dish.id
   live variables = notebook.dish.recipe.variables
-  live copied = choices_of(notebook, source_id)
-  live suggested = match vary {
-    some(variable) if variable < @variables.size =>
-      advice.varied(@copied, @variables, variable, wanted: option)
-    else => @copied
-  }
-
-  // The teacher may have removed an option since it was picked.
-  live planned: List<Size> = List.filled_by(@variables.size, i => {
-    @variables[i].options.find_where(it => it.id == @picks.get(i)) else @suggested[i]
-  })
-
+  live planned = choices_from(@picks, suggested, @variables)
   live decision = calls.deciding_on(@variables)
-
-  fn pick(variable: Size, position: Size) {
-    var choices = copy @planned
-    choices[variable] = position
-    @picks = List.filled_by(choices.size, i => @variables[i].options[choices[i]].id)
-  }
 
   <form
     class="part"
@@ -78,16 +84,12 @@ view CopyForm(
     <h2>"A new attempt, from {source_name(notebook, source_id)}"</h2>
     <div class="columns two-columns">
       <div class="stack pickers">
-        <ChoicePicker variables={@variables} copied={@copied} chosen={@planned.map(it => some(it))}>
-          view radio(i, position) {
-            <input
-              type="radio"
-              name="choice-{i}"
-              checked={@planned[i] == position}
-              on.change={pick(i, position)}
-            />
-          }
-        </ChoicePicker>
+        <ChoicePicker
+          notebook={notebook}
+          source_id={source_id}
+          chosen={@planned}
+          on.pick={@picks = picks_after(value, @planned, @variables)}
+        />
       </div>
       <div><Forecast notebook={notebook} planned={@planned}/></div>
     </div>

@@ -4,8 +4,7 @@ import editing { Draft }
 import ../../share/entry { Entry }
 import ../../src/attempts
 import ../../src/notebooks { Attempt, Notebook }
-import ./choices { ChoicePicker }
-import ./lookups { choices_of }
+import ./choice_picker { DraftChoicePicker }
 
 pub const draft_name = "entry"
 
@@ -29,15 +28,11 @@ pub view EntryForm(notebook: Notebook, attempt: Attempt, is_editing: Bool, on.be
     }
   >
     if @is_correction {
-      <ChoicePicker
-        variables={notebook.dish.recipe.variables}
-        copied={choices_of(notebook, attempt.source_id)}
-        chosen={@draft.choices.map(it => it.value())}
-      >
-        view radio(i, position) {
-          <input type="radio" name="choice-{i}" value={position} checked={edit @draft.choices[i]}/>
-        }
-      </ChoicePicker>
+      <DraftChoicePicker
+        notebook={notebook}
+        source_id={attempt.source_id}
+        draft={edit @draft.choices}
+      />
     }
     <RatingPicker draft={edit @draft} goal={notebook.dish.recipe.goal}/>
     <label>
