@@ -15,17 +15,17 @@ pub view NextStep(notebook: Notebook) {
 
   match advice.next_step(@entries, @variables) {
     :begin => {
-      <Banner
-        title="Begin with the starting recipe"
-        detail="Cook it and rate it, so that you have something to compare with."
-      >
+      <Banner title="Begin with the starting recipe">
+        view detail() {
+          "Cook it and rate it, so that you have something to compare with."
+        }
         <a class="button primary" href={copy_address(@dish_id)}>"Start your first attempt"</a>
       </Banner>
     }
     :cook(position) => {
       plan = notebook.attempts[position]
       <Banner title="Attempt {plan.number} is ready to cook">
-        view choices() {
+        view detail() {
           <ChoiceNames notebook={notebook} chosen={plan.entry.choices}/>
         }
         <a class="button primary" href="/attempts/{plan.id}">"Cook and rate it"</a>
@@ -33,10 +33,10 @@ pub view NextStep(notebook: Notebook) {
     }
     :vary(variable, position) => {
       (source, name) = (notebook.attempts[position], isolated(@variables[variable].name))
-      <Banner
-        title="Next to test: {name}"
-        detail="Attempt {source.number} is your best so far. Copy it, and change only this."
-      >
+      <Banner title="Next to test: {name}">
+        view detail() {
+          "Attempt {source.number} is your best so far. Copy it, and change only this."
+        }
         <a class="button primary" href={experiment_address(@dish_id, source.id, variable)}>
           "Plan this experiment"
         </a>
@@ -47,20 +47,20 @@ pub view NextStep(notebook: Notebook) {
     }
     :cook_again(position) => {
       source = notebook.attempts[position]
-      <Banner
-        title="Cook attempt {source.number} again"
-        detail="You've tried every option. Your best version has one rating, and needs a second."
-      >
+      <Banner title="Cook attempt {source.number} again">
+        view detail() {
+          "You've tried every option. Your best version has one rating, and needs a second."
+        }
         <a class="button primary" href={copy_address(@dish_id, source_id: source.id)}>
           "Plan this repeat"
         </a>
       </Banner>
     }
     :keep(position) => {
-      <Banner
-        title="You have a recipe to keep"
-        detail="You've tried every option, and cooked your best version more than once."
-      >
+      <Banner title="You have a recipe to keep">
+        view detail() {
+          "You've tried every option, and cooked your best version more than once."
+        }
         <div class="row">
           <a class="button primary" href={keep_address(@dish_id, notebook.student_id)}>
             "See your recipe"
@@ -77,10 +77,11 @@ pub view NextStep(notebook: Notebook) {
       </Banner>
     }
     :full => {
-      <Banner
-        title="Your notebook is full"
-        detail="It holds {max_attempts} attempts. Delete one to make room for the next step."
-      />
+      <Banner title="Your notebook is full">
+        view detail() {
+          "It holds {max_attempts} attempts. Delete one to make room for the next step."
+        }
+      </Banner>
     }
   }
 }
@@ -97,22 +98,18 @@ view TryOption(notebook: Notebook, untried: Setting, source: Attempt) {
   live address =
     experiment_address(notebook.dish.id, source.id, untried.variable, option: untried.option)
 
-  <Banner
-    title="Next to try: {isolated(@variable.options[untried.option].label)}"
-    detail="Attempt {source.number} is {@standing}. Copy it, and change only {@change}."
-  >
+  <Banner title="Next to try: {isolated(@variable.options[untried.option].label)}">
+    view detail() {
+      "Attempt {source.number} is {@standing}. Copy it, and change only {@change}."
+    }
     <a class="button primary" href={@address}>"Plan this experiment"</a>
   </Banner>
 }
 
-view Banner(
-  title: Str,
-  detail: Str = "",
-  choices: view() = view() {},
-  children: view() = view() {},
-) {
+// Its children are the links that take the step.
+view Banner(title: Str, detail: view(), children: view() = view() {}) {
   <div class="next-step">
-    <div><h2>{title}</h2><p>{detail} choices()</p></div>
+    <div><h2>{title}</h2><p>detail()</p></div>
     children()
   </div>
 }
