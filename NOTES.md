@@ -43,15 +43,15 @@ Dishes:
 Attempts:
 - An attempt may change any number of choices. The page warns when it wouldn't be an experiment, but allows it.
 - A student may correct an attempt's choices, rating or notes, or take its rating back, which makes it a plan again. The findings and any recipe to keep follow, and its copies are shown as changed from the corrected choices.
-- What's typed for a dish, an attempt or a comment is kept on that device until it's saved, canceled or discarded. It stays through a refusal or a sign-out, and only its own account is shown it. Canceling an edit of a plan takes back only the choices.
-- "Clear my plans" is offered in a person's own notebook while there's a plan that can go. It asks first, with a list that doesn't change while it's open, and names the plans that stay because a rated attempt came from them, directly or through other plans. The others go with their notes and comments.
+- What's typed for a dish, an attempt or a comment is kept on that device until it's saved, canceled or discarded, apart from changes to the variables of a dish that someone then starts. It stays through a refusal or a sign-out, and only its own account is shown it. Canceling an edit of a plan takes back only the choices.
+- "Clear my plans" is offered in a person's own notebook while there's a plan that can go. It asks first, with a list in order of number that doesn't change while it's open, and names the plans that stay because a rated attempt came from them, directly or through other plans. The others go with their notes and comments.
 - Nothing is cleared if a listed plan has since been rated, edited, deleted or copied, or its comments aren't the same ones, and the student is told to check the list again. A plan that has since been started from anything else just stays.
 
 Findings and advice:
 - A change is shown from the attempt that was started first to the one that was started later. A verdict averages the experiments between two options. If some favor each, it's marked "Mixed", which changes no lead or vote.
 - A verdict with more than three experiments has them folded away. With more than 12 experiments, the chart draws one variable's at a time, which the reader picks from those that have any.
 - A version's score is the average of its ratings. Scores are compared exactly, and shown to one decimal, with a half rounded up and no ".0". The best version has the highest, and ties go to more ratings, and then to the newest rated attempt.
-- The advice is the first of these that applies. It copies the best version's newest rated attempt, and nothing suggests a new attempt in a full notebook.
+- The advice is the first of these that applies. It copies the best version's newest rated attempt, and where that needs room in a full notebook, it says so instead. Such a notebook's findings suggest no new attempt either.
   1. Cook the newest plan, begin, or test the first untested variable by moving the best version on to its next option.
   2. Try the first untried option, in the teacher's order of variables and options. If the best version already has it, change to the next option, wrapping round.
   3. Cook the best version again, if it has one rating.
@@ -60,6 +60,7 @@ Findings and advice:
 
 The class and the first screen:
 - A dish's class is everyone who has started it and isn't disabled, and every other student who can sign in. Teachers see each person's email address with their name, since people may share a name, and can search for it.
+- The class's table has each person's tried options, best score and any recipe to keep, and can be filtered by progress or by having one. The figures and the counts of each option's recipes to keep always cover the whole class.
 - In what the class found, each person has one vote between two options, for the one that they rated higher on average.
 - The first screen lists the newest 8 comments that were written to you. Those are the teachers' in your notebooks, and for a teacher, also what other people write in their own. For a teacher, it also lists the 8 waiting results that were saved last.
 
